@@ -1,0 +1,20 @@
+// Says why a menu or an edit was refused, and where.
+
+// `path` is a JSON Pointer (RFC 6901), such as "/dishes/3/price". It's empty for the whole text.
+pub data Refusal { path: Text, reason: Reason }
+
+pub table Reason | message: Str {
+  not_json       | "isn't valid JSON"
+  too_deep       | "has a value that's nested more than 256 levels deep"
+  huge_exponent  | "has an exponent of more than 18 digits"
+}
+
+pub Refusal is Shown {
+  fn text(self) -> Text {
+    "{if @path.is_empty() { "the document" } else { @path }} {@reason.message}"
+  }
+}
+
+// A refusal that only knows its byte offset. Finding the path takes another pass over the text, so
+// that's left until something has gone wrong. `member` names a member that the object there lacks.
+pub data Fault { at: Int, reason: Reason, member: Text? = none }

@@ -1,0 +1,140 @@
+// Checks JSON and finds where its parts end, without building anything. Each `skip_` function takes
+// the offset where a part starts, and returns the offset just after it.
+
+import ./refusal { Fault }
+
+pub data Span { start: Int, end: Int }
+
+pub fn Span.size(self) -> Int { @end - @start }
+
+pub fn Span.of(self, text: [u8]) -> [u8] {
+  from text
+
+  text[@start..@end]
+}
+
+// JSON has no place for a zero byte, so the end of the text is refused wherever one would be.
+pub inline fn peek(text: [u8], at: Int) -> u8 { text.get(at) else 0 }
+
+const spaces = ascii_set(" \t\r\n")
+const digits = ascii_set("0123456789")
+const string_stops = ascii_set_where(c => c < ' ' or c is '"' | '\\')
+
+// An exponent of this many digits fits in an Int, with room to add the length of its number.
+const max_exponent_digits = 18
+
+pub inline fn skip_space(text: [u8], at: Int) -> Int {
+  if peek(text, at) > ' ' { at } else { text.skip(at, spaces) }
+}
+
+// Returns where a document's value starts. Files from Windows often have a byte order mark first.
+pub fn skip_preamble(text: [u8]) -> Int {
+  skip_space(text, if text.starts_with([0xef, 0xbb, 0xbf]) { 3 } else { 0 })
+}
+
+pub fn expect_end(text: [u8], at: Int) {
+  if skip_space(text, at) < text.size { fail Fault { at, reason: :not_json } }
+}
+
+pub fn skip_string(text: [u8], start: Int) -> Int {
+  if peek(text, start) != '"' { fail Fault { at: start, reason: :not_json } }
+
+  var at = start + 1
+  loop {
+    at += text[at..].find_in_or_end(string_stops)
+    match (peek(text, at), peek(text, at + 1)) {
+      ('"', _) => return at + 1
+      ('\\', '"' | '\\' | '/' | 'b' | 'f' | 'n' | 'r' | 't') => at += 2
+      ('\\', 'u') if text.slice(at + 2, at + 6)?.parse_digits(16) is not none => at += 6
+      else => fail Fault { at: start, reason: :not_json }
+    }
+  }
+}
+
+fn skip_digits(text: [u8], at: Int) -> Int {
+  if not peek(text, at).is_digit() { fail Fault { at, reason: :not_json } }
+  text.skip(at, digits)
+}
+
+fn skip_number(text: [u8], start: Int) -> Int {
+  var at = start + Int(peek(text, start) == '-')
+  at = if peek(text, at) == '0' { at + 1 } else { skip_digits(text, at) }
+  if peek(text, at) == '.' { at = skip_digits(text, at + 1) }
+  if peek(text, at) is not 'e' | 'E' { return at }
+
+  exponent = at + 1 + Int(peek(text, at + 1) is '+' | '-')
+  end = skip_digits(text, exponent)
+  if end - exponent > max_exponent_digits { fail Fault { at: start, reason: :huge_exponent } }
+  end
+}
+
+fn skip_word(text: [u8], at: Int, word: [u8]) -> Int {
+  if not text[at..].starts_with(word) { fail Fault { at, reason: :not_json } }
+  at + word.size
+}
+
+pub fn skip_value(text: [u8], at: Int) -> Int { skip_nested(text, at, at, 0) }
+
+// Values are compared by recursion, so this protects the stack.
+const max_nesting = 256
+
+fn skip_nested(text: [u8], at: Int, outermost: Int, depth: Int) -> Int {
+  match peek(text, at) {
+    '"' => skip_string(text, at)
+    't' => skip_word(text, at, "true")
+    'f' => skip_word(text, at, "false")
+    'n' => skip_word(text, at, "null")
+    '{' | '[' => {
+      if depth == max_nesting { fail Fault { at: outermost, reason: :too_deep } }
+
+      var cursor = Cursor.inside(text, at)
+      while cursor.next(text) {
+        cursor.at = skip_nested(text, cursor.at, outermost, depth + 1)
+      }
+
+      cursor.at
+    }
+    else => skip_number(text, at)
+  }
+}
+
+// Steps through the members of an object or the items of a list. After each `next`, the caller
+// reads the value that starts at `at`, and sets `at` to its end.
+pub data Cursor {
+  at: Int,
+  closer: u8,
+  // How many values have been reached.
+  count: Int = 0,
+  // The current member's name, with its quotes.
+  name: Span = Span { start: 0, end: 0 },
+}
+
+// `at` is the offset of an opening brace or bracket.
+pub inline fn Cursor.inside(text: [u8], at: Int) -> Cursor {
+  Cursor { at: at + 1, closer: if text[at] == '{' { '}' } else { ']' } }
+}
+
+// Moves to the next value. If there's none, it moves past the closing mark and returns false.
+pub inline fn Cursor.next(edit self, text: [u8]) -> Bool {
+  var at = skip_space(text, @at)
+  if peek(text, at) == @closer {
+    @at = at + 1
+    return false
+  }
+
+  if @count > 0 { at = skip_mark(text, at, ',') }
+  if @closer == '}' {
+    @name = Span { start: at, end: skip_string(text, at) }
+    at = skip_mark(text, skip_space(text, @name.end), ':')
+  }
+
+  @at = at
+  @count += 1
+  true
+}
+
+// Skips a comma or a colon, and the space after it.
+inline fn skip_mark(text: [u8], at: Int, mark: u8) -> Int {
+  if peek(text, at) != mark { fail Fault { at, reason: :not_json } }
+  skip_space(text, at + 1)
+}
