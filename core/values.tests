@@ -1,0 +1,28 @@
+test same {
+  "60.50", "6.05e1"                                => true
+  "0", "-0.0e7"                                    => true
+  "100", "1E+2"                                    => true
+  "0.01", "1e-2"                                   => true
+  "1", "-1"                                        => false
+  "1", "10"                                        => false
+  "9007199254740993", "9007199254740992"           => false
+  "1", `"1"`                                       => false
+  "null", "false"                                  => false
+  `"ผัด"`, `"\u0e1c\u0E31\u0e14"`                   => true
+  `"🌶/\n"`, `"\ud83c\udf36\/\u000a"`               => true
+  `"\ud83c"`, `"\uD83C"`                           => true
+  `"\ud83c"`, `"\ud83d"`                           => false
+  `{"a":1,"b":[2]}`, `{ "b": [2.0], "\u0061": 1 }` => true
+  `{"a":1,"b":2}`, `{"a":2,"b":1}`                 => false
+  "[1,2]", "[2,1]"                                 => false
+  `["a","b"]`, `["a\"b"]`                          => false
+  "[]", "\{}"                                      => false
+}
+
+// These look alike, but the second has its tone mark and vowel typed in the other order.
+expect not same(`"น้ำ"`, `"นำ้"`)
+
+test "numbers are the same only if they're equal" (a: i16, b: i16) {
+  expect same("{a}", "{b}.00") == (a == b)
+  expect same("{a}e-1", "{Int(a) * 10}e-2")
+}
