@@ -1,0 +1,74 @@
+// The machine's instructions.
+//
+// A routine handles one kind of object, and has two blocks that name the same registers. One gives
+// the object's form in the menu, and the other its form in the view. Running forward matches the
+// menu block, which fills the registers, and then builds the view block from them. Running backward
+// matches the view block and builds the menu block. So the two directions can't disagree about
+// where a field goes.
+
+import ./values
+
+pub type Opcode =
+  // The member `name` is `register`.
+  | value
+  // The member `name` is an object, whose block comes next. `operand` is the address after that.
+  | object
+  // Ends a block.
+  | end
+
+pub data Instruction { opcode: Opcode, name: u32 = 0, register: u32 = 0, operand: u32 = 0 }
+
+// `menu` and `view` are the addresses of its blocks.
+pub data Routine { menu: Int, view: Int, register_count: Int }
+
+pub data Name { text: Text, quoted: Text }
+
+// Routine 0 handles the whole document.
+pub data Program {
+  code: List<Instruction> = [],
+  routines: List<Routine> = [],
+  names: List<Name> = [],
+}
+
+// Returns the address of the block's next member, which skips the block inside an object.
+pub inline fn Program.after(self, address: Int) -> Int {
+  if @code[address].opcode == :object { @code[address].operand } else { address + 1 }
+}
+
+// Returns the address of the block's instruction for a member, given its name as JSON spells it.
+pub fn Program.find_member(self, block: Int, quoted: [u8]) -> Int? {
+  found = @find_name(block, name => name.quoted.bytes == quoted)
+  if found is not none or not quoted.has('\\') { return found }
+
+  text = values.unescaped(quoted)
+  @find_name(block, name => name.text.bytes == text)
+}
+
+fn Program.find_name(self, block: Int, matches: fn(Name) -> Bool) -> Int? {
+  var address = block
+  while @code[address].opcode != :end {
+    if matches(@names[@code[address].name]) { return address }
+    address = @after(address)
+  }
+
+  none
+}
+
+pub fn Program.listing(self) -> Text {
+  var out = ""
+  for address, instruction in @code {
+    for number, routine in @routines {
+      if address == routine.menu { out.add("routine {number}\n menu:\n") }
+      if address == routine.view { out.add(" view:\n") }
+    }
+
+    out.add("  {address.zero_pad(3)} {instruction.opcode.name}{@operands(instruction)}\n")
+  }
+
+  out
+}
+
+fn Program.operands(self, instruction: Instruction) -> Text {
+  if instruction.opcode == :end { return "" }
+  " {@names[instruction.name].quoted} r{instruction.register}"
+}
