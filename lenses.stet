@@ -5,9 +5,14 @@ pub module
 
 import ./core/lens
 import ./core/plan
+import ./core/refusal
 
 pub type Plan = plan.Plan
 pub type BadPlan = plan.BadPlan
 pub type Mistake = plan.Mistake
 
 pub type Lens = lens.Lens
+pub type Split = lens.Split
+
+pub type Refusal = refusal.Refusal
+pub type Reason = refusal.Reason

@@ -18,8 +18,9 @@ pub type Opcode =
 
 pub data Instruction { opcode: Opcode, name: u32 = 0, register: u32 = 0, operand: u32 = 0 }
 
-// `menu` and `view` are the addresses of its blocks.
-pub data Routine { menu: Int, view: Int, register_count: Int }
+// `menu` and `view` are the addresses of its blocks. Its first registers are the plan's fields, and
+// the rest are for objects.
+pub data Routine { menu: Int, view: Int, field_count: Int, register_count: Int }
 
 pub data Name { text: Text, quoted: Text }
 

@@ -24,7 +24,7 @@ fn add_routine(edit program: Program, plan: Plan) {
   var register_count: Int = plan.fields.size
   menu = add_block(edit program, in_menu, 0, edit register_count)
   view = add_block(edit program, in_view, 0, edit register_count)
-  program.routines.push(Routine { menu, view, register_count })
+  program.routines.push(Routine { menu, view, field_count: plan.fields.size, register_count })
 }
 
 // Adds the block for leaves whose paths agree before `depth`, and returns its address. Each object

@@ -1,8 +1,21 @@
 // A compiled lens, and the calls that run it.
 
 import ./bytecode { Program }
+import ./forward
+import ./pointer
+import ./refusal { Refusal }
+import ./side { Side }
 
 pub type Lens { internal program: Program }
+
+// A menu in two parts: the view that the app gets, and the side record that it mustn't get.
+pub type Split { pub readonly view: Text, side: Side }
+
+// Fails if the menu isn't JSON, or doesn't have the form that the lens describes.
+pub fn Lens.forward(self, menu: Str) -> Split fails Refusal {
+  (view, side) = forward.run(@program, menu) catch fault { fail pointer.explain(fault, menu) }
+  Split { view: view.into_text() else panic("the machine only cuts text at ASCII marks"), side }
+}
 
 // Returns the lens's bytecode, with one instruction on each line.
 pub fn Lens.listing(self) -> Text { @program.listing() }

@@ -7,6 +7,8 @@ pub table Reason | message: Str {
   not_json       | "isn't valid JSON"
   too_deep       | "has a value that's nested more than 256 levels deep"
   huge_exponent  | "has an exponent of more than 18 digits"
+  not_object     | "should be an object"
+  repeated_name  | "appears twice in its object"
 }
 
 pub Refusal is Shown {

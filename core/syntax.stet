@@ -114,6 +114,11 @@ pub inline fn Cursor.inside(text: [u8], at: Int) -> Cursor {
   Cursor { at: at + 1, closer: if text[at] == '{' { '}' } else { ']' } }
 }
 
+pub inline fn Cursor.in_object(text: [u8], at: Int) -> Cursor {
+  if peek(text, at) != '{' { fail Fault { at, reason: :not_object } }
+  Cursor.inside(text, at)
+}
+
 // Moves to the next value. If there's none, it moves past the closing mark and returns false.
 pub inline fn Cursor.next(edit self, text: [u8]) -> Bool {
   var at = skip_space(text, @at)

@@ -1,0 +1,41 @@
+// What running forward sets aside: every byte of the menu that isn't in the view.
+//
+// An object's *shape* is its text with a 0 in place of each value, so it holds the names, their
+// order and the spaces between them. Most dishes have the same shape, which is stored once.
+//
+// An object's *record* is a series of varints. It has the number of the shape, and then for each of
+// the routine's fields, its size and offset in the object's view, or just 0 if it isn't there. It
+// ends with the size and the bytes of each hidden value, in the menu's order.
+
+import leb128
+import ./syntax { Span }
+
+pub data Side {
+  // What comes before and after the menu's outermost braces.
+  preamble: List<u8> = [],
+  trailer: List<u8> = [],
+  shapes: List<List<u8>> = [],
+  records: List<u8> = [],
+}
+
+// Marks a field that isn't there. No JSON value is empty.
+pub const absent = Span { start: 0, end: 0 }
+
+pub inline fn put_count(edit out: List<u8>, count: Int) { leb128.put(edit out, u64(count)) }
+
+pub fn put_bytes(edit out: List<u8>, bytes: [u8]) {
+  put_count(edit out, bytes.size)
+  out.extend(bytes)
+}
+
+// Starts a record, and returns its offset. The caller adds the hidden values with `put_bytes`.
+pub fn Side.start_record(edit self, shape: Int, fields: [Span]) -> Int {
+  offset = @records.size
+  put_count(edit @records, shape)
+  for field in fields {
+    put_count(edit @records, field.size())
+    if field != absent { put_count(edit @records, field.start) }
+  }
+
+  offset
+}
