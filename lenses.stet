@@ -4,6 +4,7 @@
 pub module
 
 import ./core/lens
+import ./core/patch
 import ./core/plan
 import ./core/refusal
 
@@ -13,6 +14,8 @@ pub type Mistake = plan.Mistake
 
 pub type Lens = lens.Lens
 pub type Split = lens.Split
+pub type Patch = patch.Patch
 
 pub type Refusal = refusal.Refusal
 pub type Reason = refusal.Reason
+pub type StaleMenu = patch.StaleMenu

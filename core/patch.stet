@@ -1,0 +1,65 @@
+// The result of running backward: new text for the branches that changed, and references to the
+// original menu for all the rest.
+
+import xxh
+import ./syntax { Span }
+
+pub type Patch {
+  // Identifies the menu that this patch is for.
+  menu_size: Int,
+  menu_checksum: u64,
+  pieces: List<Piece> = [],
+  new_text: List<u8> = [],
+}
+
+// A span of the original menu, or of the patch's new text.
+data Piece { is_new: Bool, span: Span }
+
+// The menu has changed since its view was made, so the patch would undo or garble that change.
+pub data StaleMenu {}
+
+pub StaleMenu is Shown {
+  fn text(self) -> Text { "the menu isn't the one that the view was made from" }
+}
+
+internal fn checksum(bytes: [u8]) -> u64 { xxh.xxh64(bytes) }
+
+internal fn Patch.new(menu_size: Int, menu_checksum: u64) -> Patch {
+  Patch { menu_size, menu_checksum }
+}
+
+// Continues the new menu with a span of the original.
+internal fn Patch.keep(edit self, span: Span) { @add_piece(Piece { is_new: false, span }) }
+
+// Continues the new menu with new text.
+internal fn Patch.write(edit self, bytes: [u8]) {
+  start = @new_text.size
+  @new_text.extend(bytes)
+  @add_piece(Piece { is_new: true, span: Span { start, end: @new_text.size } })
+}
+
+inline fn Patch.add_piece(edit self, piece: Piece) {
+  if edit @pieces.last() is some(last)
+      and last.is_new == piece.is_new
+      and last.span.end == piece.span.start {
+    last.span.end = piece.span.end
+  } else {
+    @pieces.push(piece)
+  }
+}
+
+// How many bytes of the new menu had to be rebuilt. It's 0 if the view wasn't edited.
+pub fn Patch.rebuilt_size(self) -> Int { @new_text.size }
+
+// Returns the edited menu, given the original.
+pub fn Patch.apply(self, menu: Str) -> Text fails StaleMenu {
+  if menu.size != @menu_size or checksum(menu) != @menu_checksum { fail StaleMenu {} }
+
+  var out = List<u8>()
+  out.reserve(@pieces.sum(piece => piece.span.size()))
+  for piece in @pieces {
+    out.extend(piece.span.of(if piece.is_new { @new_text[..] } else { menu.bytes }))
+  }
+
+  out.into_text() else panic("the machine only cuts text at ASCII marks")
+}
