@@ -1,6 +1,7 @@
 // Runs a program forward. One pass over the menu splits it into the view and the side record.
 
 import ./bytecode { Instruction, Program }
+import ./patch
 import ./refusal { Fault }
 import ./side { Side, absent }
 import ./syntax { Cursor, Span }
@@ -9,7 +10,7 @@ type Machine {
   program: read Program,
   menu: [u8],
   view: List<u8> = [],
-  side: Side = Side {},
+  side: Side,
   shape_numbers: Map<List<u8>, Int> = Map(),
   // Matching sets a register to a span of the menu, and building changes it to a span of the view.
   registers: List<Span> = [],
@@ -19,7 +20,12 @@ type Machine {
 }
 
 internal fn run(program: Program, menu: [u8]) -> (List<u8>, Side) {
-  var machine = Machine { program, menu }
+  var machine = Machine {
+    program,
+    menu,
+    side: Side { menu_size: menu.size, menu_checksum: patch.checksum(menu) },
+  }
+
   start = syntax.skip_preamble(menu)
   end = machine.split_object(start)
   syntax.expect_end(menu, end)

@@ -9,6 +9,8 @@ pub table Reason | message: Str {
   huge_exponent  | "has an exponent of more than 18 digits"
   not_object     | "should be an object"
   repeated_name  | "appears twice in its object"
+  unknown_field  | "isn't a field of the view"
+  missing        | "is missing"
 }
 
 pub Refusal is Shown {

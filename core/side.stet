@@ -11,6 +11,8 @@ import leb128
 import ./syntax { Span }
 
 pub data Side {
+  menu_size: Int,
+  menu_checksum: u64,
   // What comes before and after the menu's outermost braces.
   preamble: List<u8> = [],
   trailer: List<u8> = [],
@@ -38,4 +40,30 @@ pub fn Side.start_record(edit self, shape: Int, fields: [Span]) -> Int {
   }
 
   offset
+}
+
+// A position in a record, from which to read its fields and then its hidden values.
+pub data Record { shape: Int, at: Int }
+
+pub fn Side.record(self, offset: Int) -> Record {
+  var at = offset
+  shape = @next_count(edit at)
+  Record { shape, at }
+}
+
+pub fn Side.next_field(self, edit record: Record) -> Span {
+  size = @next_count(edit record.at)
+  if size == 0 { return absent }
+  start = @next_count(edit record.at)
+  Span { start, end: start + size }
+}
+
+pub fn Side.next_hidden(self, edit record: Record) -> [u8] {
+  size = @next_count(edit record.at)
+  record.at += size
+  @records[record.at - size..record.at]
+}
+
+fn Side.next_count(self, edit at: Int) -> Int {
+  Int(leb128.read(@records, edit at) else panic("a record is read as it was written"))
 }
