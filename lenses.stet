@@ -3,12 +3,14 @@
 
 pub module
 
+import ./core/bytecode
 import ./core/lens
 import ./core/patch
 import ./core/plan
 import ./core/refusal
 
 pub type Plan = plan.Plan
+pub type Uniqueness = bytecode.Uniqueness
 pub type BadPlan = plan.BadPlan
 pub type Mistake = plan.Mistake
 

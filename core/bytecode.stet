@@ -6,6 +6,9 @@
 // matches the view block and builds the menu block. So the two directions can't disagree about
 // where a field goes.
 
+import leb128
+import ./refusal { Fault }
+import ./syntax { Span }
 import ./values
 
 pub type Opcode =
@@ -13,6 +16,8 @@ pub type Opcode =
   | value
   // The member `name` is an object, whose block comes next. `operand` is the address after that.
   | object
+  // The member `name` is a list, and routine number `operand` handles each of its items.
+  | list
   // Ends a block.
   | end
 
@@ -20,7 +25,17 @@ pub data Instruction { opcode: Opcode, name: u32 = 0, register: u32 = 0, operand
 
 // `menu` and `view` are the addresses of its blocks. Its first registers are the plan's fields, and
 // the rest are for objects.
-pub data Routine { menu: Int, view: Int, field_count: Int, register_count: Int }
+pub data Routine { menu: Int, view: Int, field_count: Int, register_count: Int, key: ItemKey? }
+
+// `name` is the key's name in the view.
+pub data ItemKey { register: Int, name: Text, uniqueness: Uniqueness }
+
+// Where two items can't have the same key.
+pub type Uniqueness =
+  // In all the lists that one `map` call covers. So an item can move from one of them to another.
+  | within_menu
+  // In one list. Items of different lists are unrelated, as two dishes' "large" options are.
+  | within_list
 
 pub data Name { text: Text, quoted: Text }
 
@@ -55,11 +70,31 @@ fn Program.find_name(self, block: Int, matches: fn(Name) -> Bool) -> Int? {
   none
 }
 
+// Sets `out` to bytes that identify an item among all of the menu's. `parent` numbers the object
+// that has the item's list, and `value` is where the item's key is in `text`.
+pub fn Program.make_key(
+  self,
+  edit out: List<u8>,
+  routine: Int,
+  parent: Int,
+  text: [u8],
+  value: Span,
+) {
+  if text[value.start] is not '"' | '-' | '0'..='9' {
+    fail Fault { at: value.start, reason: :bad_key }
+  }
+
+  out.clear()
+  leb128.put(edit out, u64(routine))
+  if @routines[routine].key?.uniqueness == :within_list { leb128.put(edit out, u64(parent)) }
+  values.add_canonical(edit out, value.of(text))
+}
+
 pub fn Program.listing(self) -> Text {
   var out = ""
   for address, instruction in @code {
     for number, routine in @routines {
-      if address == routine.menu { out.add("routine {number}\n menu:\n") }
+      if address == routine.menu { out.add("routine {number}{routine.key_text()}\n menu:\n") }
       if address == routine.view { out.add(" view:\n") }
     }
 
@@ -69,7 +104,15 @@ pub fn Program.listing(self) -> Text {
   out
 }
 
+fn Routine.key_text(self) -> Text {
+  if @key is some(key) { ", key r{key.register} {key.uniqueness.name}" } else { "" }
+}
+
 fn Program.operands(self, instruction: Instruction) -> Text {
-  if instruction.opcode == :end { return "" }
-  " {@names[instruction.name].quoted} r{instruction.register}"
+  match instruction.opcode {
+    :value | :object => " {@names[instruction.name].quoted} r{instruction.register}"
+    :list =>
+      " {@names[instruction.name].quoted} r{instruction.register} routine {instruction.operand}"
+    :end => ""
+  }
 }

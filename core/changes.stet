@@ -45,6 +45,7 @@ fn Machine.match_block(self, block: Int, start: Int, edit slots: [Slot]) -> Int 
     cursor.at = match instruction.opcode {
       :value => syntax.skip_value(@edited, at)
       :object => @match_block(address + 1, at, edit slots)
+      :list => panic("lists can't run backward yet")
       :end => panic("only a member's instruction has a name")
     }
 
@@ -70,7 +71,7 @@ fn Machine.expect_groups(self, block: Int, start: Int, slots: [Slot]) {
 
 // Marks the fields that mean what they did before, and returns whether they all do.
 fn Machine.keep_unchanged(self, edit fields: [Slot]) -> Bool {
-  var record = @side.record(0), is_same = true
+  var record = @side.record(@side.rows[0].record), is_same = true
   for edit slot in fields {
     before = @side.next_field(edit record)
     match slot {

@@ -1,30 +1,44 @@
 // Turns a plan into bytecode. The plan's calls have already checked it, so this can't fail.
 
 import json
-import ./bytecode { Instruction, Name, Program, Routine }
+import ./bytecode { Instruction, ItemKey, Name, Program, Routine }
 import ./plan { Plan }
 
 // An instruction, and the path of the member that it's for.
 data Leaf { path: List<Text>, instruction: Instruction }
 
+// A routine that has its number, and is waiting for its code.
+data Job { plan: Plan, key: ItemKey? }
+
 internal fn compile(plan: Plan) -> Program {
-  var program = Program {}
-  add_routine(edit program, plan)
+  var program = Program {}, jobs: List<Job> = [Job { plan, key: none }]
+  while program.routines.size < jobs.size {
+    add_routine(edit program, copy jobs[program.routines.size], edit jobs)
+  }
+
   program
 }
 
-fn add_routine(edit program: Program, plan: Plan) {
+fn add_routine(edit program: Program, job: Job, edit jobs: List<Job>) {
   var in_menu = List<Leaf>(), in_view = List<Leaf>()
-  for register, field in plan.fields {
-    instruction = Instruction { opcode: :value, register: u32(register) }
+  for register, field in job.plan.fields {
+    var instruction = Instruction { opcode: :value, register: u32(register) }
+    if field.items is some(items) {
+      instruction = Instruction { ..instruction, opcode: :list, operand: u32(jobs.size) }
+      name = items.plan.fields[items.key].in_view[0]
+      key = ItemKey { register: items.key, name, uniqueness: items.uniqueness }
+      jobs.push(Job { plan: items.plan, key })
+    }
+
     in_menu.push(Leaf { path: field.in_menu, instruction })
     in_view.push(Leaf { path: field.in_view, instruction })
   }
 
-  var register_count: Int = plan.fields.size
+  field_count = job.plan.fields.size
+  var register_count: Int = field_count
   menu = add_block(edit program, in_menu, 0, edit register_count)
   view = add_block(edit program, in_view, 0, edit register_count)
-  program.routines.push(Routine { menu, view, field_count: plan.fields.size, register_count })
+  program.routines.push(Routine { menu, view, field_count, register_count, key: job.key })
 }
 
 // Adds the block for leaves whose paths agree before `depth`, and returns its address. Each object

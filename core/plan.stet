@@ -1,5 +1,6 @@
 // The calls that describe a lens. Each one says where fields of the menu appear in the view.
 
+import ./bytecode { Uniqueness }
 import ./compiler
 import ./lens { Lens }
 
@@ -8,7 +9,10 @@ import ./lens { Lens }
 pub type Plan { internal fields: List<Field> }
 
 // The paths start at the plan's object.
-internal data Field { in_menu: List<Text>, in_view: List<Text> }
+internal data Field { in_menu: List<Text>, in_view: List<Text>, items: Items? = none }
+
+// How to map a list. `key` is the position of the key among the plan's fields.
+internal data Items { plan: Plan, key: Int, uniqueness: Uniqueness }
 
 pub data BadPlan { field: Text, mistake: Mistake }
 
@@ -17,6 +21,7 @@ pub table Mistake | message: Str {
   name_taken      | "is already a name in the view"
   not_in_view     | "isn't in the view"
   empty_group     | "would be an empty group"
+  not_a_key       | "isn't a value at the top of the item's view, so it can't be a key"
 }
 
 pub BadPlan is Shown {
@@ -72,6 +77,25 @@ pub fn Plan.ungroup(take self, name: Str, inner: Plan) -> Plan fails BadPlan {
     @fields.push(lifted)
   }
 
+  self
+}
+
+// Shows the list `name`, with each of its objects as `item` shows it. `key` is the field of an
+// item's view that tells it from the others.
+pub fn Plan.map(
+  take self,
+  name: Str,
+  key: Str,
+  item: Plan,
+  unique: Uniqueness = :within_menu,
+) -> Plan fails BadPlan {
+  @expect_unused(name)
+  @expect_free(name)
+  position = item.fields.find_where(field => field.in_view == [key] and field.items is none)
+    else fail BadPlan { field: key, mistake: :not_a_key }
+
+  items = Items { plan: item, key: position, uniqueness: unique }
+  @fields.push(Field { in_menu: [name], in_view: [name], items })
   self
 }
 

@@ -30,7 +30,7 @@ internal fn run(program: Program, side: Side, view: [u8], edited: [u8], root: Ch
   }
 
   if root is some(change) {
-    machine.patch.write(side.preamble)
+    machine.patch.write(side.shapes[side.rows[0].gap])
     machine.build_object(change)
     machine.patch.write(side.trailer)
   } else {
@@ -42,7 +42,7 @@ internal fn run(program: Program, side: Side, view: [u8], edited: [u8], root: Ch
 
 fn Machine.build_object(edit self, change: Change) {
   routine = @program.routines[0]
-  var record = @side.record(0)
+  var record = @side.record(@side.rows[0].record)
   for _ in 0..routine.field_count { _ = @side.next_field(edit record) }
 
   var frame = Frame { record, is_placed: List.filled(routine.register_count, false) }

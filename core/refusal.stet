@@ -11,6 +11,10 @@ pub table Reason | message: Str {
   repeated_name  | "appears twice in its object"
   unknown_field  | "isn't a field of the view"
   missing        | "is missing"
+  not_list       | "should be a list"
+  no_key         | "has no key"
+  bad_key        | "is a key, so it should be a string or a number"
+  repeated_key   | "is already the key of another item"
 }
 
 pub Refusal is Shown {

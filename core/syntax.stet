@@ -7,6 +7,8 @@ pub data Span { start: Int, end: Int }
 
 pub fn Span.size(self) -> Int { @end - @start }
 
+pub fn Span.moved(self, by: Int) -> Span { Span { start: @start + by, end: @end + by } }
+
 pub fn Span.of(self, text: [u8]) -> [u8] {
   from text
 
@@ -116,6 +118,11 @@ pub inline fn Cursor.inside(text: [u8], at: Int) -> Cursor {
 
 pub inline fn Cursor.in_object(text: [u8], at: Int) -> Cursor {
   if peek(text, at) != '{' { fail Fault { at, reason: :not_object } }
+  Cursor.inside(text, at)
+}
+
+pub inline fn Cursor.in_list(text: [u8], at: Int) -> Cursor {
+  if peek(text, at) != '[' { fail Fault { at, reason: :not_list } }
   Cursor.inside(text, at)
 }
 
