@@ -27,8 +27,7 @@ pub data Instruction { opcode: Opcode, name: u32 = 0, register: u32 = 0, operand
 // the rest are for objects.
 pub data Routine { menu: Int, view: Int, field_count: Int, register_count: Int, key: ItemKey? }
 
-// `name` is the key's name in the view.
-pub data ItemKey { register: Int, name: Text, uniqueness: Uniqueness }
+pub data ItemKey { register: Int, uniqueness: Uniqueness }
 
 // Where two items can't have the same key.
 pub type Uniqueness =

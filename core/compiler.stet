@@ -25,8 +25,7 @@ fn add_routine(edit program: Program, job: Job, edit jobs: List<Job>) {
     var instruction = Instruction { opcode: :value, register: u32(register) }
     if field.items is some(items) {
       instruction = Instruction { ..instruction, opcode: :list, operand: u32(jobs.size) }
-      name = items.plan.fields[items.key].in_view[0]
-      key = ItemKey { register: items.key, name, uniqueness: items.uniqueness }
+      key = ItemKey { register: items.key, uniqueness: items.uniqueness }
       jobs.push(Job { plan: items.plan, key })
     }
 

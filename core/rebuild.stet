@@ -2,7 +2,7 @@
 // their registers and from the shapes and hidden values in the side record.
 
 import ./bytecode { Program }
-import ./changes { Change }
+import ./changes { Change, Entry }
 import ./patch { Patch }
 import ./side { Record, Side, absent }
 import ./syntax { Cursor, Span }
@@ -10,7 +10,8 @@ import ./syntax { Cursor, Span }
 type Machine { program: read Program, side: read Side, view: [u8], edited: [u8], patch: Patch }
 
 // An object that's being rebuilt. `is_placed` says which registers its shape has had a member for.
-type Frame { record: Record, is_placed: List<Bool> }
+// A new item has no record.
+type Frame { record: Record?, is_placed: List<Bool> }
 
 // How an object's shape spaces its members, so that new ones can be spaced in the same way.
 type Spacing {
@@ -20,7 +21,9 @@ type Spacing {
   is_started: Bool = false,
 }
 
-internal fn run(program: Program, side: Side, view: [u8], edited: [u8], root: Change?) -> Patch {
+const empty_object = `{}`
+
+internal fn run(program: Program, side: Side, view: [u8], edited: [u8], root: Entry) -> Patch {
   var machine = Machine {
     program,
     side,
@@ -29,7 +32,7 @@ internal fn run(program: Program, side: Side, view: [u8], edited: [u8], root: Ch
     patch: Patch(side.menu_size, side.menu_checksum),
   }
 
-  if root is some(change) {
+  if root is :changed(change) {
     machine.patch.write(side.shapes[side.rows[0].gap])
     machine.build_object(change)
     machine.patch.write(side.trailer)
@@ -41,12 +44,17 @@ internal fn run(program: Program, side: Side, view: [u8], edited: [u8], root: Ch
 }
 
 fn Machine.build_object(edit self, change: Change) {
-  routine = @program.routines[0]
-  var record = @side.record(@side.rows[0].record)
-  for _ in 0..routine.field_count { _ = @side.next_field(edit record) }
+  routine = @program.routines[change.routine]
+  var frame = Frame { record: none, is_placed: List.filled(routine.register_count, false) }
+  var shape = empty_object.bytes
+  if change.row is some(row) {
+    var record = @side.record(row)
+    for _ in 0..routine.field_count { _ = @side.next_field(edit record) }
+    shape = @side.shapes[record.shape]
+    frame.record = record
+  }
 
-  var frame = Frame { record, is_placed: List.filled(routine.register_count, false) }
-  _ = @build_block(routine.menu, @side.shapes[record.shape], change, edit frame)
+  _ = @build_block(routine.menu, shape, change, edit frame)
 }
 
 // Follows the object at the start of `shape`, and returns its size there.
@@ -65,14 +73,17 @@ fn Machine.build_block(
     spacing.colon = Span { start: cursor.name.end, end: cursor.at }
 
     match @program.find_member(block, cursor.name.of(shape)) {
-      some(address) if @is_removed(address, change) => cursor.at += 1
+      some(address) if @is_removed(address, change) and shape[cursor.at] != 'n' => {
+        cursor.at += placeholder_size(shape[cursor.at..])
+      }
       some(address) => {
         @start_member(cursor.name.of(shape), shape, edit spacing)
         cursor.at += @build_value(address, shape[cursor.at..], change, edit frame)
       }
       none => {
         @start_member(cursor.name.of(shape), shape, edit spacing)
-        @patch.write(@side.next_hidden(edit frame.record))
+        edit record = frame.record else panic("a new item's shape has no members")
+        @patch.write(@side.next_hidden(edit record))
         cursor.at += 1
       }
     }
@@ -98,13 +109,13 @@ fn Machine.build_block(
 
 fn Machine.is_removed(self, address: Int, change: Change) -> Bool {
   instruction = @program.code[address]
-  instruction.opcode == :value and change.slots[instruction.register] is :empty
+  instruction.opcode != :object and change.slots[instruction.register] is :empty
 }
 
 // Whether there's anything to write for a member, or for the members inside it.
 fn Machine.has_content(self, address: Int, change: Change) -> Bool {
   @program.code[address..@program.after(address)].any(instruction => {
-    instruction.opcode == :value and change.slots[instruction.register] is not :empty
+    instruction.opcode is :value | :list and change.slots[instruction.register] is not :empty
   })
 }
 
@@ -136,10 +147,56 @@ fn Machine.build_value(
   match change.slots[instruction.register] {
     :kept(span) => @patch.write(span.of(@view))
     :edited(span) => @patch.write(span.of(@edited))
+    :list(listed) => {
+      @build_items(instruction.operand, change.row, listed.entries)
+      @patch.write(if shape[0] == '[' { shape[1..placeholder_size(shape)] } else { "]".bytes })
+    }
     :empty if @has_content(address, change) =>
-      _ = @build_block(address + 1, "\{}", change, edit frame)
+      _ = @build_block(address + 1, empty_object, change, edit frame)
     :empty => @patch.write("null")
   }
 
-  if shape[0] == 'n' { "null".size } else { 1 }
+  placeholder_size(shape)
+}
+
+// A value in a shape is an object, or else one of these.
+fn placeholder_size(shape: [u8]) -> Int {
+  match shape[0] {
+    '[' => shape.find_or_end(']') + 1
+    'n' => "null".size
+    else => 1
+  }
+}
+
+// Writes a list up to the end of its last item. Items that are still neighbors keep the gap between
+// them, so a run of unchanged ones becomes a single piece of the patch.
+fn Machine.build_items(edit self, routine: Int, parent: Int?, entries: [Entry]) {
+  first = if parent is some(row) { @side.first_item(row, routine) } else { none }
+  var previous: Int? = none
+  @patch.write("[")
+  for position, entry in entries {
+    row = entry.row()
+    if previous is some(before) and row is some(after) and @side.next_item(before) == after {
+      @patch.keep(Span { start: @side.rows[before].menu.end, end: @side.rows[after].menu.start })
+    } else {
+      @write_new_gap(first, position)
+    }
+
+    match entry {
+      :same(same) => @patch.keep(@side.rows[same].menu)
+      :changed(change) => @build_object(change)
+    }
+
+    previous = row
+  }
+}
+
+// Spaces an item as the old list, which began with the row `first`, spaced its own.
+fn Machine.write_new_gap(edit self, first: Int?, position: Int) {
+  if position > 0 and first is some(row) and @side.next_item(row) is some(second) {
+    return @patch.write(@side.shapes[@side.rows[second].gap])
+  }
+
+  if position > 0 { @patch.write(",") }
+  if first is some(row) { @patch.write(@side.shapes[@side.rows[row].gap]) }
 }

@@ -38,6 +38,25 @@ pub data Row {
   record: Int = 0,
 }
 
+// Returns the first item of one of an object's lists. A parent past the rows is new, and has none.
+pub fn Side.first_item(self, parent: Int, routine: Int) -> Int? {
+  end = (try @rows.get(parent)).end
+  var row = parent + 1
+  while row < end {
+    if @rows[row].routine == routine { return row }
+    row = @rows[row].end
+  }
+
+  none
+}
+
+// Returns the item that follows this one in its list.
+pub fn Side.next_item(self, row: Int) -> Int? {
+  item = @rows[row]
+  next = try @rows.get(item.end)
+  if next.parent == item.parent and next.routine == item.routine { item.end } else { none }
+}
+
 // Marks a field that isn't there. No JSON value is empty.
 pub const absent = Span { start: 0, end: 0 }
 
@@ -62,18 +81,19 @@ pub fn Side.start_record(edit self, shape: Int, fields: [Span], origin: Int) -> 
 }
 
 // A position in a record, from which to read its fields and then its hidden values.
-pub data Record { shape: Int, at: Int }
+pub data Record { shape: Int, at: Int, origin: Int }
 
-pub fn Side.record(self, offset: Int) -> Record {
-  var at = offset
+pub fn Side.record(self, row: Int) -> Record {
+  var at = @rows[row].record
   shape = @next_count(edit at)
-  Record { shape, at }
+  Record { shape, at, origin: @rows[row].view.start }
 }
 
+// Returns where the next field is in the view.
 pub fn Side.next_field(self, edit record: Record) -> Span {
   size = @next_count(edit record.at)
   if size == 0 { return absent }
-  start = @next_count(edit record.at)
+  start = record.origin + @next_count(edit record.at)
   Span { start, end: start + size }
 }
 

@@ -1,4 +1,5 @@
-import lenses { BadPlan, Lens, Plan, Refusal }
+import json
+import lenses { BadPlan, Lens, Patch, Plan, Refusal }
 
 fn menu_lens() -> Lens {
   option = Plan().show(["size"])
@@ -71,4 +72,84 @@ test "a key has to be a value at the top of the item's view" {
     mistake: :not_a_key,
     ..,
   }
+}
+
+fn patch_for(edited: Str) -> Patch {
+  lens = menu_lens()
+  lens.backward(lens.forward(menu), edited)
+}
+
+fn put(edited: Str) -> Text { patch_for(edited).apply(menu) }
+
+const pad_thai_line = `{"sku": 1, "name": "ผัดไทย", "note": "ถั่วแยก"}`
+const basil_line = `{"sku": 2, "name": "กะเพรา", "note": "ไฟแรง"}`
+const indent = "\n    "
+
+test "reordered dishes keep their own notes" {
+  expect put(view_with([basil, pad_thai, rice], [soup]))
+    == menu.replace("{pad_thai_line},{indent}{basil_line}", "{basil_line},{indent}{pad_thai_line}")
+}
+
+test "a dish that's renamed and moved to another section keeps its note" {
+  expect put(view_with([pad_thai, rice], [`{"name":"กะเพราไก่","id":2}`, soup]))
+    == menu
+      .replace("{basil_line},{indent}", "")
+      .replace(`{"sku": 4`, basil_line.replace("กะเพรา", "กะเพราไก่") + "," + indent + `{"sku": 4`)
+}
+
+test "a dish that takes another's place doesn't get its note" {
+  expect put(view_with([`{"id":9,"name":"ผัดไทย"}`, basil, rice], [soup]))
+    == menu.replace(pad_thai_line, `{"sku":9,"name":"ผัดไทย"}`)
+}
+
+test "options with the same key in different dishes are unrelated" {
+  large_basil = `{"id":2,"name":"กะเพรา","options":[{"size":"L"}]}`
+  expect put(view_with([pad_thai, large_basil, `{"id":3,"name":"ข้าวผัด"}`], [soup]))
+    == menu
+      .replace(`"ไฟแรง"`, `"ไฟแรง", "options": [{"size":"L"}]`)
+      .replace(`, "options": [{"size": "L", "rice": 300}]`, "")
+}
+
+test "only the objects on the way to an edit are rebuilt" {
+  patch = patch_for(view_with([pad_thai, basil.replace("กะเพรา", "x"), rice], [soup]))
+  around =
+    `{"sections": [` + "\n  " + `{"id": "wok", "station": 1, "dishes": [` + indent + "\n  ]}\n]}"
+  expect patch.rebuilt_size() == around.size + basil_line.replace("กะเพรา", "x").size
+}
+
+test "nothing is rebuilt for a view that was only laid out anew" {
+  patch = patch_for(json.pretty(view_with([pad_thai, basil, rice], [soup])))
+  expect patch.rebuilt_size() == 0 and patch.apply(menu) == menu
+}
+
+test "a repeated key is refused at its second use" {
+  expect put(view_with([pad_thai, pad_thai], [])) fails Refusal {
+    path: "/sections/0/dishes/1/id",
+    reason: :repeated_key,
+  }
+
+  expect put(view_with([`{"id":9}`], [`{"id":9}`])) fails Refusal {
+    path: "/sections/1/dishes/0/id",
+    reason: :repeated_key,
+  }
+
+  // The second section's bytes haven't changed, so this would be missed if it were only skipped.
+  expect put(view_with([soup], [soup])) fails Refusal {
+    path: "/sections/1/dishes/0/id",
+    reason: :repeated_key,
+  }
+}
+
+test "an item needs a key" {
+  expect put(view_with([pad_thai, `{}`], [])) fails Refusal {
+    path: "/sections/0/dishes/1",
+    reason: :no_key,
+  }
+
+  expect put(view_with([`{"id":[]}`], [])) fails Refusal {
+    path: "/sections/0/dishes/0/id",
+    reason: :bad_key,
+  }
+
+  expect put(`{"sections":null}`) fails Refusal { path: "/sections", reason: :not_list }
 }
