@@ -10,6 +10,7 @@ import ./core/plan
 import ./core/refusal
 
 pub type Plan = plan.Plan
+pub type Test = plan.Test
 pub type Uniqueness = bytecode.Uniqueness
 pub type BadPlan = plan.BadPlan
 pub type Mistake = plan.Mistake

@@ -4,7 +4,7 @@
 // the object's form in the menu, and the other its form in the view. Running forward matches the
 // menu block, which fills the registers, and then builds the view block from them. Running backward
 // matches the view block and builds the menu block. So the two directions can't disagree about
-// where a field goes.
+// where a field goes. Between the two come the filters' tests, which both directions run.
 
 import leb128
 import ./refusal { Fault }
@@ -18,14 +18,30 @@ pub type Opcode =
   | object
   // The member `name` is a list, and routine number `operand` handles each of its items.
   | list
+  // The member `name` is `register`, and goes in the side record.
+  | hidden
+  // The same, but in a new item the register starts as constant number `operand`.
+  | preset
+  // These test `register` against constant number `operand`.
+  | equals
+  | differs
+  | at_least
+  | at_most
   // Ends a block.
   | end
 
 pub data Instruction { opcode: Opcode, name: u32 = 0, register: u32 = 0, operand: u32 = 0 }
 
-// `menu` and `view` are the addresses of its blocks. Its first registers are the plan's fields, and
-// the rest are for objects.
-pub data Routine { menu: Int, view: Int, field_count: Int, register_count: Int, key: ItemKey? }
+// `menu`, `tests` and `view` are the addresses of its parts. Its first registers are for shown
+// fields, and the rest are for hidden ones and objects.
+pub data Routine {
+  menu: Int,
+  tests: Int,
+  view: Int,
+  field_count: Int,
+  register_count: Int,
+  key: ItemKey?,
+}
 
 pub data ItemKey { register: Int, uniqueness: Uniqueness }
 
@@ -43,6 +59,8 @@ pub data Program {
   code: List<Instruction> = [],
   routines: List<Routine> = [],
   names: List<Name> = [],
+  // JSON values.
+  constants: List<Text> = [],
 }
 
 // Returns the address of the block's next member, which skips the block inside an object.
@@ -67,6 +85,26 @@ fn Program.find_name(self, block: Int, matches: fn(Name) -> Bool) -> Int? {
   }
 
   none
+}
+
+pub fn Program.tests_of(self, routine: Routine) -> [Instruction] {
+  from self
+
+  @code[routine.tests..routine.view]
+}
+
+// Runs a test on the value in its register, which is empty if the object lacks that field.
+pub fn Program.passes(self, test: Instruction, value: [u8]) -> Bool {
+  if value.is_empty() { return test.opcode == :differs }
+
+  constant = @constants[test.operand]
+  match test.opcode {
+    :equals => values.same(value, constant)
+    :differs => not values.same(value, constant)
+    :at_least => values.is_number(value) and values.is_at_most(constant, value)
+    :at_most => values.is_number(value) and values.is_at_most(value, constant)
+    else => panic("only a test is among a routine's tests")
+  }
 }
 
 // Sets `out` to bytes that identify an item among all of the menu's. `parent` numbers the object
@@ -94,6 +132,7 @@ pub fn Program.listing(self) -> Text {
   for address, instruction in @code {
     for number, routine in @routines {
       if address == routine.menu { out.add("routine {number}{routine.key_text()}\n menu:\n") }
+      if address == routine.tests and address < routine.view { out.add(" tests:\n") }
       if address == routine.view { out.add(" view:\n") }
     }
 
@@ -108,10 +147,12 @@ fn Routine.key_text(self) -> Text {
 }
 
 fn Program.operands(self, instruction: Instruction) -> Text {
-  match instruction.opcode {
-    :value | :object => " {@names[instruction.name].quoted} r{instruction.register}"
-    :list =>
-      " {@names[instruction.name].quoted} r{instruction.register} routine {instruction.operand}"
+  Instruction { opcode, name, register, operand } = instruction
+  match opcode {
+    :value | :object | :hidden => " {@names[name].quoted} r{register}"
+    :list => " {@names[name].quoted} r{register} routine {operand}"
+    :preset => " {@names[name].quoted} r{register} {@constants[operand]}"
+    :equals | :differs | :at_least | :at_most => " r{register} {@constants[operand]}"
     :end => ""
   }
 }

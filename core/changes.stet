@@ -3,7 +3,7 @@
 //
 // An item whose bytes are those of its old view isn't parsed, however much is inside it.
 
-import ./bytecode { Program }
+import ./bytecode { Program, Routine }
 import ./refusal { Fault }
 import ./side { Side, absent }
 import ./syntax { Cursor, Span }
@@ -33,6 +33,8 @@ internal type Slot =
   // A span of the edited view.
   | edited(Span)
   | list(Listed)
+  // The number of a constant.
+  | preset(Int)
 
 internal data Listed { entries: List<Entry>, is_same: Bool }
 
@@ -56,7 +58,18 @@ internal fn find(program: Program, side: Side, view: [u8], edited: [u8]) -> Entr
   var machine = Machine { program, side, view, edited, is_used: List.filled(side.rows.size, false) }
   (root, end) = machine.match_object(0, 0, syntax.skip_preamble(edited))
   syntax.expect_end(edited, end)
+  machine.expect_hidden_items_kept()
   root
+}
+
+// The editor can't see what a filter hides, so can't have meant to delete it. This fault's offset
+// is in the old view, since the edited one no longer has the list.
+fn Machine.expect_hidden_items_kept(self) {
+  for row, is_used in @is_used {
+    if not is_used and @side.rows[row].is_hidden {
+      fail Fault { at: @side.rows[row].view.start, reason: :holds_hidden_items }
+    }
+  }
 }
 
 // Runs a routine on the object at `start`, and also returns its end.
@@ -68,6 +81,8 @@ fn Machine.match_object(edit self, number: Int, row: Int?, start: Int) -> (Entry
   }
 
   end = @match_block(routine.view, start, edit frame)
+  if row is none { @load_presets(routine, edit frame.slots) }
+  @expect_shown(routine, row is none, start, frame.slots)
   if row is some(known) {
     @is_used[known] = true
     if @keep_unchanged(known, edit frame.slots[..routine.field_count]) {
@@ -76,6 +91,29 @@ fn Machine.match_object(edit self, number: Int, row: Int?, start: Int) -> (Entry
   }
 
   (:changed(Change { routine: number, row, slots: take frame.slots }), end)
+}
+
+fn Machine.load_presets(self, routine: Routine, edit slots: [Slot]) {
+  for instruction in @program.code[routine.menu..routine.tests] {
+    if instruction.opcode == :preset { slots[instruction.register] = :preset(instruction.operand) }
+  }
+}
+
+// Refuses an item that the filters would leave out of the next view.
+fn Machine.expect_shown(self, routine: Routine, is_new: Bool, start: Int, slots: [Slot]) {
+  for test in @program.tests_of(routine) {
+    // An old item's hidden fields have passed already, and an edit can't change them.
+    if not is_new and test.register >= routine.field_count { continue }
+
+    (value, at) = match slots[test.register] {
+      :edited(span) => (span.of(@edited), span.start)
+      :preset(constant) => (@program.constants[constant].bytes, start)
+      :empty => (absent.of(@edited), start)
+      :kept(_) | :list(_) => panic("tests are of values, and run before any is marked as kept")
+    }
+
+    if not @program.passes(test, value) { fail Fault { at, reason: :filtered_out } }
+  }
 }
 
 // Matches the object at `start` against a view block, and returns its end.
@@ -106,7 +144,7 @@ fn Machine.match_member(edit self, address: Int, start: Int, edit frame: Frame) 
       frame.slots[instruction.register] = :list(listed)
       return list_end
     }
-    :end => panic("only a member's instruction has a name")
+    else => panic("a view block only has values, objects and lists")
   }
 
   frame.slots[instruction.register] = :edited(Span { start, end })
@@ -128,7 +166,10 @@ fn Machine.expect_groups(self, block: Int, start: Int, slots: [Slot]) {
 
 fn Machine.match_list(edit self, routine: Int, parent: Int, start: Int) -> (Listed, Int) {
   var cursor = Cursor.in_list(@edited, start), entries = List<Entry>(), is_same = true
-  var expected = @side.first_item(parent, routine)
+  first = @side.first_item(parent, routine)
+  @keep_hidden_items(first)
+
+  var expected = @side.skip_hidden(first)
   while cursor.next(@edited) {
     // An item usually follows the one that it followed before, and then its key isn't needed.
     row = if expected is some(guess) and @is_intact(guess, cursor.at) {
@@ -139,12 +180,21 @@ fn Machine.match_list(edit self, routine: Int, parent: Int, start: Int) -> (List
 
     (entry, end) = @match_item(routine, row, cursor.at)
     is_same = is_same and entry is :same(_) and row == expected
-    if row is some(known) { expected = @side.next_item(known) }
+    if row is some(known) { expected = @side.skip_hidden(@side.next_item(known)) }
     entries.push(entry)
     cursor.at = end
   }
 
   (Listed { entries, is_same: is_same and expected is none }, cursor.at)
+}
+
+// A list that's still in the view keeps its hidden items.
+fn Machine.keep_hidden_items(edit self, first: Int?) {
+  var next = first
+  while next is some(row) {
+    if @side.rows[row].is_hidden { @is_used[row..@side.rows[row].end].fill(true) }
+    next = @side.next_item(row)
+  }
 }
 
 fn Machine.match_item(edit self, routine: Int, row: Int?, start: Int) -> (Entry, Int) {
@@ -168,6 +218,10 @@ fn Machine.identify(edit self, routine: Int, parent: Int, start: Int) -> Int? {
   value = @find_key(routine, start)
   @program.make_key(edit @key, routine, parent, @edited, value)
   row = copy @side.keys.get(@key)
+  if row is some(known) and @side.rows[known].is_hidden {
+    fail Fault { at: value.start, reason: :key_is_hidden }
+  }
+
   is_repeated = if row is some(known) { @is_used[known] } else { not @new_keys.add(@key) }
   if is_repeated { fail Fault { at: value.start, reason: :repeated_key } }
   row

@@ -1,14 +1,14 @@
 // Turns a plan into bytecode. The plan's calls have already checked it, so this can't fail.
 
 import json
-import ./bytecode { Instruction, ItemKey, Name, Program, Routine }
-import ./plan { Plan }
+import ./bytecode { Instruction, ItemKey, Name, Opcode, Program, Routine, Uniqueness }
+import ./plan { Field, Plan, Test }
 
 // An instruction, and the path of the member that it's for.
 data Leaf { path: List<Text>, instruction: Instruction }
 
-// A routine that has its number, and is waiting for its code.
-data Job { plan: Plan, key: ItemKey? }
+// A routine that has its number, and is waiting for its code. The root's has no key.
+data Job { plan: Plan, key: (Text, Uniqueness)? }
 
 internal fn compile(plan: Plan) -> Program {
   var program = Program {}, jobs: List<Job> = [Job { plan, key: none }]
@@ -20,24 +20,65 @@ internal fn compile(plan: Plan) -> Program {
 }
 
 fn add_routine(edit program: Program, job: Job, edit jobs: List<Job>) {
-  var in_menu = List<Leaf>(), in_view = List<Leaf>()
-  for register, field in job.plan.fields {
-    var instruction = Instruction { opcode: :value, register: u32(register) }
-    if field.items is some(items) {
-      instruction = Instruction { ..instruction, opcode: :list, operand: u32(jobs.size) }
-      key = ItemKey { register: items.key, uniqueness: items.uniqueness }
-      jobs.push(Job { plan: items.plan, key })
+  fields = job.plan.fields.sorted_by(field => not field.is_shown())
+  var in_menu = List<Leaf>(), in_view = List<Leaf>(), key: ItemKey? = none
+  for register, field in fields {
+    instruction = Instruction {
+      ..field_instruction(edit program, field, edit jobs),
+      register: u32(register),
     }
 
     in_menu.push(Leaf { path: field.in_menu, instruction })
-    in_view.push(Leaf { path: field.in_view, instruction })
+    if field.is_shown() { in_view.push(Leaf { path: field.in_view, instruction }) }
+    if job.key is some((name, uniqueness)) and field.in_view == [name] {
+      key = ItemKey { register, uniqueness }
+    }
   }
 
-  field_count = job.plan.fields.size
-  var register_count: Int = field_count
+  var register_count: Int = fields.size
   menu = add_block(edit program, in_menu, 0, edit register_count)
+  tests = program.code.size
+  for register, field in fields {
+    for test in field.tests { add_test(edit program, test, u32(register)) }
+  }
+
   view = add_block(edit program, in_view, 0, edit register_count)
-  program.routines.push(Routine { menu, view, field_count, register_count, key: job.key })
+  program.routines.push(Routine {
+    menu,
+    tests,
+    view,
+    field_count: in_view.size,
+    register_count,
+    key,
+  })
+}
+
+fn field_instruction(edit program: Program, field: Field, edit jobs: List<Job>) -> Instruction {
+  if field.items is some(items) {
+    jobs.push(Job { plan: items.plan, key: (items.key, items.uniqueness) })
+    Instruction { opcode: :list, operand: u32(jobs.size - 1) }
+  } else if field.preset is some(value) {
+    Instruction { opcode: :preset, operand: add_constant(edit program, value) }
+  } else {
+    Instruction { opcode: if field.is_shown() { :value } else { :hidden } }
+  }
+}
+
+fn add_test(edit program: Program, test: Test, register: u32) {
+  (opcode, constant) = match test {
+    :equals(value) => (Opcode.equals, copy value)
+    :differs(value) => (Opcode.differs, copy value)
+    :at_least(limit) => (Opcode.at_least, "{limit}")
+    :at_most(limit) => (Opcode.at_most, "{limit}")
+  }
+
+  operand = add_constant(edit program, constant)
+  program.code.push(Instruction { opcode, register, operand })
+}
+
+fn add_constant(edit program: Program, value: Str) -> u32 {
+  program.constants.push(value)
+  u32(program.constants.size - 1)
 }
 
 // Adds the block for leaves whose paths agree before `depth`, and returns its address. Each object

@@ -57,6 +57,7 @@ fn Machine.split_object(edit self, number: Int, parent: Int, start: Int, edit fr
   frame.registers.grow_by(routine.register_count, absent)
   frame.shape.clear()
   frame.hidden.clear()
+  record_start = @side.records.size
   @side.rows.push(Row { routine: number, parent, gap: frame.last_gap })
 
   end = @match_block(routine.menu, start, edit frame)
@@ -69,7 +70,13 @@ fn Machine.split_object(edit self, number: Int, parent: Int, start: Int, edit fr
     }
   }
 
-  @save_shown(number, edit frame)
+  if @program.tests_of(routine)
+      .all(test => @program.passes(test, frame.registers[test.register].of(@menu))) {
+    @save_shown(number, edit frame)
+  } else {
+    @save_hidden(frame.row, Span { start, end }, record_start)
+  }
+
   row_count = @side.rows.size
   edit row = @side.rows[frame.row]
   row.menu = Span { start, end }
@@ -89,6 +96,17 @@ fn Machine.save_shown(edit self, number: Int, edit frame: Frame) {
   record = @side.start_record(frame.last_shape, frame.registers[..routine.field_count], start)
   for value in frame.hidden { side.put_bytes(edit @side.records, value.of(@menu)) }
   @side.rows[frame.row].record = record
+}
+
+// Replaces the records of all that's inside an item with the item's text. The rows inside it stay,
+// so that their keys can't be given to new items.
+fn Machine.save_hidden(edit self, row: Int, text: Span, record_start: Int) {
+  for edit inner in @side.rows[row..] {
+    inner = Row { ..inner, is_hidden: true, view: absent, record: record_start }
+  }
+
+  @side.records.truncate(record_start)
+  side.put_bytes(edit @side.records, text.of(@menu))
 }
 
 fn Machine.shape_number(edit self, shape: [u8], guess: Int) -> Int {
@@ -134,7 +152,8 @@ fn Machine.match_member(edit self, address: Int, start: Int, edit frame: Frame) 
     }
     :object => @match_block(address + 1, start, edit frame)
     :list => @match_list(instruction.operand, start, edit frame)
-    :end => panic("only a member's instruction has a name")
+    :hidden | :preset => @hide_value(start, edit frame)
+    else => panic("a menu block only has members")
   }
 
   frame.registers[instruction.register] = Span { start, end }

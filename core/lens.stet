@@ -23,7 +23,10 @@ pub fn Lens.forward(self, menu: Str) -> Split fails Refusal {
 // Returns the patch that makes the menu's view equal to `edited`, or fails if no menu's would be.
 pub fn Lens.backward(self, split: Split, edited: Str) -> Patch fails Refusal {
   root = changes.find(@program, split.side, split.view, edited) catch fault {
-    fail pointer.explain(fault, edited)
+    fail pointer.explain(
+      fault,
+      if fault.reason == :holds_hidden_items { split.view } else { edited },
+    )
   }
 
   rebuild.run(@program, split.side, split.view, edited, root)

@@ -3,16 +3,28 @@
 import ./bytecode { Uniqueness }
 import ./compiler
 import ./lens { Lens }
+import ./syntax
 
 // Describes the view of one JSON object. Whatever a plan doesn't show is hidden, so a field that a
 // restaurant adds later can't leak into the app.
 pub type Plan { internal fields: List<Field> }
 
-// The paths start at the plan's object.
-internal data Field { in_menu: List<Text>, in_view: List<Text>, items: Items? = none }
+// The paths start at the plan's object. A hidden field has no path in the view, and is only listed
+// if it has a test or a preset.
+internal data Field {
+  in_menu: List<Text>,
+  in_view: List<Text> = [],
+  items: Items? = none,
+  tests: List<Test> = [],
+  preset: Text? = none,
+}
 
-// How to map a list. `key` is the position of the key among the plan's fields.
-internal data Items { plan: Plan, key: Int, uniqueness: Uniqueness }
+// How to map a list. `key` is a name in the item's view.
+internal data Items { plan: Plan, key: Text, uniqueness: Uniqueness }
+
+// What a filter asks of a field. The texts are JSON, such as `true` or `"lunch"` with its quotes.
+// A missing field only passes `differs`, and only numbers pass the last two.
+pub type Test = equals(Text) | differs(Text) | at_least(Int) | at_most(Int)
 
 pub data BadPlan { field: Text, mistake: Mistake }
 
@@ -22,6 +34,8 @@ pub table Mistake | message: Str {
   not_in_view     | "isn't in the view"
   empty_group     | "would be an empty group"
   not_a_key       | "isn't a value at the top of the item's view, so it can't be a key"
+  bad_json        | "is given a value that isn't JSON"
+  not_in_list     | "has a filter or a preset, but isn't in an item of a mapped list"
 }
 
 pub BadPlan is Shown {
@@ -33,9 +47,13 @@ pub fn Plan.new() -> Plan { Plan { fields: [] } }
 // Shows these fields of the menu under their own names, each with all that it contains.
 pub fn Plan.show(take self, names: [Str]) -> Plan fails BadPlan {
   for name in names {
-    @expect_unused(name)
+    position = @value_field(name)
+    @fields[position].expect_unset()
     @expect_free(name)
-    @fields.push(Field { in_menu: [name], in_view: [name] })
+
+    // The view's fields are in the order that they were shown, even if a filter named one earlier.
+    field = @fields.remove(position)
+    @fields.push(Field { ..field, in_view: [name] })
   }
 
   self
@@ -91,15 +109,65 @@ pub fn Plan.map(
 ) -> Plan fails BadPlan {
   @expect_unused(name)
   @expect_free(name)
-  position = item.fields.find_where(field => field.in_view == [key] and field.items is none)
-    else fail BadPlan { field: key, mistake: :not_a_key }
+  if not item.fields.any(field => field.in_view == [key] and field.items is none) {
+    fail BadPlan { field: key, mistake: :not_a_key }
+  }
 
-  items = Items { plan: item, key: position, uniqueness: unique }
+  items = Items { plan: item, key, uniqueness: unique }
   @fields.push(Field { in_menu: [name], in_view: [name], items })
   self
 }
 
-pub fn Plan.compile(self) -> Lens { Lens { program: compiler.compile(self) } }
+// For the plan of a list's items: hides each item whose field `name` doesn't pass the test. That's
+// the menu's name for the field, which may be shown or hidden.
+pub fn Plan.filter(take self, name: Str, test: Test) -> Plan fails BadPlan {
+  if test is :equals(value) | :differs(value) { expect_json(name, value) }
+  position = @value_field(name)
+  @fields[position].tests.push(test)
+  self
+}
+
+// For the plan of a list's items: gives each item that an edit adds this hidden field, whose value
+// is JSON. A shown field can't have one, since the next view would differ from the edit.
+pub fn Plan.preset(take self, name: Str, value: Str) -> Plan fails BadPlan {
+  expect_json(name, value)
+  position = @value_field(name)
+  @fields[position].expect_unset()
+  @fields[position].preset = value
+  self
+}
+
+pub fn Plan.compile(self) -> Lens fails BadPlan {
+  if @fields.first_where(field => not field.tests.is_empty() or field.preset is not none)
+      is some(field) {
+    fail BadPlan { field: field.in_menu.join("/"), mistake: :not_in_list }
+  }
+
+  Lens { program: compiler.compile(self) }
+}
+
+fn expect_json(name: Str, value: Str) {
+  end = syntax.skip_value(value, 0) catch _ { fail BadPlan { field: name, mistake: :bad_json } }
+  if end < value.size { fail BadPlan { field: name, mistake: :bad_json } }
+}
+
+// Returns the position of the field for a member that's taken whole. A new one starts out hidden.
+fn Plan.value_field(edit self, name: Str) -> Int {
+  known = @fields.find_where(field => field.in_menu == [name] and field.items is none)
+  if known is some(position) { return position }
+
+  @expect_unused(name)
+  @fields.push(Field { in_menu: [name] })
+  @fields.size - 1
+}
+
+internal fn Field.is_shown(self) -> Bool { not @in_view.is_empty() }
+
+fn Field.expect_unset(self) {
+  if @is_shown() or @preset is not none {
+    fail BadPlan { field: @in_menu[0], mistake: :already_used }
+  }
+}
 
 fn Field.is_under(self, view_name: Str) -> Bool { @in_view.first() == view_name }
 

@@ -21,6 +21,17 @@ type Spacing {
   is_started: Bool = false,
 }
 
+// A list that's being rebuilt.
+type ListFrame {
+  // The row of the old list's first item.
+  first: Int?,
+  // For each row from `first` on, whether the edited list still has it.
+  is_staying: List<Bool> = [],
+  // The row of the item that was written last.
+  previous: Int? = none,
+  is_started: Bool = false,
+}
+
 const empty_object = `{}`
 
 internal fn run(program: Program, side: Side, view: [u8], edited: [u8], root: Entry) -> Patch {
@@ -72,7 +83,7 @@ fn Machine.build_block(
     if cursor.count == 1 { spacing.first_gap = gap } else { spacing.later_gap = gap }
     spacing.colon = Span { start: cursor.name.end, end: cursor.at }
 
-    match @program.find_member(block, cursor.name.of(shape)) {
+    match @find_shown(block, cursor.name.of(shape)) {
       some(address) if @is_removed(address, change) and shape[cursor.at] != 'n' => {
         cursor.at += placeholder_size(shape[cursor.at..])
       }
@@ -107,6 +118,12 @@ fn Machine.build_block(
   cursor.at
 }
 
+// Returns the instruction for a member, unless its value is in the side record.
+fn Machine.find_shown(self, block: Int, name: [u8]) -> Int? {
+  address = try @program.find_member(block, name)
+  if @program.code[address].opcode is :hidden | :preset { none } else { address }
+}
+
 fn Machine.is_removed(self, address: Int, change: Change) -> Bool {
   instruction = @program.code[address]
   instruction.opcode != :object and change.slots[instruction.register] is :empty
@@ -115,7 +132,8 @@ fn Machine.is_removed(self, address: Int, change: Change) -> Bool {
 // Whether there's anything to write for a member, or for the members inside it.
 fn Machine.has_content(self, address: Int, change: Change) -> Bool {
   @program.code[address..@program.after(address)].any(instruction => {
-    instruction.opcode is :value | :list and change.slots[instruction.register] is not :empty
+    instruction.opcode is :value | :list | :preset
+      and change.slots[instruction.register] is not :empty
   })
 }
 
@@ -147,6 +165,7 @@ fn Machine.build_value(
   match change.slots[instruction.register] {
     :kept(span) => @patch.write(span.of(@view))
     :edited(span) => @patch.write(span.of(@edited))
+    :preset(constant) => @patch.write(@program.constants[constant])
     :list(listed) => {
       @build_items(instruction.operand, change.row, listed.entries)
       @patch.write(if shape[0] == '[' { shape[1..placeholder_size(shape)] } else { "]".bytes })
@@ -168,35 +187,65 @@ fn placeholder_size(shape: [u8]) -> Int {
   }
 }
 
-// Writes a list up to the end of its last item. Items that are still neighbors keep the gap between
-// them, so a run of unchanged ones becomes a single piece of the patch.
+// Writes a list up to the end of its last item. A hidden item follows the nearest shown one before
+// it that's still in the list, or comes first if there's none.
 fn Machine.build_items(edit self, routine: Int, parent: Int?, entries: [Entry]) {
   first = if parent is some(row) { @side.first_item(row, routine) } else { none }
-  var previous: Int? = none
+  var list = ListFrame { first }
+  if first is some(start) and parent is some(owner) {
+    list.is_staying.grow_by(@side.rows[owner].end - start, false)
+    for entry in entries {
+      if entry.row() is some(row) and @side.rows[row].parent == owner {
+        list.is_staying[row - start] = true
+      }
+    }
+  }
+
   @patch.write("[")
-  for position, entry in entries {
-    row = entry.row()
-    if previous is some(before) and row is some(after) and @side.next_item(before) == after {
-      @patch.keep(Span { start: @side.rows[before].menu.end, end: @side.rows[after].menu.start })
-    } else {
-      @write_new_gap(first, position)
+  @build_hidden_items(first, edit list)
+  for entry in entries {
+    @build_item(entry, edit list)
+    if entry.row() is some(row) and @side.rows[row].parent == parent {
+      @build_hidden_items(@side.next_item(row), edit list)
     }
-
-    match entry {
-      :same(same) => @patch.keep(@side.rows[same].menu)
-      :changed(change) => @build_object(change)
-    }
-
-    previous = row
   }
 }
 
-// Spaces an item as the old list, which began with the row `first`, spaced its own.
-fn Machine.write_new_gap(edit self, first: Int?, position: Int) {
-  if position > 0 and first is some(row) and @side.next_item(row) is some(second) {
+// Writes the old list's hidden items from `start` on, up to the next item that stays in the list.
+fn Machine.build_hidden_items(edit self, start: Int?, edit list: ListFrame) {
+  first = list.first else return
+  var next = start
+  while next is some(row) and not list.is_staying[row - first] {
+    if @side.rows[row].is_hidden { @build_item(:same(row), edit list) }
+    next = @side.next_item(row)
+  }
+}
+
+// Items that are still neighbors keep the gap between them, so a run of unchanged ones becomes a
+// single piece of the patch.
+fn Machine.build_item(edit self, entry: Entry, edit list: ListFrame) {
+  row = entry.row()
+  if list.previous is some(before) and row is some(after) and @side.next_item(before) == after {
+    @patch.keep(Span { start: @side.rows[before].menu.end, end: @side.rows[after].menu.start })
+  } else {
+    @write_new_gap(list)
+  }
+
+  match entry {
+    :same(same) => @patch.keep(@side.rows[same].menu)
+    :changed(change) => @build_object(change)
+  }
+
+  list.previous = row
+  list.is_started = true
+}
+
+// Spaces an item as the old list spaced its own.
+fn Machine.write_new_gap(edit self, list: ListFrame) {
+  if list.is_started and list.first is some(row) and @side.next_item(row) is some(second) {
     return @patch.write(@side.shapes[@side.rows[second].gap])
   }
 
-  if position > 0 { @patch.write(",") }
-  if first is some(row) { @patch.write(@side.shapes[@side.rows[row].gap]) }
+  if list.is_started { @patch.write(",") }
+  if list.first is some(row) { @patch.write(@side.shapes[@side.rows[row].gap]) }
 }

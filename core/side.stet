@@ -6,7 +6,8 @@
 //
 // An object's *record* is a series of varints. It has the number of the shape, and then for each of
 // the routine's fields, its size and offset in the object's view, or just 0 if it isn't there. It
-// ends with the size and the bytes of each hidden value, in the menu's order.
+// ends with the size and the bytes of each hidden value, in the menu's order. An item that a
+// filter hides has just the size and the bytes of its whole text.
 
 import leb128
 import ./syntax { Span }
@@ -32,7 +33,10 @@ pub data Row {
   end: Int = 0,
   // The number of the shape that holds the comma and the spaces before it.
   gap: Int,
-  // Where it is in the menu, the view and the records.
+  // Whether a filter hides it, or an item around it.
+  is_hidden: Bool = false,
+  // Where it is in the menu, the view and the records. A hidden row's view is an empty span at the
+  // start of the list that it's missing from.
   menu: Span = absent,
   view: Span = absent,
   record: Int = 0,
@@ -55,6 +59,13 @@ pub fn Side.next_item(self, row: Int) -> Int? {
   item = @rows[row]
   next = try @rows.get(item.end)
   if next.parent == item.parent and next.routine == item.routine { item.end } else { none }
+}
+
+// Returns the first shown item of a list, starting at this one.
+pub fn Side.skip_hidden(self, start: Int?) -> Int? {
+  var row = try start
+  while @rows[row].is_hidden { row = try @next_item(row) }
+  row
 }
 
 // Marks a field that isn't there. No JSON value is empty.

@@ -7,7 +7,28 @@
 import scan
 import ./syntax { Cursor }
 
-pub fn same(a: [u8], b: [u8]) -> Bool { a == b or canonical(a) == canonical(b) }
+pub fn same(a: [u8], b: [u8]) -> Bool {
+  if a == b { return true }
+  if has_one_spelling(a) and has_one_spelling(b) { return false }
+  canonical(a) == canonical(b)
+}
+
+// Whether it's a word, or a string with no escapes. Two of those are equal only if their bytes are.
+fn has_one_spelling(value: [u8]) -> Bool {
+  value[0] is 't' | 'f' | 'n' or (value[0] == '"' and not value.has('\\'))
+}
+
+pub fn is_number(value: [u8]) -> Bool { value[0] is '-' | '0'..='9' }
+
+// Compares two numbers exactly.
+pub fn is_at_most(a: [u8], b: [u8]) -> Bool {
+  if a.to_int() is some(whole_a) and b.to_int() is some(whole_b) { return whole_a <= whole_b }
+
+  x = Number.parse(a)
+  y = Number.parse(b)
+  if x.sign != y.sign { return x.sign < y.sign }
+  if x.sign > 0 { x.magnitude() <= y.magnitude() } else { y.magnitude() <= x.magnitude() }
+}
 
 pub fn canonical(value: [u8]) -> List<u8> {
   var out = List<u8>()
@@ -99,6 +120,8 @@ fn add_escape(edit out: List<u8>, text: [u8]) -> Int {
 
 // An exact number, sign × 0.digits × 10^exponent. The digits neither start nor end with a zero.
 type Number { sign: Int, exponent: Int, digits: List<u8> }
+
+fn Number.magnitude(self) -> (Int, [u8]) { (@exponent, @digits) }
 
 fn Number.parse(text: [u8]) -> Number {
   (mantissa, power) = text.cut_in(ascii_set("eE"))

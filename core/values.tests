@@ -26,3 +26,10 @@ test "numbers are the same only if they're equal" (a: i16, b: i16) {
   expect same("{a}", "{b}.00") == (a == b)
   expect same("{a}e-1", "{Int(a) * 10}e-2")
 }
+
+test "numbers are ordered by their values" (a: i16, b: i16) {
+  expect is_at_most("{a}", "{b}") == (a <= b)
+  expect is_at_most("{a}e-1", "{b}.0") == (a <= Int(b) * 10)
+}
+
+expect not is_at_most("9223372036854775808", "9223372036854775807")
