@@ -3,6 +3,7 @@
 
 pub module
 
+import ./core/archive
 import ./core/bytecode
 import ./core/lens
 import ./core/patch
@@ -22,3 +23,4 @@ pub type Patch = patch.Patch
 pub type Refusal = refusal.Refusal
 pub type Reason = refusal.Reason
 pub type StaleMenu = patch.StaleMenu
+pub type BadSideRecord = archive.BadSideRecord

@@ -77,6 +77,12 @@ pub fn Program.find_member(self, block: Int, quoted: [u8]) -> Int? {
   @find_name(block, name => name.text.bytes == text)
 }
 
+// The same for a menu block, but returns none for any member whose value is in the side record.
+pub fn Program.find_shown(self, block: Int, quoted: [u8]) -> Int? {
+  address = try @find_member(block, quoted)
+  if @code[address].opcode is :hidden | :preset { none } else { address }
+}
+
 fn Program.find_name(self, block: Int, matches: fn(Name) -> Bool) -> Int? {
   var address = block
   while @code[address].opcode != :end {

@@ -1,5 +1,6 @@
 // A compiled lens, and the calls that run it.
 
+import ./archive { BadSideRecord }
 import ./bytecode { Program }
 import ./changes
 import ./forward
@@ -7,21 +8,29 @@ import ./patch { Patch }
 import ./pointer
 import ./rebuild
 import ./refusal { Refusal }
+import ./restore
 import ./side { Side }
 
-pub type Lens { internal program: Program }
+pub type Lens { program: Program, checksum: u64 }
+
+internal fn Lens.of(take program: Program) -> Lens {
+  Lens { checksum: patch.checksum(program.listing()), program }
+}
 
 // A menu in two parts: the view that the app gets, and the side record that it mustn't get.
-pub type Split { pub readonly view: Text, side: Side }
+pub type Split { pub readonly view: Text, side: Side, lens_checksum: u64 }
 
 // Fails if the menu isn't JSON, or doesn't have the form that the lens describes.
 pub fn Lens.forward(self, menu: Str) -> Split fails Refusal {
   (view, side) = forward.run(@program, menu) catch fault { fail pointer.explain(fault, menu) }
-  Split { view: view.into_text() else panic("the machine only cuts text at ASCII marks"), side }
+  text = view.into_text() else panic("the machine only cuts text at ASCII marks")
+  Split { view: text, side, lens_checksum: @checksum }
 }
 
 // Returns the patch that makes the menu's view equal to `edited`, or fails if no menu's would be.
 pub fn Lens.backward(self, split: Split, edited: Str) -> Patch fails Refusal {
+  require split.is_from(self)
+
   root = changes.find(@program, split.side, split.view, edited) catch fault {
     fail pointer.explain(
       fault,
@@ -30,6 +39,19 @@ pub fn Lens.backward(self, split: Split, edited: Str) -> Patch fails Refusal {
   }
 
   rebuild.run(@program, split.side, split.view, edited, root)
+}
+
+// Whether this lens made the split, or one with the same bytecode did.
+pub fn Split.is_from(self, lens: Lens) -> Bool { @lens_checksum == lens.checksum }
+
+// Returns the side record as bytes. They and the view are all that `restore` needs.
+pub fn Split.side_record(self) -> List<u8> { archive.save(@lens_checksum, @view, @side) }
+
+// Returns the menu that was split into this view and side record. The record has to come from your
+// own storage: its checksum catches damage and mix-ups, but a forged one can cause a panic.
+pub fn Lens.restore(self, view: Str, side_record: [u8]) -> Text fails BadSideRecord {
+  loaded = archive.load(@program, @checksum, view, side_record)
+  restore.run(@program, loaded, view).into_text() else fail BadSideRecord {}
 }
 
 // Returns the lens's bytecode, with one instruction on each line.

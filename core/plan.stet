@@ -143,7 +143,7 @@ pub fn Plan.compile(self) -> Lens fails BadPlan {
     fail BadPlan { field: field.in_menu.join("/"), mistake: :not_in_list }
   }
 
-  Lens { program: compiler.compile(self) }
+  Lens.of(compiler.compile(self))
 }
 
 fn expect_json(name: Str, value: Str) {

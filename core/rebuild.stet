@@ -4,7 +4,7 @@
 import ./bytecode { Program }
 import ./changes { Change, Entry }
 import ./patch { Patch }
-import ./side { Record, Side, absent }
+import ./side { Record, Side, absent, placeholder_size }
 import ./syntax { Cursor, Span }
 
 type Machine { program: read Program, side: read Side, view: [u8], edited: [u8], patch: Patch }
@@ -83,7 +83,7 @@ fn Machine.build_block(
     if cursor.count == 1 { spacing.first_gap = gap } else { spacing.later_gap = gap }
     spacing.colon = Span { start: cursor.name.end, end: cursor.at }
 
-    match @find_shown(block, cursor.name.of(shape)) {
+    match @program.find_shown(block, cursor.name.of(shape)) {
       some(address) if @is_removed(address, change) and shape[cursor.at] != 'n' => {
         cursor.at += placeholder_size(shape[cursor.at..])
       }
@@ -116,12 +116,6 @@ fn Machine.build_block(
 
   @patch.write(shape[previous_end..cursor.at])
   cursor.at
-}
-
-// Returns the instruction for a member, unless its value is in the side record.
-fn Machine.find_shown(self, block: Int, name: [u8]) -> Int? {
-  address = try @program.find_member(block, name)
-  if @program.code[address].opcode is :hidden | :preset { none } else { address }
 }
 
 fn Machine.is_removed(self, address: Int, change: Change) -> Bool {
@@ -176,15 +170,6 @@ fn Machine.build_value(
   }
 
   placeholder_size(shape)
-}
-
-// A value in a shape is an object, or else one of these.
-fn placeholder_size(shape: [u8]) -> Int {
-  match shape[0] {
-    '[' => shape.find_or_end(']') + 1
-    'n' => "null".size
-    else => 1
-  }
 }
 
 // Writes a list up to the end of its last item. A hidden item follows the nearest shown one before

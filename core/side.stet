@@ -68,6 +68,15 @@ pub fn Side.skip_hidden(self, start: Int?) -> Int? {
   row
 }
 
+// A value in a shape is an object, or else one of these.
+pub fn placeholder_size(shape: [u8]) -> Int {
+  match shape[0] {
+    '[' => shape.find_or_end(']') + 1
+    'n' => "null".size
+    else => 1
+  }
+}
+
 // Marks a field that isn't there. No JSON value is empty.
 pub const absent = Span { start: 0, end: 0 }
 
@@ -112,6 +121,13 @@ pub fn Side.next_hidden(self, edit record: Record) -> [u8] {
   size = @next_count(edit record.at)
   record.at += size
   @records[record.at - size..record.at]
+}
+
+// Returns the whole text of an item that a filter hides.
+pub fn Side.hidden_text(self, row: Int) -> [u8] {
+  var at = @rows[row].record
+  size = @next_count(edit at)
+  @records[at..at + size]
 }
 
 fn Side.next_count(self, edit at: Int) -> Int {

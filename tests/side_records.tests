@@ -1,0 +1,57 @@
+import lenses { BadSideRecord, Lens, Plan }
+
+fn menu_lens(name: Str = "name") -> Lens {
+  dish = Plan()
+    .show(["id", "name"])
+    .rename("name", name)
+    .ungroup("pricing", Plan().show(["baht"]))
+    .map("options", "id", Plan().show(["id"]), :within_list)
+    .filter("on", :differs("false"))
+
+  Plan().map("drinks", "id", dish).map("dishes", "id", dish).compile()
+}
+
+const menu = "\u{feff}" + `
+  { "dishes": [
+      { "name": "\u0e1cัดไทย", "id": 1, "pricing": { "cost": 31, "baht": 60.50 }, "note": "ถั่วแยก" } ,
+      { "id": 2, "on": false, "options": [{ "id": 1 }] },
+      { "id": 3, "pricing": null, "options": [ { "id": 1, "x": [] }, { "id": 2 } ] }
+    ],
+    "drinks": [{ "id": 1, "options": [ ] }] }
+
+  `
+
+test "a view and its side record give the menu back" {
+  split = menu_lens().forward(menu)
+  expect menu_lens().restore(split.view, split.side_record()) == menu
+}
+
+test "a damaged side record is refused" {
+  lens = menu_lens()
+  split = lens.forward(menu)
+  record = split.side_record()
+  for at in 0..record.size {
+    var damaged = copy record
+    damaged[at] ^= 1
+    expect lens.restore(split.view, damaged) fails BadSideRecord {}
+    expect lens.restore(split.view, record[..at]) fails BadSideRecord {}
+  }
+}
+
+test "a side record is refused with another view or lens" {
+  split = menu_lens().forward(menu)
+  expect menu_lens()
+    .restore(split.view.replace("60", "70"), split.side_record()) fails BadSideRecord {}
+  expect menu_lens("title").restore(split.view, split.side_record()) fails BadSideRecord {}
+  expect split.is_from(menu_lens()) and not split.is_from(menu_lens("title"))
+}
+
+test "a side record needs few bytes for a dish, beyond its hidden values" {
+  note = `"ถั่วแยก"`
+  dishes = List.filled_by(
+    1000,
+    id => `{ "id": ` + "{id}" + `, "name": "ผัดไทย", "kitchen_note": ` + note + " }",
+  )
+  split = menu_lens().forward(`{"dishes": [` + dishes.join(",\n    ") + "]}")
+  expect split.side_record().size < 1000 * (note.size + 13)
+}
