@@ -1,0 +1,180 @@
+// Makes up lenses, menus that fit them, and edits of their views.
+
+import json { Tree }
+import random
+import ./model { Call, Mapping, empty }
+
+pub type Maker { rng: random.Rng, name_count: Int = 0, key_counts: Map<Text, Int> = Map() }
+
+pub fn Maker.new(seed: u64) -> Maker { Maker { rng: random.new(seed) } }
+
+// Returns the calls of a plan, and the names at the top of its view.
+pub fn Maker.calls(edit self, depth: Int, is_item: Bool) -> (List<Call>, List<Text>) {
+  var calls = List<Call>(), names = List<Text>()
+  for _ in 0..@rng.between(2, 5) {
+    name = @new_name()
+    match @rng.below(10) {
+      0 if not names.is_empty() => {
+        calls.push(:rename(names.remove(@rng.below(names.size)), name))
+        names.push(name)
+      }
+      1 if not names.is_empty() => {
+        calls.push(:group(name, names.split_off(@rng.below(names.size))))
+        names.push(name)
+      }
+      2 if depth > 0 => {
+        (inner, inner_names) = @calls(depth - 1, is_item)
+        calls.push(:ungroup(name, inner))
+        names += inner_names
+      }
+      3..=5 if depth > 0 => {
+        var inner = @calls(depth - 1, true).0
+        inner += [Call.show("sku"), :rename("sku", "id")]
+        calls.push(:map(Mapping { name, key: "id", calls: inner, is_per_list: @rng.chance(0.3) }))
+        names.push(name)
+      }
+      6 if is_item => {
+        calls.push(:filter(name, 1, 8))
+        if @rng.chance(0.7) { calls.push(:preset(name, @rng.below(10))) }
+      }
+      else => {
+        calls.push(:show(name))
+        names.push(name)
+        if is_item and @rng.chance(0.15) { calls.push(:filter(name, 1, 8)) }
+      }
+    }
+  }
+
+  (calls, names)
+}
+
+fn Maker.new_name(edit self) -> Text {
+  @name_count += 1
+  "{["f", "ชื่อ", "a/~\"\\"][@rng.below(3)]}{@name_count}"
+}
+
+fn Maker.value(edit self) -> Tree {
+  if @rng.chance(0.75) { return json.from_int(@rng.below(10)) }
+  samples = [`"ผัดไทย 🌶"`, `"}],\n"`, "null", "true", "0.50", `[1,[]]`, `{"b":1,"a":{}}`]
+  Tree.read_json(samples[@rng.below(samples.size)]) else panic("the samples are JSON")
+}
+
+// Keys start again in each menu, so that two menus share many of them.
+pub fn Maker.menu(edit self, calls: [Call]) -> Tree {
+  @key_counts.clear()
+  @object(calls)
+}
+
+fn Maker.object(edit self, calls: [Call]) -> Tree {
+  var object = empty()
+  for name in ["note", "ครัว"] {
+    if @rng.chance(0.7) { _ = object.put(name, @value()) }
+  }
+
+  for call in calls {
+    if @rng.chance(0.1) { continue }
+    match call {
+      :show(name) | :filter(name, _, _) => _ = object.put(name, @value())
+      :ungroup(name, inner) =>
+        _ = object.put(name, if @rng.chance(0.1) { :null } else { @object(inner) })
+      :map(mapping) =>
+        _ = object.put(mapping.name, if @rng.chance(0.1) { :null } else { @items(mapping) })
+      :rename(_, _) | :group(_, _) | :preset(_, _) => {}
+    }
+  }
+
+  object
+}
+
+fn Maker.items(edit self, mapping: Mapping) -> Tree {
+  if mapping.is_per_list { @key_counts[mapping.name] = 0 }
+  var items = List<Tree>()
+  for _ in 0..@rng.below(5) {
+    var item = @object(mapping.calls)
+    @key_counts.get_or_insert(mapping.name, 0) += @rng.between(1, 2)
+    key = @key_counts[mapping.name]
+    _ = item.put("sku", if key % 3 == 0 { json.from_text("จาน{key}") } else { json.from_int(key) })
+    items.push(item)
+  }
+
+  :list(items)
+}
+
+// Returns a view with a few edits. They draw on the parts of `other`, a view of another menu.
+pub fn Maker.edited(edit self, view: Tree, other: Tree) -> Tree {
+  var result = view
+  for _ in 0..@rng.between(1, 3) {
+    place = @pick(places(result)) else break
+    twins = places(result).filter(each => each.last() == place.last())
+    donor = @pick(places(other).filter(each => each.last() == place.last()))
+      .map(path => value_at(other, path))
+    match (@rng.below(10), value_at(result, place)) {
+      (0, _) => _ = result.remove_at(steps(place))
+      (1, _) => if @pick(places(other)) is some(path) {
+        _ = result.put_at(steps(path), value_at(other, path))
+      }
+      (2, _) => _ = result.put_at(steps(place), donor else @value())
+      (_, :list(items)) => {
+        var changed = copy items
+        if donor is :list(more) and @rng.chance(0.4) { changed.extend(more.last_items(1)) }
+        if @rng.chance(0.5) { @rng.shuffle(edit changed) }
+        moved = if @rng.chance(0.6) { changed.pop() } else { none }
+        _ = result.put_at(steps(place), :list(changed))
+        if moved is some(item) and @rng.chance(0.7) and @pick(twins) is some(twin) {
+          _ = result.push_at(steps(twin), item)
+        }
+      }
+      else => _ = result.put_at(steps(place), @value())
+    }
+  }
+
+  result
+}
+
+fn Maker.pick(edit self, paths: [List<Text>]) -> List<Text>? { @rng.choice(paths) }
+
+fn steps(path: [Text]) -> List<Str> { path.map(step => step[..]) }
+
+fn value_at(take tree: Tree, path: [Text]) -> Tree {
+  tree.edit_at(steps(path), value => copy value) else panic("the path is one of the tree's")
+}
+
+// Returns the path of each member. Lists are there several times, so that they're edited more.
+fn places(tree: Tree) -> List<List<Text>> {
+  var found = List<List<Text>>()
+  match tree {
+    :list(items) => for at, item in items { found += places(item).map(path => ["{at}"] + path) }
+    :object(fields) => for at, name in fields.names {
+      found.grow_by(if fields.values[at] is :list(_) { 6 } else { 1 }, [name])
+      found += places(fields.values[at]).map(path => [name] + path)
+    }
+    else => {}
+  }
+
+  found
+}
+
+// Writes a tree with random spaces, escapes and order of members.
+pub fn Maker.messy(edit self, tree: Tree) -> Text {
+  var parts = List<Text>()
+  match tree {
+    :list(items) => for item in items { parts.push(@messy(item)) }
+    :object(fields) => {
+      for at, name in fields.names {
+        parts.push("{@messy(json.from_text(name))}:{@messy(fields.values[at])}")
+      }
+
+      @rng.shuffle(edit parts)
+    }
+    else => {
+      text = tree.json()
+      escaped = text.replace("ช", `\u0e0a`).replace("จ", `\u0E08`).replace("🌶", `\ud83c\udf36`)
+      return @space() + (if @rng.chance(0.3) { escaped } else { text }) + @space()
+    }
+  }
+
+  (open, close) = if tree is :list(_) { ("[", "]") } else { ("\{", "}") }
+  "{@space()}{open}{parts.join(",")}{@space()}{close}{@space()}"
+}
+
+fn Maker.space(edit self) -> Text { ["", "", " ", "\r\n\t"][@rng.below(4)] }

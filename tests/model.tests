@@ -1,0 +1,163 @@
+// A slow, plain version of a lens, which runs its calls one at a time on trees. It shares no code
+// with the machine, and decides whether to accept an edit by trying it.
+
+import json { Tree }
+
+pub type Call =
+  | show(Text)
+  | rename(Text, Text)
+  | group(Text, List<Text>)
+  | ungroup(Text, List<Call>)
+  | map(Mapping)
+  // Keeps the items whose field is a number from the first limit to the second.
+  | filter(Text, Int, Int)
+  | preset(Text, Int)
+
+// No two mappings of one lens have the same name.
+pub data Mapping { name: Text, key: Text, calls: List<Call>, is_per_list: Bool }
+
+pub fn empty() -> Tree { json.from_members([]) }
+
+pub fn get(calls: [Call], object: Tree) -> Tree {
+  var view = empty()
+  for call in calls {
+    match call {
+      :show(name) => set(edit view, name, object.get(name))
+      :rename(name, new_name) => set(edit view, new_name, view.remove(name))
+      :group(name, members) => {
+        var group = empty()
+        for member in members { set(edit group, member, view.remove(member)) }
+        _ = view.put(name, group)
+      }
+      :ungroup(name, inner) => merge(edit view, get(inner, object.get(name) else empty()))
+      :map(mapping) => if object.get(mapping.name) is :list(items) {
+        shown = items.filter(item => passes(mapping.calls, item))
+        _ = view.put(mapping.name, :list(shown.map(item => get(mapping.calls, item))))
+      }
+      :filter(_, _, _) | :preset(_, _) => {}
+    }
+  }
+
+  view
+}
+
+fn set(edit object: Tree, name: Str, take value: Tree?) {
+  if value is some(given) { _ = object.put(name, given) } else { _ = object.remove(name) }
+}
+
+fn merge(edit object: Tree, other: Tree) {
+  :object(fields) = other else return
+  for at, name in fields.names { _ = object.put(name, fields.values[at]) }
+}
+
+fn passes(calls: [Call], object: Tree) -> Bool {
+  calls.all(call => match call {
+    :filter(name, low, high) => object.get(name)?.as_int() is some(n) and low <= n <= high
+    :ungroup(name, inner) => passes(inner, object.get(name) else empty())
+    else => true
+  })
+}
+
+// An item of a mapped list. Two items with the same `identity` are the same dish.
+data Item { identity: Text, value: Tree, is_hidden: Bool, has_valid_key: Bool }
+
+fn identity(mapping: Mapping, owner: Str, view: Tree) -> Text {
+  "{if mapping.is_per_list { owner } else { "" }}/{mapping.name}={view.get(mapping.key)?.json() else ""}"
+}
+
+fn all_items(calls: [Call], object: Tree, owner: Str) -> List<Item> {
+  var found = List<Item>()
+  for call in calls {
+    if call is :ungroup(name, inner) {
+      found += all_items(inner, object.get(name) else empty(), owner)
+    }
+
+    :map(mapping) = call else continue
+    for value in object.list_at(mapping.name) else [] {
+      view = get(mapping.calls, value)
+      id = identity(mapping, owner, view)
+      has_valid_key = view.get(mapping.key) is :text(_) | :number(_)
+      found.push(Item {
+        identity: id,
+        value,
+        is_hidden: not passes(mapping.calls, value),
+        has_valid_key,
+      })
+
+      found += all_items(mapping.calls, value, id)
+    }
+  }
+
+  found
+}
+
+// Returns the edited menu, with each list's hidden items at its end, or none to refuse the edit.
+pub fn put(calls: [Call], menu: Tree, edited: Tree) -> Tree? {
+  before = all_items(calls, menu, "")
+  result = undo(calls, menu, edited, Place { identity: "", is_new: false }, before)
+  after = all_items(calls, result, "")
+
+  if with_sorted_names(get(calls, result)) != with_sorted_names(edited) { return none }
+  if not after.all(item => item.has_valid_key) { return none }
+  if Set.of(after.map(item => item.identity)).size < after.size { return none }
+  if before.any(item => item.is_hidden and not after.has(item)) { return none }
+  result
+}
+
+data Place { identity: Text, is_new: Bool }
+
+// Undoes the calls from last to first, whether or not the view makes sense.
+fn undo(calls: [Call], original: Tree, edited: Tree, place: Place, known: [Item]) -> Tree {
+  var object = original, view = edited
+  for call in reverse calls {
+    match call {
+      :show(name) => set(edit object, name, view.get(name))
+      :rename(name, new_name) => set(edit view, name, view.remove(new_name))
+      :group(name, _) => merge(edit view, view.remove(name) else empty())
+      :ungroup(name, inner) => {
+        had_object = object.get(name) is :object(_)
+        start = if had_object { copy object.get(name) } else { none }
+        result = undo(inner, start else empty(), view, place, known)
+        if had_object or result != empty() { _ = object.put(name, result) }
+      }
+      :map(mapping) => if view.get(mapping.name) is :list(views) {
+        var items = views.map(item => undo_item(mapping, item, place, known))
+        items += (object.list_at(mapping.name) else []).filter(
+          item => not passes(mapping.calls, item)
+        )
+        _ = object.put(mapping.name, :list(items))
+      } else if object.get(mapping.name) is :list(_) {
+        _ = object.remove(mapping.name)
+      }
+      :preset(name, value) => if place.is_new { _ = object.put(name, json.from_int(value)) }
+      :filter(_, _, _) => {}
+    }
+  }
+
+  object
+}
+
+fn undo_item(mapping: Mapping, view: Tree, owner: Place, known: [Item]) -> Tree {
+  id = identity(mapping, owner.identity, view)
+  original = known.first_where(item => item.identity == id)
+  place = Place { identity: id, is_new: original is none }
+  undo(mapping.calls, original?.value else empty(), view, place, known)
+}
+
+pub fn with_sorted_names(take tree: Tree) -> Tree {
+  tree.sort()
+  tree
+}
+
+// Writes a tree in a way that doesn't depend on the order of its lists or members.
+pub fn unordered(tree: Tree) -> Text {
+  match tree {
+    :list(items) => "[{items.map(item => unordered(item)).sorted().join(",")}]"
+    :object(fields) => {
+      members =
+        List.filled_by(fields.names.size, at => "{fields.names[at]}:{unordered(fields.values[at])}")
+      "({members.sorted().join(",")})"
+    }
+    else => tree.json()
+  }
+}
