@@ -147,8 +147,7 @@ pub fn Plan.compile(self) -> Lens fails BadPlan {
 }
 
 fn expect_json(name: Str, value: Str) {
-  end = syntax.skip_value(value, 0) catch _ { fail BadPlan { field: name, mistake: :bad_json } }
-  if end < value.size { fail BadPlan { field: name, mistake: :bad_json } }
+  if not syntax.is_value(value) { fail BadPlan { field: name, mistake: :bad_json } }
 }
 
 // Returns the position of the field for a member that's taken whole. A new one starts out hidden.

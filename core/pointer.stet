@@ -5,6 +5,8 @@ import ./syntax { Cursor }
 import ./values
 
 pub fn explain(fault: Fault, text: [u8]) -> Refusal {
+  require 0 <= fault.at <= text.size
+
   var path = ""
   for cursor in containers_around(text, fault.at) {
     if cursor.closer == ']' {

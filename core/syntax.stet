@@ -11,6 +11,7 @@ pub fn Span.moved(self, by: Int) -> Span { Span { start: @start + by, end: @end 
 
 pub fn Span.of(self, text: [u8]) -> [u8] {
   from text
+  require 0 <= @start <= @end <= text.size
 
   text[@start..@end]
 }
@@ -35,6 +36,8 @@ pub fn skip_preamble(text: [u8]) -> Int {
 }
 
 pub fn expect_end(text: [u8], at: Int) {
+  require 0 <= at <= text.size
+
   if skip_space(text, at) < text.size { fail Fault { at, reason: :not_json } }
 }
 
@@ -75,7 +78,16 @@ fn skip_word(text: [u8], at: Int, word: [u8]) -> Int {
   at + word.size
 }
 
-pub fn skip_value(text: [u8], at: Int) -> Int { skip_nested(text, at, at, 0) }
+pub fn skip_value(text: [u8], at: Int) -> Int {
+  require 0 <= at <= text.size
+
+  skip_nested(text, at, at, 0)
+}
+
+// Whether the text is exactly one value, with no space around it.
+pub fn is_value(text: [u8]) -> Bool {
+  (skip_value(text, 0) == text.size) catch _ { false }
+}
 
 // Values are compared by recursion, so this protects the stack.
 const max_nesting = 256

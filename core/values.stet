@@ -1,13 +1,13 @@
 // Compares JSON values by what they mean. An app parses a view and writes it again, and that
 // mustn't count as an edit if it only respells 60.50, escapes Thai text or reorders an object's
 // members.
-//
-// Each function here takes a whole value that the scanner has already accepted.
 
 import scan
-import ./syntax { Cursor }
+import ./syntax { Cursor, is_value }
 
 pub fn same(a: [u8], b: [u8]) -> Bool {
+  require is_value(a), is_value(b)
+
   if a == b { return true }
   if has_one_spelling(a) and has_one_spelling(b) { return false }
   canonical(a) == canonical(b)
@@ -22,6 +22,8 @@ pub fn is_number(value: [u8]) -> Bool { value[0] is '-' | '0'..='9' }
 
 // Compares two numbers exactly.
 pub fn is_at_most(a: [u8], b: [u8]) -> Bool {
+  require is_value(a), is_value(b), is_number(a), is_number(b)
+
   if a.to_int() is some(whole_a) and b.to_int() is some(whole_b) { return whole_a <= whole_b }
 
   x = Number.parse(a)
@@ -30,13 +32,14 @@ pub fn is_at_most(a: [u8], b: [u8]) -> Bool {
   if x.sign > 0 { x.magnitude() <= y.magnitude() } else { y.magnitude() <= x.magnitude() }
 }
 
-pub fn canonical(value: [u8]) -> List<u8> {
+fn canonical(value: [u8]) -> List<u8> {
   var out = List<u8>()
   add_canonical(edit out, value)
   out
 }
 
-// Appends bytes that are equal for two values exactly when the values mean the same.
+// Appends bytes that are equal for two values exactly when the values mean the same. The scanner
+// has to have accepted `value`.
 pub fn add_canonical(edit out: List<u8>, value: [u8]) {
   match value[0] {
     '"' => {

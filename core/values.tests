@@ -14,6 +14,7 @@ test same {
   `"\ud83c"`, `"\ud83d"`                           => false
   `{"a":1,"b":[2]}`, `{ "b": [2.0], "\u0061": 1 }` => true
   `{"a":1,"b":2}`, `{"a":2,"b":1}`                 => false
+  `"\b\f\r\t"`, `"\u0008\u000c\u000d\u0009"`       => true
   "[1,2]", "[2,1]"                                 => false
   `["a","b"]`, `["a\"b"]`                          => false
   "[]", "\{}"                                      => false
