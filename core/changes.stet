@@ -80,6 +80,7 @@ fn Machine.match_object(edit self, number: Int, row: Int?, start: Int) -> (Entry
     slots: List.filled(routine.register_count, Slot.empty),
   }
 
+  // allow(may-not-terminate): it only goes as deep as the lens's plan does.
   end = @match_block(routine.view, start, edit frame)
   if row is none { @load_presets(routine, edit frame.slots) }
   @expect_shown(routine, row is none, start, frame.slots)

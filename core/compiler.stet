@@ -95,6 +95,8 @@ fn add_block(edit program: Program, leaves: [Leaf], depth: Int, edit register_co
     address = program.code.size
     program.code.push(Instruction { opcode: :object, name, register: u32(register_count) })
     register_count += 1
+
+    // allow(may-not-terminate): each level uses up a step of the paths.
     _ = add_block(edit program, members, depth + 1, edit register_count)
     program.code[address].operand = u32(program.code.size)
   }

@@ -60,6 +60,7 @@ fn Machine.split_object(edit self, number: Int, parent: Int, start: Int, edit fr
   record_start = @side.records.size
   @side.rows.push(Row { routine: number, parent, gap: frame.last_gap })
 
+  // allow(may-not-terminate): it only goes as deep as the lens's plan does.
   end = @match_block(routine.menu, start, edit frame)
   if routine.key is some(key) {
     value = frame.registers[key.register]
@@ -196,6 +197,8 @@ fn Machine.build_block(edit self, block: Int, edit frame: Frame) {
     instruction = @program.code[address]
     if instruction.opcode == :object {
       @start_member(instruction, edit frame.view)
+
+      // allow(may-not-terminate): it only goes as deep as the lens's plan does.
       @build_block(address + 1, edit frame)
     } else {
       frame.registers[instruction.register] = @build_member(instruction, edit frame)

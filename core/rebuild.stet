@@ -65,6 +65,7 @@ fn Machine.build_object(edit self, change: Change) {
     frame.record = record
   }
 
+  // allow(may-not-terminate): it only goes as deep as the lens's plan does.
   _ = @build_block(routine.menu, shape, change, edit frame)
 }
 

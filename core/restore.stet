@@ -24,6 +24,8 @@ fn Machine.restore_row(edit self, row: Int) {
   var record = @side.record(row)
   fields = List.filled_by(routine.field_count, _ => @side.next_field(edit record))
   var frame = Frame { row, record, fields }
+
+  // allow(may-not-terminate): it only goes as deep as the lens's plan does.
   _ = @restore_block(routine.menu, @side.shapes[record.shape], edit frame)
 }
 

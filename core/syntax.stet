@@ -103,6 +103,7 @@ fn skip_nested(text: [u8], at: Int, outermost: Int, depth: Int) -> Int {
 
       var cursor = Cursor.inside(text, at)
       while cursor.next(text) {
+        // allow(may-not-terminate): `depth` stops at max_nesting.
         cursor.at = skip_nested(text, cursor.at, outermost, depth + 1)
       }
 

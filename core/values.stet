@@ -34,6 +34,8 @@ pub fn is_at_most(a: [u8], b: [u8]) -> Bool {
 
 fn canonical(value: [u8]) -> List<u8> {
   var out = List<u8>()
+
+  // allow(may-not-terminate): the scanner has limited the value's depth.
   add_canonical(edit out, value)
   out
 }
