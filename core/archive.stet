@@ -12,7 +12,7 @@ import leb128
 import xxh
 import ./bytecode { Program }
 import ./side { Row, Side, put_bytes, put_count }
-import ./syntax { Span }
+import ./span { Span }
 
 const format_mark = "LNS1"
 const checksum_size = 8

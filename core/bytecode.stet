@@ -8,8 +8,8 @@
 
 import leb128
 import ./refusal { Fault }
-import ./syntax { Span }
 import ./values
+import ./span { Span }
 
 pub type Opcode =
   // The member `name` is `register`.

@@ -6,8 +6,9 @@
 import ./bytecode { Program, Routine }
 import ./refusal { Fault }
 import ./side { Side, absent }
-import ./syntax { Cursor, Span }
+import ./syntax { Cursor }
 import ./values
+import ./span { Span }
 
 // An object of the edited view.
 internal type Entry =

@@ -4,7 +4,8 @@ import ./bytecode { Instruction, Program }
 import ./patch
 import ./refusal { Fault }
 import ./side { Row, Side, absent }
-import ./syntax { Cursor, Span }
+import ./syntax { Cursor }
+import ./span { Span }
 
 type Machine {
   program: read Program,

@@ -2,7 +2,7 @@
 // original menu for all the rest.
 
 import xxh
-import ./syntax { Span }
+import ./span { Span }
 
 pub type Patch {
   // Identifies the menu that this patch is for.
@@ -53,13 +53,30 @@ pub fn Patch.rebuilt_size(self) -> Int { @new_text.size }
 
 // Returns the edited menu, given the original.
 pub fn Patch.apply(self, menu: Str) -> Text fails StaleMenu {
+  claim fails == (menu.size != @menu_size or checksum(menu) != @menu_checksum)
+  claim if succeeds { result.bytes == @output(menu) }
+
   if menu.size != @menu_size or checksum(menu) != @menu_checksum { fail StaleMenu {} }
 
   var out = List<u8>()
   out.reserve(@pieces.sum(piece => piece.span.size()))
-  for piece in @pieces {
+  for at, piece in @pieces {
+    invariant out == joined(@pieces[..at], menu, @new_text)
+
     out.extend(piece.span.of(if piece.is_new { @new_text[..] } else { menu.bytes }))
   }
 
   out.into_text() else panic("the machine only cuts text at ASCII marks")
+}
+
+// The text that the patch stands for.
+spec fn Patch.output(self, menu: [u8]) -> [u8] { joined(@pieces, menu, @new_text) }
+
+spec fn joined(pieces: [Piece], menu: [u8], new_text: [u8]) -> [u8] {
+  last = pieces.last() else return []
+  source = if last.is_new { new_text } else { menu }
+  start = last.span.start
+  end = last.span.end
+  joined(pieces[..pieces.size - 1], menu, new_text)
+    + if 0 <= start <= end <= source.size { source[start..end] } else { [] }
 }

@@ -1,3 +1,5 @@
+import ./span { Span }
+
 const original = "0123456789"
 
 type Offset = Int where 0 <= it <= 10

@@ -5,7 +5,8 @@ import ./bytecode { Program }
 import ./changes { Change, Entry }
 import ./patch { Patch }
 import ./side { Record, Side, absent, placeholder_size }
-import ./syntax { Cursor, Span }
+import ./syntax { Cursor }
+import ./span { Span }
 
 type Machine { program: read Program, side: read Side, view: [u8], edited: [u8], patch: Patch }
 

@@ -2,7 +2,8 @@
 
 import ./bytecode { Program }
 import ./side { Record, Side }
-import ./syntax { Cursor, Span }
+import ./syntax { Cursor }
+import ./span { Span }
 
 type Machine { program: read Program, side: read Side, view: [u8], menu: List<u8> = [] }
 

@@ -10,7 +10,7 @@
 // filter hides has just the size and the bytes of its whole text.
 
 import leb128
-import ./syntax { Span }
+import ./span { Span }
 
 pub data Side {
   menu_size: Int,

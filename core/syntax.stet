@@ -1,20 +1,11 @@
 // Checks JSON and finds where its parts end, without building anything. Each `skip_` function takes
 // the offset where a part starts, and returns the offset just after it.
 
+// The text comes from outside, so no index or sum here may fail.
+must only panic explicitly
+
 import ./refusal { Fault }
-
-pub data Span { start: Int, end: Int }
-
-pub fn Span.size(self) -> Int { @end - @start }
-
-pub fn Span.moved(self, by: Int) -> Span { Span { start: @start + by, end: @end + by } }
-
-pub fn Span.of(self, text: [u8]) -> [u8] {
-  from text
-  require 0 <= @start <= @end <= text.size
-
-  text[@start..@end]
-}
+import ./span { Span }
 
 // JSON has no place for a zero byte, so the end of the text is refused wherever one would be.
 pub inline fn peek(text: [u8], at: Int) -> u8 { text.get(at) else 0 }
@@ -27,6 +18,8 @@ const string_stops = ascii_set_where(c => c < ' ' or c is '"' | '\\')
 const max_exponent_digits = 18
 
 pub inline fn skip_space(text: [u8], at: Int) -> Int {
+  require 0 <= at <= text.size
+
   if peek(text, at) > ' ' { at } else { text.skip(at, spaces) }
 }
 
@@ -42,6 +35,9 @@ pub fn expect_end(text: [u8], at: Int) {
 }
 
 pub fn skip_string(text: [u8], start: Int) -> Int {
+  require 0 <= start <= text.size
+  claim if succeeds { start < result <= text.size }
+
   if peek(text, start) != '"' { fail Fault { at: start, reason: :not_json } }
 
   var at = start + 1
@@ -57,11 +53,17 @@ pub fn skip_string(text: [u8], start: Int) -> Int {
 }
 
 fn skip_digits(text: [u8], at: Int) -> Int {
+  require 0 <= at <= text.size
+  claim if succeeds { at < result <= text.size }
+
   if not peek(text, at).is_digit() { fail Fault { at, reason: :not_json } }
   text.skip(at, digits)
 }
 
 fn skip_number(text: [u8], start: Int) -> Int {
+  require 0 <= start <= text.size
+  claim if succeeds { start < result <= text.size }
+
   var at = start + Int(peek(text, start) == '-')
   at = if peek(text, at) == '0' { at + 1 } else { skip_digits(text, at) }
   if peek(text, at) == '.' { at = skip_digits(text, at + 1) }
@@ -74,12 +76,15 @@ fn skip_number(text: [u8], start: Int) -> Int {
 }
 
 fn skip_word(text: [u8], at: Int, word: [u8]) -> Int {
+  require 0 <= at <= text.size
+
   if not text[at..].starts_with(word) { fail Fault { at, reason: :not_json } }
   at + word.size
 }
 
 pub fn skip_value(text: [u8], at: Int) -> Int {
   require 0 <= at <= text.size
+  claim if succeeds { at < result <= text.size }
 
   skip_nested(text, at, at, 0)
 }
@@ -93,6 +98,9 @@ pub fn is_value(text: [u8]) -> Bool {
 const max_nesting = 256
 
 fn skip_nested(text: [u8], at: Int, outermost: Int, depth: Int) -> Int {
+  require 0 <= at <= text.size, 0 <= depth <= max_nesting
+  claim if succeeds { at < result <= text.size }
+
   match peek(text, at) {
     '"' => skip_string(text, at)
     't' => skip_word(text, at, "true")
@@ -126,6 +134,8 @@ pub data Cursor {
 
 // `at` is the offset of an opening brace or bracket.
 pub inline fn Cursor.inside(text: [u8], at: Int) -> Cursor {
+  require 0 <= at < text.size
+
   Cursor { at: at + 1, closer: if text[at] == '{' { '}' } else { ']' } }
 }
 
@@ -141,6 +151,8 @@ pub inline fn Cursor.in_list(text: [u8], at: Int) -> Cursor {
 
 // Moves to the next value. If there's none, it moves past the closing mark and returns false.
 pub inline fn Cursor.next(edit self, text: [u8]) -> Bool {
+  require 0 <= @at <= text.size, @closer != 0
+
   var at = skip_space(text, @at)
   if peek(text, at) == @closer {
     @at = at + 1
@@ -160,6 +172,9 @@ pub inline fn Cursor.next(edit self, text: [u8]) -> Bool {
 
 // Skips a comma or a colon, and the space after it.
 inline fn skip_mark(text: [u8], at: Int, mark: u8) -> Int {
+  require 0 <= at <= text.size
+  claim if succeeds { at < result <= text.size }
+
   if peek(text, at) != mark { fail Fault { at, reason: :not_json } }
   skip_space(text, at + 1)
 }
