@@ -11,6 +11,12 @@ pub type Patch {
   pieces: List<Piece> = [],
   new_text: List<u8> = [],
 }
+  claim every piece in @pieces {
+    0
+      <= piece.span.start
+      <= piece.span.end
+      <= if piece.is_new { @new_text.size } else { @menu_size }
+  }
 
 // A span of the original menu, or of the patch's new text.
 data Piece { is_new: Bool, span: Span }
@@ -29,16 +35,34 @@ internal fn Patch.new(menu_size: Int, menu_checksum: u64) -> Patch {
 }
 
 // Continues the new menu with a span of the original.
-internal fn Patch.keep(edit self, span: Span) { @add_piece(Piece { is_new: false, span }) }
+internal fn Patch.keep(edit self, span: Span) {
+  require 0 <= span.start <= span.end <= @menu_size
+  claim every menu: [u8] {
+    if menu.size == @menu_size {
+      @output(menu) == (old self).output(menu) + menu[span.start..span.end]
+    }
+  }
+
+  @add_piece(Piece { is_new: false, span })
+}
 
 // Continues the new menu with new text.
 internal fn Patch.write(edit self, bytes: [u8]) {
+  claim every menu: [u8] {
+    if menu.size == @menu_size { @output(menu) == (old self).output(menu) + bytes }
+  }
+
   start = @new_text.size
   @new_text.extend(bytes)
   @add_piece(Piece { is_new: true, span: Span { start, end: @new_text.size } })
 }
 
 inline fn Patch.add_piece(edit self, piece: Piece) {
+  proved require 0
+    <= piece.span.start
+    <= piece.span.end
+    <= if piece.is_new { @new_text.size } else { @menu_size }
+
   if edit @pieces.last() is some(last)
       and last.is_new == piece.is_new
       and last.span.end == piece.span.start {
@@ -70,7 +94,7 @@ pub fn Patch.apply(self, menu: Str) -> Text fails StaleMenu {
 }
 
 // The text that the patch stands for.
-spec fn Patch.output(self, menu: [u8]) -> [u8] { joined(@pieces, menu, @new_text) }
+internal spec fn Patch.output(self, menu: [u8]) -> [u8] { joined(@pieces, menu, @new_text) }
 
 spec fn joined(pieces: [Piece], menu: [u8], new_text: [u8]) -> [u8] {
   last = pieces.last() else return []
