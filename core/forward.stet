@@ -34,6 +34,10 @@ type Frame {
 }
 
 internal fn run(program: Program, menu: [u8]) -> (List<u8>, Side) {
+  claim if succeeds {
+    result.1.menu_size == menu.size and result.1.menu_checksum == patch.checksum(menu)
+  }
+
   var machine = Machine {
     program,
     menu,

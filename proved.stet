@@ -1,0 +1,13 @@
+// Laws about several calls. This file is only here for its proofs, and users can't import it.
+
+import ./lenses { Lens }
+
+// For any menu that a lens accepts, putting its view back is accepted, rebuilds nothing, and gives
+// the same menu.
+pub fn unedited_view_gives_original(lens: Lens, menu: Str) -> Bool {
+  claim succeeds and result
+
+  split = lens.forward(menu) catch _ { return true }
+  patch = lens.backward(split, split.view)
+  patch.rebuilt_size() == 0 and patch.apply(menu) == menu
+}
