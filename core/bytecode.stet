@@ -133,6 +133,7 @@ pub fn Program.make_key(
   values.add_canonical(edit out, value.of(text))
 }
 
+// A lens's checksum is of this text, so saved side records depend on its format.
 pub fn Program.listing(self) -> Text {
   var out = ""
   for address, instruction in @code {

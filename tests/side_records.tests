@@ -1,3 +1,4 @@
+import codec
 import lenses { BadSideRecord, Lens, Plan }
 
 fn menu_lens(name: Str = "name") -> Lens {
@@ -54,4 +55,15 @@ test "a side record needs few bytes for a dish, beyond its hidden values" {
   )
   split = menu_lens().forward(`{"dishes": [` + dishes.join(",\n    ") + "]}")
   expect split.side_record().size < 1000 * (note.size + 13)
+}
+
+// A record's checksum covers the lens's listing, so changing either format would strand saved ones.
+test "a record that was saved earlier can still be read" {
+  hex = "4c4e5331e439cf576e101cc436000400117b226964223a302c226e6f7465223a307d012c0d7b2264"
+    + "6973686573223a5b5d7d240101060000000522e0b88122137b226964223a322c226f6e223a66616c"
+    + "73657d03000a0a0000400004003f16050218019d7affc4a212aff1"
+
+  saved = codec.from_hex(hex) else panic("it's hex")
+  expect menu_lens().restore(`{"dishes":[{"id":1}]}`, saved)
+    == `{"dishes":[{"id":1,"note":"ก"},{"id":2,"on":false}]}`
 }
