@@ -156,6 +156,9 @@ fn Plan.value_field(edit self, name: Str) -> Int {
   if known is some(position) { return position }
 
   @expect_unused(name)
+
+  // A filter that was given a view's name by mistake would test a field that no item has.
+  @expect_free(name)
   @fields.push(Field { in_menu: [name] })
   @fields.size - 1
 }

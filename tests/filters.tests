@@ -113,3 +113,9 @@ test "a filter or a preset that makes no sense is refused" {
     mistake: :not_in_list,
   }
 }
+
+test "a filter can't name a field by its name in the view" {
+  plan = Plan().show(["baht"]).rename("baht", "price")
+  expect plan.filter("price", :differs("0")) fails BadPlan { field: "price", mistake: :name_taken }
+  expect plan.filter("baht", :differs("0")) succeeds
+}
