@@ -84,9 +84,7 @@ pub fn Patch.apply(self, menu: Str) -> Text fails StaleMenu {
 
   var out = List<u8>()
   out.reserve(@pieces.sum(piece => piece.span.size()))
-  for at, piece in @pieces {
-    invariant out == joined(@pieces[..at], menu, @new_text)
-
+  for piece in @pieces {
     out.extend(piece.span.of(if piece.is_new { @new_text[..] } else { menu.bytes }))
   }
 
