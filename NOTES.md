@@ -13,3 +13,17 @@
 5. No edit changes or removes a dish that a filter hides.
 6. The view shows nothing that the lens doesn't name.
 7. Only the branches that an edit changed are rebuilt.
+
+## Other rules
+- Values are compared as JSON, so "unchanged" in rule 2 allows another spelling. An edit from 60.50 to 60.5 leaves the menu's 60.50.
+- Text is compared by code points, and never normalized. Thai marks that are typed in another order make another key.
+- A key is a string or a number, and 1 isn't "1". Every item needs one, even if it's hidden.
+- A shown field that the menu lacks is left out of the view, and an edit may add or remove it. A group is always in the view, even if it's empty.
+- A null in place of a mapped list or an ungrouped object counts as missing, and stays until an edit replaces it.
+- An ungrouped object stays in the menu when an edit removes its last shown field.
+- A missing field only passes `:differs`, and only a number passes `:at_least` or `:at_most`.
+- A hidden item stays after the nearest shown item that came before it and is still in its list, or else comes first.
+- A new field goes at the end of its object, spaced like its neighbors. A new item is written without spaces.
+- A name that the lens uses can't appear twice in one object. Other names can, and are kept.
+- A byte order mark is kept in the menu, and isn't in the view.
+- A value that's shown or hidden whole can nest 256 levels deep, to protect the stack. A number's exponent can have 18 digits, so that numbers compare exactly.
