@@ -78,7 +78,7 @@ bench/main.stet gave these times on one core, for 100,000 dishes in 38 MB. The v
 ## What's proved, and what's tested
 Proved, for calls that don't panic:
 - If a lens accepts a menu, putting back the very same view text is accepted, rebuilds nothing and gives the menu byte for byte.
-- A patch gives exactly the spans and the new text that were put in it, in order. It refuses a menu exactly when its size or checksum differs from the original's. Choosing what to put in a patch is only tested.
+- A patch gives exactly the spans and the new text that were put in it, in order. It refuses a menu exactly when its size or checksum differs from the one that the patch records. Choosing what to put in a patch is only tested.
 
 The JSON scanner is also proved never to read outside its text, given a starting offset inside it.
 
