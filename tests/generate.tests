@@ -1,8 +1,31 @@
 // Makes up lenses, menus that fit them, and edits of their views.
 
 import json { Tree }
+import lenses { Plan }
 import random
 import ./model { Call, Mapping, empty }
+
+pub fn plan_for(calls: [Call]) -> Plan {
+  var plan = Plan()
+  for call in calls {
+    plan = match call {
+      :show(name) => plan.show([name])
+      :rename(name, new_name) => plan.rename(name, new_name)
+      :group(name, members) => plan.group(name, members.map(member => member[..]))
+      :ungroup(name, inner) => plan.ungroup(name, plan_for(inner))
+      :map(mapping) => plan.map(
+        mapping.name,
+        mapping.key,
+        plan_for(mapping.calls),
+        if mapping.is_per_list { :within_list } else { :within_menu },
+      )
+      :filter(name, low, high) => plan.filter(name, :at_least(low)).filter(name, :at_most(high))
+      :preset(name, value) => plan.preset(name, "{value}")
+    }
+  }
+
+  plan
+}
 
 pub type Maker { rng: random.Rng, name_count: Int = 0, key_counts: Map<Text, Int> = Map() }
 
@@ -55,6 +78,7 @@ fn Maker.new_name(edit self) -> Text {
 
 fn Maker.value(edit self) -> Tree {
   if @rng.chance(0.75) { return json.from_int(@rng.below(10)) }
+  if @rng.chance(0.2) { return json.from_text("ผัดกะเพรา 2".repeat(@rng.below(7))) }
   samples = [`"ผัดไทย 🌶"`, `"}],\n"`, "null", "true", "0.50", `[1,[]]`, `{"b":1,"a":{}}`]
   Tree.read_json(samples[@rng.below(samples.size)]) else panic("the samples are JSON")
 }
@@ -178,3 +202,38 @@ pub fn Maker.messy(edit self, tree: Tree) -> Text {
 }
 
 fn Maker.space(edit self) -> Text { ["", "", " ", "\r\n\t"][@rng.below(4)] }
+
+// Writes a tree as a program would, with every object laid out alike, or else messily.
+pub fn Maker.spelled(edit self, take tree: Tree) -> Text {
+  if @rng.chance(0.2) { return @messy(tree) }
+  if @rng.chance(0.5) { tree.sort() }
+
+  var text = tree.json()
+  if @rng.chance(0.6) { text = json.pretty(text) }
+  if @rng.chance(0.1) { text = text.replace("\n", "\n" + " ".repeat(70)) }
+  if @rng.chance(0.5) { text = escaped(text, @rng.chance(0.3)) }
+  text
+}
+
+pub fn escaped(text: Str, is_upper_case: Bool) -> Text {
+  var out = ""
+  for unit in text.to_utf16() {
+    digits = Int(unit).hex(4)
+    if Ascii.of(unit) is some(ascii) {
+      out.push(ascii)
+    } else {
+      out.add("\\u{if is_upper_case { digits.upper_ascii() } else { digits }}")
+    }
+  }
+
+  out
+}
+
+// Makes a slip in a text: one place gains a few characters, or loses one, or both.
+pub fn Maker.damaged(edit self, text: Str) -> Text {
+  before = text.first_bytes(@rng.below(text.size + 1))
+  var after = text[before.size..]
+  if @rng.chance(0.5) { _ = after.next_char() }
+  slips = ["", " ", "\n", ",", ":", "0", "1", ".", "e", "-", "\"", "\\", "]", "}", "ก", `"sku":1,`]
+  before + slips[@rng.below(slips.size)] + after
+}

@@ -1,31 +1,9 @@
 // Tries the package's rules on generated lenses, menus and edits.
 
 import json { Tree }
-import lenses { Plan, Refusal }
-import ./generate { Maker }
-import ./model { Call, unordered, with_sorted_names }
-
-fn plan_for(calls: [Call]) -> Plan {
-  var plan = Plan()
-  for call in calls {
-    plan = match call {
-      :show(name) => plan.show([name])
-      :rename(name, new_name) => plan.rename(name, new_name)
-      :group(name, members) => plan.group(name, members.map(member => member[..]))
-      :ungroup(name, inner) => plan.ungroup(name, plan_for(inner))
-      :map(mapping) => plan.map(
-        mapping.name,
-        mapping.key,
-        plan_for(mapping.calls),
-        if mapping.is_per_list { :within_list } else { :within_menu },
-      )
-      :filter(name, low, high) => plan.filter(name, :at_least(low)).filter(name, :at_most(high))
-      :preset(name, value) => plan.preset(name, "{value}")
-    }
-  }
-
-  plan
-}
+import lenses { Refusal }
+import ./generate { Maker, plan_for }
+import ./model { unordered, with_sorted_names }
 
 fn parsed(text: Str) -> Tree { with_sorted_names(json.parse(text).tree()) }
 

@@ -1,0 +1,67 @@
+// Compares the machine with its plain version, byte for byte.
+
+import json
+import /tests/generate { Maker, plan_for }
+import /tests/model
+import /tests/plain/lens as plain
+
+fn Lens.plain(self) -> plain.Lens { plain.Lens { program: @program } }
+
+// Returns whether the menu was accepted.
+fn expect_same_split(lens: Lens, menu: Str) -> Bool {
+  expected = lens.plain().forward(menu) catch refusal {
+    expect lens.forward(menu) fails Refusal { path: refusal.path, reason: refusal.reason }
+    return false
+  }
+
+  split = lens.forward(menu)
+  expect split.view.bytes == expected.view
+  expect lens.restore(split.view, split.side_record()) == menu
+
+  // Each version reads what the other saved.
+  expect lens.restore(split.view, lens.plain().side_record(expected)) == menu
+  expect lens.plain().restore(split.view, split.side_record()) == menu.bytes
+  true
+}
+
+// Returns the edited menu, or none if the edit was refused.
+fn expect_same_edit(lens: Lens, menu: Str, edited: Str) -> Text? {
+  split = lens.forward(menu)
+  before = lens.plain().forward(menu)
+  expected = lens.plain().put(before, edited, menu) catch refusal {
+    expect lens.backward(split, edited) fails Refusal { path: refusal.path, reason: refusal.reason }
+    return none
+  }
+
+  changes = lens.backward(split, edited)
+  result = changes.apply(menu)
+  expect result.bytes == expected.menu and changes.rebuilt_size() == expected.rebuilt_size
+  result
+}
+
+test "a menu is split or refused as the plain version does it" (seed: u64) {
+  set_time_limit(120s)
+
+  var maker = Maker(seed)
+  calls = maker.calls(3, false).0
+  lens = plan_for(calls).compile()
+  menu = maker.spelled(maker.menu(calls))
+  expect expect_same_split(lens, menu)
+  for _ in 0..6 { _ = expect_same_split(lens, maker.damaged(menu)) }
+}
+
+test "an edit has the plain version's result or refusal" (seed: u64) {
+  set_time_limit(120s)
+
+  var maker = Maker(seed)
+  calls = maker.calls(3, false).0
+  lens = plan_for(calls).compile()
+  var menu = maker.spelled(maker.menu(calls))
+  other = model.get(calls, maker.menu(calls))
+  for round in 0..6 {
+    edited = maker.edited(json.parse(lens.forward(menu).view).tree(), other)
+    text = if round % 2 == 0 { edited.json() } else { maker.spelled(edited) }
+    _ = expect_same_edit(lens, menu, maker.damaged(text))
+    if expect_same_edit(lens, menu, text) is some(result) { menu = result }
+  }
+}

@@ -1,0 +1,146 @@
+// Compares JSON values by what they mean. An app parses a view and writes it again, and that
+// mustn't count as an edit if it only respells 60.50, escapes Thai text or reorders an object's
+// members.
+
+import scan
+import /core/syntax { Cursor, is_value }
+
+pub fn same(a: [u8], b: [u8]) -> Bool {
+  require is_value(a), is_value(b)
+
+  if a == b { return true }
+  if has_one_spelling(a) and has_one_spelling(b) { return false }
+  canonical(a) == canonical(b)
+}
+
+// Whether it's a word, or a string with no escapes. Two of those are equal only if their bytes are.
+fn has_one_spelling(value: [u8]) -> Bool {
+  value[0] is 't' | 'f' | 'n' or (value[0] == '"' and not value.has('\\'))
+}
+
+pub fn is_number(value: [u8]) -> Bool { value[0] is '-' | '0'..='9' }
+
+// Compares two numbers exactly.
+pub fn is_at_most(a: [u8], b: [u8]) -> Bool {
+  require is_value(a), is_value(b), is_number(a), is_number(b)
+
+  if a.to_int() is some(whole_a) and b.to_int() is some(whole_b) { return whole_a <= whole_b }
+
+  x = Number.parse(a)
+  y = Number.parse(b)
+  if x.sign != y.sign { return x.sign < y.sign }
+  if x.sign > 0 { x.magnitude() <= y.magnitude() } else { y.magnitude() <= x.magnitude() }
+}
+
+fn canonical(value: [u8]) -> List<u8> {
+  var out = List<u8>()
+
+  // allow(may-not-terminate): the scanner has limited the value's depth.
+  add_canonical(edit out, value)
+  out
+}
+
+// Appends bytes that are equal for two values exactly when the values mean the same. The scanner
+// has to have accepted `value`.
+pub fn add_canonical(edit out: List<u8>, value: [u8]) {
+  match value[0] {
+    '"' => {
+      out.push('"')
+      add_unescaped(edit out, value)
+    }
+    '{' | '[' => add_container(edit out, value)
+    't' | 'f' | 'n' => out.push(value[0])
+    else => {
+      number = Number.parse(value)
+      out.push(if number.sign < 0 { '-' } else { '+' })
+      out.extend(number.digits)
+      out.push('e')
+      out.extend_number(number.exponent, 10)
+    }
+  }
+}
+
+fn add_container(edit out: List<u8>, value: [u8]) {
+  var parts = List<(List<u8>, List<u8>)>(), cursor = Cursor.inside(value, 0)
+  while cursor.next(value) {
+    end = syntax.skip_value(value, cursor.at)
+    name = if value[0] == '{' { unescaped(cursor.name.of(value)) } else { [] }
+    parts.push((name, canonical(value[cursor.at..end])))
+    cursor.at = end
+  }
+
+  // The sort is stable, so a list's items keep their order.
+  parts.sort_by(part => part.0[..])
+  out.push(value[0])
+  for (name, part) in parts {
+    out.put_le64(u64(name.size))
+    out.extend(name)
+    out.put_le64(u64(part.size))
+    out.extend(part)
+  }
+}
+
+// Returns the contents of a quoted string.
+pub fn unescaped(quoted: [u8]) -> List<u8> {
+  var out = List<u8>()
+  add_unescaped(edit out, quoted)
+  out
+}
+
+fn add_unescaped(edit out: List<u8>, quoted: [u8]) {
+  var rest = quoted[1..quoted.size - 1]
+  while rest.find('\\') is some(at) {
+    out.extend(rest[..at])
+    rest = rest[at + add_escape(edit out, rest[at..])..]
+  }
+
+  out.extend(rest)
+}
+
+// Appends what the escape at the start of `text` stands for, and returns the escape's length.
+fn add_escape(edit out: List<u8>, text: [u8]) -> Int {
+  if text[1] != 'u' {
+    out.push(match text[1] {
+      'b' => 8
+      'f' => 12
+      'n' => '\n'
+      'r' => '\r'
+      't' => '\t'
+      c => c
+    })
+
+    return 2
+  }
+
+  if scan.unicode_escape(text) is some((character, size)) {
+    out.extend("{character}")
+    return size
+  }
+
+  // Half of a surrogate pair has no UTF-8, so it's marked by a byte that UTF-8 never has.
+  out.push(0xff)
+  out.extend(text[2..6].lower_ascii())
+  6
+}
+
+// An exact number, sign × 0.digits × 10^exponent. The digits neither start nor end with a zero.
+type Number { sign: Int, exponent: Int, digits: List<u8> }
+
+fn Number.magnitude(self) -> (Int, [u8]) { (@exponent, @digits) }
+
+fn Number.parse(text: [u8]) -> Number {
+  (mantissa, power) = text.cut_in(ascii_set("eE"))
+  (whole, fraction) = mantissa.trim_start_chars("-").cut('.')
+  var digits = copy whole
+  if fraction is some(places) { digits.extend(places) }
+
+  zeros = digits.skip(0, "0")
+  if zeros == digits.size { return Number { sign: 0, exponent: 0, digits: [] } }
+
+  shift = (power else "0").to_int() else panic("the scanner limits an exponent's length")
+  Number {
+    sign: if text[0] == '-' { -1 } else { 1 },
+    exponent: whole.size - zeros + shift,
+    digits: copy digits[zeros..].trim_end_chars("0"),
+  }
+}
