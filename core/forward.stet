@@ -1,7 +1,7 @@
 // Runs a program forward. One pass over the menu splits it into the view and the side record.
 
 import ./bytecode { Instruction, Program }
-import ./patch
+import ./checksum
 import ./refusal { Fault }
 import ./side { Row, Side, absent }
 import ./syntax { Cursor }
@@ -35,13 +35,13 @@ type Frame {
 
 internal fn run(program: Program, menu: [u8]) -> (List<u8>, Side) {
   claim if succeeds {
-    result.1.menu_size == menu.size and result.1.menu_checksum == patch.checksum(menu)
+    result.1.menu_size == menu.size and result.1.menu_checksum == checksum.of(menu)
   }
 
   var machine = Machine {
     program,
     menu,
-    side: Side { menu_size: menu.size, menu_checksum: patch.checksum(menu) },
+    side: Side { menu_size: menu.size, menu_checksum: checksum.of(menu) },
     frames: List.filled(program.routines.size, Frame {}),
   }
 

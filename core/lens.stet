@@ -1,5 +1,6 @@
 // A compiled lens, and the calls that run it.
 
+import xxh
 import ./archive { BadSideRecord }
 import ./bytecode { Program }
 import ./changes
@@ -14,7 +15,7 @@ import ./side { Side }
 pub type Lens { program: Program, checksum: u64 }
 
 internal fn Lens.of(take program: Program) -> Lens {
-  Lens { checksum: patch.checksum(program.listing()), program }
+  Lens { checksum: xxh.xxh64(program.listing()), program }
 }
 
 // A menu in two parts: the view that the app gets, and the side record that it mustn't get.

@@ -1,7 +1,7 @@
 // The result of running backward: new text for the branches that changed, and references to the
 // original menu for all the rest.
 
-import xxh
+import ./checksum
 import ./span { Span }
 
 pub type Patch {
@@ -27,8 +27,6 @@ pub data StaleMenu {}
 pub StaleMenu is Shown {
   fn text(self) -> Text { "the menu isn't the one that the view was made from" }
 }
-
-internal fn checksum(bytes: [u8]) -> u64 { xxh.xxh64(bytes) }
 
 internal fn Patch.new(menu_size: Int, menu_checksum: u64) -> Patch {
   Patch { menu_size, menu_checksum }
@@ -77,18 +75,41 @@ pub fn Patch.rebuilt_size(self) -> Int { @new_text.size }
 
 // Returns the edited menu, given the original.
 pub fn Patch.apply(self, menu: Str) -> Text fails StaleMenu {
-  claim fails == (menu.size != @menu_size or checksum(menu) != @menu_checksum)
-  claim if succeeds { result.bytes == @output(menu) }
+  tested claim fails == (menu.size != @menu_size or checksum.of(menu) != @menu_checksum)
+  tested claim if succeeds { result.bytes == @output(menu) }
 
-  if menu.size != @menu_size or checksum(menu) != @menu_checksum { fail StaleMenu {} }
+  if menu.size != @menu_size or checksum.of(menu) != @menu_checksum { fail StaleMenu {} }
 
-  var out = List<u8>()
-  out.reserve(@pieces.sum(piece => piece.span.size()))
+  // Joining texts needs no second look at the menu's UTF-8, which would take longer than the copy.
+  new_text = @new_text.utf8() else panic("the machine only cuts text at ASCII marks")
+  var out = text_with_room(@pieces.sum(piece => piece.span.size()))
   for piece in @pieces {
-    out.extend(piece.span.of(if piece.is_new { @new_text[..] } else { menu.bytes }))
+    source = if piece.is_new { new_text } else { menu }
+    out.add(source[piece.span.start..piece.span.end])
   }
 
-  out.into_text() else panic("the machine only cuts text at ASCII marks")
+  out
+}
+
+const page_size = 4096
+const huge_page_size = 2 << 20
+
+// Returns an empty text with this capacity. The system clears each new page when it's first written
+// to, which is most of the cost of a large copy, so that's done here on all cores.
+fn text_with_room(size: Int) -> Text {
+  var bytes = List<u8>()
+  if size < 2 * huge_page_size {
+    bytes.reserve_exact(size)
+  } else {
+    bytes = List.filled(size, 0)
+    bytes.parallel_chunks(huge_page_size, (_, edit chunk) => {
+      for at in 0..chunk.size by page_size { chunk[at] = 1 }
+    })
+
+    bytes.clear()
+  }
+
+  bytes.into_text() else panic("it's empty")
 }
 
 // The text that the patch stands for.

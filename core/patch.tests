@@ -5,7 +5,7 @@ const original = "0123456789"
 type Offset = Int where 0 <= it <= 10
 type Step = keep(Offset, Offset) | write(Text)
 
-fn empty_patch() -> Patch { Patch(original.size, checksum(original)) }
+fn empty_patch() -> Patch { Patch(original.size, checksum.of(original)) }
 
 test "a patch gives its pieces in order" (steps: List<Step>) {
   var patch = empty_patch(), expected = ""
