@@ -1,15 +1,16 @@
 // Compares JSON values by what they mean. An app parses a view and writes it again, and that
 // mustn't count as an edit if it only respells 60.50, escapes Thai text or reorders an object's
 // members.
+//
+// The scanner has to have accepted each value that's passed in.
 
 import scan
-import ./syntax { Cursor, is_value }
+import ./syntax { Cursor }
 
 pub fn same(a: [u8], b: [u8]) -> Bool {
-  require is_value(a), is_value(b)
-
   if a == b { return true }
   if has_one_spelling(a) and has_one_spelling(b) { return false }
+  if millionths(a) is some(x) and millionths(b) is some(y) { return x == y }
   canonical(a) == canonical(b)
 }
 
@@ -22,14 +23,32 @@ pub fn is_number(value: [u8]) -> Bool { value[0] is '-' | '0'..='9' }
 
 // Compares two numbers exactly.
 pub fn is_at_most(a: [u8], b: [u8]) -> Bool {
-  require is_value(a), is_value(b), is_number(a), is_number(b)
+  require is_number(a), is_number(b)
 
-  if a.to_int() is some(whole_a) and b.to_int() is some(whole_b) { return whole_a <= whole_b }
+  if millionths(a) is some(left) and millionths(b) is some(right) { return left <= right }
 
   x = Number.parse(a)
   y = Number.parse(b)
   if x.sign != y.sign { return x.sign < y.sign }
   if x.sign > 0 { x.magnitude() <= y.magnitude() } else { y.magnitude() <= x.magnitude() }
+}
+
+// Returns a million times a number such as a price, which has no sign or exponent, at most 12
+// characters and at most 6 places. Returns none for any other value.
+fn millionths(value: [u8]) -> Int? {
+  scales = [1_000_000, 100_000, 10_000, 1000, 100, 10, 1]
+  if value.size > 12 { return none }
+
+  var digits = 0, places = 0
+  for at, byte in value {
+    if byte == '.' {
+      places = value.size - at - 1
+    } else {
+      digits = digits * 10 + (try byte.to_digit(10))
+    }
+  }
+
+  digits * (try scales.get(places))
 }
 
 fn canonical(value: [u8]) -> List<u8> {

@@ -1,3 +1,5 @@
+import /tests/plain/values as plain
+
 test same {
   "60.50", "6.05e1"                                => true
   "0", "-0.0e7"                                    => true
@@ -34,3 +36,13 @@ test "numbers are ordered by their values" (a: i16, b: i16) {
 }
 
 expect not is_at_most("9223372036854775808", "9223372036854775807")
+
+test "prices are compared as any other numbers are" {
+  numbers = ["0", "0.0", "60", "60.5", "60.50", "0.000001", "0.0000010", "999999999999", "1e12"]
+  for a in numbers {
+    for b in numbers {
+      expect same(a, b) == plain.same(a, b)
+      expect is_at_most(a, b) == plain.is_at_most(a, b)
+    }
+  }
+}
