@@ -51,11 +51,11 @@ fn millionths(value: [u8]) -> Int? {
   digits * (try scales.get(places))
 }
 
-fn canonical(value: [u8]) -> List<u8> {
+pub fn canonical(value: [u8]) -> List<u8> {
   var out = List<u8>()
 
   // allow(may-not-terminate): the scanner has limited the value's depth.
-  add_canonical(edit out, value)
+  add_canonical(edit out, value) catch _ { panic("the scanner has accepted the value") }
   out
 }
 
@@ -140,6 +140,15 @@ fn add_escape(edit out: List<u8>, text: [u8]) -> Int {
   out.push(0xff)
   out.extend(text[2..6].lower_ascii())
   6
+}
+
+// Writes a whole number that isn't negative as plain digits, unless it takes more than `max_size`.
+pub fn plain_digits(value: [u8], max_size: Int) -> List<u8>? {
+  var number = Number.parse(value)
+  if number.sign == 0 { return ['0'] }
+  if number.sign < 0 or not (number.digits.size <= number.exponent <= max_size) { return none }
+  number.digits.grow_to(number.exponent, '0')
+  take number.digits
 }
 
 // An exact number, sign × 0.digits × 10^exponent. The digits neither start nor end with a zero.
