@@ -30,7 +30,14 @@ pub type Opcode =
   // Ends a block.
   | end
 
-pub data Instruction { opcode: Opcode, name: u32 = 0, register: u32 = 0, operand: u32 = 0 }
+// `block` is the address of the block that has the member.
+pub data Instruction {
+  opcode: Opcode,
+  name: u32 = 0,
+  register: u32 = 0,
+  operand: u32 = 0,
+  block: u32 = 0,
+}
 
 // `menu`, `tests` and `view` are the addresses of its parts. Its first registers are for shown
 // fields, and the rest are for hidden ones and objects.
@@ -154,7 +161,7 @@ fn Routine.key_text(self) -> Text {
 }
 
 fn Program.operands(self, instruction: Instruction) -> Text {
-  Instruction { opcode, name, register, operand } = instruction
+  Instruction { opcode, name, register, operand, .. } = instruction
   match opcode {
     :value | :object | :hidden => " {@names[name].quoted} r{register}"
     :list => " {@names[name].quoted} r{register} routine {operand}"

@@ -88,12 +88,12 @@ fn add_block(edit program: Program, leaves: [Leaf], depth: Int, edit register_co
   for text, members in leaves.group_by(leaf => copy leaf.path[depth]) {
     name = add_name(edit program, text)
     if members[0].path.size == depth + 1 {
-      program.code.push(Instruction { ..members[0].instruction, name })
+      program.code.push(Instruction { ..members[0].instruction, name, block: u32(block) })
       continue
     }
 
     address = program.code.size
-    program.code.push(Instruction { opcode: :object, name, register: u32(register_count) })
+    program.code.push(Instruction { opcode: :object, name, register: u32(register_count), block: u32(block) })
     register_count += 1
 
     // allow(may-not-terminate): each level uses up a step of the paths.

@@ -1,0 +1,293 @@
+// Learns how a document lays out its objects, so that it's only parsed where it does something new.
+//
+// A *step* is the text from the end of one value to the start of the next, such as `, "price": `.
+// The first time that one appears, it's parsed and matched against the bytecode. After that, one
+// comparison recognizes it. Steps form a tree, in which the path to a step is all of the object so
+// far. So a known step can't repeat a name, and an object's last step stands for its whole shape.
+
+import hint
+import ./bytecode { Program }
+import ./refusal { Fault }
+import ./span { Span }
+import ./syntax { Cursor }
+import ./vectors
+
+// What a step leads to.
+pub type Kind =
+  // Nothing. It's a root of the tree, and has no text.
+  | root
+  // An item. The text is the gap before it and its opening brace.
+  | item
+  | shown
+  | hidden
+  // A mapped list. The text ends with its opening bracket, and the next step has the closing one.
+  | list
+  // The end of the object.
+  | end
+
+// A position in `Layouts.steps`. No step leads to number 0, so that means none.
+pub type StepId = u32
+
+pub data Step {
+  kind: Kind,
+  // A span of `Layouts.texts`.
+  text: Span = Span { start: 0, end: 0 },
+  // The byte after the text is at least this. A step that ends in spaces has to have all of them.
+  least_next: u8 = 0,
+  is_key: Bool = false,
+  is_tested: Bool = false,
+  // The first of the steps that have followed this one, and the next that has followed its parent.
+  next: StepId = 0,
+  sibling: StepId = 0,
+  parent: StepId = 0,
+  // The object's routine, and the block that the step ends in.
+  routine: u32,
+  block: u32 = 0,
+  // The member's register, and for a list the routine of its items.
+  register: u32 = 0,
+  item_routine: u32 = 0,
+  // The last of the object's marks so far.
+  mark: u32 = 0,
+}
+
+// A member that the bytecode names, linked to the one before it in its object. Mark 0 ends a chain.
+data Mark { register: u32, is_null: Bool, previous: u32 }
+
+// Which of a routine's blocks the document is matched against.
+pub type Document = menu | view
+
+pub type Layouts {
+  document: Document,
+  pub readonly steps: List<Step>,
+  // It ends with a vector's width of padding, so that any step's text can be loaded whole.
+  pub readonly texts: List<u8>,
+  marks: List<Mark>,
+  // The steps that didn't fit in their parent's chain, by that parent's number and their text.
+  rare: Map<List<u8>, StepId> = Map(),
+}
+
+// How many steps are tried after one, before the text is parsed.
+const max_siblings = 8
+
+// Each routine has three roots: for an object's members, and for the gaps before its items.
+pub inline fn members_root(routine: Int) -> StepId { u32(3 * routine) }
+
+pub inline fn gap_root(routine: Int, is_first: Bool) -> StepId {
+  u32(3 * routine + 2 - Int(is_first))
+}
+
+pub fn Layouts.new(program: Program, document: Document) -> Layouts {
+  var layouts = Layouts { document, steps: [], texts: [], marks: [] }
+  layouts.steps.reserve(16 * program.routines.size)
+  layouts.texts.reserve(256 * program.routines.size)
+  layouts.marks.reserve(16 * program.routines.size)
+  for number in 0..program.routines.size {
+    block = layouts.outer_block(program, number)
+    layouts.steps.grow_by(3, Step { kind: :root, routine: u32(number), block: u32(block) })
+  }
+
+  layouts.texts.grow_by(vectors.width, 0)
+  layouts.marks.push(Mark { register: 0, is_null: false, previous: 0 })
+  layouts
+}
+
+fn Layouts.outer_block(self, program: Program, routine: Int) -> Int {
+  match @document {
+    :menu => program.routines[routine].menu
+    :view => program.routines[routine].view
+  }
+}
+
+pub fn Layouts.text_of(self, step: StepId) -> [u8] { @steps[step].text.of(@texts) }
+
+// Returns the step that's at `at`, if it's a usual one after `from`, or else 0.
+pub inline fn Layouts.known(self, from: StepId, text: [u8], at: Int) -> StepId {
+  var id = @steps[from].next
+  while id != 0 {
+    step = @steps[id]
+    if vectors.continues_with(text, at, @texts, step.text)
+        and syntax.peek(text, at + step.text.size()) >= step.least_next {
+      break
+    }
+
+    id = step.sibling
+  }
+
+  id
+}
+
+// Returns the step to the next item of a list, or 0 if the list ends here.
+pub inline fn Layouts.next_item(
+  edit self,
+  routine: Int,
+  is_first: Bool,
+  text: [u8],
+  at: Int,
+) -> StepId {
+  id = @known(gap_root(routine, is_first), text, at)
+  if id != 0 or syntax.peek(text, vectors.skip_space(text, at)) == ']' { return id }
+  @learn_gap(routine, is_first, text, at)
+}
+
+fn Layouts.learn_gap(edit self, routine: Int, is_first: Bool, text: [u8], at: Int) -> StepId {
+  hint.no_inline()
+  var cursor = Cursor { at, closer: ']', count: Int(not is_first) }
+  _ = cursor.next(text)
+  step = Step { kind: :item, routine: u32(routine), parent: gap_root(routine, is_first) }
+  @find_or_add(step, text[at..Cursor.in_object(text, cursor.at).at])
+}
+
+// Returns the step to the document's own object.
+pub fn Layouts.learn_preamble(edit self, text: [u8]) -> StepId {
+  end = Cursor.in_object(text, syntax.skip_preamble(text)).at
+  @find_or_add(Step { kind: :item, routine: 0, parent: gap_root(0, true) }, text[..end])
+}
+
+// Parses the step at `at`, which follows `from` in an object.
+pub fn Layouts.learn(edit self, program: Program, from: StepId, text: [u8], at: Int) -> StepId {
+  hint.no_inline()
+  before = @steps[from]
+  var step = Step {
+    kind: :end,
+    parent: from,
+    routine: before.routine,
+    block: before.block,
+    mark: before.mark,
+  }
+
+  var cursor = Cursor { at, closer: '}', count: Int(before.kind != :root) }
+  if before.kind == :list { cursor.at = syntax.skip_space(text, at) + 1 }
+
+  mark_count = @marks.size
+  while step.kind == :end {
+    if cursor.next(text) {
+      @read_member(program, text, edit cursor, edit step)
+    } else if step.block == @outer_block(program, step.routine) {
+      break
+    } else {
+      // An inner object has ended. Its instruction comes just before its block.
+      step.block = program.code[step.block - 1].block
+      cursor.count = 1
+    }
+  }
+
+  if step.kind is :shown | :hidden { step.least_next = ' ' + 1 }
+  step_count = @steps.size
+  id = @find_or_add(step, text[at..cursor.at])
+  if id < step_count { @marks.truncate(mark_count) }
+  id
+}
+
+// Sets the step's kind if it stops at the cursor's member. It goes on into an object, or past a
+// null.
+fn Layouts.read_member(
+  edit self,
+  program: Program,
+  text: [u8],
+  edit cursor: Cursor,
+  edit step: Step,
+) {
+  address = program.find_member(step.block, cursor.name.of(text)) else {
+    step.kind = :hidden
+    return
+  }
+
+  instruction = program.code[address]
+  register = instruction.register
+  if @find_mark(step, register) is not none { fail Fault { at: cursor.at, reason: :repeated_name } }
+
+  // Many programs write null for an object or a list that they don't have.
+  is_null = instruction.opcode is :object | :list and text[cursor.at..].starts_with("null")
+  @marks.push(Mark { register, is_null, previous: step.mark })
+  step.mark = u32(@marks.size - 1)
+  step.register = register
+  match instruction.opcode {
+    _ if is_null => cursor.at += "null".size
+    :object => {
+      cursor = Cursor.in_object(text, cursor.at)
+      step.block = u32(address + 1)
+    }
+    :list => {
+      cursor = Cursor.in_list(text, cursor.at)
+      step.kind = :list
+      step.item_routine = instruction.operand
+    }
+    :value | :hidden | :preset => {
+      routine = program.routines[step.routine]
+      step.kind = if instruction.opcode == :value { :shown } else { :hidden }
+      step.is_key = routine.key?.register == Int(register)
+      step.is_tested = program.tests_of(routine).any(test => test.register == register)
+    }
+    else => panic("a block only has members")
+  }
+}
+
+fn Layouts.find_mark(self, step: Step, register: u32) -> Mark? {
+  var at = step.mark
+  while at != 0 {
+    if @marks[at].register == register { return @marks[at] }
+    at = @marks[at].previous
+  }
+
+  none
+}
+
+// Whether the object has had this member by the end of the step. A null for an object or a list
+// doesn't count.
+pub fn Layouts.has_member(self, step: StepId, register: u32) -> Bool {
+  @find_mark(@steps[step], register) is some(mark) and not mark.is_null
+}
+
+fn Layouts.find_or_add(edit self, step: Step, text: [u8]) -> StepId {
+  var id = @steps[step.parent].next, last: StepId = 0, sibling_count = 0
+  while id != 0 {
+    if @text_of(id) == text { return id }
+    (last, id) = (id, @steps[id].sibling)
+    sibling_count += 1
+  }
+
+  id = u32(@steps.size)
+  if sibling_count == 0 {
+    @steps[step.parent].next = id
+  } else if sibling_count < max_siblings {
+    @steps[last].sibling = id
+  } else {
+    found = @rare.get_or_insert(concat([step.parent.le_bytes(), text]), id)
+    if found != id { return found }
+  }
+
+  start = @texts.size - vectors.width
+  @texts.grow_by(text.size, 0)
+  @texts[start..start + text.size].copy_from(text)
+  @steps.push(Step { ..step, text: Span { start, end: start + text.size } })
+  id
+}
+
+// Returns the steps of the object that ends with `last`, in order.
+pub fn Layouts.path(self, last: StepId) -> List<StepId> {
+  var path = List<StepId>(), id = last
+  while @steps[id].kind != :root {
+    path.push(id)
+    id = @steps[id].parent
+  }
+
+  path.reverse()
+  path
+}
+
+// Returns the text of the object that ends with `last`, with a 0 for each value and no items.
+pub fn Layouts.shape(self, last: StepId) -> List<u8> {
+  var shape: List<u8> = ['{']
+  for id in @path(last) {
+    shape.extend(@text_of(id))
+    if @steps[id].kind is :shown | :hidden { shape.push('0') }
+  }
+
+  shape
+}
+
+// Returns the comma and the spaces before an item.
+pub fn Layouts.gap(self, step: StepId) -> [u8] {
+  text = @text_of(step)
+  text[..text.size - 1]
+}
