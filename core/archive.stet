@@ -10,7 +10,6 @@
 
 import leb128
 import xxh
-import ./bytecode { Program }
 import ./side { Row, Side, put_bytes, put_count }
 import ./span { Span }
 
@@ -50,8 +49,19 @@ fn seal(lens_checksum: u64, view: [u8], body: [u8]) -> u64 {
   xxh.xxh64(body, xxh.xxh64(view, lens_checksum))
 }
 
-// The result is only fit for `restore.run`.
-internal fn load(program: Program, lens_checksum: u64, view: [u8], bytes: [u8]) -> Side {
+// A saved side record that has passed its checksum. Its rows and records are read as they're
+// needed.
+internal data Saved {
+  menu_size: Size,
+  trailer: [u8],
+  shapes: List<[u8]>,
+  records: [u8],
+  rows: Reader,
+}
+
+internal fn load(lens_checksum: u64, view: [u8], bytes: [u8]) -> Saved {
+  from bytes
+
   body = bytes.slice(0, bytes.size - checksum_size) else fail BadSideRecord {}
   if bytes.le64(body.size) != seal(lens_checksum, view, body) { fail BadSideRecord {} }
 
@@ -60,68 +70,53 @@ internal fn load(program: Program, lens_checksum: u64, view: [u8], bytes: [u8]) 
     at: checksum_size,
   }
 
-  menu_checksum = reader.bytes.le64(0) else fail BadSideRecord {}
-  var side = Side { menu_checksum, menu_size: reader.count(), trailer: reader.sized() }
-  for _ in 0..reader.count() { side.shapes.push(reader.sized()) }
-  side.records = reader.sized()
-
-  var previous = Row { routine: 0, parent: 0, gap: 0 }
-  while reader.at < reader.bytes.size {
-    kind = reader.count()
-    gap = reader.count()
-    record = previous.record + reader.difference()
-    start = previous.view.start + reader.difference()
-    view_span = Span { start, end: start }
-    previous = Row {
-      routine: kind / 2,
-      is_hidden: kind % 2 == 1,
-      parent: 0,
-      gap,
-      record,
-      view: view_span,
-    }
-
-    side.rows.push(previous)
-  }
-
-  link_rows(program, edit side.rows)
-  side
+  menu_size = reader.count()
+  trailer = reader.sized().of(reader.bytes)
+  var shapes = List<[u8]>()
+  for _ in 0..reader.count() { shapes.push(reader.sized().of(reader.bytes)) }
+  records = reader.sized().of(reader.bytes)
+  Saved { menu_size, trailer, shapes, records, rows: reader }
 }
 
-// Only one routine has the list that another handles. So a row's parent is the latest of that
-// routine's rows.
-fn link_rows(program: Program, edit rows: [Row]) {
-  var owners = List.filled(program.routines.size, 0)
-  for number, routine in program.routines {
-    for instruction in program.code[routine.menu..routine.tests] {
-      if instruction.opcode == :list { owners[instruction.operand] = number }
-    }
-  }
+// `gap` is the number of a shape, and `record` and `view` are the offsets where the row's start.
+internal data SavedRow {
+  routine: Int = 0,
+  is_hidden: Bool = false,
+  gap: Int = 0,
+  record: Int = 0,
+  view: Int = 0,
+}
 
-  var latest = List.filled(program.routines.size, 0)
-  for index, edit row in rows {
-    row.parent = latest[owners[row.routine]]
-    row.end = index + 1
-    latest[row.routine] = index
-  }
+internal data Reader { bytes: [u8], at: Int }
 
-  for index in reverse 1..rows.size {
-    parent = rows[index].parent
-    rows[parent].end = max(rows[parent].end, rows[index].end)
+internal inline fn Reader.row_after(edit self, previous: SavedRow) -> SavedRow? {
+  if @at == @bytes.size { return none }
+
+  kind = @count()
+  SavedRow {
+    routine: kind / 2,
+    is_hidden: kind % 2 == 1,
+    gap: @count(),
+    record: previous.record + leb128.from_zigzag(@varint()),
+    view: previous.view + leb128.from_zigzag(@varint()),
   }
 }
 
-type Reader { bytes: [u8], at: Int }
+inline fn Reader.varint(edit self) -> u64 {
+  if @bytes.get(@at) is some(byte) and byte < 0x80 {
+    @at += 1
+    return byte
+  }
 
-fn Reader.varint(edit self) -> u64 { leb128.read(@bytes, edit @at) else fail BadSideRecord {} }
+  leb128.read(@bytes, edit @at) else fail BadSideRecord {}
+}
 
-fn Reader.count(edit self) -> Size { Size.of(@varint()) else fail BadSideRecord {} }
+internal inline fn Reader.count(edit self) -> Size { Size.of(@varint()) else fail BadSideRecord {} }
 
-fn Reader.difference(edit self) -> Int { leb128.from_zigzag(@varint()) }
-
-fn Reader.sized(edit self) -> List<u8> {
+// Passes over a size and that many bytes, and returns where they are.
+internal inline fn Reader.sized(edit self) -> Span {
   size = @count()
-  bytes = @bytes.slice(@at, @at + size) else fail BadSideRecord {}
+  if size > @bytes.size - @at { fail BadSideRecord {} }
   @at += size
-  copy bytes
+  Span { start: @at - size, end: @at }
 }

@@ -93,7 +93,13 @@ fn add_block(edit program: Program, leaves: [Leaf], depth: Int, edit register_co
     }
 
     address = program.code.size
-    program.code.push(Instruction { opcode: :object, name, register: u32(register_count), block: u32(block) })
+    program.code.push(Instruction {
+      opcode: :object,
+      name,
+      register: u32(register_count),
+      block: u32(block),
+    })
+
     register_count += 1
 
     // allow(may-not-terminate): each level uses up a step of the paths.

@@ -51,7 +51,7 @@ pub fn Split.side_record(self) -> List<u8> { archive.save(@lens_checksum, @view,
 // Returns the menu that was split into this view and side record. The record has to come from your
 // own storage: its checksum catches damage and mix-ups, but a forged one can cause a panic.
 pub fn Lens.restore(self, view: Str, side_record: [u8]) -> Text fails BadSideRecord {
-  loaded = archive.load(@program, @checksum, view, side_record)
+  loaded = archive.load(@checksum, view, side_record)
   restore.run(@program, loaded, view).into_text() else fail BadSideRecord {}
 }
 

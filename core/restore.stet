@@ -1,72 +1,103 @@
-// Joins a view and its side record into the menu that they came from, without the original.
+// Joins a view and its saved side record into the menu that they came from, without the original.
 
+import hint
+import ./archive { BadSideRecord, Reader, Saved, SavedRow }
 import ./bytecode { Program }
-import ./side { Record, Side }
-import ./syntax { Cursor }
+import ./layouts { Layouts, StepId }
 import ./span { Span }
+import ./vectors
 
-type Machine { program: read Program, side: read Side, view: [u8], menu: List<u8> = [] }
+type Machine {
+  program: read Program,
+  saved: Saved,
+  view: [u8],
+  menu: List<u8> = [],
+  // The next row to restore.
+  row: SavedRow?,
+  // Where the fields of each object that's being restored are in the view, outermost first.
+  fields: List<Span> = [],
+  // Each shape is parsed once for each routine that has it, into a span of `steps`.
+  layouts: Layouts,
+  steps: List<StepId> = [],
+  paths: Map<(Int, Int), Span> = Map(),
+  // For each shape, the routine that had it last, and its path.
+  last_paths: List<(Int, Span)?>,
+}
 
-// An object that's being restored, and where its shown fields are in the view.
-type Frame { row: Int, record: Record, fields: List<Span> }
+internal fn run(program: Program, take saved: Saved, view: [u8]) -> List<u8> {
+  var machine = Machine {
+    program,
+    view,
+    row: saved.rows.row_after(SavedRow {}),
+    layouts: Layouts(program, :menu),
+    last_paths: List.filled(saved.shapes.size, none),
+    saved,
+  }
 
-internal fn run(program: Program, side: Side, view: [u8]) -> List<u8> {
-  var machine = Machine { program, side, view }
-  machine.restore_row(0)
-  machine.menu.extend(side.trailer)
+  machine.menu.reserve_exact(machine.saved.menu_size + vectors.width)
+  machine.restore_items(0)
+  machine.menu.extend(machine.saved.trailer)
   take machine.menu
 }
 
-fn Machine.restore_row(edit self, row: Int) {
-  @menu.extend(@side.shapes[@side.rows[row].gap])
-  if @side.rows[row].is_hidden { return @menu.extend(@side.hidden_text(row)) }
+// Restores rows for as long as they're this routine's, which is to the end of their list.
+simd fn Machine.restore_items(edit self, routine: Int) {
+  while (copy @row) is some(row) and row.routine == routine {
+    @row = @saved.rows.row_after(row)
+    @menu.extend(@saved.shapes[row.gap])
 
-  routine = @program.routines[@side.rows[row].routine]
-  var record = @side.record(row)
-  fields = List.filled_by(routine.field_count, _ => @side.next_field(edit record))
-  var frame = Frame { row, record, fields }
-
-  // allow(may-not-terminate): it only goes as deep as the lens's plan does.
-  _ = @restore_block(routine.menu, @side.shapes[record.shape], edit frame)
-}
-
-// Fills in the object at the start of `shape`, and returns its size there.
-fn Machine.restore_block(edit self, block: Int, shape: [u8], edit frame: Frame) -> Int {
-  var cursor = Cursor.inside(shape, 0), copied = 0
-  while cursor.next(shape) catch _ { panic("a shape is valid JSON") } {
-    @menu.extend(shape[copied..cursor.at])
-    cursor.at += if @program.find_shown(block, cursor.name.of(shape)) is some(address) {
-      @restore_value(address, shape[cursor.at..], edit frame)
-    } else {
-      @menu.extend(@side.next_hidden(edit frame.record))
-      1
+    var record = Reader { bytes: @saved.records, at: row.record }
+    if row.is_hidden {
+      @menu.extend(record.sized().of(record.bytes))
+      continue
     }
 
-    copied = cursor.at
-  }
+    path = @path(routine, record.count())
+    first_field = @fields.size
+    for _ in 0..@program.routines[routine].field_count {
+      size = record.count()
+      start = if size == 0 { 0 } else { row.view + record.count() }
+      @fields.push(Span { start, end: start + size })
+    }
 
-  @menu.extend(shape[copied..cursor.at])
-  cursor.at
-}
+    @menu.push('{')
+    for at in path.start..path.end {
+      step = @layouts.steps[@steps[at]]
+      vectors.append(edit @menu, @layouts.texts, step.text)
+      match step.kind {
+        :shown => vectors.append(edit @menu, @view, @fields[first_field + step.register])
+        :hidden => vectors.append(edit @menu, record.bytes, record.sized())
 
-// Fills in the value at the start of `shape`, and returns its size there.
-fn Machine.restore_value(edit self, address: Int, shape: [u8], edit frame: Frame) -> Int {
-  instruction = @program.code[address]
-  match shape[0] {
-    '{' => return @restore_block(address + 1, shape, edit frame)
-    '[' => {
-      @menu.push('[')
-      var next = @side.first_item(frame.row, instruction.operand)
-      while next is some(row) {
-        @restore_row(row)
-        next = @side.next_item(row)
+        // allow(may-not-terminate): it only goes as deep as the lens's plan does.
+        :list => @restore_items(step.item_routine)
+        :root | :item | :end => {}
       }
-
-      @menu.extend(shape[1..side.placeholder_size(shape)])
     }
-    'n' => @menu.extend("null")
-    else => @menu.extend(frame.fields[instruction.register].of(@view))
+
+    @fields.truncate(first_field)
+  }
+}
+
+inline fn Machine.path(edit self, routine: Int, shape: Int) -> Span {
+  if @last_paths[shape] is some((last_routine, path)) and last_routine == routine { return path }
+
+  path = copy @paths.get((routine, shape)) else @parse_shape(routine, shape)
+  @last_paths[shape] = (routine, path)
+  path
+}
+
+fn Machine.parse_shape(edit self, routine: Int, shape: Int) -> Span {
+  hint.no_inline()
+  text = @saved.shapes[shape]
+  start = @steps.size
+  var id = layouts.members_root(routine), at = 1
+  while @layouts.steps[id].kind != :end {
+    id = @layouts.learn(@program, id, text, at) catch _ { fail BadSideRecord {} }
+    at += @layouts.text_of(id).size + Int(@layouts.steps[id].kind is :shown | :hidden)
+    @steps.push(id)
   }
 
-  side.placeholder_size(shape)
+  path = Span { start, end: @steps.size }
+  @paths[(routine, shape)] = path
+  path
 }
