@@ -6,11 +6,19 @@
 // - each row that's shown, or is hidden in a shown list
 // - a checksum of all that, of the view and of the lens's bytecode
 //
+// A *shape* is an object's text with a 0 for each value and no items in its mapped lists, or else
+// the gap before an item. A saved record has the number of its shape, and then for each of the
+// routine's fields, its size and offset in the object's view, or just 0 if it isn't there. It ends
+// with the size and the bytes of each hidden value, in the menu's order. An item that a filter
+// hides has just the size and the bytes of its whole text.
+//
 // It leaves out the keys and the menu's offsets, which running forward finds again.
 
 import leb128
 import xxh
-import ./side { Row, Side, put_bytes, put_count }
+import ./layouts { Layouts, StepId }
+import ./side { Records, Side, put_count }
+import ./vectors
 import ./span { Span }
 
 const format_mark = "LNS1"
@@ -22,27 +30,126 @@ pub BadSideRecord is Shown {
   fn text(self) -> Text { "the side record is damaged, or is for another view or lens" }
 }
 
+type Writer {
+  side: read Side,
+  shapes: Map<List<u8>, Int> = Map(),
+  records: List<u8> = [],
+  rows: List<u8> = [],
+  previous: SavedRow = SavedRow {},
+}
+
 internal fn save(lens_checksum: u64, view: [u8], side: Side) -> List<u8> {
+  var writer = Writer { side }
+  writer.records.reserve(side.records.bytes.size)
+  var numbers = List<Int?>.filled(side.records.layouts.steps.size, none)
+  _ = writer.add_items(
+    side.records,
+    edit numbers,
+    0,
+    Span { start: 0, end: side.records.bytes.size },
+    0,
+  )
+
   var out = copy format_mark.bytes
   out.put_le64(side.menu_checksum)
   put_count(edit out, side.menu_size)
   put_bytes(edit out, side.trailer)
-  put_count(edit out, side.shapes.size)
-  for shape in side.shapes { put_bytes(edit out, shape) }
-  put_bytes(edit out, side.records)
-
-  var previous = Row { routine: 0, parent: 0, gap: 0 }
-  for row in side.rows {
-    if side.rows[row.parent].is_hidden { continue }
-    put_count(edit out, row.routine * 2 + Int(row.is_hidden))
-    put_count(edit out, row.gap)
-    leb128.put_zigzag(edit out, row.record - previous.record)
-    leb128.put_zigzag(edit out, row.view.start - previous.view.start)
-    previous = row
-  }
-
+  put_count(edit out, writer.shapes.size)
+  for shape, _ in writer.shapes { put_bytes(edit out, shape) }
+  out.reserve_exact(leb128.max_size + writer.records.size + writer.rows.size + checksum_size)
+  put_bytes(edit out, writer.records)
+  out.extend(writer.rows)
   out.put_le64(seal(lens_checksum, view, out))
   out
+}
+
+fn put_bytes(edit out: List<u8>, bytes: [u8]) {
+  put_count(edit out, bytes.size)
+  out.extend(bytes)
+}
+
+// Adds the rows and the records of a list's items, and returns where they end in the view.
+// `numbers` has the number of the shape for each step that's been given one.
+simd fn Writer.add_items(
+  edit self,
+  records: Records,
+  edit numbers: [Int?],
+  routine: Int,
+  items: Span,
+  view_start: Int,
+) -> Int {
+  field_count = @side.routines[routine].field_count
+  var record = items.start, in_view = view_start
+  while record < items.end {
+    header = records.header(record)
+    gap = @shape_number(records.layouts, edit numbers, header.gap)
+    @add_row(SavedRow {
+      routine,
+      is_hidden: header.is_hidden(),
+      gap,
+      record: @records.size,
+      view: in_view,
+    })
+
+    contents = side.contents(record, header, field_count)
+    if header.is_hidden() {
+      put_bytes(edit @records, contents.of(records.bytes))
+    } else {
+      put_count(edit @records, @shape_number(records.layouts, edit numbers, header.shape))
+      for register in 0..field_count {
+        field = records.field(record, register)
+        put_count(edit @records, field.size)
+        if field.size != 0 { put_count(edit @records, field.view_offset) }
+      }
+
+      var rest = copy contents
+      while records.next_hidden(edit rest) is some(value) {
+        put_count(edit @records, value.size())
+        vectors.append(edit @records, records.bytes, value)
+      }
+
+      rest = copy contents
+      while records.next_list(edit rest) is some((inner, inner_items)) {
+        list = records.field(record, @side.routines[inner].list_register)
+
+        // allow(may-not-terminate): it only goes as deep as the lens's plan does.
+        _ = @add_items(records, edit numbers, inner, inner_items, in_view + list.view_offset + 1)
+      }
+
+      in_view += header.view_size + 1
+    }
+
+    record += header.record_size
+  }
+
+  in_view
+}
+
+inline fn Writer.add_row(edit self, row: SavedRow) {
+  put_count(edit @rows, row.routine * 2 + Int(row.is_hidden))
+  put_count(edit @rows, row.gap)
+  put_count(edit @rows, Int(leb128.zigzag(row.record - @previous.record)))
+  put_count(edit @rows, Int(leb128.zigzag(row.view - @previous.view)))
+  @previous = row
+}
+
+inline fn Writer.shape_number(
+  edit self,
+  layouts: Layouts,
+  edit numbers: [Int?],
+  step: StepId,
+) -> Int {
+  if numbers[step] is some(known) { return known }
+
+  text = if layouts.steps[step].kind == :item {
+    copy layouts.gap(step)
+  } else {
+    layouts.shape(step)
+  }
+
+  number = @shapes.get_or_insert(text, @shapes.size)
+  numbers[step] = number
+  number
 }
 
 fn seal(lens_checksum: u64, view: [u8], body: [u8]) -> u64 {

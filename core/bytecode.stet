@@ -6,10 +6,7 @@
 // matches the view block and builds the menu block. So the two directions can't disagree about
 // where a field goes. Between the two come the filters' tests, which both directions run.
 
-import leb128
-import ./refusal { Fault }
 import ./values
-import ./span { Span }
 
 pub type Opcode =
   // The member `name` is `register`.
@@ -30,7 +27,7 @@ pub type Opcode =
   // Ends a block.
   | end
 
-// `block` is the address of the block that has the member.
+// `block` is the address of the block that it's in.
 pub data Instruction {
   opcode: Opcode,
   name: u32 = 0,
@@ -48,6 +45,8 @@ pub data Routine {
   field_count: Int,
   register_count: Int,
   key: ItemKey?,
+  // The register of the list that has its items, in the routine that has that list.
+  list_register: Int,
 }
 
 pub data ItemKey { register: Int, uniqueness: Uniqueness }
@@ -120,24 +119,9 @@ pub fn Program.passes(self, test: Instruction, value: [u8]) -> Bool {
   }
 }
 
-// Sets `out` to bytes that identify an item among all of the menu's. `parent` numbers the object
-// that has the item's list, and `value` is where the item's key is in `text`.
-pub fn Program.make_key(
-  self,
-  edit out: List<u8>,
-  routine: Int,
-  parent: Int,
-  text: [u8],
-  value: Span,
-) {
-  if text[value.start] is not '"' | '-' | '0'..='9' {
-    fail Fault { at: value.start, reason: :bad_key }
-  }
-
-  out.clear()
-  leb128.put(edit out, u64(routine))
-  if @routines[routine].key?.uniqueness == :within_list { leb128.put(edit out, u64(parent)) }
-  values.add_canonical(edit out, value.of(text))
+// Runs all of a routine's tests of one register.
+pub fn Program.passes_all(self, routine: Int, register: u32, value: [u8]) -> Bool {
+  @tests_of(@routines[routine]).all(test => test.register != register or @passes(test, value))
 }
 
 // A lens's checksum is of this text, so saved side records depend on its format.

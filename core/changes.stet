@@ -4,11 +4,12 @@
 // An item whose bytes are those of its old view isn't parsed, however much is inside it.
 
 import ./bytecode { Program, Routine }
+import ./keys
 import ./refusal { Fault }
-import ./side { Side, absent }
+import ./rows { Row, Rows }
 import ./syntax { Cursor }
 import ./values
-import ./span { Span }
+import ./span { Span, absent }
 
 // An object of the edited view.
 internal type Entry =
@@ -39,37 +40,75 @@ internal type Slot =
 
 internal data Listed { entries: List<Entry>, is_same: Bool }
 
+// How the edited view has used a row so far. Each can only be used once.
+type Use =
+  | unused
+  // It hasn't been used, but something inside it has.
+  | entered
+  | used
+  // It's been used with everything inside it, and those rows aren't marked.
+  | whole
+
+// An item among all of the menu's. `owner` is the number of its list's frame if its key is only
+// unique in that list, and otherwise 0.
+data Identity { routine: Int, owner: Int, key: List<u8> }
+
 type Machine {
   program: read Program,
-  side: read Side,
+  rows: Rows,
   view: [u8],
   edited: [u8],
-  // Which rows the edited view has had so far. Each can only be used once.
-  is_used: List<Bool>,
-  new_keys: Set<List<u8>> = Set(),
-  key: List<u8> = [],
+  // A row past its end is unused.
+  uses: List<Use> = [],
+  new_items: Set<Identity> = Set(),
+  // The rows of some lists whose keys are only unique in them.
+  listed_items: Map<Identity, Int> = Map(),
 }
 
-// An object that's being matched. `number` is its row, or a number past the rows if it's new.
+// An object that's being matched. `number` is its row, or a negative number if it's new.
 data Frame { number: Int, slots: List<Slot> }
 
-internal fn find(program: Program, side: Side, view: [u8], edited: [u8]) -> Entry {
-  if edited == view { return :same(0) }
+// Returns the whole menu's entry, and the rows that it refers to.
+internal fn find(program: Program, take rows: Rows, view: [u8], edited: [u8]) -> (Entry, Rows) {
+  if edited == view { return (:same(0), rows) }
 
-  var machine = Machine { program, side, view, edited, is_used: List.filled(side.rows.size, false) }
+  var machine = Machine { program, rows, view, edited }
   (root, end) = machine.match_object(0, 0, syntax.skip_preamble(edited))
   syntax.expect_end(edited, end)
-  machine.expect_hidden_items_kept()
-  root
+  machine.expect_hidden_items_kept(0)
+  (root, take machine.rows)
+}
+
+inline fn Machine.use_of(self, row: Int) -> Use { copy @uses.get(row) else :unused }
+
+inline fn Machine.mark(edit self, row: Int, use: Use) {
+  if @uses.size < @rows.all.size { @uses.grow_to(@rows.all.size, :unused) }
+  @uses[row] = use
+  var outer = @rows.all[row].parent
+  while @uses[outer] == :unused {
+    @uses[outer] = :entered
+    outer = @rows.all[outer].parent
+  }
+}
+
+fn Machine.is_used(self, row: Int) -> Bool {
+  var outer = row
+  while outer != 0 and @use_of(outer) != :whole { outer = @rows.all[outer].parent }
+  outer != 0 or @use_of(row) == :used
 }
 
 // The editor can't see what a filter hides, so can't have meant to delete it. This fault's offset
 // is in the old view, since the edited one no longer has the list.
-fn Machine.expect_hidden_items_kept(self) {
-  for row, is_used in @is_used {
-    if not is_used and @side.rows[row].is_hidden {
-      fail Fault { at: @side.rows[row].view.start, reason: :holds_hidden_items }
+fn Machine.expect_hidden_items_kept(edit self, parent: Int) {
+  items = @rows.open(parent)
+  for row in items.start..items.end {
+    if @use_of(row) == :whole { continue }
+    if @rows.all[row].is_hidden {
+      fail Fault { at: @rows.all[row].view.start, reason: :holds_hidden_items }
     }
+
+    // allow(may-not-terminate): it only goes as deep as the lens's plan does.
+    @expect_hidden_items_kept(row)
   }
 }
 
@@ -77,7 +116,7 @@ fn Machine.expect_hidden_items_kept(self) {
 fn Machine.match_object(edit self, number: Int, row: Int?, start: Int) -> (Entry, Int) {
   routine = @program.routines[number]
   var frame = Frame {
-    number: row else { @side.rows.size + @new_keys.size },
+    number: row else -@new_items.size,
     slots: List.filled(routine.register_count, Slot.empty),
   }
 
@@ -86,7 +125,7 @@ fn Machine.match_object(edit self, number: Int, row: Int?, start: Int) -> (Entry
   if row is none { @load_presets(routine, edit frame.slots) }
   @expect_shown(routine, row is none, start, frame.slots)
   if row is some(known) {
-    @is_used[known] = true
+    @mark(known, :used)
     if @keep_unchanged(known, edit frame.slots[..routine.field_count]) {
       return (:same(known), end)
     }
@@ -168,21 +207,26 @@ fn Machine.expect_groups(self, block: Int, start: Int, slots: [Slot]) {
 
 fn Machine.match_list(edit self, routine: Int, parent: Int, start: Int) -> (Listed, Int) {
   var cursor = Cursor.in_list(@edited, start), entries = List<Entry>(), is_same = true
-  first = @side.first_item(parent, routine)
+  var first: Int? = none
+  if parent >= 0 {
+    _ = @rows.open(parent)
+    first = @rows.first_item(parent, routine)
+  }
+
   @keep_hidden_items(first)
 
-  var expected = @side.skip_hidden(first)
+  var expected = @rows.skip_hidden(first)
   while cursor.next(@edited) {
     // An item usually follows the one that it followed before, and then its key isn't needed.
     row = if expected is some(guess) and @is_intact(guess, cursor.at) {
       expected
     } else {
-      @identify(routine, parent, cursor.at)
+      @identify(routine, parent, first, cursor.at)
     }
 
     (entry, end) = @match_item(routine, row, cursor.at)
     is_same = is_same and entry is :same(_) and row == expected
-    if row is some(known) { expected = @side.skip_hidden(@side.next_item(known)) }
+    if row is some(known) { expected = @rows.skip_hidden(@rows.next_item(known)) }
     entries.push(entry)
     cursor.at = end
   }
@@ -194,15 +238,15 @@ fn Machine.match_list(edit self, routine: Int, parent: Int, start: Int) -> (List
 fn Machine.keep_hidden_items(edit self, first: Int?) {
   var next = first
   while next is some(row) {
-    if @side.rows[row].is_hidden { @is_used[row..@side.rows[row].end].fill(true) }
-    next = @side.next_item(row)
+    if @rows.all[row].is_hidden { @mark(row, :whole) }
+    next = @rows.next_item(row)
   }
 }
 
 fn Machine.match_item(edit self, routine: Int, row: Int?, start: Int) -> (Entry, Int) {
   if row is some(known) and @is_intact(known, start) {
-    @is_used[known..@side.rows[known].end].fill(true)
-    return (:same(known), start + @side.rows[known].view.size())
+    @mark(known, :whole)
+    return (:same(known), start + @rows.all[known].view.size())
   }
 
   @match_object(routine, row, start)
@@ -211,22 +255,53 @@ fn Machine.match_item(edit self, routine: Int, row: Int?, start: Int) -> (Entry,
 // Whether the item at `start` can be taken whole as this row. If something inside the row has been
 // used elsewhere, the item is parsed, so that the refusal has the path of what's repeated.
 fn Machine.is_intact(self, row: Int, start: Int) -> Bool {
-  @edited[start..].starts_with(@side.rows[row].view.of(@view))
-    and not @is_used[row..@side.rows[row].end].has(true)
+  @use_of(row) == :unused and @edited[start..].starts_with(@rows.all[row].view.of(@view))
 }
 
-// Returns the row that has the key of the item at `start`, or none if the item is new.
-fn Machine.identify(edit self, routine: Int, parent: Int, start: Int) -> Int? {
+// Returns the row that has the key of the item at `start`, or none if the item is new. `first` is
+// the first row of the old list.
+fn Machine.identify(edit self, routine: Int, parent: Int, first: Int?, start: Int) -> Int? {
   value = @find_key(routine, start)
-  @program.make_key(edit @key, routine, parent, @edited, value)
-  row = copy @side.keys.get(@key)
-  if row is some(known) and @side.rows[known].is_hidden {
+  if not keys.can_start_key(@edited[value.start]) {
+    fail Fault { at: value.start, reason: :bad_key }
+  }
+
+  is_per_list = @program.routines[routine].key?.uniqueness == :within_list
+  row = if is_per_list {
+    @find_in_list(first, value)
+  } else {
+    @rows.find_key(routine, @edited, value)
+  }
+
+  if row is some(known) and @rows.all[known].is_hidden {
     fail Fault { at: value.start, reason: :key_is_hidden }
   }
 
-  is_repeated = if row is some(known) { @is_used[known] } else { not @new_keys.add(@key) }
+  is_repeated = match row {
+    some(known) => @is_used(known)
+    none =>
+      not @new_items.add(identity(routine, if is_per_list { parent } else { 0 }, value.of(@edited)))
+  }
+
   if is_repeated { fail Fault { at: value.start, reason: :repeated_key } }
   row
+}
+
+fn identity(routine: Int, owner: Int, key: [u8]) -> Identity {
+  Identity { routine, owner, key: values.canonical(key) }
+}
+
+fn Machine.find_in_list(edit self, first: Int?, key: Span) -> Int? {
+  var next = first
+  Row { routine, parent, .. } = @rows.all[try first]
+  while next is some(row) {
+    // If the first item is there already, they all are.
+    count = @listed_items.size
+    @listed_items[identity(routine, parent, @rows.key(row))] = row
+    next = if @listed_items.size == count { none } else { @rows.next_item(row) }
+  }
+
+  @listed_items.get(identity(routine, parent, key.of(@edited)))
 }
 
 fn Machine.find_key(self, number: Int, start: Int) -> Span {
@@ -246,9 +321,9 @@ fn Machine.find_key(self, number: Int, start: Int) -> Span {
 
 // Marks the fields that mean what they did before, and returns whether they all do.
 fn Machine.keep_unchanged(self, row: Int, edit fields: [Slot]) -> Bool {
-  var record = @side.record(row), is_same = true
-  for edit slot in fields {
-    before = @side.next_field(edit record)
+  var is_same = true
+  for register, edit slot in fields {
+    before = @rows.field(row, register)
     match slot {
       :empty if before == absent => {}
       :list(listed) if before != absent and listed.is_same => {}

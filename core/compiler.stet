@@ -8,7 +8,7 @@ import ./plan { Field, Plan, Test }
 data Leaf { path: List<Text>, instruction: Instruction }
 
 // A routine that has its number, and is waiting for its code. The root's has no key.
-data Job { plan: Plan, key: (Text, Uniqueness)? }
+data Job { plan: Plan, key: (Text, Uniqueness)?, list_register: Int = 0 }
 
 internal fn compile(plan: Plan) -> Program {
   var program = Program {}, jobs: List<Job> = [Job { plan, key: none }]
@@ -24,7 +24,7 @@ fn add_routine(edit program: Program, job: Job, edit jobs: List<Job>) {
   var in_menu = List<Leaf>(), in_view = List<Leaf>(), key: ItemKey? = none
   for register, field in fields {
     instruction = Instruction {
-      ..field_instruction(edit program, field, edit jobs),
+      ..field_instruction(edit program, field, register, edit jobs),
       register: u32(register),
     }
 
@@ -50,12 +50,18 @@ fn add_routine(edit program: Program, job: Job, edit jobs: List<Job>) {
     field_count: in_view.size,
     register_count,
     key,
+    list_register: job.list_register,
   })
 }
 
-fn field_instruction(edit program: Program, field: Field, edit jobs: List<Job>) -> Instruction {
+fn field_instruction(
+  edit program: Program,
+  field: Field,
+  register: Int,
+  edit jobs: List<Job>,
+) -> Instruction {
   if field.items is some(items) {
-    jobs.push(Job { plan: items.plan, key: (items.key, items.uniqueness) })
+    jobs.push(Job { plan: items.plan, key: (items.key, items.uniqueness), list_register: register })
     Instruction { opcode: :list, operand: u32(jobs.size - 1) }
   } else if field.preset is some(value) {
     Instruction { opcode: :preset, operand: add_constant(edit program, value) }
@@ -107,7 +113,7 @@ fn add_block(edit program: Program, leaves: [Leaf], depth: Int, edit register_co
     program.code[address].operand = u32(program.code.size)
   }
 
-  program.code.push(Instruction { opcode: :end })
+  program.code.push(Instruction { opcode: :end, block: u32(block) })
   block
 }
 

@@ -1,244 +1,231 @@
 // Runs a program forward. One pass over the menu splits it into the view and the side record.
 
-import ./bytecode { Instruction, Program }
+import hint
+import ./bytecode { Program }
 import ./checksum
+import ./keys { Key, Pending, Repeat, Table }
+import ./layouts { Layouts, StepId }
+import ./recipes { Recipes }
 import ./refusal { Fault }
-import ./side { Row, Side, absent }
-import ./syntax { Cursor }
-import ./span { Span }
+import ./side { Field, Header, Records, Side }
+import ./span { Span, absent }
+import ./syntax
+import ./vectors
 
 type Machine {
   program: read Program,
   menu: [u8],
-  side: Side,
-  shape_numbers: Map<List<u8>, Int> = Map(),
-  // A routine never calls itself, so each has one frame, whose buffers serve for all its objects.
-  frames: List<Frame>,
-  key: List<u8> = [],
-}
-
-type Frame {
-  // The object that's being read.
-  row: Int = 0,
-  // Matching sets a register to a span of the menu, and building changes it to a span of the view.
-  registers: List<Span> = [],
-  shape: List<u8> = [],
-  hidden: List<Span> = [],
-  // The view of the list so far, and its rows. Their view spans are relative to this buffer until
-  // the object that has the list copies it into its own view.
+  records: Records,
+  recipes: Recipes,
+  // Each item is followed by a comma, until its list ends.
   view: List<u8> = [],
-  rows: Span = absent,
-  // Neighbors are usually laid out alike, so these are tried before the table of shapes.
-  last_shape: Int = 0,
-  last_gap: Int = 0,
+  // For each routine, the keys that haven't been checked for repeats yet.
+  keys: List<Pending>,
+  scratch: List<u8> = [],
 }
 
-internal fn run(program: Program, menu: [u8]) -> (List<u8>, Side) {
-  claim if succeeds {
+internal fn run(program: Program, menu: [u8]) -> (Text, Side) {
+  tested claim if succeeds {
     result.1.menu_size == menu.size and result.1.menu_checksum == checksum.of(menu)
   }
 
+  menu_checksum = checksum.of(menu)
+  var machine = Machine(program, menu, menu.size)
+  (end, tables) = machine.split_menu() catch problem {
+    // Keys are checked late, so one of them may have been repeated before this.
+    fail machine.first_repeat() else match problem {
+      Fault(fault) => fault
+      Repeat(_) => panic("a repeated key is still pending")
+    }
+  }
+
+  _ = machine.view.pop()
+  view = (take machine.view).into_text() else panic("the machine only cuts text at ASCII marks")
+  side = Side {
+    menu_size: menu.size,
+    menu_checksum,
+    trailer: menu[end..],
+    routines: program.routines,
+    records: take machine.records,
+    keys: tables,
+  }
+
+  (view, side)
+}
+
+// `size` is how much of the menu it will read.
+fn Machine.new(program: Program, menu: [u8], size: Int) -> Machine {
   var machine = Machine {
     program,
     menu,
-    side: Side { menu_size: menu.size, menu_checksum: checksum.of(menu) },
-    frames: List.filled(program.routines.size, Frame {}),
+    records: Records { layouts: Layouts(program, :menu) },
+    recipes: Recipes(program),
+    keys: List.filled(program.routines.size, Pending()),
   }
 
-  var frame = Frame {}
-  start = syntax.skip_preamble(menu)
-  frame.last_gap = machine.shape_number(menu[..start], 0)
-  end = machine.split_object(0, 0, start, edit frame)
-  syntax.expect_end(menu, end)
-  machine.side.trailer = copy menu[end..]
-  (take frame.view, take machine.side)
+  machine.view.reserve(size / 2 + 2 * vectors.width)
+  machine.records.bytes.reserve(size / 2 + 2 * vectors.width)
+  machine
 }
 
-// Runs a routine on the object at `start`, and returns its end.
-fn Machine.split_object(edit self, number: Int, parent: Int, start: Int, edit frame: Frame) -> Int {
-  routine = @program.routines[number]
-  frame.row = @side.rows.size
-  frame.registers.clear()
-  frame.registers.grow_by(routine.register_count, absent)
-  frame.shape.clear()
-  frame.hidden.clear()
-  record_start = @side.records.size
-  @side.rows.push(Row { routine: number, parent, gap: frame.last_gap })
+// Returns the end of the menu's object, and the tables of its keys.
+fn Machine.split_menu(edit self) -> (Int, List<Table?>) {
+  end = @split_items(0, @records.layouts.learn_preamble(@menu), 0)
+  syntax.expect_end(@menu, end)
+  tables = List.filled_by(@keys.size, number => {
+    is_wanted = @program.routines[number].key?.uniqueness == :within_menu
+    if is_wanted { Table.of(@keys[number].keys, @menu) } else { none }
+  })
 
-  // allow(may-not-terminate): it only goes as deep as the lens's plan does.
-  end = @match_block(routine.menu, start, edit frame)
-  if routine.key is some(key) {
-    value = frame.registers[key.register]
-    if value == absent { fail Fault { at: start, reason: :no_key } }
-    @program.make_key(edit @key, number, parent, @menu, value)
-    if @side.keys.get_or_insert(@key, frame.row) != frame.row {
-      fail Fault { at: value.start, reason: :repeated_key }
-    }
-  }
-
-  if @program.tests_of(routine)
-      .all(test => @program.passes(test, frame.registers[test.register].of(@menu))) {
-    @save_shown(number, edit frame)
-  } else {
-    @save_hidden(frame.row, Span { start, end }, record_start)
-  }
-
-  row_count = @side.rows.size
-  edit row = @side.rows[frame.row]
-  row.menu = Span { start, end }
-  row.end = row_count
-  end
+  (end, tables)
 }
 
-// Adds the object to the view, and writes its record.
-fn Machine.save_shown(edit self, number: Int, edit frame: Frame) {
-  routine = @program.routines[number]
-  if frame.view.last() == '}' { frame.view.push(',') }
-  start = frame.view.size
-  @build_block(routine.view, edit frame)
-  @side.rows[frame.row].view = Span { start, end: frame.view.size }
+fn Machine.first_repeat(self) -> Fault? {
+  repeats = @keys.filter_map(pending => {
+    _ = Table.of(pending.keys, @menu) catch repeat { return repeat.key }
+    none
+  })
 
-  frame.last_shape = @shape_number(frame.shape, frame.last_shape)
-  record = @side.start_record(frame.last_shape, frame.registers[..routine.field_count], start)
-  for value in frame.hidden { side.put_bytes(edit @side.records, value.of(@menu)) }
-  @side.rows[frame.row].record = record
+  Fault { at: (try repeats.min_by(key => key.item_end)).start, reason: :repeated_key }
 }
 
-// Replaces the records of all that's inside an item with the item's text. The rows inside it stay,
-// so that their keys can't be given to new items.
-fn Machine.save_hidden(edit self, row: Int, text: Span, record_start: Int) {
-  for edit inner in @side.rows[row..] {
-    inner = Row { ..inner, is_hidden: true, view: absent, record: record_start }
-  }
+// Runs a routine on a list's items, from the one whose gap is at `start`, and returns the end of
+// the last. The whole menu is run as a list with one item.
+simd fn Machine.split_items(edit self, number: Int, first_gap: StepId, start: Int) -> Int {
+  menu = @menu
+  field_count = @program.routines[number].field_count
+  var at = start, gap = first_gap
+  while gap != 0 {
+    item = Item { record: @records.start(field_count), menu: at, view: @view.size }
+    at += @records.layouts.steps[gap].text.size()
 
-  @side.records.truncate(record_start)
-  side.put_bytes(edit @side.records, text.of(@menu))
-}
+    var id = layouts.members_root(number), key = absent, is_shown = true
+    loop {
+      known = @records.layouts.known(id, menu, at)
+      id = if known != 0 { known } else { @learn(id, at) }
+      step = @records.layouts.steps[id]
+      at += step.text.size()
+      if step.kind == :end { break }
+      if step.kind == :list {
+        // allow(may-not-terminate): it only goes as deep as the lens's plan does.
+        at = @split_list(id, item, at)
+        continue
+      }
 
-fn Machine.shape_number(edit self, shape: [u8], guess: Int) -> Int {
-  if @side.shapes.get(guess) is some(guessed) and guessed == shape { return guess }
+      value = Span { start: at, end: vectors.skip_value(menu, at) }
+      at = value.end
+      if step.is_key { key = value }
+      if step.is_tested {
+        is_shown &= @program.passes_all(number, step.register, value.of(menu))
+      }
 
-  number = @shape_numbers.get_or_insert(shape, @side.shapes.size)
-  if number == @side.shapes.size { @side.shapes.push(shape) }
-  number
-}
-
-// Matches the object at `start` against a menu block, and returns its end.
-fn Machine.match_block(edit self, block: Int, start: Int, edit frame: Frame) -> Int {
-  var cursor = Cursor.in_object(@menu, start), copied = start
-  while cursor.next(@menu) {
-    frame.shape.extend(@menu[copied..cursor.at])
-    cursor.at = match @program.find_member(block, cursor.name.of(@menu)) {
-      some(address) => @match_member(address, cursor.at, edit frame)
-      none => @hide_value(cursor.at, edit frame)
+      if step.kind == :hidden {
+        @records.add_hidden(menu, value)
+      } else {
+        vectors.append(edit @view, @recipes.joints, @recipes.all[id].joint)
+        @records.put_field(
+          item.record,
+          step.register,
+          item.field(@view.size, value.size(), value.start),
+        )
+        vectors.append(edit @view, menu, value)
+      }
     }
 
-    copied = cursor.at
-  }
+    if number != 0 { @add_key(number, key, @object_start(item, gap), at) }
 
-  frame.shape.extend(@menu[copied..cursor.at])
-  cursor.at
-}
-
-fn Machine.match_member(edit self, address: Int, start: Int, edit frame: Frame) -> Int {
-  instruction = @program.code[address]
-  if frame.registers[instruction.register] != absent {
-    fail Fault { at: start, reason: :repeated_name }
-  }
-
-  end = match instruction.opcode {
-    :value => {
-      frame.shape.push('0')
-      syntax.skip_value(@menu, start)
-    }
-    // Many programs write null for an object or a list that they don't have.
-    :object | :list if @menu[start..].starts_with("null") => {
-      frame.shape.extend("null")
-      start + 4
-    }
-    :object => @match_block(address + 1, start, edit frame)
-    :list => @match_list(instruction.operand, start, edit frame)
-    :hidden | :preset => @hide_value(start, edit frame)
-    else => panic("a menu block only has members")
-  }
-
-  frame.registers[instruction.register] = Span { start, end }
-  end
-}
-
-fn Machine.hide_value(self, start: Int, edit frame: Frame) -> Int {
-  end = syntax.skip_value(@menu, start)
-  frame.shape.push('0')
-  frame.hidden.push(Span { start, end })
-  end
-}
-
-// Runs a routine on each item of the list at `start`, and leaves the list's view in its frame.
-fn Machine.match_list(edit self, number: Int, start: Int, edit parent: Frame) -> Int {
-  var cursor = Cursor.in_list(@menu, start), previous_end = start + 1
-  var frame = replace(edit @frames[number], Frame {})
-  frame.view.clear()
-  frame.view.push('[')
-  frame.rows.start = @side.rows.size
-  while cursor.next(@menu) {
-    frame.last_gap = @shape_number(@menu[previous_end..cursor.at], frame.last_gap)
-    cursor.at = @split_object(number, parent.row, cursor.at, edit frame)
-    previous_end = cursor.at
-  }
-
-  frame.view.push(']')
-  frame.rows.end = @side.rows.size
-  @frames[number] = frame
-  parent.shape.push('[')
-  parent.shape.extend(@menu[previous_end..cursor.at])
-  cursor.at
-}
-
-// Writes the object that a view block describes.
-fn Machine.build_block(edit self, block: Int, edit frame: Frame) {
-  frame.view.push('{')
-  var address = block
-  while @program.code[address].opcode != :end {
-    instruction = @program.code[address]
-    if instruction.opcode == :object {
-      @start_member(instruction, edit frame.view)
-
-      // allow(may-not-terminate): it only goes as deep as the lens's plan does.
-      @build_block(address + 1, edit frame)
+    recipe = @recipes.all[id]
+    var view_size = 0
+    if is_shown and not recipe.fails_filter {
+      if recipe.address is none { @put_in_order(item, recipe.moves) }
+      vectors.append(edit @view, @recipes.joints, recipe.joint)
+      view_size = @view.size - 1 - item.view
     } else {
-      frame.registers[instruction.register] = @build_member(instruction, edit frame)
+      @view.truncate(item.view)
+      @records.hide(item.record, field_count, menu[@object_start(item, gap)..at])
     }
 
-    address = @program.after(address)
+    record_size = @records.bytes.size - item.record
+    @records.put_header(item.record, Header {
+      shape: id,
+      gap,
+      record_size,
+      view_size,
+      menu_size: at - item.menu,
+    })
+
+    gap = if number == 0 { 0 } else { @records.layouts.next_item(number, false, menu, at) }
   }
 
-  frame.view.push('}')
+  at
 }
 
-// Writes a value or a list, if the object has it, and returns where it is in the view.
-fn Machine.build_member(edit self, instruction: Instruction, edit frame: Frame) -> Span {
-  value = frame.registers[instruction.register]
-  if value == absent or (instruction.opcode == :list and @menu[value.start] != '[') {
-    return absent
-  }
+// Where an object starts in each of the three. In the menu, that's where its gap does.
+data Item { record: Int, menu: Int, view: Int }
 
-  @start_member(instruction, edit frame.view)
-  start = frame.view.size
-  if instruction.opcode == :list {
-    items = @frames[instruction.operand]
-    frame.view.extend(items.view)
-    for edit row in @side.rows[items.rows.start..items.rows.end] {
-      row.view = row.view.moved(start)
-    }
-  } else {
-    frame.view.extend(value.of(@menu))
-  }
-
-  Span { start, end: frame.view.size }
+inline fn Item.field(self, in_view: Int, size: Int, in_menu: Int) -> Field {
+  Field { view_offset: in_view - @view, size, menu_offset: in_menu - @menu }
 }
 
-fn Machine.start_member(self, instruction: Instruction, edit view: List<u8>) {
-  if view.last() != '{' { view.push(',') }
-  view.extend(@program.names[instruction.name].quoted)
-  view.push(':')
+inline fn Machine.object_start(self, item: Item, gap: StepId) -> Int {
+  item.menu + @records.layouts.gap(gap).size
+}
+
+fn Machine.learn(edit self, from: StepId, at: Int) -> StepId {
+  hint.no_inline()
+  id = @records.layouts.learn(@program, from, @menu, at)
+  if id >= @recipes.all.size { @recipes.catch_up(@program, @records.layouts) }
+  id
+}
+
+// Splits the list whose opening bracket is just before `start`, and returns the end of its last
+// item.
+inline fn Machine.split_list(edit self, id: StepId, owner: Item, start: Int) -> Int {
+  number = @records.layouts.steps[id].item_routine
+  register = @records.layouts.steps[id].register
+  vectors.append(edit @view, @recipes.joints, @recipes.all[id].joint)
+  view_start = @view.size
+  @view.push('[')
+  records_start = @records.start_list()
+
+  var end = start
+  gap = @records.layouts.next_item(number, true, @menu, start)
+  if gap != 0 {
+    end = @split_items(number, gap, start)
+    @records.end_list(records_start)
+    @view.truncate(max(@view.size - 1, view_start + 1))
+    if @program.routines[number].key?.uniqueness == :within_list { @keys[number].finish(@menu) }
+  }
+
+  @view.push(']')
+  @records.put_field(
+    owner.record,
+    register,
+    owner.field(view_start, @view.size - view_start, start - 1),
+  )
+  end
+}
+
+inline fn Machine.add_key(edit self, number: Int, key: Span, item_start: Int, item_end: Int) {
+  if key == absent { fail Fault { at: item_start, reason: :no_key } }
+  if not keys.can_start_key(@menu[key.start]) { fail Fault { at: key.start, reason: :bad_key } }
+  @keys[number].add(Key { hash: keys.hash(@menu, key), start: key.start, item_end })
+}
+
+// Writes the view's last object again, with its fields in the view's order.
+simd fn Machine.put_in_order(edit self, item: Item, moves: Span) {
+  @scratch.clear()
+  vectors.append(edit @scratch, @view, Span { start: item.view, end: @view.size })
+  @scratch.extend([u8(0); vectors.width])
+  @view.truncate(item.view)
+  for move in @recipes.moves[moves.start..moves.end] {
+    vectors.append(edit @view, @recipes.joints, move.joint)
+    field = @records.field(item.record, move.register)
+    @records.put_field(item.record, move.register, Field {
+      ..field,
+      view_offset: @view.size - item.view,
+    })
+
+    vectors.append(edit @view, @scratch, field.in_view(0))
+  }
 }

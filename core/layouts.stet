@@ -8,7 +8,7 @@
 import hint
 import ./bytecode { Program }
 import ./refusal { Fault }
-import ./span { Span }
+import ./span { Span, absent }
 import ./syntax { Cursor }
 import ./vectors
 
@@ -31,7 +31,7 @@ pub type StepId = u32
 pub data Step {
   kind: Kind,
   // A span of `Layouts.texts`.
-  text: Span = Span { start: 0, end: 0 },
+  text: Span = absent,
   // The byte after the text is at least this. A step that ends in spaces has to have all of them.
   least_next: u8 = 0,
   is_key: Bool = false,

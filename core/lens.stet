@@ -10,6 +10,7 @@ import ./pointer
 import ./rebuild
 import ./refusal { Refusal }
 import ./restore
+import ./rows { Rows }
 import ./side { Side }
 
 pub type Lens { program: Program, checksum: u64 }
@@ -24,22 +25,26 @@ pub type Split { pub readonly view: Text, side: Side, lens_checksum: u64 }
 // Fails if the menu isn't JSON, or doesn't have the form that the lens describes.
 pub fn Lens.forward(self, menu: Str) -> Split fails Refusal {
   (view, side) = forward.run(@program, menu) catch fault { fail pointer.explain(fault, menu) }
-  text = view.into_text() else panic("the machine only cuts text at ASCII marks")
-  Split { view: text, side, lens_checksum: @checksum }
+  Split { view, side, lens_checksum: @checksum }
 }
 
 // Returns the patch that makes the menu's view equal to `edited`, or fails if no menu's would be.
 pub fn Lens.backward(self, split: Split, edited: Str) -> Patch fails Refusal {
   require split.is_from(self)
 
-  root = changes.find(@program, split.side, split.view, edited) catch fault {
+  (root, rows) = changes.find(
+    @program,
+    Rows(@program, split.side, split.view),
+    split.view,
+    edited,
+  ) catch fault {
     fail pointer.explain(
       fault,
       if fault.reason == :holds_hidden_items { split.view } else { edited },
     )
   }
 
-  rebuild.run(@program, split.side, split.view, edited, root)
+  rebuild.run(@program, split.side, rows, split.view, edited, root)
 }
 
 // Whether this lens made the split, or one with the same bytecode did.

@@ -1,18 +1,20 @@
 // The second half of running backward: builds the menu blocks of the objects that changed, from
-// their registers and from the shapes and hidden values in the side record.
+// their registers and from the shapes and hidden values in the side record. A *shape* is an
+// object's text with a 0 in place of each value, and no items in its mapped lists.
 
 import ./bytecode { Program }
 import ./changes { Change, Entry }
 import ./patch { Patch }
-import ./side { Record, Side, absent, placeholder_size }
+import ./rows { Rows }
+import ./side { Side }
 import ./syntax { Cursor }
-import ./span { Span }
+import ./span { Span, absent }
 
-type Machine { program: read Program, side: read Side, view: [u8], edited: [u8], patch: Patch }
+type Machine { program: read Program, rows: read Rows, view: [u8], edited: [u8], patch: Patch }
 
 // An object that's being rebuilt. `is_placed` says which registers its shape has had a member for.
-// A new item has no record.
-type Frame { record: Record?, is_placed: List<Bool> }
+// `rest` is the part of its record that hasn't been read.
+type Frame { rest: Span, is_placed: List<Bool> }
 
 // How an object's shape spaces its members, so that new ones can be spaced in the same way.
 type Spacing {
@@ -35,17 +37,24 @@ type ListFrame {
 
 const empty_object = `{}`
 
-internal fn run(program: Program, side: Side, view: [u8], edited: [u8], root: Entry) -> Patch {
+internal fn run(
+  program: Program,
+  side: Side,
+  rows: Rows,
+  view: [u8],
+  edited: [u8],
+  root: Entry,
+) -> Patch {
   var machine = Machine {
     program,
-    side,
+    rows,
     view,
     edited,
     patch: Patch(side.menu_size, side.menu_checksum),
   }
 
   if root is :changed(change) {
-    machine.patch.write(side.shapes[side.rows[0].gap])
+    machine.patch.write(rows.gap(0))
     machine.build_object(change)
     machine.patch.write(side.trailer)
   } else {
@@ -57,14 +66,12 @@ internal fn run(program: Program, side: Side, view: [u8], edited: [u8], root: En
 
 fn Machine.build_object(edit self, change: Change) {
   routine = @program.routines[change.routine]
-  var frame = Frame { record: none, is_placed: List.filled(routine.register_count, false) }
-  var shape = empty_object.bytes
-  if change.row is some(row) {
-    var record = @side.record(row)
-    for _ in 0..routine.field_count { _ = @side.next_field(edit record) }
-    shape = @side.shapes[record.shape]
-    frame.record = record
+  var frame = Frame {
+    rest: change.row.map(row => @rows.contents(row)) else absent,
+    is_placed: List.filled(routine.register_count, false),
   }
+
+  shape = change.row.map(row => @rows.shape(row)) else copy empty_object.bytes
 
   // allow(may-not-terminate): it only goes as deep as the lens's plan does.
   _ = @build_block(routine.menu, shape, change, edit frame)
@@ -95,8 +102,9 @@ fn Machine.build_block(
       }
       none => {
         @start_member(cursor.name.of(shape), shape, edit spacing)
-        edit record = frame.record else panic("a new item's shape has no members")
-        @patch.write(@side.next_hidden(edit record))
+        records = @rows.records(change.row else panic("a new item's shape has no members"))
+        value = records.next_hidden(edit frame.rest) else panic("a record has its shape's values")
+        @patch.write(value.of(records.bytes))
         cursor.at += 1
       }
     }
@@ -118,6 +126,15 @@ fn Machine.build_block(
 
   @patch.write(shape[previous_end..cursor.at])
   cursor.at
+}
+
+// A value in a shape is an object, or else one of these.
+fn placeholder_size(shape: [u8]) -> Int {
+  match shape[0] {
+    '[' => shape.find_or_end(']') + 1
+    'n' => "null".size
+    else => 1
+  }
 }
 
 fn Machine.is_removed(self, address: Int, change: Change) -> Bool {
@@ -177,12 +194,12 @@ fn Machine.build_value(
 // Writes a list up to the end of its last item. A hidden item follows the nearest shown one before
 // it that's still in the list, or comes first if there's none.
 fn Machine.build_items(edit self, routine: Int, parent: Int?, entries: [Entry]) {
-  first = if parent is some(row) { @side.first_item(row, routine) } else { none }
+  first = if parent is some(row) { @rows.first_item(row, routine) } else { none }
   var list = ListFrame { first }
   if first is some(start) and parent is some(owner) {
-    list.is_staying.grow_by(@side.rows[owner].end - start, false)
+    list.is_staying.grow_by(@rows.all[owner].items.end - start, false)
     for entry in entries {
-      if entry.row() is some(row) and @side.rows[row].parent == owner {
+      if entry.row() is some(row) and @rows.all[row].parent == owner {
         list.is_staying[row - start] = true
       }
     }
@@ -192,8 +209,8 @@ fn Machine.build_items(edit self, routine: Int, parent: Int?, entries: [Entry]) 
   @build_hidden_items(first, edit list)
   for entry in entries {
     @build_item(entry, edit list)
-    if entry.row() is some(row) and @side.rows[row].parent == parent {
-      @build_hidden_items(@side.next_item(row), edit list)
+    if entry.row() is some(row) and @rows.all[row].parent == parent {
+      @build_hidden_items(@rows.next_item(row), edit list)
     }
   }
 }
@@ -203,8 +220,8 @@ fn Machine.build_hidden_items(edit self, start: Int?, edit list: ListFrame) {
   first = list.first else return
   var next = start
   while next is some(row) and not list.is_staying[row - first] {
-    if @side.rows[row].is_hidden { @build_item(:same(row), edit list) }
-    next = @side.next_item(row)
+    if @rows.all[row].is_hidden { @build_item(:same(row), edit list) }
+    next = @rows.next_item(row)
   }
 }
 
@@ -212,14 +229,14 @@ fn Machine.build_hidden_items(edit self, start: Int?, edit list: ListFrame) {
 // single piece of the patch.
 fn Machine.build_item(edit self, entry: Entry, edit list: ListFrame) {
   row = entry.row()
-  if list.previous is some(before) and row is some(after) and @side.next_item(before) == after {
-    @patch.keep(Span { start: @side.rows[before].menu.end, end: @side.rows[after].menu.start })
+  if list.previous is some(before) and row is some(after) and @rows.next_item(before) == after {
+    @patch.keep(Span { start: @rows.all[before].menu.end, end: @rows.all[after].menu.start })
   } else {
     @write_new_gap(list)
   }
 
   match entry {
-    :same(same) => @patch.keep(@side.rows[same].menu)
+    :same(same) => @patch.keep(@rows.all[same].menu)
     :changed(change) => @build_object(change)
   }
 
@@ -229,10 +246,10 @@ fn Machine.build_item(edit self, entry: Entry, edit list: ListFrame) {
 
 // Spaces an item as the old list spaced its own.
 fn Machine.write_new_gap(edit self, list: ListFrame) {
-  if list.is_started and list.first is some(row) and @side.next_item(row) is some(second) {
-    return @patch.write(@side.shapes[@side.rows[second].gap])
+  if list.is_started and list.first is some(row) and @rows.next_item(row) is some(second) {
+    return @patch.write(@rows.gap(second))
   }
 
   if list.is_started { @patch.write(",") }
-  if list.first is some(row) { @patch.write(@side.shapes[@side.rows[row].gap]) }
+  if list.first is some(row) { @patch.write(@rows.gap(row)) }
 }

@@ -1,135 +1,198 @@
 // What running forward sets aside: every byte of the menu that isn't in the view.
 //
-// An object's *shape* is its text with a 0 in place of each value, so it holds the names, their
-// order and the spaces between them. Most dishes have the same shape, which is stored once. A
-// mapped list appears there without its items.
+// Each object has a *record*, which has these in order:
+// - a header of five words, with the fields of `Header`
+// - three words for each of its routine's shown fields, with those of `Field`
+// - its hidden values and its lists, in the menu's order. A value is a varint size and its bytes. A
+//   list is a zero byte, a word for its size, and then its items' records.
 //
-// An object's *record* is a series of varints. It has the number of the shape, and then for each of
-// the routine's fields, its size and offset in the object's view, or just 0 if it isn't there. It
-// ends with the size and the bytes of each hidden value, in the menu's order. An item that a
-// filter hides has just the size and the bytes of its whole text.
+// An item that a filter hides has its whole text in place of that last part. Every number in a
+// record is a size, or an offset from the start of its own object. So it's usually small, and stays
+// right when the object is moved.
 
+import hint
 import leb128
+import ./bytecode { Routine }
+import ./keys
+import ./layouts { Layouts, StepId }
 import ./span { Span }
+import ./vectors
 
 pub data Side {
   menu_size: Int,
   menu_checksum: u64,
   // What comes after the menu's last brace.
-  trailer: List<u8> = [],
-  shapes: List<List<u8>> = [],
-  records: List<u8> = [],
-  // Row 0 is the whole menu. Then each item of a mapped list has one, in the order they start.
-  rows: List<Row> = [],
-  // Finds a row by what `Program.make_key` gives.
-  keys: Map<List<u8>, Int> = Map(),
+  trailer: List<u8>,
+  // A side record can be saved without its lens, and needs these to be read.
+  routines: List<Routine>,
+  // The first record is the whole menu's.
+  records: Records,
+  // For each routine whose keys are unique in the menu, a table of them.
+  keys: List<keys.Table?>,
 }
 
-pub data Row {
-  routine: Int,
-  // The row of the object that has this one's list.
-  parent: Int,
-  // The rows after this one and before `end` are inside it.
-  end: Int = 0,
-  // The number of the shape that holds the comma and the spaces before it.
-  gap: Int,
-  // Whether a filter hides it, or an item around it.
-  is_hidden: Bool = false,
-  // Where it is in the menu, the view and the records. A hidden row's view is an empty span at the
-  // start of the list that it's missing from.
-  menu: Span = absent,
-  view: Span = absent,
-  record: Int = 0,
+pub data Records {
+  layouts: Layouts,
+  bytes: List<u8> = [],
+  // A word has 16 bits. One that's too small for its number is all ones, and the number is here.
+  wide: Map<Int, Int> = Map(),
 }
 
-// Returns the first item of one of an object's lists. A parent past the rows is new, and has none.
-pub fn Side.first_item(self, parent: Int, routine: Int) -> Int? {
-  end = (try @rows.get(parent)).end
-  var row = parent + 1
-  while row < end {
-    if @rows[row].routine == routine { return row }
-    row = @rows[row].end
+// `shape` is the object's last step, and `gap` is the step before it. The size in the menu includes
+// that gap, and the size in the view is 0 if a filter hides the object.
+pub data Header { shape: StepId, gap: StepId, record_size: Int, view_size: Int, menu_size: Int }
+
+pub fn Header.is_hidden(self) -> Bool { @view_size == 0 }
+
+// Where a value is. Its size is the one in the view, and is 0 if the object lacks the field.
+pub data Field { view_offset: Int, size: Int, menu_offset: Int }
+
+// Returns the value's span, given where its object starts in the view.
+pub fn Field.in_view(self, origin: Int) -> Span {
+  Span { start: origin + @view_offset, end: origin + @view_offset + @size }
+}
+
+const word_size = 2
+const wide_mark = 0xffff
+const header_size = 5 * word_size
+const field_size = 3 * word_size
+const list_mark_size = 1 + word_size
+
+// Returns where a field's words are. For a routine's `field_count`, that's where they all end.
+inline fn field_start(record: Int, register: Int) -> Int {
+  record + header_size + field_size * register
+}
+
+inline fn Records.put_words<count>(edit self, at: Int, words: [Int; count]) {
+  var bits = 0
+  for k in 0..count { bits |= words[k] }
+  if 0 <= bits < wide_mark {
+    edit room = @bytes[at..][..count * word_size]
+    for k in 0..count { room.store_le16(k * word_size, u16.wrap(words[k])) }
+  } else {
+    hint.cold_path()
+    for k in 0..count { @put_any_word(at + k * word_size, words[k]) }
+  }
+}
+
+fn Records.put_any_word(edit self, at: Int, number: Int) {
+  hint.no_inline()
+  @bytes.store_le16(at, u16(min(number, wide_mark)))
+  if number >= wide_mark { @wide[at] = number }
+}
+
+inline fn Records.words<count>(self, at: Int) -> [Size; count] {
+  room = @bytes[at..][..count * word_size]
+  var words = [Size(0); count]
+  for k in 0..count {
+    word = room.load_le16(k * word_size)
+    words[k] = if word == wide_mark { @wide_word(at + k * word_size) } else { word }
+  }
+
+  words
+}
+
+fn Records.wide_word(self, at: Int) -> Size {
+  hint.no_inline()
+  @wide[at]
+}
+
+const zeros = [u8(0); vectors.width]
+
+// Starts the record of an object that has no fields yet, and returns its offset.
+pub inline fn Records.start(edit self, field_count: Int) -> Int {
+  record = @bytes.size
+  end = field_start(record, field_count)
+  @bytes.extend(zeros)
+  if end <= @bytes.size { @bytes.truncate(end) } else { @bytes.grow_to(end, 0) }
+  record
+}
+
+pub inline fn Records.put_header(edit self, record: Int, header: Header) {
+  Header { shape, gap, record_size, view_size, menu_size } = header
+  @put_words(record, [Int(shape), Int(gap), record_size, view_size, menu_size])
+}
+
+pub inline fn Records.header(self, record: Int) -> Header {
+  [shape, gap, record_size, view_size, menu_size] = @words<5>(record)
+  Header { shape: u32(shape), gap: u32(gap), record_size, view_size, menu_size }
+}
+
+pub inline fn Records.put_field(edit self, record: Int, register: Int, field: Field) {
+  @put_words(field_start(record, register), [field.view_offset, field.size, field.menu_offset])
+}
+
+pub inline fn Records.field(self, record: Int, register: Int) -> Field {
+  [view_offset, size, menu_offset] = @words<3>(field_start(record, register))
+  Field { view_offset, size, menu_offset }
+}
+
+pub inline fn Records.add_hidden(edit self, menu: [u8], value: Span) {
+  put_count(edit @bytes, value.size())
+  vectors.append(edit @bytes, menu, value)
+}
+
+pub inline fn put_count(edit out: List<u8>, count: Int) {
+  if 0 <= count < 0x80 { out.push(u8(count)) } else { leb128.put(edit out, u64(count)) }
+}
+
+// Returns where the list's records start, for `end_list`.
+pub inline fn Records.start_list(edit self) -> Int {
+  @bytes.extend([u8(0); list_mark_size])
+  @bytes.size
+}
+
+pub inline fn Records.end_list(edit self, start: Int) {
+  @put_words(start - word_size, [@bytes.size - start])
+}
+
+// Replaces all that's inside the last record with its object's text.
+pub fn Records.hide(edit self, record: Int, field_count: Int, text: [u8]) {
+  @bytes.truncate(field_start(record, field_count))
+  @bytes.extend(text)
+}
+
+// Returns where a record has its hidden values and lists, or its text if a filter hides it.
+pub inline fn contents(record: Int, header: Header, field_count: Int) -> Span {
+  Span { start: field_start(record, field_count), end: record + header.record_size }
+}
+
+// Spans of `Records.bytes`.
+pub type Content = value(Span) | list(Span)
+
+// Takes the first value or list from the contents of a shown object.
+pub inline fn Records.next_content(self, edit rest: Span) -> Content {
+  first = @bytes[rest.start]
+  var start = rest.start + 1, size = Int(first)
+  if first == 0 {
+    size = @words<1>(start)[0]
+    start += word_size
+  } else if first >= 0x80 {
+    start = rest.start
+    size = Int(leb128.read(@bytes, edit start) else panic("a record is read as it was written"))
+  }
+
+  rest.start = start + size
+  span = Span { start, end: rest.start }
+  if first == 0 { :list(span) } else { :value(span) }
+}
+
+// Takes the next list that has items, and returns their routine and their records.
+pub inline fn Records.next_list(self, edit rest: Span) -> (Int, Span)? {
+  while rest.size() > 0 {
+    if @next_content(edit rest) is :list(items) and items.size() > 0 {
+      return (@layouts.steps[@words<1>(items.start)[0]].routine, items)
+    }
   }
 
   none
 }
 
-// Returns the item that follows this one in its list.
-pub fn Side.next_item(self, row: Int) -> Int? {
-  item = @rows[row]
-  next = try @rows.get(item.end)
-  if next.parent == item.parent and next.routine == item.routine { item.end } else { none }
-}
-
-// Returns the first shown item of a list, starting at this one.
-pub fn Side.skip_hidden(self, start: Int?) -> Int? {
-  var row = try start
-  while @rows[row].is_hidden { row = try @next_item(row) }
-  row
-}
-
-// A value in a shape is an object, or else one of these.
-pub fn placeholder_size(shape: [u8]) -> Int {
-  match shape[0] {
-    '[' => shape.find_or_end(']') + 1
-    'n' => "null".size
-    else => 1
-  }
-}
-
-// Marks a field that isn't there. No JSON value is empty.
-pub const absent = Span { start: 0, end: 0 }
-
-pub inline fn put_count(edit out: List<u8>, count: Int) { leb128.put(edit out, u64(count)) }
-
-pub fn put_bytes(edit out: List<u8>, bytes: [u8]) {
-  put_count(edit out, bytes.size)
-  out.extend(bytes)
-}
-
-// Starts a record, and returns its offset. The caller adds the hidden values with `put_bytes`.
-// `origin` is where the object starts in the view that `fields` refer to.
-pub fn Side.start_record(edit self, shape: Int, fields: [Span], origin: Int) -> Int {
-  offset = @records.size
-  put_count(edit @records, shape)
-  for field in fields {
-    put_count(edit @records, field.size())
-    if field != absent { put_count(edit @records, field.start - origin) }
+// Takes the next hidden value.
+pub inline fn Records.next_hidden(self, edit rest: Span) -> Span? {
+  while rest.size() > 0 {
+    if @next_content(edit rest) is :value(value) { return value }
   }
 
-  offset
-}
-
-// A position in a record, from which to read its fields and then its hidden values.
-pub data Record { shape: Int, at: Int, origin: Int }
-
-pub fn Side.record(self, row: Int) -> Record {
-  var at = @rows[row].record
-  shape = @next_count(edit at)
-  Record { shape, at, origin: @rows[row].view.start }
-}
-
-// Returns where the next field is in the view.
-pub fn Side.next_field(self, edit record: Record) -> Span {
-  size = @next_count(edit record.at)
-  if size == 0 { return absent }
-  start = record.origin + @next_count(edit record.at)
-  Span { start, end: start + size }
-}
-
-pub fn Side.next_hidden(self, edit record: Record) -> [u8] {
-  size = @next_count(edit record.at)
-  record.at += size
-  @records[record.at - size..record.at]
-}
-
-// Returns the whole text of an item that a filter hides.
-pub fn Side.hidden_text(self, row: Int) -> [u8] {
-  var at = @rows[row].record
-  size = @next_count(edit at)
-  @records[at..at + size]
-}
-
-fn Side.next_count(self, edit at: Int) -> Int {
-  Int(leb128.read(@records, edit at) else panic("a record is read as it was written"))
+  none
 }

@@ -2,6 +2,9 @@
 
 pub data Span { start: Int, end: Int }
 
+// Marks a value that isn't there. No JSON value is empty.
+pub const absent = Span { start: 0, end: 0 }
+
 pub fn Span.size(self) -> Int { @end - @start }
 
 pub fn Span.moved(self, by: Int) -> Span { Span { start: @start + by, end: @end + by } }

@@ -1,0 +1,161 @@
+// Says where objects are in the menu and the view, for running backward. The side record only has
+// their sizes, so an object's items get their rows when it's opened, and most are never opened.
+
+import ./bytecode { Program }
+import ./keys
+import ./side { Header, Records, Side }
+import ./span { Span, absent }
+import ./values
+
+pub type Rows {
+  program: read Program,
+  side: read Side,
+  view: [u8],
+  // Row 0 is the whole menu. An object's items are next to each other, in the menu's order.
+  pub readonly all: List<Row>,
+}
+
+pub data Row {
+  routine: u32,
+  // Whether a filter hides it.
+  is_hidden: Bool = false,
+  // The row of the object that has this one's list.
+  parent: Int = 0,
+  record: Int = 0,
+  menu: Span,
+  // A hidden row's view is an empty span at the start of the list that it's missing from.
+  view: Span,
+  // The rows of its items, which is `absent` until it's opened.
+  items: Span = absent,
+}
+
+pub fn Rows.new(program: Program, side: Side, view: [u8]) -> Rows {
+  header = side.records.header(0)
+  menu = Span { start: side.records.layouts.gap(header.gap).size, end: header.menu_size }
+  Rows {
+    program,
+    side,
+    view,
+    all: [Row { routine: 0, menu, view: Span { start: 0, end: view.size } }],
+  }
+}
+
+pub fn Rows.records(self, _row: Int) -> read Records { @side.records }
+
+fn Rows.header(self, row: Int) -> Header { @records(row).header(@all[row].record) }
+
+// Returns the comma and the spaces before an item, or what comes before the whole menu.
+pub fn Rows.gap(self, row: Int) -> [u8] { @records(row).layouts.gap(@header(row).gap) }
+
+pub fn Rows.shape(self, row: Int) -> List<u8> { @records(row).layouts.shape(@header(row).shape) }
+
+// Returns where the row's record has its hidden values and lists, or its text if it's hidden.
+pub fn Rows.contents(self, row: Int) -> Span {
+  side.contents(@all[row].record, @header(row), @program.routines[@all[row].routine].field_count)
+}
+
+// Returns where a field of a shown object is in the view, or `absent`.
+pub fn Rows.field(self, row: Int, register: Int) -> Span {
+  field = @records(row).field(@all[row].record, register)
+  if field.size == 0 { absent } else { field.in_view(@all[row].view.start) }
+}
+
+// Gives rows to a shown object's items, unless they have them, and returns those.
+pub fn Rows.open(edit self, parent: Int) -> Span {
+  owner = @all[parent]
+  if owner.items != absent { return owner.items }
+
+  first = @all.size
+  origin = owner.menu.start - @gap(parent).size
+  records = @side.records
+  var rest = @contents(parent)
+  while records.next_list(edit rest) is some((routine, items)) {
+    list = records.field(owner.record, @program.routines[routine].list_register)
+    list_start = owner.view.start + list.view_offset
+    var record = items.start, in_menu = origin + list.menu_offset + 1, in_view = list_start + 1
+    while record < items.end {
+      header = records.header(record)
+      view_start = if header.is_hidden() { list_start } else { in_view }
+      @all.push(Row {
+        routine: u32(routine),
+        is_hidden: header.is_hidden(),
+        parent,
+        record,
+        menu: Span {
+          start: in_menu + records.layouts.gap(header.gap).size,
+          end: in_menu + header.menu_size,
+        },
+        view: Span { start: view_start, end: view_start + header.view_size },
+      })
+
+      record += header.record_size
+      in_menu += header.menu_size
+      in_view += header.view_size + Int(not header.is_hidden())
+    }
+  }
+
+  @all[parent].items = Span { start: first, end: @all.size }
+  @all[parent].items
+}
+
+// Returns the first item of one of an open object's lists.
+pub fn Rows.first_item(self, parent: Int, routine: Int) -> Int? {
+  items = @all[parent].items
+  items.start + try @all[items.start..items.end].find_where(item => item.routine == routine)
+}
+
+// Returns the item that follows this one in its list.
+pub inline fn Rows.next_item(self, row: Int) -> Int? {
+  item = @all[row]
+  next = try @all.get(row + 1)
+  if next.parent == item.parent and next.routine == item.routine { row + 1 } else { none }
+}
+
+// Returns the first shown item of a list, starting at this one.
+pub inline fn Rows.skip_hidden(self, start: Int?) -> Int? {
+  var row = try start
+  while @all[row].is_hidden { row = try @next_item(row) }
+  row
+}
+
+// Returns the text of an item's key.
+pub fn Rows.key(self, row: Int) -> [u8] {
+  item = @all[row]
+  key = @program.routines[item.routine].key else panic("an item's routine has a key")
+  if not item.is_hidden { return @field(row, key.register).of(@view) }
+
+  offset = @records(row).field(item.record, key.register).menu_offset
+  @key_at(row, item.menu.start - @gap(row).size + offset)
+}
+
+// Returns the key at an offset of the menu, given the row that `find_offset` returns for it.
+fn Rows.key_at(self, row: Int, offset: Int) -> [u8] {
+  if not @all[row].is_hidden { return @key(row) }
+  keys.text_at(@contents(row).of(@records(row).bytes), offset - @all[row].menu.start)
+}
+
+// Returns the innermost object around an offset of the menu, but doesn't look into a hidden one.
+fn Rows.find_offset(edit self, offset: Int) -> Int {
+  var row = 0
+  while not @all[row].is_hidden {
+    items = @open(row)
+    item =
+      items.start + @all[items.start..items.end].partition_point(each => each.menu.end <= offset)
+    if item == items.end or offset < @all[item].menu.start { break }
+    row = item
+  }
+
+  row
+}
+
+// For a routine whose keys are unique in the menu, returns the item that has this key, or the
+// hidden item around it.
+pub fn Rows.find_key(edit self, routine: Int, text: [u8], key: Span) -> Int? {
+  table = @side.keys[routine] else panic("each such routine has a table")
+  offset = try table.find(text, key, at => {
+    row = @find_offset(at)
+    values.same(@key_at(row, at), key.of(text))
+  })
+
+  @find_offset(offset)
+}
