@@ -262,9 +262,7 @@ fn Machine.is_intact(self, row: Int, start: Int) -> Bool {
 // the first row of the old list.
 fn Machine.identify(edit self, routine: Int, parent: Int, first: Int?, start: Int) -> Int? {
   value = @find_key(routine, start)
-  if not keys.can_start_key(@edited[value.start]) {
-    fail Fault { at: value.start, reason: :bad_key }
-  }
+  keys.expect_key(@edited, value.start)
 
   is_per_list = @program.routines[routine].key?.uniqueness == :within_list
   row = if is_per_list {

@@ -1,10 +1,10 @@
 // Runs a program forward. One pass over the menu splits it into the view and the side record.
 
-import hint
 import ./bytecode { Program }
 import ./checksum
 import ./keys { Key, Pending, Repeat, Table }
 import ./layouts { Layouts, StepId }
+import ./quick_forward { Runner }
 import ./recipes { Recipes }
 import ./refusal { Fault }
 import ./side { Field, Header, Records, Side }
@@ -21,7 +21,7 @@ type Machine {
   view: List<u8> = [],
   // For each routine, the keys that haven't been checked for repeats yet.
   keys: List<Pending>,
-  scratch: List<u8> = [],
+  runner: Runner,
 }
 
 internal fn run(program: Program, menu: [u8]) -> (Text, Side) {
@@ -60,17 +60,18 @@ fn Machine.new(program: Program, menu: [u8], size: Int) -> Machine {
     menu,
     records: Records { layouts: Layouts(program, :menu) },
     recipes: Recipes(program),
+    runner: Runner(program),
     keys: List.filled(program.routines.size, Pending()),
   }
 
-  machine.view.reserve(size / 2 + 2 * vectors.width)
-  machine.records.bytes.reserve(size / 2 + 2 * vectors.width)
+  machine.view.reserve(size / 2)
+  machine.records.bytes.reserve(size / 2)
   machine
 }
 
 // Returns the end of the menu's object, and the tables of its keys.
 fn Machine.split_menu(edit self) -> (Int, List<Table?>) {
-  end = @split_items(0, @records.layouts.learn_preamble(@menu), 0)
+  end = @split_object(0, @records.layouts.preamble(@menu), 0)
   syntax.expect_end(@menu, end)
   tables = List.filled_by(@keys.size, number => {
     is_wanted = @program.routines[number].key?.uniqueness == :within_menu
@@ -89,73 +90,67 @@ fn Machine.first_repeat(self) -> Fault? {
   Fault { at: (try repeats.min_by(key => key.item_end)).start, reason: :repeated_key }
 }
 
-// Runs a routine on a list's items, from the one whose gap is at `start`, and returns the end of
-// the last. The whole menu is run as a list with one item.
-simd fn Machine.split_items(edit self, number: Int, first_gap: StepId, start: Int) -> Int {
-  menu = @menu
+// Runs a routine on the object whose gap is at `start`, and returns its end.
+fn Machine.split_object(edit self, number: Int, gap: StepId, start: Int) -> Int {
   field_count = @program.routines[number].field_count
-  var at = start, gap = first_gap
-  while gap != 0 {
-    item = Item { record: @records.start(field_count), menu: at, view: @view.size }
-    at += @records.layouts.steps[gap].text.size()
+  item = Item { record: @records.start(field_count), menu: start, view: @view.size }
+  brace = start + @records.layouts.gap(gap).size
+  var at = brace + 1, id = layouts.members_root(number), key = absent, is_shown = true
+  loop {
+    id = @records.layouts.next(@program, id, @menu, at)
+    @recipes.catch_up(@program, @records.layouts)
+    step = @records.layouts.steps[id]
+    at += step.text.size()
+    if step.kind == :end { break }
 
-    var id = layouts.members_root(number), key = absent, is_shown = true
-    loop {
-      known = @records.layouts.known(id, menu, at)
-      id = if known != 0 { known } else { @learn(id, at) }
-      step = @records.layouts.steps[id]
-      at += step.text.size()
-      if step.kind == :end { break }
-      if step.kind == :list {
-        // allow(may-not-terminate): it only goes as deep as the lens's plan does.
-        at = @split_list(id, item, at)
-        continue
-      }
-
-      value = Span { start: at, end: vectors.skip_value(menu, at) }
-      at = value.end
-      if step.is_key { key = value }
-      if step.is_tested {
-        is_shown &= @program.passes_all(number, step.register, value.of(menu))
-      }
-
-      if step.kind == :hidden {
-        @records.add_hidden(menu, value)
-      } else {
-        vectors.append(edit @view, @recipes.joints, @recipes.all[id].joint)
-        @records.put_field(
-          item.record,
-          step.register,
-          item.field(@view.size, value.size(), value.start),
-        )
-        vectors.append(edit @view, menu, value)
-      }
+    @view.extend(@recipes.all[id].joint.of(@recipes.joints))
+    value = Span { start: at, end: at }
+    in_view = @view.size
+    if step.kind == :list {
+      // allow(may-not-terminate): it only goes as deep as the lens's plan does.
+      end = @split_list(step.item_routine, at)
+      @records.put_field(
+        item.record,
+        step.register,
+        item.field(in_view, @view.size - in_view, at - 1),
+      )
+      at = end
+      continue
     }
 
-    if number != 0 { @add_key(number, key, @object_start(item, gap), at) }
-
-    recipe = @recipes.all[id]
-    var view_size = 0
-    if is_shown and not recipe.fails_filter {
-      if recipe.address is none { @put_in_order(item, recipe.moves) }
-      vectors.append(edit @view, @recipes.joints, recipe.joint)
-      view_size = @view.size - 1 - item.view
+    at = vectors.skip_value(@menu, at)
+    text = @menu[value.start..at]
+    if step.is_key { key = Span { start: value.start, end: at } }
+    if step.is_tested { is_shown &= @program.passes_all(number, step.register, text) }
+    if step.kind == :hidden {
+      @records.add_hidden(text)
     } else {
-      @view.truncate(item.view)
-      @records.hide(item.record, field_count, menu[@object_start(item, gap)..at])
+      @records.put_field(item.record, step.register, item.field(in_view, text.size, value.start))
+      @view.extend(text)
     }
-
-    record_size = @records.bytes.size - item.record
-    @records.put_header(item.record, Header {
-      shape: id,
-      gap,
-      record_size,
-      view_size,
-      menu_size: at - item.menu,
-    })
-
-    gap = if number == 0 { 0 } else { @records.layouts.next_item(number, false, menu, at) }
   }
+
+  if number != 0 { @add_key(number, key, brace, at) }
+
+  recipe = @recipes.all[id]
+  var view_size = 0
+  if is_shown and not recipe.fails_filter {
+    if recipe.address is none { @put_in_order(item, recipe.moves) }
+    @view.extend(recipe.joint.of(@recipes.joints))
+    view_size = @view.size - 1 - item.view
+  } else {
+    @view.truncate(item.view)
+    @records.hide(item.record, field_count, @menu[brace..at])
+  }
+
+  record_size = @records.bytes.size - item.record
+  @records.put_header(item.record, Header {
+    shape: id,
+    gap,
+    record_size,
+    view_size,
+    menu_size: at - start,
+  })
 
   at
 }
@@ -167,65 +162,66 @@ inline fn Item.field(self, in_view: Int, size: Int, in_menu: Int) -> Field {
   Field { view_offset: in_view - @view, size, menu_offset: in_menu - @menu }
 }
 
-inline fn Machine.object_start(self, item: Item, gap: StepId) -> Int {
-  item.menu + @records.layouts.gap(gap).size
-}
-
-fn Machine.learn(edit self, from: StepId, at: Int) -> StepId {
-  hint.no_inline()
-  id = @records.layouts.learn(@program, from, @menu, at)
-  if id >= @recipes.all.size { @recipes.catch_up(@program, @records.layouts) }
-  id
-}
-
 // Splits the list whose opening bracket is just before `start`, and returns the end of its last
 // item.
-inline fn Machine.split_list(edit self, id: StepId, owner: Item, start: Int) -> Int {
-  number = @records.layouts.steps[id].item_routine
-  register = @records.layouts.steps[id].register
-  vectors.append(edit @view, @recipes.joints, @recipes.all[id].joint)
-  view_start = @view.size
+fn Machine.split_list(edit self, number: Int, start: Int) -> Int {
   @view.push('[')
   records_start = @records.start_list()
-
-  var end = start
-  gap = @records.layouts.next_item(number, true, @menu, start)
-  if gap != 0 {
-    end = @split_items(number, gap, start)
-    @records.end_list(records_start)
-    @view.truncate(max(@view.size - 1, view_start + 1))
-    if @program.routines[number].key?.uniqueness == :within_list { @keys[number].finish(@menu) }
-  }
-
+  end = @split_items(number, start)
+  @records.end_list(records_start)
+  if @view.last() == ',' { _ = @view.pop() }
   @view.push(']')
-  @records.put_field(
-    owner.record,
-    register,
-    owner.field(view_start, @view.size - view_start, start - 1),
-  )
+  if @program.routines[number].key?.uniqueness == :within_list { @keys[number].finish(@menu) }
   end
 }
 
-inline fn Machine.add_key(edit self, number: Int, key: Span, item_start: Int, item_end: Int) {
+// Runs of items go to the quick loop, and each one that it stops at is split here.
+fn Machine.split_items(edit self, number: Int, start: Int) -> Int {
+  var at = start
+  loop {
+    if @runner.suits(number) {
+      @recipes.catch_up(@program, @records.layouts)
+      @runner.catch_up(@program, @records.layouts, @recipes)
+      at = @runner.run(
+        @program,
+        @recipes,
+        number,
+        at == start,
+        @menu,
+        at,
+        edit @view,
+        edit @records.bytes,
+        edit @keys,
+      )
+    }
+
+    gap = @records.layouts.next_item(number, at == start, @menu, at) else return at
+    end = @split_object(number, gap, at)
+    @runner.note_size(number, end - at)
+    at = end
+  }
+}
+
+fn Machine.add_key(edit self, number: Int, key: Span, item_start: Int, item_end: Int) {
   if key == absent { fail Fault { at: item_start, reason: :no_key } }
-  if not keys.can_start_key(@menu[key.start]) { fail Fault { at: key.start, reason: :bad_key } }
-  @keys[number].add(Key { hash: keys.hash(@menu, key), start: key.start, item_end })
+  @keys[number].add(Key {
+    hash: keys.hash(@menu, key.start, key.size()),
+    start: key.start,
+    item_end,
+  })
 }
 
 // Writes the view's last object again, with its fields in the view's order.
-simd fn Machine.put_in_order(edit self, item: Item, moves: Span) {
-  @scratch.clear()
-  vectors.append(edit @scratch, @view, Span { start: item.view, end: @view.size })
-  @scratch.extend([u8(0); vectors.width])
-  @view.truncate(item.view)
+fn Machine.put_in_order(edit self, item: Item, moves: Span) {
+  values = @view.split_off(item.view)
   for move in @recipes.moves[moves.start..moves.end] {
-    vectors.append(edit @view, @recipes.joints, move.joint)
+    @view.extend(move.joint.of(@recipes.joints))
     field = @records.field(item.record, move.register)
     @records.put_field(item.record, move.register, Field {
       ..field,
       view_offset: @view.size - item.view,
     })
 
-    vectors.append(edit @view, @scratch, field.in_view(0))
+    @view.extend(field.in_view(0).of(values))
   }
 }

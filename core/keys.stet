@@ -5,6 +5,7 @@ import arrays
 import hint
 import masks
 import xxh
+import ./refusal { Fault }
 import ./span { Span }
 import ./syntax
 import ./values
@@ -12,26 +13,27 @@ import ./values
 // `item_end` is where the key's item ends, which is when a plain scan would notice a repeat.
 pub data Key { hash: u64, start: Int, item_end: Int }
 
-pub inline fn can_start_key(byte: u8) -> Bool { byte is '"' | '-' | '0'..='9' }
+pub fn expect_key(text: [u8], start: Int) {
+  if text[start] is not '"' | '-' | '0'..='9' { fail Fault { at: start, reason: :bad_key } }
+}
 
 const short_size = 16
 
-// Hashes the string or number at `value`. Spellings of one value all have the same hash.
-pub inline fn hash(text: [u8], value: Span) -> u64 {
-  require 0 <= value.start < value.end <= text.size
-
-  start = value.start
-  if value.size() <= short_size and start <= text.size - short_size {
+// Hashes the string or number at `start`. Spellings of one value all have the same hash.
+// Fails if it's any other kind of value.
+pub inline fn hash(text: [u8], start: Int, size: Int) -> u64 {
+  if 0 < size <= short_size and 0 <= start <= text.size - short_size {
     unusual = if text[start] == '"' {
       masks.bitmask_x16(k => text[start + k] == '\\')
     } else {
       masks.bitmask_x16(k => not text[start + k].is_digit())
     }
 
-    if unusual.trailing_zeros() >= value.size() { return hash_short(text[start..], value.size()) }
+    if unusual.trailing_zeros() >= size { return hash_short(text[start..], size) }
   }
 
-  hash_any(value.of(text))
+  hint.cold_path()
+  hash_any(text, start, size)
 }
 
 const byte_masks: [u8; 2 * short_size] =
@@ -49,8 +51,10 @@ inline fn hash_short(bytes: [u8], size: Int) -> u64 {
 }
 
 // Hashes a value's usual spelling: a string without escapes, or a whole number in plain digits.
-fn hash_any(value: [u8]) -> u64 {
+fn hash_any(text: [u8], start: Int, size: Int) -> u64 {
   hint.no_inline()
+  value = text[start..][..size]
+  expect_key(text, start)
   if value[0] == '"' and not value.has('\\') { return hash_bytes(value) }
   if value[0] == '"' {
     return hash_bytes(concat([`"`, values.unescaped(value), `"`]))
@@ -76,12 +80,17 @@ pub type Pending {
   may_repeat: Bool = false,
 }
 
+// Returns the two bits that stand for a key in a set of 64.
+pub inline fn bits(key_hash: u64) -> u64 {
+  (u64(1) << Int(key_hash >> 58)) | (u64(1) << Int((key_hash >> 52) & 63))
+}
+
 pub fn Pending.new() -> Pending { Pending {} }
 
 pub inline fn Pending.add(edit self, key: Key) {
-  bits = (u64(1) << Int(key.hash >> 58)) | (u64(1) << Int((key.hash >> 52) & 63))
-  @may_repeat = @may_repeat | (@seen & bits == bits)
-  @seen |= bits
+  own = bits(key.hash)
+  @may_repeat = @may_repeat | (@seen & own == own)
+  @seen |= own
   @keys.push(key)
 }
 
@@ -157,7 +166,7 @@ pub fn text_at(text: [u8], start: Int) -> [u8] {
 // Returns the menu's offset of the key that equals `value`. The menu is gone by now, so `is_at`
 // says whether the key at an offset is the one.
 pub fn Table.find(self, text: [u8], value: Span, is_at: fn(Int) -> Bool) -> Int? {
-  key_hash = hash(text, value)
+  key_hash = hash(text, value.start, value.size())
   tag = @tag(key_hash)
   for slot in @slots[Int(key_hash >> @index_shift)..][..max_probes] {
     if slot == 0 { return none }

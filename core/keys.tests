@@ -1,6 +1,4 @@
-fn hash_of(key: Str, margin: Int) -> u64 {
-  hash(key + ",".repeat(margin), Span { start: 0, end: key.size })
-}
+fn hash_of(key: Str, margin: Int) -> u64 { hash(key + ",".repeat(margin), 0, key.size) }
 
 test "every spelling of a key has one hash" {
   spellings = each(

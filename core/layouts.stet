@@ -5,12 +5,10 @@
 // comparison recognizes it. Steps form a tree, in which the path to a step is all of the object so
 // far. So a known step can't repeat a name, and an object's last step stands for its whole shape.
 
-import hint
 import ./bytecode { Program }
 import ./refusal { Fault }
 import ./span { Span, absent }
 import ./syntax { Cursor }
-import ./vectors
 
 // What a step leads to.
 pub type Kind =
@@ -32,8 +30,6 @@ pub data Step {
   kind: Kind,
   // A span of `Layouts.texts`.
   text: Span = absent,
-  // The byte after the text is at least this. A step that ends in spaces has to have all of them.
-  least_next: u8 = 0,
   is_key: Bool = false,
   is_tested: Bool = false,
   // The first of the steps that have followed this one, and the next that has followed its parent.
@@ -59,7 +55,6 @@ pub type Document = menu | view
 pub type Layouts {
   document: Document,
   pub readonly steps: List<Step>,
-  // It ends with a vector's width of padding, so that any step's text can be loaded whole.
   pub readonly texts: List<u8>,
   marks: List<Mark>,
   // The steps that didn't fit in their parent's chain, by that parent's number and their text.
@@ -86,7 +81,6 @@ pub fn Layouts.new(program: Program, document: Document) -> Layouts {
     layouts.steps.grow_by(3, Step { kind: :root, routine: u32(number), block: u32(block) })
   }
 
-  layouts.texts.grow_by(vectors.width, 0)
   layouts.marks.push(Mark { register: 0, is_null: false, previous: 0 })
   layouts
 }
@@ -100,52 +94,42 @@ fn Layouts.outer_block(self, program: Program, routine: Int) -> Int {
 
 pub fn Layouts.text_of(self, step: StepId) -> [u8] { @steps[step].text.of(@texts) }
 
-// Returns the step that's at `at`, if it's a usual one after `from`, or else 0.
-pub inline fn Layouts.known(self, from: StepId, text: [u8], at: Int) -> StepId {
+// Returns the step that's at `at`, if it's a usual one after `from`.
+fn Layouts.known(self, from: StepId, text: [u8], at: Int) -> StepId? {
   var id = @steps[from].next
   while id != 0 {
-    step = @steps[id]
-    if vectors.continues_with(text, at, @texts, step.text)
-        and syntax.peek(text, at + step.text.size()) >= step.least_next {
-      break
+    // A step that ends in spaces has to have all of them.
+    if text[at..].strip_prefix(@text_of(id)) is some(rest)
+        and (@steps[id].kind is not :shown | :hidden or syntax.peek(rest, 0) > ' ') {
+      return id
     }
 
-    id = step.sibling
+    id = @steps[id].sibling
   }
 
-  id
+  none
 }
 
-// Returns the step to the next item of a list, or 0 if the list ends here.
-pub inline fn Layouts.next_item(
-  edit self,
-  routine: Int,
-  is_first: Bool,
-  text: [u8],
-  at: Int,
-) -> StepId {
-  id = @known(gap_root(routine, is_first), text, at)
-  if id != 0 or syntax.peek(text, vectors.skip_space(text, at)) == ']' { return id }
-  @learn_gap(routine, is_first, text, at)
-}
+// Returns the step to the next item of a list, or none if the list ends here.
+pub fn Layouts.next_item(edit self, routine: Int, is_first: Bool, text: [u8], at: Int) -> StepId? {
+  if @known(gap_root(routine, is_first), text, at) is some(id) { return id }
 
-fn Layouts.learn_gap(edit self, routine: Int, is_first: Bool, text: [u8], at: Int) -> StepId {
-  hint.no_inline()
   var cursor = Cursor { at, closer: ']', count: Int(not is_first) }
-  _ = cursor.next(text)
+  if not cursor.next(text) { return none }
   step = Step { kind: :item, routine: u32(routine), parent: gap_root(routine, is_first) }
   @find_or_add(step, text[at..Cursor.in_object(text, cursor.at).at])
 }
 
 // Returns the step to the document's own object.
-pub fn Layouts.learn_preamble(edit self, text: [u8]) -> StepId {
+pub fn Layouts.preamble(edit self, text: [u8]) -> StepId {
   end = Cursor.in_object(text, syntax.skip_preamble(text)).at
   @find_or_add(Step { kind: :item, routine: 0, parent: gap_root(0, true) }, text[..end])
 }
 
-// Parses the step at `at`, which follows `from` in an object.
-pub fn Layouts.learn(edit self, program: Program, from: StepId, text: [u8], at: Int) -> StepId {
-  hint.no_inline()
+// Returns the step at `at`, which follows `from` in an object.
+pub fn Layouts.next(edit self, program: Program, from: StepId, text: [u8], at: Int) -> StepId {
+  if @known(from, text, at) is some(id) { return id }
+
   before = @steps[from]
   var step = Step {
     kind: :end,
@@ -171,7 +155,6 @@ pub fn Layouts.learn(edit self, program: Program, from: StepId, text: [u8], at: 
     }
   }
 
-  if step.kind is :shown | :hidden { step.least_next = ' ' + 1 }
   step_count = @steps.size
   id = @find_or_add(step, text[at..cursor.at])
   if id < step_count { @marks.truncate(mark_count) }
@@ -256,9 +239,8 @@ fn Layouts.find_or_add(edit self, step: Step, text: [u8]) -> StepId {
     if found != id { return found }
   }
 
-  start = @texts.size - vectors.width
-  @texts.grow_by(text.size, 0)
-  @texts[start..start + text.size].copy_from(text)
+  start = @texts.size
+  @texts.extend(text)
   @steps.push(Step { ..step, text: Span { start, end: start + text.size } })
   id
 }

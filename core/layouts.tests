@@ -12,10 +12,9 @@ fn program() -> Program {
 
 // Returns the last step of an object whose lists are empty.
 fn Layouts.read(edit self, text: Str) -> StepId {
-  var at = @text_of(@learn_preamble(text)).size, id = members_root(0)
+  var at = @text_of(@preamble(text)).size, id = members_root(0)
   while @steps[id].kind != :end {
-    known = @known(id, text, at)
-    id = if known != 0 { known } else { @learn(program(), id, text, at) }
+    id = @next(program(), id, text, at)
     at += @text_of(id).size
     if @steps[id].kind is :shown | :hidden { at = syntax.skip_value(text, at) }
   }

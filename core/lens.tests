@@ -39,11 +39,26 @@ fn expect_same_edit(lens: Lens, menu: Str, edited: Str) -> Text? {
   result
 }
 
+fn maker_and_calls(seed: u64) -> (Maker, List<model.Call>) {
+  if seed % 4 == 0 {
+    var maker = Maker(seed)
+    calls = maker.calls(3, false).0
+    return (maker, calls)
+  }
+
+  var maker = Maker.regular(seed)
+  item =
+    maker.calls(1 + Int(seed % 4 == 1), true).0 + [model.Call.show("sku"), :rename("sku", "id")]
+  (
+    maker,
+    [:map(model.Mapping { name: "dishes", key: "id", calls: item, is_per_list: seed % 5 == 0 })],
+  )
+}
+
 test "a menu is split or refused as the plain version does it" (seed: u64) {
   set_time_limit(120s)
 
-  var maker = Maker(seed)
-  calls = maker.calls(3, false).0
+  var (maker, calls) = maker_and_calls(seed)
   lens = plan_for(calls).compile()
   menu = maker.spelled(maker.menu(calls))
   expect expect_same_split(lens, menu)
@@ -53,8 +68,7 @@ test "a menu is split or refused as the plain version does it" (seed: u64) {
 test "an edit has the plain version's result or refusal" (seed: u64) {
   set_time_limit(120s)
 
-  var maker = Maker(seed)
-  calls = maker.calls(3, false).0
+  var (maker, calls) = maker_and_calls(seed)
   lens = plan_for(calls).compile()
   var menu = maker.spelled(maker.menu(calls))
   other = model.get(calls, maker.menu(calls))

@@ -7,7 +7,6 @@
 import ./bytecode { Program, Routine }
 import ./layouts { Layouts, StepId }
 import ./span { Span, absent }
-import ./vectors
 
 pub data Recipe {
   // A span of `Recipes.joints`. An object's last joint ends with the comma that would follow it.
@@ -28,7 +27,6 @@ pub type Recipes {
   // There's one for each step.
   pub readonly all: List<Recipe> = [],
   pub readonly moves: List<Move> = [],
-  // It ends with a vector's width of padding, so that any joint can be loaded whole.
   pub readonly joints: List<u8> = [],
 }
 
@@ -36,15 +34,12 @@ pub fn Recipes.new(program: Program) -> Recipes {
   var recipes = Recipes {}
   recipes.all.reserve(16 * program.routines.size)
   recipes.joints.reserve(128 * program.routines.size)
-  recipes.joints.grow_by(vectors.width, 0)
   recipes
 }
 
 // Adds the recipes for any steps that are new.
-pub fn Recipes.catch_up(edit self, program: Program, layouts: Layouts) {
-  @joints.truncate(@joints.size - vectors.width)
+pub inline fn Recipes.catch_up(edit self, program: Program, layouts: Layouts) {
   for id in @all.size..layouts.steps.size { @all.push(@recipe_for(program, layouts, u32(id))) }
-  @joints.grow_by(vectors.width, 0)
 }
 
 fn Recipes.recipe_for(edit self, program: Program, layouts: Layouts, id: StepId) -> Recipe {

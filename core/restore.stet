@@ -92,7 +92,7 @@ fn Machine.parse_shape(edit self, routine: Int, shape: Int) -> Span {
   start = @steps.size
   var id = layouts.members_root(routine), at = 1
   while @layouts.steps[id].kind != :end {
-    id = @layouts.learn(@program, id, text, at) catch _ { fail BadSideRecord {} }
+    id = @layouts.next(@program, id, text, at) catch _ { fail BadSideRecord {} }
     at += @layouts.text_of(id).size + Int(@layouts.steps[id].kind is :shown | :hidden)
     @steps.push(id)
   }

@@ -52,14 +52,14 @@ pub fn Field.in_view(self, origin: Int) -> Span {
   Span { start: origin + @view_offset, end: origin + @view_offset + @size }
 }
 
-const word_size = 2
-const wide_mark = 0xffff
-const header_size = 5 * word_size
-const field_size = 3 * word_size
-const list_mark_size = 1 + word_size
+pub const word_size = 2
+pub const wide_mark = 0xffff
+pub const header_size = 5 * word_size
+pub const field_size = 3 * word_size
+pub const list_mark_size = 1 + word_size
 
 // Returns where a field's words are. For a routine's `field_count`, that's where they all end.
-inline fn field_start(record: Int, register: Int) -> Int {
+pub inline fn field_start(record: Int, register: Int) -> Int {
   record + header_size + field_size * register
 }
 
@@ -127,9 +127,9 @@ pub inline fn Records.field(self, record: Int, register: Int) -> Field {
   Field { view_offset, size, menu_offset }
 }
 
-pub inline fn Records.add_hidden(edit self, menu: [u8], value: Span) {
-  put_count(edit @bytes, value.size())
-  vectors.append(edit @bytes, menu, value)
+pub fn Records.add_hidden(edit self, value: [u8]) {
+  put_count(edit @bytes, value.size)
+  @bytes.extend(value)
 }
 
 pub inline fn put_count(edit out: List<u8>, count: Int) {

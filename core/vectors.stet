@@ -9,69 +9,76 @@ import ./syntax
 
 pub const width = 64
 
-// Does what `syntax.skip_value` does.
-pub inline fn skip_value(text: [u8], start: Int) -> Int {
+// The longest value that `short_value_size` measures, and the text that it needs.
+pub const reach = 2 * width
+
+// Returns the size of the value that a block starts with, if it's a string without escapes, `true`,
+// `false` or a short number with no sign. Otherwise it returns 0. A number's size leaves out any
+// exponent or digits after a leading zero, so the caller has to check what follows.
+pub inline fn short_value_size(block: [u8]) -> ShortSize {
+  require block.size >= reach
+
+  first = block[0]
+  if first == '"' {
+    size = string_size(block, 1)
+    if size <= width { return size }
+    rest = string_size(block[width..], 0)
+    return if 0 < rest < width { width + rest } else { 0 }
+  }
+
+  if first.is_digit() {
+    digits = u32(masks.bitmask_x16(k => block[k].is_digit()))
+    whole = (~(digits & if first == '0' { 1 } else { 0xffff })).trailing_zeros()
+    if block[whole] != '.' { return whole }
+    size = (~(digits | (u32(1) << min(whole, 16)))).trailing_zeros()
+    return if size > whole + 1 { size } else { 0 }
+  }
+
+  if block[..4] == "true".bytes { 4 } else if block[..5] == "false".bytes { 5 } else { 0 }
+}
+
+pub type ShortSize = Int where 0 <= it < reach
+
+// Returns how much of a vector is inside a string, with its closing quote. It's more than `width`
+// if the string goes on, and 0 at an escape or a control character. `opening` is the first quote's
+// bit.
+inline fn string_size(block: [u8], opening: u64) -> Int {
+  require block.size >= width
+
+  quotes = masks.bitmask_x64(k => block[k] == '"') ^ opening
+  others = masks.bitmask_x64(k => block[k] == '\\' or block[k] < ' ')
+  if others & (quotes ^ (quotes -% 1)) != 0 {
+    hint.cold_path()
+    return 0
+  }
+
+  quotes.trailing_zeros() + 1
+}
+
+// Does what `syntax.skip_value` does, and is quicker for long strings and for \u escapes.
+pub simd fn skip_value(text: [u8], start: Int) -> Int {
   require 0 <= start <= text.size
 
-  if start < text.size - width {
-    first = text[start]
-    if first == '"' {
-      var at = start + 1
-      while at <= text.size - width {
-        quotes = masks.bitmask_x64(k => text[at + k] == '"')
-        others = masks.bitmask_x64(k => text[at + k] == '\\' or text[at + k] < ' ')
-        if others & (quotes -% 1) & ~quotes != 0 { break }
-        if quotes != 0 { return at + quotes.trailing_zeros() + 1 }
-        at += width
-      }
-    } else if first.is_digit() {
-      digits = u32(masks.bitmask_x16(k => text[start + k].is_digit()))
-      whole = (~digits).trailing_zeros()
-      is_plain = whole == 1 or first != '0'
-      if text[start + whole] == '.' {
-        size = (~(digits | (digits + 1))).trailing_zeros()
-        if is_plain and whole + 1 < size < 16 and text[start + size] | 0x20 != 'e' {
-          return start + size
-        }
-      } else if is_plain and whole < 16 and text[start + whole] | 0x20 != 'e' {
-        return start + whole
-      }
-    } else if text[start..start + 4] == "true".bytes {
-      return start + 4
-    } else if text[start..start + 5] == "false".bytes {
-      return start + 5
+  hint.no_inline()
+  if syntax.peek(text, start) == '"' {
+    var at = start + 1
+    while at <= text.size - width {
+      quotes = masks.bitmask_x64(k => text[at + k] == '"')
+      inside = quotes ^ (quotes -% 1)
+      escapes = masks.bitmask_x64(k => text[at + k] == '\\') & inside
+      controls = masks.bitmask_x64(k => text[at + k] < ' ') & inside
+      letters = masks.bitmask_x64(k => text[at + k] == 'u')
+      hex = masks.bitmask_x64(k => text[at + k].is_digit() or text[at + k] | 0x20 is 'a'..='f')
+      digits = (escapes <<% 2) | (escapes <<% 3) | (escapes <<% 4) | (escapes <<% 5)
+      if controls | ((escapes <<% 1) & ~letters) | (digits & ~hex) != 0 { break }
+      if quotes != 0 { return at + quotes.trailing_zeros() + 1 }
+
+      // An escape that this vector cuts off is checked again in the next.
+      at += width - `\u000`.size
     }
   }
 
-  hint.cold_path()
   syntax.skip_value(text, start)
-}
-
-// Does what `syntax.skip_space` does.
-pub inline fn skip_space(text: [u8], at: Int) -> Int {
-  require 0 <= at <= text.size
-
-  if at <= text.size - width {
-    others = ~masks.bitmask_x64(k => text[at + k] is ' ' | '\n')
-    if others != 0 and text[at + others.trailing_zeros()] > ' ' {
-      return at + others.trailing_zeros()
-    }
-  }
-
-  syntax.skip_space(text, at)
-}
-
-// Whether `text` continues at `at` with this span of `source`.
-pub inline fn continues_with(text: [u8], at: Int, source: [u8], span: Span) -> Bool {
-  require 0 <= at <= text.size, 0 <= span.start <= span.end <= source.size
-
-  if at <= text.size - width and span.start <= source.size - width {
-    matched = masks.bitmask_x64(k => text[at + k] != source[span.start + k]).trailing_zeros()
-    if matched >= span.size() { return true }
-    if matched < width { return false }
-  }
-
-  text[at..].starts_with(span.of(source))
 }
 
 // Appends a span of `source`.

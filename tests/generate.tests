@@ -27,9 +27,17 @@ pub fn plan_for(calls: [Call]) -> Plan {
   plan
 }
 
-pub type Maker { rng: random.Rng, name_count: Int = 0, key_counts: Map<Text, Int> = Map() }
+pub type Maker {
+  rng: random.Rng,
+  // A regular menu has longer lists, whose items nearly all have the same members.
+  is_regular: Bool = false,
+  name_count: Int = 0,
+  key_counts: Map<Text, Int> = Map(),
+}
 
 pub fn Maker.new(seed: u64) -> Maker { Maker { rng: random.new(seed) } }
+
+pub fn Maker.regular(seed: u64) -> Maker { Maker { rng: random.new(seed), is_regular: true } }
 
 // Returns the calls of a plan, and the names at the top of its view.
 pub fn Maker.calls(edit self, depth: Int, is_item: Bool) -> (List<Call>, List<Text>) {
@@ -73,7 +81,7 @@ pub fn Maker.calls(edit self, depth: Int, is_item: Bool) -> (List<Call>, List<Te
 
 fn Maker.new_name(edit self) -> Text {
   @name_count += 1
-  "{["f", "ชื่อ", "a/~\"\\"][@rng.below(3)]}{@name_count}"
+  "{["f", "ชื่อ", "a/~\"\\", "ชื่อที่ยาวกว่าชื่ออื่น"][@rng.below(7) / 2]}{@name_count}"
 }
 
 fn Maker.value(edit self) -> Tree {
@@ -92,11 +100,11 @@ pub fn Maker.menu(edit self, calls: [Call]) -> Tree {
 fn Maker.object(edit self, calls: [Call]) -> Tree {
   var object = empty()
   for name in ["note", "ครัว"] {
-    if @rng.chance(0.7) { _ = object.put(name, @value()) }
+    if @is_regular or @rng.chance(0.7) { _ = object.put(name, @value()) }
   }
 
   for call in calls {
-    if @rng.chance(0.1) { continue }
+    if @rng.chance(if @is_regular { 0.01 } else { 0.1 }) { continue }
     match call {
       :show(name) | :filter(name, _, _) => _ = object.put(name, @value())
       :ungroup(name, inner) =>
@@ -113,7 +121,7 @@ fn Maker.object(edit self, calls: [Call]) -> Tree {
 fn Maker.items(edit self, mapping: Mapping) -> Tree {
   if mapping.is_per_list { @key_counts[mapping.name] = 0 }
   var items = List<Tree>()
-  for _ in 0..@rng.below(5) {
+  for _ in 0..@rng.below(if @is_regular { 10 } else { 5 }) {
     var item = @object(mapping.calls)
     @key_counts.get_or_insert(mapping.name, 0) += @rng.between(1, 2)
     key = @key_counts[mapping.name]
