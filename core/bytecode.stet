@@ -36,12 +36,13 @@ pub data Instruction {
   block: u32 = 0,
 }
 
-// `menu`, `tests` and `view` are the addresses of its parts. Its first registers are for shown
-// fields, and the rest are for hidden ones and objects.
+// `menu`, `tests` and `view` are the addresses of its parts, and `end` is after them. Its first
+// registers are for shown fields, and the rest are for hidden ones and objects.
 pub data Routine {
   menu: Int,
   tests: Int,
   view: Int,
+  end: Int,
   field_count: Int,
   register_count: Int,
   key: ItemKey?,

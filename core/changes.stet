@@ -1,25 +1,30 @@
 // The first half of running backward: matches an edited view against the view blocks, and finds
 // what has changed. Everything that can be refused is refused here, before any text is written.
 //
-// An item whose bytes are those of its old view isn't parsed, however much is inside it.
+// An item whose bytes are those of its old view isn't parsed, however much is inside it. One that
+// was only respelled or had values changed is left to quick_backward.stet.
 
 import ./bytecode { Program, Routine }
 import ./keys
+import ./quick_backward { Comparer, Replacement, Revision }
 import ./refusal { Fault }
 import ./rows { Row, Rows }
 import ./syntax { Cursor }
 import ./values
+import ./vectors
 import ./span { Span, absent }
 
 // An object of the edited view.
 internal type Entry =
   // It means what the view of this row did.
   | same(Int)
+  // It's this row with some values replaced.
+  | revised(Int, Revision)
   | changed(Change)
 
 internal fn Entry.row(self) -> Int? {
   match self {
-    :same(row) => row
+    :same(row) | :revised(row, _) => row
     :changed(change) => change.row
   }
 }
@@ -58,6 +63,8 @@ type Machine {
   rows: Rows,
   view: [u8],
   edited: [u8],
+  // It's made when it's first needed.
+  comparer: Comparer? = none,
   // A row past its end is unused.
   uses: List<Use> = [],
   new_items: Set<Identity> = Set(),
@@ -68,15 +75,23 @@ type Machine {
 // An object that's being matched. `number` is its row, or a negative number if it's new.
 data Frame { number: Int, slots: List<Slot> }
 
-// Returns the whole menu's entry, and the rows that it refers to.
-internal fn find(program: Program, take rows: Rows, view: [u8], edited: [u8]) -> (Entry, Rows) {
-  if edited == view { return (:same(0), rows) }
+// The whole menu's entry, and what it refers to.
+internal data Changes { root: Entry, rows: Rows, replacements: List<Replacement> = [] }
+
+internal fn find(program: Program, take rows: Rows, view: [u8], edited: [u8]) -> Changes {
+  if edited == view { return Changes { root: :same(0), rows } }
 
   var machine = Machine { program, rows, view, edited }
   (root, end) = machine.match_object(0, 0, syntax.skip_preamble(edited))
   syntax.expect_end(edited, end)
   machine.expect_hidden_items_kept(0)
-  (root, take machine.rows)
+  replacements = if machine.comparer.take() is some(comparer) {
+    comparer.into_replacements()
+  } else {
+    []
+  }
+
+  Changes { root, rows: take machine.rows, replacements }
 }
 
 inline fn Machine.use_of(self, row: Int) -> Use { copy @uses.get(row) else :unused }
@@ -178,7 +193,7 @@ fn Machine.match_member(edit self, address: Int, start: Int, edit frame: Frame) 
   }
 
   end = match instruction.opcode {
-    :value => syntax.skip_value(@edited, start)
+    :value => vectors.skip_value(@edited, start)
     :object => @match_block(address + 1, start, edit frame)
     :list => {
       (listed, list_end) = @match_list(instruction.operand, frame.number, start)
@@ -217,14 +232,8 @@ fn Machine.match_list(edit self, routine: Int, parent: Int, start: Int) -> (List
 
   var expected = @rows.skip_hidden(first)
   while cursor.next(@edited) {
-    // An item usually follows the one that it followed before, and then its key isn't needed.
-    row = if expected is some(guess) and @is_intact(guess, cursor.at) {
-      expected
-    } else {
-      @identify(routine, parent, first, cursor.at)
-    }
-
-    (entry, end) = @match_item(routine, row, cursor.at)
+    (entry, end) = @match_item(routine, parent, first, expected, cursor.at)
+    row = entry.row()
     is_same = is_same and entry is :same(_) and row == expected
     if row is some(known) { expected = @rows.skip_hidden(@rows.next_item(known)) }
     entries.push(entry)
@@ -243,25 +252,56 @@ fn Machine.keep_hidden_items(edit self, first: Int?) {
   }
 }
 
-fn Machine.match_item(edit self, routine: Int, row: Int?, start: Int) -> (Entry, Int) {
-  if row is some(known) and @is_intact(known, start) {
-    @mark(known, :whole)
-    return (:same(known), start + @rows.all[known].view.size())
+fn Machine.match_item(
+  edit self,
+  routine: Int,
+  parent: Int,
+  first: Int?,
+  expected: Int?,
+  start: Int,
+) -> (Entry, Int) {
+  // An item usually follows the one that it followed before, and then its key isn't needed.
+  if expected is some(guess) and @match_whole(guess, start) is some(matched) { return matched }
+
+  {
+    row = @identify(routine, parent, first, @find_key(routine, start, is_checked: false))
+    if row is some(known) and row != expected and @match_whole(known, start) is some(matched) {
+      return matched
+    }
+
+    @match_object(routine, row, start)
+  } catch fault {
+    // A mistake in the text before the key comes first.
+    _ = @find_key(routine, start, is_checked: true)
+    fail fault
+  }
+}
+
+// Takes the item at `start` as this row and all that's inside it, if only values have changed. If
+// something inside the row has been used elsewhere, the item has to be parsed, so that the refusal
+// has the path of what's repeated.
+fn Machine.match_whole(edit self, row: Int, start: Int) -> (Entry, Int)? {
+  if @use_of(row) != :unused { return none }
+
+  before = @rows.all[row].view
+  if @edited[start..].starts_with(before.of(@view)) {
+    @mark(row, :whole)
+    return (:same(row), start + before.size())
   }
 
-  @match_object(routine, row, start)
+  if @comparer is none { @comparer = Comparer(@program) }
+  edit comparer = @comparer else panic("it's just been made")
+  revision = try comparer.compare(@program, @rows, row, @edited, start)
+  @mark(row, :whole)
+  (
+    if revision.replacements.size() == 0 { :same(row) } else { :revised(row, revision) },
+    revision.end,
+  )
 }
 
-// Whether the item at `start` can be taken whole as this row. If something inside the row has been
-// used elsewhere, the item is parsed, so that the refusal has the path of what's repeated.
-fn Machine.is_intact(self, row: Int, start: Int) -> Bool {
-  @use_of(row) == :unused and @edited[start..].starts_with(@rows.all[row].view.of(@view))
-}
-
-// Returns the row that has the key of the item at `start`, or none if the item is new. `first` is
+// Returns the row that has the key at `value`, or none if the item is new. `first` is
 // the first row of the old list.
-fn Machine.identify(edit self, routine: Int, parent: Int, first: Int?, start: Int) -> Int? {
-  value = @find_key(routine, start)
+fn Machine.identify(edit self, routine: Int, parent: Int, first: Int?, value: Span) -> Int? {
   keys.expect_key(@edited, value.start)
 
   is_per_list = @program.routines[routine].key?.uniqueness == :within_list
@@ -302,14 +342,17 @@ fn Machine.find_in_list(edit self, first: Int?, key: Span) -> Int? {
   @listed_items.get(identity(routine, parent, key.of(@edited)))
 }
 
-fn Machine.find_key(self, number: Int, start: Int) -> Span {
+// Unless `is_checked`, it passes over objects and lists without checking them.
+fn Machine.find_key(self, number: Int, start: Int, is_checked: Bool) -> Span {
   routine = @program.routines[number]
   key = routine.key else panic("an item's routine has a key")
   var cursor = Cursor.in_object(@edited, start)
   while cursor.next(@edited) {
     address = @program.find_member(routine.view, cursor.name.of(@edited))
     is_key = address is some(found) and @program.code[found].register == key.register
-    value = Span { start: cursor.at, end: syntax.skip_value(@edited, cursor.at) }
+    can_skip = not is_checked and not is_key and syntax.peek(@edited, cursor.at) is '{' | '['
+    end = if can_skip { vectors.skip_brackets(@edited, cursor.at) } else { none }
+    value = Span { start: cursor.at, end: end else vectors.skip_value(@edited, cursor.at) }
     if is_key { return value }
     cursor.at = value.end
   }

@@ -47,6 +47,7 @@ fn add_routine(edit program: Program, job: Job, edit jobs: List<Job>) {
     menu,
     tests,
     view,
+    end: program.code.size,
     field_count: in_view.size,
     register_count,
     key,

@@ -126,11 +126,17 @@ pub fn Layouts.preamble(edit self, text: [u8]) -> StepId {
   @find_or_add(Step { kind: :item, routine: 0, parent: gap_root(0, true) }, text[..end])
 }
 
-// Returns the step at `at`, which follows `from` in an object.
+// Returns the step at `at`, which follows `from`. After a list's step, it fails unless the list
+// ends there, and after a root for gaps, unless it doesn't.
 pub fn Layouts.next(edit self, program: Program, from: StepId, text: [u8], at: Int) -> StepId {
   if @known(from, text, at) is some(id) { return id }
 
   before = @steps[from]
+  if before.kind == :root and from != members_root(before.routine) {
+    return @next_item(before.routine, from == gap_root(before.routine, true), text, at)
+      else fail Fault { at, reason: :not_json }
+  }
+
   var step = Step {
     kind: :end,
     parent: from,
@@ -140,7 +146,10 @@ pub fn Layouts.next(edit self, program: Program, from: StepId, text: [u8], at: I
   }
 
   var cursor = Cursor { at, closer: '}', count: Int(before.kind != :root) }
-  if before.kind == :list { cursor.at = syntax.skip_space(text, at) + 1 }
+  if before.kind == :list {
+    cursor.at = syntax.skip_space(text, at) + 1
+    if syntax.peek(text, cursor.at - 1) != ']' { fail Fault { at, reason: :not_json } }
+  }
 
   mark_count = @marks.size
   while step.kind == :end {
@@ -219,6 +228,10 @@ fn Layouts.find_mark(self, step: Step, register: u32) -> Mark? {
 // doesn't count.
 pub fn Layouts.has_member(self, step: StepId, register: u32) -> Bool {
   @find_mark(@steps[step], register) is some(mark) and not mark.is_null
+}
+
+pub fn Layouts.has_null(self, step: StepId, register: u32) -> Bool {
+  @find_mark(@steps[step], register)?.is_null == true
 }
 
 fn Layouts.find_or_add(edit self, step: Step, text: [u8]) -> StepId {

@@ -32,7 +32,7 @@ pub fn Lens.forward(self, menu: Str) -> Split fails Refusal {
 pub fn Lens.backward(self, split: Split, edited: Str) -> Patch fails Refusal {
   require split.is_from(self)
 
-  (root, rows) = changes.find(
+  found = changes.find(
     @program,
     Rows(@program, split.side, split.view),
     split.view,
@@ -44,7 +44,7 @@ pub fn Lens.backward(self, split: Split, edited: Str) -> Patch fails Refusal {
     )
   }
 
-  rebuild.run(@program, split.side, rows, split.view, edited, root)
+  rebuild.run(@program, split.side, found, edited)
 }
 
 // Whether this lens made the split, or one with the same bytecode did.

@@ -72,8 +72,9 @@ test "an edit has the plain version's result or refusal" (seed: u64) {
   lens = plan_for(calls).compile()
   var menu = maker.spelled(maker.menu(calls))
   other = model.get(calls, maker.menu(calls))
-  for round in 0..6 {
-    edited = maker.edited(json.parse(lens.forward(menu).view).tree(), other)
+  for round in 0..9 {
+    view = json.parse(lens.forward(menu).view).tree()
+    edited = if round % 3 == 0 { maker.revalued(view, 0.2) } else { maker.edited(view, other) }
     text = if round % 2 == 0 { edited.json() } else { maker.spelled(edited) }
     _ = expect_same_edit(lens, menu, maker.damaged(text))
     if expect_same_edit(lens, menu, text) is some(result) { menu = result }

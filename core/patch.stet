@@ -10,6 +10,8 @@ pub type Patch {
   menu_checksum: u64,
   pieces: List<Piece> = [],
   new_text: List<u8> = [],
+  // How much of the changed objects' own text is kept from the menu.
+  kept_in_changes: Int = 0,
 }
   claim every piece in @pieces {
     0
@@ -70,8 +72,10 @@ inline fn Patch.add_piece(edit self, piece: Piece) {
   }
 }
 
+internal fn Patch.count_as_rebuilt(edit self, size: Int) { @kept_in_changes += size }
+
 // How many bytes of the new menu had to be rebuilt. It's 0 if the view wasn't edited.
-pub fn Patch.rebuilt_size(self) -> Int { @new_text.size }
+pub fn Patch.rebuilt_size(self) -> Int { @new_text.size + @kept_in_changes }
 
 // Returns the edited menu, given the original.
 pub fn Patch.apply(self, menu: Str) -> Text fails StaleMenu {

@@ -68,6 +68,9 @@ pub inline fn find<Action: Plain>(entries: [Entry<Action>], first: EntryId, text
 // The number of the next step to add or skip.
 pub fn Table.step_count(self) -> Int { @lasts.size }
 
+// Returns the entry that has a step's last action, or `give_up` if the step was left out.
+pub fn Table.last_entry(self, step: StepId) -> EntryId { @lasts[step] }
+
 // Leaves out the next step, and all that follow it.
 pub fn Table.skip(edit self) { @lasts.push(give_up) }
 

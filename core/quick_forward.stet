@@ -335,9 +335,9 @@ simd fn fill(
       }
 
       buffers.records.store_le16(record, action.step)
-      buffers.records.store_le16(record + 2 * word_size, u16(in_records) -% item.record)
-      buffers.records.store_le16(record + 3 * word_size, view_size)
-      buffers.records.store_le16(record + 4 * word_size, u16(at) -% item.text)
+      buffers.records.store_le16(record + side.record_size_at, u16(in_records) -% item.record)
+      buffers.records.store_le16(record + side.view_size_at, view_size)
+      buffers.records.store_le16(record + side.menu_size_at, u16(at) -% item.text)
       if depth == 0 {
         buffers.done = Sizes {
           text: at,

@@ -3,14 +3,21 @@
 // object's text with a 0 in place of each value, and no items in its mapped lists.
 
 import ./bytecode { Program }
-import ./changes { Change, Entry }
+import ./changes { Change, Changes, Entry }
 import ./patch { Patch }
+import ./quick_backward { Replacement, Revision }
 import ./rows { Rows }
 import ./side { Side }
 import ./syntax { Cursor }
 import ./span { Span, absent }
 
-type Machine { program: read Program, rows: read Rows, view: [u8], edited: [u8], patch: Patch }
+type Machine {
+  program: read Program,
+  rows: read Rows,
+  replacements: [Replacement],
+  edited: [u8],
+  patch: Patch,
+}
 
 // An object that's being rebuilt. `is_placed` says which registers its shape has had a member for.
 // `rest` is the part of its record that hasn't been read.
@@ -37,24 +44,17 @@ type ListFrame {
 
 const empty_object = `{}`
 
-internal fn run(
-  program: Program,
-  side: Side,
-  rows: Rows,
-  view: [u8],
-  edited: [u8],
-  root: Entry,
-) -> Patch {
+internal fn run(program: Program, side: Side, changes: Changes, edited: [u8]) -> Patch {
   var machine = Machine {
     program,
-    rows,
-    view,
+    rows: changes.rows,
+    replacements: changes.replacements,
     edited,
     patch: Patch(side.menu_size, side.menu_checksum),
   }
 
-  if root is :changed(change) {
-    machine.patch.write(rows.gap(0))
+  if changes.root is :changed(change) {
+    machine.patch.write(changes.rows.gap(0))
     machine.build_object(change)
     machine.patch.write(side.trailer)
   } else {
@@ -176,7 +176,7 @@ fn Machine.build_value(
   if shape[0] == '{' { return @build_block(address + 1, shape, change, edit frame) }
 
   match change.slots[instruction.register] {
-    :kept(span) => @patch.write(span.of(@view))
+    :kept(span) => @patch.write(span.of(@rows.view))
     :edited(span) => @patch.write(span.of(@edited))
     :preset(constant) => @patch.write(@program.constants[constant])
     :list(listed) => {
@@ -237,11 +237,25 @@ fn Machine.build_item(edit self, entry: Entry, edit list: ListFrame) {
 
   match entry {
     :same(same) => @patch.keep(@rows.all[same].menu)
+    :revised(revised, revision) => @replace_values(@rows.all[revised].menu, revision)
     :changed(change) => @build_object(change)
   }
 
   list.previous = row
   list.is_started = true
+}
+
+// Gives the same text as building the changed objects would, without copying what they keep.
+fn Machine.replace_values(edit self, item: Span, revision: Revision) {
+  var start = item.start
+  for replacement in @replacements[revision.replacements.start..revision.replacements.end] {
+    @patch.keep(Span { start, end: replacement.menu.start })
+    @patch.write(replacement.edited.of(@edited))
+    start = replacement.menu.end
+  }
+
+  @patch.keep(Span { start, end: item.end })
+  @patch.count_as_rebuilt(revision.kept_size)
 }
 
 // Spaces an item as the old list spaced its own.

@@ -10,7 +10,7 @@ import ./values
 pub type Rows {
   program: read Program,
   side: read Side,
-  view: [u8],
+  pub readonly view: [u8],
   // Row 0 is the whole menu. An object's items are next to each other, in the menu's order.
   pub readonly all: List<Row>,
 }

@@ -12,7 +12,7 @@
 
 import hint
 import leb128
-import ./bytecode { Routine }
+import ./bytecode { Program, Routine }
 import ./keys
 import ./layouts { Layouts, StepId }
 import ./span { Span }
@@ -55,6 +55,9 @@ pub fn Field.in_view(self, origin: Int) -> Span {
 pub const word_size = 2
 pub const wide_mark = 0xffff
 pub const header_size = 5 * word_size
+pub const record_size_at = 2 * word_size
+pub const view_size_at = 3 * word_size
+pub const menu_size_at = 4 * word_size
 pub const field_size = 3 * word_size
 pub const list_mark_size = 1 + word_size
 
@@ -186,6 +189,26 @@ pub inline fn Records.next_list(self, edit rest: Span) -> (Int, Span)? {
   }
 
   none
+}
+
+// Returns a shown object's size in the menu, without the text from each list's first item to its
+// last.
+pub fn Records.own_size(self, record: Int, program: Program) -> Int {
+  header = @header(record)
+  var size = header.menu_size - @layouts.gap(header.gap).size
+  var rest =
+    contents(record, header, program.routines[@layouts.steps[header.shape].routine].field_count)
+  while @next_list(edit rest) is some((_, items)) {
+    size += @layouts.gap(@header(items.start).gap).size
+    var item = items.start
+    while item < items.end {
+      inner = @header(item)
+      size -= inner.menu_size
+      item += inner.record_size
+    }
+  }
+
+  size
 }
 
 // Takes the next hidden value.

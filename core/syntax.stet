@@ -95,7 +95,7 @@ pub fn is_value(text: [u8]) -> Bool {
 }
 
 // Values are compared by recursion, so this protects the stack.
-const max_nesting = 256
+pub const max_nesting = 256
 
 fn skip_nested(text: [u8], at: Int, outermost: Int, depth: Int) -> Int {
   require 0 <= at <= text.size, 0 <= depth <= max_nesting

@@ -4,6 +4,7 @@
 
 import hint
 import masks
+import cpu/simd512
 import ./span { Span }
 import ./syntax
 
@@ -92,4 +93,67 @@ pub inline fn append(edit out: List<u8>, source: [u8], span: Span) {
   } else {
     out.extend(span.of(source))
   }
+}
+
+// Whether two texts have the same `size` bytes at these offsets. Near their ends, it may say no.
+pub inline fn have_in_common(a: [u8], a_start: Int, b: [u8], b_start: Int, size: Int) -> Bool {
+  var at = 0
+  while fits(a, a_start + at) and fits(b, b_start + at) {
+    common = common_size(a[a_start + at..], b[b_start + at..])
+    if at + common >= size { return true }
+    if common < width { break }
+    at += width
+  }
+
+  false
+}
+
+// Whether a vector can be loaded at `at`.
+pub inline fn fits(text: [u8], at: Int) -> Bool { 0 <= at <= text.size - width }
+
+// Returns how many bytes two vectors start with in common.
+pub inline fn common_size(a: [u8], b: [u8]) -> Int {
+  require a.size >= width, b.size >= width
+
+  masks.bitmask_x64(k => a[k] != b[k]).trailing_zeros()
+}
+
+// Returns the end of the object or list at `start` by counting brackets, and checks nothing else.
+// It returns none if that could be wrong for valid JSON, or if the nesting may be too deep.
+pub simd fn skip_brackets(text: [u8], start: Int) -> Int? {
+  simd512.enable()
+  var at = start, depth = 0, in_string: u64 = 0, is_escaped: u64 = 0
+  while fits(text, at) and depth + width < syntax.max_nesting {
+    quotes = masks.bitmask_x64(k => text[at + k] == '"')
+    escapes = masks.bitmask_x64(k => text[at + k] == '\\')
+    if quotes & ((escapes <<% 1) | is_escaped) != 0 { return none }
+
+    var strings = quotes
+    for shift in [1, 2, 4, 8, 16, 32] { strings ^= strings <<% shift }
+    strings ^= in_string
+    opening = masks.bitmask_x64(k => text[at + k] | 0x20 == '{') & ~strings
+    var closing = masks.bitmask_x64(k => text[at + k] | 0x20 == '}') & ~strings
+    if closing.count_ones() >= depth {
+      var closed = 0
+      while closing != 0 {
+        closed += 1
+        if closed == depth + (opening & (closing -% 1) & ~closing).count_ones() {
+          return at + closing.trailing_zeros() + 1
+        }
+
+        closing &= closing - 1
+      }
+
+      depth -= closed
+    } else {
+      depth -= closing.count_ones()
+    }
+
+    depth += opening.count_ones()
+    in_string = 0 -% (strings >> 63)
+    is_escaped = escapes >> 63
+    at += width
+  }
+
+  none
 }

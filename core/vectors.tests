@@ -1,4 +1,5 @@
 import random
+import /tests/generate { Maker }
 import ./refusal { Fault }
 
 const margin = ",".repeat(reach)
@@ -52,4 +53,16 @@ test "spans are copied exactly" (seed: u64, start: u8, size: u8) {
   var text = rng.bytes(3)
   append(edit text, source, span)
   expect text[3..] == span.of(source)
+}
+
+test "counting brackets finds where a valid value ends, or gives up" (seed: u64) {
+  var maker = Maker(seed)
+  text = maker.spelled(maker.menu(maker.calls(2, false).0)).trim() + "]}" + margin
+  end = skip_brackets(text, 0)
+  expect end == syntax.skip_value(text, 0) or (end is none and text.contains(`\"`))
+}
+
+test "counting brackets gives up before the limit on nesting" {
+  depth = syntax.max_nesting + 1
+  expect skip_brackets("[".repeat(depth) + "]".repeat(depth) + margin, 0) is none
 }

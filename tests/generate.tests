@@ -163,6 +163,27 @@ pub fn Maker.edited(edit self, view: Tree, other: Tree) -> Tree {
   result
 }
 
+// Returns a view with some of its values changed, and its keys and lists as they were.
+pub fn Maker.revalued(edit self, take view: Tree, chance: F64) -> Tree {
+  match edit view {
+    :list(items) => for edit item in items { item = @revalued(item, chance) }
+    :object(fields) => {
+      var object = empty()
+      for at, name in fields.names {
+        value = fields.values[at]
+        _ = object.put(name, if name == "id" { copy value } else { @revalued(value, chance) })
+      }
+
+      return object
+    }
+    :number(_) if @rng.chance(chance) => return json.from_int(@rng.between(1, 8))
+    :text(text) if @rng.chance(chance) => return json.from_text(text + "ก")
+    else => {}
+  }
+
+  view
+}
+
 fn Maker.pick(edit self, paths: [List<Text>]) -> List<Text>? { @rng.choice(paths) }
 
 fn steps(path: [Text]) -> List<Str> { path.map(step => step[..]) }
