@@ -40,15 +40,8 @@ type Writer {
 
 internal fn save(lens_checksum: u64, view: [u8], side: Side) -> List<u8> {
   var writer = Writer { side }
-  writer.records.reserve(side.records.bytes.size)
-  var numbers = List<Int?>.filled(side.records.layouts.steps.size, none)
-  _ = writer.add_items(
-    side.records,
-    edit numbers,
-    0,
-    Span { start: 0, end: side.records.bytes.size },
-    0,
-  )
+  writer.records.reserve(side.parts.sum(part => part.bytes.size))
+  _ = writer.add_part(0, 0, 0)
 
   var out = copy format_mark.bytes
   out.put_le64(side.menu_checksum)
@@ -68,6 +61,14 @@ fn put_bytes(edit out: List<u8>, bytes: [u8]) {
   out.extend(bytes)
 }
 
+fn Writer.add_part(edit self, part: Int, routine: Int, view_start: Int) -> Int {
+  records = @side.parts[part]
+  var numbers = List<Int?>.filled(records.layouts.steps.size, none)
+
+  // allow(may-not-terminate): only the first part has links.
+  @add_items(records, edit numbers, routine, records.all(), view_start)
+}
+
 // Adds the rows and the records of a list's items, and returns where they end in the view.
 // `numbers` has the number of the shape for each step that's been given one.
 simd fn Writer.add_items(
@@ -82,6 +83,12 @@ simd fn Writer.add_items(
   var record = items.start, in_view = view_start
   while record < items.end {
     header = records.header(record)
+    if header.is_link() {
+      in_view = @add_part(header.gap, routine, in_view)
+      record += header.record_size
+      continue
+    }
+
     gap = @shape_number(records.layouts, edit numbers, header.gap)
     @add_row(SavedRow {
       routine,

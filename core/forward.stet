@@ -1,15 +1,20 @@
 // Runs a program forward. One pass over the menu splits it into the view and the side record.
+//
+// A long list is cut into parts for several cores, at places that look like the gap between two of
+// its items. That's only a guess, so a part is used only if the items before it end exactly there.
 
+import parallel
 import ./bytecode { Program }
 import ./checksum
 import ./keys { Key, Pending, Repeat, Table }
-import ./layouts { Layouts, StepId }
+import ./layouts { Layouts, StepId, gap_root }
 import ./quick_forward { Runner }
 import ./recipes { Recipes }
 import ./refusal { Fault }
 import ./side { Field, Header, Records, Side }
 import ./span { Span, absent }
 import ./syntax
+import ./texts { Builder }
 import ./vectors
 
 type Machine {
@@ -18,19 +23,30 @@ type Machine {
   records: Records,
   recipes: Recipes,
   // Each item is followed by a comma, until its list ends.
-  view: List<u8> = [],
+  view: Builder,
   // For each routine, the keys that haven't been checked for repeats yet.
   keys: List<Pending>,
   runner: Runner,
+  // The records of the parts that it has taken in.
+  parts: List<Records> = [],
+  // Once a list is this long, the rest is cut into parts. A part's own machine has none.
+  long_list_size: Int?,
 }
 
-internal fn run(program: Program, menu: [u8]) -> (Text, Side) {
+// Below this, the threads would cost more than they save.
+const usual_long_list_size = 256 << 10
+
+internal fn run(
+  program: Program,
+  menu: [u8],
+  long_list_size: Int = usual_long_list_size,
+) -> (Text, Side) {
   tested claim if succeeds {
     result.1.menu_size == menu.size and result.1.menu_checksum == checksum.of(menu)
   }
 
   menu_checksum = checksum.of(menu)
-  var machine = Machine(program, menu, menu.size)
+  var machine = Machine(program, menu, min(menu.size, max_part_size), long_list_size)
   (end, tables) = machine.split_menu() catch problem {
     // Keys are checked late, so one of them may have been repeated before this.
     fail machine.first_repeat() else match problem {
@@ -39,14 +55,17 @@ internal fn run(program: Program, menu: [u8]) -> (Text, Side) {
     }
   }
 
-  _ = machine.view.pop()
-  view = (take machine.view).into_text() else panic("the machine only cuts text at ASCII marks")
+  _ = machine.view.bytes.pop()
+  view = (take machine.view).finish()
+  var parts = take machine.parts
+  parts.insert(0, take machine.records)
   side = Side {
     menu_size: menu.size,
     menu_checksum,
     trailer: menu[end..],
     routines: program.routines,
-    records: take machine.records,
+    parts,
+    long_list_size,
     keys: tables,
   }
 
@@ -54,17 +73,18 @@ internal fn run(program: Program, menu: [u8]) -> (Text, Side) {
 }
 
 // `size` is how much of the menu it will read.
-fn Machine.new(program: Program, menu: [u8], size: Int) -> Machine {
+fn Machine.new(program: Program, menu: [u8], size: Int, long_list_size: Int?) -> Machine {
   var machine = Machine {
     program,
     menu,
     records: Records { layouts: Layouts(program, :menu) },
     recipes: Recipes(program),
     runner: Runner(program),
+    view: Builder(size / 2),
+    long_list_size,
     keys: List.filled(program.routines.size, Pending()),
   }
 
-  machine.view.reserve(size / 2)
   machine.records.bytes.reserve(size / 2)
   machine
 }
@@ -93,7 +113,7 @@ fn Machine.first_repeat(self) -> Fault? {
 // Runs a routine on the object whose gap is at `start`, and returns its end.
 fn Machine.split_object(edit self, number: Int, gap: StepId, start: Int) -> Int {
   field_count = @program.routines[number].field_count
-  item = Item { record: @records.start(field_count), menu: start, view: @view.size }
+  item = Item { record: @records.start(field_count), menu: start, view: @view.size() }
   brace = start + @records.layouts.gap(gap).size
   var at = brace + 1, id = layouts.members_root(number), key = absent, is_shown = true
   loop {
@@ -103,16 +123,16 @@ fn Machine.split_object(edit self, number: Int, gap: StepId, start: Int) -> Int 
     at += step.text.size()
     if step.kind == :end { break }
 
-    @view.extend(@recipes.all[id].joint.of(@recipes.joints))
+    @view.bytes.extend(@recipes.all[id].joint.of(@recipes.joints))
     value = Span { start: at, end: at }
-    in_view = @view.size
+    in_view = @view.size()
     if step.kind == :list {
       // allow(may-not-terminate): it only goes as deep as the lens's plan does.
       end = @split_list(step.item_routine, at)
       @records.put_field(
         item.record,
         step.register,
-        item.field(in_view, @view.size - in_view, at - 1),
+        item.field(in_view, @view.size() - in_view, at - 1),
       )
       at = end
       continue
@@ -126,7 +146,7 @@ fn Machine.split_object(edit self, number: Int, gap: StepId, start: Int) -> Int 
       @records.add_hidden(text)
     } else {
       @records.put_field(item.record, step.register, item.field(in_view, text.size, value.start))
-      @view.extend(text)
+      @view.bytes.extend(text)
     }
   }
 
@@ -136,8 +156,8 @@ fn Machine.split_object(edit self, number: Int, gap: StepId, start: Int) -> Int 
   var view_size = 0
   if is_shown and not recipe.fails_filter {
     if recipe.address is none { @put_in_order(item, recipe.moves) }
-    @view.extend(recipe.joint.of(@recipes.joints))
-    view_size = @view.size - 1 - item.view
+    @view.bytes.extend(recipe.joint.of(@recipes.joints))
+    view_size = @view.size() - 1 - item.view
   } else {
     @view.truncate(item.view)
     @records.hide(item.record, field_count, @menu[brace..at])
@@ -165,20 +185,30 @@ inline fn Item.field(self, in_view: Int, size: Int, in_menu: Int) -> Field {
 // Splits the list whose opening bracket is just before `start`, and returns the end of its last
 // item.
 fn Machine.split_list(edit self, number: Int, start: Int) -> Int {
-  @view.push('[')
+  @view.bytes.push('[')
   records_start = @records.start_list()
-  end = @split_items(number, start)
+  var stop = start + (@long_list_size else @menu.size)
+  var end = @split_items(number, true, start, stop)
+
+  // Each round covers a few times as much as all the earlier ones, so little is wasted past the
+  // end.
+  while stop <= end < @menu.size {
+    stop = min(end + 4 * (end - start), @menu.size)
+    end = @split_in_parts(number, records_start, end, stop)
+  }
+
   @records.end_list(records_start)
-  if @view.last() == ',' { _ = @view.pop() }
-  @view.push(']')
+  if @view.bytes.last() == ',' { _ = @view.bytes.pop() }
+  @view.bytes.push(']')
   if @program.routines[number].key?.uniqueness == :within_list { @keys[number].finish(@menu) }
   end
 }
 
-// Runs of items go to the quick loop, and each one that it stops at is split here.
-fn Machine.split_items(edit self, number: Int, start: Int) -> Int {
+// Splits items from the gap at `start` until the list ends or one reaches `stop`, and returns the
+// end of the last. Runs of them go to the quick loop, and each one that it stops at is split here.
+fn Machine.split_items(edit self, number: Int, is_first: Bool, start: Int, stop: Int) -> Int {
   var at = start
-  loop {
+  while at < stop {
     if @runner.suits(number) {
       @recipes.catch_up(@program, @records.layouts)
       @runner.catch_up(@program, @records.layouts, @recipes)
@@ -186,19 +216,116 @@ fn Machine.split_items(edit self, number: Int, start: Int) -> Int {
         @program,
         @recipes,
         number,
-        at == start,
-        @menu,
+        is_first and at == start,
+        @menu.first_items(stop),
         at,
-        edit @view,
+        edit @view.bytes,
         edit @records.bytes,
         edit @keys,
       )
     }
 
-    gap = @records.layouts.next_item(number, at == start, @menu, at) else return at
+    gap = @records.layouts.next_item(number, is_first and at == start, @menu, at) else break
     end = @split_object(number, gap, at)
     @runner.note_size(number, end - at)
     at = end
+  }
+
+  at
+}
+
+const max_part_size = 1 << 20
+const min_part_count = 8
+
+// A run of items that another machine has split. Its view has no comma at the end.
+data Part { menu: Span, view: Text, records: Records, keys: List<Pending> }
+
+// Does what `split_items` does, on several cores. The list's records start at `first_record`.
+fn Machine.split_in_parts(edit self, number: Int, first_record: Int, start: Int, stop: Int) -> Int {
+  seam = @seam(first_record)
+  count = max((stop - start).ceil_div(max_part_size), min_part_count)
+  size = (stop - start).ceil_div(count)
+  (program, menu) = (@program, @menu)
+  parts = parallel.filled_by(count, k => {
+    guess_part(program, menu, number, seam, Span {
+      start: min(start + k * size, stop),
+      end: min(start + (k + 1) * size, stop),
+    })
+  })
+
+  var at = start
+  for found in take parts {
+    part = found else continue
+    at = @split_items(number, false, at, part.menu.start)
+    if at < part.menu.start { return at }
+    if at == part.menu.start {
+      at = part.menu.end
+      @take_in(part)
+    }
+  }
+
+  @split_items(number, false, at, stop)
+}
+
+// The text from one item's last value to the next one's first, and where the first item ends in it.
+data Seam { text: List<u8>, item_end: Int }
+
+// Returns the seam between the list's first two items, or if it has only one, guesses it from that.
+fn Machine.seam(self, first_record: Int) -> Seam {
+  first = @records.header(first_record)
+  layouts = @records.layouts
+  ending = layouts.text_of(first.shape)
+  gap = layouts.steps[gap_root(layouts.steps[first.shape].routine, false)].next
+  opening = if gap == 0 {
+    concat([",", layouts.text_of(first.gap)])
+  } else {
+    copy layouts.text_of(gap)
+  }
+
+  Seam {
+    text: concat([ending, opening, layouts.text_of(layouts.path(first.shape)[0])]),
+    item_end: ending.size,
+  }
+}
+
+// Without indentation, a seam can also appear in an inner list, which soon ends or doesn't fit.
+const max_guesses = 4
+
+// Splits the items that seem to start in a span of the menu.
+fn guess_part(program: Program, menu: [u8], number: Int, seam: Seam, span: Span) -> Part? {
+  var best: Part? = none, from = max(span.start - seam.item_end, 0)
+  for _ in 0..max_guesses {
+    searched = menu.slice(from, min(span.end + seam.text.size, menu.size)) else break
+    start = from + seam.item_end + (searched.find_bytes(seam.text) else break)
+    var machine = Machine(program, menu, span.size(), none)
+    end = machine.split_items(number, false, start, span.end) catch _ { start }
+    if end - start > (best?.menu.size() else 0) {
+      _ = machine.view.bytes.pop()
+      best = Part {
+        menu: Span { start, end },
+        view: (take machine.view).finish(),
+        records: take machine.records,
+        keys: take machine.keys,
+      }
+    }
+
+    if end >= span.end { break }
+    from = end
+  }
+
+  best
+}
+
+fn Machine.take_in(edit self, take part: Part) {
+  if not part.view.is_empty() {
+    @view.add(take part.view)
+    @view.bytes.push(',')
+  }
+
+  @parts.push(take part.records)
+  @records.add_link(@parts.size)
+  for number, pending in part.keys {
+    for key in pending.keys { @keys[number].add(key) }
   }
 }
 
@@ -215,13 +342,13 @@ fn Machine.add_key(edit self, number: Int, key: Span, item_start: Int, item_end:
 fn Machine.put_in_order(edit self, item: Item, moves: Span) {
   values = @view.split_off(item.view)
   for move in @recipes.moves[moves.start..moves.end] {
-    @view.extend(move.joint.of(@recipes.joints))
+    @view.bytes.extend(move.joint.of(@recipes.joints))
     field = @records.field(item.record, move.register)
     @records.put_field(item.record, move.register, Field {
       ..field,
-      view_offset: @view.size - item.view,
+      view_offset: @view.size() - item.view,
     })
 
-    @view.extend(field.in_view(0).of(values))
+    @view.bytes.extend(field.in_view(0).of(values))
   }
 }

@@ -8,10 +8,10 @@ test "the side record has the shape and the hidden values, and none of the shown
   rows = Rows(program, kept, view)
   expect view == `{"name":"tea"}`
   expect rows.gap(0) == " ".bytes and rows.shape(0) == `{ "note": 0, "name": 0 }`.bytes
-  expect kept.records.field(0, 0) == Field { view_offset: 8, size: 5, menu_offset: 26 }
-  expect kept.records.field(0, 1).size == 0
-  expect rows.contents(0).of(kept.records.bytes) == concat([[5], `"hot"`])
-  expect rows.contents(0) == Span { start: 22, end: kept.records.bytes.size }
+  expect kept.parts[0].field(0, 0) == Field { view_offset: 8, size: 5, menu_offset: 26 }
+  expect kept.parts[0].field(0, 1).size == 0
+  expect rows.contents(0).of(kept.parts[0].bytes) == concat([[5], `"hot"`])
+  expect rows.contents(0) == Span { start: 22, end: kept.parts[0].bytes.size }
 }
 
 test "dishes that are laid out alike share a shape" {
@@ -23,7 +23,7 @@ test "dishes that are laid out alike share a shape" {
     == [`{"dishes": [ ]}`, `{"id": 0}`, `{"id": 0, "x": 0}`]
 
   expect rows.gap(1).is_empty() and rows.gap(2) == ", ".bytes
-  expect kept.records.header(rows.all[1].record).shape
-    == kept.records.header(rows.all[3].record).shape
+  expect kept.parts[0].header(rows.all[1].record).shape
+    == kept.parts[0].header(rows.all[3].record).shape
   expect rows.all[3].view.of(view) == `{"id":3}`.bytes
 }

@@ -3,6 +3,7 @@
 
 import ./checksum
 import ./span { Span }
+import ./texts
 
 pub type Patch {
   // Identifies the menu that this patch is for.
@@ -86,34 +87,13 @@ pub fn Patch.apply(self, menu: Str) -> Text fails StaleMenu {
 
   // Joining texts needs no second look at the menu's UTF-8, which would take longer than the copy.
   new_text = @new_text.utf8() else panic("the machine only cuts text at ASCII marks")
-  var out = text_with_room(@pieces.sum(piece => piece.span.size()))
+  var out = texts.with_room(@pieces.sum(piece => piece.span.size()))
   for piece in @pieces {
     source = if piece.is_new { new_text } else { menu }
     out.add(source[piece.span.start..piece.span.end])
   }
 
   out
-}
-
-const page_size = 4096
-const huge_page_size = 2 << 20
-
-// Returns an empty text with this capacity. The system clears each new page when it's first written
-// to, which is most of the cost of a large copy, so that's done here on all cores.
-fn text_with_room(size: Int) -> Text {
-  var bytes = List<u8>()
-  if size < 2 * huge_page_size {
-    bytes.reserve_exact(size)
-  } else {
-    bytes = List.filled(size, 0)
-    bytes.parallel_chunks(huge_page_size, (_, edit chunk) => {
-      for at in 0..chunk.size by page_size { chunk[at] = 1 }
-    })
-
-    bytes.clear()
-  }
-
-  bytes.into_text() else panic("it's empty")
 }
 
 // The text that the patch stands for.

@@ -121,7 +121,9 @@ pub fn Comparer.compare(
     return none
   }
 
-  if syntax.peek(edited, start) != '{' { return none }
+  if header.menu_size >= rows.side.long_list_size or syntax.peek(edited, start) != '{' {
+    return none
+  }
 
   texts = Texts {
     records: records.bytes[item.record..][..header.record_size],

@@ -9,7 +9,7 @@ import ./values
 
 pub type Rows {
   program: read Program,
-  side: read Side,
+  pub readonly side: read Side,
   pub readonly view: [u8],
   // Row 0 is the whole menu. An object's items are next to each other, in the menu's order.
   pub readonly all: List<Row>,
@@ -21,6 +21,8 @@ pub data Row {
   is_hidden: Bool = false,
   // The row of the object that has this one's list.
   parent: Int = 0,
+  // Where its record is.
+  part: u32 = 0,
   record: Int = 0,
   menu: Span,
   // A hidden row's view is an empty span at the start of the list that it's missing from.
@@ -30,8 +32,8 @@ pub data Row {
 }
 
 pub fn Rows.new(program: Program, side: Side, view: [u8]) -> Rows {
-  header = side.records.header(0)
-  menu = Span { start: side.records.layouts.gap(header.gap).size, end: header.menu_size }
+  header = side.parts[0].header(0)
+  menu = Span { start: side.parts[0].layouts.gap(header.gap).size, end: header.menu_size }
   Rows {
     program,
     side,
@@ -40,7 +42,7 @@ pub fn Rows.new(program: Program, side: Side, view: [u8]) -> Rows {
   }
 }
 
-pub fn Rows.records(self, _row: Int) -> read Records { @side.records }
+pub fn Rows.records(self, row: Int) -> read Records { @side.parts[@all[row].part] }
 
 fn Rows.header(self, row: Int) -> Header { @records(row).header(@all[row].record) }
 
@@ -67,35 +69,56 @@ pub fn Rows.open(edit self, parent: Int) -> Span {
 
   first = @all.size
   origin = owner.menu.start - @gap(parent).size
-  records = @side.records
+  records = @side.parts[owner.part]
   var rest = @contents(parent)
   while records.next_list(edit rest) is some((routine, items)) {
-    list = records.field(owner.record, @program.routines[routine].list_register)
-    list_start = owner.view.start + list.view_offset
-    var record = items.start, in_menu = origin + list.menu_offset + 1, in_view = list_start + 1
-    while record < items.end {
-      header = records.header(record)
-      view_start = if header.is_hidden() { list_start } else { in_view }
-      @all.push(Row {
-        routine: u32(routine),
-        is_hidden: header.is_hidden(),
-        parent,
-        record,
-        menu: Span {
-          start: in_menu + records.layouts.gap(header.gap).size,
-          end: in_menu + header.menu_size,
-        },
-        view: Span { start: view_start, end: view_start + header.view_size },
-      })
-
-      record += header.record_size
-      in_menu += header.menu_size
-      in_view += header.view_size + Int(not header.is_hidden())
+    field = records.field(owner.record, @program.routines[routine].list_register)
+    view_start = owner.view.start + field.view_offset
+    var list = OpenList {
+      routine: u32(routine),
+      parent,
+      view_start,
+      in_view: view_start + 1,
+      in_menu: origin + field.menu_offset + 1,
     }
+
+    @add_items(edit list, owner.part, items)
   }
 
   @all[parent].items = Span { start: first, end: @all.size }
   @all[parent].items
+}
+
+// A list whose items are being given rows, and where the next one is.
+data OpenList { routine: u32, parent: Int, view_start: Int, in_view: Int, in_menu: Int }
+
+fn Rows.add_items(edit self, edit list: OpenList, part: u32, items: Span) {
+  records = @side.parts[part]
+  var record = items.start
+  while record < items.end {
+    header = records.header(record)
+    if header.is_link() {
+      // allow(may-not-terminate): only the first part has links.
+      @add_items(edit list, header.gap, @side.parts[header.gap].all())
+    } else {
+      view_start = if header.is_hidden() { list.view_start } else { list.in_view }
+      gap_size = records.layouts.steps[header.gap].text.size() - 1
+      @all.push(Row {
+        routine: list.routine,
+        is_hidden: header.is_hidden(),
+        parent: list.parent,
+        part,
+        record,
+        menu: Span { start: list.in_menu + gap_size, end: list.in_menu + header.menu_size },
+        view: Span { start: view_start, end: view_start + header.view_size },
+      })
+
+      list.in_menu += header.menu_size
+      list.in_view += header.view_size + Int(not header.is_hidden())
+    }
+
+    record += header.record_size
+  }
 }
 
 // Returns the first item of one of an open object's lists.

@@ -25,8 +25,11 @@ pub data Side {
   trailer: List<u8>,
   // A side record can be saved without its lens, and needs these to be read.
   routines: List<Routine>,
-  // The first record is the whole menu's.
-  records: Records,
+  // The first record of the first part is the whole menu's. Each other part has a run of a long
+  // list's items, and the first has a link in their place.
+  parts: List<Records>,
+  // An object that's smaller than this in the menu has no link in it.
+  long_list_size: Int,
   // For each routine whose keys are unique in the menu, a table of them.
   keys: List<keys.Table?>,
 }
@@ -41,6 +44,9 @@ pub data Records {
 // `shape` is the object's last step, and `gap` is the step before it. The size in the menu includes
 // that gap, and the size in the view is 0 if a filter hides the object.
 pub data Header { shape: StepId, gap: StepId, record_size: Int, view_size: Int, menu_size: Int }
+
+// A link is just a header, whose `gap` is the number of a part.
+pub fn Header.is_link(self) -> Bool { @shape == 0 }
 
 pub fn Header.is_hidden(self) -> Bool { @view_size == 0 }
 
@@ -148,6 +154,13 @@ pub inline fn Records.start_list(edit self) -> Int {
 pub inline fn Records.end_list(edit self, start: Int) {
   @put_words(start - word_size, [@bytes.size - start])
 }
+
+pub fn Records.add_link(edit self, part: Int) {
+  link = Header { shape: 0, gap: u32(part), record_size: header_size, view_size: 0, menu_size: 0 }
+  @put_header(@start(0), link)
+}
+
+pub fn Records.all(self) -> Span { Span { start: 0, end: @bytes.size } }
 
 // Replaces all that's inside the last record with its object's text.
 pub fn Records.hide(edit self, record: Int, field_count: Int, text: [u8]) {
