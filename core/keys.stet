@@ -108,6 +108,7 @@ pub data Repeat { key: Key }
 // A key that finds this many slots taken goes in `overflow`, so keys that were made to collide
 // can't make a search take long.
 const max_probes = 16
+const prefetch_distance = 12
 
 // A slot has a key's offset in its low bits, and part of its hash in the rest. An empty one is 0.
 pub type Table {
@@ -128,7 +129,11 @@ pub fn Table.of(keys: [Key], menu: [u8]) -> Table fails Repeat {
     offset_bits: u64(menu.size).bit_width(),
   }
 
-  for key in keys {
+  for position, key in keys {
+    if keys.get(position + prefetch_distance) is some(later) {
+      table.slots.prefetch(Int(later.hash >> table.index_shift))
+    }
+
     if not table.add(key, menu) { fail Repeat { key } }
   }
 

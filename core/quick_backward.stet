@@ -9,7 +9,7 @@ import ./layouts { Layouts, StepId, gap_root, members_root }
 import ./quick { Entry, EntryId, Table }
 import ./respelling
 import ./rows { Rows }
-import ./side { Records, field_size, header_size, list_mark_size, word_size }
+import ./side { Records, field_size, header_size, list_mark_size }
 import ./span { Span }
 import ./values
 import ./vectors { width }
@@ -234,8 +234,8 @@ simd fn follow(edit state: State, entries: [Entry<Action>], texts: Texts) -> Sto
     var next = entry.next, step = action.step, is_between_items = false
     if action.kind == :value {
       field = records[Int(state.place.record) + action.slot..][..field_size]
-      start = Int(state.place.view) + field.load_le16(0)
-      size = field.load_le16(word_size)
+      start = Int(state.place.view) + field.load_le16(side.view_offset_at)
+      size = field.load_le16(side.size_at)
       if size == 0 { return :differs }
 
       var new_size = respelling.same_value_size(view, start, size, edited, at)
@@ -269,7 +269,7 @@ simd fn follow(edit state: State, entries: [Entry<Action>], texts: Texts) -> Sto
     } else if action.kind == :list {
       owner = state.place
       field = records[Int(owner.record) + action.slot..][..field_size]
-      if field.load_le16(word_size) == 0 or state.depth >= max_depth { return :differs }
+      if field.load_le16(side.size_at) == 0 or state.depth >= max_depth { return :differs }
 
       (start, end) = list_records(texts, owner.record, action)
       state.depth += 1
@@ -277,8 +277,8 @@ simd fn follow(edit state: State, entries: [Entry<Action>], texts: Texts) -> Sto
       list = OpenList { owner, end, entry: id, routine: action.item_routine, counted: list.counted }
       state.place = Place {
         record: start,
-        view: owner.view + field.load_le16(0) + 1,
-        menu: owner.menu + field.load_le16(2 * word_size) + 1,
+        view: owner.view + field.load_le16(side.view_offset_at) + 1,
+        menu: owner.menu + field.load_le16(side.menu_offset_at) + 1,
       }
 
       step = gap_root(action.item_routine, true)
@@ -344,7 +344,7 @@ inline fn skip_hidden(
 inline fn missing_count(records: [u8], record: u16, fields_end: u16) -> Int {
   var count = 0
   for slot in header_size..Int(fields_end) by field_size {
-    count += Int(records.load_le16(record + slot + word_size) == 0)
+    count += Int(records.load_le16(record + slot + side.size_at) == 0)
   }
 
   count

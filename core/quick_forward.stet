@@ -12,8 +12,7 @@ import ./side { field_size, header_size, list_mark_size, word_size }
 import ./vectors { reach, width }
 
 type Kind =
-  | shown
-  | hidden
+  | value
   | end
   | item
   | list
@@ -31,6 +30,11 @@ data Action {
   joint: [u8; joint_room] = [0; joint_room],
   joint_size: JointSize = 0,
   kind: Kind,
+  // These say the same of a value as its step's kind, and are quicker to test.
+  is_shown_value: Bool = false,
+  is_hidden_value: Bool = false,
+  // Whether it's a key or is tested.
+  needs_value: Bool = false,
   // Where the field's words are in the record. For an item or its end, where all the fields end.
   slot: u8 = 0,
   is_key: Bool = false,
@@ -56,15 +60,18 @@ const margin = 512
 const max_text_size = 32768
 const max_keys = 256
 const max_depth = 8
+const prefetch_distance = 1024
 
 // A larger item is likely to overflow a buffer, which would waste the work on it.
 const max_item_size = 4096
+
+type RecordStart = u16 where it <= buffer_size
 
 // Where an object starts in the text and the buffers, and what's known of it so far.
 data Item {
   text: u16 = 0,
   view: u16 = 0,
-  record: u16 = 0,
+  record: RecordStart = 0,
   key_start: u16 = 0,
   key_size: u16 = 0,
   is_shown: Bool = true,
@@ -73,7 +80,9 @@ data Item {
 // A list that's inside the run's items.
 data OpenList {
   owner: Item = Item {},
-  entry: EntryId = 0,
+  // The first entry to try after it.
+  next: EntryId = 0,
+  slot: u8 = 0,
   view: u16 = 0,
   records: u16 = 0,
   outer_seen: u64 = 0,
@@ -162,6 +171,7 @@ fn action_for(program: Program, layouts: Layouts, recipes: Recipes, id: StepId) 
     step: u16(id),
     routine: step.routine,
     register: step.register,
+    needs_value: step.is_key or step.is_tested,
     is_key: step.is_key,
     is_tested: step.is_tested,
     passes_true: step.is_tested and program.passes_all(step.routine, step.register, "true"),
@@ -171,8 +181,13 @@ fn action_for(program: Program, layouts: Layouts, recipes: Recipes, id: StepId) 
   match step.kind {
     :root => none
     :item => Action { ..action, kind: :item, gap_size: try u16.of(step.text.size()) }
-    :hidden => Action { ..action, kind: :hidden }
-    :shown => Action { ..action, kind: :shown, slot: u8(side.field_start(0, step.register)) }
+    :hidden => Action { ..action, kind: :value, is_hidden_value: true }
+    :shown => Action {
+      ..action,
+      kind: :value,
+      is_shown_value: true,
+      slot: u8(side.field_start(0, step.register)),
+    }
     :list => Action {
       ..action,
       kind: :list,
@@ -248,35 +263,31 @@ simd fn fill(
   buffers.done = Sizes {}
   buffers.key_count = 0
   var id = first, at = 0, in_view = 0, in_records = 0, depth = 0
-  while at <= text.size - width - reach and in_view <= buffer_size and in_records <= buffer_size {
+  while at <= text.size - width - reach {
+    text.prefetch(at + prefetch_distance)
     id = quick.find(entries, id, text[at..])
     entry = entries[id]
     action = entry.action
     at += entry.size
-    if action.kind == :shown {
-      buffers.view[in_view..][..joint_room].copy_from(action.joint)
-      in_view += action.joint_size
+    if action.is_shown_value {
+      if in_view > buffer_size { break }
+      in_view = buffers.write_joint(action, in_view)
       var size: Int = copy_short_value(edit buffers.view[in_view..], text[at..])
       if size == 0 {
         hint.cold_path()
         size = copy_any_value(edit buffers.view[in_view..], text, at) else return false
       }
 
-      field = Int(buffers.item.record) + action.slot
-      buffers.records.store_le16(field, u16(in_view) -% buffers.item.view)
-      buffers.records.store_le16(field + word_size, u16(size))
-      buffers.records.store_le16(field + 2 * word_size, u16(at) -% buffers.item.text)
-      if action.is_key {
-        (buffers.item.key_start, buffers.item.key_size) = (u16(at), u16(size))
-      }
-
-      if action.is_tested {
-        buffers.item.is_shown &= passes(program, action, text[at..][..size])
-      }
-
+      buffers.put_field(action, in_view, size, at)
+      if action.needs_value { buffers.note_value(program, action, text, at, size) }
       in_view += size
       at += size
-    } else if action.kind == :hidden {
+      id = entry.next
+      continue
+    }
+
+    if in_records > buffer_size { break }
+    if action.is_hidden_value {
       var size: Int = copy_short_value(edit buffers.records[in_records + 1..], text[at..])
       if size != 0 {
         buffers.records[in_records] = u8(size)
@@ -287,118 +298,185 @@ simd fn fill(
           copy_any_hidden(edit buffers.records, in_records, text, at) else return false
       }
 
-      if action.is_tested {
-        buffers.item.is_shown &= passes(program, action, text[at..][..size])
-      }
-
+      if action.needs_value { buffers.note_value(program, action, text, at, size) }
       at += size
-    } else if action.kind == :item {
-      buffers.item = Item {
-        text: u16(at - action.gap_size),
-        view: u16(in_view),
-        record: u16(in_records),
-      }
-
-      buffers.records[in_records..][..width].fill(0)
-      if action.slot > width { buffers.records[in_records..][..action.slot].fill(0) }
-      buffers.records.store_le16(in_records + word_size, action.step)
-      in_records += action.slot
-    } else if action.kind == :end {
-      item = buffers.item
-      key_hash = keys.hash(text, item.key_start, item.key_size) catch _ { return false }
-      if action.is_unique_in_list and depth > 0 {
-        bits = keys.bits(key_hash)
-        if buffers.seen & bits == bits { return false }
-        buffers.seen |= bits
-      } else {
-        if buffers.key_count >= max_keys { return true }
-        buffers.keys[buffers.key_count] = RunKey {
-          hash: key_hash,
-          start: item.key_start,
-          item_end: u16(at),
-          routine: action.routine,
-        }
-
-        buffers.key_count += 1
-      }
-
-      record = Int(item.record)
-      var view_size: u16 = 0
-      if item.is_shown and not action.fails_filter {
-        buffers.view[in_view..][..joint_room].copy_from(action.joint)
-        in_view += action.joint_size
-        view_size = u16(in_view) -% item.view -% 1
-      } else {
-        in_view = item.view
-        in_records =
-          hide(edit buffers.records, record + action.slot, text[item.text..at]) else return true
-      }
-
-      buffers.records.store_le16(record, action.step)
-      buffers.records.store_le16(record + side.record_size_at, u16(in_records) -% item.record)
-      buffers.records.store_le16(record + side.view_size_at, view_size)
-      buffers.records.store_le16(record + side.menu_size_at, u16(at) -% item.text)
-      if depth == 0 {
-        buffers.done = Sizes {
-          text: at,
-          view: in_view,
-          records: in_records,
-          keys: buffers.key_count,
-        }
-      }
-    } else if action.kind == :list {
-      if depth == max_depth { return false }
-      buffers.view[in_view..][..joint_room].copy_from(action.joint)
-      in_view += action.joint_size
-      buffers.view[in_view] = '['
-      buffers.records[in_records] = 0
-      in_records += list_mark_size
-      field = Int(buffers.item.record) + action.slot
-      buffers.records.store_le16(field, u16(in_view) -% buffers.item.view)
-      buffers.records.store_le16(field + 2 * word_size, u16(at) -% buffers.item.text -% 1)
-      buffers.lists[depth] = OpenList {
-        owner: buffers.item,
-        entry: id,
-        view: u16(in_view),
-        records: u16(in_records),
-        outer_seen: buffers.seen,
-      }
-
-      buffers.seen = 0
-      in_view += 1
-      depth += 1
-      id = action.first_gap
+      id = entry.next
       continue
-    } else if action.kind == :end_of_list {
-      if depth == 0 { return false }
-      depth -= 1
-      list = buffers.lists[depth]
-      buffers.item = list.owner
-      buffers.seen = list.outer_seen
-
-      // The bracket replaces the last item's comma.
-      in_view = max(in_view, Int(list.view) + 2)
-      buffers.view[in_view - 1] = ']'
-      buffers.records.store_le16(Int(list.records) - word_size, u16(in_records) -% list.records)
-      buffers.records.store_le16(
-        Int(list.owner.record) + entries[list.entry].action.slot + word_size,
-        u16(in_view) -% list.view,
-      )
-      id = entries[list.entry].next
-      continue
-    } else if action.kind == :more {
-      buffers.view[in_view..][..joint_room].copy_from(action.joint)
-      in_view += action.joint_size
-    } else if action.kind == :put_in_order {
-      in_view = put_in_order(edit buffers, recipes, action.step, in_view) else return true
-    } else {
-      return false
     }
 
-    id = entry.next
+    if in_view > buffer_size { break }
+    var next = entry.next
+    match action.kind {
+      :item => in_records = buffers.start_item(action, at, in_view, in_records)
+      :end => {
+        if not buffers.add_key(action, text, at, depth) { return buffers.key_count == max_keys }
+        (in_view, in_records) = buffers.end_item(action, text, at, in_view, in_records) else break
+        if depth == 0 {
+          buffers.done = Sizes {
+            text: at,
+            view: in_view,
+            records: in_records,
+            keys: buffers.key_count,
+          }
+        }
+      }
+      :list if depth < max_depth => {
+        (in_view, in_records) =
+          buffers.start_list(action, entry.next, depth, at, in_view, in_records)
+        depth += 1
+        next = action.first_gap
+      }
+      :end_of_list if depth > 0 => {
+        depth -= 1
+        in_view = buffers.end_list(depth, in_view, in_records)
+        next = buffers.lists[depth].next
+      }
+      :more => in_view = buffers.write_joint(action, in_view)
+      :put_in_order =>
+        in_view = put_in_order(edit buffers, recipes, action.step, in_view) else break
+      else => return false
+    }
+
+    id = next
   }
 
   true
+}
+
+// The methods from here on take offsets in the text and the buffers, and return the new ones.
+
+inline fn Buffers.write_joint(edit self, action: Action, in_view: Int) -> Int {
+  @view[in_view..][..joint_room].copy_from(action.joint)
+  in_view + action.joint_size
+}
+
+inline fn Buffers.put_field(edit self, action: Action, in_view: Int, size: Int, at: Int) {
+  edit field = @records[Int(@item.record) + action.slot..][..field_size]
+  field.store_le16(side.view_offset_at, u16(in_view) -% @item.view)
+  field.store_le16(side.size_at, u16(size))
+  field.store_le16(side.menu_offset_at, u16(at) -% @item.text)
+}
+
+inline fn Buffers.note_value(
+  edit self,
+  program: Program,
+  action: Action,
+  text: [u8],
+  at: Int,
+  size: Int,
+) {
+  if action.is_key { (@item.key_start, @item.key_size) = (u16(at), u16(size)) }
+  if action.is_tested {
+    @item.is_shown &= passes(program, action, text[at..][..size])
+  }
+}
+
+inline fn Buffers.start_item(
+  edit self,
+  action: Action,
+  at: Int,
+  in_view: Int,
+  in_records: Int,
+) -> Int {
+  @item = Item { text: u16(at - action.gap_size), view: u16(in_view), record: u16(in_records) }
+  @records[in_records..][..width].fill(0)
+  if action.slot > width { @records[in_records..][..action.slot].fill(0) }
+  @records.store_le16(in_records + side.gap_at, action.step)
+  in_records + action.slot
+}
+
+// Returns false if the key is bad or may be repeated in an inner list, or there's no room for it.
+inline fn Buffers.add_key(
+  edit self,
+  action: Action,
+  text: [u8],
+  item_end: Int,
+  depth: Int,
+) -> Bool {
+  hash = keys.hash(text, @item.key_start, @item.key_size) catch _ { return false }
+  if action.is_unique_in_list and depth > 0 {
+    bits = keys.bits(hash)
+    if @seen & bits == bits { return false }
+    @seen |= bits
+  } else {
+    if @key_count >= max_keys { return false }
+    @keys[@key_count] = RunKey {
+      hash,
+      start: @item.key_start,
+      item_end: u16(item_end),
+      routine: action.routine,
+    }
+
+    @key_count += 1
+  }
+
+  true
+}
+
+// Returns none if there's no room.
+inline fn Buffers.end_item(
+  edit self,
+  action: Action,
+  text: [u8],
+  at: Int,
+  in_view: Int,
+  in_records: Int,
+) -> (Int, Int)? {
+  item = @item
+  var view_end: Int = item.view, records_end = in_records, view_size: u16 = 0
+  if item.is_shown and not action.fails_filter {
+    view_end = @write_joint(action, in_view)
+    view_size = u16(view_end - 1) -% item.view
+  } else {
+    records_end = try hide(edit @records, Int(item.record) + action.slot, text[item.text..at])
+  }
+
+  edit header = @records[item.record..][..header_size]
+  header.store_le16(side.shape_at, action.step)
+  header.store_le16(side.record_size_at, u16(records_end) -% item.record)
+  header.store_le16(side.view_size_at, view_size)
+  header.store_le16(side.menu_size_at, u16(at) -% item.text)
+  (view_end, records_end)
+}
+
+inline fn Buffers.start_list(
+  edit self,
+  action: Action,
+  next: EntryId,
+  depth: Int,
+  at: Int,
+  in_view: Int,
+  in_records: Int,
+) -> (Int, Int) {
+  bracket = @write_joint(action, in_view)
+  items = in_records + list_mark_size
+  @view[bracket] = '['
+  @records[in_records] = 0
+  @put_field(action, bracket, 0, at - 1)
+  @lists[depth] = OpenList {
+    owner: @item,
+    next,
+    slot: action.slot,
+    view: u16(bracket),
+    records: u16(items),
+    outer_seen: @seen,
+  }
+
+  @seen = 0
+  (bracket + 1, items)
+}
+
+inline fn Buffers.end_list(edit self, depth: Int, in_view: Int, in_records: Int) -> Int {
+  list = @lists[depth]
+  @item = list.owner
+  @seen = list.outer_seen
+
+  // The bracket replaces the last item's comma, if there is one.
+  end = max(in_view, Int(list.view) + 2)
+  @view[end - 1] = ']'
+  @records.store_le16(Int(list.records) - word_size, u16(in_records) -% list.records)
+  @records.store_le16(Int(list.owner.record) + list.slot + side.size_at, u16(end) -% list.view)
+  end
 }
 
 inline fn copy_short_value(edit out: [u8], text: [u8]) -> vectors.ShortSize {
@@ -464,7 +542,7 @@ simd fn put_in_order(edit buffers: Buffers, recipes: Recipes, step: StepId, end:
   var at = end
   for move in recipes.moves[moves.start..moves.end] {
     field = side.field_start(buffers.item.record, move.register)
-    size = Int(buffers.records.load_le16(field + word_size))
+    size = Int(buffers.records.load_le16(field + side.size_at))
     if at + move.joint.size() + size > buffer_size { return none }
     buffers.view[at..][..move.joint.size()].copy_from(move.joint.of(recipes.joints))
     at += move.joint.size()

@@ -61,10 +61,15 @@ pub fn Field.in_view(self, origin: Int) -> Span {
 pub const word_size = 2
 pub const wide_mark = 0xffff
 pub const header_size = 5 * word_size
+pub const shape_at = 0
+pub const gap_at = word_size
 pub const record_size_at = 2 * word_size
 pub const view_size_at = 3 * word_size
 pub const menu_size_at = 4 * word_size
 pub const field_size = 3 * word_size
+pub const view_offset_at = 0
+pub const size_at = word_size
+pub const menu_offset_at = 2 * word_size
 pub const list_mark_size = 1 + word_size
 
 // Returns where a field's words are. For a routine's `field_count`, that's where they all end.

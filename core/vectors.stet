@@ -15,7 +15,7 @@ pub const reach = 2 * width
 
 // Returns the size of the value that a block starts with, if it's a string without escapes, `true`,
 // `false` or a short number with no sign. Otherwise it returns 0. A number's size leaves out any
-// exponent or digits after a leading zero, so the caller has to check what follows.
+// exponent, so the caller has to check what follows.
 pub inline fn short_value_size(block: [u8]) -> ShortSize {
   require block.size >= reach
 
@@ -27,15 +27,26 @@ pub inline fn short_value_size(block: [u8]) -> ShortSize {
     return if 0 < rest < width { width + rest } else { 0 }
   }
 
-  if first.is_digit() {
-    digits = u32(masks.bitmask_x16(k => block[k].is_digit()))
-    whole = (~(digits & if first == '0' { 1 } else { 0xffff })).trailing_zeros()
+  whole = digit_count(block)
+  if 0 < whole < 8 {
+    // It starts with a zero and another digit.
+    if block.load_le16(0) & 0xf0ff == 0x3030 { return 0 }
     if block[whole] != '.' { return whole }
-    size = (~(digits | (u32(1) << min(whole, 16)))).trailing_zeros()
-    return if size > whole + 1 { size } else { 0 }
+    places = digit_count(block[whole + 1..])
+    return if 0 < places < 8 { whole + 1 + places } else { 0 }
   }
 
   if block[..4] == "true".bytes { 4 } else if block[..5] == "false".bytes { 5 } else { 0 }
+}
+
+// Counts the digits that a text starts with, up to 8. The next value can't be found until this is
+// known, and a word gives it sooner than a vector would.
+inline fn digit_count(text: [u8]) -> Int {
+  require text.size >= 8
+
+  values = text.load_le64(0) ^ 0x3030_3030_3030_3030
+  others = (values | (values +% 0x7676_7676_7676_7676)) & 0x8080_8080_8080_8080
+  others.trailing_zeros() / 8
 }
 
 pub type ShortSize = Int where 0 <= it < reach

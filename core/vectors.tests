@@ -10,12 +10,12 @@ fn expect_same_scan(text: [u8]) {
     expect skip_value(text, 0) fails Fault { at: fault.at, reason: fault.reason, .. }
 
     // A short size may stop early, but never where a value could end.
-    expect size == 0 or text[size] is 'e' | 'E' | '0'..='9'
+    expect size == 0 or text[size] is 'e' | 'E'
     return
   }
 
   expect skip_value(text, 0) == end
-  expect size == 0 or size == end or text[size] is 'e' | 'E' | '0'..='9' | '.'
+  expect size == 0 or size == end or text[size] is 'e' | 'E'
 }
 
 test "short values are scanned as the plain scanner does it" {
@@ -35,7 +35,7 @@ test "so are values of every length" {
     }
   }
 
-  size = each(0, 1, 13, 14, 15, 16, 17, width - 1, width, width + 1)
+  size = each(0, 1, 6, 7, 8, 9, 13, 14, 15, 16, 17, width - 1, width, width + 1)
   expect_same_scan(
     each("", "0", "1.", `"`) + "1".repeat(size) + each(".", ".5", "e1", `\""`) + margin
   )
