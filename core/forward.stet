@@ -45,9 +45,8 @@ internal fn run(
     result.1.menu_size == menu.size and result.1.menu_checksum == checksum.of(menu)
   }
 
-  menu_checksum = checksum.of(menu)
   var machine = Machine(program, menu, min(menu.size, max_part_size), long_list_size)
-  (end, tables) = machine.split_menu() catch problem {
+  (end, tables, menu_checksum) = machine.split_menu() catch problem {
     // Keys are checked late, so one of them may have been repeated before this.
     fail machine.first_repeat() else match problem {
       Fault(fault) => fault
@@ -89,16 +88,22 @@ fn Machine.new(program: Program, menu: [u8], size: Int, long_list_size: Int?) ->
   machine
 }
 
-// Returns the end of the menu's object, and the tables of its keys.
-fn Machine.split_menu(edit self) -> (Int, List<Table?>) {
-  end = @split_object(0, @records.layouts.preamble(@menu), 0)
-  syntax.expect_end(@menu, end)
-  tables = List.filled_by(@keys.size, number => {
+// Returns the end of the menu's object, the tables of its keys, and its checksum.
+fn Machine.split_menu(edit self) -> (Int, List<Table?>, u64) {
+  menu = @menu
+  end = @split_object(0, @records.layouts.preamble(menu), 0)
+  syntax.expect_end(menu, end)
+  if @parts.is_empty() { return (end, @key_tables(), checksum.of(menu)) }
+
+  (tables, menu_checksum) = parallel.both_complete(() => @key_tables(), () => checksum.of(menu))
+  (end, tables, menu_checksum)
+}
+
+fn Machine.key_tables(self) -> List<Table?> {
+  List.filled_by(@keys.size, number => {
     is_wanted = @program.routines[number].key?.uniqueness == :within_menu
     if is_wanted { Table.of(@keys[number].keys, @menu) } else { none }
   })
-
-  (end, tables)
 }
 
 fn Machine.first_repeat(self) -> Fault? {
@@ -187,14 +192,10 @@ inline fn Item.field(self, in_view: Int, size: Int, in_menu: Int) -> Field {
 fn Machine.split_list(edit self, number: Int, start: Int) -> Int {
   @view.bytes.push('[')
   records_start = @records.start_list()
-  var stop = start + (@long_list_size else @menu.size)
+  stop = start + (@long_list_size else @menu.size)
   var end = @split_items(number, true, start, stop)
-
-  // Each round covers a few times as much as all the earlier ones, so little is wasted past the
-  // end.
-  while stop <= end < @menu.size {
-    stop = min(end + 4 * (end - start), @menu.size)
-    end = @split_in_parts(number, records_start, end, stop)
+  if end >= stop {
+    end = @split_in_parts(number, @seam(records_start), start, end)
   }
 
   @records.end_list(records_start)
@@ -234,25 +235,47 @@ fn Machine.split_items(edit self, number: Int, is_first: Bool, start: Int, stop:
   at
 }
 
-const max_part_size = 1 << 20
-const min_part_count = 8
+const max_part_size = 1 << 19
+const parts_per_round = 16
 
 // A run of items that another machine has split. Its view has no comma at the end.
 data Part { menu: Span, view: Text, records: Records, keys: List<Pending> }
 
-// Does what `split_items` does, on several cores. The list's records start at `first_record`.
-fn Machine.split_in_parts(edit self, number: Int, first_record: Int, start: Int, stop: Int) -> Int {
-  seam = @seam(first_record)
-  count = max((stop - start).ceil_div(max_part_size), min_part_count)
-  size = (stop - start).ceil_div(count)
+// Splits the rest of the list that starts at `list_start` on several cores, and returns the end of
+// its last item. Each round's parts are taken in while the next round's are being split.
+fn Machine.split_in_parts(edit self, number: Int, seam: Seam, list_start: Int, start: Int) -> Int {
   (program, menu) = (@program, @menu)
-  parts = parallel.filled_by(count, k => {
-    guess_part(program, menu, number, seam, Span {
-      start: min(start + k * size, stop),
-      end: min(start + (k + 1) * size, stop),
-    })
-  })
+  @view.reserve((@view.size() + @view.size() / 4) * menu.size.ceil_div(start))
 
+  var at = start, covered = start, parts = List<Part?>()
+  loop {
+    // The list may end anywhere, so the rounds start small, and little is wasted past its end.
+    size = min((covered - list_start).ceil_div(4), max_part_size)
+    next = Span { start: covered, end: min(covered + parts_per_round * size, menu.size) }
+    (at, parts) = parallel.both_complete(
+      () => @take_in_round(number, parts.take(), at, covered),
+      () => parallel.filled_by(next.size().ceil_div(size), k => {
+        from = next.start + k * size
+        guess_part(program, menu, number, seam, Span {
+          start: from,
+          end: min(from + size, next.end),
+        })
+      }),
+    )
+
+    if at < covered or covered == menu.size { return at }
+    covered = next.end
+  }
+}
+
+// Does what `split_items` does, but uses each of the parts that it reaches.
+fn Machine.take_in_round(
+  edit self,
+  number: Int,
+  take parts: List<Part?>,
+  start: Int,
+  stop: Int,
+) -> Int {
   var at = start
   for found in take parts {
     part = found else continue
@@ -318,7 +341,7 @@ fn guess_part(program: Program, menu: [u8], number: Int, seam: Seam, span: Span)
 
 fn Machine.take_in(edit self, take part: Part) {
   if not part.view.is_empty() {
-    @view.add(take part.view)
+    @view.add(part.view)
     @view.bytes.push(',')
   }
 

@@ -3,11 +3,14 @@
 const page_size = 4096
 const huge_page_size = 2 << 20
 
+// From this size on, copying a text is worth several cores.
+pub const large_size = 2 * huge_page_size
+
 // Returns an empty text with this capacity. The system clears each new page when it's first written
 // to, which is most of the cost of a large copy, so that's done here on all cores.
 pub fn with_room(size: Int) -> Text {
   var bytes = List<u8>()
-  if size < 2 * huge_page_size {
+  if size < large_size {
     bytes.reserve_exact(size)
   } else {
     bytes = List.filled(size, 0)
@@ -21,9 +24,9 @@ pub fn with_room(size: Int) -> Text {
   bytes.into_text() else panic("it's empty")
 }
 
-// A text that's being written as bytes. It can also take in finished texts, which aren't copied or
-// checked again until the end.
-pub type Builder { pieces: List<Text> = [], pieces_size: Int = 0, pub bytes: List<u8> = [] }
+// A text that's being written as bytes. It can also take in finished texts, whose UTF-8 isn't
+// checked again. `bytes` comes after `checked`.
+pub type Builder { checked: Text = "", pub bytes: List<u8> = [] }
 
 pub fn Builder.new(capacity: Int) -> Builder {
   var builder = Builder {}
@@ -31,51 +34,36 @@ pub fn Builder.new(capacity: Int) -> Builder {
   builder
 }
 
-pub fn Builder.size(self) -> Int { @pieces_size + @bytes.size }
+pub fn Builder.size(self) -> Int { @checked.size + @bytes.size }
 
-pub fn Builder.add(edit self, take text: Text) {
-  @pieces_size = @size() + text.size
-  @pieces.push(from_bytes(@bytes.take()))
-  @pieces.push(text)
+// Makes room for the text to reach this size by `add`.
+pub fn Builder.reserve(edit self, size: Int) { @checked.reserve(size - @checked.size) }
+
+pub fn Builder.add(edit self, text: Str) {
+  @checked.add(@bytes.utf8() else panic("the machine only cuts text at ASCII marks"))
+  @checked.add(text)
+  @bytes.clear()
 }
 
 // Removes and returns all from `start` on.
 pub fn Builder.split_off(edit self, start: Int) -> List<u8> {
-  @reopen(start)
-  @bytes.split_off(start - @pieces_size)
+  if start >= @checked.size { return @bytes.split_off(start - @checked.size) }
+
+  removed = concat([@checked[start..], @bytes])
+  @truncate(start)
+  removed
 }
 
 pub fn Builder.truncate(edit self, size: Int) {
-  @reopen(size)
-  @bytes.truncate(size - @pieces_size)
-}
-
-// Turns the pieces from `start` on back into bytes.
-fn Builder.reopen(edit self, start: Int) {
-  if start >= @pieces_size { return }
-
-  var first = @pieces.size, bytes = List<u8>()
-  while start < @pieces_size {
-    first -= 1
-    @pieces_size -= @pieces[first].size
-  }
-
-  for piece in take @pieces.split_off(first) { bytes.extend(piece) }
-  bytes.extend(@bytes)
-  @bytes = bytes
+  @checked.truncate(size)
+  @bytes.truncate(size - @checked.size)
 }
 
 pub fn Builder.finish(take self) -> Text {
-  size = @size()
-  last = from_bytes(take @bytes)
-  if @pieces.is_empty() { return last }
+  if @checked.is_empty() {
+    return (take @bytes).into_text() else panic("the machine only cuts text at ASCII marks")
+  }
 
-  var text = with_room(size)
-  for piece in take @pieces { text.add(piece) }
-  text.add(last)
-  text
-}
-
-fn from_bytes(take bytes: List<u8>) -> Text {
-  bytes.into_text() else panic("the machine only cuts text at ASCII marks")
+  @add("")
+  take @checked
 }
