@@ -1,6 +1,7 @@
 // The result of running backward: new text for the branches that changed, and references to the
 // original menu for all the rest.
 
+import parallel
 import ./checksum
 import ./span { Span }
 import ./texts
@@ -83,17 +84,31 @@ pub fn Patch.apply(self, menu: Str) -> Text fails StaleMenu {
   tested claim fails == (menu.size != @menu_size or checksum.of(menu) != @menu_checksum)
   tested claim if succeeds { result.bytes == @output(menu) }
 
-  if menu.size != @menu_size or checksum.of(menu) != @menu_checksum { fail StaleMenu {} }
+  if menu.size != @menu_size { fail StaleMenu {} }
 
-  // Joining texts needs no second look at the menu's UTF-8, which would take longer than the copy.
-  new_text = @new_text.utf8() else panic("the machine only cuts text at ASCII marks")
+  // A large menu is checked while it's being copied.
   var out = texts.with_room(@pieces.sum(piece => piece.span.size()))
-  for piece in @pieces {
-    source = if piece.is_new { new_text } else { menu }
-    out.add(source[piece.span.start..piece.span.end])
+  (is_whole, menu_checksum) = if menu.size < texts.large_size {
+    (@join(menu, edit out), checksum.of(menu))
+  } else {
+    parallel.both_complete(() => @join(menu, edit out), () => checksum.of(menu))
   }
 
+  if menu_checksum != @menu_checksum { fail StaleMenu {} }
+  if not is_whole { panic("the machine only cuts text at ASCII marks") }
   out
+}
+
+// Joining texts needs no second look at the menu's UTF-8, which would take longer than the copy. It
+// returns false if a piece would cut a character, as it may in the wrong menu.
+fn Patch.join(self, menu: Str, edit out: Text) -> Bool {
+  new_text = @new_text.utf8() else return false
+  for piece in @pieces {
+    source = if piece.is_new { new_text } else { menu }
+    out.add(source.slice(piece.span.start, piece.span.end) else return false)
+  }
+
+  true
 }
 
 // The text that the patch stands for.
