@@ -27,6 +27,9 @@ pub const end_of_list: EntryId = 1
 // Returns the first entry to try at one of the roots of `Layouts`.
 pub inline fn first_at(root: StepId) -> EntryId { root + 2 }
 
+// How far ahead in its text a loop asks for memory.
+pub const prefetch_distance = 1024
+
 // A chain has at most this many entries. A step that doesn't fit is left to the plain code.
 const max_siblings = 8
 

@@ -48,6 +48,8 @@ data Action {
   routine: u32 = 0,
   register: u32 = 0,
   item_routine: u32 = 0,
+  // The root of the steps to the next item, which for a list is its first.
+  gap_root: StepId = 0,
 }
 
 // Where an old object starts. The offsets are from the item that's being compared.
@@ -57,23 +59,26 @@ data Place { record: u16 = 0, view: u16 = 0, menu: u16 = 0 }
 data OpenList {
   owner: Place = Place {},
   end: u16 = 0,
-  entry: EntryId = 0,
-  routine: u32 = 0,
+  // Its own step, and the first entry to try after it.
+  step: StepId = 0,
+  after: EntryId = 0,
   // The record of the last owner that's been counted in `kept_size`.
   counted: Int = -1,
 }
 
 const max_depth = 8
 
+type Depth = Int where 0 <= it <= max_depth
+
 // How far the comparison has got. It stops at each step that it doesn't know, and then resumes.
 data State {
-  // The entry whose text ends at `at`.
-  entry: EntryId = 0,
-  at: Int = 0,
-  // The step before `at`, when it stops.
+  // The last step that's been acted on, and where it ends with its value.
   step: StepId = 0,
+  at: Int = 0,
+  // On resuming, the entry to act on, whose text ends at `at`.
+  entry: EntryId = 0,
   place: Place = Place {},
-  depth: Int = 0,
+  depth: Depth = 0,
   lists: [OpenList; max_depth + 1] = [OpenList {}; max_depth + 1],
   kept_size: Int = 0,
   replacements: List<Replacement> = [],
@@ -194,6 +199,10 @@ fn action_for(program: Program, layouts: Layouts, id: StepId) -> Action? {
     routine: step.routine,
     register: step.register,
     item_routine: step.item_routine,
+    gap_root: gap_root(
+      if step.kind == :list { step.item_routine } else { step.routine },
+      step.kind == :list,
+    ),
   }
 
   block = program.code[routine.view..routine.end]
@@ -231,7 +240,7 @@ simd fn follow(edit state: State, entries: [Entry<Action>], texts: Texts) -> Sto
   loop {
     entry = entries[id]
     action = entry.action
-    var next = entry.next, step = action.step, is_between_items = false
+    var next = entry.next
     if action.kind == :value {
       field = records[Int(state.place.record) + action.slot..][..field_size]
       start = Int(state.place.view) + field.load_le16(side.view_offset_at)
@@ -245,14 +254,16 @@ simd fn follow(edit state: State, entries: [Entry<Action>], texts: Texts) -> Sto
       }
 
       at += new_size
+      (state.step, state.at) = (action.step, at)
     } else if action.kind == :item {
-      size = Int(records.load_le16(Int(state.place.record) + side.view_size_at))
-      if action.is_tight and vectors.have_in_common(view, state.place.view, edited, at - 1, size) {
+      if action.is_tight and intact_size(state.place, texts, at - 1) is some(size) {
         at += size - 1
-        is_between_items = true
+        next = state.pass_item(records, action)
       } else {
-        step = members_root(action.routine)
+        state.step = members_root(action.routine)
       }
+
+      state.at = at
     } else if action.kind == :end {
       if action.missing_count != 0
           and action.missing_count
@@ -260,85 +271,79 @@ simd fn follow(edit state: State, entries: [Entry<Action>], texts: Texts) -> Sto
         return :differs
       }
 
-      if state.depth == 0 {
-        state.at = at
-        return :done
-      }
-
-      is_between_items = true
-    } else if action.kind == :list {
-      owner = state.place
-      field = records[Int(owner.record) + action.slot..][..field_size]
-      if field.load_le16(side.size_at) == 0 or state.depth >= max_depth { return :differs }
-
-      (start, end) = list_records(texts, owner.record, action)
-      state.depth += 1
-      edit list = state.lists[state.depth]
-      list = OpenList { owner, end, entry: id, routine: action.item_routine, counted: list.counted }
-      state.place = Place {
-        record: start,
-        view: owner.view + field.load_le16(side.view_offset_at) + 1,
-        menu: owner.menu + field.load_le16(side.menu_offset_at) + 1,
-      }
-
-      step = gap_root(action.item_routine, true)
-      next = quick.first_at(step)
-      skip_hidden(edit state, entries, records, edit next, edit step)
-    } else {
-      return :differs
-    }
-
-    if is_between_items {
-      header = records[state.place.record..][..header_size]
-      state.place.record += header.load_le16(side.record_size_at)
-      state.place.view += header.load_le16(side.view_size_at) + 1
-      state.place.menu += header.load_le16(side.menu_size_at)
-      step = gap_root(action.routine, false)
-      next = quick.first_at(step)
-      skip_hidden(edit state, entries, records, edit next, edit step)
-    }
-
-    var end = at
-    loop {
-      id = quick.give_up
-      if not (0 <= end <= edited.size - width) { break }
-      id = quick.find(entries, next, edited[end..])
-      end += entries[id].size
-      if entries[id].action.kind != :more { break }
-      next = entries[id].next
-    }
-
-    if entries[id].action.kind == :unknown {
       state.at = at
-      state.step = step
+      if state.depth == 0 { return :done }
+      next = state.pass_item(records, action)
+    } else if action.kind == :list {
+      next = state.enter_list(texts, action, entry.next) else return :differs
+      state.at = at
+    } else if action.kind == :unknown {
       return :unknown_step
     }
 
-    at = end
+    if not vectors.fits(edited, at) { return :unknown_step }
+    edited.prefetch(at + quick.prefetch_distance)
+    id = quick.find(entries, next, edited[at..])
+    at += entries[id].size
   }
 }
 
-// Moves to the old list's next shown item. If there's none, the edited list has to end too, so it
-// goes back to the list's owner.
-inline fn skip_hidden(
-  edit state: State,
-  entries: [Entry<Action>],
-  records: [u8],
-  edit next: EntryId,
-  edit step: StepId,
-) {
-  list = state.lists[state.depth]
-  while state.place.record < list.end {
-    header = records[state.place.record..][..header_size]
-    if header.load_le16(side.view_size_at) != 0 { return }
-    state.place.record += header.load_le16(side.record_size_at)
-    state.place.menu += header.load_le16(side.menu_size_at)
+// Returns the old item's size, if the text at `start` is just the same.
+inline fn intact_size(place: Place, texts: Texts, start: Int) -> Int? {
+  size = texts.records.load_le16(Int(place.record) + side.view_size_at)
+  if vectors.have_in_common(texts.view, place.view, texts.edited, start, size) {
+    size
+  } else {
+    none
+  }
+}
+
+// Each of these three moves on in the old view, and returns the first entry to try next.
+
+inline fn State.enter_list(edit self, texts: Texts, action: Action, after: EntryId) -> EntryId? {
+  owner = @place
+  field = texts.records[Int(owner.record) + action.slot..][..field_size]
+  if field.load_le16(side.size_at) == 0 or @depth == max_depth { return none }
+
+  (start, end) = list_records(texts, owner.record, action)
+  @depth += 1
+  edit list = @lists[@depth]
+  list = OpenList { owner, end, step: action.step, after, counted: list.counted }
+  @place = Place {
+    record: start,
+    view: owner.view + field.load_le16(side.view_offset_at) + 1,
+    menu: owner.menu + field.load_le16(side.menu_offset_at) + 1,
   }
 
-  state.place = list.owner
-  next = entries[list.entry].next
-  step = entries[list.entry].action.step
-  state.depth -= 1
+  @skip_hidden(texts.records, action.gap_root)
+}
+
+inline fn State.pass_item(edit self, records: [u8], action: Action) -> EntryId {
+  header = records[@place.record..][..header_size]
+  @place.record += header.load_le16(side.record_size_at)
+  @place.view += header.load_le16(side.view_size_at) + 1
+  @place.menu += header.load_le16(side.menu_size_at)
+  @skip_hidden(records, action.gap_root)
+}
+
+// If the old list has no more shown items, the edited one has to end too.
+inline fn State.skip_hidden(edit self, records: [u8], gap: StepId) -> EntryId {
+  list = @lists[@depth]
+  while @place.record < list.end {
+    header = records[@place.record..][..header_size]
+    if header.load_le16(side.view_size_at) != 0 {
+      @step = gap
+      return quick.first_at(gap)
+    }
+
+    @place.record += header.load_le16(side.record_size_at)
+    @place.menu += header.load_le16(side.menu_size_at)
+  }
+
+  (@place, @step) = (list.owner, list.step)
+  after = list.after
+  @depth -= 1
+  after
 }
 
 inline fn missing_count(records: [u8], record: u16, fields_end: u16) -> Int {

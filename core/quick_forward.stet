@@ -60,7 +60,6 @@ const margin = 512
 const max_text_size = 32768
 const max_keys = 256
 const max_depth = 8
-const prefetch_distance = 1024
 
 // A larger item is likely to overflow a buffer, which would waste the work on it.
 const max_item_size = 4096
@@ -264,7 +263,7 @@ simd fn fill(
   buffers.key_count = 0
   var id = first, at = 0, in_view = 0, in_records = 0, depth = 0
   while at <= text.size - width - reach {
-    text.prefetch(at + prefetch_distance)
+    text.prefetch(at + quick.prefetch_distance)
     id = quick.find(entries, id, text[at..])
     entry = entries[id]
     action = entry.action
