@@ -4,6 +4,7 @@
 // An item whose bytes are those of its old view isn't parsed, however much is inside it. One that
 // was only respelled or had values changed is left to quick_backward.stet.
 
+import ./ahead { Ahead, Guess }
 import ./bytecode { Program, Routine }
 import ./keys
 import ./quick_backward { Comparer, Replacement, Revision }
@@ -63,8 +64,8 @@ type Machine {
   rows: Rows,
   view: [u8],
   edited: [u8],
-  // It's made when it's first needed.
-  comparer: Comparer? = none,
+  comparer: Comparer,
+  ahead: Ahead = Ahead(),
   // A row past its end is unused.
   uses: List<Use> = [],
   new_items: Set<Identity> = Set(),
@@ -81,16 +82,11 @@ internal data Changes { root: Entry, rows: Rows, replacements: List<Replacement>
 internal fn find(program: Program, take rows: Rows, view: [u8], edited: [u8]) -> Changes {
   if edited == view { return Changes { root: :same(0), rows } }
 
-  var machine = Machine { program, rows, view, edited }
+  var machine = Machine { program, rows, view, edited, comparer: Comparer(program) }
   (root, end) = machine.match_object(0, 0, syntax.skip_preamble(edited))
   syntax.expect_end(edited, end)
   machine.expect_hidden_items_kept(0)
-  replacements = if machine.comparer.take() is some(comparer) {
-    comparer.into_replacements()
-  } else {
-    []
-  }
-
+  replacements = (take machine.comparer).into_replacements()
   Changes { root, rows: take machine.rows, replacements }
 }
 
@@ -231,16 +227,68 @@ fn Machine.match_list(edit self, routine: Int, parent: Int, start: Int) -> (List
   @keep_hidden_items(first)
 
   var expected = @rows.skip_hidden(first)
+  var previous_end = start, compared_size = 0, has_gone_ahead = false
   while cursor.next(@edited) {
+    if compared_size >= @rows.side.long_list_size / 2
+        and not has_gone_ahead
+        and expected is some(next) {
+      has_gone_ahead = true
+      @compare_ahead(Guess { start: cursor.at, row: next }, first, previous_end)
+    }
+
     (entry, end) = @match_item(routine, parent, first, expected, cursor.at)
     row = entry.row()
     is_same = is_same and entry is :same(_) and row == expected
     if row is some(known) { expected = @rows.skip_hidden(@rows.next_item(known)) }
+    is_intact = entry is :same(same) and end - cursor.at == @rows.all[same].view.size()
+    compared_size = if is_intact { 0 } else { compared_size + end - cursor.at }
     entries.push(entry)
+    previous_end = end
     cursor.at = end
   }
 
   (Listed { entries, is_same: is_same and expected is none }, cursor.at)
+}
+
+const guess_count = 16
+const max_tries = 100
+
+// Compares the rest of a list on several cores, from the item at `next`. Other items are found by
+// looking for the text between that one's first name and the item before it.
+fn Machine.compare_ahead(edit self, next: Guess, first: Int?, previous_end: Int) {
+  if not @ahead.is_empty() { return }
+
+  // The list's end isn't known yet, so it's taken to be as far through the text as it was before.
+  Row { routine, parent, .. } = @rows.all[next.row]
+  list = @rows.field(parent, u32(@program.routines[routine].list_register))
+  share = F64(list.end - @rows.all[next.row].view.start) / F64(@view.size)
+  size = (share * F64(@edited.size)).to_int_clamped(0, @edited.size - next.start) / guess_count
+  if size < @rows.side.long_list_size / 4 { return }
+
+  seam = @edited[previous_end - 2..next.start + @edited[next.start..].find_or_end(':')]
+  var guesses: List<Guess> = [next]
+  for k in 1..guess_count {
+    var from = next.start + k * size
+    end = from + size
+    for _ in 0..max_tries {
+      from += (@edited[from..end].find_bytes(seam) else break) + 1
+      start = from + 1 + next.start - previous_end
+      if (@guess_at(routine, first, start) catch _ { none }) is some(guess) {
+        guesses.push(guess)
+        break
+      }
+    }
+  }
+
+  @ahead = Ahead.of(@program, @rows, @edited, guesses, edit @comparer)
+}
+
+// Returns the shown row that the text at `start` has the key and the form of.
+fn Machine.guess_at(edit self, routine: Int, first: Int?, start: Int) -> Guess? {
+  row = try @row_with_key(routine, first, @find_key(routine, start, is_checked: false))
+  if @rows.all[row].is_hidden { return none }
+  _ = try @comparer.compare(@program, @rows, row, @edited, start)
+  Guess { start, row }
 }
 
 // A list that's still in the view keeps its hidden items.
@@ -289,9 +337,8 @@ fn Machine.match_whole(edit self, row: Int, start: Int) -> (Entry, Int)? {
     return (:same(row), start + before.size())
   }
 
-  if @comparer is none { @comparer = Comparer(@program) }
-  edit comparer = @comparer else panic("it's just been made")
-  revision = try comparer.compare(@program, @rows, row, @edited, start)
+  revision = try (@ahead.find(Guess { start, row })
+    else @comparer.compare(@program, @rows, row, @edited, start))
   @mark(row, :whole)
   (
     if revision.replacements.size() == 0 { :same(row) } else { :revised(row, revision) },
@@ -302,19 +349,12 @@ fn Machine.match_whole(edit self, row: Int, start: Int) -> (Entry, Int)? {
 // Returns the row that has the key at `value`, or none if the item is new. `first` is
 // the first row of the old list.
 fn Machine.identify(edit self, routine: Int, parent: Int, first: Int?, value: Span) -> Int? {
-  keys.expect_key(@edited, value.start)
-
-  is_per_list = @program.routines[routine].key?.uniqueness == :within_list
-  row = if is_per_list {
-    @find_in_list(first, value)
-  } else {
-    @rows.find_key(routine, @edited, value)
-  }
-
+  row = @row_with_key(routine, first, value)
   if row is some(known) and @rows.all[known].is_hidden {
     fail Fault { at: value.start, reason: :key_is_hidden }
   }
 
+  is_per_list = @program.routines[routine].key?.uniqueness == :within_list
   is_repeated = match row {
     some(known) => @is_used(known)
     none =>
@@ -323,6 +363,15 @@ fn Machine.identify(edit self, routine: Int, parent: Int, first: Int?, value: Sp
 
   if is_repeated { fail Fault { at: value.start, reason: :repeated_key } }
   row
+}
+
+fn Machine.row_with_key(edit self, routine: Int, first: Int?, value: Span) -> Int? {
+  keys.expect_key(@edited, value.start)
+  if @program.routines[routine].key?.uniqueness == :within_list {
+    return @find_in_list(first, value)
+  }
+
+  @rows.find_key(routine, @edited, value)
 }
 
 fn identity(routine: Int, owner: Int, key: [u8]) -> Identity {

@@ -110,6 +110,12 @@ pub fn Comparer.new(program: Program) -> Comparer {
 
 pub fn Comparer.into_replacements(take self) -> List<Replacement> { take @state.replacements }
 
+// Takes over another comparer's replacements, and returns where they start.
+pub fn Comparer.add_replacements(edit self, replacements: [Replacement]) -> Int {
+  @state.replacements.extend(replacements)
+  @state.replacements.size - replacements.size
+}
+
 // Compares the item at `start` with a shown row.
 pub fn Comparer.compare(
   edit self,
