@@ -324,6 +324,7 @@ fn guess_part(program: Program, menu: [u8], number: Int, seam: Seam, span: Span)
     end = machine.split_items(number, false, start, span.end) catch _ { start }
     if end - start > (best?.menu.size() else 0) {
       _ = machine.view.bytes.pop()
+      machine.records.bytes.shrink_to_fit()
       best = Part {
         menu: Span { start, end },
         view: (take machine.view).finish(),
