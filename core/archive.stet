@@ -16,6 +16,7 @@
 
 import leb128
 import xxh
+import cpu/simd512
 import ./layouts { Layouts, StepId }
 import ./side { Records, Side, put_count }
 import ./vectors
@@ -79,6 +80,7 @@ simd fn Writer.add_items(
   items: Span,
   view_start: Int,
 ) -> Int {
+  simd512.enable()
   field_count = @side.routines[routine].field_count
   var record = items.start, in_view = view_start
   while record < items.end {
@@ -168,7 +170,9 @@ fn seal(lens_checksum: u64, view: [u8], body: [u8]) -> u64 {
 internal data Saved {
   menu_size: Size,
   trailer: [u8],
-  shapes: List<[u8]>,
+  // Spans of `bytes`.
+  shapes: List<Span>,
+  bytes: [u8],
   records: [u8],
   rows: Reader,
 }
@@ -186,10 +190,10 @@ internal fn load(lens_checksum: u64, view: [u8], bytes: [u8]) -> Saved {
 
   menu_size = reader.count()
   trailer = reader.sized().of(reader.bytes)
-  var shapes = List<[u8]>()
-  for _ in 0..reader.count() { shapes.push(reader.sized().of(reader.bytes)) }
+  var shapes = List<Span>()
+  for _ in 0..reader.count() { shapes.push(reader.sized()) }
   records = reader.sized().of(reader.bytes)
-  Saved { menu_size, trailer, shapes, records, rows: reader }
+  Saved { menu_size, trailer, shapes, bytes: reader.bytes, records, rows: reader }
 }
 
 // `gap` is the number of a shape, and `record` and `view` are the offsets where the row's start.

@@ -45,6 +45,7 @@ pub data Routine {
   end: Int,
   field_count: Int,
   register_count: Int,
+  has_lists: Bool,
   key: ItemKey?,
   // The register of the list that has its items, in the routine that has that list.
   list_register: Int,

@@ -227,7 +227,7 @@ fn Machine.match_list(edit self, routine: Int, parent: Int, start: Int) -> (List
   @keep_hidden_items(first)
 
   var expected = @rows.skip_hidden(first)
-  var previous_end = start, compared_size = 0, has_gone_ahead = false
+  var previous_end = start, compared_size = 0, has_gone_ahead = false, surprise_count = 0
   while cursor.next(@edited) {
     if compared_size >= @rows.side.long_list_size / 2
         and not has_gone_ahead
@@ -236,8 +236,12 @@ fn Machine.match_list(edit self, routine: Int, parent: Int, start: Int) -> (List
       @compare_ahead(Guess { start: cursor.at, row: next }, first, previous_end)
     }
 
-    (entry, end) = @match_item(routine, parent, first, expected, cursor.at)
+    // An item usually follows the one that it followed before, and then its key isn't needed. But
+    // once two in a row haven't, trying that is more likely to be a waste.
+    guess = if surprise_count < 2 { expected } else { none }
+    (entry, end) = @match_item(routine, parent, first, guess, cursor.at)
     row = entry.row()
+    surprise_count = if row == expected { 0 } else { surprise_count + 1 }
     is_same = is_same and entry is :same(_) and row == expected
     if row is some(known) { expected = @rows.skip_hidden(@rows.next_item(known)) }
     is_intact = entry is :same(same) and end - cursor.at == @rows.all[same].view.size()
@@ -308,7 +312,6 @@ fn Machine.match_item(
   expected: Int?,
   start: Int,
 ) -> (Entry, Int) {
-  // An item usually follows the one that it followed before, and then its key isn't needed.
   if expected is some(guess) and @match_whole(guess, start) is some(matched) { return matched }
 
   {

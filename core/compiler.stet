@@ -50,6 +50,7 @@ fn add_routine(edit program: Program, job: Job, edit jobs: List<Job>) {
     end: program.code.size,
     field_count: in_view.size,
     register_count,
+    has_lists: fields.any(field => field.items is not none),
     key,
     list_register: job.list_register,
   })

@@ -306,7 +306,7 @@ fn Machine.seam(self, first_record: Int) -> Seam {
   }
 
   Seam {
-    text: concat([ending, opening, layouts.text_of(layouts.path(first.shape)[0])]),
+    text: concat([ending, opening, layouts.text_of(layouts.first_step(first.shape))]),
     item_end: ending.size,
   }
 }

@@ -258,27 +258,33 @@ fn Layouts.find_or_add(edit self, step: Step, text: [u8]) -> StepId {
   id
 }
 
-// Returns the steps of the object that ends with `last`, in order.
-pub fn Layouts.path(self, last: StepId) -> List<StepId> {
-  var path = List<StepId>(), id = last
+// Returns the text of the object that ends with `last`, with a 0 for each value and no items.
+pub fn Layouts.shape(self, last: StepId) -> List<u8> {
+  var size = 1, id = last
   while @steps[id].kind != :root {
-    path.push(id)
+    size += @steps[id].size_in_shape()
     id = @steps[id].parent
   }
 
-  path.reverse()
-  path
-}
-
-// Returns the text of the object that ends with `last`, with a 0 for each value and no items.
-pub fn Layouts.shape(self, last: StepId) -> List<u8> {
-  var shape: List<u8> = ['{']
-  for id in @path(last) {
-    shape.extend(@text_of(id))
-    if @steps[id].kind is :shown | :hidden { shape.push('0') }
+  var shape = List.filled(size, u8('0'))
+  shape[0] = '{'
+  id = last
+  while @steps[id].kind != :root {
+    size -= @steps[id].size_in_shape()
+    shape[size..][..@steps[id].text.size()].copy_from(@text_of(id))
+    id = @steps[id].parent
   }
 
   shape
+}
+
+fn Step.size_in_shape(self) -> Int { @text.size() + Int(@kind is :shown | :hidden) }
+
+// Returns the first step of the object that ends with `last`.
+pub fn Layouts.first_step(self, last: StepId) -> StepId {
+  var id = last
+  while @steps[@steps[id].parent].kind != :root { id = @steps[id].parent }
+  id
 }
 
 // Returns the comma and the spaces before an item.

@@ -22,6 +22,10 @@ fn Layouts.read(edit self, text: Str) -> StepId {
   id
 }
 
+fn Layouts.path(self, last: StepId) -> List<StepId> {
+  if @steps[last].kind == :root { [] } else { @path(@steps[last].parent) + [last] }
+}
+
 test "a step runs from one value to the next, through inner objects and nulls" {
   var layouts = Layouts(program(), :menu)
   last = layouts.read(`{"options": null, "pricing": {"baht": 5, "x": [1]}, "id": 1 }`)

@@ -1,11 +1,20 @@
 // Joins a view and its saved side record into the menu that they came from, without the original.
 
 import hint
+import cpu/simd512
 import ./archive { BadSideRecord, Reader, Saved, SavedRow }
 import ./bytecode { Program }
-import ./layouts { Layouts, StepId }
 import ./span { Span }
+import ./syntax { Cursor }
 import ./vectors
+
+// A shape is parsed into pieces when it's first used. `text` is a span of the saved bytes.
+data Piece { text: Span, then: Filling }
+
+type Filling = field(u32) | hidden | items(u32) | nothing
+
+// A routine, and the span of `Machine.pieces` that a shape has for it.
+data Parsed { routine: Int, pieces: Span }
 
 type Machine {
   program: read Program,
@@ -16,12 +25,10 @@ type Machine {
   row: SavedRow?,
   // Where the fields of each object that's being restored are in the view, outermost first.
   fields: List<Span> = [],
-  // Each shape is parsed once for each routine that has it, into a span of `steps`.
-  layouts: Layouts,
-  steps: List<StepId> = [],
-  paths: Map<(Int, Int), Span> = Map(),
-  // For each shape, the routine that had it last, and its path.
-  last_paths: List<(Int, Span)?>,
+  pieces: List<Piece> = [],
+  // For each shape, how its first routine parsed it. The few that have several are also in the map.
+  parsed: List<Parsed?>,
+  parsed_again: Map<(Int, Int), Span> = Map(),
 }
 
 internal fn run(program: Program, take saved: Saved, view: [u8]) -> List<u8> {
@@ -29,8 +36,7 @@ internal fn run(program: Program, take saved: Saved, view: [u8]) -> List<u8> {
     program,
     view,
     row: saved.rows.row_after(SavedRow {}),
-    layouts: Layouts(program, :menu),
-    last_paths: List.filled(saved.shapes.size, none),
+    parsed: List.filled(saved.shapes.size, none),
     saved,
   }
 
@@ -42,9 +48,14 @@ internal fn run(program: Program, take saved: Saved, view: [u8]) -> List<u8> {
 
 // Restores rows for as long as they're this routine's, which is to the end of their list.
 simd fn Machine.restore_items(edit self, routine: Int) {
+  simd512.enable()
+  bytes = @saved.bytes
+  field_count = @program.routines[routine].field_count
+  first_field = @fields.size
+  @fields.grow_by(field_count, Span { start: 0, end: 0 })
   while (copy @row) is some(row) and row.routine == routine {
     @row = @saved.rows.row_after(row)
-    @menu.extend(@saved.shapes[row.gap])
+    vectors.append(edit @menu, bytes, @saved.shapes[row.gap])
 
     var record = Reader { bytes: @saved.records, at: row.record }
     if row.is_hidden {
@@ -52,52 +63,91 @@ simd fn Machine.restore_items(edit self, routine: Int) {
       continue
     }
 
-    path = @path(routine, record.count())
-    first_field = @fields.size
-    for _ in 0..@program.routines[routine].field_count {
+    pieces = @pieces_of(routine, record.count())
+    for edit field in @fields[first_field..] {
       size = record.count()
       start = if size == 0 { 0 } else { row.view + record.count() }
-      @fields.push(Span { start, end: start + size })
+      field = Span { start, end: start + size }
     }
 
-    @menu.push('{')
-    for at in path.start..path.end {
-      step = @layouts.steps[@steps[at]]
-      vectors.append(edit @menu, @layouts.texts, step.text)
-      match step.kind {
-        :shown => vectors.append(edit @menu, @view, @fields[first_field + step.register])
+    for at in pieces.start..pieces.end {
+      vectors.append(edit @menu, bytes, @pieces[at].text)
+      match @pieces[at].then {
+        :field(register) => vectors.append(edit @menu, @view, @fields[first_field + register])
         :hidden => vectors.append(edit @menu, record.bytes, record.sized())
 
         // allow(may-not-terminate): it only goes as deep as the lens's plan does.
-        :list => @restore_items(step.item_routine)
-        :root | :item | :end => {}
+        :items(inner) => @restore_items(inner)
+        :nothing => {}
       }
     }
-
-    @fields.truncate(first_field)
   }
+
+  @fields.truncate(first_field)
 }
 
-inline fn Machine.path(edit self, routine: Int, shape: Int) -> Span {
-  if @last_paths[shape] is some((last_routine, path)) and last_routine == routine { return path }
+inline fn Machine.pieces_of(edit self, routine: Int, shape: Int) -> Span {
+  if @parsed[shape] is some(parsed) and parsed.routine == routine { return parsed.pieces }
 
-  path = copy @paths.get((routine, shape)) else @parse_shape(routine, shape)
-  @last_paths[shape] = (routine, path)
-  path
+  hint.cold_path()
+  copy @parsed_again.get((routine, shape)) else @parse(routine, shape)
 }
 
-fn Machine.parse_shape(edit self, routine: Int, shape: Int) -> Span {
+fn Machine.parse(edit self, routine: Int, shape: Int) -> Span {
   hint.no_inline()
-  text = @saved.shapes[shape]
-  start = @steps.size
-  var id = layouts.members_root(routine), at = 1
-  while @layouts.steps[id].kind != :end {
-    id = @layouts.next(@program, id, text, at) catch _ { fail BadSideRecord {} }
-    at += @layouts.text_of(id).size + Int(@layouts.steps[id].kind is :shown | :hidden)
-    @steps.push(id)
+  Span { start, end } = @saved.shapes[shape]
+  first = @pieces.size
+  var copied = start
+  _ = @parse_block(@program.routines[routine].menu, start, edit copied) catch _ {
+    fail BadSideRecord {}
   }
 
-  path = Span { start, end: @steps.size }
-  @paths[(routine, shape)] = path
-  path
+  @pieces.push(Piece { text: Span { start: copied, end }, then: :nothing })
+
+  pieces = Span { start: first, end: @pieces.size }
+  if @parsed[shape] is none {
+    @parsed[shape] = Parsed { routine, pieces }
+  } else {
+    @parsed_again[(routine, shape)] = pieces
+  }
+
+  pieces
+}
+
+// Adds a piece for each value of the object at `start`, and returns the object's end. `copied` is
+// where the next piece's text starts.
+fn Machine.parse_block(edit self, block: Int, start: Int, edit copied: Int) -> Int {
+  bytes = @saved.bytes
+  var cursor = Cursor.in_object(bytes, start)
+  while cursor.next(bytes) {
+    member = @program.find_shown(block, cursor.name.of(bytes))
+    at = cursor.at
+    match (member, bytes[at]) {
+      // allow(may-not-terminate): it only goes as deep as the lens's plan does.
+      (some(address), '{') => cursor.at = @parse_block(address + 1, at, edit copied)
+      (some(_), 'n') => cursor.at += "null".size
+      (some(address), '[') => {
+        @pieces.push(Piece {
+          text: Span { start: copied, end: at + 1 },
+          then: :items(@program.code[address].operand),
+        })
+
+        copied = at + 1
+        cursor.at = syntax.skip_space(bytes, at + 1) + 1
+      }
+      else => {
+        then: Filling = if member is some(address) {
+          :field(@program.code[address].register)
+        } else {
+          :hidden
+        }
+
+        @pieces.push(Piece { text: Span { start: copied, end: at }, then })
+        copied = at + 1
+        cursor.at += 1
+      }
+    }
+  }
+
+  cursor.at
 }

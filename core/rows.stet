@@ -160,25 +160,35 @@ fn Rows.key_at(self, row: Int, offset: Int) -> [u8] {
 // Returns the innermost object around an offset of the menu, but doesn't look into a hidden one.
 fn Rows.find_offset(edit self, offset: Int) -> Int {
   var row = 0
-  while not @all[row].is_hidden {
+  while not @all[row].is_hidden and @program.routines[@all[row].routine].has_lists {
     items = @open(row)
-    item =
-      items.start + @all[items.start..items.end].partition_point(each => each.menu.end <= offset)
-    if item == items.end or offset < @all[item].menu.start { break }
-    row = item
+    row = items.start + (item_around(@all[items.start..items.end], offset) else break)
   }
 
   row
+}
+
+// Items are much alike in size, so the search starts where this one would be if they were equal.
+fn item_around(items: [Row], offset: Int) -> Int? {
+  all = Span { start: (try items.first()).menu.start, end: items[items.size - 1].menu.end }
+  if not (all.start <= offset < all.end) { return none }
+
+  var low = Int(i128(offset - all.start) * i128(items.size) / i128(all.size())), high = low + 1
+  while offset < items[low].menu.start { low = max(low - (high - low), 0) }
+  while offset >= items[high - 1].menu.end { high = min(high + (high - low), items.size) }
+  found = low + items[low..high].partition_point(item => item.menu.end <= offset)
+  if offset < items[found].menu.start { none } else { found }
 }
 
 // For a routine whose keys are unique in the menu, returns the item that has this key, or the
 // hidden item around it.
 pub fn Rows.find_key(edit self, routine: Int, text: [u8], key: Span) -> Int? {
   table = @side.keys[routine] else panic("each such routine has a table")
+  var row = 0, checked = -1
   offset = try table.find(text, key, at => {
-    row = @find_offset(at)
+    (row, checked) = (@find_offset(at), at)
     values.same(@key_at(row, at), key.of(text))
   })
 
-  @find_offset(offset)
+  if offset == checked { row } else { @find_offset(offset) }
 }

@@ -97,10 +97,18 @@ fn Records.put_any_word(edit self, at: Int, number: Int) {
 
 inline fn Records.words<count>(self, at: Int) -> [Size; count] {
   room = @bytes[at..][..count * word_size]
-  var words = [Size(0); count]
+  var words = [Size(0); count], bits: u16 = 0
   for k in 0..count {
     word = room.load_le16(k * word_size)
-    words[k] = if word == wide_mark { @wide_word(at + k * word_size) } else { word }
+    words[k] = word
+    bits |= word
+  }
+
+  if bits == wide_mark {
+    hint.cold_path()
+    for k in 0..count {
+      if words[k] == wide_mark { words[k] = @wide_word(at + k * word_size) }
+    }
   }
 
   words
