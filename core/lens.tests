@@ -2,7 +2,7 @@
 
 import json
 import ./plan { Plan }
-import /tests/generate { Maker, plan_for }
+import /tests/generate { Maker, escaped, plan_for }
 import /tests/model
 import /tests/plain/lens as plain
 
@@ -109,4 +109,128 @@ test "a menu that's cut off anywhere is refused as the plain version does it" {
   for size in 0..=menu.size {
     expect expect_same_split(lens, menu[..size], 40) == (size == menu.size)
   }
+}
+
+// The tests from here on take the quick loops to their limits, which generated menus don't reach.
+
+fn odd_lens() -> Lens {
+  choice = Plan().show(["id"]).filter("on", :differs("false"))
+  Plan()
+    .map(
+      "dishes",
+      "id",
+      Plan()
+        .show(["id", "name", "baht"])
+        .map("options", "id", choice, :within_list)
+        .map("sides", "id", choice)
+        .filter("on", :equals("true")),
+    )
+    .compile()
+}
+
+// Returns a menu of like dishes, in which `part` of the 20th is replaced.
+fn odd_menu(part: Str, replacement: Str, count: Int = 30) -> Text {
+  dishes = List.filled_by(count, id => {
+    dish = `{"id":#,"baht":5,"name":"ก","on":true,"note":"x","options":[{"id":1},{"id":2}],`
+      + `"sides":[{"id":"s#","on":true}]}`
+
+    (if id == 20 { dish.replace(part, replacement) } else { dish }).replace("#", "{id}")
+  })
+
+  `{"dishes":[` + dishes.join(",") + "]}"
+}
+
+fn expect_same_answers(lens: Lens, menu: Str) {
+  for long_list_size in [300, 1 << 20] {
+    if not expect_same_split(lens, menu, long_list_size) { continue }
+
+    view = lens.forward(menu).view
+    for edited in [json.pretty(escaped(view, false)), view.replace(`"baht":5`, `"baht":50`)] {
+      expect expect_same_edit(lens, menu, edited, long_list_size) is not none
+    }
+  }
+}
+
+test "one odd dish among like ones gets the plain version's answer" {
+  (part, replacement) = each(
+    (`"on":true,`, `"on":false,`),
+    (`"on":true,`, `"on":1,`),
+    (`"on":true,`, ""),
+    (`,"on":true}`, `,"on":false}`),
+    (`"id":#,`, ""),
+    (`"id":#,`, `"id":true,`),
+    (`"id":#,`, `"id":3.0,`),
+    (`"id":#,`, `"id":3,"id":3,`),
+    (`"s#"`, `"\u00737"`),
+    (`{"id":2}`, `{"id":1e0}`),
+    (`{"id":2}`, `{"id":1},{"id":2,}`),
+    (`[{"id":1},{"id":2}]`, "null"),
+    (`[{"id":1},{"id":2}]`, "[ ]"),
+    (":5", ":5e1"),
+    (":5", ":05"),
+    (":5", ":123456789.5"),
+  )
+
+  expect_same_answers(odd_lens(), odd_menu(part, replacement))
+}
+
+test "of several repeated keys, the refusal is for the one whose item ends first" {
+  menu = odd_menu(`"id":#`, `"id":3`).replace(each(`"s19"`, `"s20"`, `"s21"`), `"s4"`)
+  expect not expect_same_split(odd_lens(), menu + each("", "x"), each(300, 1 << 20))
+}
+
+test "values and objects can outgrow a vector, a buffer and a word" {
+  set_time_limit(120s)
+
+  long = `"` + "a".repeat(each(126, 127, 4200, 8000, 8700, 65_533, 70_000)) + `"`
+  (part, replacement) = each(
+    (`"ก"`, long),
+    (`"x"`, long),
+    (`"ก","on":true`, long + `,"on":false`),
+    (`{"id":#`, " ".repeat(long.size) + `{"id":#`),
+  )
+
+  expect_same_answers(odd_lens(), odd_menu(part, replacement))
+}
+
+test "a run can fill its buffers with views, records or keys" {
+  set_time_limit(120s)
+
+  tiny = List.filled_by(600, id => `{"id":` + "{id}}")
+  long_name = Plan().show(["id"]).rename("id", "n".repeat(100))
+  expect_same_answers(odd_lens(), odd_menu("?", "", count: 150))
+  expect_same_answers(
+    odd_lens(),
+    `{"dishes":[{"id":1,"on":true,"sides":[` + tiny.join(",") + "]}]}",
+  )
+  expect_same_answers(
+    Plan().map("dishes", "n".repeat(100), long_name).compile(),
+    `{"dishes":[` + tiny.join(",") + "]}",
+  )
+}
+
+test "an item can have many fields" {
+  names = List.filled_by(each(9, 10, 40, 41), n => "f{n}")
+  lens = Plan().map("dishes", "f0", Plan().show(names.map(name => name[..]))).compile()
+  dishes = List.filled_by(30, id => {
+    "\{"
+      + names.filter(name => name != "f{id % 3 + 7}").map(name => "\"{name}\":{id}").join(",")
+      + "}"
+  })
+
+  expect_same_answers(lens, `{"dishes":[` + dishes.join(",") + "]}")
+}
+
+test "lists can nest deeper than the quick loops follow" {
+  var plan = Plan().show(["id", "baht"]), inside = `"baht":5`
+  for _ in 0..each(8, 9, 10) {
+    plan = Plan().show(["id"]).map("in", "id", plan, :within_list)
+    inside = `"in":[{"id":1,` + inside + "}]"
+  }
+
+  dishes = List.filled_by(12, id => `{"id":` + "{id},{inside}}")
+  expect_same_answers(
+    Plan().map("dishes", "id", plan).compile(),
+    `{"dishes":[` + dishes.join(",") + "]}",
+  )
 }

@@ -34,3 +34,9 @@ test "neighboring spans become one piece" {
 test "another menu is refused" {
   expect empty_patch().apply(each("", "0123456780", "01234567890")) fails StaleMenu {}
 }
+
+test "another menu is refused even if the patch would cut one of its characters" {
+  var patch = empty_patch()
+  patch.keep(Span { start: 0, end: 1 })
+  expect patch.apply("ก3456789") fails StaleMenu {}
+}
