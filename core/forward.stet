@@ -41,7 +41,7 @@ internal fn run(
   menu: [u8],
   long_list_size: Int = usual_long_list_size,
 ) -> (Text, Side) {
-  tested claim if succeeds {
+  claim if succeeds {
     result.1.menu_size == menu.size and result.1.menu_checksum == checksum.of(menu)
   }
 

@@ -81,8 +81,8 @@ pub fn Patch.rebuilt_size(self) -> Int { @new_text.size + @kept_in_changes }
 
 // Returns the edited menu, given the original.
 pub fn Patch.apply(self, menu: Str) -> Text fails StaleMenu {
-  tested claim fails == (menu.size != @menu_size or checksum.of(menu) != @menu_checksum)
-  tested claim if succeeds { result.bytes == @output(menu) }
+  claim fails == (menu.size != @menu_size or checksum.of(menu) != @menu_checksum)
+  claim if succeeds { result.bytes == @output(menu) }
 
   if menu.size != @menu_size { fail StaleMenu {} }
 
@@ -102,8 +102,13 @@ pub fn Patch.apply(self, menu: Str) -> Text fails StaleMenu {
 // Joining texts needs no second look at the menu's UTF-8, which would take longer than the copy. It
 // returns false if a piece would cut a character, as it may in the wrong menu.
 fn Patch.join(self, menu: Str, edit out: Text) -> Bool {
+  require menu.size == @menu_size, out.size == 0
+  claim if result { out.bytes == @output(menu) }
+
   new_text = @new_text.utf8() else return false
-  for piece in @pieces {
+  for count, piece in @pieces {
+    invariant out.bytes == joined(@pieces[..count], menu, @new_text)
+
     source = if piece.is_new { new_text } else { menu }
     out.add(source.slice(piece.span.start, piece.span.end) else return false)
   }

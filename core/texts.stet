@@ -9,6 +9,8 @@ pub const large_size = 2 * huge_page_size
 // Returns an empty text with this capacity. The system clears each new page when it's first written
 // to, which is most of the cost of a large copy, so that's done here on all cores.
 pub fn with_room(size: Int) -> Text {
+  claim result.size == 0
+
   var bytes = List<u8>()
   if size < large_size {
     bytes.reserve_exact(size)
