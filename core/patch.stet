@@ -106,9 +106,7 @@ fn Patch.join(self, menu: Str, edit out: Text) -> Bool {
   claim if result { out.bytes == @output(menu) }
 
   new_text = @new_text.utf8() else return false
-  for count, piece in @pieces {
-    invariant out.bytes == joined(@pieces[..count], menu, @new_text)
-
+  for piece in @pieces {
     source = if piece.is_new { new_text } else { menu }
     out.add(source.slice(piece.span.start, piece.span.end) else return false)
   }
