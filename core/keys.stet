@@ -1,8 +1,6 @@
 // Finds repeated keys in a menu, and later finds an item by its key. A key is stored as just its
 // hash and its offset in the menu, and its text is only read when two hashes agree.
 
-import arrays
-import hint
 import masks
 import xxh
 import ./refusal { Fault }
@@ -32,12 +30,10 @@ pub inline fn hash(text: [u8], start: Int, size: Int) -> u64 {
     if unusual.trailing_zeros() >= size { return hash_short(text[start..], size) }
   }
 
-  hint.cold_path()
   hash_any(text, start, size)
 }
 
-const byte_masks: [u8; 2 * short_size] =
-  arrays.filled_by(at => if at < short_size { u8(0xff) } else { 0 })
+const byte_masks = concat([[u8(0xff); short_size], [u8(0); short_size]])
 
 // Hashes the first `size` bytes.
 inline fn hash_short(bytes: [u8], size: Int) -> u64 {
@@ -52,7 +48,6 @@ inline fn hash_short(bytes: [u8], size: Int) -> u64 {
 
 // Hashes a value's usual spelling: a string without escapes, or a whole number in plain digits.
 fn hash_any(text: [u8], start: Int, size: Int) -> u64 {
-  hint.no_inline()
   value = text[start..][..size]
   expect_key(text, start)
   if value[0] == '"' and not value.has('\\') { return hash_bytes(value) }

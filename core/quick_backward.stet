@@ -2,7 +2,6 @@
 // the same items in the same order, however it's spelled. It never refuses anything: if the item
 // differs in any other way than in its values, it's left to changes.stet.
 
-import hint
 import cpu/simd512
 import ./bytecode { Program }
 import ./layouts { Layouts, StepId, gap_root, members_root }
@@ -255,7 +254,6 @@ simd fn follow(edit state: State, entries: [Entry<Action>], texts: Texts) -> Sto
 
       var new_size = respelling.same_value_size(view, start, size, edited, at)
       if new_size == 0 {
-        hint.cold_path()
         new_size = compare_value(edit state, texts, action, at) else return :differs
       }
 
@@ -372,12 +370,10 @@ inline fn list_records(texts: Texts, record: u16, action: Action) -> (u16, u16) 
     }
   }
 
-  hint.cold_path()
   any_list_records(texts, record, action)
 }
 
 fn any_list_records(texts: Texts, record: u16, action: Action) -> (u16, u16) {
-  hint.no_inline()
   var rest = texts.contents(record, action.routine)
   while texts.all_records.next_list(edit rest) is some((routine, items)) {
     if routine == action.item_routine {
@@ -395,7 +391,6 @@ fn Texts.contents(self, record: u16, routine: Int) -> Span {
 
 // Compares a value that may have changed, and returns its size in the edited view.
 fn compare_value(edit state: State, texts: Texts, action: Action, at: Int) -> Int? {
-  hint.no_inline()
   edited = Span { start: at, end: vectors.skip_value(texts.edited, at) catch _ { return none } }
   field = texts.all_records.field(texts.record + state.place.record, action.register)
   value = edited.of(texts.edited)

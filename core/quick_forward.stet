@@ -1,7 +1,6 @@
 // Splits a run of small items whose steps are all known, as forward.stet would. It never refuses
 // anything: it stops before an item that has something new, unusual or wrong in it.
 
-import hint
 import cpu/simd512
 import ./bytecode { Program }
 import ./keys { Key, Pending }
@@ -273,7 +272,6 @@ simd fn fill(
       in_view = buffers.write_joint(action, in_view)
       var size: Int = copy_short_value(edit buffers.view[in_view..], text[at..])
       if size == 0 {
-        hint.cold_path()
         size = copy_any_value(edit buffers.view[in_view..], text, at) else return false
       }
 
@@ -292,7 +290,6 @@ simd fn fill(
         buffers.records[in_records] = u8(size)
         in_records += 1 + size
       } else {
-        hint.cold_path()
         (size, in_records) =
           copy_any_hidden(edit buffers.records, in_records, text, at) else return false
       }
@@ -488,7 +485,6 @@ inline fn copy_short_value(edit out: [u8], text: [u8]) -> vectors.ShortSize {
 }
 
 fn copy_any_value(edit out: [u8], text: [u8], start: Int) -> u16? {
-  hint.no_inline()
   size = (vectors.skip_value(text, start) catch _ { return none }) - start
   if size > out.size { return none }
   out[..size].copy_from(text[start..][..size])
@@ -497,7 +493,6 @@ fn copy_any_value(edit out: [u8], text: [u8], start: Int) -> u16? {
 
 // Returns the value's size, and where it ends in the records.
 fn copy_any_hidden(edit records: [u8], at: Int, text: [u8], start: Int) -> (u16, u16)? {
-  hint.no_inline()
   size = try copy_any_value(edit records[at + 2..], text, start)
   if size < 0x80 {
     records[at] = u8(size)
@@ -515,18 +510,15 @@ inline fn passes(program: Program, action: Action, value: [u8]) -> Bool {
     return if value[0] == 't' { action.passes_true } else { action.passes_false }
   }
 
-  hint.cold_path()
   passes_any(program, action, value)
 }
 
 fn passes_any(program: Program, action: Action, value: [u8]) -> Bool {
-  hint.no_inline()
   program.passes_all(action.routine, action.register, value)
 }
 
 // Writes the object that `text` has after its gap, and returns where that ends.
 fn hide(edit records: [u8], at: Int, text: [u8]) -> u16? {
-  hint.no_inline()
   object = text[text.find_or_end('{')..]
   if at + object.size > records.size { return none }
   records[at..][..object.size].copy_from(object)
@@ -535,7 +527,6 @@ fn hide(edit records: [u8], at: Int, text: [u8]) -> u16? {
 
 // Writes the view's last object again, with its fields in the view's order, and returns its end.
 simd fn put_in_order(edit buffers: Buffers, recipes: Recipes, step: StepId, end: Int) -> u16? {
-  hint.no_inline()
   start = Int(buffers.item.view)
   moves = recipes.all[step].moves
   var at = end

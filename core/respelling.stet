@@ -1,7 +1,5 @@
 // Recognizes in vectors the commonest way that an app respells a value: by escaping its Thai text.
 
-import arrays
-import hint
 import masks
 import cpu/simd512
 import ./vectors { common_size, fits, width }
@@ -49,7 +47,6 @@ pub inline fn same_value_size(view: [u8], start: Int, size: u16, edited: [u8], a
 // Takes turns at passing over bytes that are the same, and characters that are escaped.
 simd fn mixed_size(view: [u8], start: Int, size: u16, edited: [u8], at: Int) -> Int {
   simd512.enable()
-  hint.no_inline()
   var old_at = start, new_at = at
   while view[start] == '"' and fits(view, old_at) and fits(edited, new_at) {
     common = common_size(view[old_at..], edited[new_at..])
@@ -67,12 +64,17 @@ simd fn mixed_size(view: [u8], start: Int, size: u16, edited: [u8], at: Int) -> 
 
 const escapes_per_vector = width / 6
 
-// For each byte of a run of escapes such as \u0e01, a table says where to find it. `first` and
-// `second` are offsets in the characters' UTF-8, and the rest are masks.
-fn for_each_place(values: [u8; 6]) -> [u8; width] { arrays.filled_by(k => values[k % 6]) }
+// Makes a table with a value for each byte of a run of escapes such as \u0e01. The values go up by
+// `step` from one escape to the next.
+fn for_each_place(values: [u8; 6], step: u8 = 0) -> [u8; width] {
+  var table = [u8(0); width]
+  for k in 0..6 * escapes_per_vector { table[k] = values[k % 6] + step * u8(k / 6) }
+  table
+}
 
-const first: [u8; width] = arrays.filled_by(k => u8(k / 6 * 3 + [0, 0, 0, 1, 1, 2][k % 6]) & 31)
-const second: [u8; width] = arrays.filled_by(k => u8(k / 6 * 3 + 2) & 31)
+// A digit's bits come from these two offsets in the characters' UTF-8. The other tables are masks.
+const first = for_each_place([0, 0, 0, 1, 1, 2], step: 3)
+const second = for_each_place([2, 2, 2, 2, 2, 2], step: 3)
 const low_bits = for_each_place([0, 0, 0x0f, 0, 0, 0x0f])
 const middle_bits = for_each_place([0, 0, 0, 0x0f, 0, 0])
 const upper_half = for_each_place([0, 0, 0, 0, 0x0c, 0])
@@ -80,7 +82,10 @@ const lower_half = for_each_place([0, 0, 0, 0, 0x03, 0])
 const digit_mask = for_each_place([0, 0, 0xff, 0xff, 0xff, 0xff])
 const marks = for_each_place(['\\', 'u', 0, 0, 0, 0])
 const lead_mask = for_each_place([0xf0, 0, 0, 0, 0, 0])
-const hex_digits: [u8; 16] = arrays.filled_by(k => "0123456789abcdef"[k])
+
+const hex_digits: [u8; 16] = [
+  '0', '1', '2', '3', '4', '5', '6', '7', '8', '9', 'a', 'b', 'c', 'd', 'e', 'f',
+]
 
 // Returns how many bytes of `escaped` agree with the escapes of the three-byte characters that
 // `text` starts with. Only the first `escapes_per_vector` of them count.

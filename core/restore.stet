@@ -1,6 +1,5 @@
 // Joins a view and its saved side record into the menu that they came from, without the original.
 
-import hint
 import cpu/simd512
 import ./archive { BadSideRecord, Reader, Saved, SavedRow }
 import ./bytecode { Program }
@@ -89,12 +88,10 @@ simd fn Machine.restore_items(edit self, routine: Int) {
 inline fn Machine.pieces_of(edit self, routine: Int, shape: Int) -> Span {
   if @parsed[shape] is some(parsed) and parsed.routine == routine { return parsed.pieces }
 
-  hint.cold_path()
   copy @parsed_again.get((routine, shape)) else @parse(routine, shape)
 }
 
 fn Machine.parse(edit self, routine: Int, shape: Int) -> Span {
-  hint.no_inline()
   Span { start, end } = @saved.shapes[shape]
   first = @pieces.size
   var copied = start

@@ -10,7 +10,6 @@
 // record is a size, or an offset from the start of its own object. So it's usually small, and stays
 // right when the object is moved.
 
-import hint
 import leb128
 import ./bytecode { Program, Routine }
 import ./keys
@@ -84,13 +83,11 @@ inline fn Records.put_words<count>(edit self, at: Int, words: [Int; count]) {
     edit room = @bytes[at..][..count * word_size]
     for k in 0..count { room.store_le16(k * word_size, u16.wrap(words[k])) }
   } else {
-    hint.cold_path()
     for k in 0..count { @put_any_word(at + k * word_size, words[k]) }
   }
 }
 
 fn Records.put_any_word(edit self, at: Int, number: Int) {
-  hint.no_inline()
   @bytes.store_le16(at, u16(min(number, wide_mark)))
   if number >= wide_mark { @wide[at] = number }
 }
@@ -105,7 +102,6 @@ inline fn Records.words<count>(self, at: Int) -> [Size; count] {
   }
 
   if bits == wide_mark {
-    hint.cold_path()
     for k in 0..count {
       if words[k] == wide_mark { words[k] = @wide_word(at + k * word_size) }
     }
@@ -114,10 +110,7 @@ inline fn Records.words<count>(self, at: Int) -> [Size; count] {
   words
 }
 
-fn Records.wide_word(self, at: Int) -> Size {
-  hint.no_inline()
-  @wide[at]
-}
+fn Records.wide_word(self, at: Int) -> Size { @wide[at] }
 
 const zeros = [u8(0); vectors.width]
 

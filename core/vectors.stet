@@ -2,7 +2,6 @@
 // cost no branches. Near the end of a text, or at anything unusual, each falls back on plain code.
 // They're only fast inside a `simd fn`.
 
-import hint
 import masks
 import cpu/simd512
 import ./span { Span }
@@ -59,10 +58,7 @@ inline fn string_size(block: [u8], opening: u64) -> Int {
 
   quotes = masks.bitmask_x64(k => block[k] == '"') ^ opening
   others = masks.bitmask_x64(k => block[k] == '\\' or block[k] < ' ')
-  if others & (quotes ^ (quotes -% 1)) != 0 {
-    hint.cold_path()
-    return 0
-  }
+  if others & (quotes ^ (quotes -% 1)) != 0 { return 0 }
 
   quotes.trailing_zeros() + 1
 }
@@ -71,7 +67,6 @@ inline fn string_size(block: [u8], opening: u64) -> Int {
 pub simd fn skip_value(text: [u8], start: Int) -> Int {
   require 0 <= start <= text.size
 
-  hint.no_inline()
   if syntax.peek(text, start) == '"' {
     var at = start + 1
     while at <= text.size - width {

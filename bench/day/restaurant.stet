@@ -1,6 +1,5 @@
 // Makes up a restaurant's menu, and plays the app that edits its view.
 
-import arrays
 import random
 
 const section_size = 50
@@ -46,8 +45,12 @@ fn Restaurant.new_dish(edit self) -> Dish {
     name: @phrase(2, 4),
     baht: u16(@rng.between(8, 60) * 5),
     option_count: u8(@rng.below(5)),
-    options: arrays.map([0; 4], _ => Option { name: @phrase(1, 1), baht: u8(@rng.below(7) * 5) }),
+    options: [@new_option(), @new_option(), @new_option(), @new_option()],
   }
+}
+
+fn Restaurant.new_option(edit self) -> Option {
+  Option { name: @phrase(1, 1), baht: u8(@rng.below(7) * 5) }
 }
 
 fn Phrase.write(self, edit out: Text, spelling: Spelling) {
