@@ -1,5 +1,6 @@
 // Times a day of a delivery app's edits, for many small menus and one chain's. Only the package's
-// calls are timed, and each answer is checked.
+// calls are timed, and the answers are checked. For a shorter day, pass the number of restaurants
+// and the number of the chain's dishes.
 
 import lenses { Lens, Plan }
 import random
@@ -65,11 +66,25 @@ fn edits(seed: Int) -> List<(Edit, Spelling)> {
 
 fn milliseconds(time: Duration) -> Text { (time.float_seconds() * 1000.0).to_fixed(0).pad_start(8) }
 
-fn main() {
+fn sizes() -> (Size, Size)? {
+  match Env.args() {
+    [] => (1000, 100_000)
+    [restaurants, dishes] =>
+      (try Size.of(try restaurants.to_int()), try Size.of(try dishes.to_int()))
+    else => none
+  }
+}
+
+fn main() -> u8 {
+  (restaurant_count, chain_size) = sizes() else {
+    Log.line("usage: day [RESTAURANTS DISHES]")
+    return 2
+  }
+
   lens = menu_lens()
   var rng = random.new(0), small = Day {}, chain = Day {}
-  for seed in 1..=1000 { small.serve(lens, seed, rng.between(50, 400)) }
-  chain.serve(lens, 0, 100_000)
+  for seed in 1..=restaurant_count { small.serve(lens, seed, rng.between(50, 400)) }
+  chain.serve(lens, 0, max(chain_size, 1))
 
   Console.print("ms              small   chain")
   var total = 0s
@@ -81,4 +96,5 @@ fn main() {
 
   Console.print("total        {milliseconds(total)}")
   Console.print("digest {(small.digest ^ chain.digest).hex(16)}")
+  0
 }
