@@ -62,25 +62,29 @@ A key has to be unique in all the lists that its `map` covers, so a dish that mo
 An app can parse the view and write it again in its own way. Spacing, escapes, the order of an object's members and the spelling of a number don't count as edits. Deleting a dish deletes its hidden fields, and so does changing its key.
 
 ## How it works
-Each kind of object compiles to a routine with two blocks of instructions, which name the same registers. Running forward matches the menu block and builds the view block, and running backward does the opposite. Both work directly on the JSON's bytes. The side record stores each distinct layout of an object once. Going backward, an item whose bytes haven't changed is compared but not parsed, and the patch just refers to its place in the menu.
+Each kind of object compiles to a routine with two blocks of instructions, which name the same registers. Running forward matches the menu block and builds the view block, and running backward does the opposite. Both work directly on the JSON's bytes.
 
-bench/main.stet gave these times on one core, for 100,000 dishes in 38 MB. The view was 10 MB and the side record 13 MB. A million dishes took 10 to 15 times as long.
+A call learns the text between one value and the next the first time that it sees it, and after that recognizes it with one vector comparison. The side record stores each distinct layout of an object once. Going backward, an item whose bytes haven't changed is compared but not parsed, and the patch just refers to its place in the menu. A list of more than 256 KB is handled on several cores.
 
-| Call | Time |
-|-|-:|
-| `forward` | 127 ms |
-| `backward`, with one price changed (440 bytes rebuilt) | 2 ms |
-| `backward`, with one price changed and the whole view spaced anew | 83 ms |
-| `backward`, with each section's dishes reversed | 30 ms |
-| `backward`, with every price changed | 196 ms |
-| `apply` | 21 ms |
+bench/day/main.stet plays a day of edits: 1,000 menus of 50 to 400 dishes and a chain's menu of 100,000 (49 MB), each saved and restored once and then edited 20 times. Half of the edited views are respelled. It gave these times for one call on a shared machine with four cores, where they vary by a fifth from run to run. The whole day took 4.4 s, or about 6 s on one core, and the program peaked at 210 MB.
+
+| Call | A small menu | The chain's |
+|-|-:|-:|
+| `forward` | 95 µs | 23 ms |
+| `backward`, in the view's own spelling | 22 µs | 6 ms |
+| `backward`, respelled | 65 µs | 9 ms |
+| `apply` | 10 µs | 19 ms |
+| `side_record` | 80 µs | 32 ms |
+| `restore` | 110 µs | 52 ms |
+
+Learning doesn't pay if no two dishes are laid out alike, and then `forward` is over ten times slower. bench/unusual.stet times that and other odd menus, and bench/main.stet times single edits.
 
 ## What's proved, and what's tested
 Proved, for calls that don't panic:
 - If a lens accepts a menu, putting back the very same view text is accepted, rebuilds nothing and gives the menu byte for byte.
 - A patch gives exactly the spans and the new text that were put in it, in order. It refuses a menu exactly when its size or checksum differs from the one that the patch records. Choosing what to put in a patch is only tested.
 
-The JSON scanner is also proved never to read outside its text, given a starting offset inside it.
+The plain JSON scanner (core/syntax.stet) is also proved never to read outside its text, given a starting offset inside it. That the vector code agrees with it is only tested.
 
 Everything else is only tested, mostly by running generated lenses, menus and edits against a plain model (tests/laws.tests):
 - A view that was only respelled gives the original bytes, and so does `restore`.
@@ -88,5 +92,7 @@ Everything else is only tested, mostly by running generated lenses, menus and ed
 - An accepted edit appears unchanged in the next view, and any other is refused with its path.
 - Moved dishes keep their own hidden fields, and hidden dishes survive every edit.
 - Only changed branches are rebuilt.
+
+The machine is also compared with its untuned version (tests/plain), on generated, damaged and oversized input. The two have to give the same bytes and the same refusals, and read each other's side records.
 
 The machine's other offsets are checked at run time, and so is that `backward` gets a split from the same lens. The checksums catch accidents and not forgery, so only restore side records from your own storage.
