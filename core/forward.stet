@@ -191,6 +191,7 @@ inline fn Item.field(self, in_view: Int, size: Int, in_menu: Int) -> Field {
 // item.
 fn Machine.split_list(edit self, number: Int, start: Int) -> Int {
   @view.bytes.push('[')
+  view_start = @view.size()
   records_start = @records.start_list()
   stop = start + (@long_list_size else @menu.size)
   var end = @split_items(number, true, start, stop)
@@ -199,7 +200,9 @@ fn Machine.split_list(edit self, number: Int, start: Int) -> Int {
   }
 
   @records.end_list(records_start)
-  if @view.bytes.last() == ',' { _ = @view.bytes.pop() }
+
+  // The bracket replaces the last item's comma, if there is one.
+  @view.truncate(max(@view.size() - 1, view_start))
   @view.bytes.push(']')
   if @program.routines[number].key?.uniqueness == :within_list { @keys[number].finish(@menu) }
   end

@@ -234,3 +234,9 @@ test "lists can nest deeper than the quick loops follow" {
     `{"dishes":[` + dishes.join(",") + "]}",
   )
 }
+
+test "a list can end with a hidden item that has a long list of its own" {
+  sides = List.filled_by(100, id => `{"id":` + "{id}}").join(",")
+  menu = `{"dishes":[{"id":1,"on":true},{"id":2,"sides":[` + sides + `],"on":false}]}`
+  expect expect_same_split(odd_lens(), menu, 100)
+}
