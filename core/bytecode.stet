@@ -6,6 +6,7 @@
 // matches the view block and builds the menu block. So the two directions can't disagree about
 // where a field goes. Between the two come the filters' tests, which both directions run.
 
+import ./syntax
 import ./values
 
 pub type Opcode =
@@ -78,6 +79,8 @@ pub inline fn Program.after(self, address: Int) -> Int {
 
 // Returns the address of the block's instruction for a member, given its name as JSON spells it.
 pub fn Program.find_member(self, block: Int, quoted: [u8]) -> Int? {
+  require not quoted.has('\\') or syntax.is_value(quoted)
+
   found = @find_name(block, name => name.quoted.bytes == quoted)
   if found is not none or not quoted.has('\\') { return found }
 

@@ -12,15 +12,19 @@ import ./values
 pub data Key { hash: u64, start: Int, item_end: Int }
 
 pub fn expect_key(text: [u8], start: Int) {
-  if text[start] is not '"' | '-' | '0'..='9' { fail Fault { at: start, reason: :bad_key } }
+  if syntax.peek(text, start) is not '"' | '-' | '0'..='9' {
+    fail Fault { at: start, reason: :bad_key }
+  }
 }
 
 const short_size = 16
 
 // Hashes the string or number at `start`. Spellings of one value all have the same hash.
-// Fails if it's any other kind of value.
+// Fails if it's anything else.
 pub inline fn hash(text: [u8], start: Int, size: Int) -> u64 {
-  if 0 < size <= short_size and 0 <= start <= text.size - short_size {
+  require size >= 0, 0 <= start <= text.size - size
+
+  if 0 < size <= short_size and start <= text.size - short_size {
     unusual = if text[start] == '"' {
       masks.bitmask_x16(k => text[start + k] == '\\')
     } else {
@@ -50,7 +54,8 @@ inline fn hash_short(bytes: [u8], size: Int) -> u64 {
 fn hash_any(text: [u8], start: Int, size: Int) -> u64 {
   value = text[start..][..size]
   expect_key(text, start)
-  if value[0] == '"' and not value.has('\\') { return hash_bytes(value) }
+  if value.starts_with(`"`) and not value.has('\\') { return hash_bytes(value) }
+  if not syntax.is_value(value) { fail Fault { at: start, reason: :bad_key } }
   if value[0] == '"' {
     return hash_bytes(concat([`"`, values.unescaped(value), `"`]))
   }
@@ -91,6 +96,8 @@ pub inline fn Pending.add(edit self, key: Key) {
 
 // Forgets the keys, unless one is repeated.
 pub inline fn Pending.finish(edit self, menu: [u8]) fails Repeat {
+  require (@keys.last()?.start else 0) <= menu.size
+
   if @may_repeat { _ = Table.of(@keys, menu) }
   @keys.clear()
   @seen = 0
@@ -117,6 +124,8 @@ pub type Table {
 type Shift = Int where 0 <= it < 64
 
 pub fn Table.of(keys: [Key], menu: [u8]) -> Table fails Repeat {
+  require (keys.last()?.start else 0) <= menu.size
+
   index_bits = u64(keys.size).bit_width() + 1
   var table = Table {
     slots: List.filled((1 << index_bits) + max_probes, 0),
@@ -137,6 +146,8 @@ pub fn Table.of(keys: [Key], menu: [u8]) -> Table fails Repeat {
 
 // Returns false if the table has the key already.
 inline fn Table.add(edit self, key: Key, menu: [u8]) -> Bool {
+  require key.start <= menu.size
+
   tag = @tag(key.hash)
   for edit slot in @slots[Int(key.hash >> @index_shift)..][..max_probes] {
     if slot == 0 {
@@ -159,6 +170,7 @@ inline fn Table.tag(self, key_hash: u64) -> u64 { key_hash <<% @offset_bits }
 // Returns the key that starts at `start`.
 pub fn text_at(text: [u8], start: Int) -> [u8] {
   from text
+  require 0 <= start <= text.size
 
   text[start..syntax.skip_value(text, start) catch _ { panic("the key has been scanned") }]
 }
@@ -166,6 +178,8 @@ pub fn text_at(text: [u8], start: Int) -> [u8] {
 // Returns the menu's offset of the key that equals `value`. The menu is gone by now, so `is_at`
 // says whether the key at an offset is the one.
 pub fn Table.find(self, text: [u8], value: Span, is_at: fn(Int) -> Bool) -> Int? {
+  require 0 <= value.start <= value.end <= text.size, syntax.is_value(value.of(text))
+
   key_hash = hash(text, value.start, value.size())
   tag = @tag(key_hash)
   for slot in @slots[Int(key_hash >> @index_shift)..][..max_probes] {

@@ -129,6 +129,8 @@ pub fn Layouts.preamble(edit self, text: [u8]) -> StepId {
 // Returns the step at `at`, which follows `from`. After a list's step, it fails unless the list
 // ends there, and after a root for gaps, unless it doesn't.
 pub fn Layouts.next(edit self, program: Program, from: StepId, text: [u8], at: Int) -> StepId {
+  require 0 <= at <= text.size
+
   if @known(from, text, at) is some(id) { return id }
 
   before = @steps[from]

@@ -5,9 +5,11 @@
 // The scanner has to have accepted each value that's passed in.
 
 import scan
-import ./syntax { Cursor }
+import ./syntax { Cursor, is_value }
 
 pub fn same(a: [u8], b: [u8]) -> Bool {
+  require is_value(a), is_value(b)
+
   if a == b { return true }
   if has_one_spelling(a) and has_one_spelling(b) { return false }
   if millionths(a) is some(x) and millionths(b) is some(y) { return x == y }
@@ -19,11 +21,11 @@ fn has_one_spelling(value: [u8]) -> Bool {
   value[0] is 't' | 'f' | 'n' or (value[0] == '"' and not value.has('\\'))
 }
 
-pub fn is_number(value: [u8]) -> Bool { value[0] is '-' | '0'..='9' }
+pub fn is_number(value: [u8]) -> Bool { syntax.peek(value, 0) is '-' | '0'..='9' }
 
 // Compares two numbers exactly.
 pub fn is_at_most(a: [u8], b: [u8]) -> Bool {
-  require is_number(a), is_number(b)
+  require is_value(a), is_value(b), is_number(a), is_number(b)
 
   if millionths(a) is some(left) and millionths(b) is some(right) { return left <= right }
 
