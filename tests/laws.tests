@@ -3,7 +3,7 @@
 import json { Tree }
 import lenses { Refusal }
 import ./generate { Maker, plan_for }
-import ./model { unordered, with_sorted_names }
+import ./model { with_sorted_names }
 
 fn parsed(text: Str) -> Tree { with_sorted_names(json.parse(text).tree()) }
 
@@ -45,7 +45,7 @@ test "an edit is accepted exactly when the model accepts it, and has the same ef
 
     menu = patch.apply(menu)
     expect parsed(lens.forward(menu).view) == with_sorted_names(edited)
-    expect unordered(parsed(menu)) == expected.map(tree => unordered(tree))
+    expect parsed(menu) == expected.map(tree => with_sorted_names(tree))
   }
 }
 

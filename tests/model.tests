@@ -91,7 +91,7 @@ fn all_items(calls: [Call], object: Tree, owner: Str) -> List<Item> {
   found
 }
 
-// Returns the edited menu, with each list's hidden items at its end, or none to refuse the edit.
+// Returns the edited menu, or none to refuse the edit.
 pub fn put(calls: [Call], menu: Tree, edited: Tree) -> Tree? {
   before = all_items(calls, menu, "")
   result = undo(calls, menu, edited, Place { identity: "", is_new: false }, before)
@@ -121,10 +121,7 @@ fn undo(calls: [Call], original: Tree, edited: Tree, place: Place, known: [Item]
         if had_object or result != empty() { _ = object.put(name, result) }
       }
       :map(mapping) => if view.get(mapping.name) is :list(views) {
-        var items = views.map(item => undo_item(mapping, item, place, known))
-        items += (object.list_at(mapping.name) else []).filter(
-          item => not passes(mapping.calls, item)
-        )
+        items = undo_list(mapping, object.list_at(mapping.name) else [], views, place, known)
         _ = object.put(mapping.name, :list(items))
       } else if object.get(mapping.name) is :list(_) {
         _ = object.remove(mapping.name)
@@ -137,6 +134,36 @@ fn undo(calls: [Call], original: Tree, edited: Tree, place: Place, known: [Item]
   object
 }
 
+// A hidden item goes after the nearest shown one before it that's still in the list, or else first.
+fn undo_list(
+  mapping: Mapping,
+  originals: [Tree],
+  views: [Tree],
+  owner: Place,
+  known: [Item],
+) -> List<Tree> {
+  ids = views.map(view => identity(mapping, owner.identity, view))
+  var first = List<Tree>(), after = Map<Text, List<Tree>>(), anchor: Text? = none
+  for item in originals {
+    id = identity(mapping, owner.identity, get(mapping.calls, item))
+    if passes(mapping.calls, item) {
+      if ids.has(id) { anchor = id }
+    } else if anchor is some(shown) {
+      after.get_or_insert(shown, []).push(item)
+    } else {
+      first.push(item)
+    }
+  }
+
+  var items = first
+  for at, view in views {
+    items.push(undo_item(mapping, view, owner, known))
+    items += copy after.get(ids[at]) else []
+  }
+
+  items
+}
+
 fn undo_item(mapping: Mapping, view: Tree, owner: Place, known: [Item]) -> Tree {
   id = identity(mapping, owner.identity, view)
   original = known.first_where(item => item.identity == id)
@@ -147,17 +174,4 @@ fn undo_item(mapping: Mapping, view: Tree, owner: Place, known: [Item]) -> Tree 
 pub fn with_sorted_names(take tree: Tree) -> Tree {
   tree.sort()
   tree
-}
-
-// Writes a tree in a way that doesn't depend on the order of its lists or members.
-pub fn unordered(tree: Tree) -> Text {
-  match tree {
-    :list(items) => "[{items.map(item => unordered(item)).sorted().join(",")}]"
-    :object(fields) => {
-      members =
-        List.filled_by(fields.names.size, at => "{fields.names[at]}:{unordered(fields.values[at])}")
-      "({members.sorted().join(",")})"
-    }
-    else => tree.json()
-  }
 }
