@@ -146,6 +146,7 @@ pub fn Maker.edited(edit self, view: Tree, other: Tree) -> Tree {
         _ = result.put_at(steps(path), value_at(other, path))
       }
       (2, _) => _ = result.put_at(steps(place), donor else @value())
+      (3, :object(_)) => _ = result.put_at(steps(place + ["note"]), @value())
       (_, :list(items)) => {
         var changed = copy items
         if donor is :list(more) and @rng.chance(0.4) { changed.extend(more.last_items(1)) }

@@ -1,7 +1,7 @@
 // Tries the package's rules on generated lenses, menus and edits.
 
 import json { Tree }
-import lenses { Refusal }
+import ./faults
 import ./generate { Maker, plan_for }
 import ./model { with_sorted_names }
 
@@ -34,12 +34,13 @@ test "an edit is accepted exactly when the model accepts it, and has the same ef
     split = lens.forward(menu)
     edited = maker.edited(json.parse(split.view).tree(), other)
     expected = model.put(calls, parsed(menu), edited)
+    mistakes = faults.of(calls, parsed(menu), edited)
+    expect mistakes.is_empty() == (expected is not none)
 
     // Plain text leaves most items' bytes as they were, and messy text makes all of them be parsed.
     text = if round % 2 == 0 { edited.json() } else { maker.messy(edited) }
     patch = lens.backward(split, text) catch refusal {
-      expect expected is none
-      expect leads_somewhere(refusal, edited, parsed(split.view))
+      expect mistakes.has(refusal)
       continue
     }
 
@@ -47,12 +48,4 @@ test "an edit is accepted exactly when the model accepts it, and has the same ef
     expect parsed(lens.forward(menu).view) == with_sorted_names(edited)
     expect parsed(menu) == expected.map(tree => with_sorted_names(tree))
   }
-}
-
-fn leads_somewhere(refusal: Refusal, edited: Tree, old_view: Tree) -> Bool {
-  var steps =
-    refusal.path.split('/').list()[1..].map(step => step.replace("~1", "/").replace("~0", "~"))
-  var tree = if refusal.reason == :holds_hidden_items { old_view } else { edited }
-  if refusal.reason == :missing { _ = steps.pop() }
-  tree.edit_at(steps.map(step => step[..]), _ => true) is not none
 }

@@ -50,7 +50,7 @@ fn merge(edit object: Tree, other: Tree) {
   for at, name in fields.names { _ = object.put(name, fields.values[at]) }
 }
 
-fn passes(calls: [Call], object: Tree) -> Bool {
+pub fn passes(calls: [Call], object: Tree) -> Bool {
   calls.all(call => match call {
     :filter(name, low, high) => object.get(name)?.as_int() is some(n) and low <= n <= high
     :ungroup(name, inner) => passes(inner, object.get(name) else empty())
@@ -58,10 +58,11 @@ fn passes(calls: [Call], object: Tree) -> Bool {
   })
 }
 
-// An item of a mapped list. Two items with the same `identity` are the same dish.
-data Item { identity: Text, value: Tree, is_hidden: Bool, has_valid_key: Bool }
+// An item of a mapped list. Two items with the same `identity` are the same dish. An item
+// that's inside a hidden one is hidden too.
+pub data Item { identity: Text, value: Tree, is_hidden: Bool, has_valid_key: Bool }
 
-fn identity(mapping: Mapping, owner: Str, view: Tree) -> Text {
+pub fn identity(mapping: Mapping, owner: Str, view: Tree) -> Text {
   "{if mapping.is_per_list { owner } else { "" }}/{mapping.name}={view.get(mapping.key)?.json() else ""}"
 }
 
@@ -77,37 +78,38 @@ fn all_items(calls: [Call], object: Tree, owner: Str) -> List<Item> {
       view = get(mapping.calls, value)
       id = identity(mapping, owner, view)
       has_valid_key = view.get(mapping.key) is :text(_) | :number(_)
-      found.push(Item {
-        identity: id,
-        value,
-        is_hidden: not passes(mapping.calls, value),
-        has_valid_key,
-      })
-
-      found += all_items(mapping.calls, value, id)
+      is_hidden = not passes(mapping.calls, value)
+      found.push(Item { identity: id, value, is_hidden, has_valid_key })
+      for inner in all_items(mapping.calls, value, id) {
+        found.push(Item { ..inner, is_hidden: is_hidden or inner.is_hidden })
+      }
     }
   }
 
   found
 }
 
+pub fn items_by_identity(calls: [Call], menu: Tree) -> Map<Text, Item> {
+  Map.of(all_items(calls, menu, ""), item => (item.identity, item))
+}
+
 // Returns the edited menu, or none to refuse the edit.
 pub fn put(calls: [Call], menu: Tree, edited: Tree) -> Tree? {
-  before = all_items(calls, menu, "")
+  before = items_by_identity(calls, menu)
   result = undo(calls, menu, edited, Place { identity: "", is_new: false }, before)
-  after = all_items(calls, result, "")
+  items = all_items(calls, result, "")
+  after = items_by_identity(calls, result)
 
   if with_sorted_names(get(calls, result)) != with_sorted_names(edited) { return none }
-  if not after.all(item => item.has_valid_key) { return none }
-  if Set.of(after.map(item => item.identity)).size < after.size { return none }
-  if before.any(item => item.is_hidden and not after.has(item)) { return none }
+  if not items.all(item => item.has_valid_key) or after.size < items.size { return none }
+  if before.any((id, item) => item.is_hidden and after.get(id) != item) { return none }
   result
 }
 
 data Place { identity: Text, is_new: Bool }
 
 // Undoes the calls from last to first, whether or not the view makes sense.
-fn undo(calls: [Call], original: Tree, edited: Tree, place: Place, known: [Item]) -> Tree {
+fn undo(calls: [Call], original: Tree, edited: Tree, place: Place, known: Map<Text, Item>) -> Tree {
   var object = original, view = edited
   for call in reverse calls {
     match call {
@@ -121,7 +123,8 @@ fn undo(calls: [Call], original: Tree, edited: Tree, place: Place, known: [Item]
         if had_object or result != empty() { _ = object.put(name, result) }
       }
       :map(mapping) => if view.get(mapping.name) is :list(views) {
-        items = undo_list(mapping, object.list_at(mapping.name) else [], views, place, known)
+        items =
+          undo_list(mapping, object.list_at(mapping.name) else [], views, place.identity, known)
         _ = object.put(mapping.name, :list(items))
       } else if object.get(mapping.name) is :list(_) {
         _ = object.remove(mapping.name)
@@ -139,13 +142,13 @@ fn undo_list(
   mapping: Mapping,
   originals: [Tree],
   views: [Tree],
-  owner: Place,
-  known: [Item],
+  owner: Str,
+  known: Map<Text, Item>,
 ) -> List<Tree> {
-  ids = views.map(view => identity(mapping, owner.identity, view))
+  ids = views.map(view => identity(mapping, owner, view))
   var first = List<Tree>(), after = Map<Text, List<Tree>>(), anchor: Text? = none
   for item in originals {
-    id = identity(mapping, owner.identity, get(mapping.calls, item))
+    id = identity(mapping, owner, get(mapping.calls, item))
     if passes(mapping.calls, item) {
       if ids.has(id) { anchor = id }
     } else if anchor is some(shown) {
@@ -164,9 +167,9 @@ fn undo_list(
   items
 }
 
-fn undo_item(mapping: Mapping, view: Tree, owner: Place, known: [Item]) -> Tree {
-  id = identity(mapping, owner.identity, view)
-  original = known.first_where(item => item.identity == id)
+pub fn undo_item(mapping: Mapping, view: Tree, owner: Str, known: Map<Text, Item>) -> Tree {
+  id = identity(mapping, owner, view)
+  original = known.get(id)
   place = Place { identity: id, is_new: original is none }
   undo(mapping.calls, original?.value else empty(), view, place, known)
 }
