@@ -1,10 +1,11 @@
-// Compares the machine with its plain version, byte for byte.
+// Compares the machine with its plain version, byte for byte, and with the models on long lists.
 
 import json
 import ./plan { Plan }
 import /tests/generate { Maker, escaped, plan_for }
 import /tests/model
 import /tests/plain/lens as plain
+import /tests/rules { expect_right_edit, expect_right_split, parsed }
 
 // Splits a menu as if its lists were long, so that small ones are cut into parts too.
 fn Lens.forward_in_parts(self, menu: Str, long_list_size: Int) -> Split {
@@ -63,12 +64,8 @@ fn maker_and_calls(seed: u64) -> (Maker, List<model.Call>) {
   }
 
   var maker = Maker.regular(seed)
-  item =
-    maker.calls(1 + Int(seed % 4 == 1), true).0 + [model.Call.show("sku"), :rename("sku", "id")]
-  (
-    maker,
-    [:map(model.Mapping { name: "dishes", key: "id", calls: item, is_per_list: seed % 5 == 0 })],
-  )
+  calls = maker.dish_calls(1 + Int(seed % 4 == 1), seed % 5 == 0)
+  (maker, calls)
 }
 
 test "a menu is split or refused as the plain version does it" (seed: u64) {
@@ -239,4 +236,60 @@ test "a list can end with a hidden item that has a long list of its own" {
   sides = List.filled_by(100, id => `{"id":` + "{id}}").join(",")
   menu = `{"dishes":[{"id":1,"on":true},{"id":2,"sides":[` + sides + `],"on":false}]}`
   expect expect_same_split(odd_lens(), menu, 100)
+}
+
+// The tests from here on use the models, since the plain version shares the scanner and the
+// compiler with the machine.
+
+// Splits and edits a menu with one long list, whose items are nearly all laid out alike.
+fn expect_right_long_list(seed: u64, size: Int, long_list_size: Int) {
+  var maker = Maker.long(seed, size)
+  calls = maker.dish_calls(Int(seed % 2), seed % 5 == 0)
+  lens = plan_for(calls).compile()
+  menu = maker.spelled(maker.menu(calls))
+  split = lens.forward_in_parts(menu, long_list_size)
+  view = json.parse(split.view).tree()
+  expect_right_split(calls, lens, menu, split, maker.spelled(view))
+
+  revalued = maker.revalued(view, 0.1)
+  rearranged = maker.rearranged(revalued)
+  for edited in [revalued, rearranged, maker.edited(rearranged, view)] {
+    _ = expect_right_edit(calls, lens, menu, split, maker.spelled(edited))
+  }
+}
+
+test "a long, regular list follows the models, whole or in parts" (seed: u64) {
+  set_time_limit(120s)
+
+  expect_right_long_list(seed, 20 + Int(seed % 101), long_list_size_for(seed))
+}
+
+test "so does one that's long enough for several cores at the real limit" {
+  set_time_limit(120s)
+
+  expect_right_long_list(each(u64(1), 2, 3, 4), 5000, 256 << 10)
+}
+
+// A part can begin or end at any item, and any item that's in it or around it can be hidden.
+test "every choice of hidden items follows the models, wherever the lists are cut" {
+  set_time_limit(120s)
+
+  shown: List<model.Call> = [:show("id"), :filter("on", 1, 1)]
+  side = model.Mapping { name: "sides", key: "id", calls: shown, is_per_list: false }
+  dish = model.Mapping { ..side, name: "dishes", calls: shown + [model.Call.map(side)] }
+  calls: List<model.Call> = [:map(dish)]
+  lens = plan_for(calls).compile()
+  (dishes_on, sides_on) = (each(0..8), each(0..8))
+  dishes = List.filled_by(3, n => {
+    sides = List.filled_by(9, k => "\{\"id\":{9 * n + k},\"on\":{(sides_on >> (k / 3)) & 1}}")
+    "\{\"id\":{n},\"sides\":[{sides.join(",")}],\"on\":{(dishes_on >> n) & 1}}"
+  })
+
+  menu = `{"dishes":[` + dishes.join(",") + "]}"
+  var maker = Maker(u64(8 * dishes_on + sides_on))
+  for long_list_size in 10..menu.size by 17 {
+    split = lens.forward_in_parts(menu, long_list_size)
+    expect_right_split(calls, lens, menu, split, json.pretty(split.view))
+    _ = expect_right_edit(calls, lens, menu, split, maker.rearranged(parsed(split.view)).json())
+  }
 }

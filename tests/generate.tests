@@ -31,6 +31,8 @@ pub type Maker {
   rng: random.Rng,
   // A regular menu has longer lists, whose items nearly all have the same members.
   is_regular: Bool = false,
+  // How many items the outermost lists have, if they're long.
+  long_size: Int? = none,
   name_count: Int = 0,
   key_counts: Map<Text, Int> = Map(),
 }
@@ -38,6 +40,17 @@ pub type Maker {
 pub fn Maker.new(seed: u64) -> Maker { Maker { rng: random.new(seed) } }
 
 pub fn Maker.regular(seed: u64) -> Maker { Maker { rng: random.new(seed), is_regular: true } }
+
+// Its menus have enough items to fill the quick loops' buffers.
+pub fn Maker.long(seed: u64, size: Int) -> Maker {
+  Maker { ..Maker.regular(seed), long_size: size }
+}
+
+// Returns the calls of a plan that maps one list of dishes.
+pub fn Maker.dish_calls(edit self, depth: Int, is_per_list: Bool) -> List<Call> {
+  item = @calls(depth, true).0 + [Call.show("sku"), :rename("sku", "id")]
+  [:map(Mapping { name: "dishes", key: "id", calls: item, is_per_list })]
+}
 
 // Returns the calls of a plan, and the names at the top of its view.
 pub fn Maker.calls(edit self, depth: Int, is_item: Bool) -> (List<Call>, List<Text>) {
@@ -121,7 +134,8 @@ fn Maker.object(edit self, calls: [Call]) -> Tree {
 fn Maker.items(edit self, mapping: Mapping) -> Tree {
   if mapping.is_per_list { @key_counts[mapping.name] = 0 }
   var items = List<Tree>()
-  for _ in 0..@rng.below(if @is_regular { 10 } else { 5 }) {
+  long_size = @long_size.take()
+  for _ in 0..(long_size else @rng.below(if @is_regular { 10 } else { 5 })) {
     var item = @object(mapping.calls)
     @key_counts.get_or_insert(mapping.name, 0) += @rng.between(1, 2)
     key = @key_counts[mapping.name]
@@ -129,6 +143,7 @@ fn Maker.items(edit self, mapping: Mapping) -> Tree {
     items.push(item)
   }
 
+  @long_size = long_size
   :list(items)
 }
 
@@ -179,6 +194,24 @@ pub fn Maker.revalued(edit self, take view: Tree, chance: F64) -> Tree {
     }
     :number(_) if @rng.chance(chance) => return json.from_int(@rng.between(1, 8))
     :text(text) if @rng.chance(chance) => return json.from_text(text + "ก")
+    else => {}
+  }
+
+  view
+}
+
+// Returns a view in which some lists have a run of items moved, and some have lost an item.
+pub fn Maker.rearranged(edit self, take view: Tree, chance: F64 = 1.0) -> Tree {
+  match edit view {
+    :list(items) if not items.is_empty() and @rng.chance(chance) => {
+      for edit item in items { item = @rearranged(item, 0.2) }
+      var moved = items.split_off(@rng.below(items.size))
+      if @rng.chance(0.3) { moved.reverse() }
+      if @rng.chance(0.3) { _ = moved.pop() }
+      rest = items.split_off(@rng.below(items.size + 1))
+      items += moved + rest
+    }
+    :object(fields) => fields.edit_each((_, edit value) => value = @rearranged(value, chance))
     else => {}
   }
 
