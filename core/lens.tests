@@ -241,8 +241,9 @@ test "a list can end with a hidden item that has a long list of its own" {
 // The tests from here on use the models, since the plain version shares the scanner and the
 // compiler with the machine.
 
-// Splits and edits a menu with one long list, whose items are nearly all laid out alike.
-fn expect_right_long_list(seed: u64, size: Int, long_list_size: Int) {
+// Splits and edits a menu with one long list, whose items are nearly all laid out alike. Returns
+// how many parts it was cut into.
+fn expect_right_long_list(seed: u64, size: Int, long_list_size: Int) -> Int {
   var maker = Maker.long(seed, size)
   calls = maker.dish_calls(Int(seed % 2), seed % 5 == 0)
   lens = plan_for(calls).compile()
@@ -256,25 +257,29 @@ fn expect_right_long_list(seed: u64, size: Int, long_list_size: Int) {
   for edited in [revalued, rearranged, maker.edited(rearranged, view)] {
     _ = expect_right_edit(calls, lens, menu, split, maker.spelled(edited))
   }
+
+  split.side.parts.size
 }
 
 test "a long, regular list follows the models, whole or in parts" (seed: u64) {
   set_time_limit(120s)
 
-  expect_right_long_list(seed, 20 + Int(seed % 101), long_list_size_for(seed))
+  _ = expect_right_long_list(seed, 20 + Int(seed % 101), long_list_size_for(seed))
 }
 
 test "so does one that's long enough for several cores at the real limit" {
   set_time_limit(120s)
 
-  expect_right_long_list(each(u64(1), 2, 3, 4), 5000, 256 << 10)
+  // An odd seed's items have lists of their own.
+  (seed, size) = each((u64(1), 1200), (u64(2), 5000))
+  expect expect_right_long_list(seed, size, 256 << 10) > 2
 }
 
 // A part can begin or end at any item, and any item that's in it or around it can be hidden.
 test "every choice of hidden items follows the models, wherever the lists are cut" {
   set_time_limit(120s)
 
-  shown: List<model.Call> = [:show("id"), :filter("on", 1, 1)]
+  shown: List<model.Call> = [:show("id"), :filter("on", :between(1, 1))]
   side = model.Mapping { name: "sides", key: "id", calls: shown, is_per_list: false }
   dish = model.Mapping { ..side, name: "dishes", calls: shown + [model.Call.map(side)] }
   calls: List<model.Call> = [:map(dish)]

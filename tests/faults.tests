@@ -23,7 +23,7 @@ fn leaves(calls: [Call]) -> List<Leaf> {
       :group(name, members) => for edit leaf in found {
         if members.has(leaf.in_view[0]) { leaf.in_view.insert(0, name) }
       }
-      :filter(_, _, _) | :preset(_, _) => {}
+      :filter(_, _) | :preset(_, _) => {}
     }
   }
 
@@ -43,7 +43,7 @@ fn member_at(object: Tree, steps: [Text]) -> Tree? {
 fn rejected(calls: [Call], object: Tree) -> List<List<Text>> {
   var found = List<List<Text>>()
   for call in calls {
-    if call is :filter(name, _, _) and not model.passes([call], object) { found.push([name]) }
+    if call is :filter(name, _) and not model.passes([call], object) { found.push([name]) }
     if call is :ungroup(name, inner) {
       found += rejected(inner, object.get(name) else empty()).map(path => [name] + path)
     }

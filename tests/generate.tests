@@ -3,7 +3,7 @@
 import json { Tree }
 import lenses { Plan }
 import random
-import ./model { Call, Mapping, empty }
+import ./model { Call, Condition, Mapping, empty }
 
 pub fn plan_for(calls: [Call]) -> Plan {
   var plan = Plan()
@@ -19,8 +19,11 @@ pub fn plan_for(calls: [Call]) -> Plan {
         plan_for(mapping.calls),
         if mapping.is_per_list { :within_list } else { :within_menu },
       )
-      :filter(name, low, high) => plan.filter(name, :at_least(low)).filter(name, :at_most(high))
-      :preset(name, value) => plan.preset(name, "{value}")
+      :filter(name, :between(low, high)) =>
+        plan.filter(name, :at_least(low)).filter(name, :at_most(high))
+      :filter(name, :equals(value)) => plan.filter(name, :equals(value.json()))
+      :filter(name, :differs(value)) => plan.filter(name, :differs(value.json()))
+      :preset(name, value) => plan.preset(name, value.json())
     }
   }
 
@@ -48,7 +51,7 @@ pub fn Maker.long(seed: u64, size: Int) -> Maker {
 
 // Returns the calls of a plan that maps one list of dishes.
 pub fn Maker.dish_calls(edit self, depth: Int, is_per_list: Bool) -> List<Call> {
-  item = @calls(depth, true).0 + [Call.show("sku"), :rename("sku", "id")]
+  item = @item_calls(depth)
   [:map(Mapping { name: "dishes", key: "id", calls: item, is_per_list })]
 }
 
@@ -72,24 +75,51 @@ pub fn Maker.calls(edit self, depth: Int, is_item: Bool) -> (List<Call>, List<Te
         names += inner_names
       }
       3..=5 if depth > 0 => {
-        var inner = @calls(depth - 1, true).0
-        inner += [Call.show("sku"), :rename("sku", "id")]
+        inner = @item_calls(depth - 1)
         calls.push(:map(Mapping { name, key: "id", calls: inner, is_per_list: @rng.chance(0.3) }))
         names.push(name)
       }
       6 if is_item => {
-        calls.push(:filter(name, 1, 8))
-        if @rng.chance(0.7) { calls.push(:preset(name, @rng.below(10))) }
+        condition = @condition()
+        calls.push(:filter(name, condition))
+        if @rng.chance(0.7) { calls.push(:preset(name, @value_for(condition))) }
       }
       else => {
         calls.push(:show(name))
         names.push(name)
-        if is_item and @rng.chance(0.15) { calls.push(:filter(name, 1, 8)) }
+        if is_item and @rng.chance(0.15) { calls.push(:filter(name, @condition())) }
       }
     }
   }
 
   (calls, names)
+}
+
+// An item's key can come anywhere in its view, be inside another object of the menu, and be tested.
+fn Maker.item_calls(edit self, depth: Int) -> List<Call> {
+  var key: List<Call> = [:show("sku"), :rename("sku", "id")]
+  if @rng.chance(0.1) { key.insert(1, :filter("sku", :differs(json.from_int(4)))) }
+  if @rng.chance(0.2) { key = [:ungroup("code", key)] }
+  rest = @calls(depth, true).0
+  if @rng.chance(0.5) { key + rest } else { rest + key }
+}
+
+fn Maker.condition(edit self) -> Condition {
+  match @rng.below(6) {
+    0 => :equals(:bool(true))
+    1 => :equals(json.from_text("ช่วงเที่ยง"))
+    2 => :differs(if @rng.chance(0.5) { :bool(false) } else { json.from_int(3) })
+    else => :between(1, 8)
+  }
+}
+
+// Returns a value that usually passes.
+fn Maker.value_for(edit self, condition: Condition) -> Tree {
+  match condition {
+    :equals(value) if @rng.chance(0.8) => copy value
+    :differs(value) if @rng.chance(0.2) => copy value
+    else => @value()
+  }
 }
 
 fn Maker.new_name(edit self) -> Text {
@@ -100,7 +130,7 @@ fn Maker.new_name(edit self) -> Text {
 fn Maker.value(edit self) -> Tree {
   if @rng.chance(0.75) { return json.from_int(@rng.below(10)) }
   if @rng.chance(0.2) { return json.from_text("ผัดกะเพรา 2".repeat(@rng.below(7))) }
-  samples = [`"ผัดไทย 🌶"`, `"}],\n"`, "null", "true", "0.50", `[1,[]]`, `{"b":1,"a":{}}`]
+  samples = [`"ผัดไทย 🌶"`, `"}],\n"`, "null", "true", "false", "0.50", `[1,[]]`, `{"b":1,"a":{}}`]
   Tree.read_json(samples[@rng.below(samples.size)]) else panic("the samples are JSON")
 }
 
@@ -119,7 +149,8 @@ fn Maker.object(edit self, calls: [Call]) -> Tree {
   for call in calls {
     if @rng.chance(if @is_regular { 0.01 } else { 0.1 }) { continue }
     match call {
-      :show(name) | :filter(name, _, _) => _ = object.put(name, @value())
+      :show(name) => _ = object.put(name, @value())
+      :filter(name, condition) => _ = object.put(name, @value_for(condition))
       :ungroup(name, inner) =>
         _ = object.put(name, if @rng.chance(0.1) { :null } else { @object(inner) })
       :map(mapping) =>
@@ -139,7 +170,13 @@ fn Maker.items(edit self, mapping: Mapping) -> Tree {
     var item = @object(mapping.calls)
     @key_counts.get_or_insert(mapping.name, 0) += @rng.between(1, 2)
     key = @key_counts[mapping.name]
-    _ = item.put("sku", if key % 3 == 0 { json.from_text("จาน{key}") } else { json.from_int(key) })
+    sku = if key % 3 == 0 { json.from_text("จาน{key}") } else { json.from_int(key) }
+    if mapping.calls.any(call => call is :ungroup("code", _)) {
+      _ = item.put("code", json.from_members([("note", @value()), ("sku", sku)]))
+    } else {
+      _ = item.put("sku", sku)
+    }
+
     items.push(item)
   }
 

@@ -9,9 +9,11 @@ pub type Call =
   | group(Text, List<Text>)
   | ungroup(Text, List<Call>)
   | map(Mapping)
-  // Keeps the items whose field is a number from the first limit to the second.
-  | filter(Text, Int, Int)
-  | preset(Text, Int)
+  | filter(Text, Condition)
+  | preset(Text, Tree)
+
+// What a filter asks of a field. `between` includes both of its limits.
+pub type Condition = between(Int, Int) | equals(Tree) | differs(Tree)
 
 // No two mappings of one lens have the same name.
 pub data Mapping { name: Text, key: Text, calls: List<Call>, is_per_list: Bool }
@@ -34,7 +36,7 @@ pub fn get(calls: [Call], object: Tree) -> Tree {
         shown = items.filter(item => passes(mapping.calls, item))
         _ = view.put(mapping.name, :list(shown.map(item => get(mapping.calls, item))))
       }
-      :filter(_, _, _) | :preset(_, _) => {}
+      :filter(_, _) | :preset(_, _) => {}
     }
   }
 
@@ -52,7 +54,9 @@ fn merge(edit object: Tree, other: Tree) {
 
 pub fn passes(calls: [Call], object: Tree) -> Bool {
   calls.all(call => match call {
-    :filter(name, low, high) => object.get(name)?.as_int() is some(n) and low <= n <= high
+    :filter(name, :between(low, high)) => object.get(name)?.as_int() is some(n) and low <= n <= high
+    :filter(name, :equals(value)) => object.get(name) == value
+    :filter(name, :differs(value)) => object.get(name) != value
     :ungroup(name, inner) => passes(inner, object.get(name) else empty())
     else => true
   })
@@ -129,8 +133,8 @@ fn undo(calls: [Call], original: Tree, edited: Tree, place: Place, known: Map<Te
       } else if object.get(mapping.name) is :list(_) {
         _ = object.remove(mapping.name)
       }
-      :preset(name, value) => if place.is_new { _ = object.put(name, json.from_int(value)) }
-      :filter(_, _, _) => {}
+      :preset(name, value) => if place.is_new { _ = object.put(name, value) }
+      :filter(_, _) => {}
     }
   }
 
