@@ -31,3 +31,22 @@ test "an edit is accepted exactly when the model accepts it, and has the same ef
     if expect_right_edit(calls, lens, menu, split, text) is some(result) { menu = result }
   }
 }
+
+test "exactly the objects whose views changed are rebuilt" (seed: u64) {
+  set_time_limit(120s)
+
+  var maker = if seed % 2 == 0 { Maker(seed) } else { Maker.long(seed, 12) }
+  calls = maker.dish_calls(Int(seed % 3), seed % 5 == 0)
+  lens = plan_for(calls).compile()
+  menu = maker.menu(calls)
+  split = lens.forward(menu.json())
+  view = json.parse(split.view).tree()
+  for edited in [maker.revalued(view, 0.05), maker.rearranged(view), maker.edited(view, view)] {
+    after = model.put(calls, menu, edited) else continue
+
+    // With its members in another order, an unchanged item has to be compared by its meaning.
+    for text in [edited.json(), model.with_sorted_names(edited).json()] {
+      expect lens.backward(split, text).rebuilt_size() == model.rebuilt_size(calls, menu, after)
+    }
+  }
+}

@@ -64,7 +64,15 @@ pub fn passes(calls: [Call], object: Tree) -> Bool {
 
 // An item of a mapped list. Two items with the same `identity` are the same dish. An item
 // that's inside a hidden one is hidden too.
-pub data Item { identity: Text, value: Tree, is_hidden: Bool, has_valid_key: Bool }
+pub data Item {
+  identity: Text,
+  calls: List<Call>,
+  value: Tree,
+  is_hidden: Bool,
+  has_valid_key: Bool,
+  // The identity of the item before it in its list.
+  previous: Text?,
+}
 
 pub fn identity(mapping: Mapping, owner: Str, view: Tree) -> Text {
   "{if mapping.is_per_list { owner } else { "" }}/{mapping.name}={view.get(mapping.key)?.json() else ""}"
@@ -78,12 +86,22 @@ fn all_items(calls: [Call], object: Tree, owner: Str) -> List<Item> {
     }
 
     :map(mapping) = call else continue
+    var previous: Text? = none
     for value in object.list_at(mapping.name) else [] {
       view = get(mapping.calls, value)
       id = identity(mapping, owner, view)
       has_valid_key = view.get(mapping.key) is :text(_) | :number(_)
       is_hidden = not passes(mapping.calls, value)
-      found.push(Item { identity: id, value, is_hidden, has_valid_key })
+      found.push(Item {
+        identity: id,
+        calls: mapping.calls,
+        value,
+        is_hidden,
+        has_valid_key,
+        previous,
+      })
+
+      previous = id
       for inner in all_items(mapping.calls, value, id) {
         found.push(Item { ..inner, is_hidden: is_hidden or inner.is_hidden })
       }
@@ -106,7 +124,7 @@ pub fn put(calls: [Call], menu: Tree, edited: Tree) -> Tree? {
 
   if with_sorted_names(get(calls, result)) != with_sorted_names(edited) { return none }
   if not items.all(item => item.has_valid_key) or after.size < items.size { return none }
-  if before.any((id, item) => item.is_hidden and after.get(id) != item) { return none }
+  if before.any((id, item) => item.is_hidden and after.get(id)?.value != item.value) { return none }
   result
 }
 
@@ -176,6 +194,41 @@ pub fn undo_item(mapping: Mapping, view: Tree, owner: Str, known: Map<Text, Item
   original = known.get(id)
   place = Place { identity: id, is_new: original is none }
   undo(mapping.calls, original?.value else empty(), view, place, known)
+}
+
+// Returns how many bytes an edit has to rebuild, in a menu that has no spaces. That's each object
+// whose view changed, without its items, and the comma between two items that weren't neighbors.
+pub fn rebuilt_size(calls: [Call], before: Tree, after: Tree) -> Int {
+  if has_same_view(calls, before, after) { return 0 }
+
+  known = items_by_identity(calls, before)
+  var size = after.json().size
+  for item in all_items(calls, after, "") {
+    original = known.get(item.identity)
+    if original is some(was) and has_same_view(item.calls, was.value, item.value) {
+      size -= own_size(item.calls, item.value)
+    }
+
+    if item.previous is not none and item.previous == original?.previous { size -= ",".size }
+  }
+
+  size
+}
+
+// An object's size without the items of its mapped lists, and the commas between those.
+fn own_size(calls: [Call], object: Tree) -> Int { object.json().size - items_size(calls, object) }
+
+fn items_size(calls: [Call], object: Tree) -> Int {
+  calls.sum(call => match call {
+    :ungroup(name, inner) => items_size(inner, object.get(name) else empty())
+    :map(mapping) if object.get(mapping.name) is some(list) and list is :list(_) =>
+      list.json().size - "[]".size
+    else => 0
+  })
+}
+
+fn has_same_view(calls: [Call], a: Tree, b: Tree) -> Bool {
+  with_sorted_names(get(calls, a)) == with_sorted_names(get(calls, b))
 }
 
 pub fn with_sorted_names(take tree: Tree) -> Tree {
