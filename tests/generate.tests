@@ -337,3 +337,11 @@ pub fn Maker.damaged(edit self, text: Str) -> Text {
   slips = ["", " ", "\n", ",", ":", "0", "1", ".", "e", "-", "\"", "\\", "]", "}", "ก", `"sku":1,`]
   before + slips[@rng.below(slips.size)] + after
 }
+
+// Returns a tree's text with one member's value malformed, and the path of that member.
+pub fn Maker.malformed(edit self, take tree: Tree) -> (Text, List<Text>)? {
+  place = try @pick(places(tree))
+  _ = tree.put_at(steps(place), json.from_text("malformed"))
+  slips = ["tru", "-", "1.", "1e", "+1", ".5", `"\x"`, `"\u0e1"`, "\"\t\"", "'a'"]
+  (@spelled(tree).replace(`"malformed"`, slips[@rng.below(slips.size)]), place)
+}

@@ -1,6 +1,8 @@
 // Tries the package's rules on generated lenses, menus and edits.
 
 import json
+import lenses { Refusal }
+import ./faults
 import ./generate { Maker, plan_for }
 import ./model
 import ./rules { expect_right_edit, expect_right_split, parsed }
@@ -49,4 +51,51 @@ test "exactly the objects whose views changed are rebuilt" (seed: u64) {
       expect lens.backward(split, text).rebuilt_size() == model.rebuilt_size(calls, menu, after)
     }
   }
+}
+
+test "a malformed value is refused with its own path, in a menu or a view" (seed: u64) {
+  var maker = Maker.long(seed, 12)
+  calls = maker.dish_calls(Int(seed % 2), false)
+  lens = plan_for(calls).compile()
+  menu = maker.menu(calls)
+  split = lens.forward(menu.json())
+  if maker.malformed(menu) is some((text, place)) {
+    expect lens.forward(text) fails Refusal { path: faults.pointer(place), .. }
+  }
+
+  if maker.malformed(parsed(split.view)) is some((text, place)) {
+    expect lens.backward(split, text) fails Refusal { path: faults.pointer(place), .. }
+  }
+}
+
+test "damaged text is judged as the standard library's parser judges it" (seed: u64) {
+  set_time_limit(120s)
+
+  var maker = Maker.long(seed, 12)
+  calls = maker.dish_calls(Int(seed % 2), false)
+  lens = plan_for(calls).compile()
+  menu = maker.spelled(maker.menu(calls))
+  split = lens.forward(menu)
+  view = maker.spelled(parsed(split.view))
+  for _ in 0..8 {
+    (bad_menu, bad_view) = (maker.damaged(menu), maker.damaged(view))
+    expect_same_verdict(bad_menu, () => _ = lens.forward(bad_menu))
+    expect_same_verdict(bad_view, () => _ = lens.backward(split, bad_view))
+  }
+}
+
+fn expect_same_verdict(text: Str, call: fn() fails Refusal) {
+  is_json = {
+    _ = json.parse_with(text, json.Options { allow_duplicates: true })
+    true
+  } catch _ {
+    false
+  }
+
+  call() catch refusal {
+    expect not is_json or refusal.reason != :not_json
+    return
+  }
+
+  expect is_json
 }
