@@ -28,6 +28,10 @@ pub type Opcode =
   // Ends a block.
   | end
 
+inline fn Opcode.has_constant(self) -> Bool {
+  self is :preset | :equals | :differs | :at_least | :at_most
+}
+
 // `block` is the address of the block that it's in.
 pub data Instruction {
   opcode: Opcode,
@@ -63,17 +67,33 @@ pub type Uniqueness =
 
 pub data Name { text: Text, quoted: Text }
 
-// Routine 0 handles the whole document.
+// Routine 0 handles the whole document. The `where` is checked once, when a plan is compiled, and
+// then shows that no instruction leads outside the program, and that every block ends.
 pub data Program {
-  code: List<Instruction> = [],
-  routines: List<Routine> = [],
-  names: List<Name> = [],
+  code: List<Instruction>,
+  routines: List<Routine>,
+  names: List<Name>,
   // JSON values.
-  constants: List<Text> = [],
+  constants: List<Text>,
 }
+  where code.size > 0 and code[code.size - 1].opcode == :end,
+    routines.size > 0,
+    every routine in routines {
+      0 <= routine.menu < routine.tests <= routine.view < routine.end <= code.size
+        and 0 <= routine.field_count <= routine.register_count <= code.size
+    },
+    every address, instruction in code {
+      (instruction.opcode == :end or instruction.name < names.size)
+        and (not instruction.opcode.has_constant() or instruction.operand < constants.size)
+        and (instruction.opcode != :object or address < instruction.operand < code.size)
+        and (instruction.opcode != :list or instruction.operand < routines.size)
+    }
 
 // Returns the address of the block's next member, which skips the block inside an object.
 pub inline fn Program.after(self, address: Int) -> Int {
+  require 0 <= address < @code.size, @code[address].opcode != :end
+  claim address < result < @code.size
+
   if @code[address].opcode == :object { @code[address].operand } else { address + 1 }
 }
 
@@ -95,6 +115,13 @@ pub fn Program.find_shown(self, block: Int, quoted: [u8]) -> Int? {
 }
 
 fn Program.find_name(self, block: Int, matches: fn(Name) -> Bool) -> Int? {
+  require 0 <= block < @code.size
+  claim if result is some(found) {
+    block <= found < @code.size
+      and @code[found].opcode != :end
+      and matches(@names[@code[found].name])
+  }
+
   var address = block
   while @code[address].opcode != :end {
     if matches(@names[@code[address].name]) { return address }

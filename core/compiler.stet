@@ -10,16 +10,25 @@ data Leaf { path: List<Text>, instruction: Instruction }
 // A routine that has its number, and is waiting for its code. The root's has no key.
 data Job { plan: Plan, key: (Text, Uniqueness)?, list_register: Int = 0 }
 
+// A program that's being written, so its instructions may refer to what isn't there yet.
+data Draft {
+  code: List<Instruction> = [],
+  routines: List<Routine> = [],
+  names: List<Name> = [],
+  constants: List<Text> = [],
+}
+
 internal fn compile(plan: Plan) -> Program {
-  var program = Program {}, jobs: List<Job> = [Job { plan, key: none }]
+  var program = Draft {}, jobs: List<Job> = [Job { plan, key: none }]
   while program.routines.size < jobs.size {
     add_routine(edit program, copy jobs[program.routines.size], edit jobs)
   }
 
-  program
+  Draft { code, routines, names, constants } = take program
+  Program { code, routines, names, constants }
 }
 
-fn add_routine(edit program: Program, job: Job, edit jobs: List<Job>) {
+fn add_routine(edit program: Draft, job: Job, edit jobs: List<Job>) {
   fields = job.plan.fields.sorted_by(field => not field.is_shown())
   var in_menu = List<Leaf>(), in_view = List<Leaf>(), key: ItemKey? = none
   for register, field in fields {
@@ -57,7 +66,7 @@ fn add_routine(edit program: Program, job: Job, edit jobs: List<Job>) {
 }
 
 fn field_instruction(
-  edit program: Program,
+  edit program: Draft,
   field: Field,
   register: Int,
   edit jobs: List<Job>,
@@ -72,7 +81,7 @@ fn field_instruction(
   }
 }
 
-fn add_test(edit program: Program, test: Test, register: u32) {
+fn add_test(edit program: Draft, test: Test, register: u32) {
   (opcode, constant) = match test {
     :equals(value) => (Opcode.equals, copy value)
     :differs(value) => (Opcode.differs, copy value)
@@ -84,14 +93,14 @@ fn add_test(edit program: Program, test: Test, register: u32) {
   program.code.push(Instruction { opcode, register, operand })
 }
 
-fn add_constant(edit program: Program, value: Str) -> u32 {
+fn add_constant(edit program: Draft, value: Str) -> u32 {
   program.constants.push(value)
   u32(program.constants.size - 1)
 }
 
 // Adds the block for leaves whose paths agree before `depth`, and returns its address. Each object
 // in it gets a register of its own, which records that the object was seen.
-fn add_block(edit program: Program, leaves: [Leaf], depth: Int, edit register_count: Int) -> Int {
+fn add_block(edit program: Draft, leaves: [Leaf], depth: Int, edit register_count: Int) -> Int {
   block = program.code.size
   for text, members in leaves.group_by(leaf => copy leaf.path[depth]) {
     name = add_name(edit program, text)
@@ -119,7 +128,7 @@ fn add_block(edit program: Program, leaves: [Leaf], depth: Int, edit register_co
   block
 }
 
-fn add_name(edit program: Program, text: Str) -> u32 {
+fn add_name(edit program: Draft, text: Str) -> u32 {
   if program.names.find_where(name => name.text == text) is some(known) { return u32(known) }
   program.names.push(Name { text, quoted: json.quote(text) })
   u32(program.names.size - 1)
