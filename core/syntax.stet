@@ -4,6 +4,7 @@
 // The text comes from outside, so no index or sum here may fail.
 must only panic explicitly
 
+import ./grammar { byte_at, digits_end, max_exponent_digits, number_end, scalar_end, string_end }
 import ./refusal { Fault }
 import ./span { Span }
 
@@ -13,9 +14,6 @@ pub inline fn peek(text: [u8], at: Int) -> u8 { text.get(at) else 0 }
 const spaces = ascii_set(" \t\r\n")
 const digits = ascii_set("0123456789")
 const string_stops = ascii_set_where(c => c < ' ' or c is '"' | '\\')
-
-// An exponent of this many digits fits in an Int, with room to add the length of its number.
-const max_exponent_digits = 18
 
 pub inline fn skip_space(text: [u8], at: Int) -> Int {
   require 0 <= at <= text.size
@@ -36,13 +34,21 @@ pub fn expect_end(text: [u8], at: Int) {
 
 pub fn skip_string(text: [u8], start: Int) -> Int {
   require 0 <= start <= text.size
-  claim if succeeds { start < result <= text.size }
+  claim terminates
+  claim succeeds == (byte_at(text, start) == '"' and string_end(text, start + 1) is not none)
+  claim if succeeds {
+    start < result <= text.size and string_end(text, start + 1) == result
+  }
 
   if peek(text, start) != '"' { fail Fault { at: start, reason: :not_json } }
 
   var at = start + 1
   loop {
+    invariant string_end(text, at) == string_end(text, start + 1)
+
+    spec from = at
     at += text[at..].find_in_or_end(string_stops)
+    prove every i in from..at + 1 { string_end(text, i) == string_end(text, from) }
     match (peek(text, at), peek(text, at + 1)) {
       ('"', _) => return at + 1
       ('\\', '"' | '\\' | '/' | 'b' | 'f' | 'n' | 'r' | 't') => at += 2
@@ -54,7 +60,8 @@ pub fn skip_string(text: [u8], start: Int) -> Int {
 
 fn skip_digits(text: [u8], at: Int) -> Int {
   require 0 <= at <= text.size
-  claim if succeeds { at < result <= text.size }
+  claim succeeds == grammar.is_digit(byte_at(text, at))
+  claim if succeeds { at < result <= text.size and result == digits_end(text, at) }
 
   if not peek(text, at).is_digit() { fail Fault { at, reason: :not_json } }
   text.skip(at, digits)
@@ -62,7 +69,10 @@ fn skip_digits(text: [u8], at: Int) -> Int {
 
 fn skip_number(text: [u8], start: Int) -> Int {
   require 0 <= start <= text.size
-  claim if succeeds { start < result <= text.size }
+  claim succeeds == (number_end(text, start) is not none)
+  claim if succeeds {
+    start < result <= text.size and number_end(text, start) == result
+  }
 
   var at = start + Int(peek(text, start) == '-')
   at = if peek(text, at) == '0' { at + 1 } else { skip_digits(text, at) }
@@ -84,7 +94,11 @@ fn skip_word(text: [u8], at: Int, word: [u8]) -> Int {
 
 pub fn skip_value(text: [u8], at: Int) -> Int {
   require 0 <= at <= text.size
+  claim terminates
   claim if succeeds { at < result <= text.size }
+  claim if byte_at(text, at) is not '{' | '[' {
+    if succeeds { scalar_end(text, at) == result } else { scalar_end(text, at) is none }
+  }
 
   skip_nested(text, at, at, 0)
 }
@@ -99,7 +113,11 @@ pub const max_nesting = 256
 
 fn skip_nested(text: [u8], at: Int, outermost: Int, depth: Int) -> Int {
   require 0 <= at <= text.size, 0 <= depth <= max_nesting
+  decreases max_nesting - depth
   claim if succeeds { at < result <= text.size }
+  claim if byte_at(text, at) is not '{' | '[' {
+    if succeeds { scalar_end(text, at) == result } else { scalar_end(text, at) is none }
+  }
 
   match peek(text, at) {
     '"' => skip_string(text, at)
@@ -111,7 +129,8 @@ fn skip_nested(text: [u8], at: Int, outermost: Int, depth: Int) -> Int {
 
       var cursor = Cursor.inside(text, at)
       while cursor.next(text) {
-        // allow(may-not-terminate): `depth` stops at max_nesting.
+        decreases text.size - cursor.at
+
         cursor.at = skip_nested(text, cursor.at, outermost, depth + 1)
       }
 
