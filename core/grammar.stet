@@ -33,6 +33,27 @@ pub spec fn has_hex_escape(text: [u8], at: Int) -> Bool {
     and is_hex(byte_at(text, at + 5))
 }
 
+// Whether the byte stands for itself in a string.
+pub spec fn is_plain(byte: u8) -> Bool { byte >= ' ' and byte is not '"' | '\\' }
+
+// The rest of a \u escape is plain, so a scanner can pass over one a byte at a time.
+pub proof fn passes_over(text: [u8], start: Int, end: Int) {
+  require 0 <= start <= end <= text.size
+  require every i in start..end {
+    is_plain(text[i]) or (text[i] == '\\' and has_hex_escape(text, i))
+  }
+
+  decreases end - start
+  claim string_end(text, start) == string_end(text, end)
+
+  if start < end {
+    passes_over(text, start + 1, end)
+    prove string_end(text, start) == string_end(text, start + 1) by {
+      unfold string_end(text, start + 1) 6
+    }
+  }
+}
+
 pub spec fn is_digit(byte: u8) -> Bool { byte is '0'..='9' }
 
 pub spec fn digits_end(text: [u8], at: Int) -> Int {

@@ -92,15 +92,15 @@ fn skip_word(text: [u8], at: Int, word: [u8]) -> Int {
   at + word.size
 }
 
-pub fn skip_value(text: [u8], at: Int) -> Int {
-  require 0 <= at <= text.size
+pub fn skip_value(text: [u8], start: Int) -> Int {
+  require 0 <= start <= text.size
   claim terminates
-  claim if succeeds { at < result <= text.size }
-  claim if byte_at(text, at) is not '{' | '[' {
-    if succeeds { scalar_end(text, at) == result } else { scalar_end(text, at) is none }
+  claim if succeeds { start < result <= text.size }
+  claim if byte_at(text, start) is not '{' | '[' {
+    if succeeds { scalar_end(text, start) == result } else { scalar_end(text, start) is none }
   }
 
-  skip_nested(text, at, at, 0)
+  skip_nested(text, start, start, 0)
 }
 
 // Whether the text is exactly one value, with no space around it.

@@ -2,8 +2,12 @@
 // cost no branches. Near the end of a text, or at anything unusual, each falls back on plain code.
 // They're only fast inside a `simd fn`.
 
+// The text comes from outside, so no index or sum here may fail.
+must only panic explicitly
+
 import masks
 import cpu/simd512
+import ./grammar { digits_end, has_hex_escape, is_digit, is_plain, scalar_end, string_end }
 import ./span { Span }
 import ./syntax
 
@@ -17,12 +21,19 @@ pub const reach = 2 * width
 // exponent, so the caller has to check what follows.
 pub inline fn short_value_size(block: [u8]) -> ShortSize {
   require block.size >= reach
+  claim if result != 0 and block[result] is not 'e' | 'E' { scalar_end(block, 0) == result }
 
   first = block[0]
   if first == '"' {
     size = string_size(block, 1)
+    proof grammar.passes_over(block, 1, max(size - 1, 1))
     if size <= width { return size }
     rest = string_size(block[width..], 0)
+    prove every i in width..width + rest - 1 {
+      is_plain(block[width..][i - width]) and is_plain(block[i])
+    }
+
+    proof grammar.passes_over(block, width, width + max(rest - 1, 0))
     return if 0 < rest < width { width + rest } else { 0 }
   }
 
@@ -30,8 +41,19 @@ pub inline fn short_value_size(block: [u8]) -> ShortSize {
   if 0 < whole < 8 {
     // It starts with a zero and another digit.
     if block.load_le16(0) & 0xf0ff == 0x3030 { return 0 }
+
+    prove whole == 1 or block[0] != '0' by {
+      prove is_digit(block[0]) and (whole == 1 or is_digit(block[1]))
+    }
+
+    prove digits_end(block, 0) == whole
     if block[whole] != '.' { return whole }
     places = digit_count(block[whole + 1..])
+    prove every i in whole + 1..whole + 1 + places {
+      is_digit(block[whole + 1..][i - whole - 1]) and is_digit(block[i])
+    }
+
+    prove places == 8 or digits_end(block, whole + 1) == whole + 1 + places
     return if 0 < places < 8 { whole + 1 + places } else { 0 }
   }
 
@@ -42,6 +64,12 @@ pub inline fn short_value_size(block: [u8]) -> ShortSize {
 // known, and a word gives it sooner than a vector would.
 inline fn digit_count(text: [u8]) -> Int {
   require text.size >= 8
+  claim 0 <= result <= 8
+  claim every k in 0..8 {
+    if k < result { is_digit(text[k]) }
+  }
+
+  claim result == 8 or not is_digit(text[result])
 
   values = text.load_le64(0) ^ 0x3030_3030_3030_3030
   others = (values | (values +% 0x7676_7676_7676_7676)) & 0x8080_8080_8080_8080
@@ -55,10 +83,16 @@ pub type ShortSize = Int where 0 <= it < reach
 // bit.
 inline fn string_size(block: [u8], opening: u64) -> Int {
   require block.size >= width
+  proved require opening == 0 or (opening == 1 and block[0] == '"')
+  claim result == 0 or Int(opening) < result <= width + 1
+  claim every k in Int(opening)..result - 1 { is_plain(block[k]) }
+  claim if 0 < result <= width { block[result - 1] == '"' }
 
   quotes = masks.bitmask_x64(k => block[k] == '"') ^ opening
   others = masks.bitmask_x64(k => block[k] == '\\' or block[k] < ' ')
   if others & (quotes ^ (quotes -% 1)) != 0 { return 0 }
+
+  proof none_up_to_first(quotes, others)
 
   quotes.trailing_zeros() + 1
 }
@@ -66,18 +100,50 @@ inline fn string_size(block: [u8], opening: u64) -> Int {
 // Does what `syntax.skip_value` does, and is quicker for long strings and for \u escapes.
 pub simd fn skip_value(text: [u8], start: Int) -> Int {
   require 0 <= start <= text.size
+  claim terminates
+  claim succeeds == (syntax.skip_value(text, start) returns _)
+  claim if succeeds {
+    start < result <= text.size and result == syntax.skip_value(text, start)
+  }
 
   if syntax.peek(text, start) == '"' {
     var at = start + 1
     while at <= text.size - width {
+      invariant string_end(text, at) == string_end(text, start + 1)
+
       quotes = masks.bitmask_x64(k => text[at + k] == '"')
       inside = quotes ^ (quotes -% 1)
-      escapes = masks.bitmask_x64(k => text[at + k] == '\\') & inside
-      controls = masks.bitmask_x64(k => text[at + k] < ' ') & inside
+      backslashes = masks.bitmask_x64(k => text[at + k] == '\\')
+      below_space = masks.bitmask_x64(k => text[at + k] < ' ')
+      (escapes, controls) = (backslashes & inside, below_space & inside)
       letters = masks.bitmask_x64(k => text[at + k] == 'u')
       hex = masks.bitmask_x64(k => text[at + k].is_digit() or text[at + k] | 0x20 is 'a'..='f')
       digits = (escapes <<% 2) | (escapes <<% 3) | (escapes <<% 4) | (escapes <<% 5)
       if controls | ((escapes <<% 1) & ~letters) | (digits & ~hex) != 0 { break }
+
+      spec checked = if quotes == 0 { width - `\u000`.size } else { quotes.trailing_zeros() }
+      proof none_up_to_first(quotes, 0)
+      prove every k in 0..64 {
+        not (has_bit(quotes, k) and (has_bit(letters, k) or has_bit(hex, k)))
+      }
+
+      proof escapes_are_whole(quotes, backslashes, below_space, letters, hex)
+      prove every i in at..at + checked {
+        is_plain(text[i]) or (text[i] == '\\' and has_hex_escape(text, i))
+      } by {
+        spec k = i - at
+        prove not has_bit(quotes, k) and not has_bit(below_space, k)
+        prove has_bit(backslashes, k) == (text[i] == '\\')
+        prove if text[i] == '\\' {
+          has_bit(letters, k + 1)
+            and has_bit(hex, k + 2)
+            and has_bit(hex, k + 3)
+            and has_bit(hex, k + 4)
+            and has_bit(hex, k + 5)
+        }
+      }
+
+      proof grammar.passes_over(text, at, at + checked)
       if quotes != 0 { return at + quotes.trailing_zeros() + 1 }
 
       // An escape that this vector cuts off is checked again in the next.
@@ -91,6 +157,7 @@ pub simd fn skip_value(text: [u8], start: Int) -> Int {
 // Appends a span of `source`.
 pub inline fn append(edit out: List<u8>, source: [u8], span: Span) {
   require 0 <= span.start <= span.end <= source.size
+  claim out == old out + span.of(source)
 
   if span.size() <= width and span.start <= source.size - width {
     end = out.size + span.size()
@@ -102,9 +169,19 @@ pub inline fn append(edit out: List<u8>, source: [u8], span: Span) {
 }
 
 // Whether two texts have the same `size` bytes at these offsets. Near their ends, it may say no.
-pub inline fn have_in_common(a: [u8], a_start: Int, b: [u8], b_start: Int, size: Int) -> Bool {
+pub inline fn have_in_common(a: [u8], a_start: Size, b: [u8], b_start: Size, size: Int) -> Bool {
+  claim if result {
+    every i in 0..size {
+      a_start + i < a.size and b_start + i < b.size and a[a_start + i] == b[b_start + i]
+    }
+  }
+
   var at = 0
   while fits(a, a_start + at) and fits(b, b_start + at) {
+    invariant every i in 0..at {
+      a_start + i < a.size and b_start + i < b.size and a[a_start + i] == b[b_start + i]
+    }
+
     common = common_size(a[a_start + at..], b[b_start + at..])
     if at + common >= size { return true }
     if common < width { break }
@@ -120,6 +197,8 @@ pub inline fn fits(text: [u8], at: Int) -> Bool { 0 <= at <= text.size - width }
 // Returns how many bytes two vectors start with in common.
 pub inline fn common_size(a: [u8], b: [u8]) -> Int {
   require a.size >= width, b.size >= width
+  claim 0 <= result <= width and every k in 0..result { a[k] == b[k] }
+  claim result == width or a[result] != b[result]
 
   masks.bitmask_x64(k => a[k] != b[k]).trailing_zeros()
 }
@@ -130,6 +209,8 @@ pub simd fn skip_brackets(text: [u8], start: Int) -> Int? {
   simd512.enable()
   var at = start, depth = 0, in_string: u64 = 0, is_escaped: u64 = 0
   while fits(text, at) and depth + width < syntax.max_nesting {
+    invariant depth >= start - at and (at == start or 0 <= start <= at <= text.size)
+
     quotes = masks.bitmask_x64(k => text[at + k] == '"')
     escapes = masks.bitmask_x64(k => text[at + k] == '\\')
     if quotes & ((escapes <<% 1) | is_escaped) != 0 { return none }
@@ -142,6 +223,9 @@ pub simd fn skip_brackets(text: [u8], start: Int) -> Int? {
     if closing.count_ones() >= depth {
       var closed = 0
       while closing != 0 {
+        invariant 0 <= closed and closed + closing.count_ones() <= width
+        invariant 0 <= closed <= width
+
         closed += 1
         if closed == depth + (opening & (closing -% 1) & ~closing).count_ones() {
           return at + closing.trailing_zeros() + 1
@@ -162,4 +246,38 @@ pub simd fn skip_brackets(text: [u8], start: Int) -> Int? {
   }
 
   none
+}
+
+// The mask of all up to the first quote has no bit of `others`, so none comes before that quote.
+proof fn none_up_to_first(quotes: u64, others: u64) {
+  require others & (quotes ^ (quotes -% 1)) == 0
+  claim every k in 0..64 {
+    if k < quotes.trailing_zeros() { not has_bit(quotes, k) and not has_bit(others, k) }
+  } by bits
+
+  claim quotes == 0 or has_bit(quotes, quotes.trailing_zeros()) by bits
+}
+
+// What the one test in `skip_value` says of each byte that it passes over.
+proof fn escapes_are_whole(quotes: u64, backslashes: u64, controls: u64, letters: u64, hex: u64) {
+  spec inside = quotes ^ (quotes -% 1)
+  spec escapes = backslashes & inside
+  spec digits = (escapes <<% 2) | (escapes <<% 3) | (escapes <<% 4) | (escapes <<% 5)
+
+  require (controls & inside) | ((escapes <<% 1) & ~letters) | (digits & ~hex) == 0
+  require every k in 0..64 {
+    not (has_bit(quotes, k) and (has_bit(letters, k) or has_bit(hex, k)))
+  }
+
+  claim every k in 0..64 {
+    if k < quotes.trailing_zeros() and (quotes != 0 or k < 59) {
+      not has_bit(controls, k)
+        and (not has_bit(backslashes, k)
+          or (has_bit(letters, k + 1)
+            and has_bit(hex, k + 2)
+            and has_bit(hex, k + 3)
+            and has_bit(hex, k + 4)
+            and has_bit(hex, k + 5)))
+    }
+  } by bits
 }
