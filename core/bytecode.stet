@@ -6,7 +6,7 @@
 // matches the view block and builds the menu block. So the two directions can't disagree about
 // where a field goes. Between the two come the filters' tests, which both directions run.
 
-import ./syntax
+import ./grammar { is_string }
 import ./values
 
 pub type Opcode =
@@ -99,7 +99,9 @@ pub inline fn Program.after(self, address: Int) -> Int {
 
 // Returns the address of the block's instruction for a member, given its name as JSON spells it.
 pub fn Program.find_member(self, block: Int, quoted: [u8]) -> Int? {
-  require not quoted.has('\\') or syntax.is_value(quoted)
+  require 0 <= block < @code.size
+  proved require is_string(quoted)
+  claim if result is some(found) { block <= found < @code.size and @is_named(found, quoted) }
 
   found = @find_name(block, name => name.quoted.bytes == quoted)
   if found is not none or not quoted.has('\\') { return found }
@@ -108,8 +110,22 @@ pub fn Program.find_member(self, block: Int, quoted: [u8]) -> Int? {
   @find_name(block, name => name.text.bytes == text)
 }
 
+// Whether the instruction is for the member that has this name, in any spelling.
+pub spec fn Program.is_named(self, address: Int, quoted: [u8]) -> Bool {
+  is_string(quoted)
+    and @code.get(address) is some(instruction)
+    and instruction.opcode != :end
+    and @names.get(instruction.name) is some(name)
+    and (name.quoted.bytes == quoted or name.text.bytes == values.unescaped(quoted))
+}
+
 // The same for a menu block, but returns none for any member whose value is in the side record.
 pub fn Program.find_shown(self, block: Int, quoted: [u8]) -> Int? {
+  require 0 <= block < @code.size
+  proved require is_string(quoted)
+  claim never panics
+  claim terminates
+
   address = try @find_member(block, quoted)
   if @code[address].opcode is :hidden | :preset { none } else { address }
 }

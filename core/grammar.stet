@@ -33,6 +33,22 @@ pub spec fn has_hex_escape(text: [u8], at: Int) -> Bool {
     and is_hex(byte_at(text, at + 5))
 }
 
+pub spec fn is_string(text: [u8]) -> Bool {
+  byte_at(text, 0) == '"' and string_end(text, 1) == text.size
+}
+
+// A string is still one when it's cut out of its text.
+pub proof fn string_stands_alone(text: [u8], start: Int, at: Int, end: Int) {
+  require 0 <= start <= at, string_end(text, at) == end
+  decreases end - at
+  claim string_end(text[start..end], at - start) == end - start
+
+  if text[at] != '"' {
+    next = if text[at] != '\\' { at + 1 } else if text[at + 1] == 'u' { at + 6 } else { at + 2 }
+    string_stands_alone(text, start, next, end)
+  }
+}
+
 // Whether the byte stands for itself in a string.
 pub spec fn is_plain(byte: u8) -> Bool { byte >= ' ' and byte is not '"' | '\\' }
 

@@ -181,6 +181,8 @@ fn Layouts.read_member(
   edit cursor: Cursor,
   edit step: Step,
 ) {
+  proved require cursor.has_name(text)
+
   address = program.find_member(step.block, cursor.name.of(text)) else {
     step.kind = :hidden
     return

@@ -1,5 +1,8 @@
 // Turns a byte offset into a path, so that the machine needn't track paths as it runs.
 
+// The text comes from outside, so no index or sum here may fail.
+must only panic explicitly
+
 import ./refusal { Fault, Refusal }
 import ./syntax { Cursor }
 import ./values
@@ -26,8 +29,16 @@ fn step(name: Str) -> Text { "/" + name.replace("~", "~0").replace("/", "~1") }
 // Returns a cursor for each level down to the value at `offset`, outermost first. If the text is
 // malformed before that, they lead to the innermost value that has the mistake.
 fn containers_around(text: [u8], offset: Int) -> List<Cursor> {
+  require offset <= text.size
+  claim terminates
+  claim every cursor in result { is_at_value(cursor, text) }
+
   var open = List<Cursor>(), at = syntax.skip_preamble(text)
   while at < offset {
+    invariant 0 <= at <= text.size and every cursor in open { is_at_value(cursor, text) }
+    decreases text.size - at
+
+    spec start = at
     if text[at] is '{' | '[' {
       open.push(Cursor.inside(text, at))
       at += 1
@@ -37,6 +48,12 @@ fn containers_around(text: [u8], offset: Int) -> List<Cursor> {
 
     // Moves on to the next value, leaving each container that has ended.
     loop {
+      invariant start < at <= text.size
+      invariant every k, cursor in open {
+        is_at_value(cursor, text)
+          or (k == open.size - 1 and cursor.count == 0 and cursor.closer is ']' | '}')
+      }
+
       var cursor = open.pop() else return open
       cursor.at = at
       has_value = cursor.next(text) catch _ { return open }
@@ -49,4 +66,8 @@ fn containers_around(text: [u8], offset: Int) -> List<Cursor> {
   }
 
   open
+}
+
+spec fn is_at_value(cursor: Cursor, text: [u8]) -> Bool {
+  cursor.count > 0 and (cursor.closer == ']' or (cursor.closer == '}' and cursor.has_name(text)))
 }

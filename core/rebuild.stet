@@ -85,6 +85,8 @@ fn Machine.build_block(
   change: Change,
   edit frame: Frame,
 ) -> Int {
+  require shape.first() == '{'
+
   var cursor = Cursor.inside(shape, 0), spacing = Spacing {}, previous_end = 1
   @patch.write("\{")
   while cursor.next(shape) catch _ { panic("a shape is valid JSON") } {

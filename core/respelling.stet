@@ -1,5 +1,8 @@
 // Recognizes in vectors the commonest way that an app respells a value: by escaping its Thai text.
 
+// The text comes from outside, so no index or sum here may fail.
+must only panic explicitly
+
 import masks
 import cpu/simd512
 import ./vectors { common_size, fits, width }
@@ -46,6 +49,8 @@ pub inline fn same_value_size(view: [u8], start: Int, size: u16, edited: [u8], a
 
 // Takes turns at passing over bytes that are the same, and characters that are escaped.
 simd fn mixed_size(view: [u8], start: Int, size: u16, edited: [u8], at: Int) -> Int {
+  require 0 <= start < view.size, 0 <= at <= edited.size
+
   simd512.enable()
   var old_at = start, new_at = at
   while view[start] == '"' and fits(view, old_at) and fits(edited, new_at) {
@@ -68,7 +73,10 @@ const escapes_per_vector = width / 6
 // `step` from one escape to the next.
 fn for_each_place(values: [u8; 6], step: u8 = 0) -> [u8; width] {
   var table = [u8(0); width]
-  for k in 0..6 * escapes_per_vector { table[k] = values[k % 6] + step * u8(k / 6) }
+  for k in 0..6 * escapes_per_vector {
+    table[k] = u8.of(Int(values[k % 6]) + Int(step) * (k / 6)) else panic("a table has bytes")
+  }
+
   table
 }
 

@@ -4,7 +4,9 @@
 // The text comes from outside, so no index or sum here may fail.
 must only panic explicitly
 
-import ./grammar { byte_at, digits_end, max_exponent_digits, number_end, scalar_end, string_end }
+import ./grammar {
+  byte_at, digits_end, is_string, max_exponent_digits, number_end, scalar_end, string_end,
+}
 import ./refusal { Fault }
 import ./span { Span }
 
@@ -38,6 +40,10 @@ pub fn skip_string(text: [u8], start: Int) -> Int {
   claim succeeds == (byte_at(text, start) == '"' and string_end(text, start + 1) is not none)
   claim if succeeds {
     start < result <= text.size and string_end(text, start + 1) == result
+  }
+
+  claim if succeeds { is_string(text[start..result]) } by {
+    grammar.string_stands_alone(text, start, start + 1, result)
   }
 
   if peek(text, start) != '"' { fail Fault { at: start, reason: :not_json } }
@@ -105,6 +111,8 @@ pub fn skip_value(text: [u8], start: Int) -> Int {
 
 // Whether the text is exactly one value, with no space around it.
 pub fn is_value(text: [u8]) -> Bool {
+  claim if byte_at(text, 0) is not '{' | '[' { result == (scalar_end(text, 0) == text.size) }
+
   (skip_value(text, 0) == text.size) catch _ { false }
 }
 
@@ -151,6 +159,11 @@ pub data Cursor {
   name: Span = Span { start: 0, end: 0 },
 }
 
+// Whether the current member's name is a string of the text.
+pub spec fn Cursor.has_name(self, text: [u8]) -> Bool {
+  0 <= @name.start <= @name.end <= text.size and is_string(text[@name.start..@name.end])
+}
+
 // `at` is the offset of an opening brace or bracket.
 pub inline fn Cursor.inside(text: [u8], at: Int) -> Cursor {
   require 0 <= at < text.size
@@ -171,6 +184,11 @@ pub inline fn Cursor.in_list(text: [u8], at: Int) -> Cursor {
 // Moves to the next value. If there's none, it moves past the closing mark and returns false.
 pub inline fn Cursor.next(edit self, text: [u8]) -> Bool {
   require 0 <= @at <= text.size, @closer != 0
+  claim @closer == old @closer
+  claim if succeeds { old @at <= @at <= text.size and (result or old @at < @at) }
+  claim if succeeds and result {
+    @count == old @count + 1 and (@closer != '}' or @has_name(text))
+  }
 
   var at = skip_space(text, @at)
   if peek(text, at) == @closer {

@@ -4,7 +4,11 @@
 //
 // The scanner has to have accepted each value that's passed in.
 
+// The text comes from outside, so no index or sum here may fail.
+must only panic explicitly
+
 import scan
+import ./grammar { is_string, string_end }
 import ./syntax { Cursor, is_value }
 
 pub fn same(a: [u8], b: [u8]) -> Bool {
@@ -18,6 +22,8 @@ pub fn same(a: [u8], b: [u8]) -> Bool {
 
 // Whether it's a word, or a string with no escapes. Two of those are equal only if their bytes are.
 fn has_one_spelling(value: [u8]) -> Bool {
+  require value.size > 0
+
   value[0] is 't' | 'f' | 'n' or (value[0] == '"' and not value.has('\\'))
 }
 
@@ -43,6 +49,8 @@ fn millionths(value: [u8]) -> Int? {
 
   var digits = 0, places = 0
   for at, byte in value {
+    invariant 0 <= digits < 10.power(at)
+
     if byte == '.' {
       places = value.size - at - 1
     } else {
@@ -53,17 +61,22 @@ fn millionths(value: [u8]) -> Int? {
   digits * (try scales.get(places))
 }
 
+// Returns bytes that are equal for two values exactly when the values mean the same.
 pub fn canonical(value: [u8]) -> List<u8> {
-  var out = List<u8>()
+  claim terminates
 
-  // allow(may-not-terminate): the scanner has limited the value's depth.
+  if not is_value(value) { panic("the scanner has accepted the value") }
+
+  var out = List<u8>()
   add_canonical(edit out, value) catch _ { panic("the scanner has accepted the value") }
   out
 }
 
-// Appends bytes that are equal for two values exactly when the values mean the same. The scanner
-// has to have accepted `value`.
-pub fn add_canonical(edit out: List<u8>, value: [u8]) {
+fn add_canonical(edit out: List<u8>, value: [u8]) {
+  require value.size > 0
+  proved require value[0] != '"' or is_string(value)
+  decreases (value.size, 1)
+
   match value[0] {
     '"' => {
       out.push('"')
@@ -82,11 +95,27 @@ pub fn add_canonical(edit out: List<u8>, value: [u8]) {
 }
 
 fn add_container(edit out: List<u8>, value: [u8]) {
+  require value.size > 0
+  decreases (value.size, 0)
+
   var parts = List<(List<u8>, List<u8>)>(), cursor = Cursor.inside(value, 0)
   while cursor.next(value) {
+    invariant 0 < cursor.at <= value.size
+    decreases value.size - cursor.at
+
     end = syntax.skip_value(value, cursor.at)
+    prove value[cursor.at] != '"' or is_string(value[cursor.at..end]) by {
+      if value[cursor.at] == '"' {
+        grammar.string_stands_alone(value, cursor.at, cursor.at + 1, end)
+      }
+    }
+
+    var part = List<u8>()
+
+    // allow(deep-input): the scanner has limited the value's depth.
+    add_canonical(edit part, value[cursor.at..end])
     name = if value[0] == '{' { unescaped(cursor.name.of(value)) } else { [] }
-    parts.push((name, canonical(value[cursor.at..end])))
+    parts.push((name, part))
     cursor.at = end
   }
 
@@ -103,23 +132,39 @@ fn add_container(edit out: List<u8>, value: [u8]) {
 
 // Returns the contents of a quoted string.
 pub fn unescaped(quoted: [u8]) -> List<u8> {
+  proved require is_string(quoted)
+  claim never panics
+  claim terminates
+
   var out = List<u8>()
   add_unescaped(edit out, quoted)
   out
 }
 
 fn add_unescaped(edit out: List<u8>, quoted: [u8]) {
-  var rest = quoted[1..quoted.size - 1]
-  while rest.find('\\') is some(at) {
-    out.extend(rest[..at])
-    rest = rest[at + add_escape(edit out, rest[at..])..]
+  proved require is_string(quoted)
+
+  var at = 1
+  while quoted[at..].find('\\') is some(offset) {
+    invariant 0 < at and string_end(quoted, at) == quoted.size
+    decreases quoted.size - at
+
+    prove every i in at..at + offset + 1 { string_end(quoted, i) == quoted.size }
+    out.extend(quoted[at..][..offset])
+    at += offset + add_escape(edit out, quoted, at + offset)
   }
 
-  out.extend(rest)
+  out.extend(quoted[at..quoted.size - 1])
 }
 
-// Appends what the escape at the start of `text` stands for, and returns the escape's length.
-fn add_escape(edit out: List<u8>, text: [u8]) -> Int {
+// Appends what the escape at `at` stands for, and returns the escape's length.
+fn add_escape(edit out: List<u8>, quoted: [u8], at: Int) -> Int {
+  proved require 0 <= at < quoted.size
+    and quoted[at] == '\\'
+    and string_end(quoted, at) == quoted.size
+  claim result > 0 and string_end(quoted, at + result) == quoted.size
+
+  text = quoted[at..]
   if text[1] != 'u' {
     out.push(match text[1] {
       'b' => 8
@@ -146,6 +191,8 @@ fn add_escape(edit out: List<u8>, text: [u8]) -> Int {
 
 // Writes a whole number that isn't negative as plain digits, unless it takes more than `max_size`.
 pub fn plain_digits(value: [u8], max_size: Int) -> List<u8>? {
+  require value.size > 0
+
   var number = Number.parse(value)
   if number.sign == 0 { return ['0'] }
   if number.sign < 0 or not (number.digits.size <= number.exponent <= max_size) { return none }
@@ -156,9 +203,13 @@ pub fn plain_digits(value: [u8], max_size: Int) -> List<u8>? {
 // An exact number, sign × 0.digits × 10^exponent. The digits neither start nor end with a zero.
 type Number { sign: Int, exponent: Int, digits: List<u8> }
 
+type Exponent = Int where -1_000_000_000_000_000_000 < it < 1_000_000_000_000_000_000
+
 fn Number.magnitude(self) -> (Int, [u8]) { (@exponent, @digits) }
 
 fn Number.parse(text: [u8]) -> Number {
+  require text.size > 0
+
   (mantissa, power) = text.cut_in(ascii_set("eE"))
   (whole, fraction) = mantissa.trim_start_chars("-").cut('.')
   var digits = copy whole
@@ -167,7 +218,8 @@ fn Number.parse(text: [u8]) -> Number {
   zeros = digits.skip(0, "0")
   if zeros == digits.size { return Number { sign: 0, exponent: 0, digits: [] } }
 
-  shift = (power else "0").to_int() else panic("the scanner limits an exponent's length")
+  shift = Exponent.of((power else "0").to_int() else panic("it's a number"))
+    else panic("the scanner limits an exponent's length")
   Number {
     sign: if text[0] == '-' { -1 } else { 1 },
     exponent: whole.size - zeros + shift,
