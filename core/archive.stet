@@ -168,6 +168,7 @@ fn seal(lens_checksum: u64, view: [u8], body: [u8]) -> u64 {
 // A saved side record that has passed its checksum. Its rows and records are read as they're
 // needed.
 internal data Saved {
+  menu_checksum: u64,
   menu_size: Size,
   trailer: [u8],
   // Spans of `bytes`.
@@ -188,12 +189,13 @@ internal fn load(lens_checksum: u64, view: [u8], bytes: [u8]) -> Saved {
     at: checksum_size,
   }
 
+  menu_checksum = reader.bytes.le64(0) else fail BadSideRecord {}
   menu_size = reader.count()
   trailer = reader.sized().of(reader.bytes)
   var shapes = List<Span>()
   for _ in 0..reader.count() { shapes.push(reader.sized()) }
   records = reader.sized().of(reader.bytes)
-  Saved { menu_size, trailer, shapes, bytes: reader.bytes, records, rows: reader }
+  Saved { menu_checksum, menu_size, trailer, shapes, bytes: reader.bytes, records, rows: reader }
 }
 
 // `gap` is the number of a shape, and `record` and `view` are the offsets where the row's start.
@@ -201,8 +203,8 @@ internal data SavedRow {
   routine: Int = 0,
   is_hidden: Bool = false,
   gap: Int = 0,
-  record: Int = 0,
-  view: Int = 0,
+  record: Size = 0,
+  view: Size = 0,
 }
 
 internal data Reader { bytes: [u8], at: Int }
@@ -215,9 +217,14 @@ internal inline fn Reader.row_after(edit self, previous: SavedRow) -> SavedRow? 
     routine: kind / 2,
     is_hidden: kind % 2 == 1,
     gap: @count(),
-    record: previous.record + leb128.from_zigzag(@varint()),
-    view: previous.view + leb128.from_zigzag(@varint()),
+    record: @offset_after(previous.record),
+    view: @offset_after(previous.view),
   }
+}
+
+inline fn Reader.offset_after(edit self, previous: Size) -> Size {
+  offset = leb128.from_zigzag(@varint()).checked_add(previous) else fail BadSideRecord {}
+  Size.of(offset) else fail BadSideRecord {}
 }
 
 inline fn Reader.varint(edit self) -> u64 {

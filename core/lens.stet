@@ -54,7 +54,7 @@ pub fn Split.is_from(self, lens: Lens) -> Bool { @lens_checksum == lens.checksum
 pub fn Split.side_record(self) -> List<u8> { archive.save(@lens_checksum, @view, @side) }
 
 // Returns the menu that was split into this view and side record. The record has to come from your
-// own storage: its checksum catches damage and mix-ups, but a forged one can cause a panic.
+// own storage: its checksums catch damage and mix-ups, but a forged one can stand for any text.
 pub fn Lens.restore(self, view: Str, side_record: [u8]) -> Text fails BadSideRecord {
   loaded = archive.load(@checksum, view, side_record)
   restore.run(@program, loaded, view).into_text() else fail BadSideRecord {}

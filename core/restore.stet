@@ -1,8 +1,12 @@
 // Joins a view and its saved side record into the menu that they came from, without the original.
+//
+// A record may have a right checksum and wrong contents, so nothing that it says is taken on trust.
 
+import xxh
 import cpu/simd512
 import ./archive { BadSideRecord, Reader, Saved, SavedRow }
-import ./bytecode { Program }
+import ./bytecode { Instruction, Program }
+import ./checksum
 import ./span { Span }
 import ./syntax { Cursor }
 import ./vectors
@@ -30,6 +34,9 @@ type Machine {
   parsed_again: Map<(Int, Int), Span> = Map(),
 }
 
+// No more than this many times the input's size is reserved on a record's word.
+const max_expansion = 16
+
 internal fn run(program: Program, take saved: Saved, view: [u8]) -> List<u8> {
   var machine = Machine {
     program,
@@ -39,10 +46,23 @@ internal fn run(program: Program, take saved: Saved, view: [u8]) -> List<u8> {
     saved,
   }
 
-  machine.menu.reserve_exact(machine.saved.menu_size + vectors.width)
+  likely_size = min(machine.saved.menu_size, max_expansion * (view.size + machine.saved.bytes.size))
+  machine.menu.reserve_exact(likely_size + vectors.width)
   machine.restore_items(0)
   machine.menu.extend(machine.saved.trailer)
+  if not is_menu_of(machine.saved, machine.menu) { fail BadSideRecord {} }
   take machine.menu
+}
+
+// The first version of the package took its checksums with XXH64.
+fn is_menu_of(saved: Saved, menu: [u8]) -> Bool {
+  menu.size == saved.menu_size
+    and (checksum.of(menu) == saved.menu_checksum or xxh.xxh64(menu) == saved.menu_checksum)
+}
+
+inline fn append(edit menu: List<u8>, source: [u8], span: Span) {
+  if not (0 <= span.start <= span.end <= source.size) { fail BadSideRecord {} }
+  vectors.append(edit menu, source, span)
 }
 
 // Restores rows for as long as they're this routine's, which is to the end of their list.
@@ -54,7 +74,8 @@ simd fn Machine.restore_items(edit self, routine: Int) {
   @fields.grow_by(field_count, Span { start: 0, end: 0 })
   while (copy @row) is some(row) and row.routine == routine {
     @row = @saved.rows.row_after(row)
-    vectors.append(edit @menu, bytes, @saved.shapes[row.gap])
+    if @menu.size > @saved.menu_size { fail BadSideRecord {} }
+    append(edit @menu, bytes, @saved.shapes.get(row.gap) else fail BadSideRecord {})
 
     var record = Reader { bytes: @saved.records, at: row.record }
     if row.is_hidden {
@@ -70,10 +91,10 @@ simd fn Machine.restore_items(edit self, routine: Int) {
     }
 
     for at in pieces.start..pieces.end {
-      vectors.append(edit @menu, bytes, @pieces[at].text)
+      append(edit @menu, bytes, @pieces[at].text)
       match @pieces[at].then {
-        :field(register) => vectors.append(edit @menu, @view, @fields[first_field + register])
-        :hidden => vectors.append(edit @menu, record.bytes, record.sized())
+        :field(register) => append(edit @menu, @view, @fields[first_field + register])
+        :hidden => append(edit @menu, record.bytes, record.sized())
 
         // allow(may-not-terminate): it only goes as deep as the lens's plan does.
         :items(inner) => @restore_items(inner)
@@ -86,6 +107,7 @@ simd fn Machine.restore_items(edit self, routine: Int) {
 }
 
 inline fn Machine.pieces_of(edit self, routine: Int, shape: Int) -> Span {
+  if not (0 <= shape < @parsed.size) { fail BadSideRecord {} }
   if @parsed[shape] is some(parsed) and parsed.routine == routine { return parsed.pieces }
 
   copy @parsed_again.get((routine, shape)) else @parse(routine, shape)
@@ -117,34 +139,37 @@ fn Machine.parse_block(edit self, block: Int, start: Int, edit copied: Int) -> I
   bytes = @saved.bytes
   var cursor = Cursor.in_object(bytes, start)
   while cursor.next(bytes) {
-    member = @program.find_shown(block, cursor.name.of(bytes))
     at = cursor.at
-    match (member, bytes[at]) {
-      // allow(may-not-terminate): it only goes as deep as the lens's plan does.
-      (some(address), '{') => cursor.at = @parse_block(address + 1, at, edit copied)
-      (some(_), 'n') => cursor.at += "null".size
-      (some(address), '[') => {
-        @pieces.push(Piece {
-          text: Span { start: copied, end: at + 1 },
-          then: :items(@program.code[address].operand),
-        })
+    address = @program.find_shown(block, cursor.name.of(bytes)) else {
+      cursor.at = @add_piece(at, :hidden, edit copied)
+      continue
+    }
 
-        copied = at + 1
-        cursor.at = syntax.skip_space(bytes, at + 1) + 1
-      }
-      else => {
-        then: Filling = if member is some(address) {
-          :field(@program.code[address].register)
-        } else {
-          :hidden
-        }
+    Instruction { opcode, register, operand, .. } = @program.code[address]
+    match (opcode, syntax.peek(bytes, at)) {
+      (:value, _) => cursor.at = @add_piece(at, :field(register), edit copied)
+      (:object | :list, 'n') if bytes[at..].starts_with("null") => cursor.at += "null".size
 
-        @pieces.push(Piece { text: Span { start: copied, end: at }, then })
+      // allow(deep-input): it only goes as deep as the lens's plan does.
+      (:object, '{') => cursor.at = @parse_block(address + 1, at, edit copied)
+      (:list, '[') => {
+        @pieces.push(Piece { text: Span { start: copied, end: at + 1 }, then: :items(operand) })
         copied = at + 1
-        cursor.at += 1
+        closer = syntax.skip_space(bytes, at + 1)
+        if syntax.peek(bytes, closer) != ']' { fail BadSideRecord {} }
+        cursor.at = closer + 1
       }
+      else => fail BadSideRecord {}
     }
   }
 
   cursor.at
+}
+
+// Adds the piece that ends at a value's 0, and returns the offset after that.
+fn Machine.add_piece(edit self, at: Int, then: Filling, edit copied: Int) -> Int {
+  if syntax.peek(@saved.bytes, at) != '0' { fail BadSideRecord {} }
+  @pieces.push(Piece { text: Span { start: copied, end: at }, then })
+  copied = at + 1
+  copied
 }

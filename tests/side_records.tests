@@ -1,5 +1,7 @@
 import codec
 import lenses { BadSideRecord, Lens, Plan }
+import random
+import xxh
 
 fn menu_lens(name: Str = "name") -> Lens {
   dish = Plan()
@@ -36,6 +38,51 @@ test "a damaged side record is refused" {
     damaged[at] ^= 1
     expect lens.restore(split.view, damaged) fails BadSideRecord {}
     expect lens.restore(split.view, record[..at]) fails BadSideRecord {}
+  }
+}
+
+// Gives a record's body the checksum that it would have been saved with.
+fn sealed(view: Str, take body: List<u8>) -> List<u8> {
+  body.put_le64(xxh.xxh64(body, xxh.xxh64(view, xxh.xxh64(menu_lens().listing()))))
+  body
+}
+
+fn expect_menu_or_refusal(lens: Lens, view: Str, body: [u8]) {
+  restored = lens.restore(view, sealed(view, body)) catch BadSideRecord(_) { return }
+
+  // Some bytes don't matter, such as where a hidden dish would have been in the view.
+  expect restored == menu
+}
+
+test "a side record with a right checksum and a wrong byte gives the menu or is refused" {
+  lens = menu_lens()
+  split = lens.forward(menu)
+  record = split.side_record()
+  body = record[..record.size - 8]
+  expect sealed(split.view, body) == record
+  for at in 0..body.size {
+    expect_menu_or_refusal(lens, split.view, body[..at])
+
+    // The last two are the largest number that a size can be, and the largest that fits a varint.
+    wrong = concat([[0, 1, 2, 0x7f, 0x80, body[at] ^ 1], `{[n"`]).map(byte => concat([[byte]]))
+      + [concat([[u8(0xff); 7], [0x7f]]), concat([[u8(0xff); 9], [1]])]
+
+    for bytes in wrong {
+      expect_menu_or_refusal(lens, split.view, concat([body[..at], bytes, body[at + 1..]]))
+    }
+  }
+}
+
+test "so does one with several wrong bytes, or the wrong view" (seed: u64) {
+  var rng = random.new(seed)
+  lens = menu_lens()
+  split = lens.forward(menu)
+  var body = split.side_record()
+  body.truncate(body.size - 8)
+  expect_menu_or_refusal(lens, split.view.first_bytes(rng.below(split.view.size)), body)
+  for _ in 0..4 {
+    body[rng.below(body.size)] = body[rng.below(body.size)]
+    expect_menu_or_refusal(lens, split.view, body)
   }
 }
 
