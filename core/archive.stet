@@ -39,7 +39,11 @@ type Writer {
   previous: SavedRow = SavedRow {},
 }
 
+internal spec fn menu_checksum_in(record: [u8]) -> u64? { record.le64(format_mark.size) }
+
 internal fn save(lens_checksum: u64, view: [u8], side: Side) -> List<u8> {
+  claim menu_checksum_in(result) == side.menu_checksum
+
   var writer = Writer { side }
   writer.records.reserve(side.parts.sum(part => part.bytes.size))
   _ = writer.add_part(0, 0, 0)
@@ -176,10 +180,11 @@ internal data Saved {
   bytes: [u8],
   records: [u8],
   rows: Reader,
-}
+} where every shape in shapes { 0 <= shape.start <= shape.end <= bytes.size }
 
 internal fn load(lens_checksum: u64, view: [u8], bytes: [u8]) -> Saved {
   from bytes
+  claim if succeeds { menu_checksum_in(bytes) == result.menu_checksum }
 
   body = bytes.slice(0, bytes.size - checksum_size) else fail BadSideRecord {}
   if bytes.le64(body.size) != seal(lens_checksum, view, body) { fail BadSideRecord {} }
@@ -210,6 +215,11 @@ internal data SavedRow {
 internal data Reader { bytes: [u8], at: Int }
 
 internal inline fn Reader.row_after(edit self, previous: SavedRow) -> SavedRow? {
+  claim @bytes == old @bytes
+  claim if succeeds {
+    if result is none { @at == old @at } else { old @at < @at <= @bytes.size }
+  }
+
   if @at == @bytes.size { return none }
 
   kind = @count()

@@ -125,6 +125,7 @@ pub fn Program.find_shown(self, block: Int, quoted: [u8]) -> Int? {
   proved require is_string(quoted)
   claim never panics
   claim terminates
+  claim if result is some(found) { block <= found < @code.size and @code[found].opcode != :end }
 
   address = try @find_member(block, quoted)
   if @code[address].opcode is :hidden | :preset { none } else { address }

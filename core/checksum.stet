@@ -24,6 +24,9 @@ pub fn of(bytes: [u8]) -> u64 {
   xxh.xxh64(sums)
 }
 
+// Whether a saved checksum is of these bytes. The first version of the package saved their XXH64.
+pub fn matches(bytes: [u8], saved: u64) -> Bool { of(bytes) == saved or xxh.xxh64(bytes) == saved }
+
 fn of_part(bytes: [u8]) -> u64 {
   whole = bytes.size - bytes.size % block_size
   xxh.xxh64(bytes[whole..], if whole == 0 { 0 } else { of_blocks(bytes[..whole]) })

@@ -4,6 +4,7 @@ import xxh
 import ./archive { BadSideRecord }
 import ./bytecode { Program }
 import ./changes
+import ./checksum
 import ./forward
 import ./patch { Patch }
 import ./pointer
@@ -56,6 +57,12 @@ pub fn Split.side_record(self) -> List<u8> { archive.save(@lens_checksum, @view,
 // Returns the menu that was split into this view and side record. The record has to come from your
 // own storage: its checksums catch damage and mix-ups, but a forged one can stand for any text.
 pub fn Lens.restore(self, view: Str, side_record: [u8]) -> Text fails BadSideRecord {
+  claim never panics except ["deep recursion"]
+  claim terminates
+  claim if succeeds {
+    archive.menu_checksum_in(side_record) is some(saved) and checksum.matches(result, saved)
+  }
+
   loaded = archive.load(@checksum, view, side_record)
   restore.run(@program, loaded, view).into_text() else fail BadSideRecord {}
 }

@@ -2,7 +2,6 @@
 //
 // A record may have a right checksum and wrong contents, so nothing that it says is taken on trust.
 
-import xxh
 import cpu/simd512
 import ./archive { BadSideRecord, Reader, Saved, SavedRow }
 import ./bytecode { Instruction, Program }
@@ -33,11 +32,20 @@ type Machine {
   parsed: List<Parsed?>,
   parsed_again: Map<(Int, Int), Span> = Map(),
 }
+  claim @parsed.size == @saved.shapes.size
+  claim every piece in @pieces {
+    if piece.then is :items(inner) { inner < @program.routines.size }
+  }
 
 // No more than this many times the input's size is reserved on a record's word.
 const max_expansion = 16
 
 internal fn run(program: Program, take saved: Saved, view: [u8]) -> List<u8> {
+  claim if succeeds {
+    result.size == old saved.menu_size and checksum.matches(result, old saved.menu_checksum)
+  }
+
+  (menu_size, menu_checksum) = (saved.menu_size, saved.menu_checksum)
   var machine = Machine {
     program,
     view,
@@ -46,18 +54,15 @@ internal fn run(program: Program, take saved: Saved, view: [u8]) -> List<u8> {
     saved,
   }
 
-  likely_size = min(machine.saved.menu_size, max_expansion * (view.size + machine.saved.bytes.size))
+  likely_size = min(menu_size, max_expansion * (view.size + machine.saved.bytes.size))
   machine.menu.reserve_exact(likely_size + vectors.width)
   machine.restore_items(0)
   machine.menu.extend(machine.saved.trailer)
-  if not is_menu_of(machine.saved, machine.menu) { fail BadSideRecord {} }
-  take machine.menu
-}
+  if machine.menu.size != menu_size or not checksum.matches(machine.menu, menu_checksum) {
+    fail BadSideRecord {}
+  }
 
-// The first version of the package took its checksums with XXH64.
-fn is_menu_of(saved: Saved, menu: [u8]) -> Bool {
-  menu.size == saved.menu_size
-    and (checksum.of(menu) == saved.menu_checksum or xxh.xxh64(menu) == saved.menu_checksum)
+  take machine.menu
 }
 
 inline fn append(edit menu: List<u8>, source: [u8], span: Span) {
@@ -65,14 +70,26 @@ inline fn append(edit menu: List<u8>, source: [u8], span: Span) {
   vectors.append(edit menu, source, span)
 }
 
+spec fn Machine.rows_left(self) -> Int {
+  max(@saved.rows.bytes.size - @saved.rows.at, 0) + Int(@row is not none)
+}
+
 // Restores rows for as long as they're this routine's, which is to the end of their list.
 simd fn Machine.restore_items(edit self, routine: Int) {
+  require 0 <= routine < @program.routines.size
+  decreases @rows_left()
+  claim terminates
+  claim @rows_left() <= (old self).rows_left()
+  claim if succeeds { @fields.size == old @fields.size }
+
   simd512.enable()
   bytes = @saved.bytes
   field_count = @program.routines[routine].field_count
   first_field = @fields.size
   @fields.grow_by(field_count, Span { start: 0, end: 0 })
   while (copy @row) is some(row) and row.routine == routine {
+    decreases @rows_left()
+
     @row = @saved.rows.row_after(row)
     if @menu.size > @saved.menu_size { fail BadSideRecord {} }
     append(edit @menu, bytes, @saved.shapes.get(row.gap) else fail BadSideRecord {})
@@ -91,12 +108,14 @@ simd fn Machine.restore_items(edit self, routine: Int) {
     }
 
     for at in pieces.start..pieces.end {
-      append(edit @menu, bytes, @pieces[at].text)
-      match @pieces[at].then {
-        :field(register) => append(edit @menu, @view, @fields[first_field + register])
+      piece = copy @pieces.get(at) else fail BadSideRecord {}
+      append(edit @menu, bytes, piece.text)
+      match piece.then {
+        :field(register) =>
+          append(edit @menu, @view, @fields.get(first_field + register) else fail BadSideRecord {})
         :hidden => append(edit @menu, record.bytes, record.sized())
 
-        // allow(may-not-terminate): it only goes as deep as the lens's plan does.
+        // allow(deep-input): it only goes as deep as the lens's plan does.
         :items(inner) => @restore_items(inner)
         :nothing => {}
       }
@@ -136,9 +155,15 @@ fn Machine.parse(edit self, routine: Int, shape: Int) -> Span {
 // Adds a piece for each value of the object at `start`, and returns the object's end. `copied` is
 // where the next piece's text starts.
 fn Machine.parse_block(edit self, block: Int, start: Int, edit copied: Int) -> Int {
+  require 0 <= block < @program.code.size
+  decreases @program.code.size - block
+  claim if succeeds { start < result <= @saved.bytes.size }
+
   bytes = @saved.bytes
   var cursor = Cursor.in_object(bytes, start)
   while cursor.next(bytes) {
+    decreases bytes.size - cursor.at
+
     at = cursor.at
     address = @program.find_shown(block, cursor.name.of(bytes)) else {
       cursor.at = @add_piece(at, :hidden, edit copied)
@@ -168,6 +193,8 @@ fn Machine.parse_block(edit self, block: Int, start: Int, edit copied: Int) -> I
 
 // Adds the piece that ends at a value's 0, and returns the offset after that.
 fn Machine.add_piece(edit self, at: Int, then: Filling, edit copied: Int) -> Int {
+  proved require then is not :items(_)
+
   if syntax.peek(@saved.bytes, at) != '0' { fail BadSideRecord {} }
   @pieces.push(Piece { text: Span { start: copied, end: at }, then })
   copied = at + 1
