@@ -1,6 +1,9 @@
 // Laws about several calls. This file is only here for its proofs, and users can't import it.
 
 import ./core/checksum
+import ./core/keys { Key, Table }
+import ./core/span { Span }
+import ./core/values
 import ./lenses { Lens }
 
 // For any menu that a lens accepts, putting its view back is accepted, rebuilds nothing, and gives
@@ -20,4 +23,19 @@ pub fn restored_menu_has_its_checksum(lens: Lens, menu: Str, reader: Lens, view:
   split = lens.forward(menu) catch _ { return true }
   restored = reader.restore(view, split.side_record()) catch _ { return true }
   checksum.matches(restored, checksum.of(menu))
+}
+
+// A table finds each of a menu's keys where it is, however many hashes collide, given a spelling
+// that has the key's hash and its canonical form.
+pub fn every_key_is_found(all: [Key], menu: [u8], wanted: Size, text: [u8], value: Span) -> Bool {
+  require wanted < all.size, 0 <= value.start <= value.end <= text.size
+  claim succeeds and result
+
+  key = all[wanted]
+  table = Table.of(all, menu) catch _ { return true }
+  key_hash = keys.hash(text, value.start, value.size()) catch _ { return true }
+  form = values.canonical(keys.text_at(menu, key.start))
+  if key_hash != key.hash or values.canonical(value.of(text)) != form { return true }
+
+  table.find(text, value, at => at == key.start) == key.start
 }

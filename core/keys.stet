@@ -5,7 +5,7 @@ import masks
 import xxh
 import ./refusal { Fault }
 import ./span { Span }
-import ./syntax
+import ./syntax { is_value }
 import ./values
 
 // `item_end` is where the key's item ends, which is when a plain scan would notice a repeat.
@@ -55,7 +55,7 @@ fn hash_any(text: [u8], start: Int, size: Int) -> u64 {
   value = text[start..][..size]
   expect_key(text, start)
   if value.starts_with(`"`) and not value.has('\\') { return hash_bytes(value) }
-  if not syntax.is_value(value) { fail Fault { at: start, reason: :bad_key } }
+  if not is_value(value) { fail Fault { at: start, reason: :bad_key } }
   if value[0] == '"' {
     return hash_bytes(concat([`"`, values.unescaped(value), `"`]))
   }
@@ -79,6 +79,10 @@ pub type Pending {
   seen: u64 = 0,
   may_repeat: Bool = false,
 }
+  claim every key in @keys { @seen & bits(key.hash) == bits(key.hash) }
+  claim @may_repeat or every j in 0..@keys.size {
+    every i in 0..j { @keys[i].hash != @keys[j].hash }
+  }
 
 // Returns the two bits that stand for a key in a set of 64.
 pub inline fn bits(key_hash: u64) -> u64 {
@@ -88,6 +92,8 @@ pub inline fn bits(key_hash: u64) -> u64 {
 pub fn Pending.new() -> Pending { Pending {} }
 
 pub inline fn Pending.add(edit self, key: Key) {
+  claim @keys == old @keys + [key]
+
   own = bits(key.hash)
   @may_repeat = @may_repeat | (@seen & own == own)
   @seen |= own
@@ -97,11 +103,45 @@ pub inline fn Pending.add(edit self, key: Key) {
 // Forgets the keys, unless one is repeated.
 pub inline fn Pending.finish(edit self, menu: [u8]) fails Repeat {
   require (@keys.last()?.start else 0) <= menu.size
+  claim if succeeds { are_distinct(old @keys, menu) and @keys.is_empty() }
 
   if @may_repeat { _ = Table.of(@keys, menu) }
   @keys.clear()
   @seen = 0
   @may_repeat = false
+}
+
+// Two keys are the same if their hashes agree, and both ways of comparing values say so. That those
+// three never disagree about equal keys is only tested.
+pub spec fn is_repeat(first: Key, second: Key, menu: [u8]) -> Bool {
+  first.start != second.start
+    and first.hash == second.hash
+    and are_same(key_text(first, menu), key_text(second, menu))
+}
+
+spec fn are_same(a: [u8], b: [u8]) -> Bool {
+  is_value(a)
+    and is_value(b)
+    and values.same(a, b) returns _
+    and values.same(a, b)
+    and form_of(a) == form_of(b)
+}
+
+pub spec fn key_text(key: Key, menu: [u8]) -> [u8] {
+  is_scanned = 0 <= key.start <= menu.size and text_at(menu, key.start) returns _
+  if is_scanned { text_at(menu, key.start) } else { [] }
+}
+
+pub spec fn form_at(key: Key, menu: [u8]) -> [u8] { form_of(key_text(key, menu)) }
+
+pub spec fn form_of(value: [u8]) -> [u8] {
+  if values.canonical(value) returns _ { values.canonical(value) } else { [] }
+}
+
+pub spec fn are_distinct(keys: [Key], menu: [u8]) -> Bool {
+  every j in 0..keys.size {
+    every i in 0..j { not is_repeat(keys[i], keys[j], menu) }
+  }
 }
 
 // The second use of a key.
@@ -123,8 +163,29 @@ pub type Table {
 
 type Shift = Int where 0 <= it < 64
 
+spec fn Table.slot(self, key_hash: u64, probe: Int) -> u64 {
+  @slots.get(Int(key_hash >> @index_shift) + probe) else 0
+}
+
+// Whether a search for the key would reach it, in a slot or else in the overflow.
+pub spec fn Table.holds(self, key: Key, form: [u8]) -> Bool {
+  0 < key.start
+    and u64(key.start) >> @offset_bits == 0
+    and ((any probe in 0..max_probes {
+      @slot(key.hash, probe) == @tag(key.hash) | u64(key.start)
+        and every earlier in 0..probe { @slot(key.hash, earlier) != 0 }
+    })
+      or ((every probe in 0..max_probes { @slot(key.hash, probe) != 0 })
+        and @overflow.get(form) == key.start))
+}
+
 pub fn Table.of(keys: [Key], menu: [u8]) -> Table fails Repeat {
   require (keys.last()?.start else 0) <= menu.size
+  claim if succeeds {
+    every key in keys { result.holds(key, form_at(key, menu)) }
+  }
+
+  claim if succeeds { are_distinct(keys, menu) }
 
   index_bits = u64(keys.size).bit_width() + 1
   var table = Table {
@@ -134,6 +195,10 @@ pub fn Table.of(keys: [Key], menu: [u8]) -> Table fails Repeat {
   }
 
   for position, key in keys {
+    invariant u64(menu.size) >> table.offset_bits == 0
+    invariant every added in keys[..position] { table.holds(added, form_at(added, menu)) }
+    invariant are_distinct(keys[..position], menu)
+
     if keys.get(position + prefetch_distance) is some(later) {
       table.slots.prefetch(Int(later.hash >> table.index_shift))
     }
@@ -146,10 +211,28 @@ pub fn Table.of(keys: [Key], menu: [u8]) -> Table fails Repeat {
 
 // Returns false if the table has the key already.
 inline fn Table.add(edit self, key: Key, menu: [u8]) -> Bool {
-  require key.start <= menu.size
+  require 0 < key.start <= menu.size
+  proved require u64(menu.size) >> @offset_bits == 0
+  claim if result { @holds(key, form_at(key, menu)) }
+  claim every other: Key {
+    if (old self).holds(other, form_at(other, menu)) { @holds(other, form_at(other, menu)) }
+  }
+
+  claim every other: Key {
+    if (old self).holds(other, form_at(other, menu)) and is_repeat(other, key, menu) { not result }
+  }
 
   tag = @tag(key.hash)
-  for edit slot in @slots[Int(key.hash >> @index_shift)..][..max_probes] {
+  proof slot_gives_offset(key.hash, @offset_bits)
+  for probe, edit slot in @slots[Int(key.hash >> @index_shift)..][..max_probes] {
+    invariant @slots == old @slots
+    invariant every earlier in 0..probe { (old self).slot(key.hash, earlier) != 0 }
+    invariant every other: Key {
+      if (old self).holds(other, form_at(other, menu)) and is_repeat(other, key, menu) {
+        every earlier in 0..probe { (old self).slot(key.hash, earlier) != tag | u64(other.start) }
+      }
+    }
+
     if slot == 0 {
       slot = tag | u64(key.start)
       return true
@@ -167,6 +250,14 @@ inline fn Table.add(edit self, key: Key, menu: [u8]) -> Bool {
 // The index comes from the hash's top bits, so the tag takes the low ones.
 inline fn Table.tag(self, key_hash: u64) -> u64 { key_hash <<% @offset_bits }
 
+// A slot is a tag and an offset, and gives that offset back to a key with the same hash.
+proof fn slot_gives_offset(key_hash: u64, offset_bits: Shift) {
+  spec tag = key_hash <<% offset_bits
+  claim every offset: u64 {
+    if offset >> offset_bits == 0 { (tag | offset) ^ tag == offset }
+  } by bits
+}
+
 // Returns the key that starts at `start`.
 pub fn text_at(text: [u8], start: Int) -> [u8] {
   from text
@@ -176,16 +267,32 @@ pub fn text_at(text: [u8], start: Int) -> [u8] {
 }
 
 // Returns the menu's offset of the key that equals `value`. The menu is gone by now, so `is_at`
-// says whether the key at an offset is the one.
+// says whether the key at an offset is the one. It's last called with the offset that's returned.
 pub fn Table.find(self, text: [u8], value: Span, is_at: fn(Int) -> Bool) -> Int? {
-  require 0 <= value.start <= value.end <= text.size, syntax.is_value(value.of(text))
+  require 0 <= value.start <= value.end <= text.size, is_value(value.of(text))
+  claim if succeeds and result is some(offset) { is_at(offset) }
+  claim if succeeds and result is none {
+    every key: Key {
+      not (key.hash == hash(text, value.start, value.size())
+        and @holds(key, form_of(value.of(text)))
+        and is_at(key.start))
+    }
+  }
 
   key_hash = hash(text, value.start, value.size())
   tag = @tag(key_hash)
-  for slot in @slots[Int(key_hash >> @index_shift)..][..max_probes] {
+  proof slot_gives_offset(key_hash, @offset_bits)
+  for probe, slot in @slots[Int(key_hash >> @index_shift)..][..max_probes] {
+    invariant every earlier in 0..probe {
+      @slot(key_hash, earlier) != 0
+        and ((@slot(key_hash, earlier) ^ tag) >> @offset_bits != 0
+          or not is_at(Int(@slot(key_hash, earlier) ^ tag)))
+    }
+
     if slot == 0 { return none }
     if (slot ^ tag) >> @offset_bits == 0 and is_at(Int(slot ^ tag)) { return Int(slot ^ tag) }
   }
 
-  @overflow.get(values.canonical(value.of(text)))
+  offset = try @overflow.get(values.canonical(value.of(text)))
+  if is_at(offset) { offset } else { none }
 }

@@ -48,5 +48,5 @@ test "a key is found where it was, in a slot or in the overflow" {
 
   table.slots.fill(keys[0].hash | 1)
   expect table.add(keys[2], menu)
-  expect table.find("9.0", find, _ => false) == keys[2].start
+  expect table.find("9.0", find, at => at == keys[2].start) == keys[2].start
 }
