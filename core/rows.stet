@@ -14,6 +14,16 @@ pub type Rows {
   // Row 0 is the whole menu. An object's items are next to each other, in the menu's order.
   pub readonly all: List<Row>,
 }
+  claim @all.size > 0 and @all[0].parent == 0 and not @all[0].is_hidden
+  claim every row in 1..@all.size { 0 <= @all[row].parent < row }
+
+// Opening an object adds rows, and changes nothing about the others but where its items are.
+pub spec fn extends(after: [Row], before: [Row]) -> Bool {
+  before.size <= after.size and every row in 0..before.size {
+    after[row] == Row { ..before[row], items: after[row].items }
+      and (before[row].items == absent or after[row].items == before[row].items)
+  }
+}
 
 pub data Row {
   routine: u32,
@@ -64,6 +74,8 @@ pub fn Rows.field(self, row: Int, register: Int) -> Span {
 
 // Gives rows to a shown object's items, unless they have them, and returns those.
 pub fn Rows.open(edit self, parent: Int) -> Span {
+  claim extends(@all, old @all) and result == @all[parent].items and result != absent
+
   owner = @all[parent]
   if owner.items != absent { return owner.items }
 
@@ -72,6 +84,8 @@ pub fn Rows.open(edit self, parent: Int) -> Span {
   records = @side.parts[owner.part]
   var rest = @contents(parent)
   while records.next_list(edit rest) is some((routine, items)) {
+    invariant (old @all).is_prefix_of(@all)
+
     field = records.field(owner.record, @program.routines[routine].list_register)
     view_start = owner.view.start + field.view_offset
     var list = OpenList {
@@ -93,9 +107,14 @@ pub fn Rows.open(edit self, parent: Int) -> Span {
 data OpenList { routine: u32, parent: Int, view_start: Int, in_view: Int, in_menu: Int }
 
 fn Rows.add_items(edit self, edit list: OpenList, part: u32, items: Span) {
+  proved require 0 <= list.parent < @all.size
+  claim (old @all).is_prefix_of(@all) and list.parent == old list.parent
+
   records = @side.parts[part]
   var record = items.start
   while record < items.end {
+    invariant (old @all).is_prefix_of(@all) and list.parent == old list.parent
+
     header = records.header(record)
     if header.is_link() {
       // allow(may-not-terminate): only the first part has links.
@@ -136,6 +155,8 @@ pub inline fn Rows.next_item(self, row: Int) -> Int? {
 
 // Returns the first shown item of a list, starting at this one.
 pub inline fn Rows.skip_hidden(self, start: Int?) -> Int? {
+  claim if result is some(shown) { 0 <= shown < @all.size and not @all[shown].is_hidden }
+
   var row = try start
   while @all[row].is_hidden { row = try @next_item(row) }
   row
@@ -148,19 +169,24 @@ pub fn Rows.key(self, row: Int) -> [u8] {
   if not item.is_hidden { return @field(row, key.register).of(@view) }
 
   offset = @records(row).field(item.record, key.register).menu_offset
-  @key_at(row, item.menu.start - @gap(row).size + offset)
+  @hidden_key_at(row, item.menu.start - @gap(row).size + offset)
 }
 
-// Returns the key at an offset of the menu, given the row that `find_offset` returns for it.
-fn Rows.key_at(self, row: Int, offset: Int) -> [u8] {
-  if not @all[row].is_hidden { return @key(row) }
+// Returns the key at an offset of the menu that's inside a hidden item.
+fn Rows.hidden_key_at(self, row: Int, offset: Int) -> [u8] {
   keys.text_at(@contents(row).of(@records(row).bytes), offset - @all[row].menu.start)
 }
 
 // Returns the innermost object around an offset of the menu, but doesn't look into a hidden one.
 fn Rows.find_offset(edit self, offset: Int) -> Int {
+  claim extends(@all, old @all) and 0 <= result < @all.size
+  claim result == 0 or @all[result].menu.has(offset)
+
   var row = 0
   while not @all[row].is_hidden and @program.routines[@all[row].routine].has_lists {
+    invariant extends(@all, old @all) and 0 <= row < @all.size
+    invariant row == 0 or @all[row].menu.has(offset)
+
     items = @open(row)
     row = items.start + (item_around(@all[items.start..items.end], offset) else break)
   }
@@ -168,10 +194,21 @@ fn Rows.find_offset(edit self, offset: Int) -> Int {
   row
 }
 
+spec fn are_in_order(items: [Row]) -> Bool {
+  every j in 0..items.size {
+    items[j].menu.start <= items[j].menu.end
+      and every i in 0..j { items[i].menu.end <= items[j].menu.start }
+  }
+}
+
 // Items are much alike in size, so the search starts where this one would be if they were equal.
 fn item_around(items: [Row], offset: Int) -> Int? {
+  claim terminates
+  claim if result is some(found) { 0 <= found < items.size and items[found].menu.has(offset) }
+  claim if are_in_order(items) and result is none { not items.any(item => item.menu.has(offset)) }
+
   all = Span { start: (try items.first()).menu.start, end: items[items.size - 1].menu.end }
-  if not (all.start <= offset < all.end) { return none }
+  if not all.has(offset) { return none }
 
   var low = Int(i128(offset - all.start) * i128(items.size) / i128(all.size())), high = low + 1
   while offset < items[low].menu.start { low = max(low - (high - low), 0) }
@@ -183,12 +220,19 @@ fn item_around(items: [Row], offset: Int) -> Int? {
 // For a routine whose keys are unique in the menu, returns the item that has this key, or the
 // hidden item around it.
 pub fn Rows.find_key(edit self, routine: Int, text: [u8], key: Span) -> Int? {
+  claim extends(@all, old @all)
+  claim if succeeds and result is some(found) {
+    0 <= found < @all.size and (@all[found].is_hidden or values.same(@key(found), key.of(text)))
+  }
+
   table = @side.keys[routine] else panic("each such routine has a table")
-  var row = 0, checked = -1
-  offset = try table.find(text, key, at => {
-    (row, checked) = (@find_offset(at), at)
-    values.same(@key_at(row, at), key.of(text))
+  var row = 0
+  _ = try table.find(text, key, at => {
+    invariant extends(@all, old @all)
+
+    row = @find_offset(at)
+    values.same(if @all[row].is_hidden { @hidden_key_at(row, at) } else { @key(row) }, key.of(text))
   })
 
-  if offset == checked { row } else { @find_offset(offset) }
+  row
 }

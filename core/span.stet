@@ -7,6 +7,8 @@ pub const absent = Span { start: 0, end: 0 }
 
 pub fn Span.size(self) -> Int { @end - @start }
 
+pub fn Span.has(self, at: Int) -> Bool { @start <= at < @end }
+
 pub fn Span.moved(self, by: Int) -> Span { Span { start: @start + by, end: @end + by } }
 
 pub fn Span.of(self, text: [u8]) -> [u8] {
