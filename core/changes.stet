@@ -9,7 +9,7 @@ import ./bytecode { Program, Routine }
 import ./keys
 import ./quick_backward { Comparer, Replacement, Revision }
 import ./refusal { Fault }
-import ./rows { Row, Rows }
+import ./rows { Row, Rows, extends }
 import ./syntax { Cursor }
 import ./values
 import ./vectors
@@ -72,6 +72,21 @@ type Machine {
   // The rows of some lists whose keys are only unique in them.
   listed_items: Map<Identity, Int> = Map(),
 }
+  claim every id, row in @listed_items { has_key(@rows, row, id.key) }
+  // Nothing that's known about a row is forgotten, and a row that's been taken stays so.
+  claim every method {
+    extends(@rows.all, old @rows.all)
+      and every row in 0..(old @uses.size) { not is_taken(old @uses, row) or is_taken(@uses, row) }
+  }
+
+spec fn is_taken(uses: [Use], row: Int) -> Bool { uses.get(row) is some(:used | :whole) }
+
+// Whether the row's key has this canonical form.
+spec fn has_key(rows: Rows, row: Int, form: [u8]) -> Bool {
+  0 <= row < rows.all.size and rows.key(row) returns _ and keys.form_of(rows.key(row)) == form
+}
+
+spec fn is_shown(all: [Row], row: Int) -> Bool { all.get(row)?.is_hidden == false }
 
 // An object that's being matched. `number` is its row, or a negative number if it's new.
 data Frame { number: Int, slots: List<Slot> }
@@ -93,19 +108,33 @@ internal fn find(program: Program, take rows: Rows, view: [u8], edited: [u8]) ->
 inline fn Machine.use_of(self, row: Int) -> Use { copy @uses.get(row) else :unused }
 
 inline fn Machine.mark(edit self, row: Int, use: Use) {
+  proved require use is :used | :whole
+  claim terminates
+  claim @use_of(row) == use
+
   if @uses.size < @rows.all.size { @uses.grow_to(@rows.all.size, :unused) }
   @uses[row] = use
   var outer = @rows.all[row].parent
   while @uses[outer] == :unused {
+    invariant @uses[row] == use
+    invariant every other in 0..(old @uses.size) {
+      not is_taken(old @uses, other) or is_taken(@uses, other)
+    }
+
+    decreases @uses.count(each => each == :unused)
+
     @uses[outer] = :entered
     outer = @rows.all[outer].parent
   }
 }
 
 fn Machine.is_used(self, row: Int) -> Bool {
+  claim terminates
+  claim if is_taken(@uses, row) { result }
+
   var outer = row
   while outer != 0 and @use_of(outer) != :whole { outer = @rows.all[outer].parent }
-  outer != 0 or @use_of(row) == :used
+  outer != 0 or @use_of(row) is :used | :whole
 }
 
 // The editor can't see what a filter hides, so can't have meant to delete it. This fault's offset
@@ -125,6 +154,10 @@ fn Machine.expect_hidden_items_kept(edit self, parent: Int) {
 
 // Runs a routine on the object at `start`, and also returns its end.
 fn Machine.match_object(edit self, number: Int, row: Int?, start: Int) -> (Entry, Int) {
+  claim if succeeds {
+    result.0.row() == row and (row is not some(known) or is_taken(@uses, known))
+  }
+
   routine = @program.routines[number]
   var frame = Frame {
     number: row else -@new_items.size,
@@ -217,6 +250,9 @@ fn Machine.expect_groups(self, block: Int, start: Int, slots: [Slot]) {
 }
 
 fn Machine.match_list(edit self, routine: Int, parent: Int, start: Int) -> (Listed, Int) {
+  // No entry is a hidden item, and no item is used twice, in this list or an earlier one.
+  claim if succeeds { are_fresh(result.0.entries, @rows.all, old @uses, @uses) }
+
   var cursor = Cursor.in_list(@edited, start), entries = List<Entry>(), is_same = true
   var first: Int? = none
   if parent >= 0 {
@@ -229,6 +265,9 @@ fn Machine.match_list(edit self, routine: Int, parent: Int, start: Int) -> (List
   var expected = @rows.skip_hidden(first)
   var previous_end = start, compared_size = 0, has_gone_ahead = false, surprise_count = 0
   while cursor.next(@edited) {
+    invariant expected is not some(row) or is_shown(@rows.all, row)
+    invariant are_fresh(entries, @rows.all, old @uses, @uses)
+
     if compared_size >= @rows.side.long_list_size / 2
         and not has_gone_ahead
         and expected is some(next) {
@@ -252,6 +291,18 @@ fn Machine.match_list(edit self, routine: Int, parent: Int, start: Int) -> (List
   }
 
   (Listed { entries, is_same: is_same and expected is none }, cursor.at)
+}
+
+// Whether the entries' rows are shown ones that all differ, and that were taken between two times.
+spec fn are_fresh(entries: [Entry], all: [Row], before: [Use], after: [Use]) -> Bool {
+  every j, entry in entries {
+    if entry.row() is some(row) {
+      is_shown(all, row)
+        and not is_taken(before, row)
+        and is_taken(after, row)
+        and every i in 0..j { entries[i].row() != row }
+    }
+  }
 }
 
 const guess_count = 16
@@ -312,6 +363,11 @@ fn Machine.match_item(
   expected: Int?,
   start: Int,
 ) -> (Entry, Int) {
+  proved require expected is not some(row) or is_shown(@rows.all, row)
+  claim if succeeds and result.0.row() is some(row) {
+    is_shown(@rows.all, row) and not is_taken(old @uses, row) and is_taken(@uses, row)
+  }
+
   if expected is some(guess) and @match_whole(guess, start) is some(matched) { return matched }
 
   {
@@ -332,6 +388,12 @@ fn Machine.match_item(
 // something inside the row has been used elsewhere, the item has to be parsed, so that the refusal
 // has the path of what's repeated.
 fn Machine.match_whole(edit self, row: Int, start: Int) -> (Entry, Int)? {
+  claim if result is some((entry, _)) {
+    entry.row() == row and not is_taken(old @uses, row) and is_taken(@uses, row)
+  } else {
+    @uses == old @uses
+  }
+
   if @use_of(row) != :unused { return none }
 
   before = @rows.all[row].view
@@ -352,6 +414,15 @@ fn Machine.match_whole(edit self, row: Int, start: Int) -> (Entry, Int)? {
 // Returns the row that has the key at `value`, or none if the item is new. `first` is
 // the first row of the old list.
 fn Machine.identify(edit self, routine: Int, parent: Int, first: Int?, value: Span) -> Int? {
+  claim if succeeds and result is some(row) {
+    is_shown(@rows.all, row) and not is_taken(@uses, row)
+  }
+
+  claim if succeeds and result is some(row) {
+    has_key(@rows, row, keys.form_of(value.of(@edited)))
+      or values.same(@rows.key(row), value.of(@edited))
+  }
+
   row = @row_with_key(routine, first, value)
   if row is some(known) and @rows.all[known].is_hidden {
     fail Fault { at: value.start, reason: :key_is_hidden }

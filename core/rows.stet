@@ -16,6 +16,9 @@ pub type Rows {
 }
   claim @all.size > 0 and @all[0].parent == 0 and not @all[0].is_hidden
   claim every row in 1..@all.size { 0 <= @all[row].parent < row }
+  claim every row, owner in @all {
+    owner.items == absent or row < owner.items.start <= owner.items.end <= @all.size
+  }
 
 // Opening an object adds rows, and changes nothing about the others but where its items are.
 pub spec fn extends(after: [Row], before: [Row]) -> Bool {
