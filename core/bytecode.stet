@@ -156,6 +156,9 @@ pub fn Program.tests_of(self, routine: Routine) -> [Instruction] {
 
 // Runs a test on the value in its register, which is empty if the object lacks that field.
 pub fn Program.passes(self, test: Instruction, value: [u8]) -> Bool {
+  claim if value.is_empty() { result == (test.opcode == :differs) }
+  claim if result and test.opcode is :at_least | :at_most { values.is_number(value) }
+
   if value.is_empty() { return test.opcode == :differs }
 
   constant = @constants[test.operand]
@@ -166,6 +169,11 @@ pub fn Program.passes(self, test: Instruction, value: [u8]) -> Bool {
     :at_most => values.is_number(value) and values.is_at_most(value, constant)
     else => panic("only a test is among a routine's tests")
   }
+}
+
+// For claims, it's `passes` with an answer for every input.
+pub spec fn Program.lets_through(self, test: Instruction, value: [u8]) -> Bool {
+  @passes(test, value) returns _ and @passes(test, value)
 }
 
 // Runs all of a routine's tests of one register.

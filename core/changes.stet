@@ -5,7 +5,7 @@
 // was only respelled or had values changed is left to quick_backward.stet.
 
 import ./ahead { Ahead, Guess }
-import ./bytecode { Program, Routine }
+import ./bytecode { Instruction, Program, Routine }
 import ./keys
 import ./quick_backward { Comparer, Replacement, Revision }
 import ./refusal { Fault }
@@ -83,7 +83,7 @@ spec fn is_taken(uses: [Use], row: Int) -> Bool { uses.get(row) is some(:used | 
 
 // Whether the row's key has this canonical form.
 spec fn has_key(rows: Rows, row: Int, form: [u8]) -> Bool {
-  0 <= row < rows.all.size and rows.key(row) returns _ and keys.form_of(rows.key(row)) == form
+  0 <= row < rows.all.size and rows.key(row) returns _ and values.form_of(rows.key(row)) == form
 }
 
 spec fn is_shown(all: [Row], row: Int) -> Bool { all.get(row)?.is_hidden == false }
@@ -95,6 +95,8 @@ data Frame { number: Int, slots: List<Slot> }
 internal data Changes { root: Entry, rows: Rows, replacements: List<Replacement> = [] }
 
 internal fn find(program: Program, take rows: Rows, view: [u8], edited: [u8]) -> Changes {
+  claim if succeeds and edited != view { Machine.expect_hidden_items_kept(parent: 0) returned _ }
+
   if edited == view { return Changes { root: :same(0), rows } }
 
   var machine = Machine { program, rows, view, edited, comparer: Comparer(program) }
@@ -140,20 +142,70 @@ fn Machine.is_used(self, row: Int) -> Bool {
 // The editor can't see what a filter hides, so can't have meant to delete it. This fault's offset
 // is in the old view, since the edited one no longer has the list.
 fn Machine.expect_hidden_items_kept(edit self, parent: Int) {
+  claim if succeeds { keeps_hidden_items(@rows.all, @uses, parent) }
+
   items = @rows.open(parent)
   for row in items.start..items.end {
+    invariant extends(@rows.all, old @rows.all) and @rows.all[parent].items == items
+    invariant every earlier in items.start..row { is_kept(@rows.all, @uses, earlier) }
+
     if @use_of(row) == :whole { continue }
     if @rows.all[row].is_hidden {
       fail Fault { at: @rows.all[row].view.start, reason: :holds_hidden_items }
     }
 
+    spec before = @rows.all
+
     // allow(may-not-terminate): it only goes as deep as the lens's plan does.
     @expect_hidden_items_kept(row)
+    prove every earlier in items.start..row { is_kept(@rows.all, @uses, earlier) } by {
+      stays_kept(before, @rows.all, @uses, earlier)
+    }
+  }
+}
+
+// Whether every hidden item under an object, at any depth, has been taken whole or is inside an
+// item that has.
+spec fn keeps_hidden_items(all: [Row], uses: [Use], parent: Int) -> Bool {
+  decreases (max(all.size - parent, 0), 0)
+
+  items = all.get(parent)?.items else return false
+  parent < items.start <= items.end <= all.size
+    and every row in items.start..items.end { is_kept(all, uses, row) }
+}
+
+spec fn is_kept(all: [Row], uses: [Use], row: Int) -> Bool {
+  decreases (max(all.size - row, 0), 1)
+
+  uses.get(row) == :whole or (is_shown(all, row) and keeps_hidden_items(all, uses, row))
+}
+
+proof fn stays_kept(before: [Row], after: [Row], uses: [Use], row: Int) {
+  require extends(after, before), is_kept(before, uses, row)
+  decreases max(before.size - row, 0)
+  claim is_kept(after, uses, row)
+
+  if uses.get(row) != :whole {
+    items = before[row].items
+    prove every item in items.start..items.end { is_kept(after, uses, item) } by {
+      stays_kept(before, after, uses, item)
+    }
   }
 }
 
 // Runs a routine on the object at `start`, and also returns its end.
 fn Machine.match_object(edit self, number: Int, row: Int?, start: Int) -> (Entry, Int) {
+  // An old object is left alone only if no field has changed, and is rebuilt only if one has.
+  claim if succeeds and result.0 is not :changed(_) { Machine.keep_unchanged returned true }
+  claim if succeeds and result.0 is :changed(_) and row is not none {
+    Machine.keep_unchanged returned false
+  }
+
+  claim if succeeds and result.0 is :changed(change) {
+    change.routine == number
+      and passes_filters(@program, @program.routines[number], row is none, change.slots, @edited)
+  }
+
   claim if succeeds {
     result.0.row() == row and (row is not some(known) or is_taken(@uses, known))
   }
@@ -186,7 +238,17 @@ fn Machine.load_presets(self, routine: Routine, edit slots: [Slot]) {
 
 // Refuses an item that the filters would leave out of the next view.
 fn Machine.expect_shown(self, routine: Routine, is_new: Bool, start: Int, slots: [Slot]) {
-  for test in @program.tests_of(routine) {
+  claim if succeeds { passes_filters(@program, routine, is_new, slots, @edited) }
+
+  for done, test in @program.tests_of(routine) {
+    invariant passes_filters(
+      @program,
+      Routine { ..routine, view: routine.tests + done },
+      is_new,
+      slots,
+      @edited,
+    )
+
     // An old item's hidden fields have passed already, and an edit can't change them.
     if not is_new and test.register >= routine.field_count { continue }
 
@@ -198,6 +260,28 @@ fn Machine.expect_shown(self, routine: Routine, is_new: Bool, start: Int, slots:
     }
 
     if not @program.passes(test, value) { fail Fault { at, reason: :filtered_out } }
+  }
+}
+
+// Whether all that an edit decides about an item passes its filters. A kept value passed before.
+spec fn passes_filters(
+  program: Program,
+  routine: Routine,
+  is_new: Bool,
+  slots: [Slot],
+  edited: [u8],
+) -> Bool {
+  every address in routine.tests..routine.view {
+    if program.code.get(address) is some(test) and (is_new or test.register < routine.field_count) {
+      match slots.get(test.register) {
+        some(:edited(span)) => program.lets_through(test, span.within(edited))
+        some(:preset(constant)) =>
+          program.constants.get(constant) is some(value) and program.lets_through(test, value)
+        some(:empty) => program.lets_through(test, "")
+        some(:kept(_)) => not is_new
+        some(:list(_)) | none => false
+      }
+    }
   }
 }
 
@@ -252,6 +336,9 @@ fn Machine.expect_groups(self, block: Int, start: Int, slots: [Slot]) {
 fn Machine.match_list(edit self, routine: Int, parent: Int, start: Int) -> (Listed, Int) {
   // No entry is a hidden item, and no item is used twice, in this list or an earlier one.
   claim if succeeds { are_fresh(result.0.entries, @rows.all, old @uses, @uses) }
+  claim if succeeds and result.0.is_same {
+    every entry in result.0.entries { entry is :same(_) }
+  }
 
   var cursor = Cursor.in_list(@edited, start), entries = List<Entry>(), is_same = true
   var first: Int? = none
@@ -266,6 +353,7 @@ fn Machine.match_list(edit self, routine: Int, parent: Int, start: Int) -> (List
   var previous_end = start, compared_size = 0, has_gone_ahead = false, surprise_count = 0
   while cursor.next(@edited) {
     invariant expected is not some(row) or is_shown(@rows.all, row)
+    invariant not is_same or every entry in entries { entry is :same(_) }
     invariant are_fresh(entries, @rows.all, old @uses, @uses)
 
     if compared_size >= @rows.side.long_list_size / 2
@@ -419,7 +507,7 @@ fn Machine.identify(edit self, routine: Int, parent: Int, first: Int?, value: Sp
   }
 
   claim if succeeds and result is some(row) {
-    has_key(@rows, row, keys.form_of(value.of(@edited)))
+    has_key(@rows, row, values.form_of(value.of(@edited)))
       or values.same(@rows.key(row), value.of(@edited))
   }
 
@@ -485,6 +573,15 @@ fn Machine.find_key(self, number: Int, start: Int, is_checked: Bool) -> Span {
 
 // Marks the fields that mean what they did before, and returns whether they all do.
 fn Machine.keep_unchanged(self, row: Int, edit fields: [Slot]) -> Bool {
+  claim result == every register, slot in old fields { @is_unchanged(row, register, slot) }
+  claim every register, slot in old fields {
+    if slot is :edited(_) and @is_unchanged(row, register, slot) {
+      fields[register] == :kept(@rows.field(row, register))
+    } else {
+      identical(fields[register], slot)
+    }
+  }
+
   var is_same = true
   for register, edit slot in fields {
     before = @rows.field(row, register)
@@ -499,4 +596,14 @@ fn Machine.keep_unchanged(self, row: Int, edit fields: [Slot]) -> Bool {
   }
 
   is_same
+}
+
+spec fn Machine.is_unchanged(self, row: Int, register: Int, slot: Slot) -> Bool {
+  @rows.field(row, register) returns _ and match (slot, @rows.field(row, register)) {
+    (:empty, before) => before == absent
+    (:list(listed), before) => before != absent and listed.is_same
+    (:edited(after), before) =>
+      before != absent and values.are_same(before.within(@view), after.within(@edited))
+    (:kept(_) | :preset(_), _) => false
+  }
 }

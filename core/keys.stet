@@ -6,7 +6,7 @@ import xxh
 import ./refusal { Fault }
 import ./span { Span }
 import ./syntax { is_value }
-import ./values
+import ./values { are_same, form_of }
 
 // `item_end` is where the key's item ends, which is when a plain scan would notice a repeat.
 pub data Key { hash: u64, start: Int, item_end: Int }
@@ -117,14 +117,7 @@ pub spec fn is_repeat(first: Key, second: Key, menu: [u8]) -> Bool {
   first.start != second.start
     and first.hash == second.hash
     and are_same(key_text(first, menu), key_text(second, menu))
-}
-
-spec fn are_same(a: [u8], b: [u8]) -> Bool {
-  is_value(a)
-    and is_value(b)
-    and values.same(a, b) returns _
-    and values.same(a, b)
-    and form_of(a) == form_of(b)
+    and form_at(first, menu) == form_at(second, menu)
 }
 
 pub spec fn key_text(key: Key, menu: [u8]) -> [u8] {
@@ -133,10 +126,6 @@ pub spec fn key_text(key: Key, menu: [u8]) -> [u8] {
 }
 
 pub spec fn form_at(key: Key, menu: [u8]) -> [u8] { form_of(key_text(key, menu)) }
-
-pub spec fn form_of(value: [u8]) -> [u8] {
-  if values.canonical(value) returns _ { values.canonical(value) } else { [] }
-}
 
 pub spec fn are_distinct(keys: [Key], menu: [u8]) -> Bool {
   every j in 0..keys.size {

@@ -391,6 +391,23 @@ fn Texts.contents(self, record: u16, routine: Int) -> Span {
 
 // Compares a value that may have changed, and returns its size in the edited view.
 fn compare_value(edit state: State, texts: Texts, action: Action, at: Int) -> Int? {
+  // A value is replaced exactly if it has changed, and then it isn't a key and passes its filters.
+  claim if result is some(size) {
+    spec edited = Span { start: at, end: at + size }
+    spec field = texts.all_records.field(texts.record + old state.place.record, action.register)
+    spec start = texts.menu + old state.place.menu + field.menu_offset
+    if values.same(field.in_view(old state.place.view).of(texts.view), edited.of(texts.edited)) {
+      state.replacements == old state.replacements
+    } else {
+      state.replacements
+          == old state.replacements
+            + [Replacement { menu: Span { start, end: start + field.size }, edited }]
+        and not action.is_key
+        and (not action.is_tested
+          or texts.program.passes_all(action.routine, action.register, edited.of(texts.edited)))
+    }
+  }
+
   edited = Span { start: at, end: vectors.skip_value(texts.edited, at) catch _ { return none } }
   field = texts.all_records.field(texts.record + state.place.record, action.register)
   value = edited.of(texts.edited)

@@ -17,3 +17,8 @@ pub fn Span.of(self, text: [u8]) -> [u8] {
 
   text[@start..@end]
 }
+
+// For claims, it's `of` with an answer for every span.
+pub spec fn Span.within(self, text: [u8]) -> [u8] {
+  if 0 <= @start <= @end <= text.size { text[@start..@end] } else { [] }
+}

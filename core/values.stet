@@ -20,6 +20,15 @@ pub fn same(a: [u8], b: [u8]) -> Bool {
   canonical(a) == canonical(b)
 }
 
+// For claims, these are `same` and `canonical` with an answer for every input.
+pub spec fn are_same(a: [u8], b: [u8]) -> Bool {
+  is_value(a) and is_value(b) and same(a, b) returns _ and same(a, b)
+}
+
+pub spec fn form_of(value: [u8]) -> [u8] {
+  if canonical(value) returns _ { canonical(value) } else { [] }
+}
+
 // Whether it's a word, or a string with no escapes. Two of those are equal only if their bytes are.
 fn has_one_spelling(value: [u8]) -> Bool {
   require value.size > 0
