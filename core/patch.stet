@@ -39,6 +39,7 @@ internal fn Patch.new(menu_size: Int, menu_checksum: u64) -> Patch {
 // Continues the new menu with a span of the original.
 internal fn Patch.keep(edit self, span: Span) {
   require 0 <= span.start <= span.end <= @menu_size
+  claim @keeps(span) and @continues(old self)
   claim every menu: [u8] {
     if menu.size == @menu_size {
       @output(menu) == (old self).output(menu) + menu[span.start..span.end]
@@ -50,6 +51,7 @@ internal fn Patch.keep(edit self, span: Span) {
 
 // Continues the new menu with new text.
 internal fn Patch.write(edit self, bytes: [u8]) {
+  claim @continues(old self)
   claim every menu: [u8] {
     if menu.size == @menu_size { @output(menu) == (old self).output(menu) + bytes }
   }
@@ -112,6 +114,52 @@ fn Patch.join(self, menu: Str, edit out: Text) -> Bool {
   }
 
   true
+}
+
+// Whether the new menu has this span of the original, in one piece.
+internal spec fn Patch.keeps(self, span: Span) -> Bool {
+  any piece in @pieces {
+    not piece.is_new and piece.span.start <= span.start and span.end <= piece.span.end
+  }
+}
+
+// Whether it's for the same menu as an earlier patch, and keeps all that that did.
+internal spec fn Patch.continues(self, earlier: Patch) -> Bool {
+  @menu_size == earlier.menu_size and every span: Span { not earlier.keeps(span) or @keeps(span) }
+}
+
+internal spec fn Patch.fits(self, menu: [u8]) -> Bool { menu.size == @menu_size }
+
+// What `keeps` means for the text.
+pub proof fn kept_text_appears(patch: Patch, menu: [u8], span: Span) {
+  require patch.fits(menu), patch.keeps(span), 0 <= span.start <= span.end
+  claim any at in 0..=patch.output(menu).size {
+    appears_at(patch.output(menu), span.within(menu), at)
+  }
+
+  if patch.pieces.find_where(
+    piece => not piece.is_new and piece.span.start <= span.start and span.end <= piece.span.end
+  ) is some(k) {
+    piece_appears(patch.pieces, k, menu, patch.new_text)
+    spec at =
+      joined(patch.pieces[..k], menu, patch.new_text).size + span.start - patch.pieces[k].span.start
+    prove appears_at(patch.output(menu), span.within(menu), at)
+  }
+}
+
+proof fn piece_appears(pieces: [Piece], k: Int, menu: [u8], new_text: [u8]) {
+  require 0 <= k < pieces.size, not pieces[k].is_new
+  decreases pieces.size
+  claim appears_at(
+    joined(pieces, menu, new_text),
+    pieces[k].span.within(menu),
+    joined(pieces[..k], menu, new_text).size,
+  )
+
+  if k < pieces.size - 1 {
+    piece_appears(pieces[..pieces.size - 1], k, menu, new_text)
+    prove pieces[..pieces.size - 1][..k] == pieces[..k]
+  }
 }
 
 // The text that the patch stands for.

@@ -6,7 +6,7 @@ import ./bytecode { Program }
 import ./changes { Change, Changes, Entry }
 import ./patch { Patch }
 import ./quick_backward { Replacement, Revision }
-import ./rows { Rows }
+import ./rows { Row, Rows }
 import ./side { Side }
 import ./syntax { Cursor }
 import ./span { Span, absent }
@@ -18,6 +18,7 @@ type Machine {
   edited: [u8],
   patch: Patch,
 }
+  claim every method { @patch.continues(old @patch) }
 
 // An object that's being rebuilt. `is_placed` says which registers its shape has had a member for.
 // `rest` is the part of its record that hasn't been read.
@@ -45,6 +46,12 @@ type ListFrame {
 const empty_object = `{}`
 
 internal fn run(program: Program, side: Side, changes: Changes, edited: [u8]) -> Patch {
+  // However the view was spelled, if nothing has changed then neither does the menu.
+  claim if changes.root is :same(_) {
+    result.rebuilt_size() == 0
+      and every menu: [u8] { menu.size != side.menu_size or result.output(menu) == menu }
+  }
+
   var machine = Machine {
     program,
     rows: changes.rows,
@@ -196,11 +203,30 @@ fn Machine.build_value(
 // Writes a list up to the end of its last item. A hidden item follows the nearest shown one before
 // it that's still in the list, or comes first if there's none.
 fn Machine.build_items(edit self, routine: Int, parent: Int?, entries: [Entry]) {
+  // Whatever was moved, added or deleted, the list keeps the text of each of its hidden items.
+  // `match_list` shows that its entries meet the condition.
+  claim if parent is some(owner)
+      and @rows.first_item(owner, routine) is some(start)
+      and not names_hidden(entries, @rows.all) {
+    every row in start..@rows.all.size {
+      if are_neighbors(@rows.all, start, row) and @rows.all[row].is_hidden {
+        @patch.keeps(@rows.all[row].menu)
+      }
+    }
+  }
+
   first = if parent is some(row) { @rows.first_item(row, routine) } else { none }
   var list = ListFrame { first }
   if first is some(start) and parent is some(owner) {
     list.is_staying.grow_by(@rows.all[owner].items.end - start, false)
-    for entry in entries {
+    for done, entry in entries {
+      invariant every k, is_staying in list.is_staying {
+        if is_staying {
+          @rows.all[start + k].parent == owner
+            and any j in 0..done { entries[j].row() == start + k }
+        }
+      }
+
       if entry.row() is some(row) and @rows.all[row].parent == owner {
         list.is_staying[row - start] = true
       }
@@ -209,19 +235,99 @@ fn Machine.build_items(edit self, routine: Int, parent: Int?, entries: [Entry]) 
 
   @patch.write("[")
   @build_hidden_items(first, edit list)
-  for entry in entries {
+  spec staying = list.is_staying
+  for done, entry in entries {
+    invariant list.first == first and list.is_staying == staying and @patch.continues(old @patch)
+    invariant if first is some(start) {
+      keeps_run(@patch, @rows.all, start, staying, start) and every j in 0..done {
+        if entries[j].row() is some(row)
+            and are_neighbors(@rows.all, start, row)
+            and @rows.all[row].parent == parent {
+          keeps_run(@patch, @rows.all, start, staying, row + 1)
+        }
+      }
+    }
+
     @build_item(entry, edit list)
     if entry.row() is some(row) and @rows.all[row].parent == parent {
       @build_hidden_items(@rows.next_item(row), edit list)
     }
   }
+
+  spec start = first else @rows.all.size
+  prove every row in start..@rows.all.size {
+    if are_neighbors(@rows.all, start, row)
+        and @rows.all[row].is_hidden
+        and not names_hidden(entries, @rows.all) {
+      @patch.keeps(@rows.all[row].menu)
+    }
+  } by {
+    prove keeps_run(@patch, @rows.all, start, staying, start + run_start(staying, row - start))
+  }
+}
+
+spec fn names_hidden(entries: [Entry], all: [Row]) -> Bool {
+  any entry in entries { entry.row() is some(row) and all.get(row)?.is_hidden == true }
+}
+
+// Whether all the rows from `first` to `last` are of one list.
+spec fn are_neighbors(all: [Row], first: Int, last: Int) -> Bool {
+  0 <= first <= last < all.size and every row in first..=last {
+    all[row].parent == all[first].parent and all[row].routine == all[first].routine
+  }
+}
+
+// Whether the patch keeps the hidden items from `start` up to the next item that stays, in the list
+// that begins at `first`.
+spec fn keeps_run(patch: Patch, all: [Row], first: Int, is_staying: [Bool], start: Int) -> Bool {
+  every row in start..all.size {
+    if are_neighbors(all, first, row)
+        and all[row].is_hidden
+        and every k in start..=row { is_staying.get(k - first) != true } {
+      patch.keeps(all[row].menu)
+    }
+  }
+}
+
+// Returns the position after the last item that stays and is before `end`, or else 0.
+spec fn run_start(is_staying: [Bool], end: Int) -> Int {
+  decreases max(end, 0)
+  claim 0 <= result <= max(end, 0) and (result == 0 or is_staying.get(result - 1) == true)
+  claim every k in result..end { is_staying.get(k) != true }
+
+  if end <= 0 {
+    0
+  } else if is_staying.get(end - 1) == true {
+    end
+  } else {
+    run_start(is_staying, end - 1)
+  }
 }
 
 // Writes the old list's hidden items from `start` on, up to the next item that stays in the list.
 fn Machine.build_hidden_items(edit self, start: Int?, edit list: ListFrame) {
+  claim list.first == old list.first and list.is_staying == old list.is_staying
+  claim if list.first is some(first) and start is some(from) {
+    keeps_run(@patch, @rows.all, first, list.is_staying, from)
+  }
+
   first = list.first else return
   var next = start
   while next is some(row) and not list.is_staying[row - first] {
+    invariant list.first == old list.first and list.is_staying == old list.is_staying
+    invariant @patch.continues(old @patch)
+    invariant if start is some(from) {
+      (next is not some(at) or at >= from) and every done in from..@rows.all.size {
+        if are_neighbors(@rows.all, first, done)
+            and @rows.all[done].is_hidden
+            and (next is not some(at) or done < at) {
+          @patch.keeps(@rows.all[done].menu)
+        }
+      }
+    }
+
+    decreases if next is some(at) { list.is_staying.size + first - at + 1 } else { 0 }
+
     if @rows.all[row].is_hidden { @build_item(:same(row), edit list) }
     next = @rows.next_item(row)
   }
@@ -230,6 +336,14 @@ fn Machine.build_hidden_items(edit self, start: Int?, edit list: ListFrame) {
 // Items that are still neighbors keep the gap between them, so a run of unchanged ones becomes a
 // single piece of the patch.
 fn Machine.build_item(edit self, entry: Entry, edit list: ListFrame) {
+  claim list.first == old list.first and list.is_staying == old list.is_staying
+  claim if entry is :same(same) { @patch.keeps(@rows.all[same].menu) }
+  claim if entry is :same(same)
+      and old list.previous is some(before)
+      and @rows.next_item(before) == same {
+    @patch.rebuilt_size() == (old @patch).rebuilt_size()
+  }
+
   row = entry.row()
   if list.previous is some(before) and row is some(after) and @rows.next_item(before) == after {
     @patch.keep(Span { start: @rows.all[before].menu.end, end: @rows.all[after].menu.start })
@@ -249,8 +363,32 @@ fn Machine.build_item(edit self, entry: Entry, edit list: ListFrame) {
 
 // Gives the same text as building the changed objects would, without copying what they keep.
 fn Machine.replace_values(edit self, item: Span, revision: Revision) {
+  claim every menu: [u8] {
+    if @patch.fits(menu) {
+      @patch.output(menu)
+        == (old @patch).output(menu) + spliced(
+          menu,
+          item,
+          @replacements[revision.replacements.start..revision.replacements.end],
+          @edited,
+        )
+    }
+  }
+
+  replaced = @replacements[revision.replacements.start..revision.replacements.end]
   var start = item.start
-  for replacement in @replacements[revision.replacements.start..revision.replacements.end] {
+  for done, replacement in replaced {
+    invariant @patch.continues(old @patch)
+    invariant every menu: [u8] {
+      if @patch.fits(menu) {
+        @patch.output(menu)
+          == (old @patch).output(menu)
+            + spliced(menu, Span { ..item, end: start }, replaced[..done], @edited)
+      }
+    }
+
+    invariant start == if done == 0 { item.start } else { replaced[done - 1].menu.end }
+
     @patch.keep(Span { start, end: replacement.menu.start })
     @patch.write(replacement.edited.of(@edited))
     start = replacement.menu.end
@@ -258,6 +396,19 @@ fn Machine.replace_values(edit self, item: Span, revision: Revision) {
 
   @patch.keep(Span { start, end: item.end })
   @patch.count_as_rebuilt(revision.kept_size)
+}
+
+// A span of the menu, with some of its values replaced by the edited view's.
+spec fn spliced(menu: [u8], span: Span, replacements: [Replacement], edited: [u8]) -> [u8] {
+  last = replacements.last() else return span.within(menu)
+  spliced(
+    menu,
+    Span { ..span, end: last.menu.start },
+    replacements[..replacements.size - 1],
+    edited,
+  )
+    + last.edited.within(edited)
+    + Span { start: last.menu.end, end: span.end }.within(menu)
 }
 
 // Spaces an item as the old list spaced its own.
