@@ -71,6 +71,8 @@ fn field_instruction(
   register: Int,
   edit jobs: List<Job>,
 ) -> Instruction {
+  claim if result.opcode == :value { field.is_shown() }
+
   if field.items is some(items) {
     jobs.push(Job { plan: items.plan, key: (items.key, items.uniqueness), list_register: register })
     Instruction { opcode: :list, operand: u32(jobs.size - 1) }

@@ -183,6 +183,15 @@ fn Layouts.read_member(
 ) {
   proved require cursor.has_name(text)
 
+  // A value only goes in the view if the block names its member as one that's shown.
+  claim if succeeds and step.kind is :shown | :list and old step.kind == :end {
+    any address in Int(old step.block)..program.code.size {
+      program.is_named(address, (old cursor).name.within(text))
+        and program.code[address].opcode == (if step.kind == :shown { :value } else { :list })
+        and program.code[address].register == step.register
+    }
+  }
+
   address = program.find_member(step.block, cursor.name.of(text)) else {
     step.kind = :hidden
     return

@@ -42,11 +42,38 @@ pub BadPlan is Shown {
   fn text(self) -> Text { "the field {@field} {@mistake.message}" }
 }
 
-pub fn Plan.new() -> Plan { Plan { fields: [] } }
+// Whether the view has the field that's at this path of the menu.
+spec fn Plan.shows(self, path: [Text]) -> Bool {
+  any field in @fields { field.in_view.size > 0 and field.in_menu == path }
+}
+
+// Whether the view has just the fields that an earlier plan's had.
+spec fn Plan.shows_same_as(self, earlier: Plan) -> Bool {
+  every path: List<Text> { @shows(path) == earlier.shows(path) }
+}
+
+pub fn Plan.new() -> Plan {
+  claim every path: List<Text> { not result.shows(path) }
+
+  Plan { fields: [] }
+}
 
 // Shows these fields of the menu under their own names, each with all that it contains.
 pub fn Plan.show(take self, names: [Str]) -> Plan fails BadPlan {
-  for name in names {
+  claim if succeeds {
+    every path: List<Text> {
+      result.shows(path)
+        == ((old self).shows(path) or any name in names { path is [only] and only == name })
+    }
+  }
+
+  for done, name in names {
+    invariant every path: List<Text> {
+      @shows(path)
+        == ((old self).shows(path)
+          or any shown in names[..done] { path is [only] and only == shown })
+    }
+
     position = @value_field(name)
     @fields[position].expect_unset()
     @expect_free(name)
@@ -61,6 +88,8 @@ pub fn Plan.show(take self, names: [Str]) -> Plan fails BadPlan {
 
 // Gives another name to a field of the view.
 pub fn Plan.rename(take self, name: Str, new_name: Str) -> Plan fails BadPlan {
+  claim if succeeds { result.shows_same_as(old self) }
+
   @expect_shown(name)
   if new_name != name { @expect_free(new_name) }
   for edit field in @fields {
@@ -72,6 +101,8 @@ pub fn Plan.rename(take self, name: Str, new_name: Str) -> Plan fails BadPlan {
 
 // Moves fields of the view into an object called `name`, which may be the name of one of them.
 pub fn Plan.group(take self, name: Str, members: [Str]) -> Plan fails BadPlan {
+  claim if succeeds { result.shows_same_as(old self) }
+
   if members.is_empty() { fail BadPlan { field: name, mistake: :empty_group } }
   for member in members { @expect_shown(member) }
   if not members.has(name) { @expect_free(name) }
@@ -84,6 +115,14 @@ pub fn Plan.group(take self, name: Str, members: [Str]) -> Plan fails BadPlan {
 
 // Looks into the menu's object `name`, and puts what `inner` shows of it beside the other fields.
 pub fn Plan.ungroup(take self, name: Str, inner: Plan) -> Plan fails BadPlan {
+  claim if succeeds {
+    every path: List<Text> {
+      result.shows(path)
+        == ((old self).shows(path)
+          or (path is [first, ..] and first == name and inner.shows(path[1..])))
+    }
+  }
+
   @expect_unused(name)
   for field in inner.fields {
     if field.in_view.first() is some(first) { @expect_free(first) }
@@ -107,6 +146,12 @@ pub fn Plan.map(
   item: Plan,
   unique: Uniqueness = :within_menu,
 ) -> Plan fails BadPlan {
+  claim if succeeds {
+    every path: List<Text> {
+      result.shows(path) == ((old self).shows(path) or (path is [only] and only == name))
+    }
+  }
+
   @expect_unused(name)
   @expect_free(name)
   if not item.fields.any(field => field.in_view == [key] and field.items is none) {
@@ -121,6 +166,8 @@ pub fn Plan.map(
 // For the plan of a list's items: hides each item whose field `name` doesn't pass the test. That's
 // the menu's name for the field, which may be shown or hidden.
 pub fn Plan.filter(take self, name: Str, test: Test) -> Plan fails BadPlan {
+  claim if succeeds { result.shows_same_as(old self) }
+
   if test is :equals(value) | :differs(value) { expect_json(name, value) }
   position = @value_field(name)
   @fields[position].tests.push(test)
@@ -130,6 +177,8 @@ pub fn Plan.filter(take self, name: Str, test: Test) -> Plan fails BadPlan {
 // For the plan of a list's items: gives each item that an edit adds this hidden field, whose value
 // is JSON. A shown field can't have one, since the next view would differ from the edit.
 pub fn Plan.preset(take self, name: Str, value: Str) -> Plan fails BadPlan {
+  claim if succeeds { result.shows_same_as(old self) }
+
   expect_json(name, value)
   position = @value_field(name)
   @fields[position].expect_unset()
@@ -152,6 +201,11 @@ fn expect_json(name: Str, value: Str) {
 
 // Returns the position of the field for a member that's taken whole. A new one starts out hidden.
 fn Plan.value_field(edit self, name: Str) -> Int {
+  claim @shows_same_as(old self)
+  claim if succeeds {
+    0 <= result < @fields.size and @fields[result].in_menu is [only] and only == name
+  }
+
   known = @fields.find_where(field => field.in_menu == [name] and field.items is none)
   if known is some(position) { return position }
 
