@@ -287,12 +287,20 @@ spec fn passes_filters(
 
 // Matches the object at `start` against a view block, and returns its end.
 fn Machine.match_block(edit self, block: Int, start: Int, edit frame: Frame) -> Int {
+  claim if succeeds { result > start }
+
   var cursor = Cursor.in_object(@edited, start)
   while cursor.next(@edited) {
+    decreases max(@edited.size - cursor.at + 1, 0)
+
     address = @program.find_member(block, cursor.name.of(@edited))
       else fail Fault { at: cursor.at, reason: :unknown_field }
 
+    spec previous = cursor.at
     cursor.at = @match_member(address, cursor.at, edit frame)
+
+    // Nothing enforces a `decreases` by itself, so each pass is shown to move on.
+    prove previous < cursor.at
   }
 
   @expect_groups(block, start, frame.slots)
@@ -300,6 +308,8 @@ fn Machine.match_block(edit self, block: Int, start: Int, edit frame: Frame) -> 
 }
 
 fn Machine.match_member(edit self, address: Int, start: Int, edit frame: Frame) -> Int {
+  claim if succeeds { result > start }
+
   instruction = @program.code[address]
   if frame.slots[instruction.register] is not :empty {
     fail Fault { at: start, reason: :repeated_name }
@@ -334,6 +344,8 @@ fn Machine.expect_groups(self, block: Int, start: Int, slots: [Slot]) {
 }
 
 fn Machine.match_list(edit self, routine: Int, parent: Int, start: Int) -> (Listed, Int) {
+  claim if succeeds { result.1 > start }
+
   // No entry is a hidden item, and no item is used twice, in this list or an earlier one.
   claim if succeeds { are_fresh(result.0.entries, @rows.all, old @uses, @uses) }
   claim if succeeds and result.0.is_same {
@@ -355,6 +367,7 @@ fn Machine.match_list(edit self, routine: Int, parent: Int, start: Int) -> (List
     invariant expected is not some(row) or is_shown(@rows.all, row)
     invariant not is_same or every entry in entries { entry is :same(_) }
     invariant are_fresh(entries, @rows.all, old @uses, @uses)
+    decreases max(@edited.size - cursor.at + 1, 0)
 
     if compared_size >= @rows.side.long_list_size / 2
         and not has_gone_ahead
@@ -367,6 +380,8 @@ fn Machine.match_list(edit self, routine: Int, parent: Int, start: Int) -> (List
     // once two in a row haven't, trying that is more likely to be a waste.
     guess = if surprise_count < 2 { expected } else { none }
     (entry, end) = @match_item(routine, parent, first, guess, cursor.at)
+    if end <= cursor.at { panic("an item has some text") }
+
     row = entry.row()
     surprise_count = if row == expected { 0 } else { surprise_count + 1 }
     is_same = is_same and entry is :same(_) and row == expected
@@ -436,8 +451,12 @@ fn Machine.guess_at(edit self, routine: Int, first: Int?, start: Int) -> Guess? 
 
 // A list that's still in the view keeps its hidden items.
 fn Machine.keep_hidden_items(edit self, first: Int?) {
+  claim terminates
+
   var next = first
   while next is some(row) {
+    decreases if next is some(at) { max(@rows.all.size - at, 0) + 1 } else { 0 }
+
     if @rows.all[row].is_hidden { @mark(row, :whole) }
     next = @rows.next_item(row)
   }
@@ -555,6 +574,8 @@ fn Machine.find_in_list(edit self, first: Int?, key: Span) -> Int? {
 
 // Unless `is_checked`, it passes over objects and lists without checking them.
 fn Machine.find_key(self, number: Int, start: Int, is_checked: Bool) -> Span {
+  claim terminates
+
   routine = @program.routines[number]
   key = routine.key else panic("an item's routine has a key")
   var cursor = Cursor.in_object(@edited, start)

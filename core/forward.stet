@@ -117,11 +117,17 @@ fn Machine.first_repeat(self) -> Fault? {
 
 // Runs a routine on the object whose gap is at `start`, and returns its end.
 fn Machine.split_object(edit self, number: Int, gap: StepId, start: Int) -> Int {
+  claim if succeeds { result > start }
+
   field_count = @program.routines[number].field_count
   item = Item { record: @records.start(field_count), menu: start, view: @view.size() }
   brace = start + @records.layouts.gap(gap).size
   var at = brace + 1, id = layouts.members_root(number), key = absent, is_shown = true
   loop {
+    invariant at > start
+    decreases max(@menu.size - at + 1, 0)
+
+    spec previous = at
     id = @records.layouts.next(@program, id, @menu, at)
     @recipes.catch_up(@program, @records.layouts)
     step = @records.layouts.steps[id]
@@ -140,11 +146,17 @@ fn Machine.split_object(edit self, number: Int, gap: StepId, start: Int) -> Int 
         item.field(in_view, @view.size() - in_view, at - 1),
       )
       at = end
+
+      // Nothing enforces a `decreases` by itself, so each pass is shown to move on.
+      prove previous < at
       continue
     }
 
     at = vectors.skip_value(@menu, at)
     text = @menu[value.start..at]
+
+    // The same goes for a value.
+    prove previous < at
     if step.is_key { key = Span { start: value.start, end: at } }
     if step.is_tested { is_shown &= @program.passes_all(number, step.register, text) }
     if step.kind == :hidden {
@@ -190,6 +202,8 @@ inline fn Item.field(self, in_view: Int, size: Int, in_menu: Int) -> Field {
 // Splits the list whose opening bracket is just before `start`, and returns the end of its last
 // item.
 fn Machine.split_list(edit self, number: Int, start: Int) -> Int {
+  claim if succeeds { result >= start }
+
   @view.bytes.push('[')
   view_start = @view.size()
   records_start = @records.start_list()
@@ -211,8 +225,13 @@ fn Machine.split_list(edit self, number: Int, start: Int) -> Int {
 // Splits items from the gap at `start` until the list ends or one reaches `stop`, and returns the
 // end of the last. Runs of them go to the quick loop, and each one that it stops at is split here.
 fn Machine.split_items(edit self, number: Int, is_first: Bool, start: Int, stop: Int) -> Int {
+  claim if succeeds { result >= start }
+
   var at = start
   while at < stop {
+    decreases max(stop - at, 0)
+
+    spec previous = at
     if @runner.suits(number) {
       @recipes.catch_up(@program, @records.layouts)
       @runner.catch_up(@program, @records.layouts, @recipes)
@@ -233,6 +252,9 @@ fn Machine.split_items(edit self, number: Int, is_first: Bool, start: Int, stop:
     end = @split_object(number, gap, at)
     @runner.note_size(number, end - at)
     at = end
+
+    // Nothing enforces a `decreases` by itself, so each pass is shown to move on.
+    prove previous < at
   }
 
   at
@@ -243,15 +265,22 @@ const parts_per_round = 16
 
 // A run of items that another machine has split. Its view has no comma at the end.
 data Part { menu: Span, view: Text, records: Records, keys: List<Pending> }
+  where menu.start <= menu.end
 
 // Splits the rest of the list that starts at `list_start` on several cores, and returns the end of
 // its last item. Each round's parts are taken in while the next round's are being split.
 fn Machine.split_in_parts(edit self, number: Int, seam: Seam, list_start: Int, start: Int) -> Int {
+  require list_start < start <= @menu.size
+  claim if succeeds { result >= start }
+
   (program, menu) = (@program, @menu)
   @view.reserve((@view.size() + @view.size() / 4) * menu.size.ceil_div(start))
 
   var at = start, covered = start, parts = List<Part?>()
   loop {
+    invariant at >= start and start <= covered <= menu.size
+    decreases menu.size - covered
+
     // The list may end anywhere, so the rounds start small, and little is wasted past its end.
     size = min((covered - list_start).ceil_div(4), max_part_size)
     next = Span { start: covered, end: min(covered + parts_per_round * size, menu.size) }
@@ -279,6 +308,8 @@ fn Machine.take_in_round(
   start: Int,
   stop: Int,
 ) -> Int {
+  claim if succeeds { result >= start }
+
   var at = start
   for found in take parts {
     part = found else continue

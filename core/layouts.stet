@@ -60,6 +60,13 @@ pub type Layouts {
   // The steps that didn't fit in their parent's chain, by that parent's number and their text.
   rare: Map<List<u8>, StepId> = Map(),
 }
+  // Each kind of link only goes one way, so no walk along one can go round in a circle.
+  claim every id, step in @steps {
+    (step.sibling == 0 or step.sibling > id) and (step.kind == :root or step.parent < id)
+  }
+  // A list's step has at least its bracket.
+  claim every step in @steps { step.text.start + Int(step.kind == :list) <= step.text.end }
+  claim every at in 1..@marks.size { @marks[at].previous < at }
 
 // How many steps are tried after one, before the text is parsed.
 const max_siblings = 8
@@ -96,8 +103,13 @@ pub fn Layouts.text_of(self, step: StepId) -> [u8] { @steps[step].text.of(@texts
 
 // Returns the step that's at `at`, if it's a usual one after `from`.
 fn Layouts.known(self, from: StepId, text: [u8], at: Int) -> StepId? {
+  claim terminates
+  claim if result is some(found) { text[at..].starts_with(@text_of(found)) }
+
   var id = @steps[from].next
   while id != 0 {
+    decreases if id == 0 { 0 } else { max(@steps.size - id, 0) + 1 }
+
     // A step that ends in spaces has to have all of them.
     if text[at..].strip_prefix(@text_of(id)) is some(rest)
         and (@steps[id].kind is not :shown | :hidden or syntax.peek(rest, 0) > ' ') {
@@ -130,6 +142,7 @@ pub fn Layouts.preamble(edit self, text: [u8]) -> StepId {
 // ends there, and after a root for gaps, unless it doesn't.
 pub fn Layouts.next(edit self, program: Program, from: StepId, text: [u8], at: Int) -> StepId {
   require 0 <= at <= text.size
+  claim terminates
 
   if @known(from, text, at) is some(id) { return id }
 
@@ -155,6 +168,9 @@ pub fn Layouts.next(edit self, program: Program, from: StepId, text: [u8], at: I
 
   mark_count = @marks.size
   while step.kind == :end {
+    invariant at + Int(step.kind == :list) <= cursor.at
+    decreases text.size - cursor.at + Int(step.kind == :end)
+
     if cursor.next(text) {
       @read_member(program, text, edit cursor, edit step)
     } else if step.block == @outer_block(program, step.routine) {
@@ -228,6 +244,8 @@ fn Layouts.read_member(
 }
 
 fn Layouts.find_mark(self, step: Step, register: u32) -> Mark? {
+  claim terminates
+
   var at = step.mark
   while at != 0 {
     if @marks[at].register == register { return @marks[at] }
@@ -248,8 +266,13 @@ pub fn Layouts.has_null(self, step: StepId, register: u32) -> Bool {
 }
 
 fn Layouts.find_or_add(edit self, step: Step, text: [u8]) -> StepId {
+  proved require step.sibling == 0, step.kind != :list or text.size > 0
+  claim terminates
+
   var id = @steps[step.parent].next, last: StepId = 0, sibling_count = 0
   while id != 0 {
+    decreases if id == 0 { 0 } else { max(@steps.size - id, 0) + 1 }
+
     if @text_of(id) == text { return id }
     (last, id) = (id, @steps[id].sibling)
     sibling_count += 1
@@ -273,6 +296,8 @@ fn Layouts.find_or_add(edit self, step: Step, text: [u8]) -> StepId {
 
 // Returns the text of the object that ends with `last`, with a 0 for each value and no items.
 pub fn Layouts.shape(self, last: StepId) -> List<u8> {
+  claim terminates
+
   var size = 1, id = last
   while @steps[id].kind != :root {
     size += @steps[id].size_in_shape()
@@ -295,8 +320,16 @@ fn Step.size_in_shape(self) -> Int { @text.size() + Int(@kind is :shown | :hidde
 
 // Returns the first step of the object that ends with `last`.
 pub fn Layouts.first_step(self, last: StepId) -> StepId {
+  require @steps[last].kind != :root
+  claim terminates
+
   var id = last
-  while @steps[@steps[id].parent].kind != :root { id = @steps[id].parent }
+  while @steps[@steps[id].parent].kind != :root {
+    invariant @steps[id].kind != :root
+
+    id = @steps[id].parent
+  }
+
   id
 }
 

@@ -37,10 +37,25 @@ pub type Table<Action: Plain> {
   pub readonly entries: List<Entry<Action>>,
   // For each step so far, its last entry, or `give_up` if it has none.
   lasts: List<EntryId> = [],
+  // The entries from `first_at(0)` up to this one are the roots'.
+  roots_end: Int,
+}
+  claim chains_end(@entries)
+  claim @entries.first() is some(first) and first.size == 0 and first.sibling == give_up
+  claim every id, entry in @entries {
+    entry.sibling > id or not (first_at(0) <= entry.sibling < @roots_end)
+  }
+
+// A chain only goes back to an entry that has no text, and that one always matches.
+pub spec fn chains_end<Action: Plain>(entries: [Entry<Action>]) -> Bool {
+  every id, entry in entries {
+    (entry.size > 0 or entry.mask == 0)
+      and (entry.sibling > id or entries.get(entry.sibling)?.size == 0)
+  }
 }
 
 pub fn Table.new(routine_count: Int, giving_up: Action, ending_list: Action) -> Table<Action> {
-  var table = Table { entries: List<Entry<Action>>() }
+  var table = Table { entries: List<Entry<Action>>(), roots_end: 2 + 3 * routine_count }
   table.entries.reserve(16 * routine_count)
   table.lasts.reserve(16 * routine_count)
   table.entries.push(Entry { action: giving_up })
@@ -59,9 +74,16 @@ pub fn Table.new(routine_count: Int, giving_up: Action, ending_list: Action) -> 
 // Returns the first entry of a chain that a vector of text starts with.
 pub inline fn find<Action: Plain>(entries: [Entry<Action>], first: EntryId, text: [u8]) -> EntryId {
   require text.size >= width
+  proved require chains_end(entries)
+  claim terminates
+  claim every k in 0..width {
+    not has_bit(entries[result].mask, k) or text[k] == entries[result].text[k]
+  }
 
   var id = first
   loop {
+    decreases if entries.get(id)?.size == 0 { 0 } else { max(entries.size - id, 0) + 1 }
+
     entry = entries[id]
     if masks.bitmask_x64(k => text[k] != entry.text[k]) & entry.mask == 0 { return id }
     id = entry.sibling
@@ -110,14 +132,32 @@ pub fn Table.add(edit self, layouts: Layouts, actions: [Action], nothing: Action
 // Finds or adds an entry in the chain that starts at `root`, or if that's `give_up`, after
 // `before`.
 fn Table.link(edit self, root: EntryId, before: EntryId, text: [u8], action: Action) -> EntryId? {
+  require root == give_up or first_at(0) <= root < @roots_end
+  claim terminates
+
   var id = if root == give_up { @entries[before].next } else { root }, previous = give_up, count = 0
   while @entries[id].size > 0 {
+    invariant if count == 0 {
+      root == give_up or id == root
+    } else {
+      previous < @entries.size
+        and @entries[previous].size > 0
+        and @entries[previous].sibling == id
+        and (root == give_up or @entries[root].size > 0)
+    }
+
+    decreases if @entries.get(id)?.size == 0 { 0 } else { max(@entries.size - id, 0) + 1 }
+
     if text.size == width and @entries[id].text == text { return id }
     (previous, id) = (id, @entries[id].sibling)
     count += 1
   }
 
   if count == max_siblings { return none }
+
+  if id != root and first_at(0) <= id < @roots_end {
+    panic("no step comes after an item or its end")
+  }
 
   var entry = Entry {
     action,

@@ -239,6 +239,8 @@ fn action_for(program: Program, layouts: Layouts, id: StepId) -> Action? {
 
 // Acts on the state's entry, and goes on for as long as the steps are known.
 simd fn follow(edit state: State, entries: [Entry<Action>], texts: Texts) -> Stop {
+  proved require quick.chains_end(entries)
+
   simd512.enable()
   Texts { records, view, edited, .. } = texts
   var id = state.entry, at = state.at
@@ -374,6 +376,8 @@ inline fn list_records(texts: Texts, record: u16, action: Action) -> (u16, u16) 
 }
 
 fn any_list_records(texts: Texts, record: u16, action: Action) -> (u16, u16) {
+  claim terminates
+
   var rest = texts.contents(record, action.routine)
   while texts.all_records.next_list(edit rest) is some((routine, items)) {
     if routine == action.item_routine {

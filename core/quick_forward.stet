@@ -101,7 +101,7 @@ data Buffers {
   done: Sizes = Sizes {},
 }
 
-data Sizes { text: Int = 0, view: Int = 0, records: Int = 0, keys: Int = 0 }
+data Sizes { text: Size = 0, view: Int = 0, records: Int = 0, keys: Int = 0 }
 
 pub type Runner {
   table: Table<Action>,
@@ -215,6 +215,8 @@ pub fn Runner.run(
   edit records: List<u8>,
   edit keys: [Pending],
 ) -> Int {
+  claim result >= start
+
   var at = start
   while menu.size - at > margin {
     if @buffers is none { @buffers = Box.of(Buffers {}) }
@@ -256,6 +258,7 @@ simd fn fill(
   text: [u8],
 ) -> Bool {
   require text.size <= max_text_size
+  proved require quick.chains_end(entries)
 
   simd512.enable()
   buffers.done = Sizes {}

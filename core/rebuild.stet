@@ -93,10 +93,13 @@ fn Machine.build_block(
   edit frame: Frame,
 ) -> Int {
   require shape.first() == '{'
+  claim result > 0
 
   var cursor = Cursor.inside(shape, 0), spacing = Spacing {}, previous_end = 1
   @patch.write("\{")
   while cursor.next(shape) catch _ { panic("a shape is valid JSON") } {
+    decreases max(shape.size - cursor.at + 1, 0)
+
     gap = Span { start: previous_end, end: cursor.name.start }
     if cursor.count == 1 { spacing.first_gap = gap } else { spacing.later_gap = gap }
     spacing.colon = Span { start: cursor.name.end, end: cursor.at }
@@ -180,6 +183,8 @@ fn Machine.build_value(
   change: Change,
   edit frame: Frame,
 ) -> Int {
+  claim result > 0
+
   instruction = @program.code[address]
   frame.is_placed[instruction.register] = true
   if shape[0] == '{' { return @build_block(address + 1, shape, change, edit frame) }

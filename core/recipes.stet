@@ -73,6 +73,8 @@ fn Recipes.ending(edit self, program: Program, layouts: Layouts, id: StepId) -> 
   var address = Int(reached else u32(routine.view))
   first_move = @moves.size
   loop {
+    decreases program.code.size - address
+
     joint = @add_joint(
       program,
       routine,
@@ -100,6 +102,9 @@ fn Recipes.add_joint(
   edit address: Int,
   is_wanted: fn(u32) -> Bool,
 ) -> Joint {
+  claim terminates
+  claim old address < address <= program.code.size
+
   start = @joints.size
   var is_first_member = address == routine.view
   if is_first_member { @joints.push('{') }

@@ -88,6 +88,7 @@ pub fn Rows.open(edit self, parent: Int) -> Span {
   var rest = @contents(parent)
   while records.next_list(edit rest) is some((routine, items)) {
     invariant (old @all).is_prefix_of(@all)
+    decreases max(rest.end - rest.start, 0)
 
     field = records.field(owner.record, @program.routines[routine].list_register)
     view_start = owner.view.start + field.view_offset

@@ -42,7 +42,16 @@ pub data Records {
 
 // `shape` is the object's last step, and `gap` is the step before it. The size in the menu includes
 // that gap, and the size in the view is 0 if a filter hides the object.
-pub data Header { shape: StepId, gap: StepId, record_size: Int, view_size: Int, menu_size: Int }
+pub data Header {
+  shape: StepId,
+  gap: StepId,
+  record_size: RecordSize,
+  view_size: Int,
+  menu_size: Int,
+}
+
+// So a walk over a list's records always moves on.
+pub type RecordSize = Int where it >= header_size
 
 // A link is just a header, whose `gap` is the number of a part.
 pub fn Header.is_link(self) -> Bool { @shape == 0 }
@@ -184,6 +193,8 @@ pub type Content = value(Span) | list(Span)
 
 // Takes the first value or list from the contents of a shown object.
 pub inline fn Records.next_content(self, edit rest: Span) -> Content {
+  claim rest.start > old rest.start and rest.end == old rest.end
+
   first = @bytes[rest.start]
   var start = rest.start + 1, size = Int(first)
   if first == 0 {
@@ -201,6 +212,9 @@ pub inline fn Records.next_content(self, edit rest: Span) -> Content {
 
 // Takes the next list that has items, and returns their routine and their records.
 pub inline fn Records.next_list(self, edit rest: Span) -> (Int, Span)? {
+  claim terminates
+  claim rest.end == old rest.end and (result is none or old rest.start < min(rest.start, rest.end))
+
   while rest.size() > 0 {
     if @next_content(edit rest) is :list(items) and items.size() > 0 {
       return (@layouts.steps[@words<1>(items.start)[0]].routine, items)
@@ -213,6 +227,8 @@ pub inline fn Records.next_list(self, edit rest: Span) -> (Int, Span)? {
 // Returns a shown object's size in the menu, without the text from each list's first item to its
 // last.
 pub fn Records.own_size(self, record: Int, program: Program) -> Int {
+  claim terminates
+
   header = @header(record)
   var size = header.menu_size - @layouts.gap(header.gap).size
   var rest =

@@ -206,6 +206,9 @@ pub inline fn common_size(a: [u8], b: [u8]) -> Int {
 // Returns the end of the object or list at `start` by counting brackets, and checks nothing else.
 // It returns none if that could be wrong for valid JSON, or if the nesting may be too deep.
 pub simd fn skip_brackets(text: [u8], start: Int) -> Int? {
+  claim terminates
+  claim if result is some(end) { end > start }
+
   simd512.enable()
   var at = start, depth = 0, in_string: u64 = 0, is_escaped: u64 = 0
   while fits(text, at) and depth + width < syntax.max_nesting {
