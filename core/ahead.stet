@@ -71,6 +71,8 @@ fn compare_run(
 
 // Returns what was found for this row at this offset. The offsets can't go down from call to call.
 pub fn Ahead.find(edit self, guess: Guess) -> Revision? {
+  claim if result is some(revision) { @items.has(Compared { guess, revision }) }
+
   while @next < @items.size and @items[@next].guess.start < guess.start { @next += 1 }
   item = try @items.get(@next)
   if item.guess == guess { item.revision } else { none }

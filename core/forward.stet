@@ -100,6 +100,14 @@ fn Machine.split_menu(edit self) -> (Int, List<Table?>, u64) {
 }
 
 fn Machine.key_tables(self) -> List<Table?> {
+  claim if succeeds {
+    every number, pending in @keys {
+      if @program.routines[number].key?.uniqueness == :within_menu {
+        keys.are_distinct(pending.keys, @menu)
+      }
+    }
+  }
+
   List.filled_by(@keys.size, number => {
     is_wanted = @program.routines[number].key?.uniqueness == :within_menu
     if is_wanted { Table.of(@keys[number].keys, @menu) } else { none }
@@ -315,10 +323,7 @@ fn Machine.take_in_round(
     part = found else continue
     at = @split_items(number, false, at, part.menu.start)
     if at < part.menu.start { return at }
-    if at == part.menu.start {
-      at = part.menu.end
-      @take_in(part)
-    }
+    if at == part.menu.start { at = @take_in(part, at) }
   }
 
   @split_items(number, false, at, stop)
@@ -374,7 +379,17 @@ fn guess_part(program: Program, menu: [u8], number: Int, seam: Seam, span: Span)
   best
 }
 
-fn Machine.take_in(edit self, take part: Part) {
+// Adds a part to a list whose items so far end at `at`, and returns where they end then.
+fn Machine.take_in(edit self, take part: Part, at: Int) -> Int {
+  // So a wrong guess can't skip or repeat any of the menu.
+  proved require at == part.menu.start
+  claim result == old part.menu.end
+
+  // The view gets the part's items and one comma, or nothing if they're all hidden.
+  claim @view.contents()
+    == (old @view).contents()
+      + if (old part).view.is_empty() { [] } else { (old part).view.bytes + [','] }
+
   if not part.view.is_empty() {
     @view.add(part.view)
     @view.bytes.push(',')
@@ -385,6 +400,8 @@ fn Machine.take_in(edit self, take part: Part) {
   for number, pending in part.keys {
     for key in pending.keys { @keys[number].add(key) }
   }
+
+  part.menu.end
 }
 
 fn Machine.add_key(edit self, number: Int, key: Span, item_start: Int, item_end: Int) {

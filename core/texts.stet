@@ -30,18 +30,26 @@ pub fn with_room(size: Int) -> Text {
 // checked again. `bytes` comes after `checked`.
 pub type Builder { checked: Text = "", pub bytes: List<u8> = [] }
 
+pub spec fn Builder.contents(self) -> [u8] { @checked.bytes + @bytes }
+
 pub fn Builder.new(capacity: Int) -> Builder {
   var builder = Builder {}
   builder.bytes.reserve(capacity)
   builder
 }
 
-pub fn Builder.size(self) -> Int { @checked.size + @bytes.size }
+pub fn Builder.size(self) -> Int {
+  claim result == @contents().size
+
+  @checked.size + @bytes.size
+}
 
 // Makes room for the text to reach this size by `add`.
 pub fn Builder.reserve(edit self, size: Int) { @checked.reserve(size - @checked.size) }
 
 pub fn Builder.add(edit self, text: Str) {
+  claim @contents() == (old self).contents() + text.bytes
+
   @checked.add(@bytes.utf8() else panic("the machine only cuts text at ASCII marks"))
   @checked.add(text)
   @bytes.clear()
@@ -49,6 +57,8 @@ pub fn Builder.add(edit self, text: Str) {
 
 // Removes and returns all from `start` on.
 pub fn Builder.split_off(edit self, start: Int) -> List<u8> {
+  claim @contents() + result == (old self).contents() and @contents().size == start
+
   if start >= @checked.size { return @bytes.split_off(start - @checked.size) }
 
   removed = concat([@checked[start..], @bytes])
@@ -57,11 +67,15 @@ pub fn Builder.split_off(edit self, start: Int) -> List<u8> {
 }
 
 pub fn Builder.truncate(edit self, size: Int) {
+  claim @contents() == (old self).contents().first_items(size)
+
   @checked.truncate(size)
   @bytes.truncate(size - @checked.size)
 }
 
 pub fn Builder.finish(take self) -> Text {
+  claim result.bytes == (old self).contents()
+
   if @checked.is_empty() {
     return (take @bytes).into_text() else panic("the machine only cuts text at ASCII marks")
   }
