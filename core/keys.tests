@@ -1,3 +1,7 @@
+import json
+import random
+import /tests/generate { escaped }
+
 fn hash_of(key: Str, margin: Int) -> u64 { hash(key + ",".repeat(margin), 0, key.size) }
 
 test "every spelling of a key has one hash" {
@@ -14,6 +18,53 @@ test "every spelling of a key has one hash" {
   for key in spellings {
     expect hash_of(key, 0) == hash_of(spellings[0], short_size)
     expect hash_of(key, short_size) == hash_of(spellings[0], short_size)
+  }
+}
+
+// Returns one of a few keys in any spelling, so that two of them are often equal.
+fn any_key(edit rng: random.Rng, is_number: Bool) -> Text {
+  if is_number {
+    (digits, zeros, places) = (["1", "12", "105"][rng.below(3)], rng.below(3), rng.below(3))
+    exponent = [0, 0, 1, -1, 14, 15, -7][rng.below(7)] - zeros
+    whole = digits + "0".repeat(zeros + if rng.chance(0.3) { max(exponent, 0) } else { 0 })
+    power = exponent + zeros - (whole.size - digits.size)
+    return (if rng.chance(0.1) { "-" } else { "" })
+      + whole
+      + (if places == 0 { "" } else { "." + "0".repeat(places) })
+      + (if power == 0 { "" } else { "e{power}" })
+  }
+
+  // Its size is around that of a short key.
+  characters =
+    List.filled_by(2, _ => ["ก", "/", "🌶", "\n"][rng.below(4)]) + ["a".repeat(8 + rng.below(2))]
+  `"`
+    + characters
+      .map(text => {
+        quoted = json.quote(text)
+        inside = quoted[1..quoted.size - 1]
+        if rng.chance(0.5) { escaped(inside, rng.chance(0.5)).replace("/", `\/`) } else { inside }
+      })
+      .join("")
+    + `"`
+}
+
+// The proofs about the table take this for granted.
+test "the hash and both comparisons agree with the standard library about which keys are equal" (
+  seed: u64,
+) {
+  var rng = random.new(seed)
+  spellings = List.filled_by(30, _ => any_key(edit rng, seed % 2 == 0))
+  for a in spellings {
+    for b in spellings {
+      are_equal = match (json.parse(a).tree(), json.parse(b).tree()) {
+        (:number(x), :number(y)) => x.compare(y) == 0
+        (x, y) => x == y
+      }
+
+      expect values.same(a, b) == are_equal
+      expect (values.canonical(a) == values.canonical(b)) == are_equal
+      expect (hash_of(a, 0) == hash_of(b, short_size)) == are_equal
+    }
   }
 }
 

@@ -1,6 +1,7 @@
 // Compares the machine with its plain version, byte for byte, and with the models on long lists.
 
 import json
+import ./keys
 import ./plan { Plan }
 import /tests/generate { Maker, escaped, plan_for }
 import /tests/model
@@ -296,5 +297,37 @@ test "every choice of hidden items follows the models, wherever the lists are cu
     split = lens.forward_in_parts(menu, long_list_size)
     expect_right_split(calls, lens, menu, split, json.pretty(split.view))
     _ = expect_right_edit(calls, lens, menu, split, maker.rearranged(parsed(split.view)).json())
+  }
+}
+
+test "dishes whose keys overflow the table keep their own notes" (seed: u64) {
+  set_time_limit(120s)
+
+  // These all start at the same slot, and there are more of them than are searched from there.
+  var ids = List<Int>(), id = 0
+  while ids.size < 40 {
+    if keys.hash("{id}", 0, "{id}".size) >> 56 == 0 { ids.push(id) }
+    id += 1
+  }
+
+  shown: List<model.Call> = [:show("id"), :filter("on", :between(1, 9))]
+  calls: List<model.Call> = [
+    :map(model.Mapping { name: "dishes", key: "id", calls: shown, is_per_list: false }),
+  ]
+  lens = plan_for(calls).compile()
+  dishes = List.filled_by(ids.size, n => "\{\"id\":{ids[n]},\"on\":{n % 4},\"note\":{n}}")
+  menu = `{"dishes":[` + dishes.join(",") + "]}"
+  split = lens.forward(menu)
+
+  var maker = Maker(seed)
+  edited = maker.rearranged(parsed(split.view)).json()
+  expect expect_right_edit(calls, lens, menu, split, edited) is not none
+
+  // The one that's added is usually repeated, and otherwise hidden.
+  added = ",\{\"id\":{ids[Int(seed % 40)]}}]"
+  expect expect_right_edit(calls, lens, menu, split, split.view.replace("]", added)) is none
+  expect lens.forward(menu.replace("]", added)) fails Refusal {
+    path: "/dishes/40/id",
+    reason: :repeated_key,
   }
 }
