@@ -169,6 +169,7 @@ pub fn Layouts.next(edit self, program: Program, from: StepId, text: [u8], at: I
   mark_count = @marks.size
   while step.kind == :end {
     invariant at + Int(step.kind == :list) <= cursor.at
+    invariant step.kind != :end or cursor.closer == '}'
     decreases text.size - cursor.at + Int(step.kind == :end)
 
     if cursor.next(text) {
