@@ -286,8 +286,14 @@ test "every choice of hidden items follows the models, wherever the lists are cu
   calls: List<model.Call> = [:map(dish)]
   lens = plan_for(calls).compile()
   (dishes_on, sides_on) = (each(0..8), each(0..8))
+
+  // An inner list is only cut if the dishes before it were too short for the outer one to be.
+  first_long = each(0..3)
   dishes = List.filled_by(3, n => {
-    sides = List.filled_by(9, k => "\{\"id\":{9 * n + k},\"on\":{(sides_on >> (k / 3)) & 1}}")
+    sides = List.filled_by(
+      if n < first_long { 1 } else { 9 },
+      k => "\{\"id\":{9 * n + k},\"on\":{(sides_on >> (k / 3)) & 1}}",
+    )
     "\{\"id\":{n},\"sides\":[{sides.join(",")}],\"on\":{(dishes_on >> n) & 1}}"
   })
 
