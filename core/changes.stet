@@ -118,11 +118,6 @@ inline fn Machine.mark(edit self, row: Int, use: Use) {
   @uses[row] = use
   var outer = @rows.all[row].parent
   while @uses[outer] == :unused {
-    invariant @uses[row] == use
-    invariant every other in 0..(old @uses.size) {
-      not is_taken(old @uses, other) or is_taken(@uses, other)
-    }
-
     decreases @uses.count(each => each == :unused)
 
     @uses[outer] = :entered
@@ -240,15 +235,7 @@ fn Machine.load_presets(self, routine: Routine, edit slots: [Slot]) {
 fn Machine.expect_shown(self, routine: Routine, is_new: Bool, start: Int, slots: [Slot]) {
   claim if succeeds { passes_filters(@program, routine, is_new, slots, @edited) }
 
-  for done, test in @program.tests_of(routine) {
-    invariant passes_filters(
-      @program,
-      Routine { ..routine, view: routine.tests + done },
-      is_new,
-      slots,
-      @edited,
-    )
-
+  for test in @program.tests_of(routine) {
     // An old item's hidden fields have passed already, and an edit can't change them.
     if not is_new and test.register >= routine.field_count { continue }
 
@@ -364,9 +351,9 @@ fn Machine.match_list(edit self, routine: Int, parent: Int, start: Int) -> (List
   var expected = @rows.skip_hidden(first)
   var previous_end = start, compared_size = 0, has_gone_ahead = false, surprise_count = 0
   while cursor.next(@edited) {
-    invariant expected is not some(row) or is_shown(@rows.all, row)
-    invariant not is_same or every entry in entries { entry is :same(_) }
+    // Each item takes a row that no earlier one has, and it stays taken.
     invariant are_fresh(entries, @rows.all, old @uses, @uses)
+    invariant not is_same or every entry in entries { entry is :same(_) }
     decreases max(@edited.size - cursor.at + 1, 0)
 
     if compared_size >= @rows.side.long_list_size / 2

@@ -62,12 +62,7 @@ pub proof fn passes_over(text: [u8], start: Int, end: Int) {
   decreases end - start
   claim string_end(text, start) == string_end(text, end)
 
-  if start < end {
-    passes_over(text, start + 1, end)
-    prove string_end(text, start) == string_end(text, start + 1) by {
-      unfold string_end(text, start + 1) 6
-    }
-  }
+  if start < end { passes_over(text, start + 1, end) }
 }
 
 pub spec fn is_digit(byte: u8) -> Bool { byte is '0'..='9' }

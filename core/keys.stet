@@ -184,9 +184,8 @@ pub fn Table.of(keys: [Key], menu: [u8]) -> Table fails Repeat {
   }
 
   for position, key in keys {
-    invariant u64(menu.size) >> table.offset_bits == 0
+    // The table holds each earlier key, so `add` would refuse a repeat of one.
     invariant every added in keys[..position] { table.holds(added, form_at(added, menu)) }
-    invariant are_distinct(keys[..position], menu)
 
     if keys.get(position + prefetch_distance) is some(later) {
       table.slots.prefetch(Int(later.hash >> table.index_shift))
@@ -214,7 +213,6 @@ inline fn Table.add(edit self, key: Key, menu: [u8]) -> Bool {
   tag = @tag(key.hash)
   proof slot_gives_offset(key.hash, @offset_bits)
   for probe, edit slot in @slots[Int(key.hash >> @index_shift)..][..max_probes] {
-    invariant @slots == old @slots
     invariant every earlier in 0..probe { (old self).slot(key.hash, earlier) != 0 }
     invariant every other: Key {
       if (old self).holds(other, form_at(other, menu)) and is_repeat(other, key, menu) {

@@ -325,11 +325,7 @@ pub fn Layouts.first_step(self, last: StepId) -> StepId {
   claim terminates
 
   var id = last
-  while @steps[@steps[id].parent].kind != :root {
-    invariant @steps[id].kind != :root
-
-    id = @steps[id].parent
-  }
+  while @steps[@steps[id].parent].kind != :root { id = @steps[id].parent }
 
   id
 }

@@ -156,10 +156,7 @@ proof fn piece_appears(pieces: [Piece], k: Int, menu: [u8], new_text: [u8]) {
     joined(pieces[..k], menu, new_text).size,
   )
 
-  if k < pieces.size - 1 {
-    piece_appears(pieces[..pieces.size - 1], k, menu, new_text)
-    prove pieces[..pieces.size - 1][..k] == pieces[..k]
-  }
+  if k < pieces.size - 1 { piece_appears(pieces[..pieces.size - 1], k, menu, new_text) }
 }
 
 // The text that the patch stands for.

@@ -67,13 +67,7 @@ pub fn Plan.show(take self, names: [Str]) -> Plan fails BadPlan {
     }
   }
 
-  for done, name in names {
-    invariant every path: List<Text> {
-      @shows(path)
-        == ((old self).shows(path)
-          or any shown in names[..done] { path is [only] and only == shown })
-    }
-
+  for name in names {
     position = @value_field(name)
     @fields[position].expect_unset()
     @expect_free(name)

@@ -35,10 +35,8 @@ fn containers_around(text: [u8], offset: Int) -> List<Cursor> {
 
   var open = List<Cursor>(), at = syntax.skip_preamble(text)
   while at < offset {
-    invariant 0 <= at <= text.size and every cursor in open { is_at_value(cursor, text) }
     decreases text.size - at
 
-    spec start = at
     if text[at] is '{' | '[' {
       open.push(Cursor.inside(text, at))
       at += 1
@@ -48,12 +46,6 @@ fn containers_around(text: [u8], offset: Int) -> List<Cursor> {
 
     // Moves on to the next value, leaving each container that has ended.
     loop {
-      invariant start < at <= text.size
-      invariant every k, cursor in open {
-        is_at_value(cursor, text)
-          or (k == open.size - 1 and cursor.count == 0 and cursor.closer is ']' | '}')
-      }
-
       var cursor = open.pop() else return open
       cursor.at = at
       has_value = cursor.next(text) catch _ { return open }

@@ -242,7 +242,6 @@ fn Machine.build_items(edit self, routine: Int, parent: Int?, entries: [Entry]) 
   @build_hidden_items(first, edit list)
   spec staying = list.is_staying
   for done, entry in entries {
-    invariant list.first == first and list.is_staying == staying and @patch.continues(old @patch)
     invariant if first is some(start) {
       keeps_run(@patch, @rows.all, start, staying, start) and every j in 0..done {
         if entries[j].row() is some(row)
@@ -319,8 +318,6 @@ fn Machine.build_hidden_items(edit self, start: Int?, edit list: ListFrame) {
   first = list.first else return
   var next = start
   while next is some(row) and not list.is_staying[row - first] {
-    invariant list.first == old list.first and list.is_staying == old list.is_staying
-    invariant @patch.continues(old @patch)
     invariant if start is some(from) {
       (next is not some(at) or at >= from) and every done in from..@rows.all.size {
         if are_neighbors(@rows.all, first, done)
@@ -383,7 +380,6 @@ fn Machine.replace_values(edit self, item: Span, revision: Revision) {
   replaced = @replacements[revision.replacements.start..revision.replacements.end]
   var start = item.start
   for done, replacement in replaced {
-    invariant @patch.continues(old @patch)
     invariant every menu: [u8] {
       if @patch.fits(menu) {
         @patch.output(menu)

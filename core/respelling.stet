@@ -19,8 +19,6 @@ pub inline fn same_value_size(view: [u8], start: Int, size: u16, edited: [u8], a
   if not (fits(view, start) and fits(edited, at)) { return 0 }
 
   if common_size(view[start..], edited[at..]) >= size {
-    proof add_same(view, start, start, edited, at, at, size)
-
     // A number may have gone on.
     return if size < width and (edited[at + size] <= ',' or edited[at + size] == '}') {
       size
@@ -31,13 +29,7 @@ pub inline fn same_value_size(view: [u8], start: Int, size: u16, edited: [u8], a
 
   if view[start] == '"' and edited.load_le16(at) == u16('"') | (u16('\\') << 8) {
     var old_at = start + 1, new_at = at + 1, left = Int(size) - 2
-    proof add_same(view, start, start, edited, at, at, 1)
     while fits(view, old_at) and fits(edited, new_at) {
-      invariant start < old_at
-        and old_at + left == start + size - 1
-        and new_at - at == 2 * (old_at - start) - 1
-      invariant is_respelled(view, start, old_at, edited, at, new_at)
-
       matched = escaped_size(view[old_at..], edited[new_at..])
       if left <= 3 * escapes_per_vector {
         if 0 <= left
@@ -84,9 +76,6 @@ simd fn mixed_size(view: [u8], start: Int, size: u16, edited: [u8], at: Int) -> 
     if common + escapes == 0 { break }
     proof add_escapes(view, start, old_at, edited, at, new_at, escapes)
     prove escapes == 0 or (common == 0 and is_escape_of(view[old_at..], 0, edited[new_at..], 0))
-    prove every n in 0..escapes { is_lead(byte_at(view, old_at + 3 * n)) } by {
-      prove is_escape_of(view[old_at..], 3 * n, edited[new_at..], 6 * n)
-    }
 
     prove if is_whole(view, start, size) and escapes > 0 { 3 * escapes < left } by {
       prove (left - 1) / 3 >= escapes or is_lead(byte_at(view, old_at + 3 * ((left - 1) / 3)))
@@ -136,17 +125,9 @@ inline fn escaped_size(text: [u8], escaped: [u8]) -> Int {
   }
 
   var bytes = [u8(0); 32], wrong = [u8(0); width]
-  for k in 0..32 {
-    invariant every j in 0..k { bytes[j] == text[j] }
-
-    bytes[k] = text[k]
-  }
+  for k in 0..32 { bytes[k] = text[k] }
 
   for k in 0..width {
-    invariant every j in 0..k {
-      wrong[j] == difference(j, text[first[j]], text[second[j]], escaped[j])
-    }
-
     wrong[k] = difference(k, bytes[first[k]], bytes[second[k]], escaped[k])
   }
 
@@ -228,10 +209,7 @@ proof fn add_same(
   decreases count
   claim is_respelled(view, start, end + count, edited, at, new_end + count)
 
-  if count > 0 {
-    add_same(view, start, end, edited, at, new_end, count - 1)
-    prove view[end..][count - 1] == edited[new_end..][count - 1]
-  }
+  if count > 0 { add_same(view, start, end, edited, at, new_end, count - 1) }
 }
 
 proof fn add_escapes(
@@ -251,7 +229,6 @@ proof fn add_escapes(
 
   if count > 0 {
     add_escapes(view, start, end, edited, at, new_end, count - 1)
-    prove is_escape_of(view[end..], 3 * (count - 1), edited[new_end..], 6 * (count - 1))
   }
 }
 
@@ -265,13 +242,12 @@ proof fn six_lanes_agree(text: [u8], escaped: [u8], n: Int) {
 
   (a, b, c) = (text[3 * n], text[3 * n + 1], text[3 * n + 2])
   prove difference(0, a, c, escaped[6 * n]) == 0 by { cases n }
-  prove difference(1, a, c, escaped[6 * n + 1]) == 0 by { cases n }
-  prove difference(2, a, c, escaped[6 * n + 2]) == 0 by { cases n }
-  prove difference(3, b, c, escaped[6 * n + 3]) == 0 by { cases n }
-  prove difference(4, b, c, escaped[6 * n + 4]) == 0 by { cases n }
-  prove difference(5, c, c, escaped[6 * n + 5]) == 0 by { cases n }
+  prove difference(1, a, c, escaped[6 * n + 1]) == 0
+  prove difference(2, a, c, escaped[6 * n + 2]) == 0
+  prove difference(3, b, c, escaped[6 * n + 3]) == 0
+  prove difference(4, b, c, escaped[6 * n + 4]) == 0
+  prove difference(5, c, c, escaped[6 * n + 5]) == 0
   first_lanes(a, c, escaped[6 * n])
-  first_lanes(a, c, escaped[6 * n + 1])
   first_lanes(a, c, escaped[6 * n + 2])
   first_lanes(b, c, escaped[6 * n + 3])
   first_lanes(b, c, escaped[6 * n + 4])

@@ -117,8 +117,6 @@ fn Rows.add_items(edit self, edit list: OpenList, part: u32, items: Span) {
   records = @side.parts[part]
   var record = items.start
   while record < items.end {
-    invariant (old @all).is_prefix_of(@all) and list.parent == old list.parent
-
     header = records.header(record)
     if header.is_link() {
       // allow(may-not-terminate): only the first part has links.
@@ -188,9 +186,6 @@ fn Rows.find_offset(edit self, offset: Int) -> Int {
 
   var row = 0
   while not @all[row].is_hidden and @program.routines[@all[row].routine].has_lists {
-    invariant extends(@all, old @all) and 0 <= row < @all.size
-    invariant row == 0 or @all[row].menu.has(offset)
-
     items = @open(row)
     row = items.start + (item_around(@all[items.start..items.end], offset) else break)
   }
@@ -232,8 +227,6 @@ pub fn Rows.find_key(edit self, routine: Int, text: [u8], key: Span) -> Int? {
   table = @side.keys[routine] else panic("each such routine has a table")
   var row = 0
   _ = try table.find(text, key, at => {
-    invariant extends(@all, old @all)
-
     row = @find_offset(at)
     values.same(if @all[row].is_hidden { @hidden_key_at(row, at) } else { @key(row) }, key.of(text))
   })

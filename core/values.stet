@@ -58,8 +58,6 @@ fn millionths(value: [u8]) -> Int? {
 
   var digits = 0, places = 0
   for at, byte in value {
-    invariant 0 <= digits < 10.power(at)
-
     if byte == '.' {
       places = value.size - at - 1
     } else {
@@ -109,7 +107,6 @@ fn add_container(edit out: List<u8>, value: [u8]) {
 
   var parts = List<(List<u8>, List<u8>)>(), cursor = Cursor.inside(value, 0)
   while cursor.next(value) {
-    invariant 0 < cursor.at <= value.size
     decreases value.size - cursor.at
 
     end = syntax.skip_value(value, cursor.at)

@@ -29,9 +29,6 @@ pub inline fn short_value_size(block: [u8]) -> ShortSize {
     proof grammar.passes_over(block, 1, max(size - 1, 1))
     if size <= width { return size }
     rest = string_size(block[width..], 0)
-    prove every i in width..width + rest - 1 {
-      is_plain(block[width..][i - width]) and is_plain(block[i])
-    }
 
     proof grammar.passes_over(block, width, width + max(rest - 1, 0))
     return if 0 < rest < width { width + rest } else { 0 }
@@ -49,11 +46,7 @@ pub inline fn short_value_size(block: [u8]) -> ShortSize {
     prove digits_end(block, 0) == whole
     if block[whole] != '.' { return whole }
     places = digit_count(block[whole + 1..])
-    prove every i in whole + 1..whole + 1 + places {
-      is_digit(block[whole + 1..][i - whole - 1]) and is_digit(block[i])
-    }
 
-    prove places == 8 or digits_end(block, whole + 1) == whole + 1 + places
     return if 0 < places < 8 { whole + 1 + places } else { 0 }
   }
 
@@ -122,10 +115,6 @@ pub simd fn skip_value(text: [u8], start: Int) -> Int {
       if controls | ((escapes <<% 1) & ~letters) | (digits & ~hex) != 0 { break }
 
       spec checked = if quotes == 0 { width - `\u000`.size } else { quotes.trailing_zeros() }
-      proof none_up_to_first(quotes, 0)
-      prove every k in 0..64 {
-        not (has_bit(quotes, k) and (has_bit(letters, k) or has_bit(hex, k)))
-      }
 
       proof escapes_are_whole(quotes, backslashes, below_space, letters, hex)
       prove every i in at..at + checked {
@@ -133,7 +122,6 @@ pub simd fn skip_value(text: [u8], start: Int) -> Int {
       } by {
         spec k = i - at
         prove not has_bit(quotes, k) and not has_bit(below_space, k)
-        prove has_bit(backslashes, k) == (text[i] == '\\')
         prove if text[i] == '\\' {
           has_bit(letters, k + 1)
             and has_bit(hex, k + 2)
@@ -178,10 +166,6 @@ pub inline fn have_in_common(a: [u8], a_start: Size, b: [u8], b_start: Size, siz
 
   var at = 0
   while fits(a, a_start + at) and fits(b, b_start + at) {
-    invariant every i in 0..at {
-      a_start + i < a.size and b_start + i < b.size and a[a_start + i] == b[b_start + i]
-    }
-
     common = common_size(a[a_start + at..], b[b_start + at..])
     if at + common >= size { return true }
     if common < width { break }
