@@ -144,6 +144,14 @@ fn Rows.add_items(edit self, edit list: OpenList, part: u32, items: Span) {
 
 // Returns the first item of one of an open object's lists.
 pub fn Rows.first_item(self, parent: Int, routine: Int) -> Int? {
+  claim if result is some(first) {
+    @all[parent].items.has(first) and @all[first].routine == routine
+  }
+
+  claim every row in @all[parent].items.start..(result else @all[parent].items.end) {
+    @all[row].routine != routine
+  }
+
   items = @all[parent].items
   items.start + try @all[items.start..items.end].find_where(item => item.routine == routine)
 }

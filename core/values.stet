@@ -209,6 +209,7 @@ pub fn plain_digits(value: [u8], max_size: Int) -> List<u8>? {
 // An exact number, sign × 0.digits × 10^exponent. The digits neither start nor end with a zero.
 type Number { sign: Int, exponent: Int, digits: List<u8> }
 
+// The scanner allows an exponent 18 digits, so adding a number's length to one can't overflow.
 type Exponent = Int where -1_000_000_000_000_000_000 < it < 1_000_000_000_000_000_000
 
 fn Number.magnitude(self) -> (Int, [u8]) { (@exponent, @digits) }
@@ -224,8 +225,8 @@ fn Number.parse(text: [u8]) -> Number {
   zeros = digits.skip(0, "0")
   if zeros == digits.size { return Number { sign: 0, exponent: 0, digits: [] } }
 
-  shift = Exponent.of((power else "0").to_int() else panic("it's a number"))
-    else panic("the scanner limits an exponent's length")
+  written = (power else "0").to_int() else panic("the scanner has accepted the number")
+  shift = Exponent.of(written) else panic("the scanner limits an exponent's length")
   Number {
     sign: if text[0] == '-' { -1 } else { 1 },
     exponent: whole.size - zeros + shift,
