@@ -13,6 +13,7 @@
 5. No edit changes or removes a dish that a filter hides.
 6. The view shows nothing that the lens doesn't name.
 7. Only the branches that an edit changed are rebuilt.
+8. `restore` gives a menu with the size and the checksum that were saved, or fails with `BadSideRecord`. No record or view makes it panic.
 
 ## Other rules
 - Values are compared as JSON, so "unchanged" in rule 2 allows another spelling. An edit from 60.50 to 60.5 leaves the menu's 60.50.

@@ -55,7 +55,7 @@ A key has to be unique in all the lists that its `map` covers, so a dish that mo
 | `lens.backward(split, edited)` | Returns a `Patch`, with new text for just the branches that changed. |
 | `patch.apply(menu)` | Returns the edited menu. It fails with `StaleMenu` if the menu has changed since `forward`, so pass the current one. |
 | `split.side_record()` | Returns the side record as bytes. They hold the hidden data, so don't send them to the app. |
-| `lens.restore(view, side_record)` | Returns the original menu from those two alone. |
+| `lens.restore(view, side_record)` | Returns the original menu from those two alone, or fails with `BadSideRecord`. |
 
 `forward` and `backward` fail with a `Refusal`, which has a `reason` and a `path` (a JSON Pointer). An edit is refused if it has a field that the view doesn't, lacks a group, has a missing or repeated key, uses a hidden item's key, or wouldn't pass a filter. So is one that removes a list with hidden items in it, and that path is in the view from before the edit.
 
@@ -80,19 +80,46 @@ bench/day/main.stet plays a day of edits: 1,000 menus of 50 to 400 dishes and a 
 Learning doesn't pay if no two dishes are laid out alike, and then `forward` is over ten times slower. bench/unusual.stet times that and other odd menus, and bench/main.stet times single edits.
 
 ## What's proved, and what's tested
-Proved, for calls that don't panic:
+The proofs are about calls that don't panic, unless they say otherwise.
+
+### Whole calls
 - If a lens accepts a menu, putting back the very same view text is accepted, rebuilds nothing and gives the menu byte for byte.
-- A patch gives exactly the spans and the new text that were put in it, in order. It refuses a menu exactly when its size or checksum differs from the one that the patch records. Choosing what to put in a patch is only tested.
+- `restore` ends and doesn't panic, whatever bytes and view it's given. Running out of memory or stack isn't covered. That its answer has the saved menu's size and checksum is checked on every call. That a good record is accepted is only tested.
+- A patch gives exactly the spans and the new text that were put in it, in order. It refuses a menu exactly when its size or checksum differs from the one that the patch records.
 
-The plain JSON scanner (core/syntax.stet) is also proved never to read outside its text, given a starting offset inside it. That the vector code agrees with it is only tested.
+### The steps that each rule rests on
+The rules are in NOTES.md. For these, the machine's main decisions are proved one at a time, and each rule as a whole is only tested. All of the proofs take it on trust that the side record says where each dish and field really is, that the comparison of two JSON values is right, and that each step is given what the one before it found. None says that a good edit is accepted, so that's only tested too.
 
-Everything else is only tested, mostly by running generated lenses, menus and edits against a plain model (tests/laws.tests):
-- A view that was only respelled gives the original bytes, and so does `restore`.
-- The view has just what the plan shows.
-- An accepted edit appears unchanged in the next view, and any other is refused with its path.
-- Moved dishes keep their own hidden fields, and hidden dishes survive every edit.
-- Only changed branches are rebuilt.
+| Rule | Proved | Only tested |
+|-|-|-|
+| 1. A respelled view gives the original | If no change is found, the patch gives the menu byte for byte. An object that's parsed counts as changed exactly when a field or a list in it does. | That a respelled view has no change found in it, and noticing that a list's order has changed |
+| 2. An edit appears unchanged | A parsed field keeps its edited value unless that equals the old one. A dish that only has new values is the menu's text with just those replaced. | Writing out a dish that gains or loses fields |
+| 3. Any other edit is refused | An item that's parsed and rebuilt passes its filters, in all that the edit decides. The quick comparison never replaces a value that's marked as a key, or as tested if it fails. | Those marks, the other reasons to refuse, and every path |
+| 4. A dish keeps its own hidden fields | An item that's looked up by its key gets the dish with that key. No two edited items are matched to the same dish. The table of keys lets no repeat through, and a search that's told which offset is the key's always finds it. | That equal keys have equal hashes, that every key is put in the table, getting from an offset to its dish, noticing a repeat inside a section that's kept whole, and copying a dish's hidden fields |
+| 5. Hidden dishes survive | No edited item is ever taken for a hidden one. An edit is refused unless every hidden item, at any depth, is marked as staying or is inside an item that's kept whole. A rebuilt list keeps the text of each of its hidden items. | That only the lists that stay get that mark, and where each hidden item goes |
+| 6. The view has only what's named | `show`, `ungroup` and `map` show just what they name, and the other calls show nothing more. A member of the menu is only read as shown if the bytecode says so. | Compiling a plan, and writing the view |
+| 7. Only changes are rebuilt | An unchanged dish is kept from the menu, and adds no new text if it follows the same dish as before. | How much an edit rebuilds in all |
+
+### The scanners and the tuned code
+- The plain scanner accepts a string, a number or a word exactly when JSON's grammar does, with the limit on exponents. Its handling of objects and lists is only tested.
+- The vector scanner accepts the same values as the plain one, and finds the same ends. The shortcut for short values gives the right end or none, unless an `e` or `E` comes next, and refusing that is only tested.
+- Text that a vector comparison passes over as unchanged is the old view's, with perhaps some of its Thai escaped, provided that the old value is well formed.
+- A part of a list that another core split is only used where the items before it end, and is added to the view unchanged.
+- In the modules that scan and compare text (syntax, vectors, values, respelling and pointer), no index or sum can fail, given offsets inside the text.
+
+The two main vector loops, which call those helpers, are only tested. So are skipping a value by counting its brackets, and guessing where to cut a list.
+
+### The tests
+Generated lenses, menus and edits are run against models that share no code with the machine (tests/laws.tests, and core/lens.tests for long lists and several cores):
+- The view is the model's. Respelling it gives the original bytes, and so does `restore`.
+- An accepted edit gives the model's menu, with every list in the same order, and appears unchanged in the next view.
+- A refused edit has the path and the reason of one of its real faults.
+- In a menu without spaces, an edit rebuilds exactly as many bytes as the model says.
+- Damaged text is judged as the standard library's JSON parser judges it.
 
 The machine is also compared with its untuned version (tests/plain), on generated, damaged and oversized input. The two have to give the same bytes and the same refusals, and read each other's side records.
 
-The machine's other offsets are checked at run time, and so is that `backward` gets a split from the same lens. The checksums catch accidents and not forgery, so only restore side records from your own storage.
+### Checked at run time
+`forward` and `backward` aren't proved never to panic, or to end. They have over 400 checks of their own offsets and tables, which no test has made fail. Most of their loops are shown to end, but not the two main vector loops, two others in the quick comparison, the descent to a key's dish, or the recursions that follow the plan. Compiling a plan isn't proved to end either.
+
+A compiled lens is checked to be well formed, and `backward` checks that its split is from the same lens. The checksums catch accidents and not forgery. A forged side record can stand for any text, even one that's far larger than itself, so only restore records from your own storage.

@@ -37,7 +37,7 @@ type Machine {
     if piece.then is :items(inner) { inner < @program.routines.size }
   }
 
-// No more than this many times the input's size is reserved on a record's word.
+// A record may lie about its menu's size, so at most this many times the input's is reserved.
 const max_expansion = 16
 
 internal fn run(program: Program, take saved: Saved, view: [u8]) -> List<u8> {
