@@ -153,3 +153,21 @@ test "an item needs a key" {
 
   expect put(`{"sections":null}`) fails Refusal { path: "/sections", reason: :not_list }
 }
+
+test "the limit on nesting is for a shown value, and not the lists and groups around it" {
+  option = Plan().show(["id", "tags"]).group("more", ["tags"])
+  dish = Plan().map("options", "id", option, :within_list).show(["id"])
+  lens = Plan().map("dishes", "id", dish).compile()
+  deep = "[".repeat(256) + "]".repeat(256)
+  (first, second) = (`{"options":[{"id":1,"tags":` + deep + `}],"id":1}`, `{"id":2}`)
+  split = lens.forward(`{"dishes":[` + "{second},{first}]}")
+
+  moved = `{"dishes":[{"options":[{"id":1,"more":{"tags":` + deep + `}}],"id":1},{"id":2}]}`
+  expect lens.backward(split, moved).apply(`{"dishes":[` + "{second},{first}]}")
+    == `{"dishes":[` + "{first},{second}]}"
+
+  expect lens.backward(split, moved.replace(deep, "[{deep}]")) fails Refusal {
+    path: "/dishes/0/options/0/more/tags",
+    reason: :too_deep,
+  }
+}
