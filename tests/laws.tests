@@ -53,6 +53,43 @@ test "exactly the objects whose views changed are rebuilt" (seed: u64) {
   }
 }
 
+test "a value at the limit on nesting is carried as any other is" (seed: u64) {
+  set_time_limit(120s)
+
+  var maker = Maker.long(seed, 4)
+  calls = maker.dish_calls(1 + Int(seed % 2), seed % 5 == 0)
+  lens = plan_for(calls).compile()
+  menu = maker.menu(calls).json()
+  split = lens.forward(menu)
+  deep_menu = deepened(menu)
+  deep_split = lens.forward(deep_menu)
+  expect deep_split.view == deepened(split.view)
+  expect lens.restore(deep_split.view, deep_split.side_record()) == deep_menu
+
+  edited = maker.rearranged(maker.revalued(json.parse(split.view).tree(), 0.1))
+  for text in [edited.json(), model.with_sorted_names(edited).json()] {
+    patch = lens.backward(split, text) catch refusal {
+      expect lens.backward(deep_split, deepened(text)) fails Refusal {
+        path: refusal.path,
+        reason: refusal.reason,
+      }
+
+      continue
+    }
+
+    // A preset stays as it is, so the zeros are put back before the two are compared.
+    result = lens.backward(deep_split, deepened(text)).apply(deep_menu)
+    expect result.replace(deepest, "0") == patch.apply(menu)
+  }
+}
+
+const deepest = "[".repeat(256) + "]".repeat(256)
+
+// No generated key is 0, and no generated filter tells 0 from a list.
+fn deepened(text: Str) -> Text {
+  text.replace(":0,", ":{deepest},").replace(":0}", ":{deepest}}")
+}
+
 test "a malformed value is refused with its own path, in a menu or a view" (seed: u64) {
   var maker = Maker.long(seed, 12)
   calls = maker.dish_calls(Int(seed % 2), false)
