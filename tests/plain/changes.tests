@@ -237,12 +237,41 @@ fn Machine.find_key(self, number: Int, start: Int) -> Span {
   while cursor.next(@edited) {
     address = @program.find_member(routine.view, cursor.name.of(@edited))
     is_key = address is some(found) and @program.code[found].register == key.register
-    value = Span { start: cursor.at, end: syntax.skip_value(@edited, cursor.at) }
+    value = Span { start: cursor.at, end: @skip_member(address, cursor.at) }
     if is_key { return value }
     cursor.at = value.end
   }
 
   fail Fault { at: start, reason: :no_key }
+}
+
+// Returns the end of a member's value, given its address if the view has such a member. It goes
+// into groups and mapped lists itself, since they don't count toward a value's depth.
+fn Machine.skip_member(self, address: Int?, start: Int) -> Int {
+  known = address else return syntax.skip_value(@edited, start)
+  instruction = @program.code[known]
+  if instruction.opcode == :object { return @skip_object(known + 1, start) }
+  if instruction.opcode != :list or syntax.peek(@edited, start) != '[' {
+    return syntax.skip_value(@edited, start)
+  }
+
+  var cursor = Cursor.inside(@edited, start)
+  while cursor.next(@edited) {
+    cursor.at = @skip_object(@program.routines[instruction.operand].view, cursor.at)
+  }
+
+  cursor.at
+}
+
+fn Machine.skip_object(self, block: Int, start: Int) -> Int {
+  if syntax.peek(@edited, start) != '{' { return syntax.skip_value(@edited, start) }
+
+  var cursor = Cursor.inside(@edited, start)
+  while cursor.next(@edited) {
+    cursor.at = @skip_member(@program.find_member(block, cursor.name.of(@edited)), cursor.at)
+  }
+
+  cursor.at
 }
 
 // Marks the fields that mean what they did before, and returns whether they all do.
