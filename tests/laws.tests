@@ -1,7 +1,7 @@
 // Tries the package's rules on generated lenses, menus and edits.
 
 import json
-import lenses { Refusal }
+import lenses { Plan, Refusal }
 import ./faults
 import ./generate { Maker, plan_for }
 import ./model
@@ -88,6 +88,36 @@ const deepest = "[".repeat(256) + "]".repeat(256)
 // No generated key is 0, and no generated filter tells 0 from a list.
 fn deepened(text: Str) -> Text {
   text.replace(":0,", ":{deepest},").replace(":0}", ":{deepest}}")
+}
+
+test "an edit doesn't multiply a long run of spaces, wherever the menu has it" {
+  lens = Plan()
+    .map("sections", "id", Plan().show(["id"]).map("dishes", "id", Plan().show(["id", "baht"])))
+    .compile()
+
+  // The run goes at each _ in turn, and a list has one dish or two before the edit.
+  dishes = each(`_{_"id"_:_1_,_"note"_:_0_}_`, `_{"id":1}_,_{_"id"_:_2_}_`)
+  places = (
+    `_{_"sections"_:_[_{_"id":1,"dishes":_[` + dishes + `]_}_,_{"id":2,"dishes":[_]}_]_}_`
+  ).split('_').list()
+
+  ids = List.filled_by(50, n => 50 - n)
+  many_dishes = ids.map(id => "\{\"id\":{id},\"baht\":5}").join(",")
+  edited = `{"sections":[`
+    + each(
+      `{"id":1,"dishes":[` + many_dishes + "]}",
+      `{"id":2,"dishes":[` + many_dishes + "]}",
+      ids.map(id => "\{\"id\":{id},\"dishes\":[\{\"id\":{id}}]}").join(","),
+    )
+    + "]}"
+
+  for at in 1..places.size {
+    menu = places[..at].join("") + " ".repeat(10_000) + places[at..].join("")
+    result = lens.backward(lens.forward(menu), edited).apply(menu)
+
+    // A new field is spaced like its neighbor, which can make one more copy.
+    expect result.size <= 2 * menu.size + edited.size
+  }
 }
 
 test "a malformed value is refused with its own path, in a menu or a view" (seed: u64) {
