@@ -25,6 +25,7 @@
 - A missing field only passes `:differs`, and only a number passes `:at_least` or `:at_most`.
 - A hidden item stays after the nearest shown item that came before it and is still in its list, or else comes first.
 - A new field goes at the end of its object, spaced like its neighbors. A new item is written without spaces.
+- An item that's moved or added is spaced as its list's second item was, or as its only one was. A gap of more than 256 bytes isn't copied, and the item just gets a comma.
 - A name that the lens uses can't appear twice in one object. Other names can, and are kept.
 - A byte order mark is kept in the menu, and isn't in the view.
 - A value that's shown or hidden whole can nest 256 levels deep, to protect the stack. A number's exponent can have 18 digits, so that numbers compare exactly.

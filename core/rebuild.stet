@@ -412,12 +412,23 @@ spec fn spliced(menu: [u8], span: Span, replacements: [Replacement], edited: [u8
     + Span { start: last.menu.end, end: span.end }.within(menu)
 }
 
+// This is far more than any indentation. A longer gap would let a small menu grow huge.
+const max_copied_gap = 256
+
 // Spaces an item as the old list spaced its own.
 fn Machine.write_new_gap(edit self, list: ListFrame) {
-  if list.is_started and list.first is some(row) and @rows.next_item(row) is some(second) {
-    return @patch.write(@rows.gap(second))
+  first = list.first else {
+    if list.is_started { @patch.write(",") }
+    return
   }
 
-  if list.is_started { @patch.write(",") }
-  if list.first is some(row) { @patch.write(@rows.gap(row)) }
+  if not list.is_started { return @patch.write(@rows.gap(first)) }
+
+  second = @rows.next_item(first)
+  gap = @rows.gap(second else first)
+  if gap.size > max_copied_gap { return @patch.write(",") }
+
+  // Only the first item's gap has no comma.
+  if second is none { @patch.write(",") }
+  @patch.write(gap)
 }

@@ -174,7 +174,9 @@ test "the limit on nesting is for a shown value, and not the lists and groups ar
 
 test "a very long gap between two dishes isn't copied to the others" {
   lens = Plan().map("dishes", "id", Plan().show(["id"])).compile()
-  padded = `{"dishes":[{"id":1},` + " ".repeat(1000) + `{"id":2},{"id":3}]}`
+  gap = "," + " ".repeat(each(255, 256, 1000))
+  padded = `{"dishes":[{"id":1}` + gap + `{"id":2},{"id":3}]}`
   reversed = `{"dishes":[{"id":3},{"id":2},{"id":1}]}`
-  expect lens.backward(lens.forward(padded), reversed).apply(padded) == reversed
+  expect lens.backward(lens.forward(padded), reversed).apply(padded)
+    == if gap.size <= 256 { reversed.replace(",", gap) } else { reversed }
 }

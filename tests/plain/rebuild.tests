@@ -229,12 +229,16 @@ fn Machine.build_item(edit self, entry: Entry, edit list: ListFrame) {
   list.is_started = true
 }
 
-// Spaces an item as the old list spaced its own.
+// Spaces an item as the old list spaced its own, unless that takes more than 256 bytes.
 fn Machine.write_new_gap(edit self, list: ListFrame) {
   if list.is_started and list.first is some(row) and @side.next_item(row) is some(second) {
-    return @patch.write(@side.shapes[@side.rows[second].gap])
+    gap = @side.shapes[@side.rows[second].gap]
+    return @patch.write(if gap.size <= 256 { gap[..] } else { ",".bytes })
   }
 
   if list.is_started { @patch.write(",") }
-  if list.first is some(row) { @patch.write(@side.shapes[@side.rows[row].gap]) }
+  if list.first is some(row) {
+    gap = @side.shapes[@side.rows[row].gap]
+    if not list.is_started or gap.size <= 256 { @patch.write(gap) }
+  }
 }
