@@ -1,0 +1,58 @@
+// Times odd menus and edits. Each has two kinds of bulk, such as one long key and many dishes, and
+// has to take about the sum of the times for each alone, and not their product.
+
+import lenses { Lens, Plan, Uniqueness }
+
+data Case { lens: Lens, menu: Text, edited: Text }
+
+const calls: List<Text> = ["forward", "restore", "backward"]
+
+// Returns the time of each of the calls. The edit has to be accepted.
+fn times_of(case: Case) -> List<Duration> {
+  Case { lens, menu, edited } = case
+  start = Clock.monotonic()
+  split = lens.forward(menu)
+  split_at = Clock.monotonic()
+  _ = lens.restore(split.view, split.side_record())
+  restored_at = Clock.monotonic()
+  _ = lens.backward(split, edited).apply(menu)
+  [split_at - start, restored_at - split_at, Clock.monotonic() - restored_at]
+}
+
+// `case_with` is told whether to have each kind of bulk. A busy machine can hold up any one run, so
+// a call is only too slow if it is every time.
+fn check_sum<E>(title: Str, case_with: fn(Bool, Bool) -> Case fails E) {
+  (first, second, both) = (case_with(true, false), case_with(false, true), case_with(true, true))
+  var slow = List.filled_by(calls.size, call => call), report = ""
+  for _ in 0..10 {
+    (a, b, together) = (times_of(first), times_of(second), times_of(both))
+    slow.retain(call => together[call] > (a[call] + b[call]) * 5 + 1ms)
+    worst = slow.first() else return
+    report = "{calls[worst]} took {together[worst]}, against {a[worst]} and {b[worst]}"
+  }
+
+  Log.line("{title}: {report}")
+  panic("a call is too slow")
+}
+
+fn dish_plan(unique: Uniqueness) -> Plan {
+  Plan().map("dishes", "id", Plan().show(["tags", "id"]), unique)
+}
+
+fn dish(id: Int) -> Text { "\{\"id\":{id}}" }
+
+fn list_of(name: Str, items: [Text]) -> Text { "\{\"{name}\":[{items.join(",")}]}" }
+
+fn check_long_first_key() {
+  check_sum("a long first key, and many dishes to look up", (is_long, has_many) => {
+    first = "\{\"id\":\"{"k".repeat(if is_long { 100_000 } else { 1 })}\"}"
+    dishes = [first] + List.filled_by(if has_many { 5000 } else { 2 }, id => dish(id))
+    Case {
+      lens: dish_plan(:within_list).compile(),
+      menu: list_of("dishes", dishes),
+      edited: list_of("dishes", dishes.reversed()),
+    }
+  })
+}
+
+fn main() { check_long_first_key() }
