@@ -36,7 +36,7 @@ fn check_sum<E>(title: Str, case_with: fn(Bool, Bool) -> Case fails E) {
 }
 
 fn dish_plan(unique: Uniqueness) -> Plan {
-  Plan().map("dishes", "id", Plan().show(["tags", "id"]), unique)
+  Plan().map("dishes", "id", Plan().show(["tags", "id"]).filter("on", :differs("0")), unique)
 }
 
 fn dish(id: Int) -> Text { "\{\"id\":{id}}" }
@@ -55,4 +55,61 @@ fn check_long_first_key() {
   })
 }
 
-fn main() { check_long_first_key() }
+// A dish can be made long at each mark, by spaces, letters or digits.
+const odd_dish = `_{_"note~":"~","tags":[_"~",1#],"id":_"odd~","on":1#_}_`
+const marks = ascii_set("_~#")
+
+fn long_places() -> List<Int> {
+  List.filled_by(odd_dish.size, at => at).filter(at => marks.has(odd_dish[at]))
+}
+
+fn long_dish(place: Int, size: Int) -> Text {
+  filler = match odd_dish[place] {
+    '_' => " "
+    '~' => "k"
+    else => "0"
+  }
+
+  (odd_dish[..place] + filler.repeat(size) + odd_dish[place..]).split_in(marks).list().join("")
+}
+
+// Returns the view of one dish, or nothing if it's hidden.
+fn view_of(lens: Lens, item: Str) -> List<Text> {
+  view = lens.forward(list_of("dishes", [item])).view
+  inside = view[`{"dishes":[`.size..view.size - "]}".size]
+  if inside.is_empty() { [] } else { [inside] }
+}
+
+// The edit reverses the list, and adds as many dishes again.
+fn long_part_case(lens: Lens, odd: Str, position: Int, count: Int) -> Case {
+  var dishes = List.filled_by(count, id => dish(id))
+  edited = List.filled_by(2 * count, id => dish(id)).reversed() + view_of(lens, odd)
+  dishes.insert(min(position, count), odd)
+  Case { lens, menu: list_of("dishes", dishes), edited: list_of("dishes", edited) }
+}
+
+fn check_long_parts_and_many_dishes(unique: Uniqueness, is_hidden: Bool) {
+  lens = dish_plan(unique).compile()
+  for place in long_places() {
+    for position in [0, 1, 2000] {
+      title = "dish {position} is long at {place}, {unique.name}, hidden: {is_hidden}"
+      check_sum(title, (is_long, has_many) => {
+        odd = long_dish(place, if is_long { 60_000 } else { 1 })
+        long_part_case(
+          lens,
+          if is_hidden { odd.replace(`"on":1`, `"on":0.0`) } else { odd },
+          position,
+          if has_many { 2000 } else { 2 },
+        )
+      })
+    }
+  }
+}
+
+fn main() {
+  for unique in Uniqueness.all {
+    for is_hidden in [false, true] { check_long_parts_and_many_dishes(unique, is_hidden) }
+  }
+
+  check_long_first_key()
+}
