@@ -69,8 +69,9 @@ type Machine {
   // A row past its end is unused.
   uses: List<Use> = [],
   new_items: Set<Identity> = Set(),
-  // The rows of some lists whose keys are only unique in them.
+  // The rows of some lists whose keys are only unique in them, and the first row of each such list.
   listed_items: Map<Identity, Int> = Map(),
+  listed_firsts: Set<Int> = Set(),
 }
   claim every id, row in @listed_items { has_key(@rows, row, id.key) }
   // Nothing that's known about a row is forgotten, and a row that's been taken stays so.
@@ -547,13 +548,12 @@ fn identity(routine: Int, owner: Int, key: [u8]) -> Identity {
 }
 
 fn Machine.find_in_list(edit self, first: Int?, key: Span) -> Int? {
-  var next = first
-  Row { routine, parent, .. } = @rows.all[try first]
+  start = try first
+  Row { routine, parent, .. } = @rows.all[start]
+  var next = if @listed_firsts.add(start) { first } else { none }
   while next is some(row) {
-    // If the first item is there already, they all are.
-    count = @listed_items.size
     @listed_items[identity(routine, parent, @rows.key(row))] = row
-    next = if @listed_items.size == count { none } else { @rows.next_item(row) }
+    next = @rows.next_item(row)
   }
 
   @listed_items.get(identity(routine, parent, key.of(@edited)))
