@@ -106,10 +106,47 @@ fn check_long_parts_and_many_dishes(unique: Uniqueness, is_hidden: Bool) {
   }
 }
 
+fn section_lens(unique: Uniqueness) -> Lens {
+  section = dish_plan(unique).show(["id"])
+  Plan().map("sections", "id", section).compile()
+}
+
+fn section(id: Int, dishes: [Text]) -> Text { "\{\"id\":{id},\"dishes\":[{dishes.join(",")}]}" }
+
+fn tagged_dish(id: Int, tags: Str) -> Text { "\{\"tags\":{tags},\"id\":{id}}" }
+
+fn zeros(count: Int) -> Text { "[" + "0,".repeat(count) + "0]" }
+
+// The edit spreads one list's dishes over new sections. Each has changed so much that the rest of
+// it is worth guessing at, and the last section has a dish with these tags.
+fn spread_case(section_count: Int, last_tags: Str) -> Case {
+  long = "\"{"x".repeat(140_000)}\""
+  sections = List.filled_by(section_count, n => {
+    section(n + 1, [tagged_dish(10 * n, long) + " ", tagged_dish(10 * n + 5, "0")])
+  })
+
+  Case {
+    lens: section_lens(:within_menu),
+    menu: list_of("sections", [section(0, List.filled_by(3000, id => dish(id)))]),
+    edited: list_of("sections", sections + [section(-1, [tagged_dish(-1, last_tags)])]),
+  }
+}
+
+fn check_value_like_dishes() {
+  check_sum("many long lists, and then a value that looks like dishes", (has_many, is_large) => {
+    inside = zeros(if is_large { 600_000 } else { 0 })
+    spread_case(
+      if has_many { 32 } else { 1 },
+      `[{"id":0} ,{"tags":`.repeat(100) + inside + "}]".repeat(100),
+    )
+  })
+}
+
 fn main() {
   for unique in Uniqueness.all {
     for is_hidden in [false, true] { check_long_parts_and_many_dishes(unique, is_hidden) }
   }
 
   check_long_first_key()
+  check_value_like_dishes()
 }
