@@ -132,14 +132,31 @@ fn spread_case(section_count: Int, last_tags: Str) -> Case {
   }
 }
 
-fn check_value_like_dishes() {
-  check_sum("many long lists, and then a value that looks like dishes", (has_many, is_large) => {
-    inside = zeros(if is_large { 600_000 } else { 0 })
-    spread_case(
-      if has_many { 32 } else { 1 },
-      `[{"id":0} ,{"tags":`.repeat(100) + inside + "}]".repeat(100),
-    )
-  })
+// Ways to wrap a value in another. The first looks like the text between two edited dishes.
+const wrappers: List<(Text, Text)> = [
+  (`[{"id":0} ,{"tags":`, "}]"),
+  (`[{"id":0} ,{"tags":`, `,"id":1}]`),
+  (`[{"id":0} ,{"tags":"\"","more":`, "}]"),
+  ("[", "]"),
+  (`{"a":`, "}"),
+  (`{"b":0,"a":`, "}"),
+]
+
+fn wrapped(inside: Str, wrapper: (Text, Text), depth: Int) -> Text {
+  wrapper.0.repeat(depth) + inside + wrapper.1.repeat(depth)
+}
+
+fn check_many_lists_and_large_values() {
+  for number, wrapper in wrappers {
+    for (depth, count) in [(100, 1), (100, 100), (1, 10_000)] {
+      title = "many long lists, and then {count} of wrapper {number}, {depth} deep"
+      check_sum(title, (has_many, is_large) => {
+        value = wrapped(zeros(if is_large { 600_000 / count } else { 0 }), wrapper, depth)
+        tags = "[{List.filled(if is_large { count } else { 1 }, value).join(",")}]"
+        spread_case(if has_many { 32 } else { 1 }, tags)
+      })
+    }
+  }
 }
 
 fn main() {
@@ -148,5 +165,5 @@ fn main() {
   }
 
   check_long_first_key()
-  check_value_like_dishes()
+  check_many_lists_and_large_values()
 }
