@@ -66,6 +66,8 @@ type Machine {
   edited: [u8],
   comparer: Comparer,
   ahead: Ahead = Ahead(),
+  // How far the edited view has been searched for guesses. No part of it is searched twice.
+  searched_end: Int = 0,
   // A row past its end is unused.
   uses: List<Use> = [],
   new_items: Set<Identity> = Set(),
@@ -359,6 +361,7 @@ fn Machine.match_list(edit self, routine: Int, parent: Int, start: Int) -> (List
 
     if compared_size >= @rows.side.long_list_size / 2
         and not has_gone_ahead
+        and cursor.at >= @searched_end
         and expected is some(next) {
       has_gone_ahead = true
       @compare_ahead(Guess { start: cursor.at, row: next }, first, previous_end)
@@ -413,16 +416,25 @@ fn Machine.compare_ahead(edit self, next: Guess, first: Int?, previous_end: Int)
 
   seam = @edited[previous_end - 2..next.start + @edited[next.start..].find_or_end(':')]
   var guesses: List<Guess> = [next]
+  @searched_end = next.start + guess_count * size
   for k in 1..guess_count {
     var from = next.start + k * size
     end = from + size
+
+    // An item is only tried if it ends soon, and the next try comes after it. So text that's made
+    // to look like items inside one another isn't read again for each of them.
+    nearby = @edited.first_items(end + size)
     for _ in 0..max_tries {
       from += (@edited[from..end].find_bytes(seam) else break) + 1
       start = from + 1 + next.start - previous_end
+      item_end = vectors.skip_brackets(nearby, start)
+        else (vectors.skip_value(nearby, start) catch _ { break })
       if (@guess_at(routine, first, start) catch _ { none }) is some(guess) {
         guesses.push(guess)
         break
       }
+
+      from = min(item_end - 2, end)
     }
   }
 
