@@ -159,6 +159,18 @@ fn check_many_lists_and_large_values() {
   }
 }
 
+fn check_deep_value() {
+  check_sum("an edit to a large value that's nested deeply", (is_deep, is_large) => {
+    tags =
+      wrapped(zeros(if is_large { 50_000 } else { 0 }), ("[", "]"), if is_deep { 250 } else { 0 })
+    Case {
+      lens: dish_plan(:within_menu).compile(),
+      menu: list_of("dishes", [tagged_dish(1, "5")]),
+      edited: list_of("dishes", [tagged_dish(1, tags)]),
+    }
+  })
+}
+
 fn main() {
   for unique in Uniqueness.all {
     for is_hidden in [false, true] { check_long_parts_and_many_dishes(unique, is_hidden) }
@@ -166,4 +178,5 @@ fn main() {
 
   check_long_first_key()
   check_many_lists_and_large_values()
+  check_deep_value()
 }
