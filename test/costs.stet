@@ -159,16 +159,30 @@ fn check_many_lists_and_large_values() {
   }
 }
 
-fn check_deep_value() {
-  check_sum("an edit to a large value that's nested deeply", (is_deep, is_large) => {
-    tags =
-      wrapped(zeros(if is_large { 50_000 } else { 0 }), ("[", "]"), if is_deep { 250 } else { 0 })
-    Case {
-      lens: dish_plan(:within_menu).compile(),
-      menu: list_of("dishes", [tagged_dish(1, "5")]),
-      edited: list_of("dishes", [tagged_dish(1, tags)]),
-    }
-  })
+// Every value is compared: a filter tests one, and the edit respells one and changes another.
+fn deep_case(value: Str) -> Case {
+  menu_dishes = [
+    tagged_dish(1, value),
+    tagged_dish(2, "5"),
+    "\{\"id\":3,\"on\":{value},\"note\":{value}}",
+  ]
+
+  edited_dishes = [dish(3), tagged_dish(2, value), tagged_dish(1, value.replace(",", ", "))]
+  Case {
+    lens: dish_plan(:within_menu).compile(),
+    menu: list_of("dishes", menu_dishes),
+    edited: list_of("dishes", edited_dishes),
+  }
+}
+
+fn check_deep_and_large_values() {
+  for number, wrapper in wrappers {
+    depth = 250 / (wrapper.1.count("}") + wrapper.1.count("]"))
+    check_sum("a large value inside {depth} of wrapper {number}", (is_deep, is_large) => {
+      inside = zeros(if is_large { 20_000 } else { 1 })
+      deep_case(wrapped(inside, wrapper, if is_deep { depth } else { 0 }))
+    })
+  }
 }
 
 fn main() {
@@ -178,5 +192,5 @@ fn main() {
 
   check_long_first_key()
   check_many_lists_and_large_values()
-  check_deep_value()
+  check_deep_and_large_values()
 }
