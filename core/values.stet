@@ -17,8 +17,14 @@ pub fn same(a: [u8], b: [u8]) -> Bool {
   if a == b { return true }
   if has_one_spelling(a) and has_one_spelling(b) { return false }
   if millionths(a) is some(x) and millionths(b) is some(y) { return x == y }
-  canonical(a) == canonical(b)
+  if not is_container(a) and not is_container(b) { return canonical(a) == canonical(b) }
+  if a[0] != b[0] { return false }
+
+  var long_forms = LongForms()
+  container_form(a, edit long_forms) == container_form(b, edit long_forms)
 }
+
+fn is_container(value: [u8]) -> Bool { syntax.peek(value, 0) is '{' | '[' }
 
 // For claims, these are `same` and `canonical` with an answer for every input.
 pub spec fn are_same(a: [u8], b: [u8]) -> Bool {
@@ -68,28 +74,26 @@ fn millionths(value: [u8]) -> Int? {
   digits * (try scales.get(places))
 }
 
-// Returns bytes that are equal for two values exactly when the values mean the same.
+// Returns bytes that are equal for two strings, numbers or words exactly when they mean the same.
 pub fn canonical(value: [u8]) -> List<u8> {
   claim terminates
 
-  if not is_value(value) { panic("the scanner has accepted the value") }
+  if is_container(value) or not is_value(value) { panic("a key is a scanned string or number") }
 
   var out = List<u8>()
-  add_canonical(edit out, value) catch _ { panic("the scanner has accepted the value") }
+  add_canonical(edit out, value)
   out
 }
 
 fn add_canonical(edit out: List<u8>, value: [u8]) {
   require value.size > 0
   proved require value[0] != '"' or is_string(value)
-  decreases (value.size, 1)
 
   match value[0] {
     '"' => {
       out.push('"')
       add_unescaped(edit out, value)
     }
-    '{' | '[' => add_container(edit out, value)
     't' | 'f' | 'n' => out.push(value[0])
     else => {
       number = Number.parse(value)
@@ -101,39 +105,65 @@ fn add_canonical(edit out: List<u8>, value: [u8]) {
   }
 }
 
-fn add_container(edit out: List<u8>, value: [u8]) {
+// Numbers the long forms of objects and lists. The form around one just has its number, so nothing
+// is copied again at every level of a deep value.
+type LongForms = Map<List<u8>, u64>
+
+const long_form_size = 256
+
+// Does for an object or a list what `canonical` does, among the values that share `long_forms`.
+fn container_form(value: [u8], edit long_forms: LongForms) -> List<u8> {
   require value.size > 0
-  decreases (value.size, 0)
 
-  var parts = List<(List<u8>, List<u8>)>(), cursor = Cursor.inside(value, 0)
-  while cursor.next(value) {
-    decreases value.size - cursor.at
+  (read_container(value, 0, edit long_forms) catch _ { panic("the scanner has accepted it") }).0
+}
 
-    end = syntax.skip_value(value, cursor.at)
-    prove value[cursor.at] != '"' or is_string(value[cursor.at..end]) by {
-      if value[cursor.at] == '"' {
-        grammar.string_stands_alone(value, cursor.at, cursor.at + 1, end)
+// Returns the form of the object or list at `start`, and its end.
+fn read_container(text: [u8], start: Int, edit long_forms: LongForms) -> (List<u8>, Int) {
+  require 0 <= start < text.size
+  decreases text.size - start
+  claim terminates
+  claim if succeeds { start < result.1 <= text.size }
+
+  var parts = List<(List<u8>, List<u8>)>(), cursor = Cursor.inside(text, start)
+  while cursor.next(text) {
+    decreases text.size - cursor.at
+
+    at = cursor.at
+    name = if text[start] == '{' { unescaped(cursor.name.of(text)) } else { [] }
+    var part = List<u8>()
+    if is_container(text[at..]) {
+      // allow(deep-input): the scanner has limited the value's depth.
+      (part, cursor.at) = read_container(text, at, edit long_forms)
+    } else {
+      end = syntax.skip_value(text, at)
+      prove text[at] != '"' or is_string(text[at..end]) by {
+        if text[at] == '"' { grammar.string_stands_alone(text, at, at + 1, end) }
       }
+
+      add_canonical(edit part, text[at..end])
+      cursor.at = end
     }
 
-    var part = List<u8>()
-
-    // allow(deep-input): the scanner has limited the value's depth.
-    add_canonical(edit part, value[cursor.at..end])
-    name = if value[0] == '{' { unescaped(cursor.name.of(value)) } else { [] }
     parts.push((name, part))
-    cursor.at = end
   }
 
   // The sort is stable, so a list's items keep their order.
   parts.sort_by(part => part.0[..])
-  out.push(value[0])
+  var form: List<u8> = [text[start]]
   for (name, part) in parts {
-    out.put_le64(u64(name.size))
-    out.extend(name)
-    out.put_le64(u64(part.size))
-    out.extend(part)
+    form.put_le64(u64(name.size))
+    form.extend(name)
+    form.put_le64(u64(part.size))
+    form.extend(part)
   }
+
+  if form.size >= long_form_size {
+    number = long_forms.get_or_insert(form, u64(long_forms.size))
+    form = concat(["#", number.le_bytes()])
+  }
+
+  (form, cursor.at)
 }
 
 // Returns the contents of a quoted string.

@@ -1,3 +1,4 @@
+import /tests/generate { Maker }
 import /tests/plain/values as plain
 
 test same {
@@ -44,5 +45,16 @@ test "prices are compared as any other numbers are" {
       expect same(a, b) == plain.same(a, b)
       expect is_at_most(a, b) == plain.is_at_most(a, b)
     }
+  }
+}
+
+test "large objects and lists are compared as the plain version does it" (seed: u64) {
+  var maker = Maker(seed)
+  calls = maker.calls(3, false).0
+  tree = maker.menu(calls)
+  text = tree.json()
+  expect same(text, maker.messy(tree).trim())
+  for other in [maker.revalued(tree, 0.02), maker.rearranged(tree), maker.edited(tree, tree)] {
+    expect same(text, other.json()) == plain.same(text, other.json())
   }
 }
