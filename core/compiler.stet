@@ -71,7 +71,8 @@ fn field_instruction(
   register: Int,
   edit jobs: List<Job>,
 ) -> Instruction {
-  claim if result.opcode == :value { field.is_shown() }
+  // Only a field that the plan shows whole is copied to the view whole.
+  claim if result.opcode == :value { field.is_shown() and field.items is none }
 
   if field.items is some(items) {
     jobs.push(Job { plan: items.plan, key: (items.key, items.uniqueness), list_register: register })

@@ -42,18 +42,21 @@ pub BadPlan is Shown {
   fn text(self) -> Text { "the field {@field} {@mistake.message}" }
 }
 
-// Whether the view has the field that's at this path of the menu.
-spec fn Plan.shows(self, path: [Text]) -> Bool {
-  any field in @fields { field.in_view.size > 0 and field.in_menu == path }
+// Whether the view has the field that's at this path of the menu, as a list that's mapped in this
+// way. With no `items`, it's whether the view has the field with all that it contains.
+spec fn Plan.shows(self, path: [Text], items: Items?) -> Bool {
+  any field in @fields {
+    field.in_view.size > 0 and field.in_menu == path and identical(field.items, items)
+  }
 }
 
-// Whether the view has just the fields that an earlier plan's had.
+// Whether the view has just the fields that an earlier plan's had, and just as much of each.
 spec fn Plan.shows_same_as(self, earlier: Plan) -> Bool {
-  every path: List<Text> { @shows(path) == earlier.shows(path) }
+  every path: List<Text>, items: Items? { @shows(path, items) == earlier.shows(path, items) }
 }
 
 pub fn Plan.new() -> Plan {
-  claim every path: List<Text> { not result.shows(path) }
+  claim every path: List<Text>, items: Items? { not result.shows(path, items) }
 
   Plan { fields: [] }
 }
@@ -61,9 +64,10 @@ pub fn Plan.new() -> Plan {
 // Shows these fields of the menu under their own names, each with all that it contains.
 pub fn Plan.show(take self, names: [Str]) -> Plan fails BadPlan {
   claim if succeeds {
-    every path: List<Text> {
-      result.shows(path)
-        == ((old self).shows(path) or any name in names { path is [only] and only == name })
+    every path: List<Text>, items: Items? {
+      result.shows(path, items)
+        == ((old self).shows(path, items)
+          or (items is none and any name in names { path is [only] and only == name }))
     }
   }
 
@@ -110,10 +114,10 @@ pub fn Plan.group(take self, name: Str, members: [Str]) -> Plan fails BadPlan {
 // Looks into the menu's object `name`, and puts what `inner` shows of it beside the other fields.
 pub fn Plan.ungroup(take self, name: Str, inner: Plan) -> Plan fails BadPlan {
   claim if succeeds {
-    every path: List<Text> {
-      result.shows(path)
-        == ((old self).shows(path)
-          or (path is [first, ..] and first == name and inner.shows(path[1..])))
+    every path: List<Text>, items: Items? {
+      result.shows(path, items)
+        == ((old self).shows(path, items)
+          or (path is [first, ..] and first == name and inner.shows(path[1..], items)))
     }
   }
 
@@ -141,8 +145,15 @@ pub fn Plan.map(
   unique: Uniqueness = :within_menu,
 ) -> Plan fails BadPlan {
   claim if succeeds {
-    every path: List<Text> {
-      result.shows(path) == ((old self).shows(path) or (path is [only] and only == name))
+    every path: List<Text>, mapped: Items? {
+      result.shows(path, mapped)
+        == ((old self).shows(path, mapped)
+          or (path is [only]
+            and only == name
+            and mapped is some(how)
+            and identical(how.plan, item)
+            and how.key == key
+            and how.uniqueness == unique))
     }
   }
 
@@ -197,7 +208,10 @@ fn expect_json(name: Str, value: Str) {
 fn Plan.value_field(edit self, name: Str) -> Int {
   claim @shows_same_as(old self)
   claim if succeeds {
-    0 <= result < @fields.size and @fields[result].in_menu is [only] and only == name
+    0 <= result < @fields.size
+      and @fields[result].in_menu is [only]
+      and only == name
+      and @fields[result].items is none
   }
 
   known = @fields.find_where(field => field.in_menu == [name] and field.items is none)
