@@ -596,10 +596,13 @@ fn Machine.find_key(self, number: Int, start: Int, is_checked: Bool) -> Span {
 fn Machine.skip_member(self, address: Int?, start: Int) -> Int {
   require 0 <= start <= @edited.size
   decreases (@edited.size - start, 1)
+  claim terminates
   claim if succeeds { start < result <= @edited.size }
 
   known = address else return vectors.skip_value(@edited, start)
   instruction = @program.code[known]
+
+  // allow(deep-input): it only goes as deep as the lens's plan does.
   if instruction.opcode == :object { return @skip_object(known + 1, start) }
   if instruction.opcode != :list or syntax.peek(@edited, start) != '[' {
     return vectors.skip_value(@edited, start)
