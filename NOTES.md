@@ -1,15 +1,17 @@
 # Notes
 
 ## Open questions
-- **Should deleting a dish be allowed, when its kitchen notes go with it?** SPEC.md says that edits lose nothing the view hides. A dish's hidden fields are taken to be part of the dish, so deleting it deletes them. Changing a dish's key looks just like deleting it and adding another, so that drops them too.
+- **Should deleting a dish be allowed, when its kitchen notes go with it?** SPEC.md says that edits lose nothing the view hides. A dish's hidden fields are taken to be part of the dish, so deleting it deletes them. Changing a dish's key looks just like deleting it and adding another, so that drops them too, even if an app only writes 1 as "1". The alternative is to refuse such an edit unless the plan allows deleting.
+- **Should a dish keep its kitchen notes when it moves to a list that its key doesn't cover?** That's a list of another `map` call, as from "lunch" to "dinner", or any other list under `:within_list`. The move is taken as deleting one dish and adding another, so it's accepted and the notes are lost. The alternative is to let several `map` calls share their keys, or to refuse the move.
 - **Should deleting a section be allowed, when it holds dishes that a filter hides?** The editor can't know that they're there, so the edit is refused. The same goes for a dish with a hidden option.
+- **Will `restore` ever get a side record that someone else could have written?** Records are taken to come from the owner's own storage, so it has no limit on size. A forged one of 150 KB makes it use about 900 MB before it's refused, and that grows with the square of the size. The alternative is an argument for the largest menu to restore, and a secret key for the checksum.
 - **What is a menu?** SPEC.md names no format, so menus and views are JSON objects.
 
 ## Rules that must always hold
 1. Putting back an unedited view gives the original menu, byte for byte, including its Thai text.
 2. An edit that's accepted appears unchanged in the next view.
 3. An edit that couldn't appear unchanged is refused as a whole, with its path.
-4. A dish keeps its own hidden fields wherever it's moved, and never gets another dish's.
+4. A dish keeps its own hidden fields wherever it's moved among the lists that its key is unique in, and never gets another dish's.
 5. No edit changes or removes a dish that a filter hides.
 6. The view shows nothing that the lens doesn't name.
 7. Only the branches that an edit changed are rebuilt.
@@ -28,4 +30,4 @@
 - An item that's moved or added is spaced as its list's second item was, or as its only one was. A gap of more than 256 bytes isn't copied, and the item just gets a comma.
 - A name that the lens uses can't appear twice in one object. Other names can, and are kept.
 - A byte order mark is kept in the menu, and isn't in the view.
-- A value that's shown or hidden whole can nest 256 levels deep, to protect the stack. A number's exponent can have 18 digits, so that numbers compare exactly.
+- A value that's shown or hidden whole can nest 256 levels deep, to protect the stack. The groups and mapped lists around it don't count. A number's exponent can have 18 digits, so that numbers compare exactly.

@@ -59,7 +59,7 @@ A key has to be unique in all the lists that its `map` covers, so a dish that mo
 
 `forward` and `backward` fail with a `Refusal`, which has a `reason` and a `path` (a JSON Pointer). An edit is refused if it has a field that the view doesn't, lacks a group, has a missing or repeated key, uses a hidden item's key, or wouldn't pass a filter. So is one that removes a list with hidden items in it, and that path is in the view from before the edit.
 
-An app can parse the view and write it again in its own way. Spacing, escapes, the order of an object's members and the spelling of a number don't count as edits. Deleting a dish deletes its hidden fields, and so does changing its key.
+An app can parse the view and write it again in its own way. Spacing, escapes, the order of an object's members and the spelling of a number don't count as edits. Deleting a dish deletes its hidden fields, and so does changing its key, or moving it to a list that its key doesn't cover, such as another `map` call's.
 
 ## How it works
 Each kind of object compiles to a routine with two blocks of instructions, which name the same registers. Running forward matches the menu block and builds the view block, and running backward does the opposite. Both work directly on the JSON's bytes.
@@ -97,7 +97,7 @@ The rules are in NOTES.md. For these, the machine's main decisions are proved on
 | 3. Any other edit is refused | An item that's parsed and rebuilt passes its filters, in all that the edit decides. The quick comparison never replaces a value that's marked as a key, or as tested if it fails. | Those marks, the other reasons to refuse, and every path |
 | 4. A dish keeps its own hidden fields | An item that's looked up by its key gets the dish with that key. No two edited items are matched to the same dish. The table of keys lets no repeat through, and a search that's told which offset is the key's always finds it. | That equal keys have equal hashes, that every key is put in the table, getting from an offset to its dish, noticing a repeat inside a section that's kept whole, and copying a dish's hidden fields |
 | 5. Hidden dishes survive | No edited item is ever taken for a hidden one. An edit is refused unless every hidden item, at any depth, is marked as staying or is inside an item that's kept whole. A rebuilt list keeps the text of each of its hidden items. | That only the lists that stay get that mark, and where each hidden item goes |
-| 6. The view has only what's named | `show`, `ungroup` and `map` show just what they name, and the other calls show nothing more. A member of the menu is only read as shown if the bytecode says so. | Compiling a plan, and writing the view |
+| 6. The view has only what's named | `show`, `ungroup` and `map` show just what they name, a mapped list is only shown by its item's plan, and the other calls show nothing more. A member of the menu is only read as shown if the bytecode says so. | Compiling a plan, and writing the view |
 | 7. Only changes are rebuilt | An unchanged dish is kept from the menu, and adds no new text if it follows the same dish as before. | How much an edit rebuilds in all |
 
 ### The scanners and the tuned code
@@ -116,6 +116,9 @@ Generated lenses, menus and edits are run against models that share no code with
 - A refused edit has the path and the reason of one of its real faults.
 - In a menu without spaces, an edit rebuilds exactly as many bytes as the model says.
 - Damaged text is judged as the standard library's JSON parser judges it.
+- A value at the limit on nesting is carried as any other is.
+
+Time and size are only tested. An edit doesn't multiply a menu's long runs of spaces. test/costs.stet times inputs that have two kinds of bulk, such as a long key and many dishes, or a deep value and a large one, and fails if their costs multiply.
 
 The machine is also compared with its untuned version (tests/plain), on generated, damaged and oversized input. The two have to give the same bytes and the same refusals, and read each other's side records.
 
