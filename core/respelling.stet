@@ -65,6 +65,8 @@ simd fn mixed_size(view: [u8], start: Int, size: u16, edited: [u8], at: Int) -> 
   var old_at = start, new_at = at
   while view[start] == '"' and fits(view, old_at) and fits(edited, new_at) {
     invariant start <= old_at and is_respelled(view, start, old_at, edited, at, new_at)
+
+    // It stays inside the old string.
     invariant not is_whole(view, start, size) or old_at < start + size
 
     common = common_size(view[old_at..], edited[new_at..])
