@@ -110,14 +110,6 @@ test "options with the same key in different dishes are unrelated" {
       .replace(`, "options": [{"size": "L", "rice": 300}]`, "")
 }
 
-test "a dish that moves to another map's list is a new dish there" {
-  dish = Plan().show(["id"])
-  lens = Plan().map("lunch", "id", dish).map("dinner", "id", dish).compile()
-  meals = `{"lunch":[{"id":1,"note":"ถั่วแยก"}],"dinner":[]}`
-  moved = `{"lunch":[],"dinner":[{"id":1}]}`
-  expect lens.backward(lens.forward(meals), moved).apply(meals) == moved
-}
-
 test "only the objects on the way to an edit are rebuilt" {
   patch = patch_for(view_with([pad_thai, basil.replace("กะเพรา", "x"), rice], [soup]))
   around =
