@@ -57,6 +57,8 @@ type Search {
   // The identities of the edited view's items so far, and of the lists that it has.
   items: Set<Text> = Set(),
   lists: Set<Text> = Set(),
+  // The keys that the menu didn't have, and their paths.
+  added: List<(model.Key, Text)> = [],
   faults: List<Refusal> = [],
 }
 
@@ -64,6 +66,14 @@ pub fn of(calls: [Call], menu: Tree, edited: Tree) -> List<Refusal> {
   var search = Search { known: model.items_by_identity(calls, menu) }
   search.check_object(leaves(calls), edited, "", "")
   search.check_removals(calls, menu, "", "")
+  deleted =
+    search.known.values().filter(item => not (item.is_hidden or search.items.has(item.identity)))
+  for (key, path) in search.added {
+    if model.hides_a_loss(key, deleted) {
+      search.faults.push(Refusal { path, reason: :loses_hidden_fields })
+    }
+  }
+
   take search.faults
 }
 
@@ -109,6 +119,7 @@ fn Search.check_list(edit self, mapping: Mapping, list: Tree, path: Str, owner: 
       } else if not @items.add(id) {
         @add(key_path, :repeated_key)
       } else {
+        if not @known.has(id) { @added.push((model.key_of(mapping, owner, view), key_path)) }
         @check_filters(mapping, fields, view, item_path, owner)
       }
       else => @add(key_path, :bad_key)

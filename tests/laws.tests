@@ -4,6 +4,7 @@ import json
 import lenses { Plan, Refusal }
 import ./faults
 import ./generate { Maker, plan_for }
+import ./meals { Meals, notes }
 import ./model
 import ./rules { expect_right_edit, expect_right_split, parsed }
 
@@ -31,6 +32,39 @@ test "an edit is accepted exactly when the model accepts it, and has the same ef
     // Plain text leaves most items' bytes as they were, and messy text makes all of them be parsed.
     text = if round % 2 == 0 { edited.json() } else { maker.messy(edited) }
     if expect_right_edit(calls, lens, menu, split, text) is some(result) { menu = result }
+  }
+}
+
+test "a moved dish keeps its own notes, or the edit is refused" (seed: u64) {
+  set_time_limit(120s)
+
+  var meals = Meals(seed)
+  calls = meals.calls()
+  lens = plan_for(calls).compile()
+  menu = meals.menu()
+  split = lens.forward(menu.json())
+  for _ in 0..4 {
+    var view = parsed(split.view)
+    is_within_list = meals.move_item(edit view)
+    patch = lens.backward(split, view.json()) catch _ { continue }
+    kept = notes(parsed(patch.apply(menu.json())))
+    expect notes(menu).has_all(kept)
+    expect is_within_list or kept == notes(menu)
+  }
+}
+
+test "a move is only refused if the model refuses it" (seed: u64) {
+  set_time_limit(120s)
+
+  var meals = Meals(seed)
+  calls = meals.calls()
+  lens = plan_for(calls).compile()
+  menu = meals.menu().json()
+  split = lens.forward(menu)
+  var view = parsed(split.view)
+  for _ in 0..3 {
+    _ = meals.move_item(edit view)
+    _ = expect_right_edit(calls, lens, menu, split, view.json())
   }
 }
 

@@ -69,9 +69,21 @@ pub data Item {
   calls: List<Call>,
   value: Tree,
   is_hidden: Bool,
-  has_valid_key: Bool,
+  key: Key,
   // The identity of the item before it in its list.
   previous: Text?,
+}
+
+// An item's key, and the list that it's in. `owner` is the identity of what has that list.
+pub data Key { value: Tree?, owner: Text, list_name: Text, is_per_list: Bool }
+
+pub fn key_of(mapping: Mapping, owner: Str, view: Tree) -> Key {
+  Key {
+    value: view.get(mapping.key),
+    owner,
+    list_name: mapping.name,
+    is_per_list: mapping.is_per_list,
+  }
 }
 
 pub fn identity(mapping: Mapping, owner: Str, view: Tree) -> Text {
@@ -90,14 +102,13 @@ fn all_items(calls: [Call], object: Tree, owner: Str) -> List<Item> {
     for value in object.list_at(mapping.name) else [] {
       view = get(mapping.calls, value)
       id = identity(mapping, owner, view)
-      has_valid_key = view.get(mapping.key) is :text(_) | :number(_)
       is_hidden = not passes(mapping.calls, value)
       found.push(Item {
         identity: id,
         calls: mapping.calls,
         value,
         is_hidden,
-        has_valid_key,
+        key: key_of(mapping, owner, view),
         previous,
       })
 
@@ -123,9 +134,40 @@ pub fn put(calls: [Call], menu: Tree, edited: Tree) -> Tree? {
   after = items_by_identity(calls, result)
 
   if with_sorted_names(get(calls, result)) != with_sorted_names(edited) { return none }
-  if not items.all(item => item.has_valid_key) or after.size < items.size { return none }
+  if not items.all(item => item.key.value is :text(_) | :number(_)) { return none }
+  if after.size < items.size { return none }
   if before.any((id, item) => item.is_hidden and after.get(id)?.value != item.value) { return none }
+
+  deleted = before.values().filter(item => not after.has(item.identity))
+  if after.any((id, item) => not before.has(id) and hides_a_loss(item.key, deleted)) { return none }
   result
+}
+
+// Whether an item that's added with this key may really be a deleted one, that had something
+// hidden.
+pub fn hides_a_loss(added: Key, deleted: [Item]) -> Bool {
+  deleted.any(item => {
+    in_same_list = item.key.owner == added.owner and item.key.list_name == added.list_name
+    item.key.value == added.value
+      and (in_same_list or not (item.key.is_per_list or added.is_per_list))
+      and loses_something(item, deleted)
+  })
+}
+
+fn loses_something(item: Item, deleted: [Item]) -> Bool {
+  has_hidden_field(item.calls, item.value)
+    or deleted.any(inner => inner.key.owner == item.identity and loses_something(inner, deleted))
+}
+
+fn has_hidden_field(calls: [Call], object: Tree) -> Bool {
+  :object(fields) = object else return false
+  fields.names.any(name => not calls.any(call => match call {
+    :show(shown) => shown == name
+    :map(mapping) => mapping.name == name
+    :ungroup(outer, inner) =>
+      outer == name and not has_hidden_field(inner, object.get(name) else empty())
+    else => false
+  }))
 }
 
 data Place { identity: Text, is_new: Bool }
