@@ -2,7 +2,6 @@
 
 ## Open questions
 - **Should deleting a dish be allowed, when its kitchen notes go with it?** SPEC.md says that edits lose nothing the view hides. A dish's hidden fields are taken to be part of the dish, so deleting it deletes them. Changing a dish's key looks just like deleting it and adding another, so that drops them too, even if an app only writes 1 as "1". The alternative is to refuse such an edit unless the plan allows deleting.
-- **Should a dish keep its kitchen notes when it moves to a list that its key doesn't cover?** That's a list of another `map` call, as from "lunch" to "dinner", or any other list under `:within_list`. The move is taken as deleting one dish and adding another, so it's accepted and the notes are lost. The alternative is to let several `map` calls share their keys, or to refuse the move.
 - **Should deleting a section be allowed, when it holds dishes that a filter hides?** The editor can't know that they're there, so the edit is refused. The same goes for a dish with a hidden option.
 - **Will `restore` ever get a side record that someone else could have written?** Records are taken to come from the owner's own storage, so it has no limit on size. A forged one of 150 KB makes it use about 900 MB before it's refused, and that grows with the square of the size. The alternative is an argument for the largest menu to restore, and a secret key for the checksum.
 - **What is a menu?** SPEC.md names no format, so menus and views are JSON objects.
@@ -11,7 +10,7 @@
 1. Putting back an unedited view gives the original menu, byte for byte, including its Thai text.
 2. An edit that's accepted appears unchanged in the next view.
 3. An edit that couldn't appear unchanged is refused as a whole, with its path.
-4. A dish keeps its own hidden fields wherever it's moved among the lists that its key is unique in, and never gets another dish's.
+4. A dish that's moved keeps its own hidden fields, or else the edit is refused. The one exception is a move between lists under `:within_list`. It never gets another dish's.
 5. No edit changes or removes a dish that a filter hides.
 6. The view shows nothing that the lens doesn't name.
 7. Only the branches that an edit changed are rebuilt.

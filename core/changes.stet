@@ -7,6 +7,7 @@
 import ./ahead { Ahead, Guess }
 import ./bytecode { Instruction, Program, Routine }
 import ./keys
+import ./losses { Added }
 import ./quick_backward { Comparer, Replacement, Revision }
 import ./refusal { Fault }
 import ./rows { Row, Rows, extends }
@@ -71,6 +72,9 @@ type Machine {
   // A row past its end is unused.
   uses: List<Use> = [],
   new_items: Set<Identity> = Set(),
+  added: List<Added> = [],
+  // The rows of the deleted items. They're only listed if the edit adds an item too.
+  deleted: List<Int> = [],
   // The rows of some lists whose keys are only unique in them, and the first row of each such list.
   listed_items: Map<Identity, Int> = Map(),
   listed_firsts: Set<Int> = Set(),
@@ -106,6 +110,7 @@ internal fn find(program: Program, take rows: Rows, view: [u8], edited: [u8]) ->
   (root, end) = machine.match_object(0, 0, syntax.skip_preamble(edited))
   syntax.expect_end(edited, end)
   machine.expect_hidden_items_kept(0)
+  losses.expect_none(program, machine.rows, machine.deleted, machine.added, edited)
   replacements = (take machine.comparer).into_replacements()
   Changes { root, rows: take machine.rows, replacements }
 }
@@ -139,6 +144,8 @@ fn Machine.is_used(self, row: Int) -> Bool {
 
 // The editor can't see what a filter hides, so can't have meant to delete it. This fault's offset
 // is in the old view, since the edited one no longer has the list.
+//
+// It passes every deleted item on its way, and lists them, so that the rows are only walked once.
 fn Machine.expect_hidden_items_kept(edit self, parent: Int) {
   claim if succeeds { keeps_hidden_items(@rows.all, @uses, parent) }
 
@@ -159,6 +166,8 @@ fn Machine.expect_hidden_items_kept(edit self, parent: Int) {
     prove every earlier in items.start..row { is_kept(@rows.all, @uses, earlier) } by {
       stays_kept(before, @rows.all, @uses, earlier)
     }
+
+    if not @added.is_empty() and @use_of(row) != :used { @deleted.push(row) }
   }
 }
 
@@ -543,6 +552,7 @@ fn Machine.identify(edit self, routine: Int, parent: Int, first: Int?, value: Sp
   }
 
   if is_repeated { fail Fault { at: value.start, reason: :repeated_key } }
+  if row is none { @added.push(Added { routine, parent, key: value }) }
   row
 }
 

@@ -29,7 +29,8 @@ pub fn Lens.forward(self, menu: Str) -> Split fails Refusal {
   Split { view, side, lens_checksum: @checksum }
 }
 
-// Returns the patch that makes the menu's view equal to `edited`, or fails if no menu's would be.
+// Returns the patch that makes the menu's view equal to `edited`. Fails if no menu's would be, or
+// if the edit may lose hidden data that it didn't mean to.
 pub fn Lens.backward(self, split: Split, edited: Str) -> Patch fails Refusal {
   require split.is_from(self)
 

@@ -4,6 +4,7 @@ import json
 import ./keys
 import ./plan { Plan }
 import /tests/generate { Maker, escaped, plan_for }
+import /tests/meals { Meals }
 import /tests/model
 import /tests/plain/lens as plain
 import /tests/rules { expect_right_edit, expect_right_split, parsed }
@@ -96,6 +97,17 @@ test "an edit has the plain version's result or refusal" (seed: u64) {
     if expect_same_edit(lens, menu, text, long_list_size_for(seed)) is some(result) {
       menu = result
     }
+  }
+}
+
+test "so has one that moves items between the lists of several maps" (seed: u64) {
+  var meals = Meals(seed)
+  lens = plan_for(meals.calls()).compile()
+  menu = meals.menu().json()
+  var view = parsed(lens.forward(menu).view)
+  for _ in 0..3 {
+    _ = meals.move_item(edit view)
+    _ = expect_same_edit(lens, menu, view.json(), long_list_size_for(seed))
   }
 }
 

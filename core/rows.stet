@@ -69,6 +69,12 @@ pub fn Rows.contents(self, row: Int) -> Span {
   side.contents(@all[row].record, @header(row), @program.routines[@all[row].routine].field_count)
 }
 
+// Whether a shown object has a field that its plan doesn't show. Its items' fields don't count.
+pub fn Rows.has_hidden_field(self, row: Int) -> Bool {
+  var rest = @contents(row)
+  @records(row).next_hidden(edit rest) is not none
+}
+
 // Returns where a field of a shown object is in the view, or `absent`.
 pub fn Rows.field(self, row: Int, register: Int) -> Span {
   field = @records(row).field(@all[row].record, register)

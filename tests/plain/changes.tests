@@ -49,7 +49,10 @@ type Machine {
   is_used: List<Bool>,
   new_keys: Set<List<u8>> = Set(),
   key: List<u8> = [],
+  added: List<Added> = [],
 }
+
+data Added { routine: Int, parent: Int, key: Span }
 
 // An object that's being matched. `number` is its row, or a number past the rows if it's new.
 data Frame { number: Int, slots: List<Slot> }
@@ -61,6 +64,7 @@ pub fn find(program: Program, side: Side, view: [u8], edited: [u8]) -> Entry {
   (root, end) = machine.match_object(0, 0, syntax.skip_preamble(edited))
   syntax.expect_end(edited, end)
   machine.expect_hidden_items_kept()
+  machine.expect_nothing_lost()
   root
 }
 
@@ -72,6 +76,42 @@ fn Machine.expect_hidden_items_kept(self) {
       fail Fault { at: @side.rows[row].view.start, reason: :holds_hidden_items }
     }
   }
+}
+
+// An added item may really be a deleted one with a like key, which would lose its hidden fields.
+fn Machine.expect_nothing_lost(self) {
+  for added in @added {
+    for row, item in @side.rows {
+      in_same_list = item.routine == added.routine and item.parent == added.parent
+      if (in_same_list or not (@is_per_list(item.routine) or @is_per_list(added.routine)))
+          and @loses_something(row)
+          and values.same(@key_of(row), added.key.of(@edited)) {
+        fail Fault { at: added.key.start, reason: :loses_hidden_fields }
+      }
+    }
+  }
+}
+
+fn Machine.is_per_list(self, routine: Int) -> Bool {
+  @program.routines[routine].key?.uniqueness == :within_list
+}
+
+// Whether the row is deleted, and has a hidden field or an item that loses one.
+fn Machine.loses_something(self, row: Int) -> Bool {
+  if @is_used[row] { return false }
+  if @side.rows[row].has_hidden_field { return true }
+  for inner in row + 1..@side.rows[row].end {
+    if @side.rows[inner].parent == row and @loses_something(inner) { return true }
+  }
+
+  false
+}
+
+fn Machine.key_of(self, row: Int) -> [u8] {
+  key = @program.routines[@side.rows[row].routine].key else panic("an item's routine has a key")
+  var record = @side.record(row)
+  for _ in 0..key.register { _ = @side.next_field(edit record) }
+  @side.next_field(edit record).of(@view)
 }
 
 // Runs a routine on the object at `start`, and also returns its end.
@@ -227,6 +267,7 @@ fn Machine.identify(edit self, routine: Int, parent: Int, start: Int) -> Int? {
 
   is_repeated = if row is some(known) { @is_used[known] } else { not @new_keys.add(@key) }
   if is_repeated { fail Fault { at: value.start, reason: :repeated_key } }
+  if row is none { @added.push(Added { routine, parent, key: value }) }
   row
 }
 

@@ -99,6 +99,7 @@ fn Machine.save_shown(edit self, number: Int, edit frame: Frame) {
   record = @side.start_record(frame.last_shape, frame.registers[..routine.field_count], start)
   for value in frame.hidden { side.put_bytes(edit @side.records, value.of(@menu)) }
   @side.rows[frame.row].record = record
+  @side.rows[frame.row].has_hidden_field = not frame.hidden.is_empty()
 }
 
 // Replaces the records of all that's inside an item with the item's text. The rows inside it stay,

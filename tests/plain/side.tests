@@ -35,6 +35,8 @@ pub data Row {
   gap: Int,
   // Whether a filter hides it, or an item around it.
   is_hidden: Bool = false,
+  // Whether it's shown, and has a field that isn't.
+  has_hidden_field: Bool = false,
   // Where it is in the menu, the view and the records. A hidden row's view is an empty span at the
   // start of the list that it's missing from.
   menu: Span = absent,
