@@ -43,3 +43,44 @@ test "another map's list can gain a dish with the key of one that stays" {
   added = `{"id":1,"baht":70}`
   expect put([one, two], [three, added]) == meals_of([noted_one, two], [noted_three, added])
 }
+
+// Gives dish 3 another key.
+fn put_with_key(key: Str) -> Text { put([one, two], [three.replace("3", key)]) }
+
+test "a dish with a note can't have its key put in quotes" {
+  expect put_with_key(each(`"3"`, `"3.0"`)) == "/dinner/0/id"
+}
+
+test "a key that isn't alike makes a new dish" {
+  key = each(`"03"`, "4")
+  expect put_with_key(key) == meals_of([noted_one, two], [three.replace("3", key)])
+}
+
+test "a key can't lose its quotes on the way to another list" {
+  menu = meals_of([`{"id":"7","baht":60,"note":"ถั่วแยก"}`], [])
+  expect outcome(meals_lens(), menu, meals_of([], [`{"id":7,"baht":60}`])) == "/dinner/0/id"
+}
+
+fn put_options(edited: Str) -> Text {
+  dish = Plan().show(["id"]).map("options", "size", Plan().show(["size"]), :within_list)
+  menu = `{"dishes":[{"id":1,"options":[{"size":"L","rice":300}]},{"id":2,"options":[]}]}`
+  outcome(Plan().map("dishes", "id", dish).compile(), menu, edited)
+}
+
+test "an option that moves to another dish is another option" {
+  moved = `{"dishes":[{"id":1,"options":[]},{"id":2,"options":[{"size":"L"}]}]}`
+  expect put_options(moved) == moved
+}
+
+test "a dish's key can't be put in quotes if its option would lose a field" {
+  expect put_options(`{"dishes":[{"id":"1","options":[{"size":"L"}]},{"id":2,"options":[]}]}`)
+    == "/dishes/0/id"
+}
+
+test "a section's key can be put in quotes, since its dishes are kept" {
+  section = Plan().show(["id"]).map("dishes", "id", Plan().show(["id"]))
+  lens = Plan().map("sections", "id", section).compile()
+  menu = `{"sections":[{"id":10,"dishes":[{"id":1,"note":"ถั่วแยก"}]}]}`
+  expect outcome(lens, menu, `{"sections":[{"id":"10","dishes":[{"id":1}]}]}`)
+    == menu.replace("10", `"10"`)
+}
