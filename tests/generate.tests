@@ -237,6 +237,25 @@ pub fn Maker.revalued(edit self, take view: Tree, chance: F64) -> Tree {
   view
 }
 
+// Returns a view in which some keys are written the other way, as a string or as a number.
+pub fn Maker.requoted(edit self, take view: Tree, chance: F64) -> Tree {
+  if view.get("id") is some(key) and @rng.chance(chance) {
+    if key.as_int() is some(number) {
+      _ = view.put("id", json.from_text("{number}{["", ".0", "0e-1", "E+00"][@rng.below(4)]}"))
+    } else if key.as_text()?.to_float()?.to_int() is some(number) {
+      _ = view.put("id", json.from_int(number))
+    }
+  }
+
+  match edit view {
+    :list(items) => for edit item in items { item = @requoted(item, chance) }
+    :object(fields) => fields.edit_each((_, edit value) => value = @requoted(value, chance))
+    else => {}
+  }
+
+  view
+}
+
 // Returns a view in which some lists have a run of items moved, and some have lost an item.
 pub fn Maker.rearranged(edit self, take view: Tree, chance: F64 = 1.0) -> Tree {
   match edit view {

@@ -53,18 +53,50 @@ test "a moved dish keeps its own notes, or the edit is refused" (seed: u64) {
   }
 }
 
-test "a move is only refused if the model refuses it" (seed: u64) {
+test "no note is lost because a key gained or lost its quotes" (seed: u64) {
   set_time_limit(120s)
 
-  var meals = Meals(seed)
+  var meals = Meals(seed), maker = Maker(seed)
+  lens = plan_for(meals.calls()).compile()
+  menu = maker.requoted(meals.menu(), 0.5)
+  split = lens.forward(menu.json())
+  for chance in [0.05, 0.1, 0.3, 1.0] {
+    edited = maker.messy(maker.requoted(parsed(split.view), chance))
+    patch = lens.backward(split, edited) catch _ { continue }
+    expect notes(parsed(patch.apply(menu.json()))) == notes(menu)
+  }
+}
+
+test "a move or a change of quotes is only refused if the model refuses it" (seed: u64) {
+  set_time_limit(120s)
+
+  var meals = Meals(seed), maker = Maker(seed)
   calls = meals.calls()
   lens = plan_for(calls).compile()
-  menu = meals.menu().json()
+  menu = maker.requoted(meals.menu(), 0.5).json()
   split = lens.forward(menu)
   var view = parsed(split.view)
   for _ in 0..3 {
     _ = meals.move_item(edit view)
     _ = expect_right_edit(calls, lens, menu, split, view.json())
+
+    // A string that's requoted twice can become another string for the same number.
+    requoted = maker.requoted(maker.requoted(view, 0.2), 0.2)
+    _ = expect_right_edit(calls, lens, menu, split, requoted.json())
+  }
+}
+
+test "so is a change of quotes under any lens" (seed: u64) {
+  set_time_limit(120s)
+
+  var maker = Maker(seed)
+  calls = maker.calls(3, false).0
+  lens = plan_for(calls).compile()
+  menu = maker.messy(maker.menu(calls))
+  split = lens.forward(menu)
+  view = parsed(split.view)
+  for edited in [view, maker.edited(view, view)] {
+    _ = expect_right_edit(calls, lens, menu, split, maker.messy(maker.requoted(edited, 0.2)))
   }
 }
 

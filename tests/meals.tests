@@ -109,14 +109,16 @@ fn item_paths(object: Tree, path: [Text]) -> List<List<Text>> {
   found
 }
 
-// Returns each note in a menu, with the key of the item that has it.
-pub fn notes(tree: Tree, key: Str = "") -> Set<(Text, Text)> {
-  var found = Set<(Text, Text)>()
+// Returns each note in a menu, with the number that its item's key is or spells.
+pub fn notes(tree: Tree, key: Int? = none) -> Set<(Int?, Text)> {
+  var found = Set<(Int?, Text)>()
   match tree {
     :text(text) if text.starts_with("note of") => found.add((key, text))
     :list(items) => for item in items { found.add_all(notes(item)) }
     :object(fields) => for value in fields.values {
-      found.add_all(notes(value, tree.get("id")?.json() else key))
+      found.add_all(
+        notes(value, tree.get("id")?.json().trim_chars(`"`).to_float()?.to_int() else key)
+      )
     }
     else => {}
   }

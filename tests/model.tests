@@ -148,10 +148,20 @@ pub fn put(calls: [Call], menu: Tree, edited: Tree) -> Tree? {
 pub fn hides_a_loss(added: Key, deleted: [Item]) -> Bool {
   deleted.any(item => {
     in_same_list = item.key.owner == added.owner and item.key.list_name == added.list_name
-    item.key.value == added.value
+    are_alike(item.key.value else :null, added.value else :null)
       and (in_same_list or not (item.key.is_per_list or added.is_per_list))
       and loses_something(item, deleted)
   })
+}
+
+fn are_alike(a: Tree, b: Tree) -> Bool { a == b or spells(a, b) or spells(b, a) }
+
+// Generated numbers are small, so a float holds them exactly.
+fn spells(string: Tree, number: Tree) -> Bool {
+  :text(text) = string else return false
+  number is :number(_)
+    and text == text.trim()
+    and Tree.read_json(text)?.as_float() == number.as_float()
 }
 
 fn loses_something(item: Item, deleted: [Item]) -> Bool {
