@@ -1,7 +1,7 @@
 # Notes
 
 ## Open questions
-- **Should deleting a dish be allowed, when its kitchen notes go with it?** SPEC.md says that edits lose nothing the view hides. A dish's hidden fields are taken to be part of the dish, so deleting it deletes them. Changing a dish's key looks just like deleting it and adding another, so that drops them too, even if an app only writes 1 as "1". The alternative is to refuse such an edit unless the plan allows deleting.
+- **Should deleting a dish be allowed, when its kitchen notes go with it?** SPEC.md says that edits lose nothing the view hides. A dish's hidden fields are taken to be part of the dish, so deleting it deletes them. The alternative is to refuse such an edit unless the plan allows deleting.
 - **Should deleting a section be allowed, when it holds dishes that a filter hides?** The editor can't know that they're there, so the edit is refused. The same goes for a dish with a hidden option.
 - **Will `restore` ever get a side record that someone else could have written?** Records are taken to come from the owner's own storage, so it has no limit on size. A forged one of 150 KB makes it use about 900 MB before it's refused, and that grows with the square of the size. The alternative is an argument for the largest menu to restore, and a secret key for the checksum.
 - **What is a menu?** SPEC.md names no format, so menus and views are JSON objects.
@@ -15,6 +15,7 @@
 6. The view shows nothing that the lens doesn't name.
 7. Only the branches that an edit changed are rebuilt.
 8. `restore` gives a menu with the size and the checksum that were saved, or fails with `BadSideRecord`. No record or view makes it panic.
+9. No accepted edit loses a hidden field just because a key was written as a string instead of a number, or the other way round.
 
 ## Other rules
 - Values are compared as JSON, so "unchanged" in rule 2 allows another spelling. An edit from 60.50 to 60.5 leaves the menu's 60.50.

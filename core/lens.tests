@@ -100,14 +100,16 @@ test "an edit has the plain version's result or refusal" (seed: u64) {
   }
 }
 
-test "so has one that moves items between the lists of several maps" (seed: u64) {
-  var meals = Meals(seed)
+test "so has one that moves items between several maps, or changes their keys' quotes" (seed: u64) {
+  var meals = Meals(seed), maker = Maker(seed)
   lens = plan_for(meals.calls()).compile()
-  menu = meals.menu().json()
+  menu = maker.requoted(meals.menu(), 0.5).json()
   var view = parsed(lens.forward(menu).view)
   for _ in 0..3 {
     _ = meals.move_item(edit view)
-    _ = expect_same_edit(lens, menu, view.json(), long_list_size_for(seed))
+    for edited in [view.json(), maker.spelled(maker.requoted(view, 0.2))] {
+      _ = expect_same_edit(lens, menu, edited, long_list_size_for(seed))
+    }
   }
 }
 

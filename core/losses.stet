@@ -1,5 +1,5 @@
-// An edit that deletes one item and adds another with a like key may only have meant to move it. It
-// can't show which, so it's refused if the difference matters, because hidden fields would be lost.
+// An edit that deletes one item and adds another with a like key may only have moved it, or written
+// its key another way. There's no telling, so the edit is refused if hidden fields would be lost.
 
 import ./bytecode { Program }
 import ./refusal { Fault }
@@ -23,6 +23,22 @@ fn scope_of(program: Program, routine: Int, parent: Int) -> Scope {
   if is_per_list { :list(routine, parent) } else { :menu }
 }
 
+// Two keys are *alike* if they're equal, or if one is a string that spells the other. "3" and "3.0"
+// are each like 3 but not like one another, so the numbers that strings spell are kept apart.
+type Keys { forms: Set<(Scope, List<u8>)> = Set(), spelled: Set<(Scope, List<u8>)> = Set() }
+
+fn Keys.add(edit self, scope: Scope, key: [u8]) {
+  @forms.add((scope, values.canonical(key)))
+  if values.spelled_number(key) is some(number) { @spelled.add((scope, number)) }
+}
+
+fn Keys.has_like(self, scope: Scope, key: [u8]) -> Bool {
+  own = (scope, values.canonical(key))
+  @forms.has(own)
+    or @spelled.has(own)
+    or (values.spelled_number(key) is some(number) and @forms.has((scope, number)))
+}
+
 // `deleted` has the rows of the deleted items, each after those that are inside it.
 internal fn expect_none(
   program: Program,
@@ -31,7 +47,7 @@ internal fn expect_none(
   added: [Added],
   edited: [u8],
 ) {
-  var lost = Set<(Scope, List<u8>)>()
+  var lost = Keys {}
 
   // The rows that have lost an item with something hidden. A row that stays doesn't pass that on.
   var holders = Set<Int>()
@@ -40,14 +56,13 @@ internal fn expect_none(
 
     item = rows.all[row]
     holders.add(item.parent)
-    lost.add((scope_of(program, item.routine, item.parent), values.canonical(rows.key(row))))
+    lost.add(scope_of(program, item.routine, item.parent), rows.key(row))
   }
 
-  if lost.is_empty() { return }
+  if holders.is_empty() { return }
 
   for item in added {
-    scope = scope_of(program, item.routine, item.parent)
-    if lost.has((scope, values.canonical(item.key.of(edited)))) {
+    if lost.has_like(scope_of(program, item.routine, item.parent), item.key.of(edited)) {
       fail Fault { at: item.key.start, reason: :loses_hidden_fields }
     }
   }

@@ -95,14 +95,31 @@ fn add_canonical(edit out: List<u8>, value: [u8]) {
       add_unescaped(edit out, value)
     }
     't' | 'f' | 'n' => out.push(value[0])
-    else => {
-      number = Number.parse(value)
-      out.push(if number.sign < 0 { '-' } else { '+' })
-      out.extend(number.digits)
-      out.push('e')
-      out.extend_number(number.exponent, 10)
-    }
+    else => Number.parse(value).add_form(edit out)
   }
+}
+
+// If the value is a string that spells a number in JSON, returns that number's canonical form. It
+// may return none for a number that's too large or too small to equal any that the scanner accepts.
+pub fn spelled_number(value: [u8]) -> List<u8>? {
+  if syntax.peek(value, 0) != '"' or not is_value(value) { return none }
+
+  text = unescaped(value)
+  (mantissa, power) = text.cut_in(ascii_set("eE"))
+  if not is_number(mantissa) or not is_value(mantissa) { return none }
+
+  // The exponent is read here, since one in a string can be longer than the scanner allows.
+  written = power else "0"
+  digits = written[Int(syntax.peek(written, 0) is '+' | '-')..]
+  if digits.is_empty() or not digits.all(byte => byte.is_digit()) { return none }
+
+  var number = Number.parse(mantissa), form = List<u8>()
+  if number.sign != 0 {
+    number.exponent = try number.exponent.checked_add(try written.to_int())
+  }
+
+  number.add_form(edit form)
+  form
 }
 
 // Numbers the long forms of objects and lists. The form around one just has its number, so nothing
@@ -243,6 +260,13 @@ type Number { sign: Int, exponent: Int, digits: List<u8> }
 type Exponent = Int where -1_000_000_000_000_000_000 < it < 1_000_000_000_000_000_000
 
 fn Number.magnitude(self) -> (Int, [u8]) { (@exponent, @digits) }
+
+fn Number.add_form(self, edit out: List<u8>) {
+  out.push(if @sign < 0 { '-' } else { '+' })
+  out.extend(@digits)
+  out.push('e')
+  out.extend_number(@exponent, 10)
+}
 
 fn Number.parse(text: [u8]) -> Number {
   require text.size > 0

@@ -31,6 +31,32 @@ test "numbers are the same only if they're equal" (a: i16, b: i16) {
   expect same("{a}e-1", "{Int(a) * 10}e-2")
 }
 
+fn spells(string: Str, number: Str) -> Bool { spelled_number(string) == canonical(number) }
+
+test spells {
+  `"3"`, "3"                                         => true
+  `"3.0"`, "3"                                       => true
+  `"3"`, "0.3E+1"                                    => true
+  `"\u0033"`, "3"                                    => true
+  `"-30e-1"`, "-3"                                   => true
+  `"-0"`, "0"                                        => true
+  `"-3"`, "3"                                        => false
+  `"9007199254740993"`, "9007199254740992"           => false
+  `"3e0000000000000000000000001"`, "30"              => true
+  `"0e9999999999999999999999999"`, "0"               => true
+  `"1e1000000000000000000"`, "10e999999999999999999" => true
+  `"1e9223372036854775807"`, "1"                     => false
+  `"1e18446744073709551616"`, "1"                    => false
+}
+
+test "a string only spells a number as JSON writes one" {
+  text =
+    each("", "03", "+3", " 3", "3 ", "3.", ".3", "-", "0e", "0e+", "0e+-1", "0e1e1", "๓", "true")
+  expect spelled_number("\"{text}\"") is none
+}
+
+expect spelled_number("3") is none
+
 test "numbers are ordered by their values" (a: i16, b: i16) {
   expect is_at_most("{a}", "{b}") == (a <= b)
   expect is_at_most("{a}e-1", "{b}.0") == (a <= Int(b) * 10)

@@ -85,7 +85,7 @@ fn Machine.expect_nothing_lost(self) {
       in_same_list = item.routine == added.routine and item.parent == added.parent
       if (in_same_list or not (@is_per_list(item.routine) or @is_per_list(added.routine)))
           and @loses_something(row)
-          and values.same(@key_of(row), added.key.of(@edited)) {
+          and items.are_alike(@key_of(row), added.key.of(@edited)) {
         fail Fault { at: added.key.start, reason: :loses_hidden_fields }
       }
     }

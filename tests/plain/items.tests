@@ -4,6 +4,7 @@ import leb128
 import /core/bytecode { Instruction, Program }
 import /core/refusal { Fault }
 import /core/span { Span }
+import /core/syntax
 import ./values
 
 // Runs a test on the value in its register, which is empty if the object lacks that field.
@@ -18,6 +19,17 @@ pub fn passes(program: Program, test: Instruction, value: [u8]) -> Bool {
     :at_most => values.is_number(value) and values.is_at_most(value, constant)
     else => panic("only a test is among a routine's tests")
   }
+}
+
+// Whether two keys are equal, or one is a string that spells the other.
+pub fn are_alike(a: [u8], b: [u8]) -> Bool { values.same(a, b) or spells(a, b) or spells(b, a) }
+
+// This leaves out a string whose exponent has more than 18 digits, which core/values.tests tries.
+fn spells(string: [u8], number: [u8]) -> Bool {
+  if string[0] != '"' or not values.is_number(number) { return false }
+
+  text = values.unescaped(string)
+  syntax.is_value(text) and values.same(text, number)
 }
 
 // Sets `out` to bytes that identify an item among all of the menu's. `parent` numbers the object
