@@ -1,6 +1,6 @@
 // Edits that delete one item and add another, which may really be the same one.
 
-import lenses { Lens, Plan, Refusal }
+import lenses { Lens, Plan, Uniqueness }
 
 // Returns the edited menu, or the path at which the edit would lose hidden fields.
 fn outcome(lens: Lens, menu: Str, edited: Str) -> Text {
@@ -83,4 +83,68 @@ test "a section's key can be put in quotes, since its dishes are kept" {
   menu = `{"sections":[{"id":10,"dishes":[{"id":1,"note":"ถั่วแยก"}]}]}`
   expect outcome(lens, menu, `{"sections":[{"id":"10","dishes":[{"id":1}]}]}`)
     == menu.replace("10", `"10"`)
+}
+
+// Lunch's only dish has these members beside its key, and moves to dinner.
+fn move_with(members: Str) -> Text {
+  dish = Plan()
+    .show(["id"])
+    .ungroup("pricing", Plan().show(["baht"]))
+    .map("options", "size", Plan().show(["size"]), :within_list)
+    .filter("on", :differs("false"))
+    .preset("station", "1")
+
+  lens = Plan().map("lunch", "id", dish).map("dinner", "id", dish).compile()
+  result = outcome(lens, meals_of([`{"id":1,` + members + "}"], []), meals_of([], [`{"id":1}`]))
+  if result.starts_with("/") { result } else { "accepted" }
+}
+
+test move_with {
+  `"note":null`                         => "/dinner/0/id"
+  `"on":true`                           => "/dinner/0/id"
+  `"station":1`                         => "/dinner/0/id"
+  `"pricing":{"baht":60,"cost":31}`     => "/dinner/0/id"
+  `"options":[{"size":"L"}],"note":0`   => "/dinner/0/id"
+  `"options":[{"size":"L","rice":300}]` => "/dinner/0/id"
+  `"options":[{"size":"L"}]`            => "accepted"
+  `"pricing":{"baht":60}`               => "accepted"
+  `"pricing":{}`                        => "accepted"
+  `"pricing":null,"options":null`       => "accepted"
+}
+
+// Lunch's only dish, which has a note, gets another key.
+fn is_refused(unique: Uniqueness, key: Str, new_key: Str) -> Bool {
+  lens = Plan().map("lunch", "id", Plan().show(["id"]), unique).compile()
+  menu = `{"lunch":[{"id":` + key + `,"note":0}]}`
+  outcome(lens, menu, `{"lunch":[{"id":` + new_key + "}]}") == "/lunch/0/id"
+}
+
+test "in one list, a number is like its strings, and they aren't like one another" {
+  unique = each(Uniqueness.all)
+  expect is_refused(unique, "3.0", `"3"`) and is_refused(unique, `"30e-1"`, "3")
+  expect not is_refused(unique, `"3"`, `"3.0"`)
+}
+
+test "a move drops the note if either list is within_list" {
+  (lunch, dinner) = (each(Uniqueness.all), each(Uniqueness.all))
+  dish = Plan().show(["id", "baht"])
+  lens = Plan().map("lunch", "id", dish, lunch).map("dinner", "id", dish, dinner).compile()
+  moved = meals_of([], [one])
+  expect outcome(lens, meals_of([noted_one], []), moved)
+    == if lunch == :within_list or dinner == :within_list { moved } else { "/dinner/0/id" }
+}
+
+test "what a kept dish loses isn't lost along with its old section" {
+  dish = Plan().show(["id"]).map("options", "size", Plan().show(["size"]), :within_list)
+  lens = Plan().map("sections", "id", Plan().show(["id"]).map("dishes", "id", dish)).compile()
+  menu = `{"sections":[{"id":10,"dishes":[{"id":1,"options":[{"size":"L","rice":300}]}]}]}`
+  edited = `{"sections":[{"id":"10","dishes":[{"id":1,"options":[]}]}]}`
+  expect outcome(lens, menu, edited) == edited
+}
+
+test "a dish can be replaced in two edits" {
+  deleted = put([two], [three])
+  expect deleted == meals_of([two], [noted_three])
+  expect outcome(meals_lens(), deleted, meals_of([two], [three, one]))
+    == meals_of([two], [noted_three, one])
 }
