@@ -185,9 +185,34 @@ fn check_deep_and_large_values() {
   }
 }
 
+// The edit deletes dishes that have notes, and adds others. The first key on each side is a string
+// that spells a number of this many digits.
+fn replaced_case(unique: Uniqueness, deleted: Int, added: Int, digit_count: Int) -> Case {
+  digits = "1".repeat(digit_count)
+  old_keys = ["\"{digits}.5\""] + List.filled_by(deleted, id => "{id}")
+  new_keys = ["\"{digits}.6\""] + List.filled_by(added, id => "\"{deleted + id}\"")
+  Case {
+    lens: dish_plan(unique).compile(),
+    menu: list_of("dishes", old_keys.map(key => "\{\"id\":{key},\"note\":0}")),
+    edited: list_of("dishes", new_keys.map(key => "\{\"id\":{key}}")),
+  }
+}
+
+fn check_replaced_dishes(unique: Uniqueness) {
+  check_sum("many dishes deleted, and many added, {unique.name}", (deletes, adds) => {
+    replaced_case(unique, if deletes { 5000 } else { 1 }, if adds { 5000 } else { 1 }, 1)
+  })
+
+  check_sum("long keys among many replaced dishes, {unique.name}", (is_long, has_many) => {
+    count = if has_many { 5000 } else { 1 }
+    replaced_case(unique, count, count, if is_long { 100_000 } else { 1 })
+  })
+}
+
 fn main() {
   for unique in Uniqueness.all {
     for is_hidden in [false, true] { check_long_parts_and_many_dishes(unique, is_hidden) }
+    check_replaced_dishes(unique)
   }
 
   check_long_first_key()

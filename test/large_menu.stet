@@ -1,6 +1,7 @@
-// Reverses one list of 100,000 dishes, where anything quadratic would take far too long.
+// Reverses a list of 100,000 dishes, and changes all the keys of another. Anything quadratic would
+// take far too long.
 
-import lenses { Plan }
+import lenses { Plan, Refusal }
 
 const dish_count = 100_000
 
@@ -16,7 +17,7 @@ fn check(holds: Bool, rule: Str) {
   if not holds { panic("broken: {rule}") }
 }
 
-fn main() {
+fn check_reversal() {
   item = Plan().show(["id", "name"]).filter("on", :equals("true"))
   lens = Plan().map("dishes", "id", item).compile()
   menu = menu_of(List.filled_by(dish_count, id => dish(id)))
@@ -36,4 +37,35 @@ fn main() {
     "dishes keep their notes",
   )
   check(lens.forward(reversed).view == edited, "the edit appears in the next view")
+}
+
+// Returns a lunch of dishes with the ids from 1 on. `members` gives a dish's id and any note.
+fn lunch_of(members: fn(Int) -> Text) -> Text {
+  dishes = List.filled_by(dish_count, n => `{"id":` + members(n + 1) + `,"baht":60}`)
+  `{"lunch":[` + dishes.join(",") + `],"dinner":[]}`
+}
+
+fn check_new_keys() {
+  item = Plan().show(["id", "baht"])
+  lens = Plan().map("lunch", "id", item).map("dinner", "id", item).compile()
+  menu = lunch_of(id => "{id},\"note\":\"ครัว {id}\"")
+  split = lens.forward(menu)
+
+  refusal = {
+    _ = lens.backward(split, lunch_of(id => "\"{id}\""))
+    panic("broken: ids in quotes are refused")
+  } catch found {
+    found
+  }
+
+  check(refusal == Refusal { path: "/lunch/0/id", reason: :loses_hidden_fields }, "an id is named")
+
+  renumbered = lunch_of(id => "{id + dish_count}")
+  result = lens.backward(split, renumbered).apply(menu)
+  check(result == renumbered, "new ids make new dishes, with no notes")
+}
+
+fn main() {
+  check_reversal()
+  check_new_keys()
 }
