@@ -103,6 +103,7 @@ internal data Changes { root: Entry, rows: Rows, replacements: List<Replacement>
 
 internal fn find(program: Program, take rows: Rows, view: [u8], edited: [u8]) -> Changes {
   claim if succeeds and edited != view { Machine.expect_hidden_items_kept(parent: 0) returned _ }
+  claim if succeeds and edited != view { losses.expect_none returned _ }
 
   if edited == view { return Changes { root: :same(0), rows } }
 
