@@ -31,10 +31,10 @@
 =Entry_row#892df817 e6d06e11 16384 00048010dd80000180000179000080000075000001
 =Machine_compare_ahead#4da050a3 f1152bec 32 3e80804bd08000007f96477c00017c00010141047c1b74842e8c841b7484b06a84ecca84000184cb10018e3f01000101514c8400018400010110dd84000184662901000101000001bb34842a327c000001
 =Machine_expect_groups#81d3b811 7c151c38 256 000180d5818310dd826e57773f520110dd82c93b77bb3482000182000080
-=Machine_expect_hidden_items_kept#3729b994 83ec20de 256 585b801b7488cb10881b748800018800017a10dd8800018800017a10dd88174f7d000001abc37d00017dbb3488000001000080
+=Machine_expect_hidden_items_kept#3729b994 9570b06c 256 585b801b7488cb10881b748800018800017a10dd8800018800017a10dd88174f7d000001abc37d10dd7dcb10781b747800017800010110dd78000178000101a3b87800010100017dbb3488000001000080
 =Machine_expect_shown#87f98daa ff744911 256 585b801b7480000277909d0183d177cb1001cb1001ffa101000001000001988c77585b013e8077bb3477000001000001000001000080
 =Machine_find_key#fb8ac25d 64390308 512 9e6580cb10801b7480000180a3b88000010146ba8000018010dd80000180cb108153dd811b74810001811b748100017f10dd7e1b747e57ce7e00010100027e46ba7e34507e57ce7e00010100027ec6417ebb340100010100017ecb10811b748100018110dd81bb34011b7481cb107c1b747c00017ca3b87c00010193a27c1b747c00017c1b747c00010110dd7c1b747c57ce7c00010100027c46ba7c34507c57ce7c00010100027cc6417cbb340100010100017c00017c10dd7c00017c00010110dd81abc381cb10811b74810001811b748100018110dd011b740157ce0100010100020146ba0134500157ce01000101000201c64101bb3401000101000101cb10811b7481000181a3b88100010193a2811b74810001811b748100017e10dd7f1b747f57ce7f00010100027f46ba7f34507f57ce7f00010100027fc64101bb347f00010100017f00018110dd8100018100010100010181eb8110dd81000281825181050781000281000281cb107c1b747c00017c10dd7c253e7c00017c000281585b7b00018010dd8100017babc38000018000028100008000017c000001000001000001000001000001000001
-=Machine_identify#988a88d8 68fd1139 512 abc38010dd80174f800000019e658000018000010110dd80253e80000380585b80000279cb1079cb1079ea5d79000280000001000080000001000001000001000001
+=Machine_identify#988a88d8 90cacf98 512 abc38010dd80174f800000019e658000018000010110dd80253e80000380585b80000279cb1079cb1079ea5d7900028000000110dd80000179000080000001000001000001000001
 =Machine_is_used#3cc9944f 6881601b 512 000180a3b883cb10821b748200018200017610dd82000182000176a3b882988c82a3b880cb10801b748000018000017610dd8000018000017610dd80253e80000180000080
 =Machine_keep_hidden_items#ca1c73e0 7bcf13e5 256 00018010dd88174f881b74801b747b725d7b00017b0001809e6581988c7c00018093a2881b748810dd8810dd88bb3488000173000180000188000080
 =Machine_keep_unchanged#85ddd129 dd1162a1 256 0001801b7483abc3823e800110dd823e808000028010dd823e8081cb1081cb1081d41281cb108129a481000181000001000001000001000001000182000182bb3482000080
@@ -47,7 +47,7 @@
 =Machine_match_whole#b30ca23a a57ac2e8 4096 cb10801b748000018000017710dd80000180000177a3b88000007076d680cb1080d412800001800002801b747e1b7478725d7800017800017e9e657e988c7397cd7eabc37e00017a585b7e10dd7e1b747e1b7478725d7800017800017e9e657e988c76abc37e00017e00017900007e000076000001000001
 =Machine_row_with_key#1790da61 95c05bdc 512 abc3809e658000018000010110dd8010dd802a3278abc380000080000001000001
 =Machine_skip_member#10e16a8f 73c5342c 512 10dd809e658012e301000001000001a3b880cb10011b7401000101a3b801abc38000008000000146ba01000101cb100153dd011b74010001011b740100010110dd011b740157ce0100010100020146ba0134500157ce01000101000201c64101bb3401000101000101cb10011b740100010110dd01bb34011b7401cb10011b7401000101a3b80100010193a2011b74010001011b740100010110dd011b740157ce0100010100020146ba0134500157ce01000101000201c64101bb340100010100010100010110dd0100010100010110dd01abc301cb10011b74010001011b740100010110dd011b740157ce0100010100020146ba0134500157ce01000101000201c64101bb3401000101000101cb10011b7401000101a3b80100010193a2011b74010001011b740100010110dd011b740157ce0100010100020146ba0134500157ce01000101000201c64101bb340100010100010100010110dd0100010100010100010181eb0110dd01000201514c01000101000001000001000001000001abc301000001000001
-=find#3cb13d9b 7d7a8487 256 000280000070b89980cb10808e3f80abc3802a3280000001000001000001000001
+=find#3cb13d9b 05a5db4c 256 000280000070b89980cb10808e3f80abc380abc3802a3280000001000001000001000001000001
 @./core/checksum
 =of#d4f001ce 3107fc7a 512 cb10802a32809fc3792b1f79c07479585b791b747cc6417b2a32792a32012a32012a3201
 =of_blocks#3671c44b 8607610a 512 00018093a2901b74980001981b749ea0059e1b749e8d0d9ebb34981b74967b5796bb34900001801b7486bc93862a3280
@@ -86,6 +86,8 @@
 =Layouts_shape#e14864e1 2a05c383 256 00018028be8515cd852dad8028be850e8685000080
 =Layouts_text_of#c13403b6 ad2da864 65536 e66080cb10806f9480000001000001
 =Step_size_in_shape#6655bdd6 8ccdee7d 4096 abc380253e7f099180
+@./core/losses
+=expect_none#f4211a55 da9f1bd5 256 ba8a801b7480abc3013e8001192f01bb340110dd800000800001011b7401d15a01cb1001794501000001bb3401000001000001000001
 @./core/patch
 =Patch_apply#f0371f41 ed32df1e 256 a3b8800000010001801b748cfd0a8c12168043af80abc30100000110dd0100000110dd01000101585b0110dd01000101585b01000101a3b880000001000280000080000001
 =Patch_join#861dc26f 4cd62e04 256 abc3800001801b748c00028c00018a00018aabc38cbb348c000001000080000001
@@ -182,7 +184,7 @@
 =Builder_truncate#6b5c91d0 bb00be49 4096 7569803e80701b7401cb10012e1601253e01000170cb1080000170585b8070f680000180585b01000080
 =with_room#49a6816b 13a23776 256 1b7480000180a140012b1f01c07401585b01abc38000010100018010dd800000800000012a32012a32012a3201
 @./core/values
-=add_canonical#1b9f15d2 c5894e9e 1024 000580585b80000101121677585b77000080
+=add_canonical#1b9f15d2 12ab6e97 1024 000580585b8000010143af77000080
 =add_escape#8f2ab48b 8d792f00 4096 b03d80000601000101000001abc3802a3280d64d01
 =add_unescaped#0bbab5ae e4b8ad47 512 000180642485f2cf854a5680
 =canonical#2ce8f83b f650f1ae 1024 3e80803e8080254780000001
