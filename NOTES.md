@@ -1,10 +1,7 @@
 # Notes
 
 ## Open questions
-- **Should deleting a dish be allowed, when its kitchen notes go with it?** SPEC.md says that edits lose nothing the view hides. A dish's hidden fields are taken to be part of the dish, so deleting it deletes them. The alternative is to refuse such an edit unless the plan allows deleting.
-- **Should deleting a section be allowed, when it holds dishes that a filter hides?** The editor can't know that they're there, so the edit is refused. The same goes for a dish with a hidden option.
-- **Will `restore` ever get a side record that someone else could have written?** Records are taken to come from the owner's own storage, so it has no limit on size. A forged one of 150 KB makes it use about 900 MB before it's refused, and that grows with the square of the size. The alternative is an argument for the largest menu to restore, and a secret key for the checksum.
-- **What is a menu?** SPEC.md names no format, so menus and views are JSON objects.
+- **Should two `map` calls be allowed to have the same key in one menu?** Say that lunch and dinner each have a dish 1. An edit that moves lunch's over dinner's is the very same text as one that deletes lunch's and changes dinner's. It adds nothing, so it's taken as the second, and the dish at dinner has dinner's note. The same goes for 1 and "1" in one list. Rules 4 and 9 can't see such a move. The alternative is for `forward` to refuse a menu that has like keys.
 
 ## Rules that must always hold
 1. Putting back an unedited view gives the original menu, byte for byte, including its Thai text.
@@ -18,11 +15,17 @@
 9. No accepted edit loses a hidden field just because a key was written as a string instead of a number, or the other way round.
 
 ## Other rules
+- Menus and views are JSON objects.
+- Deleting a dish is allowed, and its hidden fields go with it.
+- Removing a list or an item that holds filtered-out items is refused.
+- Side records only come from the owner's own storage, so `restore` has no size limit and no secret key.
+- Like keys are compared across levels too. Deleting dish 1, with its note, while adding section 1 is refused, unless either `map` is `:within_list`.
+- If an edit keeps a dish and deletes its option, that option isn't deleted along with the dish's old section.
 - Values are compared as JSON, so "unchanged" in rule 2 allows another spelling. An edit from 60.50 to 60.5 leaves the menu's 60.50.
 - Text is compared by code points, and never normalized. Thai marks that are typed in another order make another key.
-- A key is a string or a number, and 1 isn't "1". Every item needs one, even if it's hidden.
+- A key is a string or a number, and 1 isn't "1", though the two are alike. Every item needs one, even if it's hidden.
 - A shown field that the menu lacks is left out of the view, and an edit may add or remove it. A group is always in the view, even if it's empty.
-- A null in place of a mapped list or an ungrouped object counts as missing, and stays until an edit replaces it.
+- A null in place of a mapped list or an ungrouped object counts as missing, and stays until an edit replaces it. It isn't a hidden field, and nor is an empty ungrouped object.
 - An ungrouped object stays in the menu when an edit removes its last shown field.
 - A missing field only passes `:differs`, and only a number passes `:at_least` or `:at_most`.
 - A hidden item stays after the nearest shown item that came before it and is still in its list, or else comes first.

@@ -59,7 +59,15 @@ A key has to be unique in all the lists that its `map` covers, so a dish that mo
 
 `forward` and `backward` fail with a `Refusal`, which has a `reason` and a `path` (a JSON Pointer). An edit is refused if it has a field that the view doesn't, lacks a group, has a missing or repeated key, uses a hidden item's key, or wouldn't pass a filter. So is one that removes a list with hidden items in it, and that path is in the view from before the edit.
 
-An app can parse the view and write it again in its own way. Spacing, escapes, the order of an object's members and the spelling of a number don't count as edits. Deleting a dish deletes its hidden fields, and so does changing its key, or moving it to a list that its key doesn't cover, such as another `map` call's.
+An app can parse the view and write it again in its own way. Spacing, escapes, the order of an object's members and the spelling of a number don't count as edits.
+
+### Edits that would lose hidden fields
+Deleting a dish deletes its hidden fields. But a dish that moves to another `map` call's list, or whose key comes back as `"1"` for `1`, also looks like one dish deleted and another added. So an edit that deletes one item and adds another is refused as `:loses_hidden_fields`, at the added item's key, if all three of these are true:
+- **Their keys are alike.** They're equal, or one is a number and the other is a string that spells the same number in JSON. So 3 is like "3" and "3.0", but not "03". Two different strings are never alike.
+- **They're in the same list, or neither one's `map` is `:within_list`.**
+- **Something hidden would be lost.** The deleted item has a field that its plan doesn't show, or an item that's deleted along with it has one. That includes fields that are only filtered on or preset, and those inside an ungrouped object. An item that the edit keeps elsewhere loses nothing.
+
+A changed key that isn't alike, or a move under `:within_list`, is still a deletion and an addition, and drops the hidden fields. If you really mean to replace a dish, delete it in one edit and add the new one in the next.
 
 ## How it works
 Each kind of object compiles to a routine with two blocks of instructions, which name the same registers. Running forward matches the menu block and builds the view block, and running backward does the opposite. Both work directly on the JSON's bytes.
@@ -88,7 +96,7 @@ The proofs are about calls that don't panic, unless they say otherwise.
 - A patch gives exactly the spans and the new text that were put in it, in order. It refuses a menu exactly when its size or checksum differs from the one that the patch records.
 
 ### The steps that each rule rests on
-The rules are in NOTES.md. For these, the machine's main decisions are proved one at a time, and each rule as a whole is only tested. All of the proofs take it on trust that the side record says where each dish and field really is, that the comparison of two JSON values is right, and that each step is given what the one before it found. None says that a good edit is accepted, so that's only tested too.
+The rules are in NOTES.md. For these, the machine's main decisions are proved one at a time, and each rule as a whole is only tested. All of the proofs take it on trust that the side record says where each dish and field really is, that the comparison of two JSON values is right, and that each step is given what the one before it found. None says that a good edit passes every step, so that's only tested too.
 
 | Rule | Proved | Only tested |
 |-|-|-|
@@ -96,6 +104,7 @@ The rules are in NOTES.md. For these, the machine's main decisions are proved on
 | 2. An edit appears unchanged | A parsed field keeps its edited value unless that equals the old one. A dish that only has new values is the menu's text with just those replaced. | Writing out a dish that gains or loses fields |
 | 3. Any other edit is refused | An item that's parsed and rebuilt passes its filters, in all that the edit decides. The quick comparison never replaces a value that's marked as a key, or as tested if it fails. | Those marks, the other reasons to refuse, and every path |
 | 4. A dish keeps its own hidden fields | An item that's looked up by its key gets the dish with that key. No two edited items are matched to the same dish. The table of keys lets no repeat through, and a search that's told which offset is the key's always finds it. | That equal keys have equal hashes, that every key is put in the table, getting from an offset to its dish, noticing a repeat inside a section that's kept whole, and copying a dish's hidden fields |
+| 4 and 9. A move or a key's quotes lose nothing | No changed view is accepted without the check for lost fields. Given the deleted and added items, it refuses exactly when a pair of them meets the three conditions above. | Listing those items, telling whether one has a hidden field, reading the number that a string spells, and the path |
 | 5. Hidden dishes survive | No edited item is ever taken for a hidden one. An edit is refused unless every hidden item, at any depth, is marked as staying or is inside an item that's kept whole. A rebuilt list keeps the text of each of its hidden items. | That only the lists that stay get that mark, and where each hidden item goes |
 | 6. The view has only what's named | `show`, `ungroup` and `map` show just what they name, a mapped list is only shown by its item's plan, and the other calls show nothing more. A member of the menu is only read as shown if the bytecode says so. | Compiling a plan, and writing the view |
 | 7. Only changes are rebuilt | An unchanged dish is kept from the menu, and adds no new text if it follows the same dish as before. | How much an edit rebuilds in all |
@@ -113,12 +122,13 @@ The two main vector loops, which call those helpers, are only tested. So are ski
 Generated lenses, menus and edits are run against models that share no code with the machine (tests/laws.tests, and core/lens.tests for long lists and several cores):
 - The view is the model's. Respelling it gives the original bytes, and so does `restore`.
 - An accepted edit gives the model's menu, with every list in the same order, and appears unchanged in the next view.
+- An accepted edit that moves a dish, or changes the quotes on keys, leaves every note on its own dish. Only a move under `:within_list` may drop one.
 - A refused edit has the path and the reason of one of its real faults.
 - In a menu without spaces, an edit rebuilds exactly as many bytes as the model says.
 - Damaged text is judged as the standard library's JSON parser judges it.
 - A value at the limit on nesting is carried as any other is.
 
-Time and size are only tested. An edit doesn't multiply a menu's long runs of spaces. test/costs.stet times inputs that have two kinds of bulk, such as a long key and many dishes, or a deep value and a large one, and fails if their costs multiply.
+Time and size are only tested. An edit doesn't multiply a menu's long runs of spaces. test/costs.stet times inputs that have two kinds of bulk, such as a long key and many dishes, many deletions and many additions, or a deep value and a large one, and fails if their costs multiply.
 
 The machine is also compared with its untuned version (tests/plain), on generated, damaged and oversized input. The two have to give the same bytes and the same refusals, and read each other's side records.
 
