@@ -64,6 +64,7 @@ simd fn mixed_size(view: [u8], start: Int, size: u16, edited: [u8], at: Int) -> 
   simd512.enable()
   var old_at = start, new_at = at
   while view[start] == '"' and fits(view, old_at) and fits(edited, new_at) {
+    // What's been passed over so far is the old text, with perhaps some of it escaped.
     invariant start <= old_at and is_respelled(view, start, old_at, edited, at, new_at)
 
     // It stays inside the old string.
