@@ -1,11 +1,11 @@
 # Notes
 
 ## Open questions
-- **Should two `map` calls be allowed to have the same key in one menu?** Say that lunch and dinner each have a dish 1. An edit that moves lunch's over dinner's is the very same text as one that deletes lunch's and changes dinner's. It adds nothing, so it's taken as the second, and the dish at dinner has dinner's note. The same goes for 1 and "1" in one list. Rules 4 and 9 can't see such a move. The alternative is for `forward` to refuse a menu that has like keys.
+- **Should a merge follow a dish from one `map` call's list to another's?** It matches items as `backward` does, so such a move is a deletion and an addition, as is one under `:within_list` or a change of a key's quotes. If the other side touched the dish, that's a conflict. But if one side moves lunch's dish 2 to dinner and the other deletes it, both have deleted lunch's, and dinner keeps its new dish 2. The alternative is a conflict, which would also stop a merge that adds an unrelated dish with a like key.
 
 ## Rules that must always hold
 1. Putting back an unedited view gives the original menu, byte for byte, including its Thai text.
-2. An edit that's accepted appears unchanged in the next view.
+2. An edit that's accepted appears unchanged in the next view. After a merge, the merged view does.
 3. An edit that couldn't appear unchanged is refused as a whole, with its path.
 4. A dish that's moved keeps its own hidden fields, or else the edit is refused. The one exception is a move between lists under `:within_list`. It never gets another dish's.
 5. No edit changes or removes a dish that a filter hides.
@@ -13,6 +13,11 @@
 7. Only the branches that an edit changed are rebuilt.
 8. `restore` gives a menu with the size and the checksum that were saved, or fails with `BadSideRecord`. No record or view makes it panic.
 9. No accepted edit loses a hidden field just because a key was written as a string instead of a number, or the other way round.
+10. An accepted merge keeps every value that either side changed and every item that either added or moved to another list, and brings back none that either deleted.
+11. Merging an unedited view gives the current menu, and merging into an unchanged menu gives `backward`'s answer, both byte for byte.
+12. Merging the same edit again, into its own result, changes nothing.
+13. A conflict never holds a hidden name or value.
+14. A merge's time grows in step with size, however many changes or conflicts there are.
 
 ## Other rules
 - Menus and views are JSON objects.
@@ -34,3 +39,10 @@
 - A name that the lens uses can't appear twice in one object. Other names can, and are kept.
 - A byte order mark is kept in the menu, and isn't in the view.
 - A value that's shown or hidden whole can nest 256 levels deep, to protect the stack. The groups and mapped lists around it don't count. A number's exponent can have 18 digits, so that numbers compare exactly.
+- If the app touched an item that the kitchen hid, that's only Gone. The hidden item's fields, list and order never Clash.
+- If the app removes a list and the kitchen adds a hidden item to it, that's a Clash at the list.
+- If one side removes a list and the other only reorders it or takes items out, the list is removed.
+- A Clash at a field or a list that the app removed has the path that it would have in the edited view.
+- The items inside a Gone, Deleted or Taken one are each judged too. Two items with the same key have the same lists, even if that key is Taken.
+- To a merge, an item that the kitchen stops hiding is one that the kitchen added to the view.
+- The kitchen doesn't touch an item by respelling its hidden fields, or by putting them in another order.
