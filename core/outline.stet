@@ -1,0 +1,191 @@
+// Lists the objects of a menu or an edited view, so that a merge can compare versions of each one.
+// Unlike the side record's rows, it has the items that are inside a hidden item.
+
+import ./bytecode { Program, Routine }
+import ./span { Span, absent }
+import ./syntax { Cursor }
+import ./values
+import ./vectors
+
+// Stands for the same object in all the outlines that share a `Numbering`.
+internal type Id = Int
+
+// The whole document.
+internal const root: Id = 0
+
+// `scope` is the item's owner if its key is only unique in its list, and otherwise the root.
+data Identity { routine: Int, scope: Id, key: List<u8> }
+
+internal type Numbering { ids: Map<Identity, Id> = Map() }
+
+internal fn Numbering.new() -> Numbering { Numbering {} }
+
+// The ids so far are those below this.
+internal fn Numbering.count(self) -> Int { @ids.size + 1 }
+
+// Says which of a routine's two blocks a text follows.
+internal type Form = menu | view
+
+internal data Object {
+  routine: Int,
+  // The object that has this one's list. The root is its own.
+  owner: Id,
+  // Where it is in the text, and where its registers are among the outline's.
+  start: Int,
+  first_register: Int,
+  // How many shown items come before it in its list.
+  position: Int,
+  // Whether a filter hides it, or an item around it.
+  is_hidden: Bool = false,
+  // The items of all its lists, in order.
+  items: List<Id> = [],
+}
+
+internal type Outline {
+  program: read Program,
+  text: [u8],
+  // Where each value or list is in the text, or `absent`.
+  registers: List<Span>,
+  // Indexed by id.
+  objects: List<Object?> = [],
+}
+
+// The machine has to have accepted the text.
+internal fn Outline.new(
+  program: Program,
+  form: Form,
+  text: [u8],
+  edit numbering: Numbering,
+) -> Outline {
+  from program, text
+
+  var reader = Reader { program, form, text }
+  _ = reader.read_object(0, 0, 0, syntax.skip_preamble(text)) catch _ {
+    panic("the machine has accepted the text")
+  }
+
+  // A key can come after its object's lists, so ids are only given once all has been read.
+  var outline = Outline { program, text, registers: take reader.registers }, ids = List<Id>()
+  for object in take reader.objects {
+    if ids.is_empty() {
+      outline.objects.push(object)
+      ids.push(root)
+    } else {
+      ids.push(outline.add_item(Object { ..object, owner: ids[object.owner] }, edit numbering))
+    }
+  }
+
+  outline
+}
+
+fn Outline.add_item(edit self, take item: Object, edit numbering: Numbering) -> Id {
+  key = @program.routines[item.routine].key else panic("an item's routine has a key")
+  identity = Identity {
+    routine: item.routine,
+    scope: if key.uniqueness == :within_list { item.owner } else { root },
+    key: values.canonical(@registers[item.first_register + key.register].of(@text)),
+  }
+
+  id = copy numbering.ids.get_or_insert(identity, numbering.count())
+  edit owner = @objects[item.owner] else panic("an object comes before its items")
+  owner.items.push(id)
+  item.is_hidden |= owner.is_hidden
+  @objects.grow_to(id + 1, none)
+  @objects[id] = item
+  id
+}
+
+// Returns an object, whether it's shown or hidden.
+internal fn Outline.find(self, id: Id) -> read Object? { try @objects.get(id) }
+
+internal fn Outline.shows(self, id: Id) -> Bool { @find(id)?.is_hidden == false }
+
+// Returns the object whose list shows this item, or none if the view doesn't have the item.
+internal fn Outline.place(self, id: Id) -> Id? {
+  if @shows(id) { @find(id)?.owner } else { none }
+}
+
+// Returns the text of a value or a list. It's empty if the view lacks the field, or its object.
+internal fn Outline.field(self, id: Id, register: Int) -> [u8] {
+  match @find(id) {
+    some(object) if not object.is_hidden => @registers[object.first_register + register].of(@text)
+    else => absent.of(@text)
+  }
+}
+
+// Returns the items of one of an object's lists, including the hidden ones.
+internal fn Outline.items(self, owner: Id, routine: Int) -> List<Id> {
+  object = @find(owner) else return []
+  object.items.filter(id => @find(id)?.routine == routine)
+}
+
+// Until the objects have ids, each one's `owner` is an index of `objects`.
+type Reader {
+  program: read Program,
+  form: Form,
+  text: [u8],
+  objects: List<Object> = [],
+  registers: List<Span> = [],
+}
+
+// Returns the object's end, and whether it passes its filters.
+fn Reader.read_object(
+  edit self,
+  number: Int,
+  owner: Int,
+  position: Int,
+  start: Int,
+) -> (Int, Bool) {
+  routine = @program.routines[number]
+  (index, first_register) = (@objects.size, @registers.size)
+  @objects.push(Object { routine: number, owner, start, first_register, position })
+  @registers.grow_by(routine.register_count, absent)
+
+  // allow(may-not-terminate): it only goes as deep as the lens's plan does.
+  end = @read_block(if @form == :menu { routine.menu } else { routine.view }, index, start)
+  is_shown = @form == :view or @passes_filters(routine, first_register)
+  @objects[index].is_hidden = not is_shown
+  (end, is_shown)
+}
+
+fn Reader.passes_filters(self, routine: Routine, first_register: Int) -> Bool {
+  @program.tests_of(routine).all(test => {
+    @program.passes(test, @registers[first_register + test.register].of(@text))
+  })
+}
+
+fn Reader.read_block(edit self, block: Int, index: Int, start: Int) -> Int {
+  var cursor = Cursor.in_object(@text, start)
+  while cursor.next(@text) {
+    cursor.at = match @program.find_member(block, cursor.name.of(@text)) {
+      some(address) => @read_member(address, index, cursor.at)
+      none => vectors.skip_value(@text, cursor.at)
+    }
+  }
+
+  cursor.at
+}
+
+fn Reader.read_member(edit self, address: Int, index: Int, start: Int) -> Int {
+  instruction = @program.code[address]
+  end = match instruction.opcode {
+    :object | :list if @text[start] == 'n' => return start + "null".size
+    :object => @read_block(address + 1, index, start)
+    :list => @read_list(instruction.operand, index, start)
+    else => vectors.skip_value(@text, start)
+  }
+
+  @registers[@objects[index].first_register + instruction.register] = Span { start, end }
+  end
+}
+
+fn Reader.read_list(edit self, routine: Int, owner: Int, start: Int) -> Int {
+  var cursor = Cursor.in_list(@text, start), shown_count = 0
+  while cursor.next(@text) {
+    (end, is_shown) = @read_object(routine, owner, shown_count, cursor.at)
+    shown_count += Int(is_shown)
+    cursor.at = end
+  }
+
+  cursor.at
+}
