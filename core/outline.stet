@@ -113,6 +113,8 @@ internal fn Outline.field(self, id: Id, register: Int) -> [u8] {
   }
 }
 
+internal fn Outline.has(self, id: Id, register: Int) -> Bool { not @field(id, register).is_empty() }
+
 // Returns the items of one of an object's lists, including the hidden ones.
 internal fn Outline.items(self, owner: Id, routine: Int) -> List<Id> {
   object = @find(owner) else return []

@@ -1,0 +1,124 @@
+// Writes the view that has both the app's changes and the kitchen's. It takes for granted that they
+// don't conflict.
+
+import ./bytecode { Program }
+import ./order { Leader }
+import ./outline { Id, Numbering, Outline, root }
+import ./values
+
+// The old menu, the app's edited view and the kitchen's current menu. Their ids are below `count`.
+internal data Versions {
+  program: read Program,
+  before: Outline,
+  app: Outline,
+  kitchen: Outline,
+  count: Int,
+}
+
+// The machine has to have accepted all three texts.
+internal fn Versions.new(program: Program, old_menu: [u8], edited: [u8], menu: [u8]) -> Versions {
+  var numbering = Numbering()
+  before = Outline(program, :menu, old_menu, edit numbering)
+  app = Outline(program, :view, edited, edit numbering)
+  kitchen = Outline(program, :menu, menu, edit numbering)
+  Versions { program, before, app, kitchen, count: numbering.count() }
+}
+
+// Compares two fields as JSON. A missing one is empty.
+internal fn are_equal(a: [u8], b: [u8]) -> Bool {
+  a == b or (not a.is_empty() and not b.is_empty() and values.same(a, b))
+}
+
+// Returns a field of the merged view, which is empty if it's missing.
+internal fn Versions.value(self, id: Id, register: Int) -> [u8] {
+  edited = @app.field(id, register)
+  if are_equal(edited, @before.field(id, register)) { @kitchen.field(id, register) } else { edited }
+}
+
+// Whether an object of the merged view has this list.
+internal fn Versions.has_list(self, owner: Id, register: Int) -> Bool {
+  is_in_app = @app.has(owner, register)
+  if is_in_app == @before.has(owner, register) { @kitchen.has(owner, register) } else { is_in_app }
+}
+
+// Returns the object whose list has this item in the merged view, or none if it's left out.
+internal fn Versions.place(self, id: Id) -> Id? {
+  if @app.place(id) == @before.place(id) { @kitchen.place(id) } else { @app.place(id) }
+}
+
+// Returns none if the sides reordered the list differently.
+internal fn Versions.leader(self, owner: Id, routine: Int) -> Leader? {
+  order.leader(
+    @before.items(owner, routine),
+    @app.items(owner, routine),
+    @kitchen.items(owner, routine).filter(id => @kitchen.shows(id)),
+  )
+}
+
+// Returns a list of the merged view.
+internal fn Versions.items(self, owner: Id, routine: Int) -> List<Id> {
+  app = @app.items(owner, routine).filter(id => @place(id) == owner)
+  kitchen = @kitchen.items(owner, routine).filter(id => @place(id) == owner)
+  match @leader(owner, routine) else panic("there are no conflicts") {
+    :app => order.weave(app, kitchen)
+    :kitchen => order.weave(kitchen, app)
+  }
+}
+
+// It's spelled as `forward` would spell it, so `backward` needn't parse what the app left alone.
+internal fn Versions.view(self) -> Text {
+  var out = List<u8>()
+  @write_block(@program.routines[0].view, root, edit out)
+  out.into_text() else panic("the machine only cuts text at ASCII marks")
+}
+
+fn Versions.write_block(self, block: Int, id: Id, edit out: List<u8>) {
+  out.push('{')
+  var address = block
+  while @program.code[address].opcode != :end {
+    // allow(may-not-terminate): it only goes as deep as the lens's plan does.
+    @write_member(address, id, edit out)
+    address = @program.after(address)
+  }
+
+  out.push('}')
+}
+
+fn Versions.write_member(self, address: Int, id: Id, edit out: List<u8>) {
+  instruction = @program.code[address]
+  name = @program.names[instruction.name].quoted
+  match instruction.opcode {
+    :value => {
+      value = @value(id, instruction.register)
+      if value.is_empty() { return }
+      start_member(name, edit out)
+      out.extend(value)
+    }
+    :object => {
+      start_member(name, edit out)
+      @write_block(address + 1, id, edit out)
+    }
+    :list => {
+      if not @has_list(id, instruction.register) { return }
+      start_member(name, edit out)
+      @write_list(id, instruction.operand, edit out)
+    }
+    else => panic("a view block only has values, objects and lists")
+  }
+}
+
+fn start_member(name: Str, edit out: List<u8>) {
+  if out.last() != '{' { out.push(',') }
+  out.extend(name)
+  out.push(':')
+}
+
+fn Versions.write_list(self, owner: Id, routine: Int, edit out: List<u8>) {
+  out.push('[')
+  for position, id in @items(owner, routine) {
+    if position > 0 { out.push(',') }
+    @write_block(@program.routines[routine].view, id, edit out)
+  }
+
+  out.push(']')
+}
