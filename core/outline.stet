@@ -1,7 +1,7 @@
 // Lists the objects of a menu or an edited view, so that a merge can compare versions of each one.
 // Unlike the side record's rows, it has the items that are inside a hidden item.
 
-import ./bytecode { Program, Routine }
+import ./bytecode { Instruction, Program, Routine }
 import ./span { Span, absent }
 import ./syntax { Cursor }
 import ./values
@@ -44,7 +44,8 @@ internal data Object {
 internal type Outline {
   program: read Program,
   text: [u8],
-  // Where each value or list is in the text, or `absent`.
+  // Where each member is in the text. It's `absent` if it's missing, or is a null in place of a
+  // mapped list or an ungrouped object.
   registers: List<Span>,
   // Indexed by id.
   objects: List<Object?> = [],
@@ -98,6 +99,16 @@ fn Outline.add_item(edit self, take item: Object, edit numbering: Numbering) -> 
 // Returns an object, whether it's shown or hidden.
 internal fn Outline.find(self, id: Id) -> read Object? { try @objects.get(id) }
 
+internal fn Outline.object(self, id: Id) -> read Object {
+  @find(id) else panic("the outline has the object")
+}
+
+// Returns the instructions of an object's view block, with those of its groups.
+internal fn Outline.view_code(self, id: Id) -> [Instruction] {
+  routine = @program.routines[@object(id).routine]
+  @program.code[routine.view..routine.end]
+}
+
 internal fn Outline.shows(self, id: Id) -> Bool { @find(id)?.is_hidden == false }
 
 // Returns the object whose list shows this item, or none if the view doesn't have the item.
@@ -119,6 +130,48 @@ internal fn Outline.has(self, id: Id, register: Int) -> Bool { not @field(id, re
 internal fn Outline.items(self, owner: Id, routine: Int) -> List<Id> {
   object = @find(owner) else return []
   object.items.filter(id => @find(id)?.routine == routine)
+}
+
+// A name comes with the address of its block, which tells an ungrouped object's fields from others.
+internal data HiddenField { name: (Int, List<u8>), value: [u8] }
+
+// Returns the fields that the plan doesn't show of a menu's object, sorted by name.
+internal fn Outline.hidden_fields(self, id: Id) -> List<HiddenField> {
+  object = @object(id)
+  var fields = @hidden_in(@program.routines[object.routine].menu, object, object.start) catch _ {
+    panic("the object has been read before")
+  }
+
+  fields.sort_by(field => (field.name.0, field.name.1[..]))
+  fields
+}
+
+fn Outline.hidden_in(self, block: Int, object: Object, start: Int) -> List<HiddenField> {
+  var cursor = Cursor.in_object(@text, start), fields = List<HiddenField>()
+  while cursor.next(@text) {
+    name = cursor.name.of(@text)
+    at = cursor.at
+    address = @program.find_shown(block, name) else {
+      cursor.at = vectors.skip_value(@text, at)
+      fields.push(HiddenField {
+        name: (block, values.unescaped(name)),
+        value: @text[at..cursor.at],
+      })
+
+      continue
+    }
+
+    instruction = @program.code[address]
+    span = @registers[object.first_register + instruction.register]
+    cursor.at = if span == absent { at + "null".size } else { span.end }
+
+    // allow(may-not-terminate): it only goes as deep as the lens's plan does.
+    if instruction.opcode == :object and span != absent {
+      fields += @hidden_in(address + 1, object, at)
+    }
+  }
+
+  fields
 }
 
 // Until the objects have ids, each one's `owner` is an index of `objects`.
