@@ -5,6 +5,7 @@ pub module
 
 import ./core/archive
 import ./core/bytecode
+import ./core/conflicts
 import ./core/lens
 import ./core/patch
 import ./core/plan
@@ -24,3 +25,7 @@ pub type Refusal = refusal.Refusal
 pub type Reason = refusal.Reason
 pub type StaleMenu = patch.StaleMenu
 pub type BadSideRecord = archive.BadSideRecord
+
+pub type MergeFailure = lens.MergeFailure
+pub type Conflict = conflicts.Conflict
+pub type ConflictKind = conflicts.ConflictKind

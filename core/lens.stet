@@ -5,7 +5,9 @@ import ./archive { BadSideRecord }
 import ./bytecode { Program }
 import ./changes
 import ./checksum
+import ./conflicts { Conflict }
 import ./forward
+import ./merge { Versions }
 import ./patch { Patch }
 import ./pointer
 import ./rebuild
@@ -47,6 +49,50 @@ pub fn Lens.backward(self, split: Split, edited: Str) -> Patch fails Refusal {
   }
 
   rebuild.run(@program, split.side, found, edited)
+}
+
+// Says why there's no merge. If several of these apply, it's the first.
+pub type MergeFailure =
+  // What `backward` gives for the edit and its own split.
+  | bad_edit(Refusal)
+  // What `forward` gives for the current menu. That path can have hidden names.
+  | bad_menu(Refusal)
+  | conflicts(List<Conflict>)
+
+pub MergeFailure is Shown {
+  fn text(self) -> Text {
+    match self {
+      :bad_edit(refusal) => "in the edit, {refusal}"
+      :bad_menu(refusal) => "in the current menu, {refusal}"
+      :conflicts(all) => all.map(conflict => conflict.text()).join("; ")
+    }
+  }
+}
+
+// Returns a patch for `menu`, the current one, that has the changes that both it and `edited` have
+// made since the split.
+pub fn Lens.merge(self, split: Split, edited: Str, menu: Str) -> Patch fails MergeFailure {
+  require split.is_from(self)
+
+  patch = @backward(split, edited) catch refusal { fail :bad_edit(refusal) }
+  if patch.is_for(menu) { return patch }
+
+  current = @forward(menu) catch refusal { fail :bad_menu(refusal) }
+  view = if edited == split.view { copy current.view } else { @merged_view(split, edited, menu) }
+  @backward(current, view) catch _ {
+    panic("whatever it would refuse has been found as a conflict")
+  }
+}
+
+fn Lens.merged_view(self, split: Split, edited: Str, menu: Str) -> Text fails MergeFailure {
+  old_menu = @restore(split.view, split.side_record()) catch _ {
+    panic("the record is the split's own")
+  }
+
+  versions = Versions(@program, old_menu, edited, menu)
+  found = conflicts.find(versions)
+  if not found.is_empty() { fail :conflicts(found) }
+  versions.view()
 }
 
 // Whether this lens made the split, or one with the same bytecode did.

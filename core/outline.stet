@@ -2,6 +2,7 @@
 // Unlike the side record's rows, it has the items that are inside a hidden item.
 
 import ./bytecode { Instruction, Program, Routine }
+import ./pointer
 import ./span { Span, absent }
 import ./syntax { Cursor }
 import ./values
@@ -130,6 +131,28 @@ internal fn Outline.has(self, id: Id, register: Int) -> Bool { not @field(id, re
 internal fn Outline.items(self, owner: Id, routine: Int) -> List<Id> {
   object = @find(owner) else return []
   object.items.filter(id => @find(id)?.routine == routine)
+}
+
+// Returns a shown object's path in the view. `pointer.explain` would read the text again for each.
+internal fn Outline.path(self, id: Id) -> Text {
+  if id == root { return "" }
+
+  item = @object(id)
+  list = @view_code(item.owner)
+      .first_where(member => member.opcode == :list and member.operand == item.routine)
+    else panic("an item's owner has its list")
+
+  // allow(may-not-terminate): it only goes as deep as the lens's plan does.
+  "{@member_path(item.owner, list)}/{item.position}"
+}
+
+// Returns the path that a member of an object's view has, or would have if it weren't missing.
+internal fn Outline.member_path(self, id: Id, member: Instruction) -> Text {
+  is_in_group = member.block != @program.routines[@object(id).routine].view
+
+  // A group's instruction is just before its block.
+  outer = if is_in_group { @member_path(id, @program.code[member.block - 1]) } else { @path(id) }
+  outer + pointer.step(@program.names[member.name].text)
 }
 
 // A name comes with the address of its block, which tells an ungrouped object's fields from others.

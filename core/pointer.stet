@@ -24,7 +24,7 @@ pub fn explain(fault: Fault, text: [u8]) -> Refusal {
   Refusal { path, reason: fault.reason }
 }
 
-fn step(name: Str) -> Text { "/" + name.replace("~", "~0").replace("/", "~1") }
+internal fn step(name: Str) -> Text { "/" + name.replace("~", "~0").replace("/", "~1") }
 
 // Returns a cursor for each level down to the value at `offset`, outermost first. If the text is
 // malformed before that, they lead to the innermost value that has the mistake.

@@ -1,0 +1,85 @@
+// Finds all the places where the app's changes and the kitchen's can't both be kept.
+
+import ./bytecode { Instruction }
+import ./merge { Versions, are_equal }
+import ./order
+import ./outline { Id, Outline }
+import ./touches
+
+// `path` is a JSON Pointer into the edited view, or into the old view if the kind is `:deleted`. It
+// only has that view's names, so a conflict can be sent to the app.
+pub data Conflict { path: Text, kind: ConflictKind }
+
+pub table ConflictKind | message: Str {
+  clash                | "was changed in one way by the app, and in another by the kitchen"
+  gone                 | "was changed by the app, but has left the view"
+  deleted              | "was deleted by the app, but changed by the kitchen"
+  taken                | "was added by the app, but its key is now taken"
+}
+
+pub Conflict is Shown {
+  fn text(self) -> Text { "{@path} {@kind.message}" }
+}
+
+internal fn find(versions: Versions) -> List<Conflict> {
+  var found = List<Conflict>()
+  for id in 0..versions.count {
+    if of_item(versions, id) is some(kind) {
+      path = if kind == :deleted { versions.before.path(id) } else { versions.app.path(id) }
+      found.push(Conflict { path, kind })
+    }
+
+    if not (versions.app.shows(id) and versions.kitchen.shows(id) and versions.before.shows(id)) {
+      continue
+    }
+
+    for member in versions.app.view_code(id) {
+      if is_clash(versions, id, member) {
+        found.push(Conflict { path: versions.app.member_path(id, member), kind: :clash })
+      }
+    }
+  }
+
+  found
+}
+
+// Returns the conflict that has the item's own path.
+fn of_item(versions: Versions, id: Id) -> ConflictKind? {
+  Versions { before, app, kitchen, .. } = versions
+  is_in_menu = kitchen.find(id) is not none
+  match (before.place(id), app.place(id), kitchen.place(id)) {
+    (some(from), some(a), some(b)) if a != from and b != from and a != b => :clash
+    (some(_), some(_), none) if touches.by_app(versions, id) => :gone
+    (some(_), none, some(_)) if touches.by_kitchen(versions, id) => :deleted
+    (some(_), none, none) if is_in_menu => :deleted
+    (none, some(_), _) if is_in_menu and not is_same_addition(versions, id) => :taken
+    else => none
+  }
+}
+
+fn is_same_addition(versions: Versions, id: Id) -> Bool {
+  Versions { app, kitchen, .. } = versions
+  app.place(id) == kitchen.place(id) and app.view_code(id).all(member => {
+    member.opcode != :value
+      or are_equal(app.field(id, member.register), kitchen.field(id, member.register))
+  })
+}
+
+fn is_clash(versions: Versions, id: Id, member: Instruction) -> Bool {
+  Versions { before, app, kitchen, .. } = versions
+  match member.opcode {
+    :value => {
+      was = before.field(id, member.register)
+      (a, b) = (app.field(id, member.register), kitchen.field(id, member.register))
+      not (are_equal(a, was) or are_equal(b, was) or are_equal(a, b))
+    }
+    :list if versions.has_list(id, member.register) => versions.leader(id, member.operand) is none
+    :list =>
+      adds_to(app, before, id, member.operand) or adds_to(kitchen, before, id, member.operand)
+    else => false
+  }
+}
+
+fn adds_to(side: Outline, before: Outline, owner: Id, routine: Int) -> Bool {
+  order.was_added_to(before.items(owner, routine), side.items(owner, routine))
+}

@@ -1,0 +1,122 @@
+// Edits that are merged into a menu that the kitchen has changed.
+
+import lenses { Lens, Plan, StaleMenu, Uniqueness }
+
+// Returns the merged menu, or else says why there's none.
+fn outcome(lens: Lens, old_menu: Str, edited: Str, menu: Str) -> Text {
+  split = lens.forward(old_menu)
+  patch = lens.merge(split, edited, menu) catch failure {
+    return match failure {
+      :bad_edit(refusal) => "edit: {refusal.reason.name} {refusal.path}"
+      :bad_menu(refusal) => "menu: {refusal.reason.name} {refusal.path}"
+      :conflicts(all) => all.map(each => "{each.kind.name} {each.path}").sorted().join(", ")
+    }
+  }
+
+  merged = patch.apply(menu)
+  again = lens.merge(split, edited, merged)
+  expect again.apply(merged) == merged and again.rebuilt_size() == 0
+  merged
+}
+
+fn dishes_plan(unique: Uniqueness = :within_menu) -> Plan {
+  Plan().map("dishes", "id", Plan().show(["id", "baht"]).filter("out", :differs("true")), unique)
+}
+
+fn dish(id: Int, baht: Int, rest: Str = "") -> Text { "\{\"id\":{id},\"baht\":{baht}{rest}}" }
+
+fn dishes(items: [Text]) -> Text { `{"dishes":[` + items.join(",") + "]}" }
+
+const note = `,"note":"ถั่วแยก"`
+const new_note = `,"note":"ไม่ใส่ถั่ว"`
+const out = `,"out":true`
+const one: Text = dish(1, 60)
+const noted_one: Text = dish(1, 60, note)
+const two: Text = dish(2, 50)
+const three: Text = dish(3, 90)
+
+fn merge_dishes(app: [Text], kitchen: [Text]) -> Text {
+  outcome(dishes_plan().compile(), dishes([noted_one, two, three]), dishes(app), dishes(kitchen))
+}
+
+test "a merge has both sides' prices and new dishes, and is a patch for the current menu" {
+  app = [dish(1, 65), two, three, dish(5, 30)]
+  kitchen = [dish(1, 60, new_note), dish(2, 55), three, dish(4, 40)]
+  expect merge_dishes(app, kitchen)
+    == dishes([dish(1, 65, new_note), dish(2, 55), three, dish(5, 30), dish(4, 40)])
+
+  lens = dishes_plan().compile()
+  old_menu = dishes([noted_one, two, three])
+  patch = lens.merge(lens.forward(old_menu), dishes(app), dishes(kitchen))
+  expect patch.apply(old_menu) fails StaleMenu {}
+}
+
+test "every conflict is listed, and none speaks of a note" {
+  (app, kitchen) = ([dish(2, 52), dish(3, 95)], [dish(1, 60, new_note), dish(2, 55)])
+  expect merge_dishes(app, kitchen) == "clash /dishes/0/baht, deleted /dishes/0, gone /dishes/1"
+
+  lens = dishes_plan().compile()
+  split = lens.forward(dishes([noted_one, two, three]))
+  var message = ""
+  _ = lens.merge(split, dishes(app), dishes(kitchen)) catch failure { message = "{failure}" }
+  expect message
+    == "/dishes/0 was deleted by the app, but changed by the kitchen; "
+      + "/dishes/0/baht was changed in one way by the app, and in another by the kitchen; "
+      + "/dishes/1 was changed by the app, but has left the view"
+}
+
+test "a dish that has sold out stays hidden, and can't be edited or deleted" {
+  kitchen = [noted_one, dish(2, 50, out), three]
+  expect merge_dishes([dish(1, 65), two, three], kitchen)
+    == dishes([dish(1, 65, note), dish(2, 50, out), three])
+  expect merge_dishes([one, dish(2, 52), three], kitchen) == "gone /dishes/1"
+  expect merge_dishes([one, three], kitchen) == "deleted /dishes/1"
+}
+
+test "the app's order is kept, unless the kitchen has another" {
+  expect merge_dishes([three, one, two], [noted_one, dish(4, 40), two, three])
+    == dishes([three, noted_one, dish(4, 40), two])
+  expect merge_dishes([three, one, two], [two, noted_one, three]) == "clash /dishes"
+}
+
+test "both sides can add a key only if they add the same dish" {
+  app = [one, two, three, dish(4, 40)]
+  kitchen = [noted_one, two, three, `{"id":4,"baht":40.0,"note":"เผ็ด"}`]
+  expect merge_dishes(app, kitchen) == dishes(kitchen)
+  expect merge_dishes(app, [noted_one, two, three, each(dish(4, 45), dish(4, 40, out))])
+    == "taken /dishes/3"
+}
+
+test "a refused edit comes first, and then a refused menu" {
+  kitchen = [noted_one, two, three, two]
+  expect merge_dishes([`{"id":"1","baht":60}`, two, three], kitchen)
+    == "edit: loses_hidden_fields /dishes/0/id"
+  expect merge_dishes([dish(1, each(65, 60)), two, three], kitchen)
+    == "menu: repeated_key /dishes/3/id"
+}
+
+fn section(id: Str, items: [Text], rest: Str = "") -> Text {
+  "\{\"id\":\"{id}\",\"dishes\":[{items.join(",")}]{rest}}"
+}
+
+fn sections(items: [Text]) -> Text { `{"sections":[` + items.join(",") + "]}" }
+
+const b: Text = section("b", [])
+const c: Text = section("c", [])
+
+// The old menu has dish 1 in section a, and nothing in sections b and c.
+fn merge_sections(app: [Text], kitchen: [Text], unique: Uniqueness = :within_menu) -> Text {
+  plan = dishes_plan(unique).show(["id"]).filter("out", :differs("true"))
+  old_menu = sections([section("a", [noted_one]), b, c])
+  outcome(Plan().map("sections", "id", plan).compile(), old_menu, sections(app), sections(kitchen))
+}
+
+test "a dish can move out of a section that's deleted" {
+  app = [section("b", [one]), c]
+  expect merge_sections(app, [section("a", [dish(1, 70, note)]), b, c])
+    == sections([section("b", [dish(1, 70, note)]), c])
+  expect merge_sections(app, [section("a", []), b, section("c", [noted_one])])
+    == "clash /sections/0/dishes/0"
+  expect merge_sections(app, [section("a", [noted_one, dish(2, 50, out)]), b, c])
+    == "deleted /sections/0"
+}
