@@ -120,3 +120,67 @@ test "a dish can move out of a section that's deleted" {
   expect merge_sections(app, [section("a", [noted_one, dish(2, 50, out)]), b, c])
     == "deleted /sections/0"
 }
+
+test "a price that's changed on a hidden dish doesn't show as a clash" {
+  expect merge_dishes([one, dish(2, 52), three], [noted_one, dish(2, each(52, 55), out), three])
+    == "gone /dishes/1"
+}
+
+test "an item inside a hidden one is hidden, and isn't taken for deleted" {
+  unique = each(Uniqueness.all)
+  kitchen = [section("a", [noted_one, two], out), b, c]
+  expect merge_sections([section("a", [dish(1, 65)]), b, c], kitchen, unique)
+    == "gone /sections/0/dishes/0"
+  expect merge_sections([section("a", [one, two]), b, c], kitchen, unique)
+    == "gone /sections/0, taken /sections/0/dishes/1"
+  expect merge_sections([b, c], kitchen, unique)
+    == "deleted /sections/0, deleted /sections/0/dishes/0"
+
+  emptied = [section("a", [], out), b, c]
+  expect merge_sections([section("a", []), b, c], emptied, unique) == sections(emptied)
+}
+
+test "a list can't be removed if the other side adds to it, even a hidden dish" {
+  (a, bare_b) = (section("a", [one]), `{"id":"b"}`)
+  expect merge_sections([bare_b, a, c], [a, section("b", [each(two, dish(2, 50, out))]), c])
+    == "clash /sections/0/dishes"
+  expect merge_sections(
+    [a, section("b", [two]), c],
+    [a, each(bare_b, `{"id":"b","dishes":null}`), c],
+  ) == "clash /sections/1/dishes"
+  expect merge_sections([`{"id":"a"}`, b, c], [section("a", []), b, c])
+    == sections([`{"id":"a"}`, b, c])
+}
+
+test "a section that both sides add is one section, and its lists merge" {
+  a = section("a", [one])
+  expect merge_sections(
+    [a, section("d", [two, three])],
+    [a, section("d", [two, dish(4, 40)], note)],
+  ) == sections([a, section("d", [two, three, dish(4, 40)], note)])
+  expect merge_sections([a, section("b", [two]), c], [a, b, section("c", [two])])
+    == "taken /sections/1/dishes/0"
+}
+
+test "a deleted dish's path counts only the dishes that the old view showed" {
+  lens = dishes_plan().compile()
+  old_menu = dishes([dish(1, 60, out), two, three])
+  expect outcome(lens, old_menu, dishes([two]), dishes([one, two, dish(3, 95)]))
+    == "deleted /dishes/1"
+  expect outcome(lens, old_menu, dishes([two]), dishes([one, two, three])) == dishes([one, two])
+}
+
+test "a value that's shown whole is one value, and its path has the view's names" {
+  lens = Plan().show(["secret"]).rename("secret", "a/b").group("~", ["a/b"]).compile()
+  old_menu = `{"secret":{"x":1,"y":1}}`
+  edited = each(`{"~":{"a/b":{"x":2,"y":1}}}`, `{"~":{}}`)
+  expect outcome(lens, old_menu, edited, `{"secret":{"x":1,"y":2}}`) == "clash /~0/a~1b"
+}
+
+test "a move to another map's list is a deletion and an addition, and loses no new note" {
+  item = Plan().show(["id"])
+  lens = Plan().map("lunch", "id", item).map("dinner", "id", item).compile()
+  (old_menu, edited) = (`{"lunch":[{"id":2}],"dinner":[]}`, `{"lunch":[],"dinner":[{"id":2}]}`)
+  expect outcome(lens, old_menu, edited, old_menu.replace("2", "2" + note)) == "deleted /lunch/0"
+  expect outcome(lens, old_menu, edited, `{"lunch":[],"dinner":[]}`) == edited
+}
