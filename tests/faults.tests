@@ -6,9 +6,9 @@ import lenses { Reason, Refusal }
 import ./model { Call, Item, Mapping, empty }
 
 // A field that a plan shows, and its path from the plan's object on each side.
-data Leaf { in_menu: List<Text>, in_view: List<Text>, mapping: Mapping? = none }
+pub data Leaf { in_menu: List<Text>, in_view: List<Text>, mapping: Mapping? = none }
 
-fn leaves(calls: [Call]) -> List<Leaf> {
+pub fn leaves(calls: [Call]) -> List<Leaf> {
   var found = List<Leaf>()
   for call in calls {
     match call {
@@ -34,7 +34,7 @@ pub fn pointer(steps: [Text]) -> Text {
   steps.map(step => "/" + step.replace("~", "~0").replace("/", "~1")).join("")
 }
 
-fn member_at(object: Tree, steps: [Text]) -> Tree? {
+pub fn member_at(object: Tree, steps: [Text]) -> Tree? {
   [first, ..] = steps else return object
   member_at(try object.get(first), steps[1..])
 }
