@@ -5,6 +5,7 @@ import lenses { Conflict, Lens, MergeFailure }
 import ./generate { Maker, plan_for }
 import ./merge_model { Merge, Nodes, nodes_of, shown }
 import ./model { Call, with_sorted_names }
+import ./rivals { Rivals }
 import ./rules { parsed }
 
 fn listed(conflicts: [Conflict]) -> List<Text> { conflicts.map(conflict => "{conflict}").sorted() }
@@ -118,5 +119,38 @@ test "if one side has changed nothing, a merge gives the other's bytes" (seed: u
       menu = old_menu + end
       expect lens.merge(split, edited, menu).apply(menu) == patch.apply(old_menu) + end
     }
+  }
+}
+
+// Makes some changes, and leaves out any that would repeat a key.
+fn after_changes(lens: Lens, take tree: Tree, count: Int, change: fn(Tree) -> Tree) -> Tree {
+  for _ in 0..count {
+    next = change(tree)
+    _ = lens.forward(next.json()) catch _ { continue }
+    tree = next
+  }
+
+  tree
+}
+
+test "a merge follows the model when both sides change the same few items" (seed: u64) {
+  set_time_limit(120s)
+
+  var rivals = Rivals(seed)
+  calls = rivals.calls()
+  lens = plan_for(calls).compile()
+  plain = after_changes(lens, model.empty(), 4 + Int(seed % 16), tree => rivals.with_new_item(tree))
+  old_menu = after_changes(lens, plain, 8, tree => rivals.changed(tree, true))
+  for round in 0..18 {
+    // The sides often start with the same changes.
+    common = after_changes(lens, old_menu, round % 2 * 2, tree => rivals.changed(tree, false))
+    edited = after_changes(
+      lens,
+      model.get(calls, common),
+      1 + round % 3,
+      tree => rivals.changed(tree, false),
+    )
+    menu = after_changes(lens, common, 1 + round / 3, tree => rivals.changed(tree, true))
+    expect_right_merge(calls, lens, old_menu.json(), edited.json(), menu.json())
   }
 }
