@@ -5,7 +5,7 @@ import lenses { Lens, Plan, Uniqueness }
 
 data Case { lens: Lens, menu: Text, edited: Text }
 
-const calls: List<Text> = ["forward", "restore", "backward"]
+const calls: List<Text> = ["forward", "restore", "backward", "merge"]
 
 // Returns the time of each of the calls. The edit has to be accepted.
 fn times_of(case: Case) -> List<Duration> {
@@ -16,7 +16,16 @@ fn times_of(case: Case) -> List<Duration> {
   _ = lens.restore(split.view, split.side_record())
   restored_at = Clock.monotonic()
   _ = lens.backward(split, edited).apply(menu)
-  [split_at - start, restored_at - split_at, Clock.monotonic() - restored_at]
+  put_back_at = Clock.monotonic()
+
+  // The space makes it another menu, so all of its items are compared.
+  _ = lens.merge(split, edited, menu + " ")
+  [
+    split_at - start,
+    restored_at - split_at,
+    put_back_at - restored_at,
+    Clock.monotonic() - put_back_at,
+  ]
 }
 
 // `case_with` is told whether to have each kind of bulk. A busy machine can hold up any one run, so
