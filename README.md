@@ -53,7 +53,8 @@ A key has to be unique in all the lists that its `map` covers, so a dish that mo
 |-|-|
 | `lens.forward(menu)` | Returns a `Split`, which has the `view` and a side record of all the rest. |
 | `lens.backward(split, edited)` | Returns a `Patch`, with new text for just the branches that changed. |
-| `patch.apply(menu)` | Returns the edited menu. It fails with `StaleMenu` if the menu has changed since `forward`, so pass the current one. |
+| `lens.merge(split, edited, menu)` | Returns a `Patch` for a menu that has changed since the split, with both sides' changes. |
+| `patch.apply(menu)` | Returns the edited menu. It fails with `StaleMenu` if the menu has changed since `forward` or `merge` was given it, so pass the current one. |
 | `split.side_record()` | Returns the side record as bytes. They hold the hidden data, so don't send them to the app. |
 | `lens.restore(view, side_record)` | Returns the original menu from those two alone, or fails with `BadSideRecord`. |
 
@@ -68,6 +69,39 @@ Deleting a dish deletes its hidden fields. But a dish that moves to another `map
 - **Something hidden would be lost.** The deleted item has a field that its plan doesn't show, or an item that's deleted along with it has one. That includes fields that are only filtered on or preset, and those inside an ungrouped object. An item that the edit keeps elsewhere loses nothing.
 
 A changed key that isn't alike, or a move under `:within_list`, is still a deletion and an addition, and drops the hidden fields. If you really mean to replace a dish, delete it in one edit and add the new one in the next.
+
+A menu may have like keys, and then this check has a limit. If lunch and dinner each have a dish 1, moving lunch's over dinner's is the very same text as deleting lunch's and editing dinner's. It's taken as the second, so the dish at dinner has dinner's hidden fields. The same goes for 1 and "1" in one list.
+
+## Merging into a menu that has changed
+If the kitchen changes the menu while an edit is out, `backward`'s patch is stale. `merge` takes the split that the app's view came from, the edited view and the current menu.
+
+```stet
+current = menu.replace("ถั่วแยก", "ไม่ใส่ถั่ว")
+merged = lens.merge(split, split.view.replace("60", "65"), current)
+Console.print(merged.apply(current))
+// {"dishes": [{"id": 1, "name_th": "ผัดไทย", "baht": 65, "note": "ไม่ใส่ถั่ว"}]}
+```
+
+It fails with the first `MergeFailure` that applies:
+
+| Failure | What it means |
+|-|-|
+| `:bad_edit(refusal)` | `backward` refuses the edit against its own split. |
+| `:bad_menu(refusal)` | `forward` refuses the current menu. That path is in the menu and can have hidden names, so don't send it to the app. |
+| `:conflicts(all)` | The two sides' changes conflict. Each `Conflict` is listed once, in no promised order, with a `path` and a `kind`. They hold nothing hidden, so they can go to the app. |
+
+**What merges.** Items are matched by key, and values are compared as JSON. Each shown field takes the value of the side that changed it, and being missing counts as a value. Groups merge member by member, and a value that's shown whole is one value. Either side's additions, deletions and moves between lists are carried out, and the same change on both sides counts once. Hidden fields and items come from the current menu. As in `backward`, a move to another `map` call's list or under `:within_list` is a deletion and an addition, so the added dish stays even if the other side deleted the old one.
+
+**Order.** A side *reordered* a list if it changed the order of the items that are in that list in all three views. The merge uses the app's order if only the app reordered, and else the kitchen's. Each remaining item goes directly after the nearest item that's before it on its own side and is in the merged list, or else first.
+
+**Conflicts.** A side *touched* an item if it changed one of the item's own fields, moved it to another list, or added, removed, added to or reordered one of its lists (here, against the old list alone). For the kitchen, hidden fields and items count. A new position in the same list isn't a touch, and nor is editing or taking out an item inside it. An item inside a hidden one is hidden.
+
+| Kind | When | Path |
+|-|-|-|
+| `:clash` | The sides changed a field differently, moved an item to different lists or reordered a list differently, or one removed a list that the other added to. | The field's, item's or list's, in the edited view |
+| `:gone` | The app touched an item that the kitchen deleted or hid. | The item's, in the edited view |
+| `:deleted` | The app deleted an item that the kitchen touched or hid. | The item's, in the old view |
+| `:taken` | The app added an item whose key the menu now has. But if the kitchen's is shown, in the same list, with equal shown fields apart from its lists, they're one item, and its lists merge. | The item's, in the edited view |
 
 ## How it works
 Each kind of object compiles to a routine with two blocks of instructions, which name the same registers. Running forward matches the menu block and builds the view block, and running backward does the opposite. Both work directly on the JSON's bytes.
@@ -86,6 +120,8 @@ bench/day/main.stet plays a day of edits: 1,000 menus of 50 to 400 dishes and a 
 | `restore` | 110 µs | 52 ms |
 
 Learning doesn't pay if no two dishes are laid out alike, and then `forward` is over ten times slower. bench/unusual.stet times that and other odd menus, and bench/main.stet times single edits.
+
+If both sides have changed, `merge` reads every item of the old menu, the edited view and the current menu, writes the merged view, and runs that backward. That reading isn't tuned, and uses one core. For 100,000 small dishes it takes 0.1 to 0.3 s, however many of them change or conflict. test/large_merge.stet prints those times.
 
 ## What's proved, and what's tested
 The proofs are about calls that don't panic, unless they say otherwise.
@@ -128,11 +164,18 @@ Generated lenses, menus and edits are run against models that share no code with
 - Damaged text is judged as the standard library's JSON parser judges it.
 - A value at the limit on nesting is carried as any other is.
 
+Generated merges are run against a model too (tests/merge_laws.tests):
+- A merge gives the model's menu, or exactly its conflicts.
+- An accepted merge undoes neither side's changes, and merging the same edit into its result changes nothing.
+- If one side has only respelled its view or added a space to its menu, the merge gives the other side's bytes.
+
 Time and size are only tested. An edit doesn't multiply a menu's long runs of spaces. test/costs.stet times inputs that have two kinds of bulk, such as a long key and many dishes, many deletions and many additions, or a deep value and a large one, and fails if their costs multiply.
 
-The machine is also compared with its untuned version (tests/plain), on generated, damaged and oversized input. The two have to give the same bytes and the same refusals, and read each other's side records.
+Apart from `merge`, the machine is also compared with its untuned version (tests/plain), on generated, damaged and oversized input. The two have to give the same bytes and the same refusals, and read each other's side records.
 
 ### Checked at run time
 `forward` and `backward` aren't proved never to panic, or to end. They have over 400 checks of their own offsets and tables, which no test has made fail. Most of their loops are shown to end, but not the two main vector loops, two others in the quick comparison, the descent to a key's dish, or the recursions that follow the plan. Compiling a plan isn't proved to end either.
 
-A compiled lens is checked to be well formed, and `backward` checks that its split is from the same lens. The checksums catch accidents and not forgery. A forged side record can stand for any text, even one that's far larger than itself, so only restore records from your own storage.
+Nor is `merge` proved to end, or never to panic. It checks on every call that `backward` accepts the merged view, and would panic if it didn't.
+
+A compiled lens is checked to be well formed, and `backward` and `merge` check that their split is from the same lens. The checksums catch accidents and not forgery. A forged side record can stand for any text, even one that's far larger than itself, so only restore records from your own storage.
