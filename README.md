@@ -128,6 +128,7 @@ The proofs are about calls that don't panic, unless they say otherwise.
 
 ### Whole calls
 - If a lens accepts a menu, putting back the very same view text is accepted, rebuilds nothing and gives the menu byte for byte.
+- Merging the very same view text into any menu that the lens accepts rebuilds nothing, and gives that menu byte for byte. Merging an edit that `backward` accepts into the very same menu gives `backward`'s patch.
 - `restore` ends and doesn't panic, whatever bytes and view it's given. Running out of memory or stack isn't covered. That its answer has the saved menu's size and checksum is checked on every call. That a good record is accepted is only tested.
 - A patch gives exactly the spans and the new text that were put in it, in order. It refuses a menu exactly when its size or checksum differs from the one that the patch records.
 
@@ -144,6 +145,7 @@ The rules are in NOTES.md. For these, the machine's main decisions are proved on
 | 5. Hidden dishes survive | No edited item is ever taken for a hidden one. An edit is refused unless every hidden item, at any depth, is marked as staying or is inside an item that's kept whole. A rebuilt list keeps the text of each of its hidden items. | That only the lists that stay get that mark, and where each hidden item goes |
 | 6. The view has only what's named | `show`, `ungroup` and `map` show just what they name, a mapped list is only shown by its item's plan, and the other calls show nothing more. A member of the menu is only read as shown if the bytecode says so. | Compiling a plan, and writing the view |
 | 7. Only changes are rebuilt | An unchanged dish is kept from the menu, and adds no new text if it follows the same dish as before. | How much an edit rebuilds in all |
+| 10. A merge keeps both sides' changes | A merged field has the value of each side that changed it. A merged view is only returned if no conflict was found, and then each item that a side added, moved or deleted is assigned to that side's list or to none, and no item that the kitchen hides is assigned to a list or was deleted by the app. A merged list has just those of the two sides' items that are assigned to it. | Reading the three texts and matching their keys, that an item's list is itself in the merged view, the order, writing the view, and exactly which conflicts there are and their paths |
 
 ### The scanners and the tuned code
 - The plain scanner accepts a string, a number or a word exactly when JSON's grammar does, with the limit on exponents. Its handling of objects and lists is only tested.

@@ -4,7 +4,7 @@ import ./core/checksum
 import ./core/keys { Key, Table }
 import ./core/span { Span }
 import ./core/values
-import ./lenses { Lens }
+import ./lenses { Lens, Patch }
 
 // For any menu that a lens accepts, putting its view back is accepted, rebuilds nothing, and gives
 // the same menu.
@@ -38,4 +38,24 @@ pub fn every_key_is_found(all: [Key], menu: [u8], wanted: Size, text: [u8], valu
   if key_hash != key.hash or values.canonical(value.of(text)) != form { return true }
 
   table.find(text, value, at => at == key.start) == key.start
+}
+
+// Merging an unedited view into any menu that the lens accepts rebuilds nothing, and gives that
+// menu.
+pub fn unedited_view_merges_to_current(lens: Lens, old_menu: Str, menu: Str) -> Bool {
+  claim succeeds and result
+
+  split = lens.forward(old_menu) catch _ { return true }
+  _ = lens.forward(menu) catch _ { return true }
+  patch = lens.merge(split, split.view, menu)
+  patch.rebuilt_size() == 0 and patch.apply(menu) == menu
+}
+
+// Merging into an unchanged menu gives the patch that `backward` does.
+pub fn unchanged_menu_merges_as_backward(lens: Lens, menu: Str, edited: Str) -> (Patch, Patch)? {
+  claim succeeds and if result is some((put_back, merged)) { identical(merged, put_back) }
+
+  split = lens.forward(menu) catch _ { return none }
+  patch = lens.backward(split, edited) catch _ { return none }
+  (patch, lens.merge(split, edited, menu))
 }

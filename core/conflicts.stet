@@ -22,8 +22,14 @@ pub Conflict is Shown {
 }
 
 internal fn find(versions: Versions) -> List<Conflict> {
+  claim if result.is_empty() {
+    every id in 0..versions.count { suits_both_sides(versions, id) }
+  }
+
   var found = List<Conflict>()
   for id in 0..versions.count {
+    invariant not found.is_empty() or every done in 0..id { suits_both_sides(versions, done) }
+
     if of_item(versions, id) is some(kind) {
       path = if kind == :deleted { versions.before.path(id) } else { versions.app.path(id) }
       found.push(Conflict { path, kind })
@@ -43,8 +49,21 @@ internal fn find(versions: Versions) -> List<Conflict> {
   found
 }
 
+// Whether an item that either side added, moved or deleted ends up as that side has it, and one
+// that the kitchen hides is neither put in the view nor deleted.
+spec fn suits_both_sides(versions: Versions, id: Id) -> Bool {
+  (every place in [versions.app.place(id), versions.kitchen.place(id)] {
+    place == versions.before.place(id) or place == versions.place(id)
+  })
+    and if versions.kitchen.find(id)?.is_hidden == true {
+      versions.place(id) is none and versions.app.shows(id) == versions.before.shows(id)
+    }
+}
+
 // Returns the conflict that has the item's own path.
 fn of_item(versions: Versions, id: Id) -> ConflictKind? {
+  claim if result is none { suits_both_sides(versions, id) }
+
   Versions { before, app, kitchen, .. } = versions
   is_in_menu = kitchen.find(id) is not none
   match (before.place(id), app.place(id), kitchen.place(id)) {
@@ -68,11 +87,7 @@ fn is_same_addition(versions: Versions, id: Id) -> Bool {
 fn is_clash(versions: Versions, id: Id, member: Instruction) -> Bool {
   Versions { before, app, kitchen, .. } = versions
   match member.opcode {
-    :value => {
-      was = before.field(id, member.register)
-      (a, b) = (app.field(id, member.register), kitchen.field(id, member.register))
-      not (are_equal(a, was) or are_equal(b, was) or are_equal(a, b))
-    }
+    :value => versions.value(id, member.register) is none
     :list if versions.has_list(id, member.register) => versions.leader(id, member.operand) is none
     :list =>
       adds_to(app, before, id, member.operand) or adds_to(kitchen, before, id, member.operand)

@@ -75,7 +75,7 @@ pub fn Lens.merge(self, split: Split, edited: Str, menu: Str) -> Patch fails Mer
   require split.is_from(self)
 
   patch = @backward(split, edited) catch refusal { fail :bad_edit(refusal) }
-  if patch.is_for(menu) { return patch }
+  if split.is_of(menu) { return patch }
 
   current = @forward(menu) catch refusal { fail :bad_menu(refusal) }
   view = if edited == split.view { copy current.view } else { @merged_view(split, edited, menu) }
@@ -85,6 +85,8 @@ pub fn Lens.merge(self, split: Split, edited: Str, menu: Str) -> Patch fails Mer
 }
 
 fn Lens.merged_view(self, split: Split, edited: Str, menu: Str) -> Text fails MergeFailure {
+  claim if succeeds { conflicts.find returned [] }
+
   old_menu = @restore(split.view, split.side_record()) catch _ {
     panic("the record is the split's own")
   }
@@ -97,6 +99,11 @@ fn Lens.merged_view(self, split: Split, edited: Str, menu: Str) -> Text fails Me
 
 // Whether this lens made the split, or one with the same bytecode did.
 pub fn Split.is_from(self, lens: Lens) -> Bool { @lens_checksum == lens.checksum }
+
+// Whether this is still the menu that was split, by the test that a patch uses.
+fn Split.is_of(self, menu: Str) -> Bool {
+  menu.size == @side.menu_size and checksum.of(menu) == @side.menu_checksum
+}
 
 // Returns the side record as bytes. They and the view are all that `restore` needs.
 pub fn Split.side_record(self) -> List<u8> { archive.save(@lens_checksum, @view, @side) }

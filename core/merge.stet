@@ -29,11 +29,31 @@ internal fn are_equal(a: [u8], b: [u8]) -> Bool {
   a == b or (not a.is_empty() and not b.is_empty() and values.same(a, b))
 }
 
-// Returns a field of the merged view, which is empty if it's missing.
-internal fn Versions.value(self, id: Id, register: Int) -> [u8] {
-  edited = @app.field(id, register)
-  if are_equal(edited, @before.field(id, register)) { @kitchen.field(id, register) } else { edited }
+// Returns a field of the merged view, which is empty if it's missing, or none if the sides changed
+// it differently.
+internal fn Versions.value(self, id: Id, register: Int) -> [u8]? {
+  merged_value(@before.field(id, register), @app.field(id, register), @kitchen.field(id, register))
 }
+
+fn merged_value(before: [u8], app: [u8], kitchen: [u8]) -> [u8]? {
+  claim if result is some(value) {
+    (value == app or value == kitchen) and keeps_changes(value, before, app, kitchen)
+  }
+
+  claim if result is none {
+    not keeps_changes(app, before, app, kitchen) and not means(app, before)
+  }
+
+  if are_equal(app, before) { return kitchen }
+  if are_equal(kitchen, before) or are_equal(app, kitchen) { app } else { none }
+}
+
+// Whether each side that changed a field finds its own value there.
+spec fn keeps_changes(value: [u8], before: [u8], app: [u8], kitchen: [u8]) -> Bool {
+  (means(app, before) or means(value, app)) and (means(kitchen, before) or means(value, kitchen))
+}
+
+spec fn means(a: [u8], b: [u8]) -> Bool { a == b or values.are_same(a, b) }
 
 // Whether an object of the merged view has this list.
 internal fn Versions.has_list(self, owner: Id, register: Int) -> Bool {
@@ -57,6 +77,12 @@ internal fn Versions.leader(self, owner: Id, routine: Int) -> Leader? {
 
 // Returns a list of the merged view.
 internal fn Versions.items(self, owner: Id, routine: Int) -> List<Id> {
+  claim every id: Id {
+    result.has(id)
+      == (@place(id) == owner
+        and (@app.items(owner, routine).has(id) or @kitchen.items(owner, routine).has(id)))
+  }
+
   app = @app.items(owner, routine).filter(id => @place(id) == owner)
   kitchen = @kitchen.items(owner, routine).filter(id => @place(id) == owner)
   match @leader(owner, routine) else panic("there are no conflicts") {
@@ -89,7 +115,7 @@ fn Versions.write_member(self, address: Int, id: Id, edit out: List<u8>) {
   name = @program.names[instruction.name].quoted
   match instruction.opcode {
     :value => {
-      value = @value(id, instruction.register)
+      value = @value(id, instruction.register) else panic("there are no conflicts")
       if value.is_empty() { return }
       start_member(name, edit out)
       out.extend(value)

@@ -28,9 +28,18 @@ internal fn was_added_to_or_reordered(before: [Id], after: [Id]) -> Bool {
 // Returns the leader's items in their order. Each one that only the other side has goes directly
 // after the one before it on that side, or else first.
 internal fn weave(leading: [Id], other: [Id]) -> List<Id> {
+  claim every id: Id { result.has(id) == (leading.has(id) or other.has(id)) }
+
   placed = Set.of(leading)
   var woven = List<Id>(), followers = Map<Id, List<Id>>(), anchor: Id? = none
-  for id in other {
+  for done, id in other {
+    invariant anchor is not some(last) or leading.has(last)
+    invariant every key, _ in followers { leading.has(key) }
+    invariant every item: Id {
+      (other[..done].has(item) and not leading.has(item))
+        == (woven.has(item) or any key: Id { follows(followers, key, item) })
+    }
+
     if placed.has(id) {
       anchor = id
     } else if anchor is some(previous) {
@@ -40,10 +49,21 @@ internal fn weave(leading: [Id], other: [Id]) -> List<Id> {
     }
   }
 
-  for id in leading {
+  spec first = woven
+  for done, id in leading {
+    invariant every item: Id {
+      woven.has(item)
+        == (first.has(item)
+          or any key in leading[..done] { key == item or follows(followers, key, item) })
+    }
+
     woven.push(id)
     if followers.get(id) is some(run) { woven.extend(run) }
   }
 
   woven
+}
+
+spec fn follows(followers: Map<Id, List<Id>>, key: Id, item: Id) -> Bool {
+  followers.get(key) is some(run) and run.has(item)
 }

@@ -81,11 +81,6 @@ internal fn Patch.count_as_rebuilt(edit self, size: Int) { @kept_in_changes += s
 // How many bytes of the new menu had to be rebuilt. It's 0 if the view wasn't edited.
 pub fn Patch.rebuilt_size(self) -> Int { @new_text.size + @kept_in_changes }
 
-// Whether `apply` would accept this menu.
-internal fn Patch.is_for(self, menu: Str) -> Bool {
-  menu.size == @menu_size and checksum.of(menu) == @menu_checksum
-}
-
 // Returns the edited menu, given the original.
 pub fn Patch.apply(self, menu: Str) -> Text fails StaleMenu {
   claim fails == (menu.size != @menu_size or checksum.of(menu) != @menu_checksum)
