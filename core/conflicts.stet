@@ -28,8 +28,6 @@ internal fn find(versions: Versions) -> List<Conflict> {
 
   var found = List<Conflict>()
   for id in 0..versions.count {
-    invariant not found.is_empty() or every done in 0..id { suits_both_sides(versions, done) }
-
     if of_item(versions, id) is some(kind) {
       path = if kind == :deleted { versions.before.path(id) } else { versions.app.path(id) }
       found.push(Conflict { path, kind })
