@@ -121,7 +121,7 @@ bench/day/main.stet plays a day of edits: 1,000 menus of 50 to 400 dishes and a 
 
 Learning doesn't pay if no two dishes are laid out alike, and then `forward` is over ten times slower. bench/unusual.stet times that and other odd menus, and bench/main.stet times single edits.
 
-If both sides have changed, `merge` reads every item of the old menu, the edited view and the current menu, writes the merged view, and runs that backward. That reading isn't tuned, and uses one core. For 100,000 small dishes it takes 0.1 to 0.3 s, however many of them change or conflict. test/large_merge.stet prints those times.
+If both sides have changed, `merge` reads every item of the old menu, the edited view and the current menu, writes the merged view, and runs that backward. That reading isn't tuned, and uses one core. For 100,000 small dishes it takes 0.1 to 0.3 s, however many of them change or conflict, or 0.5 s if each has a section of its own. test/large_merge.stet prints those times.
 
 ## What's proved, and what's tested
 The proofs are about calls that don't panic, unless they say otherwise.
