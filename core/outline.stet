@@ -247,7 +247,7 @@ fn Reader.read_block(edit self, block: Int, index: Int, start: Int) -> Int {
 fn Reader.read_member(edit self, address: Int, index: Int, start: Int) -> Int {
   instruction = @program.code[address]
   end = match instruction.opcode {
-    :object | :list if @text[start] == 'n' => return start + "null".size
+    :object | :list if syntax.peek(@text, start) == 'n' => return start + "null".size
     :object => @read_block(address + 1, index, start)
     :list => @read_list(instruction.operand, index, start)
     else => vectors.skip_value(@text, start)
