@@ -1,7 +1,7 @@
 # Notes
 
 ## Open questions
-- **Should a merge follow a dish from one `map` call's list to another's?** It matches items as `backward` does, so such a move is a deletion and an addition, as is one under `:within_list` or a change of a key's quotes. If the other side touched the dish, that's a conflict. But if one side moves lunch's dish 2 to dinner and the other deletes it, both have deleted lunch's, and dinner keeps its new dish 2. The alternative is a conflict, which would also stop a merge that adds an unrelated dish with a like key.
+- **Should a conflict have a version of an item that the kitchen hid?** The owner asked for the item that has the key in the current menu, whatever the conflict's kind. But conflicts go to the app, and rule 13 keeps what's hidden out of them. So a Gone, Deleted or Taken at a hidden item has no version, and the app can't tell a sold-out dish from a removed one at a Gone. Giving its shown fields would tell the app what a filter is there to hide.
 
 ## Rules that must always hold
 1. Putting back an unedited view gives the original menu, byte for byte, including its Thai text.
@@ -18,6 +18,7 @@
 12. Merging the same edit again, into its own result, changes nothing.
 13. A conflict never holds a hidden name or value.
 14. A merge's time grows in step with size, however many changes or conflicts there are.
+15. A conflict's version is what the kitchen has now, with none of the app's changes in it.
 
 ## Other rules
 - Menus and views are JSON objects.
@@ -46,3 +47,5 @@
 - The items inside a Gone, Deleted or Taken one are each judged too. Two items with the same key have the same lists, even if that key is Taken.
 - To a merge, an item that the kitchen stops hiding is one that the kitchen added to the view.
 - The kitchen doesn't touch an item by respelling its hidden fields, or by putting them in another order.
+- A conflict finds the kitchen's item as the merge does. So there's no version of one that the kitchen moved to another `map` call's list or under `:within_list`, or whose key's quotes it changed.
+- A list whose items are all hidden has the version `[]`. A null in place of a mapped list has no version.
