@@ -5,6 +5,7 @@ import ./bytecode { Program }
 import ./order { Leader }
 import ./outline { Id, Numbering, Outline, root }
 import ./values
+import ./writer
 
 // The old menu, the app's edited view and the kitchen's current menu. Their ids are below `count`.
 internal data Versions {
@@ -91,60 +92,15 @@ internal fn Versions.items(self, owner: Id, routine: Int) -> List<Id> {
   }
 }
 
+Versions is writer.Source {
+  fn value_of(self, id: Id, register: Int) -> [u8] {
+    @value(id, register) else panic("there are no conflicts")
+  }
+
+  fn shows_list(self, owner: Id, register: Int) -> Bool { @has_list(owner, register) }
+
+  fn shown_items(self, owner: Id, routine: Int) -> List<Id> { @items(owner, routine) }
+}
+
 // It's spelled as `forward` would spell it, so `backward` needn't parse what the app left alone.
-internal fn Versions.view(self) -> Text {
-  var out = List<u8>()
-  @write_block(@program.routines[0].view, root, edit out)
-  out.into_text() else panic("the machine only cuts text at ASCII marks")
-}
-
-fn Versions.write_block(self, block: Int, id: Id, edit out: List<u8>) {
-  out.push('{')
-  var address = block
-  while @program.code[address].opcode != :end {
-    // allow(may-not-terminate): it only goes as deep as the lens's plan does.
-    @write_member(address, id, edit out)
-    address = @program.after(address)
-  }
-
-  out.push('}')
-}
-
-fn Versions.write_member(self, address: Int, id: Id, edit out: List<u8>) {
-  instruction = @program.code[address]
-  name = @program.names[instruction.name].quoted
-  match instruction.opcode {
-    :value => {
-      value = @value(id, instruction.register) else panic("there are no conflicts")
-      if value.is_empty() { return }
-      start_member(name, edit out)
-      out.extend(value)
-    }
-    :object => {
-      start_member(name, edit out)
-      @write_block(address + 1, id, edit out)
-    }
-    :list => {
-      if not @has_list(id, instruction.register) { return }
-      start_member(name, edit out)
-      @write_list(id, instruction.operand, edit out)
-    }
-    else => panic("a view block only has values, objects and lists")
-  }
-}
-
-fn start_member(name: Str, edit out: List<u8>) {
-  if out.last() != '{' { out.push(',') }
-  out.extend(name)
-  out.push(':')
-}
-
-fn Versions.write_list(self, owner: Id, routine: Int, edit out: List<u8>) {
-  out.push('[')
-  for position, id in @items(owner, routine) {
-    if position > 0 { out.push(',') }
-    @write_block(@program.routines[routine].view, id, edit out)
-  }
-
-  out.push(']')
-}
+internal fn Versions.view(self) -> Text { writer.object(@program, self, 0, root) }
