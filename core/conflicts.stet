@@ -6,9 +6,15 @@ import ./order
 import ./outline { Id, Outline }
 import ./touches
 
-// `path` is a JSON Pointer into the edited view, or into the old view if the kind is `:deleted`. It
-// only has that view's names, so a conflict can be sent to the app.
-pub data Conflict { path: Text, kind: ConflictKind }
+// A conflict only has what views show, so it can be sent to the app.
+pub data Conflict {
+  // A JSON Pointer into the edited view, or into the old view if the kind is `:deleted`.
+  path: Text,
+  kind: ConflictKind,
+  // The JSON that the current menu's view has for that field, list or item, wherever it now is.
+  // It's none if the kitchen removed it or hid it.
+  kitchen_version: Text?,
+}
 
 pub table ConflictKind | message: Str {
   clash                | "was changed in one way by the app, and in another by the kitchen"
@@ -30,7 +36,7 @@ internal fn find(versions: Versions) -> List<Conflict> {
   for id in 0..versions.count {
     if of_item(versions, id) is some(kind) {
       path = if kind == :deleted { versions.before.path(id) } else { versions.app.path(id) }
-      found.push(Conflict { path, kind })
+      found.push(Conflict { path, kind, kitchen_version: versions.kitchen.item_view(id) })
     }
 
     if not (versions.app.shows(id) and versions.kitchen.shows(id) and versions.before.shows(id)) {
@@ -39,7 +45,11 @@ internal fn find(versions: Versions) -> List<Conflict> {
 
     for member in versions.app.view_code(id) {
       if is_clash(versions, id, member) {
-        found.push(Conflict { path: versions.app.member_path(id, member), kind: :clash })
+        found.push(Conflict {
+          path: versions.app.member_path(id, member),
+          kind: :clash,
+          kitchen_version: versions.kitchen.member_view(id, member),
+        })
       }
     }
   }

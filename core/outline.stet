@@ -7,6 +7,7 @@ import ./span { Span, absent }
 import ./syntax { Cursor }
 import ./values
 import ./vectors
+import ./writer
 
 // Stands for the same object in all the outlines that share a `Numbering`.
 internal type Id = Int
@@ -131,6 +132,26 @@ internal fn Outline.has(self, id: Id, register: Int) -> Bool { not @field(id, re
 internal fn Outline.items(self, owner: Id, routine: Int) -> List<Id> {
   object = @find(owner) else return []
   object.items.filter(id => @find(id)?.routine == routine)
+}
+
+Outline is writer.Source {
+  fn value_of(self, id: Id, register: Int) -> [u8] { @field(id, register) }
+
+  fn shows_list(self, owner: Id, register: Int) -> Bool { @has(owner, register) }
+
+  fn shown_items(self, owner: Id, routine: Int) -> List<Id> {
+    @items(owner, routine).filter(id => @shows(id))
+  }
+}
+
+// Returns an item as the view has it, or none if it's missing or hidden.
+internal fn Outline.item_view(self, id: Id) -> Text? {
+  if @shows(id) { writer.object(@program, self, @object(id).routine, id) } else { none }
+}
+
+// The same for one of an object's fields or lists.
+internal fn Outline.member_view(self, id: Id, member: Instruction) -> Text? {
+  writer.member(@program, self, id, member)
 }
 
 // Returns a shown object's path in the view. `pointer.explain` would read the text again for each.

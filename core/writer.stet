@@ -1,6 +1,6 @@
 // Writes a view, or a part of one, from objects that are known by their ids.
 
-import ./bytecode { Program }
+import ./bytecode { Instruction, Program }
 import ./outline { Id }
 
 // Says what's in each object of a view.
@@ -14,7 +14,30 @@ internal trait Source {
 internal fn object(program: Program, source: any Source, routine: Int, id: Id) -> Text {
   var out = List<u8>()
   write_block(program, source, program.routines[routine].view, id, edit out)
-  out.into_text() else panic("the machine only cuts text at ASCII marks")
+  as_text(out)
+}
+
+// Returns what an object has for one of its fields or lists, or none if that's missing.
+internal fn member(
+  program: Program,
+  source: any Source,
+  id: Id,
+  instruction: Instruction,
+) -> Text? {
+  if instruction.opcode == :value {
+    value = source.value_of(id, instruction.register)
+    return if value.is_empty() { none } else { as_text(copy value) }
+  }
+
+  if not source.shows_list(id, instruction.register) { return none }
+
+  var out = List<u8>()
+  write_list(program, source, id, instruction.operand, edit out)
+  as_text(out)
+}
+
+fn as_text(take bytes: List<u8>) -> Text {
+  bytes.into_text() else panic("the machine only cuts text at ASCII marks")
 }
 
 fn write_block(program: Program, source: any Source, block: Int, id: Id, edit out: List<u8>) {

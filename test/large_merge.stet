@@ -37,8 +37,17 @@ fn dish(id: Int, baht: Int) -> Text { "\{\"id\":{id},\"baht\":{baht},\"note\":\"
 
 fn dish_view(id: Int, baht: Int) -> Text { "\{\"id\":{id},\"baht\":{baht}}" }
 
-fn conflicts(count: Int, kind: ConflictKind, path: fn(Int) -> Text) -> Outcome {
-  in_any_order(List.filled_by(count, n => Conflict { path: path(n), kind }))
+fn conflicts(
+  count: Int,
+  kind: ConflictKind,
+  path: fn(Int) -> Text,
+  version: fn(Int) -> Text?,
+) -> Outcome {
+  in_any_order(List.filled_by(count, n => Conflict {
+    path: path(n),
+    kind,
+    kitchen_version: version(n),
+  }))
 }
 
 fn dish_plan() -> Plan { Plan().show(["id", "baht"]).filter("out", :differs("true")) }
@@ -52,7 +61,8 @@ fn check_reversal() {
   merged = dishes(at => dish(last - at, [70, 65][(last - at) % 2]))
   check("reversed, with every price changed", lens, old_menu, edited, menu, :merged(merged))
 
-  clashes = conflicts(last.ceil_div(2), :clash, n => "/dishes/{2 * n + 1 - last % 2}/baht")
+  clashes =
+    conflicts(last.ceil_div(2), :clash, n => "/dishes/{2 * n + 1 - last % 2}/baht", _ => "70")
   check("half the prices clash", lens, old_menu, edited, dishes(at => dish(at + 1, 70)), clashes)
 }
 
@@ -74,7 +84,12 @@ fn check_hidden_section() {
       (ConflictKind.deleted, full, empty, full.replace("ครัว", "เตา")),
       (ConflictKind.taken, empty, edited, full),
     ] {
-      expected = conflicts(dish_count(), kind, n => "/sections/0/dishes/{n}")
+      expected = conflicts(
+        dish_count(),
+        kind,
+        n => "/sections/0/dishes/{n}",
+        n => if kind == :gone { none } else { dish_view(n, 60) },
+      )
       check("every dish is {kind.name}, {unique.name}", lens, old_menu, view, menu, expected)
     }
   }

@@ -8,7 +8,11 @@ import ./model { Call, with_sorted_names }
 import ./rivals { Rivals }
 import ./rules { parsed }
 
-fn listed(conflicts: [Conflict]) -> List<Text> { conflicts.map(conflict => "{conflict}").sorted() }
+fn listed(conflicts: [Conflict]) -> List<Text> {
+  conflicts
+    .map(each => "{each}: {each.kitchen_version.map(text => parsed(text).json()) else "none"}")
+    .sorted()
+}
 
 fn first_refusal(lens: Lens, old_menu: Str, edited: Str, menu: Str) -> MergeFailure? {
   split = lens.forward(old_menu)
@@ -24,7 +28,10 @@ fn expect_right_merge(calls: [Call], lens: Lens, old_menu: Str, edited: Str, men
   expected = Merge(calls, parsed(old_menu), parsed(edited), parsed(menu))
   patch = lens.merge(split, edited, menu) catch failure {
     match failure {
-      :conflicts(all) => expect refusal is none and listed(all) == listed(expected.conflicts())
+      :conflicts(all) => {
+        expect refusal is none and listed(all) == listed(expected.conflicts())
+        expect_only_current_view(all, lens.forward(menu).view)
+      }
       else => expect refusal == failure
     }
 
@@ -44,6 +51,14 @@ fn expect_right_merge(calls: [Call], lens: Lens, old_menu: Str, edited: Str, men
 
   again = lens.merge(split, edited, merged)
   expect again.apply(merged) == merged and again.rebuilt_size() == 0
+}
+
+// Whatever the rules say, a version is a piece of the view that the app could fetch now. So it has
+// nothing hidden, and nothing of the app's.
+fn expect_only_current_view(conflicts: [Conflict], view: Str) {
+  for conflict in conflicts {
+    if conflict.kitchen_version is some(version) { expect view.contains(version) }
+  }
 }
 
 // Whatever the rules say, nothing that a side did is undone. That includes what's hidden.

@@ -12,6 +12,8 @@ pub data Node {
   path: Text,
   owner: Text,
   is_hidden: Bool,
+  // All that the view has of it, if it's shown.
+  view: Tree = empty(),
   values: Map<Text, Tree> = Map(),
   lists: Map<Text, List<Text>> = Map(),
   hidden_fields: Map<Text, Tree> = Map(),
@@ -34,6 +36,7 @@ fn add_nodes(
   id: Str,
   take node: Node,
 ) {
+  node.view = if is_menu { model.get(calls, tree) } else { copy tree }
   if is_menu { node.hidden_fields = hidden_fields(calls, tree, "") }
   for leaf in leaves(calls) {
     name = pointer(leaf.in_view)
@@ -125,16 +128,25 @@ pub fn Merge.conflicts(self) -> List<Conflict> {
     if was.is_hidden or @app.has(id) { continue }
     now = @kitchen.get(id) else continue
     if now.is_hidden or is_touched(was, now) or now.hidden_fields != was.hidden_fields {
-      found.push(Conflict { path: was.path, kind: :deleted })
+      found.push(Conflict { path: was.path, kind: :deleted, kitchen_version: @version(id, "") })
     }
   }
 
   for id, edited in @app {
-    found += @conflicts_at(id, edited)
-      .map(((rest, kind)) => Conflict { path: edited.path + rest, kind })
+    found += @conflicts_at(id, edited).map(((rest, kind)) => Conflict {
+      path: edited.path + rest,
+      kind,
+      kitchen_version: @version(id, rest),
+    })
   }
 
   found
+}
+
+// Returns what the current view has at a path from one of its nodes.
+fn Merge.version(self, id: Str, path: Str) -> Text? {
+  steps = path.split('/').list()[1..].map(step => step.replace("~1", "/").replace("~0", "~"))
+  member_at((try shown(@kitchen, id)).view, steps)?.json()
 }
 
 // The paths start at the edited node.
