@@ -66,6 +66,15 @@ fn check_reversal() {
   check("half the prices clash", lens, old_menu, edited, dishes(at => dish(at + 1, 70)), clashes)
 }
 
+fn check_deletions() {
+  lens = Plan().map("dishes", "id", Plan().show(["id", "name", "baht"])).compile()
+  (old_menu, menu) = (dishes(at => dish_view(at + 1, 60)), dishes(at => repriced(at + 1)))
+  expected = conflicts(dish_count(), :deleted, n => "/dishes/{n}", n => repriced(n + 1))
+  check("every dish is deleted and repriced", lens, old_menu, `{"dishes":[]}`, menu, expected)
+}
+
+fn repriced(id: Int) -> Text { dish_view(id, id + 100) }
+
 // Puts a list of dishes in a section that has a long key.
 fn in_section(list: Str, members: Str = "") -> Text {
   "\{\"sections\":[\{\"id\":\"{"k".repeat(dish_count())}\",{members}{list[1..]}]}"
@@ -101,17 +110,30 @@ fn spread(item: fn(Int) -> Text) -> Text {
   `{"sections":[` + sections.join(",") + "]}"
 }
 
-fn check_moves() {
+fn check_many_sections() {
   lens =
     Plan().map("sections", "id", Plan().show(["id"]).map("dishes", "id", dish_plan())).compile()
   last = dish_count() - 1
   (old_menu, menu) = (spread(id => dish(id, 60)), spread(id => dish(id, 70)))
   (edited, merged) = (spread(id => dish_view(last - id, 60)), spread(id => dish(last - id, 70)))
   check("every dish moves to another section", lens, old_menu, edited, menu, :merged(merged))
+
+  // Each dish is in two versions: its own, and its section's.
+  var all = List<Conflict>()
+  for id in 0..=last {
+    version = dish_view(id, 70)
+    section = "\{\"id\":{id},\"dishes\":[{version}]}"
+    all.push(Conflict { path: "/sections/{id}", kind: :deleted, kitchen_version: section })
+    all.push(Conflict { path: "/sections/{id}/dishes/0", kind: :deleted, kitchen_version: version })
+  }
+
+  noted = menu.replace(`"dishes"`, `"note":1,"dishes"`)
+  check("every section is deleted", lens, old_menu, `{"sections":[]}`, noted, in_any_order(all))
 }
 
 fn main() {
   check_reversal()
+  check_deletions()
   check_hidden_section()
-  check_moves()
+  check_many_sections()
 }
