@@ -32,6 +32,8 @@ internal fn find(versions: Versions) -> List<Conflict> {
     every id in 0..versions.count { suits_both_sides(versions, id) }
   }
 
+  claim every conflict in result { is_from(versions.kitchen, conflict.kitchen_version) }
+
   var found = List<Conflict>()
   for id in 0..versions.count {
     if of_item(versions, id) is some(kind) {
@@ -66,6 +68,16 @@ spec fn suits_both_sides(versions: Versions, id: Id) -> Bool {
     and if versions.kitchen.find(id)?.is_hidden == true {
       versions.place(id) is none and versions.app.shows(id) == versions.before.shows(id)
     }
+}
+
+// Whether a version, if there is one, is what this side gives for an item that it shows, or for one
+// of that item's members. The whole document counts as an item.
+spec fn is_from(side: Outline, version: Text?) -> Bool {
+  version is none or any id: Id {
+    side.shows(id)
+      and (version == side.item_view(id)
+        or any member: Instruction { version == side.member_view(id, member) })
+  }
 }
 
 // Returns the conflict that has the item's own path.

@@ -146,6 +146,8 @@ Outline is writer.Source {
 
 // Returns an item as the view has it, or none if it's missing or hidden.
 internal fn Outline.item_view(self, id: Id) -> Text? {
+  claim (result is not none) == @shows(id)
+
   if @shows(id) { writer.object(@program, self, @object(id).routine, id) } else { none }
 }
 
