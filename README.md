@@ -88,7 +88,7 @@ It fails with the first `MergeFailure` that applies:
 |-|-|
 | `:bad_edit(refusal)` | `backward` refuses the edit against its own split. |
 | `:bad_menu(refusal)` | `forward` refuses the current menu. That path is in the menu and can have hidden names, so don't send it to the app. |
-| `:conflicts(all)` | The two sides' changes conflict. Each `Conflict` is listed once, in no promised order, with a `path` and a `kind`. They hold nothing hidden, so they can go to the app. |
+| `:conflicts(all)` | The two sides' changes conflict. Each `Conflict` is listed once, in no promised order, with a `path`, a `kind` and a `kitchen_version`. They hold nothing hidden, so they can go to the app. |
 
 **What merges.** Items are matched by key, and values are compared as JSON. Each shown field takes the value of the side that changed it, and being missing counts as a value. Groups merge member by member, and a value that's shown whole is one value. Either side's additions, deletions and moves between lists are carried out, and the same change on both sides counts once. Hidden fields and items come from the current menu. As in `backward`, a move to another `map` call's list or under `:within_list` is a deletion and an addition, so the added dish stays even if the other side deleted the old one.
 
@@ -102,6 +102,22 @@ It fails with the first `MergeFailure` that applies:
 | `:gone` | The app touched an item that the kitchen deleted or hid. | The item's, in the edited view |
 | `:deleted` | The app deleted an item that the kitchen touched or hid. | The item's, in the old view |
 | `:taken` | The app added an item whose key the menu now has. But if the kitchen's is shown, in the same list, with equal shown fields apart from its lists, they're one item, and its lists merge. | The item's, in the edited view |
+
+**The kitchen's version.** A conflict's `kitchen_version` is the JSON text of what the current menu has for that field, list or item, so that a person can choose.
+
+```stet
+repriced = menu.replace("60", "55")
+_ = lens.merge(split, split.view.replace("60", "52"), repriced) catch :conflicts(all) {
+  for conflict in all {
+    Console.print("At {conflict.path}, the kitchen has {conflict.kitchen_version else "nothing"}")
+    // At /dishes/0/baht, the kitchen has 55
+  }
+}
+```
+
+A list is in the kitchen's order. An item is found by its key, wherever it now is, and comes with its fields and lists. The version is `none` if the kitchen removed the field, the list or the item, while a JSON null is the text `null`.
+
+A version is what the current view would show, with the view's names and groups. So it leaves out hidden fields and items, and is `none` for an item that the kitchen hid. If the kitchen only changed a note, the version looks like the dish that the app deleted.
 
 ## How it works
 Each kind of object compiles to a routine with two blocks of instructions, which name the same registers. Running forward matches the menu block and builds the view block, and running backward does the opposite. Both work directly on the JSON's bytes.
@@ -121,7 +137,7 @@ bench/day/main.stet plays a day of edits: 1,000 menus of 50 to 400 dishes and a 
 
 Learning doesn't pay if no two dishes are laid out alike, and then `forward` is over ten times slower. bench/unusual.stet times that and other odd menus, and bench/main.stet times single edits.
 
-If both sides have changed, `merge` reads every item of the old menu, the edited view and the current menu, writes the merged view, and runs that backward. That reading isn't tuned, and uses one core. For 100,000 small dishes it takes 0.1 to 0.3 s, however many of them change or conflict, or 0.5 s if each has a section of its own. test/large_merge.stet prints those times.
+If both sides have changed, `merge` reads every item of the old menu, the edited view and the current menu, writes the merged view, and runs that backward. That reading isn't tuned, and uses one core. For 100,000 small dishes it takes 0.1 to 0.3 s, however many of them change or conflict, or 0.5 s if each has a section of its own. test/large_merge.stet prints those times. Versions are only written for a merge that fails. Each is its own text, so a dish is written again for each item or list around it that also conflicts.
 
 ## What's proved, and what's tested
 The proofs are about calls that don't panic, unless they say otherwise.
@@ -146,6 +162,7 @@ The rules are in NOTES.md. For these, the machine's main decisions are proved on
 | 6. The view has only what's named | `show`, `ungroup` and `map` show just what they name, a mapped list is only shown by its item's plan, and the other calls show nothing more. A member of the menu is only read as shown if the bytecode says so. | Compiling a plan, and writing the view |
 | 7. Only changes are rebuilt | An unchanged dish is kept from the menu, and adds no new text if it follows the same dish as before. | How much an edit rebuilds in all |
 | 10. A merge keeps both sides' changes | A merged field has the value of each side that changed it. A merged view is only returned if no conflict was found, and then each item that a side added, moved or deleted is assigned to that side's list or to none, and no item that the kitchen hides is assigned to a list or was deleted by the app. A merged list has just those of the two sides' items that are assigned to it. | Reading the three texts and matching their keys, that an item's list is itself in the merged view, the order, writing the view, and exactly which conflicts there are and their paths |
+| 13 and 15. A version is the kitchen's, with nothing hidden | Each conflict's version is written from the current menu alone, and from the top of it or an item that it shows. | Reading the menu and running its filters, that the version is of the right field, list or item and is there when it should be, and writing it without its hidden fields and items |
 
 ### The scanners and the tuned code
 - The plain scanner accepts a string, a number or a word exactly when JSON's grammar does, with the limit on exponents. Its handling of objects and lists is only tested.
@@ -167,7 +184,8 @@ Generated lenses, menus and edits are run against models that share no code with
 - A value at the limit on nesting is carried as any other is.
 
 Generated merges are run against a model too (tests/merge_laws.tests):
-- A merge gives the model's menu, or exactly its conflicts.
+- A merge gives the model's menu, or exactly its conflicts and their versions.
+- Each version is a piece of the current menu's view.
 - An accepted merge undoes neither side's changes, and merging the same edit into its result changes nothing.
 - If one side has only respelled its view or added a space to its menu, the merge gives the other side's bytes.
 
