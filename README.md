@@ -140,38 +140,46 @@ Learning doesn't pay if no two dishes are laid out alike, and then `forward` is 
 If both sides have changed, `merge` reads every item of the old menu, the edited view and the current menu, writes the merged view, and runs that backward. That reading isn't tuned, and uses one core. For 100,000 small dishes it takes 0.1 to 0.3 s, however many of them change or conflict, or 0.5 s if each has a section of its own. test/large_merge.stet prints those times. Versions are only written for a merge that fails. Each is its own text, so a dish is written again for each item or list around it that also conflicts.
 
 ## What's proved, and what's tested
-The proofs are about calls that don't panic, unless they say otherwise.
+The proofs are about calls that don't panic, unless they say otherwise. Apart from the cases under "Whole calls", it's only tested that a good menu, edit or side record is accepted.
 
 ### Whole calls
 - If a lens accepts a menu, putting back the very same view text is accepted, rebuilds nothing and gives the menu byte for byte.
-- Merging the very same view text into any menu that the lens accepts rebuilds nothing, and gives that menu byte for byte. Merging an edit that `backward` accepts into the very same menu gives `backward`'s patch.
-- `restore` ends and doesn't panic, whatever bytes and view it's given. Running out of memory or stack isn't covered. That its answer has the saved menu's size and checksum is checked on every call. That a good record is accepted is only tested.
-- A patch gives exactly the spans and the new text that were put in it, in order. It refuses a menu exactly when its size or checksum differs from the one that the patch records.
+- Merging the very same view text into any menu that the lens accepts rebuilds nothing, and gives that menu byte for byte.
+- If the menu hasn't changed and `backward` accepts an edit, `merge` gives the same patch.
+- `restore` ends and doesn't panic, whatever bytes and view it's given, unless it runs out of memory or stack. That its answer has the saved menu's size and checksum is checked on every call.
+- `apply` refuses a menu exactly when its size or checksum isn't the one that the patch records. Otherwise it joins the patch's pieces of old and new text, in order.
 
-### The steps that each rule rests on
-The rules are in NOTES.md. For these, the machine's main decisions are proved one at a time, and each rule as a whole is only tested. All of the proofs take it on trust that the side record says where each dish and field really is, that the comparison of two JSON values is right, and that each step is given what the one before it found. None says that a good edit passes every step, so that's only tested too.
+### Rules that are proved in part
+Each rule here is only tested as a whole, and some of its steps are proved. The numbers are those in NOTES.md.
 
-| Rule | Proved | Only tested |
+These jobs are only tested, and all the steps rely on them:
+- finding where each dish and field is in a menu or a view
+- deciding whether two JSON values are equal, and whether a value passes a filter
+- handing each step what the one before it found
+- writing out a view, a conflict's version, or a changed object, apart from the shortcut in rule 2
+- giving the right path in a refusal or a conflict
+
+| Rule | Proved | Also only tested |
 |-|-|-|
-| 1. A respelled view gives the original | If no change is found, the patch gives the menu byte for byte. An object that's parsed counts as changed exactly when a field or a list in it does. | That a respelled view has no change found in it, and noticing that a list's order has changed |
-| 2. An edit appears unchanged | A parsed field keeps its edited value unless that equals the old one. A dish that only has new values is the menu's text with just those replaced. | Writing out a dish that gains or loses fields |
-| 3. Any other edit is refused | An item that's parsed and rebuilt passes its filters, in all that the edit decides. The quick comparison never replaces a value that's marked as a key, or as tested if it fails. | Those marks, the other reasons to refuse, and every path |
-| 4. A dish keeps its own hidden fields | An item that's looked up by its key gets the dish with that key. No two edited items are matched to the same dish. The table of keys lets no repeat through, and a search that's told which offset is the key's always finds it. | That equal keys have equal hashes, that every key is put in the table, getting from an offset to its dish, noticing a repeat inside a section that's kept whole, and copying a dish's hidden fields |
-| 4 and 9. A move or a key's quotes lose nothing | No changed view is accepted without the check for lost fields. Given the deleted and added items, it refuses exactly when a pair of them meets the three conditions above. | Listing those items, telling whether one has a hidden field, reading the number that a string spells, and the path |
-| 5. Hidden dishes survive | No edited item is ever taken for a hidden one. An edit is refused unless every hidden item, at any depth, is marked as staying or is inside an item that's kept whole. A rebuilt list keeps the text of each of its hidden items. | That only the lists that stay get that mark, and where each hidden item goes |
-| 6. The view has only what's named | `show`, `ungroup` and `map` show just what they name, a mapped list is only shown by its item's plan, and the other calls show nothing more. A member of the menu is only read as shown if the bytecode says so. | Compiling a plan, and writing the view |
-| 7. Only changes are rebuilt | An unchanged dish is kept from the menu, and adds no new text if it follows the same dish as before. | How much an edit rebuilds in all |
-| 10. A merge keeps both sides' changes | A merged field has the value of each side that changed it. A merged view is only returned if no conflict was found, and then each item that a side added, moved or deleted is assigned to that side's list or to none, and no item that the kitchen hides is assigned to a list or was deleted by the app. A merged list has just those of the two sides' items that are assigned to it. | Reading the three texts and matching their keys, that an item's list is itself in the merged view, the order, writing the view, and exactly which conflicts there are and their paths |
-| 13 and 15. A version is the kitchen's, with nothing hidden | Each conflict's version is written from the current menu alone, and from the top of it or an item that it shows. | Reading the menu and running its filters, that the version is of the right field, list or item and is there when it should be, and writing it without its hidden fields and items |
+| 1. A view that's only spelled differently gives the original | If no change is found, the patch gives the menu byte for byte. An object that's read field by field counts as changed exactly when one of its fields or lists does. | That a new spelling is never taken for a change, and that a new order is noticed |
+| 2. An edit appears unchanged | When an object is read field by field, each edited value is kept unless it equals the old one. A shortcut for small dishes that only have new values replaces the values that it found changed, and nothing else. | That the shortcut finds every changed value. All other changes, even to one price in a very large dish or to the restaurant's name, are written by code that's only tested. |
+| 3. Any other edit is refused | A new dish passes all its filters, and so does each value that an edit changes. The shortcut never changes a key. | That the shortcut knows which fields are keys or have filters, and the other reasons to refuse an edit |
+| 4. A dish keeps its own hidden fields | If looking up a key finds a dish, that dish has the key. No two edited dishes are matched to the same old one. | That an old dish is always found, that every repeated key is refused, and copying a dish's hidden fields. The table that holds the keys is proved, but not the code that fills and uses it. |
+| 4 and 9. A move or a key's quotes lose nothing | Every changed view that's accepted has been checked for lost fields. Given the deleted and added items, that check refuses exactly when a pair meets the three conditions under "Edits that would lose hidden fields". | Listing those items, telling whether one has a hidden field, and reading the number that a string spells |
+| 5. Hidden dishes survive | No edited dish is matched to a hidden one. An edit is refused unless every hidden dish, at any depth, is counted as staying. A list that's written again keeps the text of each of its hidden dishes. | That a hidden dish only counts as staying if its list stays, and its place in that list |
+| 6. The view has only what's named | In a plan, `show`, `ungroup` and `map` show just what they name, and the other calls show nothing more. A menu's field is only read as shown if the compiled lens names it. | Compiling a plan, and leaving hidden fields and dishes out of the view |
+| 7. Only changes are rebuilt | A dish that's found unchanged keeps its text, and adds nothing to `rebuilt_size` if it follows the same dish as before. | How much an edit rebuilds in all |
+| 10. A merge keeps both sides' changes | When both sides have changed, a merge only succeeds if no conflict was found. Then a field gets the value of each side that changed it. An item that either side added or moved goes in the list that that side chose, and one that either deleted goes in none. An item that the kitchen hides isn't put in the view, and wasn't deleted by the app. | Matching keys, that an item stays if neither side moved or deleted it, which lists stay, their order, and exactly which conflicts there are |
+| 13 and 15. A conflict's version is the kitchen's, with nothing hidden | A version is taken from the current menu alone, starting at its top or at an item that it shows. | That it's the right field, list or item, that it's there when it should be, and that its hidden fields and items are left out |
 
-### The scanners and the tuned code
-- The plain scanner accepts a string, a number or a word exactly when JSON's grammar does, with the limit on exponents. Its handling of objects and lists is only tested.
-- The vector scanner accepts the same values as the plain one, and finds the same ends. The shortcut for short values gives the right end or none, unless an `e` or `E` comes next, and refusing that is only tested.
-- Text that a vector comparison passes over as unchanged is the old view's, with perhaps some of its Thai escaped, provided that the old value is well formed.
-- A part of a list that another core split is only used where the items before it end, and is added to the view unchanged.
-- In the modules that scan and compare text (syntax, vectors, values, respelling and pointer), no index or sum can fail, given offsets inside the text.
+### Reading JSON, and the fast paths
+- A string, a number, `true`, `false` or `null` is accepted exactly when JSON allows it, apart from the limit on exponents. Reading objects and lists is only tested.
+- The fast scanner accepts the same values as the plain one, and finds the same ends. Its shortcut for short values is proved too, except for a number with an exponent.
+- A value that the fast comparison calls unchanged has the old view's text, with perhaps some of its Thai escaped.
+- When several cores share a long list, a core's part is only used if it starts just where the items before it end. It's then added to the view unchanged.
+- The helpers that scan and compare text (the modules syntax, vectors, values, respelling and pointer) never overflow or read out of range, if their callers give them what they require.
 
-The two main vector loops, which call those helpers, are only tested. So are skipping a value by counting its brackets, and guessing where to cut a list.
+The two main fast loops, which call those helpers, are only tested. So are skipping a value by counting its brackets, and guessing where to cut a list.
 
 ### The tests
 Generated lenses, menus and edits are run against models that share no code with the machine (tests/laws.tests, and core/lens.tests for long lists and several cores):
@@ -194,7 +202,7 @@ Time and size are only tested. An edit doesn't multiply a menu's long runs of sp
 Apart from `merge`, the machine is also compared with its untuned version (tests/plain), on generated, damaged and oversized input. The two have to give the same bytes and the same refusals, and read each other's side records.
 
 ### Checked at run time
-`forward` and `backward` aren't proved never to panic, or to end. They have over 400 checks of their own offsets and tables, which no test has made fail. Most of their loops are shown to end, but not the two main vector loops, two others in the quick comparison, the descent to a key's dish, or the recursions that follow the plan. Compiling a plan isn't proved to end either.
+`forward` and `backward` aren't proved never to panic, or to end. They have over 400 checks of their own offsets and tables, which no test has made fail. Most of their loops are shown to end, but not the two main fast loops, two others in the shortcut for new values, the descent to a key's dish, or the recursions that follow the plan. Compiling a plan isn't proved to end either.
 
 Nor is `merge` proved to end, or never to panic. It checks on every call that `backward` accepts the merged view, and would panic if it didn't.
 
