@@ -55,6 +55,16 @@ spec fn Plan.shows_same_as(self, earlier: Plan) -> Bool {
   every path: List<Text>, items: Items? { @shows(path, items) == earlier.shows(path, items) }
 }
 
+// Whether the name leads to a field of the view, as its own name or that of a group around it.
+spec fn Plan.view_has(self, name: Str) -> Bool {
+  any field in @fields { any step in field.in_view { step == name } }
+}
+
+// Whether the plan shows, filters or presets this field at the top of the menu's object.
+spec fn Plan.names(self, name: Str) -> Bool {
+  any field in @fields { field.in_menu is [only] and only == name and field.items is none }
+}
+
 pub fn Plan.new() -> Plan {
   claim every path: List<Text>, items: Items? { not result.shows(path, items) }
 
@@ -172,6 +182,7 @@ pub fn Plan.map(
 // the menu's name for the field, which may be shown or hidden.
 pub fn Plan.filter(take self, name: Str, test: Test) -> Plan fails BadPlan {
   claim if succeeds { result.shows_same_as(old self) }
+  claim if (old self).view_has(name) and not (old self).names(name) { fails }
 
   if test is :equals(value) | :differs(value) { expect_json(name, value) }
   position = @value_field(name)
@@ -183,6 +194,7 @@ pub fn Plan.filter(take self, name: Str, test: Test) -> Plan fails BadPlan {
 // is JSON. A shown field can't have one, since the next view would differ from the edit.
 pub fn Plan.preset(take self, name: Str, value: Str) -> Plan fails BadPlan {
   claim if succeeds { result.shows_same_as(old self) }
+  claim if (old self).view_has(name) and not (old self).names(name) { fails }
 
   expect_json(name, value)
   position = @value_field(name)
