@@ -19,6 +19,7 @@
 13. A conflict never holds a hidden name or value.
 14. A merge's time grows in step with size, however many changes or conflicts there are.
 15. A conflict's version is what the kitchen has now, with none of the app's changes in it.
+16. A filter or a preset on a name that the item's view already has is never taken for a hidden field that the plan hasn't named, however the view is grouped.
 
 ## Other rules
 - Menus and views are JSON objects.
@@ -33,6 +34,8 @@
 - A shown field that the menu lacks is left out of the view, and an edit may add or remove it. A group is always in the view, even if it's empty.
 - A null in place of a mapped list or an ungrouped object counts as missing, and stays until an edit replaces it. It isn't a hidden field, and nor is an empty ungrouped object.
 - An ungrouped object stays in the menu when an edit removes its last shown field.
+- A filter or a preset on the menu's name for a mapped list or an ungrouped object fails as `:already_used`, even if the view has that name too.
+- A filter or a preset in `ungroup`'s inner plan is for a field of the nested object, so its name is only checked against what that inner plan shows.
 - A missing field only passes `:differs`, and only a number passes `:at_least` or `:at_most`.
 - A hidden item stays after the nearest shown item that came before it and is still in its list, or else comes first.
 - A new field goes at the end of its object, spaced like its neighbors. A new item is written without spaces.

@@ -46,6 +46,10 @@ A `Plan` describes the view of one object. Whatever it doesn't show is hidden. A
 | `preset(name, json)` | In an item's plan, gives a hidden field to each item that an edit adds. If you filter on a hidden field, new items usually need this to pass. |
 | `compile()` | Returns the `Lens`. |
 
+`filter` and `preset` take the menu's name for a field, and not the view's. So they fail with `:name_taken` if the item's view has that name at that call, at any depth of its groups. Names inside the item's own mapped lists, or inside a value that's shown whole, don't count. The name is allowed if the plan already shows, filters or presets a field with that name at the top of the menu's item.
+
+That check can't see later calls. A filter on "price" that comes before `rename("baht", "price")` is accepted and tests the menu's "price", since a menu may have a hidden one too. The same goes for a preset.
+
 A key has to be unique in all the lists that its `map` covers, so a dish that moves to another section takes its hidden fields along. Where keys repeat from list to list, as two dishes' "large" options do, pass `:within_list` as a fourth argument.
 
 ## Running it
@@ -171,6 +175,7 @@ These jobs are only tested, and all the steps rely on them:
 | 7. Only changes are rebuilt | A dish that's found unchanged keeps its text, and adds nothing to `rebuilt_size` if it follows the same dish as before. | How much an edit rebuilds in all |
 | 10. A merge keeps both sides' changes | When both sides have changed, a merge only succeeds if no conflict was found. Then a field gets the value of each side that changed it. An item that either side added or moved goes in the list that that side chose, and one that either deleted goes in none. An item that the kitchen hides isn't put in the view, and wasn't deleted by the app. | Matching keys, that an item stays if neither side moved or deleted it, which lists stay, their order, and exactly which conflicts there are |
 | 13 and 15. A conflict's version is the kitchen's, with nothing hidden | A version is taken from the current menu alone, starting at its top or at an item that it shows. | That it's the right field, list or item, that it's there when it should be, and that its hidden fields and items are left out |
+| 16. A view's name isn't taken for a hidden field | `filter` and `preset` fail if the plan has given their name to a field or a group of the view, at any depth, unless it already shows, filters or presets the menu's field of that name. | Which failure they give, that they accept other names, and that the view has the names that the plan gave |
 
 ### Reading JSON, and the fast paths
 - A string, a number, `true`, `false` or `null` is accepted exactly when JSON allows it, apart from the limit on exponents. Reading objects and lists is only tested.
@@ -190,6 +195,8 @@ Generated lenses, menus and edits are run against models that share no code with
 - In a menu without spaces, an edit rebuilds exactly as many bytes as the model says.
 - Damaged text is judged as the standard library's JSON parser judges it.
 - A value at the limit on nesting is carried as any other is.
+
+Filters and presets are tried on generated plans whose names collide, and get the answer that the model's view calls for (tests/names.tests).
 
 Generated merges are run against a model too (tests/merge_laws.tests):
 - A merge gives the model's menu, or exactly its conflicts and their versions.

@@ -57,12 +57,16 @@ spec fn Plan.shows_same_as(self, earlier: Plan) -> Bool {
 
 // Whether the name leads to a field of the view, as its own name or that of a group around it.
 spec fn Plan.view_has(self, name: Str) -> Bool {
-  any field in @fields { any step in field.in_view { step == name } }
+  any field in @fields {
+    any step in field.in_view { step == name }
+  }
 }
 
 // Whether the plan shows, filters or presets this field at the top of the menu's object.
 spec fn Plan.names(self, name: Str) -> Bool {
-  any field in @fields { field.in_menu is [only] and only == name and field.items is none }
+  any field in @fields {
+    field.in_menu is [only] and only == name and field.items is none
+  }
 }
 
 pub fn Plan.new() -> Plan {
@@ -185,6 +189,7 @@ pub fn Plan.filter(take self, name: Str, test: Test) -> Plan fails BadPlan {
   claim if (old self).view_has(name) and not (old self).names(name) { fails }
 
   if test is :equals(value) | :differs(value) { expect_json(name, value) }
+  @expect_menu_name(name)
   position = @value_field(name)
   @fields[position].tests.push(test)
   self
@@ -197,6 +202,7 @@ pub fn Plan.preset(take self, name: Str, value: Str) -> Plan fails BadPlan {
   claim if (old self).view_has(name) and not (old self).names(name) { fails }
 
   expect_json(name, value)
+  @expect_menu_name(name)
   position = @value_field(name)
   @fields[position].expect_unset()
   @fields[position].preset = value
@@ -230,9 +236,6 @@ fn Plan.value_field(edit self, name: Str) -> Int {
   if known is some(position) { return position }
 
   @expect_unused(name)
-
-  // A filter that was given a view's name by mistake would test a field that no item has.
-  @expect_free(name)
   @fields.push(Field { in_menu: [name] })
   @fields.size - 1
 }
@@ -251,6 +254,15 @@ fn Field.is_under(self, view_name: Str) -> Bool { @in_view.first() == view_name 
 fn Plan.expect_unused(self, menu_name: Str) {
   if @fields.any(field => field.in_menu[0] == menu_name) {
     fail BadPlan { field: menu_name, mistake: :already_used }
+  }
+}
+
+// A filter or a preset that was given a view's name by mistake would be for a field that no item
+// has. A name that the plan already uses for a field of the menu still means that field.
+fn Plan.expect_menu_name(self, name: Str) {
+  if @fields.any(field => field.in_menu[0] == name) { return }
+  if @fields.any(field => field.in_view.has(name)) {
+    fail BadPlan { field: name, mistake: :name_taken }
   }
 }
 
