@@ -113,6 +113,21 @@ test "so has one that moves items between several maps, or changes their keys' q
   }
 }
 
+test "and one that adds fields beside gaps of about 256 bytes" (seed: u64) {
+  set_time_limit(120s)
+
+  var maker = Maker(seed)
+  calls = if seed % 2 == 0 { maker.calls(2, false).0 } else { maker.dish_calls(1, seed % 3 == 0) }
+  lens = plan_for(calls).compile()
+  full = maker.menu(calls)
+  view = model.get(calls, full)
+  sparse = model.put(calls, full, maker.thinned(view)) else full
+  menu = maker.padded(sparse, number => " ".repeat(254 + number % 4))
+  for edited in [view, maker.thinned(view), maker.rearranged(view)] {
+    _ = expect_same_edit(lens, menu, edited.json(), long_list_size_for(seed))
+  }
+}
+
 test "a menu that's cut off anywhere is refused as the plain version does it" {
   item = Plan().show(["id"]).map("more", "id", Plan().show(["id"]), :within_list)
   lens = Plan().map("dishes", "id", item).compile()

@@ -274,6 +274,27 @@ pub fn Maker.rearranged(edit self, take view: Tree, chance: F64 = 1.0) -> Tree {
   view
 }
 
+// Returns a view without some of its members, so that going back to the whole one adds fields.
+pub fn Maker.thinned(edit self, take view: Tree) -> Tree {
+  match edit view {
+    :list(items) => for edit item in items { item = @thinned(item) }
+    :object(fields) => {
+      var object = empty()
+      for at, name in fields.names {
+        value = fields.values[at]
+        if name == "id" or value is :object(_) or @rng.chance(0.6) {
+          _ = object.put(name, @thinned(value))
+        }
+      }
+
+      return object
+    }
+    else => {}
+  }
+
+  view
+}
+
 fn Maker.pick(edit self, paths: [List<Text>]) -> List<Text>? { @rng.choice(paths) }
 
 fn steps(path: [Text]) -> List<Str> { path.map(step => step[..]) }
@@ -321,6 +342,19 @@ pub fn Maker.messy(edit self, tree: Tree) -> Text {
 }
 
 fn Maker.space(edit self) -> Text { ["", "", " ", "\r\n\t"][@rng.below(4)] }
+
+// Writes a tree messily, with a long run of spaces in some places. `run` is given a new number for
+// each.
+pub fn Maker.padded(edit self, tree: Tree, run: fn(Int) -> Text) -> Text {
+  var out = ""
+  messy = @messy(tree)
+  for number, part in messy.split_text("\r\n\t") {
+    out.add(part)
+    if @rng.chance(0.5) { out.add(run(number)) }
+  }
+
+  out
+}
 
 // Writes a tree as a program would, with every object laid out alike, or else messily.
 pub fn Maker.spelled(edit self, take tree: Tree) -> Text {

@@ -111,7 +111,7 @@ fn Machine.build_block(
   while @program.code[address].opcode != :end {
     instruction = @program.code[address]
     if not frame.is_placed[instruction.register] and @has_content(address, change) {
-      @start_member(@program.names[instruction.name].quoted, shape, edit spacing)
+      @start_new_member(@program.names[instruction.name].quoted, shape, edit spacing)
       _ = @build_value(address, "null", change, edit frame)
     }
 
@@ -145,6 +145,22 @@ fn Machine.start_member(edit self, name: [u8], shape: [u8], edit spacing: Spacin
 
   @patch.write(name)
   @patch.write(if spacing.colon == absent { ":".bytes } else { spacing.colon.of(shape) })
+  spacing.is_started = true
+}
+
+// Spaces a new member as the old ones were, apart from a gap of more than 256 bytes.
+fn Machine.start_new_member(edit self, name: [u8], shape: [u8], edit spacing: Spacing) {
+  if spacing.is_started and spacing.later_gap != absent {
+    gap = spacing.later_gap.of(shape)
+    @patch.write(if gap.size <= 256 { gap } else { ",".bytes })
+  } else {
+    if spacing.is_started { @patch.write(",") }
+    if spacing.first_gap.size() <= 256 { @patch.write(spacing.first_gap.of(shape)) }
+  }
+
+  colon = spacing.colon.of(shape)
+  @patch.write(name)
+  @patch.write(if 1 <= colon.size <= 256 { colon } else { ":".bytes })
   spacing.is_started = true
 }
 
