@@ -20,6 +20,7 @@
 14. A merge's time grows in step with size, however many changes or conflicts there are.
 15. A conflict's version is what the kitchen has now, with none of the app's changes in it.
 16. A filter or a preset on a name that the item's view already has is never taken for a hidden field that the plan hasn't named, however the view is grouped.
+17. No edit or merge multiplies a menu's long runs of spaces.
 
 ## Other rules
 - Menus and views are JSON objects.
@@ -38,7 +39,8 @@
 - A filter or a preset in `ungroup`'s inner plan is for a field of the nested object, so its name is only checked against what that inner plan shows.
 - A missing field only passes `:differs`, and only a number passes `:at_least` or `:at_most`.
 - A hidden item stays after the nearest shown item that came before it and is still in its list, or else comes first.
-- A new field goes at the end of its object, spaced like its neighbors. A new item is written without spaces.
+- A new field goes at the end of its object, spaced as the object's last field was. A new item is written without spaces.
+- A new field doesn't copy a gap of more than 256 bytes, and just gets the comma or the colon. The gaps before and after a name are judged separately, each with its comma or colon. The gap before an object's first field has no comma, so 256 spaces there are copied, and a new field that comes first gets nothing in place of more.
 - An item that's moved or added is spaced as its list's second item was, or as its only one was. A gap of more than 256 bytes isn't copied, and the item just gets a comma.
 - A name that the lens uses can't appear twice in one object. Other names can, and are kept.
 - A byte order mark is kept in the menu, and isn't in the view.

@@ -204,7 +204,7 @@ Generated merges are run against a model too (tests/merge_laws.tests):
 - An accepted merge undoes neither side's changes, and merging the same edit into its result changes nothing.
 - If one side has only respelled its view or added a space to its menu, the merge gives the other side's bytes.
 
-Time and size are only tested. An edit doesn't multiply a menu's long runs of spaces. test/costs.stet times inputs that have two kinds of bulk, such as a long key and many dishes, many deletions and many additions, or a deep value and a large one, and fails if their costs multiply.
+Time and size are only tested. No edit or merge multiplies a menu's long runs of spaces, since a gap of more than 256 bytes isn't copied to a new field, or between items that are added or moved. test/costs.stet times inputs that have two kinds of bulk, such as a long key and many dishes, many deletions and many additions, or a deep value and a large one, and fails if their costs multiply.
 
 Apart from `merge`, the machine is also compared with its untuned version (tests/plain), on generated, damaged and oversized input. The two have to give the same bytes and the same refusals, and read each other's side records.
 

@@ -45,6 +45,11 @@ type ListFrame {
 
 const empty_object = `{}`
 
+// This is far more than any indentation. A longer gap would let a small menu grow huge.
+const max_copied_gap = 256
+
+const gap_marks = ascii_set(",:")
+
 internal fn run(program: Program, side: Side, changes: Changes, edited: [u8]) -> Patch {
   // However the view was spelled, if nothing has changed then neither does the menu.
   claim if changes.root is :same(_) {
@@ -125,6 +130,7 @@ fn Machine.build_block(
   }
 
   // The members that are new go at the end.
+  spacing.drop_long_gaps(shape)
   var address = block
   while @program.code[address].opcode != :end {
     instruction = @program.code[address]
@@ -160,6 +166,20 @@ fn Machine.has_content(self, address: Int, change: Change) -> Bool {
     instruction.opcode is :value | :list | :preset
       and change.slots[instruction.register] is not :empty
   })
+}
+
+fn Spacing.drop_long_gaps(edit self, shape: [u8]) {
+  @first_gap = gap_to_copy(@first_gap, shape)
+  @later_gap = gap_to_copy(@later_gap, shape)
+  @colon = gap_to_copy(@colon, shape)
+}
+
+// A long gap becomes just its comma or colon, if it has one.
+fn gap_to_copy(gap: Span, shape: [u8]) -> Span {
+  if gap.size() <= max_copied_gap { return gap }
+
+  mark = gap.of(shape).find_in(gap_marks) else return absent
+  Span { start: mark, end: mark + 1 }.moved(gap.start)
 }
 
 fn Machine.start_member(edit self, name: [u8], shape: [u8], edit spacing: Spacing) {
@@ -411,9 +431,6 @@ spec fn spliced(menu: [u8], span: Span, replacements: [Replacement], edited: [u8
     + last.edited.within(edited)
     + Span { start: last.menu.end, end: span.end }.within(menu)
 }
-
-// This is far more than any indentation. A longer gap would let a small menu grow huge.
-const max_copied_gap = 256
 
 // Spaces an item as the old list spaced its own.
 fn Machine.write_new_gap(edit self, list: ListFrame) {
