@@ -66,6 +66,8 @@ A key has to be unique in all the lists that its `map` covers, so a dish that mo
 
 An app can parse the view and write it again in its own way. Spacing, escapes, the order of an object's members and the spelling of a number don't count as edits.
 
+**But keys have to come back with their exact values.** A changed key is taken as one dish deleted and another added, so the edit can be accepted and drop the dish's hidden fields. Browsers round large numbers, and give 9007199254740993 back as 9007199254740992, so whole numbers beyond 2^53 belong in strings. An app also mustn't normalize a key's Thai, or turn `"007"` into `7`.
+
 ### Edits that would lose hidden fields
 Deleting a dish deletes its hidden fields. But a dish that moves to another `map` call's list, or whose key comes back as `"1"` for `1`, also looks like one dish deleted and another added. So an edit that deletes one item and adds another is refused as `:loses_hidden_fields`, at the added item's key, if all three of these are true:
 - **Their keys are alike.** They're equal, or one is a number and the other is a string that spells the same number in JSON. So 3 is like "3" and "3.0", but not "03". Two different strings are never alike.
