@@ -60,13 +60,19 @@ A key has to be unique in all the lists that its `map` covers, so a dish that mo
 | `lens.merge(split, edited, menu)` | Returns a `Patch` for a menu that has changed since the split, with both sides' changes. |
 | `patch.apply(menu)` | Returns the edited menu. It fails with `StaleMenu` if the menu has changed since `forward` or `merge` was given it, so pass the current one. |
 | `split.side_record()` | Returns the side record as bytes. They hold the hidden data, so don't send them to the app. |
-| `lens.restore(view, side_record)` | Returns the original menu from those two alone, or fails with `BadSideRecord`. |
+| `lens.restore(view, side_record)` | Returns the original menu, given the view's exact bytes and the same lens, or fails with `BadSideRecord`. |
+| `split.is_from(lens)` | Says whether this lens can be used with the split. |
 
 `forward` and `backward` fail with a `Refusal`, which has a `reason` and a `path` (a JSON Pointer). An edit is refused if it has a field that the view doesn't, lacks a group, has a missing or repeated key, uses a hidden item's key, or wouldn't pass a filter. So is one that removes a list with hidden items in it, and that path is in the view from before the edit.
 
 An app can parse the view and write it again in its own way. Spacing, escapes, the order of an object's members and the spelling of a number don't count as edits.
 
 **But keys have to come back with their exact values.** A changed key is taken as one dish deleted and another added, so the edit can be accepted and drop the dish's hidden fields. Browsers round large numbers, and give 9007199254740993 back as 9007199254740992, so whole numbers beyond 2^53 belong in strings. An app also mustn't normalize a key's Thai, or turn `"007"` into `7`.
+
+### Keeping a split or a side record
+Restoring needs the view's exact bytes, and a lens that's built by the same calls in the same order. It fails if a database has respaced the view, so store that as text or bytes, and not in a JSON column. It also fails once the lens gains a preset or a filter, or shows its fields in another order. Before you change a lens, restore your saved menus with the old one, and then split them with the new one.
+
+Passing a split to another lens's `backward` or `merge` stops the program. That's a panic, and not a failure that you can catch, so check `split.is_from(lens)` first.
 
 ### Edits that would lose hidden fields
 Deleting a dish deletes its hidden fields. But a dish that moves to another `map` call's list, or whose key comes back as `"1"` for `1`, also looks like one dish deleted and another added. So an edit that deletes one item and adds another is refused as `:loses_hidden_fields`, at the added item's key, if all three of these are true:
