@@ -80,7 +80,7 @@ Deleting a dish deletes its hidden fields. But a dish that moves to another `map
 - **They're in the same list, or neither one's `map` is `:within_list`.**
 - **Something hidden would be lost.** The deleted item has a field that its plan doesn't show, or an item that's deleted along with it has one. That includes fields that are only filtered on or preset, and those inside an ungrouped object. An item that the edit keeps elsewhere loses nothing.
 
-A changed key that isn't alike, or a move under `:within_list`, is still a deletion and an addition, and drops the hidden fields. If you really mean to replace a dish, delete it in one edit and add the new one in the next.
+A changed key that isn't alike, or a move under `:within_list`, is still a deletion and an addition, and drops the hidden fields. Changing a section's key also drops all its dishes' hidden fields, if their keys are only unique `:within_list`. If you really mean to replace a dish, delete it in one edit and add the new one in the next.
 
 A menu may have like keys, and then this check has a limit. If lunch and dinner each have a dish 1, moving lunch's over dinner's is the very same text as deleting lunch's and editing dinner's. It's taken as the second, so the dish at dinner has dinner's hidden fields. The same goes for 1 and "1" in one list.
 
@@ -103,6 +103,10 @@ It fails with the first `MergeFailure` that applies:
 | `:conflicts(all)` | The two sides' changes conflict. Each `Conflict` is listed once, in no promised order, with a `path`, a `kind` and a `kitchen_version`. They hold nothing hidden, so they can go to the app. |
 
 **What merges.** Items are matched by key, and values are compared as JSON. Each shown field takes the value of the side that changed it, and being missing counts as a value. Groups merge member by member, and a value that's shown whole is one value. Either side's additions, deletions and moves between lists are carried out, and the same change on both sides counts once. Hidden fields and items come from the current menu. As in `backward`, a move to another `map` call's list or under `:within_list` is a deletion and an addition, so the added dish stays even if the other side deleted the old one.
+
+**Don't reuse or change a key.** A merge knows a dish by its key alone, so neither of these is a conflict:
+- The app sets dish 1, ผัดไทย, to 65 while the kitchen gives key 1 to ต้มยำ at the old price. The merge prices ต้มยำ at 65.
+- The app deletes dish 2 while the kitchen rewrites its key as `"2"`. That's taken as a new dish, so it stays.
 
 **Order.** A side *reordered* a list if it changed the order of the items that are in that list in all three views. The merge uses the app's order if only the app reordered, and else the kitchen's. Each remaining item goes directly after the nearest item that's before it on its own side and is in the merged list, or else first.
 
