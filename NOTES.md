@@ -1,7 +1,7 @@
 # Notes
 
 ## Open questions
-- **Should a conflict have a version of an item that the kitchen hid?** The owner asked for the item that has the key in the current menu, whatever the conflict's kind. But conflicts go to the app, and rule 13 keeps what's hidden out of them. So a Gone, Deleted or Taken at a hidden item has no version, and the app can't tell a sold-out dish from a removed one at a Gone. Giving its shown fields would tell the app what a filter is there to hide.
+None.
 
 ## Rules that must always hold
 1. Putting back an unedited view gives the original menu, byte for byte, including its Thai text.
@@ -53,4 +53,5 @@
 - To a merge, an item that the kitchen stops hiding is one that the kitchen added to the view.
 - The kitchen doesn't touch an item by respelling its hidden fields, or by putting them in another order.
 - A conflict finds the kitchen's item as the merge does. So there's no version of one that the kitchen moved to another `map` call's list or under `:within_list`, or whose key's quotes it changed.
+- An item that the kitchen hid has no version, whatever the conflict's kind. So at a Gone, the app can't tell a sold-out dish from a removed one.
 - A list whose items are all hidden has the version `[]`. A null in place of a mapped list has no version.
