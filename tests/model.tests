@@ -28,7 +28,10 @@ pub fn get(calls: [Call], object: Tree) -> Tree {
       :rename(name, new_name) => set(edit view, new_name, view.remove(name))
       :group(name, members) => {
         var group = empty()
-        for member in members { set(edit group, member, view.remove(member)) }
+        for member in members {
+          if view.remove(member) is some(value) { _ = group.put(member, value) }
+        }
+
         _ = view.put(name, group)
       }
       :ungroup(name, inner) => merge(edit view, get(inner, object.get(name) else empty()))

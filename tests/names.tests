@@ -87,3 +87,11 @@ test "a new hidden field can have any name that the item's view doesn't" (seed: 
     }
   }
 }
+
+test "a field that a group lists twice is in the view once" {
+  calls: List<Call> = [:show("a"), :rename("a", "b"), :group("c", ["b", "b"])]
+  (plan, menu) = (plan_for(calls), full_object(calls))
+  expect plan.compile().forward(menu.json()).view == `{"c":{"b":null}}`
+  expect model.get(calls, menu).json() == `{"c":{"b":null}}`
+  expect plan.filter("b", :differs("0")) fails BadPlan { field: "b", mistake: :name_taken }
+}
