@@ -166,28 +166,28 @@ The proofs are about calls that don't panic, unless they say otherwise. Apart fr
 - `apply` refuses a menu exactly when its size or checksum isn't the one that the patch records. Otherwise it joins the patch's pieces of old and new text, in order.
 
 ### Rules that are proved in part
-Each rule here is only tested as a whole, and some of its steps are proved. The numbers are those in NOTES.md.
+Each rule here is only tested as a whole, and some of its steps are proved.
 
 These jobs are only tested, and all the steps rely on them:
 - finding where each dish and field is in a menu or a view
 - deciding whether two JSON values are equal, and whether a value passes a filter
 - handing each step what the one before it found
-- writing out a view, a conflict's version, or a changed object, apart from the shortcut in rule 2
+- writing out a view, a conflict's version, or a changed object, apart from the shortcut for small dishes
 - giving the right path in a refusal or a conflict
 
 | Rule | Proved | Also only tested |
 |-|-|-|
-| 1. A view that's only spelled differently gives the original | If no change is found, the patch gives the menu byte for byte. An object that's read field by field counts as changed exactly when one of its fields or lists does. | That a new spelling is never taken for a change, and that a new order is noticed |
-| 2. An edit appears unchanged | When an object is read field by field, each edited value is kept unless it equals the old one. A shortcut for small dishes that only have new values replaces the values that it found changed, and nothing else. | That the shortcut finds every changed value. All other changes, even to one price in a very large dish or to the restaurant's name, are written by code that's only tested. |
-| 3. Any other edit is refused | A new dish passes all its filters, and so does each value that an edit changes. The shortcut never changes a key. | That the shortcut knows which fields are keys or have filters, and the other reasons to refuse an edit |
-| 4. A dish keeps its own hidden fields | If looking up a key finds a dish, that dish has the key. No two edited dishes are matched to the same old one. | That an old dish is always found, that every repeated key is refused, and copying a dish's hidden fields. The table that holds the keys is proved, but not the code that fills and uses it. |
-| 4 and 9. A move or a key's quotes lose nothing | Every changed view that's accepted has been checked for lost fields. Given the deleted and added items, that check refuses exactly when a pair meets the three conditions under "Edits that would lose hidden fields". | Listing those items, telling whether one has a hidden field, and reading the number that a string spells |
-| 5. Hidden dishes survive | No edited dish is matched to a hidden one. An edit is refused unless every hidden dish, at any depth, is counted as staying. A list that's written again keeps the text of each of its hidden dishes. | That a hidden dish only counts as staying if its list stays, and its place in that list |
-| 6. The view has only what's named | In a plan, `show`, `ungroup` and `map` show just what they name, and the other calls show nothing more. A menu's field is only read as shown if the compiled lens names it. | Compiling a plan, and leaving hidden fields and dishes out of the view |
-| 7. Only changes are rebuilt | A dish that's found unchanged keeps its text, and adds nothing to `rebuilt_size` if it follows the same dish as before. | How much an edit rebuilds in all |
-| 10. A merge keeps both sides' changes | When both sides have changed, a merge only succeeds if no conflict was found. Then a field gets the value of each side that changed it. An item that either side added or moved goes in the list that that side chose, and one that either deleted goes in none. An item that the kitchen hides isn't put in the view, and wasn't deleted by the app. | Matching keys, that an item stays if neither side moved or deleted it, which lists stay, their order, and exactly which conflicts there are |
-| 13 and 15. A conflict's version is the kitchen's, with nothing hidden | A version is taken from the current menu alone, starting at its top or at an item that it shows. | That it's the right field, list or item, that it's there when it should be, and that its hidden fields and items are left out |
-| 16. A view's name isn't taken for a hidden field | `filter` and `preset` fail if the plan has given their name to a field or a group of the view, at any depth, unless it already shows, filters or presets the menu's field of that name. | Which failure they give, that they accept other names, and that the view has the names that the plan gave |
+| A view that's only spelled differently gives the original | If no change is found, the patch gives the menu byte for byte. An object that's read field by field counts as changed exactly when one of its fields or lists does. | That a new spelling is never taken for a change, and that a new order is noticed |
+| An edit appears unchanged | When an object is read field by field, each edited value is kept unless it equals the old one. A shortcut for small dishes that only have new values replaces the values that it found changed, and nothing else. | That the shortcut finds every changed value. All other changes, even to one price in a very large dish or to the restaurant's name, are written by code that's only tested. |
+| Any other edit is refused | A new dish passes all its filters, and so does each value that an edit changes. The shortcut never changes a key. | That the shortcut knows which fields are keys or have filters, and the other reasons to refuse an edit |
+| A dish keeps its own hidden fields | If looking up a key finds a dish, that dish has the key. No two edited dishes are matched to the same old one. | That an old dish is always found, that every repeated key is refused, and copying a dish's hidden fields. The table that holds the keys is proved, but not the code that fills and uses it. |
+| A move or a key's quotes lose nothing | Every changed view that's accepted has been checked for lost fields. Given the deleted and added items, that check refuses exactly when a pair meets the three conditions under "Edits that would lose hidden fields". | Listing those items, telling whether one has a hidden field, and reading the number that a string spells |
+| Hidden dishes survive | No edited dish is matched to a hidden one. An edit is refused unless every hidden dish, at any depth, is counted as staying. A list that's written again keeps the text of each of its hidden dishes. | That a hidden dish only counts as staying if its list stays, and its place in that list |
+| The view has only what's named | In a plan, `show`, `ungroup` and `map` show just what they name, and the other calls show nothing more. A menu's field is only read as shown if the compiled lens names it. | Compiling a plan, and leaving hidden fields and dishes out of the view |
+| Only changes are rebuilt | A dish that's found unchanged keeps its text, and adds nothing to `rebuilt_size` if it follows the same dish as before. | How much an edit rebuilds in all |
+| A merge keeps both sides' changes | When both sides have changed, a merge only succeeds if no conflict was found. Then a field gets the value of each side that changed it. An item that either side added or moved goes in the list that that side chose, and one that either deleted goes in none. An item that the kitchen hides isn't put in the view, and wasn't deleted by the app. | Matching keys, that an item stays if neither side moved or deleted it, which lists stay, their order, and exactly which conflicts there are |
+| A conflict's version is the kitchen's, with nothing hidden | A version is taken from the current menu alone, starting at its top or at an item that it shows. | That it's the right field, list or item, that it's there when it should be, and that its hidden fields and items are left out |
+| A view's name isn't taken for a hidden field | `filter` and `preset` fail if the plan has given their name to a field or a group of the view, at any depth, unless it already shows, filters or presets the menu's field of that name. | Which failure they give, that they accept other names, and that the view has the names that the plan gave |
 
 ### Reading JSON, and the fast paths
 - A string, a number, `true`, `false` or `null` is accepted exactly when JSON allows it, apart from the limit on exponents. Reading objects and lists is only tested.
