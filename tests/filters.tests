@@ -168,3 +168,11 @@ test "a name that's inside a group can still be shown from the menu, and then fi
   expect view_with(with_cost(priced_dish()).show(["price"]).filter("price", :differs("0")))
     == `{"dishes":[{"id":2,"cost":{"price":0},"price":5}]}`
 }
+
+test "a filter in an ungrouped object has to be in an item too" {
+  plan = Plan().ungroup("stock", Plan().filter("price", :differs("0")))
+  var message = ""
+  _ = plan.compile() catch mistake { message = "{mistake}" }
+  expect message
+    == "the field stock/price has a filter or a preset, but isn't in an item of a mapped list"
+}

@@ -180,3 +180,14 @@ test "a very long gap between two dishes isn't copied to the others" {
   expect lens.backward(lens.forward(padded), reversed).apply(padded)
     == if gap.size <= 256 { reversed.replace(",", gap) } else { reversed }
 }
+
+test "a price's exponent can have 18 digits, but not 19" {
+  lens = Plan().map("dishes", "id", Plan().show(["id", "name", "baht"])).compile()
+  cheap = `{"dishes":[{"id":1,"baht":60}]}`
+  (split, dear) = (lens.forward(cheap), cheap.replace("60", "1e100000000000000000"))
+  expect lens.backward(split, dear).apply(cheap) == dear
+  expect lens.backward(split, cheap.replace("60", "1e1000000000000000000")) fails Refusal {
+    path: "/dishes/0/baht",
+    reason: :huge_exponent,
+  }
+}

@@ -148,3 +148,37 @@ test "a dish can be replaced in two edits" {
   expect outcome(meals_lens(), deleted, meals_of([two], [three, one]))
     == meals_of([two], [noted_three, one])
 }
+
+fn put_sections(unique: Uniqueness, edited: Str) -> Text {
+  section = Plan().show(["id"]).map("dishes", "id", Plan().show(["id"]), unique)
+  menu = `{"sections":[{"id":"a","dishes":[{"id":1,"note":"ถั่วแยก"}]}]}`
+  outcome(Plan().map("sections", "id", section).compile(), menu, edited)
+}
+
+test "a new section can't take a deleted dish's key, unless the dishes are within_list" {
+  edited = `{"sections":[{"id":"a","dishes":[]},{"id":1}]}`
+  expect put_sections(:within_menu, edited) == "/sections/1/id"
+  expect put_sections(:within_list, edited) == edited
+}
+
+test "changing a section's key keeps its dishes' notes, unless they're within_list" {
+  edited = `{"sections":[{"id":"b","dishes":[{"id":1}]}]}`
+  expect put_sections(:within_menu, edited)
+    == `{"sections":[{"id":"b","dishes":[{"id":1,"note":"ถั่วแยก"}]}]}`
+  expect put_sections(:within_list, edited) == edited
+}
+
+test "a dish that's moved over another map's dish with its key is taken for an edit of that one" {
+  menu = `{"lunch":[{"id":1,"baht":60,"note":"ก"}],"dinner":[{"id":1,"baht":90,"note":"ข"}]}`
+  expect outcome(meals_lens(), menu, `{"lunch":[],"dinner":[{"id":1,"baht":60}]}`)
+    == `{"lunch":[],"dinner":[{"id":1,"baht":60,"note":"ข"}]}`
+}
+
+test "a large key can come back respelled, but one that's rounded makes a new dish" {
+  lens = Plan().map("dishes", "id", Plan().show(["id", "name", "baht"])).compile()
+  menu = `{"dishes":[{"id":9007199254740993,"note":"ก"}]}`
+  expect outcome(lens, menu, `{"dishes":[{"id":9.007199254740993e15}]}`) == menu
+
+  rounded = `{"dishes":[{"id":9007199254740992}]}`
+  expect outcome(lens, menu, rounded) == rounded
+}

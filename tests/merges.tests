@@ -184,3 +184,12 @@ test "a move to another map's list is a deletion and an addition, and loses no n
   expect outcome(lens, old_menu, edited, old_menu.replace("2", "2" + note)) == "deleted /lunch/0"
   expect outcome(lens, old_menu, edited, `{"lunch":[],"dinner":[]}`) == edited
 }
+
+test "a merge knows a dish by its key alone, even if the kitchen reuses or requotes that" {
+  lens = Plan().map("dishes", "id", Plan().show(["id", "name", "baht"])).compile()
+  old_menu = `{"dishes":[{"id":1,"name":"ผัดไทย","baht":60},{"id":2}]}`
+  edited = `{"dishes":[{"id":1,"name":"ผัดไทย","baht":65}]}`
+  menu = `{"dishes":[{"id":1,"name":"ต้มยำ","baht":60},{"id":"2"}]}`
+  expect outcome(lens, old_menu, edited, menu)
+    == `{"dishes":[{"id":1,"name":"ต้มยำ","baht":65},{"id":"2"}]}`
+}

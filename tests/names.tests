@@ -1,7 +1,7 @@
 // Tries filters and presets on generated plans that have so few names that they often collide.
 
 import json { Tree }
-import lenses { BadPlan, Mistake }
+import lenses { BadPlan, Mistake, Plan }
 import random
 import ./generate { plan_for }
 import ./model { Call, Mapping }
@@ -94,4 +94,12 @@ test "a field that a group lists twice is in the view once" {
   expect plan.compile().forward(menu.json()).view == `{"c":{"b":null}}`
   expect model.get(calls, menu).json() == `{"c":{"b":null}}`
   expect plan.filter("b", :differs("0")) fails BadPlan { field: "b", mistake: :name_taken }
+}
+
+test "a filter in an ungrouped object can have a name that the outer view has" {
+  stock = Plan().filter("price", :differs("0"))
+  dish = Plan().show(["id", "baht"]).rename("baht", "price").ungroup("stock", stock)
+  menu = `{"dishes":[{"id":1,"baht":60,"stock":{"price":0}},{"id":2,"baht":0,"stock":{"price":5}}]}`
+  expect Plan().map("dishes", "id", dish).compile().forward(menu).view
+    == `{"dishes":[{"id":2,"price":0}]}`
 }

@@ -94,6 +94,18 @@ test "a side record is refused with another view or lens" {
   expect split.is_from(menu_lens()) and not split.is_from(menu_lens("title"))
 }
 
+test "a side record is refused with a respaced view, or a lens that has gained a preset" {
+  dish = Plan().show(["id", "name", "baht"])
+  lens = Plan().map("dishes", "id", dish).compile()
+  with_preset = Plan().map("dishes", "id", dish.preset("on", "true")).compile()
+  split = lens.forward(`{"dishes":[{"id":1,"baht":60}]}`)
+  record = split.side_record()
+  expect lens.restore(split.view.replace(":", ": "), record) fails BadSideRecord {}
+  expect with_preset.restore(split.view, record) fails BadSideRecord {}
+  expect "{BadSideRecord {}}" == "the side record is damaged, or is for another view or lens"
+  expect not split.is_from(with_preset)
+}
+
 test "a side record needs few bytes for a dish, beyond its hidden values" {
   note = `"ถั่วแยก"`
   dishes = List.filled_by(
