@@ -117,7 +117,7 @@ test "and one that adds fields beside gaps of about 256 bytes" (seed: u64) {
   set_time_limit(120s)
 
   var maker = Maker(seed)
-  calls = if seed % 2 == 0 { maker.calls(2, false).0 } else { maker.dish_calls(1, seed % 3 == 0) }
+  calls = maker.varied_calls(seed, 2)
   lens = plan_for(calls).compile()
   full = maker.menu(calls)
   view = model.get(calls, full)

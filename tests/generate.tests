@@ -55,6 +55,11 @@ pub fn Maker.dish_calls(edit self, depth: Int, is_per_list: Bool) -> List<Call> 
   [:map(Mapping { name: "dishes", key: "id", calls: item, is_per_list })]
 }
 
+// For an even seed, returns the calls of any plan this deep, and else those for a list of dishes.
+pub fn Maker.varied_calls(edit self, seed: u64, depth: Int) -> List<Call> {
+  if seed % 2 == 0 { @calls(depth, false).0 } else { @dish_calls(1, seed % 3 == 0) }
+}
+
 // Returns the calls of a plan, and the names at the top of its view.
 pub fn Maker.calls(edit self, depth: Int, is_item: Bool) -> (List<Call>, List<Text>) {
   var calls = List<Call>(), names = List<Text>()
@@ -297,7 +302,8 @@ pub fn Maker.thinned(edit self, take view: Tree) -> Tree {
 
 fn Maker.pick(edit self, paths: [List<Text>]) -> List<Text>? { @rng.choice(paths) }
 
-fn steps(path: [Text]) -> List<Str> { path.map(step => step[..]) }
+// Returns a path in the form that a Tree's methods take.
+pub fn steps(path: [Text]) -> List<Str> { path.map(step => step[..]) }
 
 fn value_at(take tree: Tree, path: [Text]) -> Tree {
   tree.edit_at(steps(path), value => copy value) else panic("the path is one of the tree's")

@@ -1,6 +1,7 @@
 // The kitchen's version that comes with each conflict.
 
 import lenses { Plan, Uniqueness }
+import ./menus { b, c, dish, dishes, note, one, out, section, sections, three, two }
 
 // Lists a merge's conflicts, each with its version.
 fn conflicts(plan: Plan, old_menu: Str, edited: Str, menu: Str) -> List<Text> {
@@ -15,14 +16,6 @@ fn conflicts(plan: Plan, old_menu: Str, edited: Str, menu: Str) -> List<Text> {
 }
 
 fn dish_plan() -> Plan { Plan().show(["id", "name", "baht"]) }
-
-fn dishes(items: [Text]) -> Text { `{"dishes":[` + items.join(",") + "]}" }
-
-fn dish(id: Int, baht: Int, rest: Str = "") -> Text { "\{\"id\":{id},\"baht\":{baht}{rest}}" }
-
-const one: Text = dish(1, 60)
-const two: Text = dish(2, 50)
-const three: Text = dish(3, 90)
 
 fn in_dishes(edited: Str, menu: Str, item: Plan = dish_plan()) -> List<Text> {
   conflicts(Plan().map("dishes", "id", item), dishes([one, two, three]), edited, menu)
@@ -66,9 +59,6 @@ test "a version can have a value at the limit on nesting" {
     == ["clash /dishes/0/baht {deep}", "deleted /dishes/0 {first}"]
 }
 
-const note = `,"note":"ถั่วแยก"`
-const out = `,"out":true`
-
 fn in_stock(plan: Plan) -> Plan { plan.filter("out", :differs("true")) }
 
 test "a version has no hidden field, even if that's all that the kitchen changed" {
@@ -90,21 +80,12 @@ test "a list's version leaves out its hidden dishes" {
   expect in_dishes("\{}", dishes([hidden]), item) == ["clash /dishes []"]
 }
 
-fn section(id: Str, items: [Text], rest: Str = "") -> Text {
-  "\{\"id\":\"{id}\",\"dishes\":[{items.join(",")}]{rest}}"
-}
-
-const b: Text = section("b", [])
-const c: Text = section("c", [])
-
 // The old menu has dish 1 in section a, and nothing in sections b and c.
 fn in_sections(app: [Text], kitchen: [Text], unique: Uniqueness = :within_menu) -> List<Text> {
   item = Plan().show(["id"]).map("dishes", "id", in_stock(dish_plan()), unique)
   plan = Plan().map("sections", "id", in_stock(item))
   conflicts(plan, sections([section("a", [one]), b, c]), sections(app), sections(kitchen))
 }
-
-fn sections(items: [Text]) -> Text { `{"sections":[` + items.join(",") + "]}" }
 
 test "a section comes with the kitchen's dishes, including one that the app moved out" {
   kitchen = section("a", each([one, two].list(), [one, dish(3, 90, out), two].list()))

@@ -188,7 +188,7 @@ test "nor does any edit or merge copy one, under any lens" (seed: u64) {
   set_time_limit(120s)
 
   var maker = Maker(seed)
-  calls = if seed % 2 == 0 { maker.calls(2, false).0 } else { maker.dish_calls(1, seed % 3 == 0) }
+  calls = maker.varied_calls(seed, 2)
   lens = plan_for(calls).compile()
   full = maker.menu(calls)
   (view, other) = (model.get(calls, full), model.get(calls, maker.menu(calls)))

@@ -4,6 +4,7 @@
 
 import json { Tree }
 import random
+import ./generate { steps }
 import ./model { Call, Mapping }
 
 const meal_names = ["lunch", "dinner"]
@@ -94,8 +95,6 @@ pub fn Meals.move_item(edit self, edit view: Tree) -> Bool {
   _ = view.push_at(steps(to), item)
   [from[..from.size - 1], to].any(path => @per_list_names.has(list_name(path[0], path.size / 2)))
 }
-
-fn steps(path: [Text]) -> List<Str> { path.map(step => step[..]) }
 
 fn item_paths(object: Tree, path: [Text]) -> List<List<Text>> {
   var found = List<List<Text>>()

@@ -101,7 +101,7 @@ test "a merge has the model's result or its conflicts, under any lens" (seed: u6
   set_time_limit(120s)
 
   var maker = Maker(seed)
-  calls = if seed % 2 == 0 { maker.calls(3, false).0 } else { maker.dish_calls(1, seed % 3 == 0) }
+  calls = maker.varied_calls(seed, 3)
   lens = plan_for(calls).compile()
   (old_menu, other) = (maker.menu(calls), maker.menu(calls))
   old_text = maker.messy(old_menu)

@@ -1,6 +1,7 @@
 // Edits that are merged into a menu that the kitchen has changed.
 
 import lenses { Lens, Plan, StaleMenu, Uniqueness }
+import ./menus { b, c, dish, dishes, note, one, out, section, sections, three, two }
 
 // Returns the merged menu, or else says why there's none.
 fn outcome(lens: Lens, old_menu: Str, edited: Str, menu: Str) -> Text {
@@ -23,17 +24,8 @@ fn dishes_plan(unique: Uniqueness = :within_menu) -> Plan {
   Plan().map("dishes", "id", Plan().show(["id", "baht"]).filter("out", :differs("true")), unique)
 }
 
-fn dish(id: Int, baht: Int, rest: Str = "") -> Text { "\{\"id\":{id},\"baht\":{baht}{rest}}" }
-
-fn dishes(items: [Text]) -> Text { `{"dishes":[` + items.join(",") + "]}" }
-
-const note = `,"note":"ถั่วแยก"`
 const new_note = `,"note":"ไม่ใส่ถั่ว"`
-const out = `,"out":true`
-const one: Text = dish(1, 60)
 const noted_one: Text = dish(1, 60, note)
-const two: Text = dish(2, 50)
-const three: Text = dish(3, 90)
 
 fn merge_dishes(app: [Text], kitchen: [Text]) -> Text {
   outcome(dishes_plan().compile(), dishes([noted_one, two, three]), dishes(app), dishes(kitchen))
@@ -94,15 +86,6 @@ test "a refused edit comes first, and then a refused menu" {
   expect merge_dishes([dish(1, each(65, 60)), two, three], kitchen)
     == "menu: repeated_key /dishes/3/id"
 }
-
-fn section(id: Str, items: [Text], rest: Str = "") -> Text {
-  "\{\"id\":\"{id}\",\"dishes\":[{items.join(",")}]{rest}}"
-}
-
-fn sections(items: [Text]) -> Text { `{"sections":[` + items.join(",") + "]}" }
-
-const b: Text = section("b", [])
-const c: Text = section("c", [])
 
 // The old menu has dish 1 in section a, and nothing in sections b and c.
 fn merge_sections(app: [Text], kitchen: [Text], unique: Uniqueness = :within_menu) -> Text {

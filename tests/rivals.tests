@@ -3,6 +3,7 @@
 
 import json { Tree }
 import random
+import ./generate { steps }
 import ./model { Call, Mapping }
 
 const list_names = ["sections", "dishes", "options"]
@@ -86,5 +87,3 @@ fn paths(object: Tree, level: Int, depth: Int) -> List<List<Text>> {
 
   found
 }
-
-fn steps(path: [Text]) -> List<Str> { path.map(step => step[..]) }

@@ -1,10 +1,9 @@
 // How an edit spaces the fields that it adds.
 
 import lenses { Plan }
+import ./menus { dishes }
 
 fn spaces(count: Int) -> Text { " ".repeat(count) }
-
-fn dishes(dish: Str) -> Text { `{"dishes":[` + dish + "]}" }
 
 test "forty new fields don't each copy a long run of spaces" {
   names = List.filled_by(40, n => "f{n + 1}")
@@ -14,8 +13,8 @@ test "forty new fields don't each copy a long run of spaces" {
   expect gained.size == 311
 
   id = each(`_"id":1`, `"id"_:1`, `"id":_1`).replace("_", spaces(100_000))
-  (menu, expected) = (dishes("\{{id}}"), dishes("\{{id}{gained}}"))
-  (split, edited) = (lens.forward(menu), dishes(`{"id":1` + gained + "}"))
+  (menu, expected) = (dishes(["\{{id}}"]), dishes(["\{{id}{gained}}"]))
+  (split, edited) = (lens.forward(menu), dishes([`{"id":1` + gained + "}"]))
   expect lens.backward(split, edited).apply(menu) == expected
 
   current = `{"open":true,` + menu[1..]
@@ -27,7 +26,7 @@ fn gain(members: Str, count: Int) -> Text {
   lens = Plan().map("dishes", "id", Plan().show(["id", "baht"])).compile()
   start = `{"dishes":[{` + members.replace("_", spaces(count))
   menu = start + "}]}"
-  result = lens.backward(lens.forward(menu), dishes(`{"id":1,"baht":60}`)).apply(menu)
+  result = lens.backward(lens.forward(menu), dishes([`{"id":1,"baht":60}`])).apply(menu)
   gained = result.strip_prefix(start)?.strip_suffix("}]}") else panic("an old field was respaced")
   gained.replace(spaces(count), "_")
 }
