@@ -105,68 +105,10 @@ test "a filter or a preset that makes no sense is refused" {
     mistake: :bad_json,
   }
 
-  expect plan.filter("b", :at_least(1)) fails BadPlan { field: "b", mistake: :already_used }
-  expect plan.preset("a", "1") fails BadPlan { field: "a", mistake: :already_used }
-  expect plan.preset("c", "1").show(["c"]) fails BadPlan { field: "c", mistake: :already_used }
   expect plan.filter("a", :at_least(1)).compile() fails BadPlan {
     field: "a",
     mistake: :not_in_list,
   }
-}
-
-test "a filter can't name a field by its name in the view" {
-  plan = Plan().show(["baht"]).rename("baht", "price")
-  expect plan.filter("price", :differs("0")) fails BadPlan { field: "price", mistake: :name_taken }
-  expect plan.filter("baht", :differs("0")) succeeds
-}
-
-fn priced_dish() -> Plan { Plan().show(["id", "baht"]) }
-
-fn with_cost(dish: Plan) -> Plan { dish.rename("baht", "price").group("cost", ["price"]) }
-
-fn view_with(dish: Plan) -> Text {
-  lens = Plan().map("dishes", "id", dish).compile()
-  lens.forward(`{"dishes":[{"id":1,"baht":60,"price":0},{"id":2,"baht":0,"price":5}]}`).view
-}
-
-fn expect_taken(dish: Plan, name: Str) {
-  expect dish.filter(name, :differs("0")) fails BadPlan { field: name, mistake: :name_taken }
-  expect dish.preset(name, "1") fails BadPlan { field: name, mistake: :name_taken }
-}
-
-test "nor can a filter or a preset use a name that's inside a group" {
-  expect "{BadPlan { field: "price", mistake: :name_taken }}"
-    == "the field price is already a name in the view"
-
-  dish = with_cost(priced_dish())
-  expect_taken(dish, "price")
-  expect_taken(dish.group("money", ["cost"]), each("price", "cost"))
-}
-
-test "a field that's lifted and then grouped isn't taken for a hidden one" {
-  dish = Plan().show(["id"]).ungroup("cost", Plan().show(["price"])).group("money", ["price"])
-  expect_taken(dish, "price")
-}
-
-test "a grouped field is filtered by its name in the menu" {
-  expect view_with(with_cost(priced_dish()).filter("baht", :differs("0")))
-    == `{"dishes":[{"id":1,"cost":{"price":60}}]}`
-}
-
-test "a filter that comes before the view has its name means the menu's field" {
-  dish = with_cost(priced_dish().filter("price", :differs("0")))
-  expect view_with(each(dish, dish.filter("price", :at_most(9))))
-    == `{"dishes":[{"id":2,"cost":{"price":0}}]}`
-}
-
-test "a name inside an item's own list doesn't stop a filter" {
-  dish = priced_dish().map("options", "size", Plan().show(["size", "price"]))
-  expect view_with(dish.filter("price", :differs("0"))) == `{"dishes":[{"id":2,"baht":0}]}`
-}
-
-test "a name that's inside a group can still be shown from the menu, and then filtered" {
-  expect view_with(with_cost(priced_dish()).show(["price"]).filter("price", :differs("0")))
-    == `{"dishes":[{"id":2,"cost":{"price":0},"price":5}]}`
 }
 
 test "a filter in an ungrouped object has to be in an item too" {

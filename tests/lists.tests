@@ -172,15 +172,6 @@ test "the limit on nesting is for a shown value, and not the lists and groups ar
   }
 }
 
-test "a very long gap between two dishes isn't copied to the others" {
-  lens = Plan().map("dishes", "id", Plan().show(["id"])).compile()
-  gap = "," + " ".repeat(each(255, 256, 1000))
-  padded = `{"dishes":[{"id":1}` + gap + `{"id":2},{"id":3}]}`
-  reversed = `{"dishes":[{"id":3},{"id":2},{"id":1}]}`
-  expect lens.backward(lens.forward(padded), reversed).apply(padded)
-    == if gap.size <= 256 { reversed.replace(",", gap) } else { reversed }
-}
-
 test "a price's exponent can have 18 digits, but not 19" {
   lens = Plan().map("dishes", "id", Plan().show(["id", "name", "baht"])).compile()
   cheap = `{"dishes":[{"id":1,"baht":60}]}`

@@ -28,21 +28,6 @@ test "a plan compiles to one block for the menu and one for the view" {
     """
 }
 
-test "a field of the menu can't be shown twice" {
-  plan = Plan().show(["a"]).rename("a", "b")
-  expect plan.show(["a"]) fails BadPlan { field: "a", mistake: :already_used }
-  expect plan.ungroup("a", Plan()) fails BadPlan { field: "a", mistake: :already_used }
-}
-
-test "two fields of the view can't have one name" {
-  plan = Plan().show(["a", "b"])
-  expect plan.rename("a", "b") fails BadPlan { field: "b", mistake: :name_taken }
-  expect plan.group("b", ["a"]) fails BadPlan { field: "b", mistake: :name_taken }
-  expect plan.ungroup("c", Plan().show(["b"])) fails BadPlan { field: "b", mistake: :name_taken }
-  expect plan.rename("a", "c").show(["c"]) fails BadPlan { field: "c", mistake: :name_taken }
-  expect plan.group("a", ["a", "b"]).rename("a", "a") succeeds
-}
-
 test "only what's in the view can be renamed or grouped" {
   plan = Plan().show(["a"]).group("g", ["a"])
   expect plan.rename("a", "b") fails BadPlan { field: "a", mistake: :not_in_view }

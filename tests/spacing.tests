@@ -1,7 +1,9 @@
-// How an edit spaces the fields that it adds.
+// How an edit spaces the fields and items that it adds or moves, and which gaps it doesn't copy.
 
 import lenses { Plan }
+import ./generate { Maker, plan_for }
 import ./menus { dishes }
+import ./model
 
 fn spaces(count: Int) -> Text { " ".repeat(count) }
 
@@ -58,4 +60,74 @@ test put {
   `{_"a":1, "x":2}`, `{"b":6}`             => `{_"x":2, "b":6}`
   `{_"a":1}`, `{"b":6,"c":7}`              => `{"b":6,"c":7}`
   `{ "a":1,_"b":2}`, `{"c":7}`             => `{ "c":7}`
+}
+
+test "a very long gap between two dishes isn't copied to the others" {
+  lens = Plan().map("dishes", "id", Plan().show(["id"])).compile()
+  gap = "," + " ".repeat(each(255, 256, 1000))
+  padded = `{"dishes":[{"id":1}` + gap + `{"id":2},{"id":3}]}`
+  reversed = `{"dishes":[{"id":3},{"id":2},{"id":1}]}`
+  expect lens.backward(lens.forward(padded), reversed).apply(padded)
+    == if gap.size <= 256 { reversed.replace(",", gap) } else { reversed }
+}
+
+test "an edit doesn't multiply a long run of spaces, wherever the menu has it" {
+  lens = Plan()
+    .map("sections", "id", Plan().show(["id"]).map("dishes", "id", Plan().show(["id", "baht"])))
+    .compile()
+
+  // The run goes at each _ in turn, and a list has one dish or two before the edit.
+  dishes = each(`_{_"id"_:_1_,_"note"_:_0_}_`, `_{"id":1}_,_{_"id"_:_2_}_`)
+  places = (
+    `_{_"sections"_:_[_{_"id":1,"dishes":_[` + dishes + `]_}_,_{"id":2,"dishes":[_]}_]_}_`
+  ).split('_').list()
+
+  ids = List.filled_by(50, n => 50 - n)
+  many_dishes = ids.map(id => "\{\"id\":{id},\"baht\":5}").join(",")
+  edited = `{"sections":[`
+    + each(
+      `{"id":1,"dishes":[` + many_dishes + "]}",
+      `{"id":2,"dishes":[` + many_dishes + "]}",
+      ids.map(id => "\{\"id\":{id},\"dishes\":[\{\"id\":{id}}]}").join(","),
+    )
+    + "]}"
+
+  for at in 1..places.size {
+    menu = places[..at].join("") + " ".repeat(10_000) + places[at..].join("")
+    result = lens.backward(lens.forward(menu), edited).apply(menu)
+    expect result.size <= menu.size + edited.size
+  }
+}
+
+test "nor does any edit or merge copy one, under any lens" (seed: u64) {
+  set_time_limit(120s)
+
+  var maker = Maker(seed)
+  calls = maker.varied_calls(seed, 2)
+  lens = plan_for(calls).compile()
+  full = maker.menu(calls)
+  (view, other) = (model.get(calls, full), model.get(calls, maker.menu(calls)))
+  sparse = model.put(calls, full, maker.thinned(view)) else full
+  menu = maker.padded(sparse, numbered_run)
+  split = lens.forward(menu)
+
+  // The kitchen lays its menu out anew, so a merge has other runs to copy.
+  current = maker.padded(sparse, numbered_run)
+  for edited in [view, maker.thinned(view), maker.rearranged(view), maker.edited(view, other)] {
+    patch = lens.backward(split, edited.json()) catch _ { continue }
+    expect_no_run_twice(patch.apply(menu))
+    expect_no_run_twice(lens.merge(split, edited.json(), current).apply(current))
+  }
+}
+
+const long_run = "\r" + " ".repeat(256)
+
+// Each run ends with its own number, in tabs and newlines.
+fn numbered_run(number: Int) -> Text {
+  long_run + number.to_radix(2, 1).replace("0", "\t").replace("1", "\n") + "\r"
+}
+
+fn expect_no_run_twice(menu: Str) {
+  numbers = menu.split_text(long_run)[1..].map(rest => copy rest.cut('\r').0)
+  expect Set.of(numbers).size == numbers.size
 }
