@@ -100,7 +100,7 @@ test "an edit has the plain version's result or refusal" (seed: u64) {
   }
 }
 
-test "so has one that moves items between several maps, or changes their keys' quotes" (seed: u64) {
+test "a move between maps, or a change of quotes, gets the plain version's answer" (seed: u64) {
   var meals = Meals(seed), maker = Maker(seed)
   lens = plan_for(meals.calls()).compile()
   menu = maker.requoted(meals.menu(), 0.5).json()
@@ -113,7 +113,7 @@ test "so has one that moves items between several maps, or changes their keys' q
   }
 }
 
-test "and one that adds fields beside gaps of about 256 bytes" (seed: u64) {
+test "adding fields beside gaps of about 256 bytes gets the plain version's answer" (seed: u64) {
   set_time_limit(120s)
 
   var maker = Maker(seed)
@@ -297,7 +297,7 @@ test "a long, regular list follows the models, whole or in parts" (seed: u64) {
   _ = expect_right_long_list(seed, 20 + Int(seed % 101), long_list_size_for(seed))
 }
 
-test "so does one that's long enough for several cores at the real limit" {
+test "a list that's long enough for several cores at the real limit follows the models" {
   set_time_limit(120s)
 
   // An odd seed's items have lists of their own.

@@ -28,7 +28,7 @@ test "short values are scanned as the plain scanner does it" {
   }
 }
 
-test "so are values of every length" {
+test "values of every length are scanned as the plain scanner does it" {
   for size in 0..reach + 2 {
     for ending in ["", `\u0e1C`, `\u0e1g`, `\u0e`, `\n`, "\t", `\"`, `\\u0e1c`] {
       expect_same_scan(`"` + "a".repeat(size) + ending + `"` + margin)

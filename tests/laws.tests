@@ -86,7 +86,7 @@ test "a move or a change of quotes is only refused if the model refuses it" (see
   }
 }
 
-test "so is a change of quotes under any lens" (seed: u64) {
+test "under any lens, a change of quotes is only refused if the model refuses it" (seed: u64) {
   set_time_limit(120s)
 
   var maker = Maker(seed)

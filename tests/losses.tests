@@ -35,7 +35,7 @@ test "a dish with a note can't move to another map's list" {
   expect put([two], [three, each(one, `{"id":1,"baht":70}`)]) == "/dinner/1/id"
 }
 
-test "a dish with nothing hidden can" {
+test "a dish with nothing hidden can move to another map's list" {
   expect put([one], [three, two]) == meals_of([noted_one], [noted_three, two])
 }
 

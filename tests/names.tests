@@ -48,7 +48,7 @@ fn expect_taken(dish: Plan, name: Str) {
   expect dish.preset(name, "1") fails BadPlan { field: name, mistake: :name_taken }
 }
 
-test "nor can a filter or a preset use a name that's inside a group" {
+test "a filter or a preset can't use a name that's inside one of the view's groups" {
   expect "{BadPlan { field: "price", mistake: :name_taken }}"
     == "the field price is already a name in the view"
 

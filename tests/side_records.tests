@@ -73,7 +73,7 @@ test "a side record with a right checksum and a wrong byte gives the menu or is 
   }
 }
 
-test "so does one with several wrong bytes, or the wrong view" (seed: u64) {
+test "a forged record with wrong bytes or the wrong view gives the menu or fails" (seed: u64) {
   var rng = random.new(seed)
   lens = menu_lens()
   split = lens.forward(menu)

@@ -99,7 +99,7 @@ test "an edit doesn't multiply a long run of spaces, wherever the menu has it" {
   }
 }
 
-test "nor does any edit or merge copy one, under any lens" (seed: u64) {
+test "no edit or merge copies a long run of spaces, under any lens" (seed: u64) {
   set_time_limit(120s)
 
   var maker = Maker(seed)
