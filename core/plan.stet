@@ -63,7 +63,7 @@ spec fn Plan.view_has(self, name: Str) -> Bool {
 }
 
 // Whether the plan shows, filters or presets this field at the top of the menu's object.
-spec fn Plan.names(self, name: Str) -> Bool {
+spec fn Plan.uses_in_menu(self, name: Str) -> Bool {
   any field in @fields {
     field.in_menu is [only] and only == name and field.items is none
   }
@@ -87,8 +87,8 @@ pub fn Plan.show(take self, names: [Str]) -> Plan fails BadPlan {
 
   for name in names {
     position = @value_field(name)
-    @fields[position].expect_unset()
-    @expect_free(name)
+    @fields[position].expect_not_shown_or_preset()
+    @expect_free_in_view(name)
 
     // The view's fields are in the order that they were shown, even if a filter named one earlier.
     field = @fields.remove(position)
@@ -102,8 +102,8 @@ pub fn Plan.show(take self, names: [Str]) -> Plan fails BadPlan {
 pub fn Plan.rename(take self, name: Str, new_name: Str) -> Plan fails BadPlan {
   claim if succeeds { result.shows_same_as(old self) }
 
-  @expect_shown(name)
-  if new_name != name { @expect_free(new_name) }
+  @expect_in_view(name)
+  if new_name != name { @expect_free_in_view(new_name) }
   for edit field in @fields {
     if field.is_under(name) { field.in_view[0] = new_name }
   }
@@ -116,8 +116,8 @@ pub fn Plan.group(take self, name: Str, members: [Str]) -> Plan fails BadPlan {
   claim if succeeds { result.shows_same_as(old self) }
 
   if members.is_empty() { fail BadPlan { field: name, mistake: :empty_group } }
-  for member in members { @expect_shown(member) }
-  if not members.has(name) { @expect_free(name) }
+  for member in members { @expect_in_view(member) }
+  if not members.has(name) { @expect_free_in_view(name) }
   for edit field in @fields {
     if members.any(member => field.is_under(member)) { field.in_view.insert(0, name) }
   }
@@ -135,9 +135,9 @@ pub fn Plan.ungroup(take self, name: Str, inner: Plan) -> Plan fails BadPlan {
     }
   }
 
-  @expect_unused(name)
+  @expect_unused_in_menu(name)
   for field in inner.fields {
-    if field.in_view.first() is some(first) { @expect_free(first) }
+    if field.in_view.first() is some(first) { @expect_free_in_view(first) }
   }
 
   for field in inner.fields {
@@ -171,8 +171,8 @@ pub fn Plan.map(
     }
   }
 
-  @expect_unused(name)
-  @expect_free(name)
+  @expect_unused_in_menu(name)
+  @expect_free_in_view(name)
   if not item.fields.any(field => field.in_view == [key] and field.items is none) {
     fail BadPlan { field: key, mistake: :not_a_key }
   }
@@ -183,28 +183,31 @@ pub fn Plan.map(
 }
 
 // For the plan of a list's items: hides each item whose field `name` doesn't pass the test. That's
-// the menu's name for the field, which may be shown or hidden.
+// the menu's name for the field, which may be shown or hidden. So it fails if the view has that
+// name so far, even inside a group, unless the plan already shows, filters or presets the menu's
+// field of that name.
 pub fn Plan.filter(take self, name: Str, test: Test) -> Plan fails BadPlan {
   claim if succeeds { result.shows_same_as(old self) }
-  claim if (old self).view_has(name) and not (old self).names(name) { fails }
+  claim if (old self).view_has(name) and not (old self).uses_in_menu(name) { fails }
 
   if test is :equals(value) | :differs(value) { expect_json(name, value) }
-  @expect_menu_name(name)
+  @expect_not_only_in_view(name)
   position = @value_field(name)
   @fields[position].tests.push(test)
   self
 }
 
 // For the plan of a list's items: gives each item that an edit adds this hidden field, whose value
-// is JSON. A shown field can't have one, since the next view would differ from the edit.
+// is JSON. A shown field can't have one, since the next view would differ from the edit. As with
+// `filter`, `name` is the menu's, and one that only the view has is refused, even inside a group.
 pub fn Plan.preset(take self, name: Str, value: Str) -> Plan fails BadPlan {
   claim if succeeds { result.shows_same_as(old self) }
-  claim if (old self).view_has(name) and not (old self).names(name) { fails }
+  claim if (old self).view_has(name) and not (old self).uses_in_menu(name) { fails }
 
   expect_json(name, value)
-  @expect_menu_name(name)
+  @expect_not_only_in_view(name)
   position = @value_field(name)
-  @fields[position].expect_unset()
+  @fields[position].expect_not_shown_or_preset()
   @fields[position].preset = value
   self
 }
@@ -235,45 +238,50 @@ fn Plan.value_field(edit self, name: Str) -> Int {
   known = @fields.find_where(field => field.in_menu == [name] and field.items is none)
   if known is some(position) { return position }
 
-  @expect_unused(name)
+  @expect_unused_in_menu(name)
   @fields.push(Field { in_menu: [name] })
   @fields.size - 1
 }
 
 internal fn Field.is_shown(self) -> Bool { not @in_view.is_empty() }
 
-fn Field.expect_unset(self) {
+fn Field.is_under(self, view_name: Str) -> Bool { @in_view.first() == view_name }
+
+// Whether the plan does anything with the menu's member of this name, or with a field inside it.
+fn Plan.reaches_in_menu(self, menu_name: Str) -> Bool {
+  @fields.any(field => field.in_menu[0] == menu_name)
+}
+
+// The next two checks are about the menu. A field of it can't be shown twice, since an edit could
+// make the two disagree.
+fn Plan.expect_unused_in_menu(self, menu_name: Str) {
+  if @reaches_in_menu(menu_name) { fail BadPlan { field: menu_name, mistake: :already_used } }
+}
+
+fn Field.expect_not_shown_or_preset(self) {
   if @is_shown() or @preset is not none {
     fail BadPlan { field: @in_menu[0], mistake: :already_used }
   }
 }
 
-fn Field.is_under(self, view_name: Str) -> Bool { @in_view.first() == view_name }
-
-// A field of the menu can't be shown twice, since an edit could make the two disagree.
-fn Plan.expect_unused(self, menu_name: Str) {
-  if @fields.any(field => field.in_menu[0] == menu_name) {
-    fail BadPlan { field: menu_name, mistake: :already_used }
-  }
-}
-
-// A filter or a preset that was given a view's name by mistake would be for a field that no item
-// has. A name that the plan already uses for a field of the menu still means that field.
-fn Plan.expect_menu_name(self, name: Str) {
-  if @fields.any(field => field.in_menu[0] == name) { return }
-  if @fields.any(field => field.in_view.has(name)) {
-    fail BadPlan { field: name, mistake: :name_taken }
-  }
-}
-
-fn Plan.expect_free(self, view_name: Str) {
+// The next two are about the top of the view, so they don't see inside its groups.
+fn Plan.expect_free_in_view(self, view_name: Str) {
   if @fields.any(field => field.is_under(view_name)) {
     fail BadPlan { field: view_name, mistake: :name_taken }
   }
 }
 
-fn Plan.expect_shown(self, view_name: Str) {
+fn Plan.expect_in_view(self, view_name: Str) {
   if not @fields.any(field => field.is_under(view_name)) {
     fail BadPlan { field: view_name, mistake: :not_in_view }
+  }
+}
+
+// This one is about both, and does see inside groups. A filter or a preset that was given a view's
+// name by mistake would be for a field that no item has. A name that the plan already uses for a
+// field of the menu still means that field.
+fn Plan.expect_not_only_in_view(self, name: Str) {
+  if not @reaches_in_menu(name) and @fields.any(field => field.in_view.has(name)) {
+    fail BadPlan { field: name, mistake: :name_taken }
   }
 }
