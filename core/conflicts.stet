@@ -1,9 +1,9 @@
 // Finds all the places where the app's changes and the kitchen's can't both be kept.
 
 import ./bytecode { Instruction }
-import ./merge { Versions, are_equal }
 import ./order
 import ./outline { Id, Outline }
+import ./three_way { ThreeWay, are_equal }
 import ./touches
 
 // A conflict only has what views show, so it can be sent to the app.
@@ -27,30 +27,28 @@ pub Conflict is Shown {
   fn text(self) -> Text { "{@path} {@kind.message}" }
 }
 
-internal fn find(versions: Versions) -> List<Conflict> {
+internal fn find(texts: ThreeWay) -> List<Conflict> {
   claim if result.is_empty() {
-    every id in 0..versions.count { suits_both_sides(versions, id) }
+    every id in 0..texts.count { suits_both_sides(texts, id) }
   }
 
-  claim every conflict in result { is_from(versions.kitchen, conflict.kitchen_version) }
+  claim every conflict in result { is_from(texts.kitchen, conflict.kitchen_version) }
 
   var found = List<Conflict>()
-  for id in 0..versions.count {
-    if of_item(versions, id) is some(kind) {
-      path = if kind == :deleted { versions.before.path(id) } else { versions.app.path(id) }
-      found.push(Conflict { path, kind, kitchen_version: versions.kitchen.item_view(id) })
+  for id in 0..texts.count {
+    if of_item(texts, id) is some(kind) {
+      path = if kind == :deleted { texts.before.path(id) } else { texts.app.path(id) }
+      found.push(Conflict { path, kind, kitchen_version: texts.kitchen.item_view(id) })
     }
 
-    if not (versions.app.shows(id) and versions.kitchen.shows(id) and versions.before.shows(id)) {
-      continue
-    }
+    if not (texts.app.shows(id) and texts.kitchen.shows(id) and texts.before.shows(id)) { continue }
 
-    for member in versions.app.view_code(id) {
-      if is_clash(versions, id, member) {
+    for member in texts.app.view_code(id) {
+      if is_clash(texts, id, member) {
         found.push(Conflict {
-          path: versions.app.member_path(id, member),
+          path: texts.app.member_path(id, member),
           kind: :clash,
-          kitchen_version: versions.kitchen.member_view(id, member),
+          kitchen_version: texts.kitchen.member_view(id, member),
         })
       }
     }
@@ -61,12 +59,12 @@ internal fn find(versions: Versions) -> List<Conflict> {
 
 // Whether an item that either side added, moved or deleted ends up as that side has it, and one
 // that the kitchen hides is neither put in the view nor deleted.
-spec fn suits_both_sides(versions: Versions, id: Id) -> Bool {
-  (every place in [versions.app.place(id), versions.kitchen.place(id)] {
-    place == versions.before.place(id) or place == versions.place(id)
+spec fn suits_both_sides(texts: ThreeWay, id: Id) -> Bool {
+  (every place in [texts.app.place(id), texts.kitchen.place(id)] {
+    place == texts.before.place(id) or place == texts.place(id)
   })
-    and if versions.kitchen.find(id)?.is_hidden == true {
-      versions.place(id) is none and versions.app.shows(id) == versions.before.shows(id)
+    and if texts.kitchen.find(id)?.is_hidden == true {
+      texts.place(id) is none and texts.app.shows(id) == texts.before.shows(id)
     }
 }
 
@@ -81,34 +79,34 @@ spec fn is_from(side: Outline, version: Text?) -> Bool {
 }
 
 // Returns the conflict that has the item's own path.
-fn of_item(versions: Versions, id: Id) -> ConflictKind? {
-  claim if result is none { suits_both_sides(versions, id) }
+fn of_item(texts: ThreeWay, id: Id) -> ConflictKind? {
+  claim if result is none { suits_both_sides(texts, id) }
 
-  Versions { before, app, kitchen, .. } = versions
+  ThreeWay { before, app, kitchen, .. } = texts
   is_in_menu = kitchen.find(id) is not none
   match (before.place(id), app.place(id), kitchen.place(id)) {
     (some(from), some(a), some(b)) if a != from and b != from and a != b => :clash
-    (some(_), some(_), none) if touches.by_app(versions, id) => :gone
-    (some(_), none, some(_)) if touches.by_kitchen(versions, id) => :deleted
+    (some(_), some(_), none) if touches.by_app(texts, id) => :gone
+    (some(_), none, some(_)) if touches.by_kitchen(texts, id) => :deleted
     (some(_), none, none) if is_in_menu => :deleted
-    (none, some(_), _) if is_in_menu and not is_same_addition(versions, id) => :taken
+    (none, some(_), _) if is_in_menu and not is_same_addition(texts, id) => :taken
     else => none
   }
 }
 
-fn is_same_addition(versions: Versions, id: Id) -> Bool {
-  Versions { app, kitchen, .. } = versions
+fn is_same_addition(texts: ThreeWay, id: Id) -> Bool {
+  ThreeWay { app, kitchen, .. } = texts
   app.place(id) == kitchen.place(id) and app.view_code(id).all(member => {
     member.opcode != :value
       or are_equal(app.field(id, member.register), kitchen.field(id, member.register))
   })
 }
 
-fn is_clash(versions: Versions, id: Id, member: Instruction) -> Bool {
-  Versions { before, app, kitchen, .. } = versions
+fn is_clash(texts: ThreeWay, id: Id, member: Instruction) -> Bool {
+  ThreeWay { before, app, kitchen, .. } = texts
   match member.opcode {
-    :value => versions.value(id, member.register) is none
-    :list if versions.has_list(id, member.register) => versions.leader(id, member.operand) is none
+    :value => texts.value(id, member.register) is none
+    :list if texts.has_list(id, member.register) => texts.leader(id, member.operand) is none
     :list =>
       adds_to(app, before, id, member.operand) or adds_to(kitchen, before, id, member.operand)
     else => false

@@ -7,7 +7,7 @@ import ./changes
 import ./checksum
 import ./conflicts { Conflict }
 import ./forward
-import ./merge { Versions }
+import ./merge
 import ./patch { Patch }
 import ./pointer
 import ./rebuild
@@ -15,6 +15,7 @@ import ./refusal { Refusal }
 import ./restore
 import ./rows { Rows }
 import ./side { Side }
+import ./three_way { ThreeWay }
 
 pub type Lens { program: Program, checksum: u64 }
 
@@ -87,14 +88,17 @@ pub fn Lens.merge(self, split: Split, edited: Str, menu: Str) -> Patch fails Mer
 fn Lens.merged_view(self, split: Split, edited: Str, menu: Str) -> Text fails MergeFailure {
   claim if succeeds { conflicts.find returned [] }
 
-  old_menu = @restore(split.view, split.side_record()) catch _ {
-    panic("the record is the split's own")
-  }
-
-  versions = Versions(@program, old_menu, edited, menu)
-  found = conflicts.find(versions)
+  old_menu = @menu_of(split)
+  texts = ThreeWay(@program, old_menu, edited, menu)
+  found = conflicts.find(texts)
   if not found.is_empty() { fail :conflicts(found) }
-  versions.view()
+  merge.view(texts)
+}
+
+// A merge has to see what was hidden in the old menu too, but a split doesn't keep that menu's
+// text. `restore` is the only code that puts it together again, and it reads a saved record.
+fn Lens.menu_of(self, split: Split) -> Text {
+  @restore(split.view, split.side_record()) catch _ { panic("the record is the split's own") }
 }
 
 // Whether this lens made the split, or one with the same bytecode did.

@@ -3,7 +3,7 @@ import ./plan { Plan }
 
 fn merged_view(plan: Plan, old_menu: Str, edited: Str, menu: Str) -> Text {
   program = compiler.compile(plan)
-  Versions(program, old_menu, edited, menu).view()
+  view(ThreeWay(program, old_menu, edited, menu))
 }
 
 test "each field has the value of the side that changed it, and being missing is a value" {

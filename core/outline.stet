@@ -1,4 +1,4 @@
-// Lists the objects of a menu or an edited view, so that a merge can compare versions of each one.
+// Lists the objects of a menu or an edited view, so that a merge can compare each across texts.
 // Unlike the side record's rows, it has the items that are inside a hidden item.
 
 import ./bytecode { Instruction, Program, Routine }

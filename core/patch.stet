@@ -1,5 +1,6 @@
-// The result of running backward: new text for the branches that changed, and references to the
-// original menu for all the rest.
+// The result of `backward` or `merge`: new text for the branches that changed, and references to
+// the original menu for all the rest. For `backward`, the *original* is the menu that was split,
+// and for `merge` it's the current one that the call was given.
 
 import parallel
 import ./checksum
@@ -25,7 +26,8 @@ pub type Patch {
 // A span of the original menu, or of the patch's new text.
 data Piece { is_new: Bool, span: Span }
 
-// The menu has changed since its view was made, so the patch would undo or garble that change.
+// The menu has changed since the patch's `forward` or `merge` was given it, so the patch would undo
+// or garble that change.
 pub data StaleMenu {}
 
 pub StaleMenu is Shown {
@@ -78,10 +80,11 @@ inline fn Patch.add_piece(edit self, piece: Piece) {
 
 internal fn Patch.count_as_rebuilt(edit self, size: Int) { @kept_in_changes += size }
 
-// How many bytes of the new menu had to be rebuilt. It's 0 if the view wasn't edited.
+// How many bytes of the new menu had to be rebuilt. It's 0 if the patch changes nothing.
 pub fn Patch.rebuilt_size(self) -> Int { @new_text.size + @kept_in_changes }
 
-// Returns the edited menu, given the original.
+// Returns the new menu. A patch from `backward` takes the menu that was split, and one from `merge`
+// takes the current menu that it was made for.
 pub fn Patch.apply(self, menu: Str) -> Text fails StaleMenu {
   claim fails == (menu.size != @menu_size or checksum.of(menu) != @menu_checksum)
   claim if succeeds { result.bytes == @output(menu) }

@@ -1,20 +1,20 @@
 // Says whether one side of a merge touched an item, so that the other can't delete or hide it.
 
-import ./merge { Versions, are_equal }
 import ./order
 import ./outline { Id, Outline }
+import ./three_way { ThreeWay, are_equal }
 import ./values
 
 // In both of these, the old view and that side's have to show the item.
-internal fn by_app(versions: Versions, id: Id) -> Bool { is_touched(versions, versions.app, id) }
+internal fn by_app(texts: ThreeWay, id: Id) -> Bool { is_touched(texts, texts.app, id) }
 
-internal fn by_kitchen(versions: Versions, id: Id) -> Bool {
-  is_touched(versions, versions.kitchen, id) or not has_same_hidden_fields(versions, id)
+internal fn by_kitchen(texts: ThreeWay, id: Id) -> Bool {
+  is_touched(texts, texts.kitchen, id) or not has_same_hidden_fields(texts, id)
 }
 
 // A new position in the same list doesn't count, and nor does editing or taking out an inner item.
-fn is_touched(versions: Versions, side: Outline, id: Id) -> Bool {
-  before = versions.before
+fn is_touched(texts: ThreeWay, side: Outline, id: Id) -> Bool {
+  before = texts.before
   side.place(id) != before.place(id) or before.view_code(id).any(instruction => {
     (register, routine) = (instruction.register, instruction.operand)
     match instruction.opcode {
@@ -26,8 +26,8 @@ fn is_touched(versions: Versions, side: Outline, id: Id) -> Bool {
   })
 }
 
-fn has_same_hidden_fields(versions: Versions, id: Id) -> Bool {
-  (before, after) = (versions.before.hidden_fields(id), versions.kitchen.hidden_fields(id))
+fn has_same_hidden_fields(texts: ThreeWay, id: Id) -> Bool {
+  (before, after) = (texts.before.hidden_fields(id), texts.kitchen.hidden_fields(id))
   if before.size != after.size { return false }
 
   for at, field in before {

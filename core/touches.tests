@@ -20,7 +20,7 @@ fn is_touch(part: Str, replacement: Str) -> Bool {
   before = `{"dishes":[` + dish + `,{"id":2}]}`
   after = `{"dishes":[{"id":2},` + dish.replace(part, replacement) + "]}"
   expect dish.contains(part)
-  by_kitchen(Versions(program, before, `{}`, after), 1)
+  by_kitchen(ThreeWay(program, before, `{}`, after), 1)
 }
 
 test "changing, adding or removing a field is a touch, even if it's hidden" {
