@@ -8,6 +8,7 @@ import ./patch { Patch }
 import ./quick_backward { Replacement, Revision }
 import ./rows { Row, Rows }
 import ./side { Side }
+import ./spacing { Spacing }
 import ./syntax { Cursor }
 import ./span { Span, absent }
 
@@ -24,18 +25,15 @@ type Machine {
 // `rest` is the part of its record that hasn't been read.
 type Frame { rest: Span, is_placed: List<Bool> }
 
-// How an object's shape spaces its members, so that new ones can be spaced in the same way.
-type Spacing {
-  first_gap: Span = absent,
-  later_gap: Span = absent,
-  colon: Span = absent,
-  is_started: Bool = false,
-}
+// What's left to do in an object once its old members are written. `closing` is the span of its
+// shape from the last one's value to the brace.
+type Ending { spacing: Spacing, is_empty: Bool, closing: Span }
 
 // A list that's being rebuilt.
 type ListFrame {
   // The row of the old list's first item.
   first: Int?,
+  spacing: Spacing,
   // For each row from `first` on, whether the edited list still has it.
   is_staying: List<Bool> = [],
   // The row of the item that was written last.
@@ -45,10 +43,9 @@ type ListFrame {
 
 const empty_object = `{}`
 
-// This is far more than any indentation. A longer gap would let a small menu grow huge.
-const max_copied_gap = 256
-
-const gap_marks = ascii_set(",:")
+// A new member isn't in its object's shape. A null there also stands for a member that's missing,
+// so a new one is built as if it replaced a null, and its list or object starts out empty.
+const missing_member = "null"
 
 internal fn run(program: Program, side: Side, changes: Changes, edited: [u8]) -> Patch {
   // However the view was spelled, if nothing has changed then neither does the menu.
@@ -100,50 +97,79 @@ fn Machine.build_block(
   require shape.first() == '{'
   claim result > 0
 
-  var cursor = Cursor.inside(shape, 0), spacing = Spacing {}, previous_end = 1
   @patch.write("\{")
+  ending = @build_old_members(block, shape, change, edit frame)
+  @build_new_members(block, ending, change, edit frame)
+  @patch.write(ending.closing.of(shape))
+  ending.closing.end
+}
+
+// Writes each of the shape's members that the edit hasn't removed, with its own gaps.
+fn Machine.build_old_members(
+  edit self,
+  block: Int,
+  shape: [u8],
+  change: Change,
+  edit frame: Frame,
+) -> Ending {
+  from shape
+  require shape.first() == '{'
+  claim result.closing.end > 0
+
+  var cursor = Cursor.inside(shape, 0), spacing = Spacing {}, is_empty = true, previous_end = 1
   while cursor.next(shape) catch _ { panic("a shape is valid JSON") } {
     decreases max(shape.size - cursor.at + 1, 0)
 
-    gap = Span { start: previous_end, end: cursor.name.start }
-    if cursor.count == 1 { spacing.first_gap = gap } else { spacing.later_gap = gap }
-    spacing.colon = Span { start: cursor.name.end, end: cursor.at }
-
-    match @program.find_shown(block, cursor.name.of(shape)) {
-      some(address) if @is_removed(address, change) and shape[cursor.at] != 'n' => {
-        cursor.at += placeholder_size(shape[cursor.at..])
-      }
-      some(address) => {
-        @start_member(cursor.name.of(shape), shape, edit spacing)
-        cursor.at += @build_value(address, shape[cursor.at..], change, edit frame)
-      }
-      none => {
-        @start_member(cursor.name.of(shape), shape, edit spacing)
-        records = @rows.records(change.row else panic("a new item's shape has no members"))
-        value = records.next_hidden(edit frame.rest) else panic("a record has its shape's values")
-        @patch.write(value.of(records.bytes))
-        cursor.at += 1
+    spacing.learn(shape, previous_end, cursor)
+    (name, value) = (cursor.name.of(shape), shape[cursor.at..])
+    shown = @program.find_shown(block, name)
+    if shown is some(address) and @is_removed(address, change) and value[0] != 'n' {
+      cursor.at += placeholder_size(value)
+    } else {
+      spacing.write_name(name, is_empty, edit @patch)
+      is_empty = false
+      cursor.at += match shown {
+        some(address) => @build_value(address, value, change, edit frame)
+        none => @copy_hidden_value(change, edit frame)
       }
     }
 
     previous_end = cursor.at
   }
 
-  // The members that are new go at the end.
-  spacing.drop_long_gaps(shape)
-  var address = block
+  Ending { spacing, is_empty, closing: Span { start: previous_end, end: cursor.at } }
+}
+
+// Writes the record's next hidden value, and returns the size of its 0 in the shape.
+fn Machine.copy_hidden_value(edit self, change: Change, edit frame: Frame) -> Int {
+  claim result > 0
+
+  records = @rows.records(change.row else panic("a new item's shape has no members"))
+  value = records.next_hidden(edit frame.rest) else panic("a record has its shape's values")
+  @patch.write(value.of(records.bytes))
+  "0".size
+}
+
+// Writes the members that the shape lacks, which go at the end.
+fn Machine.build_new_members(
+  edit self,
+  block: Int,
+  ending: Ending,
+  change: Change,
+  edit frame: Frame,
+) {
+  spacing = ending.spacing.for_copies()
+  var address = block, is_empty = ending.is_empty
   while @program.code[address].opcode != :end {
     instruction = @program.code[address]
     if not frame.is_placed[instruction.register] and @has_content(address, change) {
-      @start_member(@program.names[instruction.name].quoted, shape, edit spacing)
-      _ = @build_value(address, "null", change, edit frame)
+      spacing.write_name(@program.names[instruction.name].quoted, is_empty, edit @patch)
+      is_empty = false
+      _ = @build_value(address, missing_member, change, edit frame)
     }
 
     address = @program.after(address)
   }
-
-  @patch.write(shape[previous_end..cursor.at])
-  cursor.at
 }
 
 // A value in a shape is an object, or else one of these.
@@ -166,33 +192,6 @@ fn Machine.has_content(self, address: Int, change: Change) -> Bool {
     instruction.opcode is :value | :list | :preset
       and change.slots[instruction.register] is not :empty
   })
-}
-
-fn Spacing.drop_long_gaps(edit self, shape: [u8]) {
-  @first_gap = gap_to_copy(@first_gap, shape)
-  @later_gap = gap_to_copy(@later_gap, shape)
-  @colon = gap_to_copy(@colon, shape)
-}
-
-// A long gap becomes just its comma or colon, if it has one.
-fn gap_to_copy(gap: Span, shape: [u8]) -> Span {
-  if gap.size() <= max_copied_gap { return gap }
-
-  mark = gap.of(shape).find_in(gap_marks) else return absent
-  Span { start: mark, end: mark + 1 }.moved(gap.start)
-}
-
-fn Machine.start_member(edit self, name: [u8], shape: [u8], edit spacing: Spacing) {
-  if spacing.is_started and spacing.later_gap != absent {
-    @patch.write(spacing.later_gap.of(shape))
-  } else {
-    if spacing.is_started { @patch.write(",") }
-    @patch.write(spacing.first_gap.of(shape))
-  }
-
-  @patch.write(name)
-  @patch.write(if spacing.colon == absent { ":".bytes } else { spacing.colon.of(shape) })
-  spacing.is_started = true
 }
 
 // Writes a member's value in place of the one at the start of `shape`, and returns that one's size.
@@ -241,7 +240,7 @@ fn Machine.build_items(edit self, routine: Int, parent: Int?, entries: [Entry]) 
   }
 
   first = if parent is some(row) { @rows.first_item(row, routine) } else { none }
-  var list = ListFrame { first }
+  var list = ListFrame { first, spacing: Spacing.of_list(@rows, first) }
   if first is some(start) and parent is some(owner) {
     list.is_staying.grow_by(@rows.all[owner].items.end - start, false)
     for done, entry in entries {
@@ -369,8 +368,11 @@ fn Machine.build_item(edit self, entry: Entry, edit list: ListFrame) {
   row = entry.row()
   if list.previous is some(before) and row is some(after) and @rows.next_item(before) == after {
     @patch.keep(Span { start: @rows.all[before].menu.end, end: @rows.all[after].menu.start })
+  } else if list.is_started {
+    list.spacing.for_copies().write_gap(false, edit @patch)
   } else {
-    @write_new_gap(list)
+    // The old list's first gap stays where it was, so it isn't a copy.
+    list.spacing.write_gap(true, edit @patch)
   }
 
   match entry {
@@ -430,22 +432,4 @@ spec fn spliced(menu: [u8], span: Span, replacements: [Replacement], edited: [u8
   )
     + last.edited.within(edited)
     + Span { start: last.menu.end, end: span.end }.within(menu)
-}
-
-// Spaces an item as the old list spaced its own.
-fn Machine.write_new_gap(edit self, list: ListFrame) {
-  first = list.first else {
-    if list.is_started { @patch.write(",") }
-    return
-  }
-
-  if not list.is_started { return @patch.write(@rows.gap(first)) }
-
-  second = @rows.next_item(first)
-  gap = @rows.gap(second else first)
-  if gap.size > max_copied_gap { return @patch.write(",") }
-
-  // Only the first item's gap has no comma.
-  if second is none { @patch.write(",") }
-  @patch.write(gap)
 }
