@@ -56,6 +56,17 @@ pub data Routine {
   list_register: Int,
 }
 
+// Which of a routine's two blocks a text follows.
+pub type Document = menu | view
+
+// Returns the address of one of the two blocks.
+pub inline fn Routine.block(self, document: Document) -> Int {
+  match document {
+    :menu => @menu
+    :view => @view
+  }
+}
+
 pub data ItemKey { register: Int, uniqueness: Uniqueness }
 
 // Where two items can't have the same key.

@@ -5,7 +5,7 @@
 // comparison recognizes it. Steps form a tree, in which the path to a step is all of the object so
 // far. So a known step can't repeat a name, and an object's last step stands for its whole shape.
 
-import ./bytecode { Program }
+import ./bytecode { Document, Program }
 import ./refusal { Fault }
 import ./span { Span, absent }
 import ./syntax { Cursor }
@@ -49,9 +49,6 @@ pub data Step {
 // A member that the bytecode names, linked to the one before it in its object. Mark 0 ends a chain.
 data Mark { register: u32, is_null: Bool, previous: u32 }
 
-// Which of a routine's blocks the document is matched against.
-pub type Document = menu | view
-
 pub type Layouts {
   document: Document,
   pub readonly steps: List<Step>,
@@ -84,19 +81,12 @@ pub fn Layouts.new(program: Program, document: Document) -> Layouts {
   layouts.texts.reserve(256 * program.routines.size)
   layouts.marks.reserve(16 * program.routines.size)
   for number in 0..program.routines.size {
-    block = layouts.outer_block(program, number)
+    block = program.routines[number].block(document)
     layouts.steps.grow_by(3, Step { kind: :root, routine: u32(number), block: u32(block) })
   }
 
   layouts.marks.push(Mark { register: 0, is_null: false, previous: 0 })
   layouts
-}
-
-fn Layouts.outer_block(self, program: Program, routine: Int) -> Int {
-  match @document {
-    :menu => program.routines[routine].menu
-    :view => program.routines[routine].view
-  }
 }
 
 pub fn Layouts.text_of(self, step: StepId) -> [u8] { @steps[step].text.of(@texts) }
@@ -174,7 +164,7 @@ pub fn Layouts.next(edit self, program: Program, from: StepId, text: [u8], at: I
 
     if cursor.next(text) {
       @read_member(program, text, edit cursor, edit step)
-    } else if step.block == @outer_block(program, step.routine) {
+    } else if step.block == program.routines[step.routine].block(@document) {
       break
     } else {
       // An inner object has ended. Its instruction comes just before its block.

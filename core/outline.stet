@@ -1,7 +1,7 @@
 // Lists the objects of a menu or an edited view, so that a merge can compare each across texts.
 // Unlike the side record's rows, it has the items that are inside a hidden item.
 
-import ./bytecode { Instruction, Program, Routine }
+import ./bytecode { Document, Instruction, Program, Routine }
 import ./pointer
 import ./span { Span, absent }
 import ./syntax { Cursor }
@@ -24,9 +24,6 @@ internal fn Numbering.new() -> Numbering { Numbering {} }
 
 // The ids so far are those below this.
 internal fn Numbering.count(self) -> Int { @ids.size + 1 }
-
-// Says which of a routine's two blocks a text follows.
-internal type Form = menu | view
 
 internal data Object {
   routine: Int,
@@ -56,13 +53,13 @@ internal type Outline {
 // The machine has to have accepted the text.
 internal fn Outline.new(
   program: Program,
-  form: Form,
+  document: Document,
   text: [u8],
   edit numbering: Numbering,
 ) -> Outline {
   from program, text
 
-  var reader = Reader { program, form, text }
+  var reader = Reader { program, document, text }
   _ = reader.read_object(0, 0, 0, syntax.skip_preamble(text)) catch _ {
     panic("the machine has accepted the text")
   }
@@ -223,7 +220,7 @@ fn Outline.hidden_in(self, block: Int, object: Object, start: Int) -> List<Hidde
 // Until the objects have ids, each one's `owner` is an index of `objects`.
 type Reader {
   program: read Program,
-  form: Form,
+  document: Document,
   text: [u8],
   objects: List<Object> = [],
   registers: List<Span> = [],
@@ -243,8 +240,8 @@ fn Reader.read_object(
   @registers.grow_by(routine.register_count, absent)
 
   // allow(may-not-terminate): it only goes as deep as the lens's plan does.
-  end = @read_block(if @form == :menu { routine.menu } else { routine.view }, index, start)
-  is_shown = @form == :view or @passes_filters(routine, first_register)
+  end = @read_block(routine.block(@document), index, start)
+  is_shown = @document == :view or @passes_filters(routine, first_register)
   @objects[index].is_hidden = not is_shown
   (end, is_shown)
 }
