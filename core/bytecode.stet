@@ -76,6 +76,9 @@ pub type Uniqueness =
   // In one list. Items of different lists are unrelated, as two dishes' "large" options are.
   | within_list
 
+// Whether its items' keys only have to be unique in their own list.
+pub inline fn Routine.is_keyed_per_list(self) -> Bool { @key?.uniqueness == :within_list }
+
 pub data Name { text: Text, quoted: Text }
 
 // Routine 0 handles the whole document. The `where` is checked once, when a plan is compiled, and

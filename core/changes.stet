@@ -6,11 +6,12 @@
 
 import ./ahead { Ahead, Guess }
 import ./bytecode { Instruction, Program, Routine }
+import ./identity { Identity, identity_of }
 import ./keys
 import ./losses { Added }
 import ./quick_backward { Comparer, Replacement, Revision }
 import ./refusal { Fault }
-import ./rows { Row, Rows, extends }
+import ./rows { Parent, Row, Rows, extends }
 import ./syntax { Cursor }
 import ./values
 import ./vectors
@@ -56,10 +57,6 @@ type Use =
   // It's been used with everything inside it, and those rows aren't marked.
   | whole
 
-// An item among all of the menu's. `owner` is the number of its list's frame if its key is only
-// unique in that list, and otherwise 0.
-data Identity { routine: Int, owner: Int, key: List<u8> }
-
 type Machine {
   program: read Program,
   rows: Rows,
@@ -71,12 +68,12 @@ type Machine {
   searched_end: Int = 0,
   // A row past its end is unused.
   uses: List<Use> = [],
-  new_items: Set<Identity> = Set(),
+  new_items: Set<Identity<Parent>> = Set(),
   added: List<Added> = [],
   // The rows of the deleted items. They're only listed if the edit adds an item too.
   deleted: List<Int> = [],
   // The rows of some lists whose keys are only unique in them, and the first row of each such list.
-  listed_items: Map<Identity, Int> = Map(),
+  listed_items: Map<Identity<Int>, Int> = Map(),
   listed_firsts: Set<Int> = Set(),
 }
   claim every id, row in @listed_items { has_key(@rows, row, id.key) }
@@ -95,8 +92,8 @@ spec fn has_key(rows: Rows, row: Int, form: [u8]) -> Bool {
 
 spec fn is_shown(all: [Row], row: Int) -> Bool { all.get(row)?.is_hidden == false }
 
-// An object that's being matched. `number` is its row, or a negative number if it's new.
-data Frame { number: Int, slots: List<Slot> }
+// An object that's being matched.
+data Frame { object: Parent, slots: List<Slot> }
 
 // The whole menu's entry, and what it refers to.
 internal data Changes { root: Entry, rows: Rows, replacements: List<Replacement> = [] }
@@ -220,7 +217,7 @@ fn Machine.match_object(edit self, number: Int, row: Int?, start: Int) -> (Entry
 
   routine = @program.routines[number]
   var frame = Frame {
-    number: row else -@new_items.size,
+    object: if row is some(known) { :row(known) } else { :added(@added.size) },
     slots: List.filled(routine.register_count, Slot.empty),
   }
 
@@ -319,7 +316,7 @@ fn Machine.match_member(edit self, address: Int, start: Int, edit frame: Frame) 
     :value => vectors.skip_value(@edited, start)
     :object => @match_block(address + 1, start, edit frame)
     :list => {
-      (listed, list_end) = @match_list(instruction.operand, frame.number, start)
+      (listed, list_end) = @match_list(instruction.operand, frame.object, start)
       frame.slots[instruction.register] = :list(listed)
       return list_end
     }
@@ -343,7 +340,7 @@ fn Machine.expect_groups(self, block: Int, start: Int, slots: [Slot]) {
   }
 }
 
-fn Machine.match_list(edit self, routine: Int, parent: Int, start: Int) -> (Listed, Int) {
+fn Machine.match_list(edit self, routine: Int, parent: Parent, start: Int) -> (Listed, Int) {
   claim if succeeds { result.1 > start }
 
   // No entry is a hidden item, and no item is used twice, in this list or an earlier one.
@@ -354,9 +351,9 @@ fn Machine.match_list(edit self, routine: Int, parent: Int, start: Int) -> (List
 
   var cursor = Cursor.in_list(@edited, start), entries = List<Entry>(), is_same = true
   var first: Int? = none
-  if parent >= 0 {
-    _ = @rows.open(parent)
-    first = @rows.first_item(parent, routine)
+  if parent is :row(owner) {
+    _ = @rows.open(owner)
+    first = @rows.first_item(owner, routine)
   }
 
   @keep_hidden_items(first)
@@ -475,7 +472,7 @@ fn Machine.keep_hidden_items(edit self, first: Int?) {
 fn Machine.match_item(
   edit self,
   routine: Int,
-  parent: Int,
+  parent: Parent,
   first: Int?,
   expected: Int?,
   start: Int,
@@ -530,7 +527,7 @@ fn Machine.match_whole(edit self, row: Int, start: Int) -> (Entry, Int)? {
 
 // Returns the row that has the key at `value`, or none if the item is new. `first` is
 // the first row of the old list.
-fn Machine.identify(edit self, routine: Int, parent: Int, first: Int?, value: Span) -> Int? {
+fn Machine.identify(edit self, routine: Int, parent: Parent, first: Int?, value: Span) -> Int? {
   claim if succeeds and result is some(row) {
     is_shown(@rows.all, row) and not is_taken(@uses, row)
   }
@@ -545,11 +542,9 @@ fn Machine.identify(edit self, routine: Int, parent: Int, first: Int?, value: Sp
     fail Fault { at: value.start, reason: :key_is_hidden }
   }
 
-  is_per_list = @program.routines[routine].key?.uniqueness == :within_list
   is_repeated = match row {
     some(known) => @is_used(known)
-    none =>
-      not @new_items.add(identity(routine, if is_per_list { parent } else { 0 }, value.of(@edited)))
+    none => not @new_items.add(identity_of(@program, routine, parent, value.of(@edited)))
   }
 
   if is_repeated { fail Fault { at: value.start, reason: :repeated_key } }
@@ -559,15 +554,9 @@ fn Machine.identify(edit self, routine: Int, parent: Int, first: Int?, value: Sp
 
 fn Machine.row_with_key(edit self, routine: Int, first: Int?, value: Span) -> Int? {
   keys.expect_key(@edited, value.start)
-  if @program.routines[routine].key?.uniqueness == :within_list {
-    return @find_in_list(first, value)
-  }
+  if @program.routines[routine].is_keyed_per_list() { return @find_in_list(first, value) }
 
   @rows.find_key(routine, @edited, value)
-}
-
-fn identity(routine: Int, owner: Int, key: [u8]) -> Identity {
-  Identity { routine, owner, key: values.canonical(key) }
 }
 
 fn Machine.find_in_list(edit self, first: Int?, key: Span) -> Int? {
@@ -575,11 +564,11 @@ fn Machine.find_in_list(edit self, first: Int?, key: Span) -> Int? {
   Row { routine, parent, .. } = @rows.all[start]
   var next = if @listed_firsts.add(start) { first } else { none }
   while next is some(row) {
-    @listed_items[identity(routine, parent, @rows.key(row))] = row
+    @listed_items[identity_of(@program, routine, parent, @rows.key(row))] = row
     next = @rows.next_item(row)
   }
 
-  @listed_items.get(identity(routine, parent, key.of(@edited)))
+  @listed_items.get(identity_of(@program, routine, parent, key.of(@edited)))
 }
 
 // Unless `is_checked`, it passes over objects and lists without checking them.

@@ -226,7 +226,7 @@ fn Machine.split_list(edit self, number: Int, start: Int) -> Int {
   // The bracket replaces the last item's comma, if there is one.
   @view.truncate(max(@view.size() - 1, view_start))
   @view.bytes.push(']')
-  if @program.routines[number].key?.uniqueness == :within_list { @keys[number].finish(@menu) }
+  if @program.routines[number].is_keyed_per_list() { @keys[number].finish(@menu) }
   end
 }
 

@@ -2,26 +2,16 @@
 // its key another way. There's no telling, so the edit is refused if hidden fields would be lost.
 
 import ./bytecode { Program }
+import ./identity { scope_of }
 import ./refusal { Fault }
-import ./rows { Rows }
+import ./rows { Parent, Rows }
 import ./span { Span }
 import ./values { form_of }
 
-// An item that an edit adds. `parent` numbers the object that has its list, which is negative if
-// that's new too, and `key` is a span of the edited view.
-internal data Added { routine: Int, parent: Int, key: Span }
+// An item that an edit adds. `key` is a span of the edited view.
+internal data Added { routine: Int, parent: Parent, key: Span }
 
-// The items whose keys are compared with one another.
-type Scope =
-  // Those of every `map` that isn't `:within_list`.
-  | menu
-  // Those of one list, given its routine and its parent.
-  | list(Int, Int)
-
-fn scope_of(program: Program, routine: Int, parent: Int) -> Scope {
-  is_per_list = program.routines[routine].key?.uniqueness == :within_list
-  if is_per_list { :list(routine, parent) } else { :menu }
-}
+type Scope = identity.Scope<Parent>
 
 // Keys, and the numbers that those of them that are strings spell. "3" and "3.0" are each like 3
 // but not like one another, so the two sets are kept apart.
@@ -91,7 +81,7 @@ internal fn expect_none(
 
     item = rows.all[row]
     holders.add(item.parent)
-    lost.add(scope_of(program, item.routine, item.parent), rows.key(row))
+    lost.add(scope_of(program, item.routine, Parent.row(item.parent)), rows.key(row))
   }
 
   if holders.is_empty() { return }
@@ -116,7 +106,7 @@ spec fn loses_hidden(rows: Rows, deleted: [Int], at: Int) -> Bool {
 // Whether an added item could be this row, moved or with its key written another way.
 spec fn could_be(program: Program, rows: Rows, row: Int, added: Added, edited: [u8]) -> Bool {
   item = rows.all.get(row) else return false
-  is_same_list = item.routine == added.routine and item.parent == added.parent
+  is_same_list = item.routine == added.routine and added.parent == :row(item.parent)
   (is_same_list
       or not (is_within_list(program, item.routine) or is_within_list(program, added.routine)))
     and rows.key(row) returns _

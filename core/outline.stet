@@ -2,6 +2,7 @@
 // Unlike the side record's rows, it has the items that are inside a hidden item.
 
 import ./bytecode { Document, Instruction, Program, Routine }
+import ./identity { Identity, identity_of }
 import ./pointer
 import ./span { Span, absent }
 import ./syntax { Cursor }
@@ -15,10 +16,7 @@ internal type Id = Int
 // The whole document.
 internal const root: Id = 0
 
-// `scope` is the item's owner if its key is only unique in its list, and otherwise the root.
-data Identity { routine: Int, scope: Id, key: List<u8> }
-
-internal type Numbering { ids: Map<Identity, Id> = Map() }
+internal type Numbering { ids: Map<Identity<Id>, Id> = Map() }
 
 internal fn Numbering.new() -> Numbering { Numbering {} }
 
@@ -80,12 +78,8 @@ internal fn Outline.new(
 
 fn Outline.add_item(edit self, take item: Object, edit numbering: Numbering) -> Id {
   key = @program.routines[item.routine].key else panic("an item's routine has a key")
-  identity = Identity {
-    routine: item.routine,
-    scope: if key.uniqueness == :within_list { item.owner } else { root },
-    key: values.canonical(@registers[item.first_register + key.register].of(@text)),
-  }
-
+  key_text = @registers[item.first_register + key.register].of(@text)
+  identity = identity_of(@program, item.routine, item.owner, key_text)
   id = copy numbering.ids.get_or_insert(identity, numbering.count())
   edit owner = @objects[item.owner] else panic("an object comes before its items")
   owner.items.push(id)

@@ -197,7 +197,7 @@ fn action_for(program: Program, layouts: Layouts, recipes: Recipes, id: StepId) 
       ..action,
       kind: :end,
       fails_filter: recipes.all[id].fails_filter,
-      is_unique_in_list: key.uniqueness == :within_list,
+      is_unique_in_list: routine.is_keyed_per_list(),
     }
   }
 }

@@ -44,6 +44,12 @@ pub data Row {
   items: Span = absent,
 }
 
+// An object of an edited view, as the owner of its lists.
+pub type Parent =
+  | row(Int)
+  // A new item has no row, so it's known by how many the edit has added, counting itself.
+  | added(Int)
+
 pub fn Rows.new(program: Program, side: Side, view: [u8]) -> Rows {
   header = side.parts[0].header(0)
   menu = Span { start: side.parts[0].layouts.gap(header.gap).size, end: header.menu_size }
