@@ -7,7 +7,6 @@
 import ./ahead { Ahead, Guess }
 import ./bytecode { Instruction, Program, Routine }
 import ./identity { Identity, identity_of }
-import ./keys
 import ./losses { Added }
 import ./quick_backward { Comparer, Replacement, Revision }
 import ./refusal { Fault }
@@ -15,6 +14,7 @@ import ./rows { Parent, Row, Rows, extends }
 import ./syntax { Cursor }
 import ./values
 import ./vectors
+import ./view_keys
 import ./span { Span, absent }
 
 // An object of the edited view.
@@ -72,11 +72,7 @@ type Machine {
   added: List<Added> = [],
   // The rows of the deleted items. They're only listed if the edit adds an item too.
   deleted: List<Int> = [],
-  // The rows of some lists whose keys are only unique in them, and the first row of each such list.
-  listed_items: Map<Identity<Int>, Int> = Map(),
-  listed_firsts: Set<Int> = Set(),
 }
-  claim every id, row in @listed_items { has_key(@rows, row, id.key) }
   // Nothing that's known about a row is forgotten, and a row that's been taken stays so.
   claim every method {
     extends(@rows.all, old @rows.all)
@@ -84,11 +80,6 @@ type Machine {
   }
 
 spec fn is_taken(uses: [Use], row: Int) -> Bool { uses.get(row) is some(:used | :whole) }
-
-// Whether the row's key has this canonical form.
-spec fn has_key(rows: Rows, row: Int, form: [u8]) -> Bool {
-  0 <= row < rows.all.size and rows.key(row) returns _ and values.form_of(rows.key(row)) == form
-}
 
 spec fn is_shown(all: [Row], row: Int) -> Bool { all.get(row)?.is_hidden == false }
 
@@ -450,7 +441,8 @@ fn Machine.compare_ahead(edit self, next: Guess, first: Int?, previous_end: Int)
 
 // Returns the shown row that the text at `start` has the key and the form of.
 fn Machine.guess_at(edit self, routine: Int, first: Int?, start: Int) -> Guess? {
-  row = try @row_with_key(routine, first, @find_key(routine, start, is_checked: false))
+  key = view_keys.find(@program, routine, @edited, start, is_checked: false)
+  row = try @rows.find_item(routine, first, @edited, key)
   if @rows.all[row].is_hidden { return none }
   _ = try @comparer.compare(@program, @rows, row, @edited, start)
   Guess { start, row }
@@ -485,7 +477,8 @@ fn Machine.match_item(
   if expected is some(guess) and @match_whole(guess, start) is some(matched) { return matched }
 
   {
-    row = @identify(routine, parent, first, @find_key(routine, start, is_checked: false))
+    key = view_keys.find(@program, routine, @edited, start, is_checked: false)
+    row = @identify(routine, parent, first, key)
     if row is some(known) and row != expected and @match_whole(known, start) is some(matched) {
       return matched
     }
@@ -493,7 +486,7 @@ fn Machine.match_item(
     @match_object(routine, row, start)
   } catch fault {
     // A mistake in the text before the key comes first.
-    _ = @find_key(routine, start, is_checked: true)
+    _ = view_keys.find(@program, routine, @edited, start, is_checked: true)
     fail fault
   }
 }
@@ -533,11 +526,11 @@ fn Machine.identify(edit self, routine: Int, parent: Parent, first: Int?, value:
   }
 
   claim if succeeds and result is some(row) {
-    has_key(@rows, row, values.form_of(value.of(@edited)))
+    @rows.has_key(row, values.form_of(value.of(@edited)))
       or values.same(@rows.key(row), value.of(@edited))
   }
 
-  row = @row_with_key(routine, first, value)
+  row = @rows.find_item(routine, first, @edited, value)
   if row is some(known) and @rows.all[known].is_hidden {
     fail Fault { at: value.start, reason: :key_is_hidden }
   }
@@ -550,89 +543,6 @@ fn Machine.identify(edit self, routine: Int, parent: Parent, first: Int?, value:
   if is_repeated { fail Fault { at: value.start, reason: :repeated_key } }
   if row is none { @added.push(Added { routine, parent, key: value }) }
   row
-}
-
-fn Machine.row_with_key(edit self, routine: Int, first: Int?, value: Span) -> Int? {
-  keys.expect_key(@edited, value.start)
-  if @program.routines[routine].is_keyed_per_list() { return @find_in_list(first, value) }
-
-  @rows.find_key(routine, @edited, value)
-}
-
-fn Machine.find_in_list(edit self, first: Int?, key: Span) -> Int? {
-  start = try first
-  Row { routine, parent, .. } = @rows.all[start]
-  var next = if @listed_firsts.add(start) { first } else { none }
-  while next is some(row) {
-    @listed_items[identity_of(@program, routine, parent, @rows.key(row))] = row
-    next = @rows.next_item(row)
-  }
-
-  @listed_items.get(identity_of(@program, routine, parent, key.of(@edited)))
-}
-
-// Unless `is_checked`, it passes over objects and lists without checking them.
-fn Machine.find_key(self, number: Int, start: Int, is_checked: Bool) -> Span {
-  claim terminates
-
-  routine = @program.routines[number]
-  key = routine.key else panic("an item's routine has a key")
-  var cursor = Cursor.in_object(@edited, start)
-  while cursor.next(@edited) {
-    address = @program.find_member(routine.view, cursor.name.of(@edited))
-    is_key = address is some(found) and @program.code[found].register == key.register
-    can_skip = not is_checked and not is_key and syntax.peek(@edited, cursor.at) is '{' | '['
-    end = if can_skip { vectors.skip_brackets(@edited, cursor.at) } else { none }
-    value = Span { start: cursor.at, end: end else @skip_member(address, cursor.at) }
-    if is_key { return value }
-    cursor.at = value.end
-  }
-
-  fail Fault { at: start, reason: :no_key }
-}
-
-// Returns the end of a member's value, given its address if the view has such a member. It goes
-// into groups and mapped lists itself, since they don't count toward a value's depth.
-fn Machine.skip_member(self, address: Int?, start: Int) -> Int {
-  require 0 <= start <= @edited.size
-  decreases (@edited.size - start, 1)
-  claim terminates
-  claim if succeeds { start < result <= @edited.size }
-
-  known = address else return vectors.skip_value(@edited, start)
-  instruction = @program.code[known]
-
-  // allow(deep-input): it only goes as deep as the lens's plan does.
-  if instruction.opcode == :object { return @skip_object(known + 1, start) }
-  if instruction.opcode != :list or syntax.peek(@edited, start) != '[' {
-    return vectors.skip_value(@edited, start)
-  }
-
-  var cursor = Cursor.inside(@edited, start)
-  while cursor.next(@edited) {
-    decreases @edited.size - cursor.at
-
-    cursor.at = @skip_object(@program.routines[instruction.operand].view, cursor.at)
-  }
-
-  cursor.at
-}
-
-fn Machine.skip_object(self, block: Int, start: Int) -> Int {
-  require 0 <= start <= @edited.size
-  decreases (@edited.size - start, 0)
-  claim if succeeds { start < result <= @edited.size }
-
-  if syntax.peek(@edited, start) != '{' { return vectors.skip_value(@edited, start) }
-
-  var cursor = Cursor.inside(@edited, start)
-  while cursor.next(@edited) {
-    decreases @edited.size - cursor.at
-
-    cursor.at = @skip_member(@program.find_member(block, cursor.name.of(@edited)), cursor.at)
-  }
-
-  cursor.at
 }
 
 // Marks the fields that mean what they did before, and returns whether they all do.

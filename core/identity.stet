@@ -9,14 +9,14 @@ internal type Scope<Owner: Plain + Key> =
   // Those of every `map` that isn't `:within_list`.
   | menu
   // Those of one list, given its items' routine and the object that has it.
-  | list(u32, Owner)
+  | list(Int, Owner)
 
 internal inline fn scope_of<Owner: Plain + Key>(
   program: Program,
   routine: Int,
   owner: Owner,
 ) -> Scope<Owner> {
-  if program.routines[routine].is_keyed_per_list() { :list(u32(routine), owner) } else { :menu }
+  if program.routines[routine].is_keyed_per_list() { :list(routine, owner) } else { :menu }
 }
 
 // An item among all of a menu's. Different `map` calls never share an item, even in one scope.

@@ -2,6 +2,7 @@
 // their sizes, so an object's items get their rows when it's opened, and most are never opened.
 
 import ./bytecode { Program }
+import ./identity { Identity, identity_of }
 import ./keys
 import ./side { Header, Records, Side }
 import ./span { Span, absent }
@@ -13,7 +14,11 @@ pub type Rows {
   pub readonly view: [u8],
   // Row 0 is the whole menu. An object's items are next to each other, in the menu's order.
   pub readonly all: List<Row>,
+  // The rows of some lists whose keys are only unique in them, and the first row of each such list.
+  listed_items: Map<Identity<Int>, Int> = Map(),
+  listed_firsts: Set<Int> = Set(),
 }
+  claim every id, row in @listed_items { @has_key(row, id.key) }
   claim @all.size > 0 and @all[0].parent == 0 and not @all[0].is_hidden
   claim every row in 1..@all.size { 0 <= @all[row].parent < row }
   claim every row, owner in @all {
@@ -236,9 +241,49 @@ fn item_around(items: [Row], offset: Int) -> Int? {
   if offset < items[found].menu.start { none } else { found }
 }
 
+// Whether the row's key has this canonical form.
+pub spec fn Rows.has_key(self, row: Int, form: [u8]) -> Bool {
+  0 <= row < @all.size and @key(row) returns _ and values.form_of(@key(row)) == form
+}
+
+// Returns the old item that an edited one's key stands for, or the hidden item around it. `first`
+// is the first row of the list that the edited item is in.
+pub fn Rows.find_item(edit self, routine: Int, first: Int?, text: [u8], key: Span) -> Int? {
+  claim extends(@all, old @all)
+  claim if succeeds and result is not none { 0 <= key.start <= key.end <= text.size }
+  claim if succeeds and result is some(found) {
+    0 <= found < @all.size
+      and (@all[found].is_hidden
+        or @has_key(found, values.form_of(key.within(text)))
+        or (@key(found) returns _ and values.are_same(@key(found), key.within(text))))
+  }
+
+  keys.expect_key(text, key.start)
+  if @program.routines[routine].is_keyed_per_list() {
+    return @find_in_list(try first, key.of(text))
+  }
+
+  @find_in_menu(routine, text, key)
+}
+
+// A list's keys are read when the first of them is looked up.
+fn Rows.find_in_list(edit self, first: Int, key: [u8]) -> Int? {
+  claim @all == old @all
+  claim if result is some(found) { @has_key(found, values.form_of(key)) }
+
+  Row { routine, parent, .. } = @all[first]
+  var next: Int? = if @listed_firsts.add(first) { first } else { none }
+  while next is some(row) {
+    @listed_items[identity_of(@program, routine, parent, @key(row))] = row
+    next = @next_item(row)
+  }
+
+  @listed_items.get(identity_of(@program, routine, parent, key))
+}
+
 // For a routine whose keys are unique in the menu, returns the item that has this key, or the
 // hidden item around it.
-pub fn Rows.find_key(edit self, routine: Int, text: [u8], key: Span) -> Int? {
+fn Rows.find_in_menu(edit self, routine: Int, text: [u8], key: Span) -> Int? {
   claim extends(@all, old @all)
   claim if succeeds and result is some(found) {
     0 <= found < @all.size and (@all[found].is_hidden or values.same(@key(found), key.of(text)))
