@@ -10,8 +10,9 @@ import ./identity { Identity, identity_of }
 import ./losses { Added }
 import ./quick_backward { Comparer, Replacement, Revision }
 import ./refusal { Fault }
-import ./rows { Parent, Row, Rows, extends }
+import ./rows { Parent, Row, Rows, extends, is_shown }
 import ./syntax { Cursor }
+import ./uses { Use, Uses, is_taken, keeps_taken }
 import ./values
 import ./vectors
 import ./view_keys
@@ -48,15 +49,6 @@ internal type Slot =
 
 internal data Listed { entries: List<Entry>, is_same: Bool }
 
-// How the edited view has used a row so far. Each can only be used once.
-type Use =
-  | unused
-  // It hasn't been used, but something inside it has.
-  | entered
-  | used
-  // It's been used with everything inside it, and those rows aren't marked.
-  | whole
-
 type Machine {
   program: read Program,
   rows: Rows,
@@ -66,22 +58,14 @@ type Machine {
   ahead: Ahead = Ahead(),
   // How far the edited view has been searched for guesses. No part of it is searched twice.
   searched_end: Int = 0,
-  // A row past its end is unused.
-  uses: List<Use> = [],
+  uses: Uses = Uses(),
   new_items: Set<Identity<Parent>> = Set(),
   added: List<Added> = [],
-  // The rows of the deleted items. They're only listed if the edit adds an item too.
-  deleted: List<Int> = [],
 }
   // Nothing that's known about a row is forgotten, and a row that's been taken stays so.
   claim every method {
-    extends(@rows.all, old @rows.all)
-      and every row in 0..(old @uses.size) { not is_taken(old @uses, row) or is_taken(@uses, row) }
+    extends(@rows.all, old @rows.all) and keeps_taken(@uses.marks, old @uses.marks)
   }
-
-spec fn is_taken(uses: [Use], row: Int) -> Bool { uses.get(row) is some(:used | :whole) }
-
-spec fn is_shown(all: [Row], row: Int) -> Bool { all.get(row)?.is_hidden == false }
 
 // An object that's being matched.
 data Frame { object: Parent, slots: List<Slot> }
@@ -90,7 +74,7 @@ data Frame { object: Parent, slots: List<Slot> }
 internal data Changes { root: Entry, rows: Rows, replacements: List<Replacement> = [] }
 
 internal fn find(program: Program, take rows: Rows, view: [u8], edited: [u8]) -> Changes {
-  claim if succeeds and edited != view { Machine.expect_hidden_items_kept(parent: 0) returned _ }
+  claim if succeeds and edited != view { Uses.visit_deleted(parent: 0) returned _ }
   claim if succeeds and edited != view { losses.expect_none returned _ }
 
   if edited == view { return Changes { root: :same(0), rows } }
@@ -98,95 +82,16 @@ internal fn find(program: Program, take rows: Rows, view: [u8], edited: [u8]) ->
   var machine = Machine { program, rows, view, edited, comparer: Comparer(program) }
   (root, end) = machine.match_object(0, 0, syntax.skip_preamble(edited))
   syntax.expect_end(edited, end)
-  machine.expect_hidden_items_kept(0)
-  losses.expect_none(program, machine.rows, machine.deleted, machine.added, edited)
+
+  // Visiting the deleted items refuses any that's hidden. The others only need to be listed if an
+  // added item could be one of them.
+  var deleted = List<Int>()
+  has_added = not machine.added.is_empty()
+  machine.uses.visit_deleted(edit machine.rows, 0, row => if has_added { deleted.push(row) })
+  losses.expect_none(program, machine.rows, deleted, machine.added, edited)
+
   replacements = (take machine.comparer).into_replacements()
   Changes { root, rows: take machine.rows, replacements }
-}
-
-inline fn Machine.use_of(self, row: Int) -> Use { copy @uses.get(row) else :unused }
-
-inline fn Machine.mark(edit self, row: Int, use: Use) {
-  proved require use is :used | :whole
-  claim terminates
-  claim @use_of(row) == use
-
-  if @uses.size < @rows.all.size { @uses.grow_to(@rows.all.size, :unused) }
-  @uses[row] = use
-  var outer = @rows.all[row].parent
-  while @uses[outer] == :unused {
-    decreases @uses.count(each => each == :unused)
-
-    @uses[outer] = :entered
-    outer = @rows.all[outer].parent
-  }
-}
-
-fn Machine.is_used(self, row: Int) -> Bool {
-  claim terminates
-  claim if is_taken(@uses, row) { result }
-
-  var outer = row
-  while outer != 0 and @use_of(outer) != :whole { outer = @rows.all[outer].parent }
-  outer != 0 or @use_of(row) is :used | :whole
-}
-
-// The editor can't see what a filter hides, so can't have meant to delete it. This fault's offset
-// is in the old view, since the edited one no longer has the list.
-//
-// It passes every deleted item on its way, and lists them, so that the rows are only walked once.
-fn Machine.expect_hidden_items_kept(edit self, parent: Int) {
-  claim if succeeds { keeps_hidden_items(@rows.all, @uses, parent) }
-
-  items = @rows.open(parent)
-  for row in items.start..items.end {
-    invariant extends(@rows.all, old @rows.all) and @rows.all[parent].items == items
-    invariant every earlier in items.start..row { is_kept(@rows.all, @uses, earlier) }
-
-    if @use_of(row) == :whole { continue }
-    if @rows.all[row].is_hidden {
-      fail Fault { at: @rows.all[row].view.start, reason: :holds_hidden_items }
-    }
-
-    spec before = @rows.all
-
-    // allow(may-not-terminate): it only goes as deep as the lens's plan does.
-    @expect_hidden_items_kept(row)
-    prove every earlier in items.start..row { is_kept(@rows.all, @uses, earlier) } by {
-      stays_kept(before, @rows.all, @uses, earlier)
-    }
-
-    if not @added.is_empty() and @use_of(row) != :used { @deleted.push(row) }
-  }
-}
-
-// Whether every hidden item under an object, at any depth, has been taken whole or is inside an
-// item that has.
-spec fn keeps_hidden_items(all: [Row], uses: [Use], parent: Int) -> Bool {
-  decreases (max(all.size - parent, 0), 0)
-
-  items = all.get(parent)?.items else return false
-  parent < items.start <= items.end <= all.size
-    and every row in items.start..items.end { is_kept(all, uses, row) }
-}
-
-spec fn is_kept(all: [Row], uses: [Use], row: Int) -> Bool {
-  decreases (max(all.size - row, 0), 1)
-
-  uses.get(row) == :whole or (is_shown(all, row) and keeps_hidden_items(all, uses, row))
-}
-
-proof fn stays_kept(before: [Row], after: [Row], uses: [Use], row: Int) {
-  require extends(after, before), is_kept(before, uses, row)
-  decreases max(before.size - row, 0)
-  claim is_kept(after, uses, row)
-
-  if uses.get(row) != :whole {
-    items = before[row].items
-    prove every item in items.start..items.end { is_kept(after, uses, item) } by {
-      stays_kept(before, after, uses, item)
-    }
-  }
 }
 
 // Runs a routine on the object at `start`, and also returns its end.
@@ -203,7 +108,7 @@ fn Machine.match_object(edit self, number: Int, row: Int?, start: Int) -> (Entry
   }
 
   claim if succeeds {
-    result.0.row() == row and (row is not some(known) or is_taken(@uses, known))
+    result.0.row() == row and (row is not some(known) or is_taken(@uses.marks, known))
   }
 
   routine = @program.routines[number]
@@ -217,7 +122,7 @@ fn Machine.match_object(edit self, number: Int, row: Int?, start: Int) -> (Entry
   if row is none { @load_presets(routine, edit frame.slots) }
   @expect_shown(routine, row is none, start, frame.slots)
   if row is some(known) {
-    @mark(known, :used)
+    @uses.mark(@rows, known, :used)
     if @keep_unchanged(known, edit frame.slots[..routine.field_count]) {
       return (:same(known), end)
     }
@@ -335,7 +240,10 @@ fn Machine.match_list(edit self, routine: Int, parent: Parent, start: Int) -> (L
   claim if succeeds { result.1 > start }
 
   // No entry is a hidden item, and no item is used twice, in this list or an earlier one.
-  claim if succeeds { are_fresh(result.0.entries, @rows.all, old @uses, @uses) }
+  claim if succeeds {
+    are_fresh(result.0.entries, @rows.all, old @uses.marks, @uses.marks)
+  }
+
   claim if succeeds and result.0.is_same {
     every entry in result.0.entries { entry is :same(_) }
   }
@@ -347,13 +255,13 @@ fn Machine.match_list(edit self, routine: Int, parent: Parent, start: Int) -> (L
     first = @rows.first_item(owner, routine)
   }
 
-  @keep_hidden_items(first)
+  @uses.keep_hidden_items(@rows, first)
 
   var expected = @rows.skip_hidden(first)
   var previous_end = start, compared_size = 0, has_gone_ahead = false, surprise_count = 0
   while cursor.next(@edited) {
     // Each item takes a row that no earlier one has, and it stays taken.
-    invariant are_fresh(entries, @rows.all, old @uses, @uses)
+    invariant are_fresh(entries, @rows.all, old @uses.marks, @uses.marks)
     invariant not is_same or every entry in entries { entry is :same(_) }
     decreases max(@edited.size - cursor.at + 1, 0)
 
@@ -448,19 +356,6 @@ fn Machine.guess_at(edit self, routine: Int, first: Int?, start: Int) -> Guess? 
   Guess { start, row }
 }
 
-// A list that's still in the view keeps its hidden items.
-fn Machine.keep_hidden_items(edit self, first: Int?) {
-  claim terminates
-
-  var next = first
-  while next is some(row) {
-    decreases if next is some(at) { max(@rows.all.size - at, 0) + 1 } else { 0 }
-
-    if @rows.all[row].is_hidden { @mark(row, :whole) }
-    next = @rows.next_item(row)
-  }
-}
-
 fn Machine.match_item(
   edit self,
   routine: Int,
@@ -471,7 +366,7 @@ fn Machine.match_item(
 ) -> (Entry, Int) {
   proved require expected is not some(row) or is_shown(@rows.all, row)
   claim if succeeds and result.0.row() is some(row) {
-    is_shown(@rows.all, row) and not is_taken(old @uses, row) and is_taken(@uses, row)
+    is_shown(@rows.all, row) and not is_taken(old @uses.marks, row) and is_taken(@uses.marks, row)
   }
 
   if expected is some(guess) and @match_whole(guess, start) is some(matched) { return matched }
@@ -496,22 +391,22 @@ fn Machine.match_item(
 // has the path of what's repeated.
 fn Machine.match_whole(edit self, row: Int, start: Int) -> (Entry, Int)? {
   claim if result is some((entry, _)) {
-    entry.row() == row and not is_taken(old @uses, row) and is_taken(@uses, row)
+    entry.row() == row and not is_taken(old @uses.marks, row) and is_taken(@uses.marks, row)
   } else {
-    @uses == old @uses
+    @uses.marks == old @uses.marks
   }
 
-  if @use_of(row) != :unused { return none }
+  if @uses.of(row) != :unused { return none }
 
   before = @rows.all[row].view
   if @edited[start..].starts_with(before.of(@view)) {
-    @mark(row, :whole)
+    @uses.mark(@rows, row, :whole)
     return (:same(row), start + before.size())
   }
 
   revision = try (@ahead.find(Guess { start, row })
     else @comparer.compare(@program, @rows, row, @edited, start))
-  @mark(row, :whole)
+  @uses.mark(@rows, row, :whole)
   (
     if revision.replacements.size() == 0 { :same(row) } else { :revised(row, revision) },
     revision.end,
@@ -522,7 +417,7 @@ fn Machine.match_whole(edit self, row: Int, start: Int) -> (Entry, Int)? {
 // the first row of the old list.
 fn Machine.identify(edit self, routine: Int, parent: Parent, first: Int?, value: Span) -> Int? {
   claim if succeeds and result is some(row) {
-    is_shown(@rows.all, row) and not is_taken(@uses, row)
+    is_shown(@rows.all, row) and not is_taken(@uses.marks, row)
   }
 
   claim if succeeds and result is some(row) {
@@ -536,7 +431,7 @@ fn Machine.identify(edit self, routine: Int, parent: Parent, first: Int?, value:
   }
 
   is_repeated = match row {
-    some(known) => @is_used(known)
+    some(known) => @uses.is_used(@rows, known)
     none => not @new_items.add(identity_of(@program, routine, parent, value.of(@edited)))
   }
 

@@ -33,6 +33,8 @@ pub spec fn extends(after: [Row], before: [Row]) -> Bool {
   }
 }
 
+pub spec fn is_shown(all: [Row], row: Int) -> Bool { all.get(row)?.is_hidden == false }
+
 pub data Row {
   routine: u32,
   // Whether a filter hides it.
