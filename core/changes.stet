@@ -4,8 +4,9 @@
 // An item whose bytes are those of its old view isn't parsed, however much is inside it. One that
 // was only respelled or had values changed is left to quick_backward.stet.
 
-import ./ahead { Ahead, Guess }
+import ./ahead { Ahead, Effort, Guess }
 import ./bytecode { Instruction, Program, Routine }
+import ./forecast { Forecast }
 import ./identity { Identity, identity_of }
 import ./losses { Added }
 import ./quick_backward { Comparer, Replacement, Revision }
@@ -56,8 +57,6 @@ type Machine {
   edited: [u8],
   comparer: Comparer,
   ahead: Ahead = Ahead(),
-  // How far the edited view has been searched for guesses. No part of it is searched twice.
-  searched_end: Int = 0,
   uses: Uses = Uses(),
   new_items: Set<Identity<Parent>> = Set(),
   added: List<Added> = [],
@@ -249,48 +248,29 @@ fn Machine.match_list(edit self, routine: Int, parent: Parent, start: Int) -> (L
   }
 
   var cursor = Cursor.in_list(@edited, start), entries = List<Entry>(), is_same = true
-  var first: Int? = none
-  if parent is :row(owner) {
-    _ = @rows.open(owner)
-    first = @rows.first_item(owner, routine)
-  }
-
+  first = if parent is :row(owner) { @rows.open_list(owner, routine) } else { none }
   @uses.keep_hidden_items(@rows, first)
 
-  var expected = @rows.skip_hidden(first)
-  var previous_end = start, compared_size = 0, has_gone_ahead = false, surprise_count = 0
+  var forecast = Forecast(@rows, first), effort = Effort(first, start)
   while cursor.next(@edited) {
     // Each item takes a row that no earlier one has, and it stays taken.
     invariant are_fresh(entries, @rows.all, old @uses.marks, @uses.marks)
     invariant not is_same or every entry in entries { entry is :same(_) }
+    invariant forecast.next is not some(row) or is_shown(@rows.all, row)
     decreases max(@edited.size - cursor.at + 1, 0)
 
-    if compared_size >= @rows.side.long_list_size / 2
-        and not has_gone_ahead
-        and cursor.at >= @searched_end
-        and expected is some(next) {
-      has_gone_ahead = true
-      @compare_ahead(Guess { start: cursor.at, row: next }, first, previous_end)
-    }
-
-    // An item usually follows the one that it followed before, and then its key isn't needed. But
-    // once two in a row haven't, trying that is more likely to be a waste.
-    guess = if surprise_count < 2 { expected } else { none }
-    (entry, end) = @match_item(routine, parent, first, guess, cursor.at)
+    @look_ahead(edit effort, cursor.at, forecast.next)
+    (entry, end) = @match_item(routine, parent, first, forecast.guess(), cursor.at)
     if end <= cursor.at { panic("an item has some text") }
 
-    row = entry.row()
-    surprise_count = if row == expected { 0 } else { surprise_count + 1 }
-    is_same = is_same and entry is :same(_) and row == expected
-    if row is some(known) { expected = @rows.skip_hidden(@rows.next_item(known)) }
-    is_intact = entry is :same(same) and end - cursor.at == @rows.all[same].view.size()
-    compared_size = if is_intact { 0 } else { compared_size + end - cursor.at }
+    is_same = is_same and entry is :same(_) and entry.row() == forecast.next
+    forecast.follow(@rows, entry.row())
+    effort.note(Span { start: cursor.at, end }, @is_intact(entry, end - cursor.at))
     entries.push(entry)
-    previous_end = end
     cursor.at = end
   }
 
-  (Listed { entries, is_same: is_same and expected is none }, cursor.at)
+  (Listed { entries, is_same: is_same and forecast.next is none }, cursor.at)
 }
 
 // Whether the entries' rows are shown ones that all differ, and that were taken between two times.
@@ -305,55 +285,17 @@ spec fn are_fresh(entries: [Entry], all: [Row], before: [Use], after: [Use]) -> 
   }
 }
 
-const guess_count = 16
-const max_tries = 100
+// Has other cores compare the rest of a list, if that looks worthwhile. It changes no answer.
+inline fn Machine.look_ahead(edit self, edit effort: Effort, start: Int, row: Int?) {
+  if not @ahead.is_due(effort, @rows, start) { return }
 
-// Compares the rest of a list on several cores, from the item at `next`. Other items are found by
-// looking for the text between that one's first name and the item before it.
-fn Machine.compare_ahead(edit self, next: Guess, first: Int?, previous_end: Int) {
-  if not @ahead.is_empty() { return }
-
-  // The list's end isn't known yet, so it's taken to be as far through the text as it was before.
-  Row { routine, parent, .. } = @rows.all[next.row]
-  list = @rows.field(parent, u32(@program.routines[routine].list_register))
-  share = F64(list.end - @rows.all[next.row].view.start) / F64(@view.size)
-  size = (share * F64(@edited.size)).to_int_clamped(0, @edited.size - next.start) / guess_count
-  if size < @rows.side.long_list_size / 4 { return }
-
-  seam = @edited[previous_end - 2..next.start + @edited[next.start..].find_or_end(':')]
-  var guesses: List<Guess> = [next]
-  @searched_end = next.start + guess_count * size
-  for k in 1..guess_count {
-    var from = next.start + k * size
-    end = from + size
-
-    // An item is only tried if it ends soon, and the next try comes after it. So text that's made
-    // to look like items inside one another isn't read again for each of them.
-    nearby = @edited.first_items(end + size)
-    for _ in 0..max_tries {
-      from += (@edited[from..end].find_bytes(seam) else break) + 1
-      start = from + 1 + next.start - previous_end
-      item_end = vectors.skip_brackets(nearby, start)
-        else (vectors.skip_value(nearby, start) catch _ { break })
-      if (@guess_at(routine, first, start) catch _ { none }) is some(guess) {
-        guesses.push(guess)
-        break
-      }
-
-      from = min(item_end - 2, end)
-    }
-  }
-
-  @ahead = Ahead.of(@program, @rows, @edited, guesses, edit @comparer)
+  next = Guess { start, row: row else return }
+  @ahead.compare_rest(@program, edit @rows, @edited, edit @comparer, edit effort, next)
 }
 
-// Returns the shown row that the text at `start` has the key and the form of.
-fn Machine.guess_at(edit self, routine: Int, first: Int?, start: Int) -> Guess? {
-  key = view_keys.find(@program, routine, @edited, start, is_checked: false)
-  row = try @rows.find_item(routine, first, @edited, key)
-  if @rows.all[row].is_hidden { return none }
-  _ = try @comparer.compare(@program, @rows, row, @edited, start)
-  Guess { start, row }
+// Whether an item of this size seems to have its old view's bytes, and so took no work to match.
+inline fn Machine.is_intact(self, entry: Entry, size: Int) -> Bool {
+  entry is :same(row) and size == @rows.all[row].view.size()
 }
 
 fn Machine.match_item(

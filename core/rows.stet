@@ -175,6 +175,14 @@ pub fn Rows.first_item(self, parent: Int, routine: Int) -> Int? {
   items.start + try @all[items.start..items.end].find_where(item => item.routine == routine)
 }
 
+// The same for an object that may not be open yet.
+pub inline fn Rows.open_list(edit self, parent: Int, routine: Int) -> Int? {
+  claim extends(@all, old @all)
+
+  _ = @open(parent)
+  @first_item(parent, routine)
+}
+
 // Returns the item that follows this one in its list.
 pub inline fn Rows.next_item(self, row: Int) -> Int? {
   item = @all[row]
