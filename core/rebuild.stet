@@ -105,7 +105,7 @@ fn Machine.build_block(
 }
 
 // Writes each of the shape's members that the edit hasn't removed, with its own gaps.
-fn Machine.build_old_members(
+inline fn Machine.build_old_members(
   edit self,
   block: Int,
   shape: [u8],
@@ -141,7 +141,7 @@ fn Machine.build_old_members(
 }
 
 // Writes the record's next hidden value, and returns the size of its 0 in the shape.
-fn Machine.copy_hidden_value(edit self, change: Change, edit frame: Frame) -> Int {
+inline fn Machine.copy_hidden_value(edit self, change: Change, edit frame: Frame) -> Int {
   claim result > 0
 
   records = @rows.records(change.row else panic("a new item's shape has no members"))
@@ -151,7 +151,7 @@ fn Machine.copy_hidden_value(edit self, change: Change, edit frame: Frame) -> In
 }
 
 // Writes the members that the shape lacks, which go at the end.
-fn Machine.build_new_members(
+inline fn Machine.build_new_members(
   edit self,
   block: Int,
   ending: Ending,

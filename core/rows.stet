@@ -282,13 +282,17 @@ fn Rows.find_in_list(edit self, first: Int, key: [u8]) -> Int? {
   claim if result is some(found) { @has_key(found, values.form_of(key)) }
 
   Row { routine, parent, .. } = @all[first]
-  var next: Int? = if @listed_firsts.add(first) { first } else { none }
+  wanted = identity_of(@program, routine, parent, key)
+  if @listed_items.get(wanted) is some(row) { return row }
+  if not @listed_firsts.add(first) { return none }
+
+  var next: Int? = first
   while next is some(row) {
     @listed_items[identity_of(@program, routine, parent, @key(row))] = row
     next = @next_item(row)
   }
 
-  @listed_items.get(identity_of(@program, routine, parent, key))
+  @listed_items.get(wanted)
 }
 
 // For a routine whose keys are unique in the menu, returns the item that has this key, or the

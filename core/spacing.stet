@@ -35,7 +35,7 @@ internal inline fn Spacing.learn(edit self, text: [u8], start: Int, cursor: Curs
 const max_copied_gap = 256
 
 // Returns the spacing for what's added or moved, in which a long gap is just its comma or colon.
-internal fn Spacing.for_copies(self) -> Spacing {
+internal inline fn Spacing.for_copies(self) -> Spacing {
   Spacing {
     first: gap_to_copy(@first, ""),
     later: if @later is some(gap) { gap_to_copy(gap, ",") } else { none },
@@ -48,14 +48,15 @@ fn gap_to_copy(gap: [u8], mark: [u8]) -> [u8] {
 }
 
 // Writes what comes before an item, or before a member's name.
-internal fn Spacing.write_gap(self, is_first: Bool, edit patch: Patch) {
+internal inline fn Spacing.write_gap(self, is_first: Bool, edit patch: Patch) {
   claim patch.continues(old patch)
 
-  if is_first { return patch.write(@first) }
-  if @later is some(gap) { return patch.write(gap) }
+  if not is_first {
+    if @later is some(gap) { return patch.write(gap) }
+    patch.write(",")
+  }
 
-  patch.write(",")
-  patch.write(@first)
+  if not @first.is_empty() { patch.write(@first) }
 }
 
 // Writes all that comes before a member's value.
