@@ -30,7 +30,7 @@
 - A null in place of a mapped list or an ungrouped object counts as missing, and stays until an edit replaces it. It isn't a hidden field, and nor is an empty ungrouped object.
 - A name that the lens uses can't appear twice in one object. Other names can, and are kept.
 - A byte order mark is kept in the menu, and isn't in the view.
-- A value that's shown or hidden whole can nest 256 levels deep, to protect the stack. The groups and mapped lists around it don't count. A number's exponent can have 18 digits, so that numbers compare exactly.
+- The limit on nesting is for each value that's shown or hidden whole, and protects the stack. The limit on exponents lets numbers compare exactly.
 
 ### Edits
 - Like keys are compared across levels too. Deleting dish 1, with its note, while adding section 1 is refused, unless either `map` is `:within_list`.
